@@ -1,0 +1,31 @@
+# Notes
+
+## Open questions
+
+- **Does a parent get a new first attempt when a section is rewritten, or read in the other language?** We say no. They have had it explained by then, so they count once for each section, under the wording that they heard first, however many children they have.
+- **Does a yes still hold after its section is rewritten?** We say yes, since a rewrite is meant to say the same thing more clearly. To ask for something different, the supervisor retires the section and adds another.
+- **May someone witness an answer if they read that section at an earlier reading, and someone else has since read it afresh?** We say yes. Otherwise a crèche with three staff would soon have no witness left.
+- **Must the witness sign on the spot?** The app can't tell who is in the room. The witness signs in as themselves and confirms that they heard the parent, with no time limit. Both times are on record.
+
+## Rules that must always hold
+
+A *reading* is one go at one section for one child: the parent's replies, their answer, and its witness.
+
+1. A yes is recorded only after the parent has answered that section's question correctly, at that reading.
+2. A no is always accepted: before the question, after a wrong reply, and after a yes.
+3. Nobody witnesses an answer if they read the section aloud at that reading, or recorded the answer.
+4. A child has permission only while there's a witnessed yes that the parent hasn't taken back.
+5. Misunderstanding rates count only each parent's first attempt.
+6. Nothing that has been recorded is changed or erased: a reply, an answer, a witness, or the words that were read.
+7. Nobody records anything in someone else's name.
+8. Only a supervisor writes the form, sees the right replies and the rates, corrects a family's details, and manages the staff.
+9. Caregivers and supervisors may enrol a child, read aloud, record an answer, witness, and see every child's form.
+10. Only staff who were invited, and are signed in, see anything about a family. Parents have no accounts.
+
+## Other rules
+
+- The caregiver picks the reply that the parent gave, and the server marks it. Replies are listed in the order of their text, which gives no hint.
+- Not knowing, or saying something that isn't listed, counts as a misunderstanding.
+- A no takes effect at once, and then waits for its witness. A yes takes effect once it's witnessed.
+- After a no, a yes takes a new reading with a new correct reply. The no stands meanwhile.
+- Each child has their own form, so a parent of two answers twice.
