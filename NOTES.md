@@ -29,3 +29,4 @@ A *reading* is one go at one section for one child: the parent's replies, their 
 - A no takes effect at once, and then waits for its witness. A yes takes effect once it's witnessed.
 - After a no, a yes takes a new reading with a new correct reply. The no stands meanwhile.
 - Each child has their own form, so a parent of two answers twice.
+- A section is added in both languages at once. After that, each language is rewritten by itself.

@@ -8,8 +8,9 @@ import server/members
 import server/password_reset
 import ./account
 import ./account_mail
+import ./consent_form { Name }
 import ./roles { Role, Supervisor }
-import ./state { database, Name, State }
+import ./state { database, State }
 
 // If the role went to whoever joined first, a stranger could take over a new server. If no
 // supervisor can sign in, a new ADMIN_EMAIL adds another, who can then disable the old ones.

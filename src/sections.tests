@@ -1,13 +1,79 @@
 import test_tabs
-import server/scenarios
+import server/scenarios { TestClient }
 import ./account { joined, supervisor }
 import ./main { play }
 
 with scenarios
 
+// Tests write the form in English, so that they're easy to follow.
+pub fn script(title: Str) -> Script {
+  Script {
+    title,
+    text: "This is about {title}.",
+    question: "Who decides?",
+    right_reply: "The parent",
+    wrong_reply: "The manager",
+    other_wrong_reply: "The supervisor",
+    explanation: "It's up to you.",
+  }
+}
+
+pub fn new_section(office: TestClient, name: Str) -> Text {
+  (tamil, sinhala) = (script("Tamil {name}"), script("Sinhala {name}"))
+  office.send(Server.sections.add(NewSection { name, tamil, sinhala }))
+}
+
+// Gives a section from `new_section` its second Tamil wording.
+pub fn rewrite_tamil(office: TestClient, id: Str, name: Str) {
+  change = Edit.of(script("Tamil {name}"), script("Plainer {name}"))
+  _ = office.send(Server.sections.rewrite(id, :tamil, change))
+}
+
+fn names(office: TestClient) -> List<Text> {
+  office.send(Server.sections.list()).map(section => section.heading.name)
+}
+
 test "a new crèche's form is empty, and only a supervisor can open it" with test_tabs {
   play(() => {
     expect supervisor().open_tab("/sections").is_visible("The form has no sections yet.")
     expect joined("ann").send(Server.sections.list()) fails e and e.kind is :forbidden
+  })
+}
+
+test "a rewrite changes one language, and doesn't overwrite another supervisor's" {
+  play(() => {
+    office = supervisor()
+    id = new_section(office, "Photos")
+    rewrite_tamil(office, id, "Photos")
+    late = Edit.of(script("Tamil Photos"), script("Late"))
+    expect office.send(Server.sections.rewrite(id, :tamil, late)) fails e
+      and e.code == "changed_elsewhere"
+    expect office.send(Server.sections.list())[0].heading
+      == Heading { name: "Photos", tamil: "Plainer Photos", sinhala: "Sinhala Photos" }
+  })
+}
+
+test "a wrong reply can't read the same as the right one" {
+  play(() => {
+    office = supervisor()
+    unclear = Script { ..script("Photos"), other_wrong_reply: " the parent " }
+    section = NewSection { name: "Photos", tamil: script("Photos"), sinhala: unclear }
+    expect office.send(Server.sections.add(section)) fails e and e.message.contains("different")
+
+    (id, change) = (new_section(office, "Photos"), Edit.of(script("Tamil Photos"), unclear))
+    expect office.send(Server.sections.rewrite(id, :tamil, change)) fails e
+      and e.message.contains("different")
+  })
+}
+
+test "sections are put in order, and a new one goes last" {
+  play(() => {
+    office = supervisor()
+    ids = ["Photos", "Meals", "Walks"].map(name => new_section(office, name))
+    office.send(Server.sections.move(ids[2], ids[1]))
+    expect names(office) == ["Photos", "Walks", "Meals"]
+    office.send(Server.sections.move(ids[0], none))
+    _ = new_section(office, "Medicine")
+    expect names(office) == ["Walks", "Meals", "Photos", "Medicine"]
   })
 }

@@ -2,20 +2,24 @@
 import server/members
 import server/saved_state
 import server/store
+import ./consent_form { Name, Section, Wording }
 import ./roles { Role }
-
-// A form shows the message that follows each `where`.
-pub type Name = Text
-  where not it.is_blank() and it.char_count() <= 100, "Enter a name of up to 100 characters."
-
-pub data Section { name: Name }
 
 pub type State {
   pub names: store.Table<Text, Name> = store.Table(),  // the staff's, by account id
   pub sections: store.Table<Text, Section> = store.Table(),
+  pub wordings: store.Table<Text, Wording> = store.Table(),
 }
 
 pub State is store.Tables
+
+pub fn State.wording(self, id: Str) -> Wording {
+  @wordings.get(id) else panic("a wording is never removed")
+}
+
+pub fn State.sections_in_order(self) -> List<(Text, Section)> {
+  @sections.all().to_list().sorted_by(((_, section)) => section.position)
+}
 
 pub const database = saved_state.Database<State>.new()
 
@@ -35,14 +39,19 @@ pub State is saved_state.Stored {
 
   // This runs after every change. If a rule is broken, nothing is saved.
   fn rules(before: State, after: State, edit tx: saved_state.Tx) {
-    State { names, sections } = after
+    State { names, sections, wordings } = after
     is_supervisor = tx.role >= Role.supervisor.rank()
 
     same_names = names.all_changes(before.names, (id, _, _) => id == tx.user_id)
     tx.guard_rule("only a supervisor names other staff", is_supervisor or same_names)
 
     same_form = sections.all_changes(before.sections, (_, _, _) => false)
+      and wordings.all_changes(before.wordings, (_, _, _) => false)
     kept_form = tx.keeps_rule("only a supervisor writes the form", is_supervisor or same_form)
     proved require kept_form
+
+    same_wordings = wordings.all_old_rows(before.wordings, _ => false)
+    kept_wordings = tx.keeps_rule("the words that were read are never changed", same_wordings)
+    proved require kept_wordings
   }
 }

@@ -12,6 +12,6 @@ view SectionsScreen() at "/sections" in Shell {
     <p class="empty">{translate("The form has no sections yet.")}</p>
   }
   <ul class="list">
-    for section in @listed { <li>{section.name}</li> }
+    for section in @listed { <li>{section.heading.name}</li> }
   </ul>
 }
