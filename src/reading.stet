@@ -1,0 +1,171 @@
+// One go at one section for one child: the parent's replies, their answer, and its witness. These
+// are the rules of consent, on plain values.
+import calls
+import ./consent_form { Sentence }
+
+// Which of the staff did something, and when.
+pub data Stamp { staff_id: Text, at: Moment }
+
+// What a parent said to the question: one of its replies, that they don't know, or their own words.
+pub type Reply = listed(Sentence) | unsure | other(Sentence)
+
+pub data Attempt { asked: Stamp, wording_id: Text, reply: Reply, is_correct: Bool }
+
+pub type Choice = yes | no
+
+pub data Answer { recorded: Stamp, witnessed: Stamp? = none }
+
+// Things are only ever added to a reading. So a parent who takes back their yes has both answers,
+// and the no counts. A reading that's set aside can't lead to a yes, but still takes a no.
+pub data Reading {
+  child_id: Text,
+  section_id: Text,
+  attempts: List<Attempt> = [],
+  yes: Answer? = none,
+  no: Answer? = none,
+  set_aside: Stamp? = none,
+}
+  where (yes is none or ends_correctly(attempts))
+    and has_fair_witness(yes, attempts)
+    and has_fair_witness(no, attempts)
+
+fn ends_correctly(attempts: [Attempt]) -> Bool {
+  claim result == (attempts.size > 0 and attempts[attempts.size - 1].is_correct)
+
+  attempts.last()?.is_correct else false
+}
+
+fn has_fair_witness(answer: Answer?, attempts: [Attempt]) -> Bool {
+  given = answer else return true
+  witness = given.witnessed else return true
+  witness.staff_id != given.recorded.staff_id
+    and attempts.all(attempt => attempt.asked.staff_id != witness.staff_id)
+}
+
+pub type Stage = unread | misunderstood | understood | waiting(Choice) | witnessed(Choice)
+
+pub fn Reading.stage(self) -> Stage {
+  if @no is some(no) { return no.stage(:no) }
+  if @set_aside is not none or @attempts.is_empty() { return :unread }
+  if @yes is some(yes) { return yes.stage(:yes) }
+  if ends_correctly(@attempts) { :understood } else { :misunderstood }
+}
+
+fn Answer.stage(self, choice: Choice) -> Stage {
+  if @witnessed is none { :waiting(choice) } else { :witnessed(choice) }
+}
+
+// The answer that counts.
+pub fn Reading.answer(self) -> Answer? {
+  if @no is not none or @set_aside is not none { @no } else { @yes }
+}
+
+// Whether the question can still be asked at this reading.
+pub fn Reading.is_open(self) -> Bool { @yes is none and @no is none and @set_aside is none }
+
+pub fn Reading.gives_permission(self) -> Bool {
+  // A child is never treated as having permission unless their parent understood, said yes in
+  // front of someone who hadn't read to them, and hasn't said no.
+  claim if result {
+    @no is none
+      and (any attempt in @attempts { attempt.is_correct })
+      and @yes is some(yes)
+      and yes.witnessed is some(witness)
+      and witness.staff_id != yes.recorded.staff_id
+      and every attempt in @attempts { attempt.asked.staff_id != witness.staff_id }
+  }
+
+  @stage() == :witnessed(:yes)
+}
+
+pub fn Reading.add_attempt(edit self, take attempt: Attempt) {
+  require @is_open()
+
+  @attempts.push(attempt)
+}
+
+pub fn Reading.say_yes(edit self, recorded: Stamp) {
+  claim succeeds == ((old self).is_open() and ends_correctly(old @attempts))
+  claim if succeeds { @stage() == :waiting(:yes) }
+
+  if @no is not none {
+    fail calls.invalid("The parent has said no. For a yes, read the section again.")
+  }
+
+  if @set_aside is not none {
+    fail calls.invalid("This reading was set aside. Read the section again.")
+  }
+
+  if @yes is not none {
+    fail calls.invalid("The parent's yes has already been recorded.")
+  }
+
+  if not ends_correctly(@attempts) {
+    fail calls.invalid("A yes can be recorded only after the question is answered correctly.")
+  }
+
+  @yes = Answer { recorded }
+}
+
+pub fn Reading.say_no(edit self, recorded: Stamp) fails nothing {
+  claim @stage() is :waiting(:no) | :witnessed(:no)
+
+  if @no is none { @no = Answer { recorded } }
+}
+
+pub fn Reading.may_witness(self, staff_id: Str) -> Bool {
+  @answer()?.recorded.staff_id != staff_id
+    and not @attempts.any(attempt => attempt.asked.staff_id == staff_id)
+}
+
+// `heard` is what the witness is confirming, which may no longer be the parent's answer.
+pub fn Reading.witness(edit self, heard: Choice, witnessed: Stamp) {
+  claim succeeds
+    == ((old self).stage() == :waiting(heard) and (old self).may_witness(witnessed.staff_id))
+  claim if succeeds { @stage() == :witnessed(heard) }
+
+  if @stage() == :witnessed(heard) {
+    fail calls.invalid("This answer has already been witnessed.")
+  }
+
+  if @stage() != :waiting(heard) { fail answer_changed() }
+  if not @may_witness(witnessed.staff_id) {
+    fail calls.forbidden(
+      "You read this section or recorded its answer, so someone else has to witness it."
+    )
+  }
+
+  match heard {
+    :yes => if edit @yes is some(yes) { yes.witnessed = witnessed }
+    :no => if edit @no is some(no) { no.witnessed = witnessed }
+  }
+}
+
+pub fn answer_changed() -> calls.CallError {
+  calls.invalid("The parent's answer has changed since you saw it.")
+}
+
+// This is for a wrong tap, a yes that the witness didn't hear, or a reading that so many of the
+// staff have helped with that none is left to witness it.
+pub fn Reading.put_aside(edit self, stamp: Stamp) {
+  // It can't be used to be rid of a no, or of an answer that's been witnessed.
+  claim if (old self).stage() is :waiting(:no) | :witnessed(_) { fails }
+
+  if @stage() is :waiting(:no) | :witnessed(_) {
+    fail calls.invalid("The parent's answer stands, so this reading can't be set aside.")
+  }
+
+  if @set_aside is none { @set_aside = stamp }
+}
+
+// Returns the one of a child's readings of a section that says where things stand. An answer stands
+// until a later one replaces it. The readings are in the order that they began.
+pub fn standing(readings: [Reading]) -> Reading? {
+  claim if readings.last() is some(latest) and latest.no is not none { result == latest }
+
+  if readings.last_where(reading => reading.answer() is not none) is some(answered) {
+    return answered
+  }
+
+  readings.last()
+}

@@ -1,0 +1,61 @@
+pub fn stamp(staff_id: Str) -> Stamp { Stamp { staff_id, at: Moment.epoch() } }
+
+pub fn attempt(staff_id: Str, is_correct: Bool) -> Attempt {
+  reply: Reply = if is_correct { :listed("The parent") } else { :unsure }
+  Attempt { asked: stamp(staff_id), wording_id: "ta", reply, is_correct }
+}
+
+pub fn reading_with(attempts: [Attempt]) -> Reading {
+  Reading { child_id: "kavin", section_id: "photos", attempts }
+}
+
+fn waiting_yes() -> Reading {
+  var reading = reading_with([attempt("ann", false), attempt("bo", true)])
+  reading.say_yes(stamp("cy"))
+  reading
+}
+
+test "a yes needs the latest reply to be correct" {
+  var reading = reading_with([])
+  expect reading.say_yes(stamp("ann")) fails _
+  reading.add_attempt(attempt("ann", true))
+  reading.add_attempt(attempt("ann", false))
+  expect reading.say_yes(stamp("ann")) fails _
+  reading.add_attempt(attempt("ann", true))
+  reading.say_yes(stamp("ann"))
+  expect reading.stage() == :waiting(:yes) and not reading.gives_permission()
+}
+
+test "the witness is nobody who read, even unsuccessfully, or who recorded the answer" {
+  var reading = waiting_yes()
+  expect reading.witness(:yes, stamp(each("ann", "bo", "cy"))) fails e and e.kind is :forbidden
+  reading.witness(:yes, stamp("di"))
+  expect reading.gives_permission()
+}
+
+test "a no ends a permission at once, and its witness is no reader either" {
+  var reading = waiting_yes()
+  reading.witness(:yes, stamp("di"))
+  reading.say_no(stamp("di"))
+  expect not reading.gives_permission()
+  expect reading.witness(:no, stamp(each("ann", "bo", "di"))) fails e and e.kind is :forbidden
+  reading.witness(:no, stamp("ed"))
+  reading.say_no(stamp("ann"))
+  expect reading.stage() == :witnessed(:no)
+}
+
+test "a yes that's been set aside can't be witnessed, but the parent can still say no" {
+  var reading = waiting_yes()
+  reading.put_aside(stamp("di"))
+  expect reading.witness(:yes, stamp("di")) fails _
+  reading.say_no(stamp("ann"))
+  expect reading.stage() == :waiting(:no)
+}
+
+test "a no stands while the section is read again" {
+  var refused = reading_with([])
+  refused.say_no(stamp("ann"))
+  expect standing([]) is none
+  expect standing([copy refused, reading_with([attempt("ann", true)])]) == refused
+  expect standing([refused, waiting_yes()]) == waiting_yes()
+}
