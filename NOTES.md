@@ -30,3 +30,4 @@ A *reading* is one go at one section for one child: the parent's replies, their 
 - After a no, a yes takes a new reading with a new correct reply. The no stands meanwhile.
 - Each child has their own form, so a parent of two answers twice.
 - A section is added in both languages at once. After that, each language is rewritten by itself.
+- A child has one answering parent. Two parents can't share both a name and a home, nor two of a parent's children a name.

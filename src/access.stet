@@ -1,12 +1,35 @@
 // Who may see and do what. An export that's only for supervisors says so by taking a `Supervisor`.
 import calls
 import server/backend { User }
+import server/private_rows { Private }
 import ./consent_form { Section }
 import ./roles
-import ./state { State }
+import ./state { Child, Parent, State }
 
 pub fn is_supervisor(user: User) -> Bool { roles.with_rank(user.role) is :supervisor }
 
 pub fn section(db: State, id: Str) -> Section {
   db.sections.get(id) else fail calls.not_found("There's no such section.")
+}
+
+// Only invited staff have accounts, and they all care for every child. So any User may read a
+// family's rows, and code that has no User, such as an export for visitors, can't.
+pub fn open<T: Copy + Owned>(_user: User, stored: Private<T>) -> T {
+  stored.read(private_rows.read_as(stored.owner)) else panic("that's the row's own Reader")
+}
+
+pub fn parent(db: State, user: User, id: Str) -> Parent {
+  open(user, db.parents.get(id) else fail calls.not_found("There's no such parent."))
+}
+
+pub fn parents(db: State, user: User) -> List<(Text, Parent)> {
+  db.parents.all().map(row => (row.key(), open(user, row.value())))
+}
+
+pub fn child(db: State, user: User, id: Str) -> Child {
+  open(user, db.children.get(id) else fail calls.not_found("There's no such child."))
+}
+
+pub fn children(db: State, user: User) -> List<(Text, Child)> {
+  db.children.all().map(row => (row.key(), open(user, row.value())))
 }

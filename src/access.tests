@@ -2,6 +2,7 @@ import server/access_test { Customer }
 import server/scenarios { anonymous }
 import server/two_worlds
 import ./account { joined, supervisor }
+import ./families { new_child }
 import ./main { play }
 import ./people { invited }
 
@@ -27,6 +28,20 @@ test "only a supervisor can tell what a caregiver's email address is" with scena
   })
 }
 
+test "neither a visitor nor someone who has left can tell that a child is enrolled" with scenarios {
+  set_time_limit(5m)
+  two_worlds.run(play, worlds => {
+    (office, (leaver, leaver_id)) = (supervisor(), invited("bo"))
+    office.send(Server.people.set_disabled(leaver_id, true))
+    selvi = families.ParentDetails { name: "Selvi", home: "Line 4", language: :tamil }
+    _ = worlds.secretly(
+      owner: office,
+      outsiders: [leaver, anonymous()],
+      () => office.post_call(Server.families.enrol("Kavin", selvi)),
+    )
+  })
+}
+
 fn set_up_staff(name: Str) -> Customer {
   (caregiver, signed_out, office) = (joined(name), joined("old-{name}"), supervisor())
   expect signed_out.post("/_calls/sign_out", "").status() == 204
@@ -35,7 +50,10 @@ fn set_up_staff(name: Str) -> Customer {
   Customer {
     people: [caregiver],
     staff: [office],
-    staff_only: ["/_calls/people/*", "/_calls/sections/*"],
+    staff_only: [
+      "/_calls/people/*", "/_calls/sections/*", "/_calls/families/correct",
+      "/_calls/families/set_left",
+    ],
     refused: [(signed_out, needs_an_account), (leaver, needs_an_account)],
   }
 }

@@ -1,14 +1,25 @@
 // What the server saves, and the rules that every change to it has to follow.
 import server/members
+import server/private_rows { Private }
 import server/saved_state
 import server/store
+import ../share/language { Language }
 import ./consent_form { Name, Section, Wording }
 import ./roles { Role }
+
+// `home` is their division and line room, which tells apart two parents with the same name.
+pub data Parent { name: Name, home: Name, language: Language }
+
+pub data Child { name: Name, parent_id: Text, has_left: Bool = false }
 
 pub type State {
   pub names: store.Table<Text, Name> = store.Table(),  // the staff's, by account id
   pub sections: store.Table<Text, Section> = store.Table(),
   pub wordings: store.Table<Text, Wording> = store.Table(),
+
+  // The owner of each of these rows is the parent's id. Exports read them through access.stet.
+  pub parents: store.Table<Text, Private<Parent>> = store.Table(),
+  pub children: store.Table<Text, Private<Child>> = store.Table(),
 }
 
 pub State is store.Tables
@@ -39,7 +50,7 @@ pub State is saved_state.Stored {
 
   // This runs after every change. If a rule is broken, nothing is saved.
   fn rules(before: State, after: State, edit tx: saved_state.Tx) {
-    State { names, sections, wordings } = after
+    State { names, sections, wordings, parents, children } = after
     is_supervisor = tx.role >= Role.supervisor.rank()
 
     same_names = names.all_changes(before.names, (id, _, _) => id == tx.user_id)
@@ -53,5 +64,11 @@ pub State is saved_state.Stored {
     same_wordings = wordings.all_old_rows(before.wordings, _ => false)
     kept_wordings = tx.keeps_rule("the words that were read are never changed", same_wordings)
     proved require kept_wordings
+
+    same_families = parents.all_old_rows(before.parents, _ => false)
+      and children.all_old_rows(before.children, _ => false)
+    kept_families =
+      tx.keeps_rule("only a supervisor changes a family", is_supervisor or same_families)
+    proved require kept_families
   }
 }

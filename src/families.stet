@@ -1,0 +1,102 @@
+// The parents and children at the crèche.
+import calls { Edit }
+import unicode
+import server/backend { Tx, User }
+import server/private_rows { Private }
+import ../share/language { Language }
+import ./access
+import ./consent_form { Name }
+import ./roles { Supervisor }
+import ./state { Child, Parent, State }
+
+pub data ParentDetails { name: Name, home: Name, language: Language }
+
+pub fn details_of(parent: Parent) -> ParentDetails {
+  ParentDetails { name: parent.name, home: parent.home, language: parent.language }
+}
+
+pub data ListedParent { key id: Text, details: ParentDetails }
+
+export query parents(user: User, db: State) -> List<ListedParent> {
+  access.parents(db, user).map(((id, parent)) => ListedParent { id, details: details_of(parent) })
+}
+
+// Adds a child whose parent is new to the crèche, and returns the child's id.
+export mutation enrol(
+  user: User,
+  edit db: State,
+  edit tx: Tx,
+  child_name: Name,
+  parent: ParentDetails,
+) -> Text {
+  parent_id = tx.new_id()
+  save_parent(edit db, user, parent_id, parent)
+  id = tx.new_id()
+  save_child(edit db, user, id, Child { name: child_name, parent_id })
+  id
+}
+
+export mutation enrol_sibling(
+  user: User,
+  edit db: State,
+  edit tx: Tx,
+  child_name: Name,
+  parent_id: Text,
+) -> Text {
+  _ = access.parent(db, user, parent_id)
+  id = tx.new_id()
+  save_child(edit db, user, id, Child { name: child_name, parent_id })
+  id
+}
+
+pub data Family { child_name: Name, parent: ParentDetails }
+
+export mutation correct(
+  supervisor: Supervisor,
+  edit db: State,
+  id: Text,
+  change: Edit<Family>,
+) -> Family {
+  user = User.of_staff(supervisor)
+  child = access.child(db, user, id)
+  parent = details_of(access.parent(db, user, child.parent_id))
+  family = change.over(Family { child_name: child.name, parent })
+  save_parent(edit db, user, child.parent_id, family.parent)
+  save_child(edit db, user, id, Child { ..child, name: family.child_name })
+  family
+}
+
+export mutation set_left(supervisor: Supervisor, edit db: State, id: Text, has_left: Bool) {
+  user = User.of_staff(supervisor)
+  child = access.child(db, user, id)
+  save_child(edit db, user, id, Child { ..child, has_left })
+}
+
+// A parent who was listed twice would have two first attempts at each question.
+fn save_parent(edit db: State, user: User, id: Str, details: ParentDetails) {
+  ParentDetails { name, home, language } = details
+  is_listed = access.parents(db, user).any(((other_id, other)) => {
+    other_id != id and is_same(other.name, name) and is_same(other.home, home)
+  })
+
+  if is_listed {
+    fail calls.invalid("A parent with that name and home is already listed.")
+  }
+
+  db.parents.put(id, Private(id, Parent { name, home, language }))
+}
+
+// A child who was listed twice could have a yes on one form and a no on the other.
+fn save_child(edit db: State, user: User, id: Str, child: Child) {
+  is_listed = access.children(db, user).any(((other_id, other)) => {
+    other_id != id and other.parent_id == child.parent_id and is_same(other.name, child.name)
+  })
+
+  if is_listed {
+    fail calls.invalid("This parent already has a child with that name.")
+  }
+
+  db.children.put(id, Private(child.parent_id, child))
+}
+
+fn is_same(a: Str, b: Str) -> Bool { unicode.name_key(a) == unicode.name_key(b) }

@@ -1,0 +1,63 @@
+import server/scenarios { TestClient, kill, start }
+import ./account { joined, supervisor }
+import ./main { play }
+
+with scenarios
+
+fn parent_named(name: Str, language: Language = :tamil) -> ParentDetails {
+  ParentDetails { name, home: "Line 4", language }
+}
+
+// Enrols a child and their parent, and returns the child's id.
+pub fn new_child(staff: TestClient, name: Str, parent: Str, language: Language = :tamil) -> Text {
+  staff.send(Server.families.enrol(name, parent_named(parent, language)))
+}
+
+pub fn new_sibling(staff: TestClient, name: Str, parent: Str) -> Text {
+  listed = staff.send(Server.families.parents()).filter(it => it.details.name == parent)
+  staff.send(Server.families.enrol_sibling(name, listed[0].id))
+}
+
+test "a parent is listed once, and so is each of their children" {
+  play(() => {
+    ann = joined("ann")
+    _ = new_child(ann, "Kavin", "Selvi")
+    _ = new_sibling(ann, "Nila", "Selvi")
+    expect new_child(ann, "Abi", " selvi") fails e and e.message.contains("already listed")
+    expect new_sibling(ann, "KAVIN", "Selvi") fails e and e.message.contains("already has a child")
+    expect ann.send(Server.families.enrol_sibling("Abi", "nobody")) fails e and e.kind is :not_found
+
+    namesake = ParentDetails { ..parent_named("Selvi"), home: "Line 9" }
+    _ = ann.send(Server.families.enrol("Kavin", namesake))
+    expect ann.send(Server.families.parents()).map(it => it.details.home) == ["Line 4", "Line 9"]
+  })
+}
+
+test "a child is enrolled once, even if that's sent again after a restart" {
+  play(() => {
+    ann = joined("ann")
+    same_call = ann.with_header("idempotency-key", "k1")
+    id = new_child(same_call, "Kavin", "Selvi")
+    kill()
+    start([])
+    expect new_child(same_call, "Kavin", "Selvi") == id
+    expect ann.send(Server.families.parents()).size == 1
+  })
+}
+
+test "only a supervisor corrects a family's details, or says that a child has left" {
+  play(() => {
+    ann = joined("ann")
+    kavin = new_child(ann, "Kavin", "Selvi")
+    corrected = parent_named("Selvarani", :sinhala)
+    change = Edit.of(
+      Family { child_name: "Kavin", parent: parent_named("Selvi") },
+      Family { child_name: "Kavin", parent: corrected },
+    )
+
+    expect ann.send(Server.families.correct(kavin, change)) fails e and e.kind is :forbidden
+    expect ann.send(Server.families.set_left(kavin, true)) fails e and e.kind is :forbidden
+    _ = supervisor().send(Server.families.correct(kavin, change))
+    expect ann.send(Server.families.parents()).map(it => it.details) == [corrected]
+  })
+}
