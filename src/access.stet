@@ -3,6 +3,7 @@ import calls
 import server/backend { User }
 import server/private_rows { Private }
 import ./consent_form { Section }
+import ./reading { History, Reading }
 import ./roles
 import ./state { Child, Parent, State }
 
@@ -32,4 +33,13 @@ pub fn child(db: State, user: User, id: Str) -> Child {
 
 pub fn children(db: State, user: User) -> List<(Text, Child)> {
   db.children.all().map(row => (row.key(), open(user, row.value())))
+}
+
+pub fn reading(db: State, user: User, id: Str) -> Reading {
+  open(user, db.readings.get(id) else fail calls.not_found("There's no such reading."))
+}
+
+pub fn readings(db: State, user: User, child_id: Str, section_id: Str) -> History {
+  rows = db.readings.all_with_key(it => it.child_and_section, (child_id, section_id)).to_list()
+  rows.map(((id, stored)) => (id, open(user, stored)))
 }

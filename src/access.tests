@@ -2,9 +2,11 @@ import server/access_test { Customer }
 import server/scenarios { anonymous }
 import server/two_worlds
 import ./account { joined, supervisor }
+import ./creche { Item, right }
 import ./families { new_child }
 import ./main { play }
 import ./people { invited }
+import ./sections { new_section, script }
 
 // This finds each export by itself. All of the staff work on the same families, so what it tests is
 // that visitors, caregivers and those who have left are kept out of what isn't for them.
@@ -47,6 +49,17 @@ fn set_up_staff(name: Str) -> Customer {
   expect signed_out.post("/_calls/sign_out", "").status() == 204
   (leaver, leaver_id) = invited("left-{name}", :supervisor)
   office.send(Server.people.set_disabled(leaver_id, true))
+  agreed = Item {
+    child_id: new_child(caregiver, name, name),
+    section_id: new_section(office, name),
+  }
+
+  understood = Item { ..agreed, section_id: new_section(office, "more-{name}") }
+  agreed.agree(caregiver)
+  understood.reply(caregiver, right)
+  refused = Item { ..agreed, section_id: new_section(office, "last-{name}") }
+  refused.say_no(office)
+  refused.witness(caregiver, :no)
   Customer {
     people: [caregiver],
     staff: [office],

@@ -30,10 +30,8 @@ export mutation enrol(
   parent: ParentDetails,
 ) -> Text {
   parent_id = tx.new_id()
-  save_parent(edit db, user, parent_id, parent)
-  id = tx.new_id()
-  save_child(edit db, user, id, Child { name: child_name, parent_id })
-  id
+  db.parents.insert(parent_id, parent_row(db, user, parent_id, parent))
+  add_child(edit db, edit tx, user, Child { name: child_name, parent_id })
 }
 
 export mutation enrol_sibling(
@@ -44,8 +42,12 @@ export mutation enrol_sibling(
   parent_id: Text,
 ) -> Text {
   _ = access.parent(db, user, parent_id)
+  add_child(edit db, edit tx, user, Child { name: child_name, parent_id })
+}
+
+fn add_child(edit db: State, edit tx: Tx, user: User, child: Child) -> Text {
   id = tx.new_id()
-  save_child(edit db, user, id, Child { name: child_name, parent_id })
+  db.children.insert(id, child_row(db, user, id, child))
   id
 }
 
@@ -61,19 +63,18 @@ export mutation correct(
   child = access.child(db, user, id)
   parent = details_of(access.parent(db, user, child.parent_id))
   family = change.over(Family { child_name: child.name, parent })
-  save_parent(edit db, user, child.parent_id, family.parent)
-  save_child(edit db, user, id, Child { ..child, name: family.child_name })
+  db.parents.put(child.parent_id, parent_row(db, user, child.parent_id, family.parent))
+  db.children.put(id, child_row(db, user, id, Child { ..child, name: family.child_name }))
   family
 }
 
 export mutation set_left(supervisor: Supervisor, edit db: State, id: Text, has_left: Bool) {
-  user = User.of_staff(supervisor)
-  child = access.child(db, user, id)
-  save_child(edit db, user, id, Child { ..child, has_left })
+  child = access.child(db, User.of_staff(supervisor), id)
+  db.children.put(id, Private(child.parent_id, Child { ..child, has_left }))
 }
 
 // A parent who was listed twice would have two first attempts at each question.
-fn save_parent(edit db: State, user: User, id: Str, details: ParentDetails) {
+fn parent_row(db: State, user: User, id: Str, details: ParentDetails) -> Private<Parent> {
   ParentDetails { name, home, language } = details
   is_listed = access.parents(db, user).any(((other_id, other)) => {
     other_id != id and is_same(other.name, name) and is_same(other.home, home)
@@ -83,11 +84,11 @@ fn save_parent(edit db: State, user: User, id: Str, details: ParentDetails) {
     fail calls.invalid("A parent with that name and home is already listed.")
   }
 
-  db.parents.put(id, Private(id, Parent { name, home, language }))
+  Private(id, Parent { name, home, language })
 }
 
 // A child who was listed twice could have a yes on one form and a no on the other.
-fn save_child(edit db: State, user: User, id: Str, child: Child) {
+fn child_row(db: State, user: User, id: Str, child: Child) -> Private<Child> {
   is_listed = access.children(db, user).any(((other_id, other)) => {
     other_id != id and other.parent_id == child.parent_id and is_same(other.name, child.name)
   })
@@ -96,7 +97,7 @@ fn save_child(edit db: State, user: User, id: Str, child: Child) {
     fail calls.invalid("This parent already has a child with that name.")
   }
 
-  db.children.put(id, Private(child.parent_id, child))
+  Private(child.parent_id, child)
 }
 
 fn is_same(a: Str, b: Str) -> Bool { unicode.name_key(a) == unicode.name_key(b) }

@@ -9,9 +9,9 @@ import ./roles { Role }
 // Returns someone whom the supervisor has invited, and their account's id.
 pub fn invited(name: Str, role: Role = :caregiver) -> (TestClient, Text) {
   (admin, since) = (supervisor(), checkpoint())
-  admin.send(Server.people.invite(name, "{name}@example.com", role))
+  admin.send(Server.people.invite(name, "{name.lower_ascii()}@example.com", role))
   anonymous().send(Server.reset.set_password(mailed_code(name, since), "a-password"))
-  (signed_in(name), id_of(admin, name))
+  (signed_in(name), id_of(admin, name.lower_ascii()))
 }
 
 fn id_of(staff: TestClient, name: Str) -> Text {

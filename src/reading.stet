@@ -158,14 +158,16 @@ pub fn Reading.put_aside(edit self, stamp: Stamp) {
   if @set_aside is none { @set_aside = stamp }
 }
 
-// Returns the one of a child's readings of a section that says where things stand. An answer stands
-// until a later one replaces it. The readings are in the order that they began.
-pub fn standing(readings: [Reading]) -> Reading? {
-  claim if readings.last() is some(latest) and latest.no is not none { result == latest }
+// A child's readings of one section, with their ids, in the order that they began.
+pub type History = List<(Text, Reading)>
 
-  if readings.last_where(reading => reading.answer() is not none) is some(answered) {
+// Returns the reading that says where things stand. An answer stands until a later one replaces it.
+pub fn standing(history: History) -> (Text, Reading)? {
+  claim if history.last() is some(latest) and latest.1.no is not none { result == latest }
+
+  if history.last_where(((_, reading)) => reading.answer() is not none) is some(answered) {
     return answered
   }
 
-  readings.last()
+  history.last()
 }

@@ -56,6 +56,7 @@ test "a no stands while the section is read again" {
   var refused = reading_with([])
   refused.say_no(stamp("ann"))
   expect standing([]) is none
-  expect standing([copy refused, reading_with([attempt("ann", true)])]) == refused
-  expect standing([refused, waiting_yes()]) == waiting_yes()
+  expect standing([("first", refused), ("second", reading_with([attempt("ann", true)]))])?.0
+    == "first"
+  expect standing([("first", refused), ("second", waiting_yes())])?.0 == "second"
 }

@@ -3,8 +3,10 @@ import server/backend
 import server/http
 import ./account
 import ./account_mail
+import ./consent
 import ./families
 import ./people
+import ./prompts
 import ./reset
 import ./sections
 import ./state { database }
@@ -18,8 +20,10 @@ pub fn config() -> http.Config {
 // A file's add_routes serves its queries and mutations.
 pub fn add(edit router: backend.Router) {
   account.add_routes(edit router)
+  consent.add_routes(edit router)
   families.add_routes(edit router)
   people.add_routes(edit router)
+  prompts.add_routes(edit router)
   reset.add_routes(edit router)
   sections.add_routes(edit router)
   backend.add_sign_out(edit router, database)

@@ -5,12 +5,23 @@ import server/saved_state
 import server/store
 import ../share/language { Language }
 import ./consent_form { Name, Section, Wording }
+import ./reading { Reading }
+import ./record_rules
 import ./roles { Role }
 
 // `home` is their division and line room, which tells apart two parents with the same name.
 pub data Parent { name: Name, home: Name, language: Language }
 
 pub data Child { name: Name, parent_id: Text, has_left: Bool = false }
+
+pub data ReadingIndexes { child_and_section: store.Index<(Text, Text)> }
+
+pub ReadingIndexes is store.Indexes<Text, Private<Reading>> {
+  fn add_keys(edit self, _id: Text, stored: Private<Reading>) {
+    row = stored.read_for_index(@child_and_section)
+    @child_and_section.add((row.child_id, row.section_id))
+  }
+}
 
 pub type State {
   pub names: store.Table<Text, Name> = store.Table(),  // the staff's, by account id
@@ -20,6 +31,7 @@ pub type State {
   // The owner of each of these rows is the parent's id. Exports read them through access.stet.
   pub parents: store.Table<Text, Private<Parent>> = store.Table(),
   pub children: store.Table<Text, Private<Child>> = store.Table(),
+  pub readings: store.Table<Text, Private<Reading>, store.InMemory, ReadingIndexes> = store.Table(),
 }
 
 pub State is store.Tables
@@ -50,7 +62,7 @@ pub State is saved_state.Stored {
 
   // This runs after every change. If a rule is broken, nothing is saved.
   fn rules(before: State, after: State, edit tx: saved_state.Tx) {
-    State { names, sections, wordings, parents, children } = after
+    State { names, sections, wordings, parents, children, readings: _ } = after
     is_supervisor = tx.role >= Role.supervisor.rank()
 
     same_names = names.all_changes(before.names, (id, _, _) => id == tx.user_id)
@@ -70,5 +82,32 @@ pub State is saved_state.Stored {
     kept_families =
       tx.keeps_rule("only a supervisor changes a family", is_supervisor or same_families)
     proved require kept_families
+
+    only_added_to = all_readings(before, after, (earlier, later) => {
+      record_rules.only_adds(earlier, later, tx.user_id)
+    })
+
+    kept_record = tx.keeps_rule("the record is only added to, in one's own name", only_added_to)
+    proved require kept_record
+
+    marked_truly = all_readings(before, after, (earlier, later) => {
+      record_rules.marks_truly(earlier, later, wordings)
+    })
+
+    kept_marks = tx.keeps_rule("only the section's right reply is marked correct", marked_truly)
+    proved require kept_marks
   }
+}
+
+// Tests each reading that has changed. A new one is compared with a blank, and a removed one fails.
+fn all_readings(before: State, after: State, rule: fn(Reading, Reading) -> Bool) -> Bool {
+  after.readings.all_changes(before.readings, (_, old_row, new_row) => {
+    stored = new_row else return false
+    later = stored.read(private_rows.read_as(stored.owner)) else return false
+    if old_row is some(previous) {
+      previous.read(private_rows.read_as(previous.owner)) is some(earlier) and rule(earlier, later)
+    } else {
+      rule(Reading { child_id: later.child_id, section_id: later.section_id }, later)
+    }
+  })
 }

@@ -1,6 +1,7 @@
 // These tests break each rule on purpose. The mutations never do, so nothing else would notice if
 // a rule were weakened or removed.
 
+import ./reading { Answer, Attempt, attempt, reading_with, stamp }
 import ./sections { script }
 
 fn photos() -> Section {
@@ -17,12 +18,23 @@ fn wording(section_id: Str) -> Wording {
   }
 }
 
+// Ann has read the section to Kavin's mother, who didn't know the answer.
 fn sample_state() -> State {
   var db = State {}
   db.sections.insert("photos", photos())
   db.wordings.insert("ta", wording("photos"))
+  db.children.insert("kavin", Private("selvi", Child { name: "Kavin", parent_id: "selvi" }))
+  put_reading(edit db, reading_with([attempt("ann", false)]))
   db
 }
+
+fn put_reading(edit db: State, changed: Reading) { db.readings.put("1", Private("selvi", changed)) }
+
+fn may_save(user_id: Str, changed: Reading) -> Bool {
+  is_allowed(user_id, :supervisor, db => put_reading(edit db, changed))
+}
+
+fn second_try(added: Attempt) -> Reading { reading_with([attempt("ann", false), added]) }
 
 fn is_allowed(user_id: Str, role: Role, make_edit: fn(edit State)) -> Bool {
   before = sample_state()
@@ -49,4 +61,34 @@ test "the words that were read are never changed" {
   expect is_allowed("ann", :supervisor, db => db.wordings.put("new", wording("photos")))
   expect not is_allowed("ann", :supervisor, db => db.wordings.put("ta", wording("walks")))
   expect not is_allowed("ann", :supervisor, db => db.wordings.remove("ta"))
+}
+
+test "only a supervisor changes a family" {
+  nila = Private("selvi", Child { name: "Nila", parent_id: "selvi" })
+  expect is_allowed("ann", :caregiver, db => db.children.put("nila", nila))
+  expect not is_allowed("ann", :caregiver, db => db.children.put("kavin", nila))
+  expect is_allowed("ann", :supervisor, db => db.children.put("kavin", nila))
+}
+
+test "the record is only added to, in one's own name" {
+  expect may_save("bo", second_try(attempt("bo", true)))
+  expect not may_save("ann", second_try(attempt("bo", true)))
+  expect not may_save("ann", reading_with([attempt("ann", true)]))
+  expect not is_allowed("ann", :supervisor, db => db.readings.remove("1"))
+
+  asked = reading_with([attempt("ann", false)])
+  expect may_save("ann", Reading { ..asked, no: Answer { recorded: stamp("ann") } })
+  expect not may_save("bo", Reading { ..asked, no: Answer { recorded: stamp("ann") } })
+  forged = Answer { recorded: stamp("ann"), witnessed: stamp("bo") }
+  expect not may_save(each("ann", "bo"), Reading { ..asked, no: forged })
+}
+
+test "only the section's right reply is marked correct" {
+  right = attempt("ann", true)
+  expect not may_save("ann", second_try(Attempt { ..right, reply: :listed("The manager") }))
+  expect not may_save("ann", second_try(Attempt { ..right, is_correct: false }))
+  expect not is_allowed("ann", :supervisor, db => {
+    db.wordings.put("other", wording("walks"))
+    put_reading(edit db, second_try(Attempt { ..right, wording_id: "other" }))
+  })
 }

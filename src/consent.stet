@@ -1,0 +1,109 @@
+// Recording what a parent says. reading.stet decides what's allowed, and this finds and saves rows.
+import calls { Seen }
+import server/backend { Tx, User }
+import server/private_rows { Private }
+import ./access
+import ./consent_form { Wording }
+import ./reading { Attempt, Choice, Reading, Reply, Stage, Stamp, answer_changed, standing }
+import ./state { State }
+
+export mutation record_reply(
+  user: User,
+  edit db: State,
+  edit tx: Tx,
+  child_id: Text,
+  wording_id: Text,
+  reply: Reply,
+) {
+  wording = wording_to_read(db, user, child_id, wording_id)
+  if reply is :listed(text) and not wording.script.replies().has(text) {
+    fail calls.invalid("That isn't one of this question's replies.")
+  }
+
+  section_id = wording.section_id
+  history = access.readings(db, user, child_id, section_id)
+  var id: Text? = none, reading = Reading { child_id, section_id }
+  if history.last() is some((latest_id, latest)) {
+    if latest.stage() is :waiting(:yes) | :witnessed(:yes) {
+      fail calls.invalid("The parent's yes has already been recorded.")
+    }
+
+    if latest.is_open() { (id, reading) = (latest_id, copy latest) }
+  }
+
+  is_correct = reply == :listed(wording.script.right_reply)
+  reading.add_attempt(Attempt { asked: stamp(tx), wording_id, reply, is_correct })
+  save(edit db, edit tx, user, id, reading)
+}
+
+export mutation record_yes(user: User, edit db: State, edit tx: Tx, id: Text) {
+  var reading = access.reading(db, user, id)
+  reading.say_yes(stamp(tx))
+
+  // The question that they got right has to be the one that the section still asks.
+  correct = reading.attempts[reading.attempts.size - 1]
+  _ = wording_to_read(db, user, reading.child_id, correct.wording_id)
+  save(edit db, edit tx, user, id, reading)
+}
+
+// This takes no reading's id and no `Seen`, so a screen that's out of date can't get a no refused.
+export mutation record_no(
+  user: User,
+  edit db: State,
+  edit tx: Tx,
+  child_id: Text,
+  section_id: Text,
+) {
+  claim succeeds == ((old db).children.has(child_id) and (old db).sections.has(section_id))
+
+  _ = (access.child(db, user, child_id), access.section(db, section_id))
+  history = access.readings(db, user, child_id, section_id)
+  var id: Text? = none, reading = Reading { child_id, section_id }
+  if history.last() is some((latest_id, latest)) { (id, reading) = (latest_id, copy latest) }
+
+  reading.say_no(stamp(tx))
+  save(edit db, edit tx, user, id, reading)
+}
+
+export mutation witness(user: User, edit db: State, edit tx: Tx, id: Text, heard: Choice) {
+  var reading = access.reading(db, user, id)
+  history = access.readings(db, user, reading.child_id, reading.section_id)
+  if standing(history)?.0 != id { fail answer_changed() }
+
+  reading.witness(heard, stamp(tx))
+  save(edit db, edit tx, user, id, reading)
+}
+
+export mutation set_aside(user: User, edit db: State, edit tx: Tx, id: Text, seen: Seen<Stage>) {
+  var reading = access.reading(db, user, id)
+  seen.check_unchanged(reading.stage())
+  reading.put_aside(stamp(tx))
+  save(edit db, edit tx, user, id, reading)
+}
+
+// Returns the wording, if it's one that may be read to this child's parent now.
+fn wording_to_read(db: State, user: User, child_id: Str, wording_id: Str) -> Wording {
+  if access.child(db, user, child_id).has_left {
+    fail calls.invalid("This child has left the crèche.")
+  }
+
+  wording = db.wordings.get(wording_id) else fail calls.not_found("There's no such section.")
+  section = access.section(db, wording.section_id)
+  if section.is_retired { fail calls.invalid("This section is no longer on the form.") }
+  if section.wording_id(wording.language) != wording_id {
+    fail calls.invalid("This section has been rewritten. Read the new wording to the parent.")
+  }
+
+  wording
+}
+
+fn stamp(tx: Tx) -> Stamp { Stamp { staff_id: tx.user_id, at: tx.now } }
+
+// A reading that has no id yet is added.
+fn save(edit db: State, edit tx: Tx, user: User, id: Text?, reading: Reading) {
+  row = Private(access.child(db, user, reading.child_id).parent_id, reading)
+  match id {
+    some(saved_id) => db.readings.put(saved_id, row)
+    none => db.readings.insert(tx.new_id(), row)
+  }
+}

@@ -1,0 +1,165 @@
+// These call the server directly, as anyone with an account could.
+import tasks
+import server/scenarios { anonymous, kill, start, wait }
+import ./account { signed_in }
+import ./creche { Creche, Item, open_creche, right, wrong }
+import ./families { new_sibling }
+import ./main { play }
+import ./sections { new_section, rewrite_tamil }
+
+with scenarios
+
+test "a yes is refused until the question is answered correctly" {
+  play(() => {
+    Creche { ann, photos, .. } = open_creche()
+    for reply in [wrong, :unsure, :other("The parent")] {
+      photos.reply(ann, reply)
+      expect photos.say_yes(ann) fails e and e.message.contains("answered correctly")
+    }
+
+    expect photos.reply(ann, :listed("The child")) fails e and e.message.contains("isn't one of")
+    photos.agree(ann)
+    expect photos.progress(ann).stage == :waiting(:yes)
+    expect photos.reply(ann, wrong) fails e and e.message.contains("already been recorded")
+  })
+}
+
+test "a correct reply counts only for its own section and child" {
+  play(() => {
+    Creche { office, ann, photos, .. } = open_creche()
+    walks = Item { ..photos, section_id: new_section(office, "Walks") }
+    sister = Item { ..photos, child_id: new_sibling(ann, "Nila", "Selvi") }
+    for other in [walks, sister] {
+      other.reply(ann, wrong)
+      photos.reply(ann, right)
+      expect other.say_yes(ann) fails e and e.message.contains("answered correctly")
+    }
+  })
+}
+
+test "a no is accepted at every stage" {
+  play(() => {
+    Creche { ann, bo, photos, .. } = open_creche()
+    steps = each(0..=5)
+    if steps >= 1 { photos.reply(ann, wrong) }
+    if steps >= 2 { photos.set_aside(ann) }
+    if steps >= 3 { photos.reply(ann, right) }
+    if steps >= 4 { photos.say_yes(ann) }
+    if steps >= 5 { photos.witness(bo, :yes) }
+    photos.say_no(ann)
+    photos.say_no(bo)
+    expect photos.progress(ann).stage == :waiting(:no)
+    expect photos.set_aside(ann) fails e and e.message.contains("answer stands")
+    expect photos.say_yes(ann) fails e and e.message.contains("has said no")
+    expect photos.witness(bo, :yes) fails e and e.message.contains("has changed")
+  })
+}
+
+test "once a section is retired or a child has left, only a no is taken" {
+  play(() => {
+    Creche { office, ann, photos, .. } = open_creche()
+    photos.reply(ann, right)
+    if each(true, false) {
+      office.send(Server.sections.set_retired(photos.section_id, true))
+    } else {
+      office.send(Server.families.set_left(photos.child_id, true))
+    }
+
+    expect photos.reply(ann, right) fails e and e.kind is :invalid
+    expect photos.say_yes(ann) fails e and e.kind is :invalid
+    photos.say_no(ann)
+  })
+}
+
+test "a supervisor can't witness their own reading either, and nor can a visitor" {
+  play(() => {
+    Creche { office, ann, photos, .. } = open_creche()
+    photos.agree(office)
+    expect photos.witness(office, :yes) fails e and e.message.contains("someone else has to")
+    witnessing = Server.consent.witness(photos.progress(ann).reading_id, :yes)
+    expect anonymous().send(witnessing) fails e and e.kind is :signed_out
+    ann.send(witnessing)
+    expect photos.set_aside(ann) fails e and e.message.contains("answer stands")
+  })
+}
+
+test "after a rewrite, a yes needs a correct reply to the new question" {
+  play(() => {
+    Creche { office, ann, photos, .. } = open_creche()
+    late = Server.consent.record_reply(photos.child_id, photos.sitting(ann).tamil.wording_id, right)
+    photos.reply(ann, right)
+    rewrite_tamil(office, photos.section_id, "Photos")
+    expect photos.say_yes(ann) fails e and e.message.contains("rewritten")
+    expect ann.send(late) fails e and e.message.contains("rewritten")
+    photos.agree(ann)
+  })
+}
+
+test "a yes after a no takes a new reading, and the no then needs no witness" {
+  play(() => {
+    Creche { ann, bo, photos, .. } = open_creche()
+    photos.reply(ann, right)
+    photos.say_no(ann)
+    first = photos.progress(ann).reading_id
+    photos.reply(ann, wrong)
+    expect photos.say_yes(ann) fails e and e.message.contains("answered correctly")
+    photos.agree(ann)
+    expect bo.send(Server.consent.witness(first, :no)) fails e and e.message.contains("has changed")
+  })
+}
+
+test "a screen that's behind can't set aside a yes that it hasn't shown" {
+  play(() => {
+    Creche { ann, bo, photos, .. } = open_creche()
+    photos.agree(ann)
+    late = Server.consent.set_aside(photos.progress(bo).reading_id, Seen.of(Stage.understood))
+    expect bo.send(late) fails e and e.code == "changed_elsewhere"
+  })
+}
+
+test "when a yes, its witness and a no all come at once, the no stands" {
+  play(() => {
+    simulate(only: [], () => {
+      Creche { office, ann, bo, photos } = open_creche()
+      photos.reply(ann, right)
+      id = photos.progress(ann).reading_id
+      replies = tasks.map_index(3, i => match i {
+        0 => ann.post_call(Server.consent.record_yes(id))
+        1 => bo.post_call(Server.consent.witness(id, :yes))
+        else => office.post_call(Server.consent.record_no(photos.child_id, photos.section_id))
+      })
+
+      expect replies[2].status() == 200 and photos.progress(ann).stage == :waiting(:no)
+    })
+  })
+}
+
+test "of two who witness at once, just one is the witness" {
+  play(() => {
+    simulate(only: [], () => {
+      Creche { office, ann, bo, photos } = open_creche()
+      photos.agree(ann)
+      (staff, id) = ([office, bo], photos.progress(ann).reading_id)
+      replies = tasks.map_index(2, i => staff[i].post_call(Server.consent.witness(id, :yes)))
+      expect replies.count(reply => reply.status() == 200) == 1
+      expect replies.count(reply => reply.contains("already been witnessed")) == 1
+    })
+  })
+}
+
+test "a reply is saved once through crashes, and the reading can go on weeks later" {
+  play(() => {
+    Creche { ann, photos, .. } = open_creche()
+    replying =
+      Server.consent.record_reply(photos.child_id, photos.sitting(ann).tamil.wording_id, right)
+    same_call = ann.with_header("idempotency-key", "first-reply")
+    _ = simulate(() => same_call.post_call(replying))
+    same_call.send(replying)
+    kill()
+    wait(1000h)
+    start([])
+    later = signed_in("Ann")
+    expect photos.progress(later).attempt_count == 1
+    photos.say_yes(later)
+  })
+}
