@@ -1,7 +1,9 @@
+import calls { Edit }
 import server/access_test { Customer }
 import server/scenarios { anonymous }
 import server/two_worlds
 import ./account { joined, supervisor }
+import ./consent_form { Script }
 import ./creche { Item, right }
 import ./families { new_child }
 import ./main { play }
@@ -44,6 +46,26 @@ test "neither a visitor nor someone who has left can tell that a child is enroll
   })
 }
 
+test "a caregiver can't tell which reply is right before recording one" with scenarios {
+  set_time_limit(5m)
+  two_worlds.run(
+    play,
+    worlds => {
+      (office, bo, saved) = (supervisor(), joined("bo"), script("Tamil Photos"))
+      (id, _) = (new_section(office, "Photos"), new_child(bo, "Kavin", "Selvi"))
+      yes_is_right = Edit.of(saved, Script { ..saved, right_reply: "Yes", wrong_reply: "No" })
+      no_is_right = Edit.of(saved, Script { ..saved, right_reply: "No", wrong_reply: "Yes" })
+      _ = worlds.secretly_either(
+        owner: office,
+        outsiders: [bo],
+        () => office.post_call(Server.sections.rewrite(id, :tamil, yes_is_right)),
+        () => office.post_call(Server.sections.rewrite(id, :tamil, no_is_right)),
+      )
+    },
+    except: ["POST /_calls/consent/record_reply"],
+  )
+}
+
 fn set_up_staff(name: Str) -> Customer {
   (caregiver, signed_out, office) = (joined(name), joined("old-{name}"), supervisor())
   expect signed_out.post("/_calls/sign_out", "").status() == 204
@@ -60,11 +82,14 @@ fn set_up_staff(name: Str) -> Customer {
   refused = Item { ..agreed, section_id: new_section(office, "last-{name}") }
   refused.say_no(office)
   refused.witness(caregiver, :no)
+  change = Edit.of(script("Sinhala {name}"), script("Plainer {name}"))
+  _ = office.send(Server.sections.rewrite(agreed.section_id, :sinhala, change))
   Customer {
     people: [caregiver],
     staff: [office],
     staff_only: [
-      "/_calls/people/*", "/_calls/sections/*", "/_calls/families/correct",
+      "/_calls/people/*", "/_calls/sections/*",
+      "/_calls/understanding/*", "/_calls/families/correct",
       "/_calls/families/set_left",
     ],
     refused: [(signed_out, needs_an_account), (leaver, needs_an_account)],

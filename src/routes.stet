@@ -10,6 +10,7 @@ import ./prompts
 import ./reset
 import ./sections
 import ./state { database }
+import ./understanding
 
 pub fn config() -> http.Config {
   http.Config {
@@ -26,6 +27,7 @@ pub fn add(edit router: backend.Router) {
   prompts.add_routes(edit router)
   reset.add_routes(edit router)
   sections.add_routes(edit router)
+  understanding.add_routes(edit router)
   backend.add_sign_out(edit router, database)
   router.background(() => account_mail.send_links(database))
 }

@@ -1,0 +1,100 @@
+// What a supervisor sees of how well each wording is understood.
+import server/backend { User }
+import ../share/language { Language }
+import ./access
+import ./consent_form { Script }
+import ./rates { ParentAttempt, Rate }
+import ./reading { Attempt, Reply }
+import ./roles { Supervisor }
+import ./sections { Heading }
+import ./state { State }
+
+pub data RatedSection { id: Text, heading: Heading, language: Language, version: Int, rate: Rate }
+
+// Gives the rate of each wording that's in use.
+export query overview(supervisor: Supervisor, db: State) -> List<RatedSection> {
+  firsts = first_attempts(db, User.of_staff(supervisor))
+  var rated = List<RatedSection>()
+  for (id, section) in db.sections_in_order() {
+    if section.is_retired { continue }
+    heading = sections.heading_of(db, section)
+    for language in Language.all {
+      wording_id = section.wording_id(language)
+      (version, rate) = (db.wording(wording_id).version, rates.rate_of(firsts, wording_id))
+      rated.push(RatedSection { id, heading, language, version, rate })
+    }
+  }
+
+  rated
+}
+
+pub data Mistake { reply: Reply, parents: Int }
+
+pub data Version {
+  key number: Int,
+  written_at: Moment,
+  script: Script,
+  rate: Rate,
+  mistakes: List<Mistake>,
+}
+
+// `earlier` has the newest first.
+pub data Versions { heading: Heading, current: Version, earlier: List<Version> }
+
+export query versions(supervisor: Supervisor, db: State, id: Text, language: Language) -> Versions {
+  section = access.section(db, id)
+  firsts = first_attempts(db, User.of_staff(supervisor))
+  current_id = section.wording_id(language)
+  earlier = db.wordings.all().reversed().to_list().filter(((wording_id, wording)) => {
+    wording.section_id == id and wording.language == language and wording_id != current_id
+  })
+
+  Versions {
+    heading: sections.heading_of(db, section),
+    current: version_of(db, current_id, firsts),
+    earlier: earlier.map(((wording_id, _)) => version_of(db, wording_id, firsts)),
+  }
+}
+
+fn version_of(db: State, wording_id: Str, firsts: [Attempt]) -> Version {
+  wording = db.wording(wording_id)
+  Version {
+    number: wording.version,
+    written_at: wording.written_at,
+    script: wording.script,
+    rate: rates.rate_of(firsts, wording_id),
+    mistakes: mistakes(firsts, wording_id),
+  }
+}
+
+// What parents said instead of the right reply, with the commonest first.
+fn mistakes(firsts: [Attempt], wording_id: Str) -> List<Mistake> {
+  var counted = List<Mistake>()
+  for first in firsts {
+    if first.wording_id != wording_id or first.is_correct { continue }
+    match counted.find_where(mistake => mistake.reply == first.reply) {
+      some(at) => counted[at].parents += 1
+      none => counted.push(Mistake { reply: first.reply, parents: 1 })
+    }
+  }
+
+  counted.sorted_by(mistake => -mistake.parents)
+}
+
+// A reading's id sorts after earlier ones, and one that has attempts begins with its first. So a
+// parent's first attempt comes before their others here, whichever child they were for.
+fn first_attempts(db: State, user: User) -> List<Attempt> {
+  var attempts = List<ParentAttempt>()
+  for stored in db.readings.all().values() {
+    saved = access.open(user, stored)
+    for attempt in saved.attempts {
+      attempts.push(ParentAttempt {
+        parent_id: stored.owner,
+        section_id: saved.section_id,
+        attempt,
+      })
+    }
+  }
+
+  rates.first_attempts(attempts).values()
+}
