@@ -17,3 +17,8 @@
 .sign-in-again::backdrop { background: var(--background) }
 
 .columns { align-items: start }
+.back { display: inline-flex; align-items: center; gap: 0.35rem; margin-bottom: 0.5rem; text-decoration: none }
+
+/* Both scripts have marks above and below the line. */
+:lang(ta), :lang(si) { letter-spacing: 0 }
+body [lang] { line-height: 1.7 }

@@ -7,6 +7,7 @@ import ./access
 import ./consent_form { Name, Script, Section, Wording }
 import ./roles { Supervisor }
 import ./state { State }
+import ./suggested
 
 // What a section is called. The page shows the one that suits its reader's language.
 pub data Heading { name: Text, tamil: Text, sinhala: Text }
@@ -36,6 +37,11 @@ export mutation add(_: Supervisor, edit db: State, edit tx: Tx, section: NewSect
   check_replies_differ(section.tamil)
   check_replies_differ(section.sinhala)
   add_section(edit db, edit tx, section)
+}
+
+export mutation add_suggested(_: Supervisor, edit db: State, edit tx: Tx) {
+  if db.sections.size() > 0 { fail calls.invalid("The form already has sections.") }
+  for section in suggested.all() { _ = add_section(edit db, edit tx, section) }
 }
 
 fn add_section(edit db: State, edit tx: Tx, section: NewSection) -> Text {

@@ -1,4 +1,4 @@
-import test_tabs
+import test_tabs { BrowserTab, css }
 import server/scenarios { TestClient }
 import ./account { joined, supervisor }
 import ./main { play }
@@ -75,5 +75,53 @@ test "sections are put in order, and a new one goes last" {
     office.send(Server.sections.move(ids[0], none))
     _ = new_section(office, "Medicine")
     expect names(office) == ["Walks", "Meals", "Photos", "Medicine"]
+  })
+}
+
+// ## Through the page
+
+test "a supervisor starts from the suggested sections, moves one and retires one" with test_tabs {
+  play(() => {
+    office = supervisor()
+    tab = office.open_tab("/sections")
+    tab.click("Start with four suggested sections")
+    expect office.send(Server.sections.add_suggested()) fails e and e.message.contains("already")
+
+    tab.press_in("Move Giving medicine", "enter")
+    tab.press("arrowup")
+    tab.press("enter")
+    tab.click("Retire: Monthly weighing")
+    expect tab.texts(css(".titles strong"))
+      == ["Giving medicine", "Emergency treatment", "Photographs", "Monthly weighing"]
+    expect tab.texts(css(".retired strong")) == ["Monthly weighing"]
+    tab.click("Use again: Monthly weighing")
+    expect not tab.is_visible("Retired")
+  })
+}
+
+fn type_script(tab: BrowserTab, language: Language, title: Str) {
+  for (label, text) in [
+    ("Title", title),
+    ("Words to read aloud", "We go for walks."),
+    ("Question", "Where to?"),
+    ("The right reply", "The field"),
+    ("A wrong reply", "The town"),
+    ("A simpler explanation", "Not far."),
+  ] {
+    tab.type(css("#{language.name} [aria-label='{label}']"), text)
+  }
+}
+
+test "a section can't be added until it's written in both languages" with test_tabs {
+  play(() => {
+    tab = supervisor().open_tab("/sections/new")
+    tab.type("Short name", "Walks")
+    type_script(tab, :tamil, "நடை")
+    tab.click("Add to the form")
+    expect tab.address() == "/sections/new"
+    type_script(tab, :sinhala, "ඇවිදීම")
+    tab.click("Add to the form")
+    expect tab.texts(css(".titles [lang]")) == ["நடை", "ඇවිදීම"]
+    expect not joined("ann").open_tab("/sections/new").is_visible("Add to the form")
   })
 }

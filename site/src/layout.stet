@@ -1,5 +1,6 @@
 // The frames that go around the screens.
 import avatar { Avatar }
+import drafts
 import icons { Icon }
 import messages { translate }
 import router
@@ -52,7 +53,10 @@ pub view Shell(children: view()) in Layout {
       </nav>
       <div class="row"><AccountMenu me={@me}/></div>
     </header>
-    <main class="flow">children()</main>
+    <main class="flow">
+      children()
+      <drafts.UnsavedDrafts/>
+    </main>
   </div>
   <dialog.ConfirmDialog/>
   <toasts.ToastList/>

@@ -1,0 +1,20 @@
+// Words that several screens use, in the reader's language.
+import locale
+import messages { translate }
+import ../../share/language { Language }
+import ../../src/sections { Heading }
+
+pub fn language_name(language: Language) -> Text {
+  match language {
+    :tamil => translate("Tamil")
+    :sinhala => translate("Sinhala")
+  }
+}
+
+pub fn section_name(heading: Heading) -> Text {
+  match locale.language() {
+    "ta" => heading.tamil
+    "si" => heading.sinhala
+    else => heading.name
+  }
+}
