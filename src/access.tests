@@ -41,7 +41,10 @@ test "neither a visitor nor someone who has left can tell that a child is enroll
     _ = worlds.secretly(
       owner: office,
       outsiders: [leaver, anonymous()],
-      () => office.post_call(Server.families.enrol("Kavin", selvi)),
+      () => office.post_call(Server.families.enrol(families.Family {
+        child_name: "Kavin",
+        parent: selvi,
+      })),
     )
   })
 }

@@ -21,17 +21,13 @@ export query parents(user: User, db: State) -> List<ListedParent> {
   access.parents(db, user).map(((id, parent)) => ListedParent { id, details: details_of(parent) })
 }
 
+pub data Family { child_name: Name, parent: ParentDetails }
+
 // Adds a child whose parent is new to the crèche, and returns the child's id.
-export mutation enrol(
-  user: User,
-  edit db: State,
-  edit tx: Tx,
-  child_name: Name,
-  parent: ParentDetails,
-) -> Text {
+export mutation enrol(user: User, edit db: State, edit tx: Tx, family: Family) -> Text {
   parent_id = tx.new_id()
-  db.parents.insert(parent_id, parent_row(db, user, parent_id, parent))
-  add_child(edit db, edit tx, user, Child { name: child_name, parent_id })
+  db.parents.insert(parent_id, parent_row(db, user, parent_id, family.parent))
+  add_child(edit db, edit tx, user, Child { name: family.child_name, parent_id })
 }
 
 export mutation enrol_sibling(
@@ -50,8 +46,6 @@ fn add_child(edit db: State, edit tx: Tx, user: User, child: Child) -> Text {
   db.children.insert(id, child_row(db, user, id, child))
   id
 }
-
-pub data Family { child_name: Name, parent: ParentDetails }
 
 export mutation correct(
   supervisor: Supervisor,

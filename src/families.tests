@@ -10,7 +10,10 @@ fn parent_named(name: Str, language: Language = :tamil) -> ParentDetails {
 
 // Enrols a child and their parent, and returns the child's id.
 pub fn new_child(staff: TestClient, name: Str, parent: Str, language: Language = :tamil) -> Text {
-  staff.send(Server.families.enrol(name, parent_named(parent, language)))
+  staff.send(Server.families.enrol(Family {
+    child_name: name,
+    parent: parent_named(parent, language),
+  }))
 }
 
 pub fn new_sibling(staff: TestClient, name: Str, parent: Str) -> Text {
@@ -28,7 +31,7 @@ test "a parent is listed once, and so is each of their children" {
     expect ann.send(Server.families.enrol_sibling("Abi", "nobody")) fails e and e.kind is :not_found
 
     namesake = ParentDetails { ..parent_named("Selvi"), home: "Line 9" }
-    _ = ann.send(Server.families.enrol("Kavin", namesake))
+    _ = ann.send(Server.families.enrol(Family { child_name: "Kavin", parent: namesake }))
     expect ann.send(Server.families.parents()).map(it => it.details.home) == ["Line 4", "Line 9"]
   })
 }

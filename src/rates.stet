@@ -29,7 +29,8 @@ pub data Rate { parents: Size, misunderstood: Size }
 
 pub fn rate_of(firsts: [Attempt], wording_id: Str) -> Rate {
   claim result.parents == firsts.count(it => it.wording_id == wording_id)
-  claim result.misunderstood == firsts.count(it => it.wording_id == wording_id and not it.is_correct)
+  claim result.misunderstood
+    == firsts.count(it => it.wording_id == wording_id and not it.is_correct)
 
   heard = firsts.filter(first => first.wording_id == wording_id)
   Rate { parents: heard.size, misunderstood: heard.count(first => not first.is_correct) }

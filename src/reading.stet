@@ -42,9 +42,21 @@ fn has_fair_witness(answer: Answer?, attempts: [Attempt]) -> Bool {
     and attempts.all(attempt => attempt.asked.staff_id != witness.staff_id)
 }
 
+// A child has permission only at `:witnessed(:yes)`.
 pub type Stage = unread | misunderstood | understood | waiting(Choice) | witnessed(Choice)
 
 pub fn Reading.stage(self) -> Stage {
+  // A child is never treated as having permission unless their parent understood, said yes in
+  // front of someone who hadn't read to them, and hasn't said no.
+  claim if result == :witnessed(:yes) {
+    @no is none
+      and (any attempt in @attempts { attempt.is_correct })
+      and @yes is some(yes)
+      and yes.witnessed is some(witness)
+      and witness.staff_id != yes.recorded.staff_id
+      and every attempt in @attempts { attempt.asked.staff_id != witness.staff_id }
+  }
+
   if @no is some(no) { return no.stage(:no) }
   if @set_aside is not none or @attempts.is_empty() { return :unread }
   if @yes is some(yes) { return yes.stage(:yes) }
@@ -62,21 +74,6 @@ pub fn Reading.answer(self) -> Answer? {
 
 // Whether the question can still be asked at this reading.
 pub fn Reading.is_open(self) -> Bool { @yes is none and @no is none and @set_aside is none }
-
-pub fn Reading.gives_permission(self) -> Bool {
-  // A child is never treated as having permission unless their parent understood, said yes in
-  // front of someone who hadn't read to them, and hasn't said no.
-  claim if result {
-    @no is none
-      and (any attempt in @attempts { attempt.is_correct })
-      and @yes is some(yes)
-      and yes.witnessed is some(witness)
-      and witness.staff_id != yes.recorded.staff_id
-      and every attempt in @attempts { attempt.asked.staff_id != witness.staff_id }
-  }
-
-  @stage() == :witnessed(:yes)
-}
 
 pub fn Reading.add_attempt(edit self, take attempt: Attempt) {
   require @is_open()
@@ -163,11 +160,18 @@ pub type History = List<(Text, Reading)>
 
 // Returns the reading that says where things stand. An answer stands until a later one replaces it.
 pub fn standing(history: History) -> (Text, Reading)? {
-  claim if history.last() is some(latest) and latest.1.no is not none { result == latest }
-
   if history.last_where(((_, reading)) => reading.answer() is not none) is some(answered) {
     return answered
   }
 
   history.last()
+}
+
+pub fn stage_of(history: History) -> Stage {
+  // Whatever came before it, a no at the latest reading is what everyone sees.
+  claim if history.last() is some((_, latest)) and latest.no is not none {
+    result is :waiting(:no) | :witnessed(:no)
+  }
+
+  standing(history)?.1.stage() else :unread
 }

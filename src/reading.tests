@@ -23,21 +23,21 @@ test "a yes needs the latest reply to be correct" {
   expect reading.say_yes(stamp("ann")) fails _
   reading.add_attempt(attempt("ann", true))
   reading.say_yes(stamp("ann"))
-  expect reading.stage() == :waiting(:yes) and not reading.gives_permission()
+  expect reading.stage() == :waiting(:yes)
 }
 
 test "the witness is nobody who read, even unsuccessfully, or who recorded the answer" {
   var reading = waiting_yes()
   expect reading.witness(:yes, stamp(each("ann", "bo", "cy"))) fails e and e.kind is :forbidden
   reading.witness(:yes, stamp("di"))
-  expect reading.gives_permission()
+  expect reading.stage() == :witnessed(:yes)
 }
 
 test "a no ends a permission at once, and its witness is no reader either" {
   var reading = waiting_yes()
   reading.witness(:yes, stamp("di"))
   reading.say_no(stamp("di"))
-  expect not reading.gives_permission()
+  expect reading.stage() == :waiting(:no)
   expect reading.witness(:no, stamp(each("ann", "bo", "di"))) fails e and e.kind is :forbidden
   reading.witness(:no, stamp("ed"))
   reading.say_no(stamp("ann"))

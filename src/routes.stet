@@ -7,6 +7,7 @@ import ./consent
 import ./families
 import ./people
 import ./prompts
+import ./register
 import ./reset
 import ./sections
 import ./state { database }
@@ -25,6 +26,7 @@ pub fn add(edit router: backend.Router) {
   families.add_routes(edit router)
   people.add_routes(edit router)
   prompts.add_routes(edit router)
+  register.add_routes(edit router)
   reset.add_routes(edit router)
   sections.add_routes(edit router)
   understanding.add_routes(edit router)

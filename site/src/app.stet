@@ -3,6 +3,7 @@ import calls { CallError }
 import messages { translate }
 import ./layout { Entrance }
 import ./account_screen
+import ./children_screen
 import ./people_screen
 import ./reset_screens
 import ./sections_screen
@@ -19,5 +20,3 @@ view ErrorPage(error: CallError) at else in Entrance {
     <a href="/">{translate("Go to the first screen")}</a>
   }
 }
-
-view Home() at "/" in layout.Shell { <h1>{translate("Consent Read Aloud")}</h1> }

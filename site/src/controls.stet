@@ -13,7 +13,11 @@ pub view Field(label: Str, hint: Str = "", ...input) {
 }
 
 pub view LongField(label: Str, hint: Str, ...textarea) {
-  <div><label>{label} <textarea aria-label={label} rows="2" ...></textarea> <small>{hint}</small></label></div>
+  <div>
+    <label>
+      {label} <textarea aria-label={label} rows="2" ...></textarea> <small>{hint}</small>
+    </label>
+  </div>
 }
 
 // One of a row's buttons. A screen reader says which row it's in.

@@ -21,9 +21,23 @@ pub view ScriptFields(edit script: Draft<Script>, language: Language) {
     value={edit @script.question}
     required
   />
-  <Field label={translate("The right reply")} lang={language.tag} value={edit @script.right_reply} required/>
-  <Field label={translate("A wrong reply")} lang={language.tag} value={edit @script.wrong_reply} required/>
-  <Field label={translate("Another wrong reply (optional)")} lang={language.tag} value={edit @script.other_wrong_reply}/>
+  <Field
+    label={translate("The right reply")}
+    lang={language.tag}
+    value={edit @script.right_reply}
+    required
+  />
+  <Field
+    label={translate("A wrong reply")}
+    lang={language.tag}
+    value={edit @script.wrong_reply}
+    required
+  />
+  <Field
+    label={translate("Another wrong reply (optional)")}
+    lang={language.tag}
+    value={edit @script.other_wrong_reply}
+  />
   <LongField
     label={translate("A simpler explanation")}
     hint={translate("This is read if the parent gets the question wrong.")}

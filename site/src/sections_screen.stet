@@ -5,7 +5,6 @@ import icons { Icon }
 import messages { translate }
 import router
 import extra/sortable { Sortable }
-import ../../share/language { Language }
 import ../../src/sections { ListedSection, NewSection }
 import ./controls { BackLink, Field, RowButton }
 import ./layout { Shell }
@@ -23,14 +22,18 @@ view SectionsScreen() at "/sections" in Shell {
       <h1>{translate("The consent form")}</h1>
       <p>{translate("Parents hear the sections in this order, and answer each one separately.")}</p>
     </hgroup>
-    <a class="button primary" href="/sections/new"><Icon name={icons.plus}/>{translate("Write a section")}</a>
+    <a class="button primary" href="/sections/new">
+      <Icon name={icons.plus}/>{translate("Write a section")}
+    </a>
   </header>
   if @in_use.is_empty() {
     <div class="empty">
       <Icon name={icons.file_pen_line}/>
       <p>{translate("The form has no sections yet.")}</p>
       if @listed.is_empty() {
-        <button on.click={await Server.sections.add_suggested()}>{translate("Start with four suggested sections")}</button>
+        <button on.click={await Server.sections.add_suggested()}>
+          {translate("Start with four suggested sections")}
+        </button>
         <small>{translate("Check their wording before they're read to a parent.")}</small>
       }
     </div>
@@ -73,7 +76,9 @@ view SectionRow(section: ListedSection) {
     <div class="titles">
       <strong>{@name}</strong>
       <span class="muted">
-        <span lang="ta">{section.heading.tamil}</span>" · "<span lang="si">{section.heading.sinhala}</span>
+        <span lang="ta">{section.heading.tamil}</span>
+        " · "
+        <span lang="si">{section.heading.sinhala}</span>
       </span>
     </div>
     <div class="row">
@@ -106,7 +111,12 @@ view NewSectionScreen() at "/sections/new" in Shell {
       router.push("/sections")
     }
   >
-    <Field label={translate("Short name")} hint={translate("Staff who use the app in English see this name.")} value={edit @draft.name} required/>
+    <Field
+      label={translate("Short name")}
+      hint={translate("Staff who use the app in English see this name.")}
+      value={edit @draft.name}
+      required
+    />
     <div class="columns">
       <section class="card stack" id="tamil" aria-label={language_name(:tamil)}>
         <h2>{language_name(:tamil)}</h2>

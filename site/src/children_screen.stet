@@ -1,0 +1,107 @@
+// The first screen: every child, and how far their form has got.
+import fields
+import icons { Icon }
+import messages { translate }
+import extra/data_table { DataTable }
+import ../../src/account
+import ../../src/register { ListedChild, Register }
+import ./family_dialogs { EnrolDialog }
+import ./layout { Shell }
+import ./stages { StageMark }
+import ./words { language_name, section_name }
+
+view ChildrenScreen() at "/" in Shell {
+  live everyone = await Server.register.everyone()
+  live me = await Server.account.me()
+  live statuses = @everyone.children.map(status_of)
+  var is_enrolling = false
+
+  <title>{translate("Children")}</title>
+  <header>
+    <hgroup>
+      <h1>{translate("Children")}</h1>
+      <p>{translate("Choose a child to read the form to their parent.")}</p>
+    </hgroup>
+    <button class="primary" on.click={@is_enrolling = true}>
+      <Icon name={icons.plus}/>{translate("Enrol a child")}
+    </button>
+  </header>
+  if @everyone.sections.is_empty() {
+    <p class="alert warning">
+      {translate("The form has no sections yet.")}
+      if @me.is_supervisor { " " <a href="/sections">{translate("Write the form")}</a> }
+    </p>
+  }
+  <dl class="stats">
+    for status in [FormStatus.to_read, FormStatus.to_witness, FormStatus.complete] {
+      <div><dt>{status_name(status)}</dt><dd>"{@statuses.count(it => it == status)}"</dd></div>
+    }
+  </dl>
+  <ChildrenTable everyone={@everyone}/>
+  if @is_enrolling { <EnrolDialog on.close={@is_enrolling = false}/> }
+}
+
+type FormStatus = to_read | to_witness | complete | left
+
+fn status_of(child: ListedChild) -> FormStatus {
+  if child.has_left { return :left }
+  is_answered = child.stages.all(stage => stage is :waiting(_) | :witnessed(_))
+  if child.stages.is_empty() or not is_answered { return :to_read }
+  if child.stages.any(stage => stage is :waiting(_)) { :to_witness } else { :complete }
+}
+
+fn status_name(status: FormStatus) -> Text {
+  match status {
+    :to_read => translate("Still to read")
+    :to_witness => translate("Only needs a witness")
+    :complete => translate("Complete")
+    :left => translate("Has left")
+  }
+}
+
+data Row { id: Text, name: Text, parent: Text, home: Text, language: Text, status: Text }
+Row is fields.Fields
+
+fn row_of(child: ListedChild) -> Row {
+  Row {
+    id: child.id,
+    name: child.name,
+    parent: child.parent.name,
+    home: child.parent.home,
+    language: language_name(child.parent.language),
+    status: status_name(status_of(child)),
+  }
+}
+
+view ChildrenTable(everyone: Register) {
+  live columns = [
+    data_table.column("name", translate("Child")),
+    data_table.column("parent", translate("Parent"), also_shows: ["home"]),
+    data_table.column("language", translate("Language"), filter: true),
+    data_table.column("marks", translate("Sections"), sortable: false, has_data: false),
+    data_table.column("status", translate("Form"), filter: true),
+  ]
+  live table =
+    data_table.table(everyone.children.map(row_of), row => row.id, @columns, default_sort: "name")
+
+  <DataTable table={@table} label={translate("Children")} empty={translate("No children to show.")}>
+    view cell(row, field) {
+      match field {
+        "name" => <a class="row-link" href="/children/{row.id}"><strong>{row.name}</strong></a>
+        "parent" => <span>{row.parent}<br/><small class="muted">{row.home}</small></span>
+        "marks" => <Marks everyone={everyone} child_id={row.id}/>
+        else => "{@table.cell_text(row, field)}"
+      }
+    }
+  </DataTable>
+}
+
+view Marks(everyone: Register, child_id: Str) {
+  <span class="row" style.gap="0.25rem">
+    if everyone.children.first_where(it => it.id == child_id) is some(child) {
+      for i, section in everyone.sections {
+        <StageMark stage={child.stages[i]} section={section_name(section.heading)}/>
+      }
+    }
+  </span>
+}

@@ -1,0 +1,109 @@
+// The dialogs in which a family's details are typed.
+import editing { Draft }
+import messages { translate }
+import router
+import widgets/combobox
+import widgets/dialog
+import ../../share/language { Language }
+import ../../src/families { Family }
+import ./controls { Field }
+import ./words { language_name }
+
+pub view EnrolDialog(on.close) {
+  var is_sibling = false
+
+  <dialog.Dialog aria-label={translate("Enrol a child")} on.close={on.close()}>
+    <div class="stack">
+      <h2>{translate("Enrol a child")}</h2>
+      <label>
+        <input type="checkbox" role="switch" checked={edit @is_sibling}/>
+        {translate("Their parent is already listed")}
+      </label>
+      if @is_sibling {
+        <SiblingForm on.close={on.close()}/>
+      } else {
+        <NewFamilyForm on.close={on.close()}/>
+      }
+    </div>
+  </dialog.Dialog>
+}
+
+view NewFamilyForm(on.close) {
+  var draft = Draft<Family>.blank()
+
+  <form
+    edits={edit @draft}
+    key={1}
+    on.submit={
+      id = await Server.families.enrol(form)
+      router.push("/children/{id}")
+    }
+  >
+    <FamilyFields family={edit @draft}/>
+    <Buttons label={translate("Enrol")} on.close={on.close()}/>
+  </form>
+}
+
+view SiblingForm(on.close) {
+  live parents = Server.families.parents()
+  live options = @parents.map(all => all.map(it => combobox.Option {
+    value: it.id,
+    label: "{it.details.name} ({it.details.home})",
+  }))
+
+  <form
+    on.submit={
+      id = await Server.families.enrol_sibling(form)
+      router.push("/children/{id}")
+    }
+  >
+    <Field label={translate("Child's name")} name="child_name" required autocomplete="off"/>
+    <label>
+      {translate("Parent's name")}
+      <combobox.SearchableSelect
+        name="parent_id"
+        options={@options}
+        aria-label={translate("Parent's name")}
+        required
+      />
+    </label>
+    <Buttons label={translate("Enrol")} on.close={on.close()}/>
+  </form>
+}
+
+view FamilyFields(edit family: Draft<Family>) {
+  <Field
+    label={translate("Child's name")}
+    value={edit @family.child_name}
+    required
+    autocomplete="off"
+  />
+  <Field
+    label={translate("Parent's name")}
+    value={edit @family.parent.name}
+    required
+    autocomplete="off"
+  />
+  <Field
+    label={translate("Home")}
+    hint={translate("Their division and line.")}
+    value={edit @family.parent.home}
+    required
+  />
+  <label>
+    {translate("Parent's language")}
+    <select value={edit @family.parent.language} required>
+      <option value="">{translate("Choose a language")}</option>
+      for language in Language.all {
+        <option value={language}>{language_name(language)}</option>
+      }
+    </select>
+  </label>
+}
+
+view Buttons(label: Str, on.close) {
+  <footer>
+    <button type="button" on.click={on.close()}>{translate("Cancel")}</button>
+    <button class="primary">{label}</button>
+  </footer>
+}

@@ -1,0 +1,84 @@
+import test_tabs { css }
+import server/scenarios
+import ./creche { Creche, Item, open_creche, wrong }
+import ./families { new_child }
+import ./main { play }
+import ./sections { new_section }
+import ./account
+
+with scenarios, test_tabs
+
+// For Photos, Kavin and Zara have a witnessed yes, but Zara has left. Abi's yes and Dilan's no wait
+// for a witness, and three others have no answer. A retired section comes before it.
+fn busy_creche() -> Creche {
+  opened = open_creche()
+  Creche { office, ann, bo, photos } = opened
+  old_section = new_section(office, "Old")
+  office.send(Server.sections.move(old_section, photos.section_id))
+  office.send(Server.sections.set_retired(old_section, true))
+
+  names = ["Zara", "Abi", "Dilan", "Mala", "Ravi"]
+  [zara, abi, dilan, mala, _] = names.map(name => Item {
+    ..photos,
+    child_id: new_child(ann, name, "{name}'s mother"),
+  }) else never
+
+  _ = new_child(ann, "Nimal", "Kumari", :sinhala)
+  for agreed in [copy photos, copy zara] {
+    agreed.agree(ann)
+    agreed.witness(bo, :yes)
+  }
+
+  office.send(Server.families.set_left(zara.child_id, true))
+  abi.agree(ann)
+  dilan.say_no(ann)
+  mala.reply(ann, wrong)
+  opened
+}
+
+test "the first screen shows where each form stands, and doesn't count a child who has left" {
+  play(() => {
+    tab = busy_creche().ann.open_tab("/")
+    expect tab.texts(css(".stats dt")) == ["Still to read", "Only needs a witness", "Complete"]
+    expect tab.texts(css(".stats dd")) == ["3", "2", "1"]
+    expect tab.texts(css(".row-link")) == ["Abi", "Dilan", "Kavin", "Mala", "Nimal", "Ravi", "Zara"]
+    for (name, mark, rest) in [
+      ("Abi", "Yes, needs a witness", "Only needs a witness"),
+      ("Dilan", "No, needs a witness", "Only needs a witness"),
+      ("Selvi", "Yes, witnessed", "Complete"),
+      ("Mala", "Needs explaining", "Still to read"),
+      ("Nimal", "Not read yet", "Sinhala"),
+      ("Zara", "Yes, witnessed", "Has left"),
+    ] {
+      tab.type(css("[type=search]"), name)
+      scenarios.wait(1s)
+      expect tab.attribute(css(".mark"), "aria-label") == "Photos: {mark}"
+      expect tab.has_text(css("tbody"), rest)
+    }
+  })
+}
+
+test "a caregiver enrols a child, and then their sister" {
+  play(() => {
+    tab = account.joined("Ann").open_tab("/")
+    expect tab.is_visible("No children to show.") and not tab.is_visible("Write the form")
+    tab.click("Enrol a child")
+    tab.type("Child's name", "Nimal")
+    tab.type("Parent's name", "Kumari")
+    tab.type("Home", "Line 2")
+    tab.type("Parent's language", "Sinhala")
+    tab.click("Enrol")
+
+    tab.visit("/")
+    tab.click("Enrol a child")
+    tab.click("Their parent is already listed")
+    tab.type("Child's name", "Amaya")
+    tab.type(css("[role=combobox]"), "Kum")
+    tab.click("Kumari (Line 2)")
+    tab.click("Enrol")
+    tab.visit("/")
+    expect tab.texts(css(".row-link")) == ["Amaya", "Nimal"]
+    expect tab.texts(css("tbody small")) == ["Line 2", "Line 2"]
+    expect tab.texts(css(".stats dd")) == ["2", "0", "0"]
+  })
+}
