@@ -22,3 +22,18 @@
 /* Both scripts have marks above and below the line. */
 :lang(ta), :lang(si) { letter-spacing: 0 }
 body [lang] { line-height: 1.7 }
+
+/* The words that were read to a parent. */
+.heard {
+  max-width: none;
+  padding: 0.75rem 1rem;
+  border-radius: var(--radius);
+  background: var(--muted);
+  white-space: pre-line;
+  overflow-wrap: anywhere;
+}
+
+@media print {
+  .screen-only, .back { display: none }
+  article { break-inside: avoid }
+}

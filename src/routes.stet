@@ -7,6 +7,7 @@ import ./consent
 import ./families
 import ./people
 import ./prompts
+import ./records
 import ./register
 import ./reset
 import ./sections
@@ -26,6 +27,7 @@ pub fn add(edit router: backend.Router) {
   families.add_routes(edit router)
   people.add_routes(edit router)
   prompts.add_routes(edit router)
+  records.add_routes(edit router)
   register.add_routes(edit router)
   reset.add_routes(edit router)
   sections.add_routes(edit router)

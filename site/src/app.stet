@@ -3,6 +3,7 @@ import calls { CallError }
 import messages { translate }
 import ./layout { Entrance }
 import ./account_screen
+import ./child_screen
 import ./children_screen
 import ./people_screen
 import ./reset_screens

@@ -71,6 +71,25 @@ view SiblingForm(on.close) {
   </form>
 }
 
+pub view CorrectionDialog(id: Str, family: Family, on.close) {
+  var draft = Draft.of(family)
+
+  <dialog.Dialog aria-label={translate("Correct the details")} on.close={on.close()}>
+    <form
+      edits={edit @draft}
+      key={id}
+      on.submit={
+        await Server.families.correct(id, form)
+        await on.close()
+      }
+    >
+      <h2>{translate("Correct the details")}</h2>
+      <FamilyFields family={edit @draft}/>
+      <Buttons label={translate("Save")} on.close={on.close()}/>
+    </form>
+  </dialog.Dialog>
+}
+
 view FamilyFields(edit family: Draft<Family>) {
   <Field
     label={translate("Child's name")}

@@ -1,0 +1,74 @@
+// One child's form, which can be printed for the parent or the file.
+import icons { Icon }
+import messages { translate }
+import widgets/menus
+import ../../src/account
+import ../../src/families
+import ../../src/records { ChildForm, Entry }
+import ./controls { BackLink }
+import ./family_dialogs { CorrectionDialog }
+import ./layout { Shell }
+import ./stages { StageBadge }
+import ./timeline { Timeline }
+import ./words { language_name, section_name }
+
+view ChildScreen(id: Text) at "/children/{id}" in Shell {
+  live child = await Server.records.of_child(id)
+  live me = await Server.account.me()
+  live parent = @child.family.parent
+
+  <title>{@child.family.child_name}</title>
+  <header>
+    <hgroup>
+      <BackLink href="/" label={translate("Children")}/>
+      <h1>{@child.family.child_name}</h1>
+      <p>"{@parent.name} · {@parent.home} · {language_name(@parent.language)}"</p>
+    </hgroup>
+    <div class="row screen-only">
+      <button class="ghost" on.click={Window.print()}>
+        <Icon name={icons.printer}/>{translate("Print")}
+      </button>
+      if @me.is_supervisor { <FamilyMenu id={id} child={@child}/> }
+    </div>
+  </header>
+  if @child.has_left {
+    <p class="alert warning">{translate("This child has left the crèche.")}</p>
+  }
+  if @child.entries.is_empty() {
+    <p class="empty">{translate("The form has no sections yet.")}</p>
+  }
+  <div class="stack">
+    for entry in @child.entries { <EntryCard entry={entry}/> }
+  </div>
+}
+
+view FamilyMenu(id: Str, child: ChildForm) {
+  var is_correcting = false
+
+  <menus.Menu class="ghost">
+    view label() { <Icon name={icons.pencil}/>{translate("Change")} }
+    <menus.MenuItem on.click={@is_correcting = true}>
+      {translate("Correct the details")}
+    </menus.MenuItem>
+    <menus.MenuItem on.click={await Server.families.set_left(id, not child.has_left)}>
+      if child.has_left { {translate("Has come back")} } else { {translate("Has left")} }
+    </menus.MenuItem>
+  </menus.Menu>
+  if @is_correcting {
+    <CorrectionDialog id={id} family={child.family} on.close={@is_correcting = false}/>
+  }
+}
+
+view EntryCard(entry: Entry) {
+  <article class="card stack">
+    <div class="row">
+      <h2>{section_name(entry.heading)}</h2>
+      <StageBadge stage={entry.stage}/>
+      if entry.is_retired { <span class="badge">{translate("Retired")}</span> }
+    </div>
+    if entry.heard is some(heard) {
+      <p class="heard" lang={heard.language.tag}>{heard.text}</p>
+    }
+    if not entry.events.is_empty() { <Timeline events={entry.events}/> }
+  </article>
+}
