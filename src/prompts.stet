@@ -2,7 +2,9 @@
 import server/backend { User }
 import ../share/language { Language }
 import ./access
+import ./consent_form { Section }
 import ./reading { Reading, Stage }
+import ./sections { Heading }
 import ./state { State }
 
 pub data Prompt {
@@ -15,18 +17,19 @@ pub data Prompt {
   explanation: Text,
 }
 
-// How far the latest reading has got. `wording_id` is the one that the parent last replied to.
-pub data Progress { reading_id: Text, stage: Stage, attempt_count: Int, wording_id: Text? }
+// How far the latest reading has got. `is_rewritten` is about the wording that was last replied to.
+pub data Progress { reading_id: Text, stage: Stage, attempt_count: Int, is_rewritten: Bool }
 
-pub data Sitting { tamil: Prompt, sinhala: Prompt, progress: Progress? }
+pub data Sitting { heading: Heading, tamil: Prompt, sinhala: Prompt, progress: Progress? }
 
 export query sitting(user: User, db: State, child_id: Text, section_id: Text) -> Sitting {
   section = access.section(db, section_id)
   history = access.readings(db, user, child_id, section_id)
   Sitting {
+    heading: sections.heading_of(db, section),
     tamil: prompt(db, section.tamil_id),
     sinhala: prompt(db, section.sinhala_id),
-    progress: history.last().map(((id, latest)) => progress(id, latest)),
+    progress: history.last().map(((id, latest)) => progress(section, id, latest)),
   }
 }
 
@@ -44,11 +47,13 @@ fn prompt(db: State, wording_id: Str) -> Prompt {
   }
 }
 
-fn progress(reading_id: Str, latest: Reading) -> Progress {
+fn progress(section: Section, reading_id: Str, latest: Reading) -> Progress {
   Progress {
     reading_id,
     stage: latest.stage(),
     attempt_count: latest.attempts.size,
-    wording_id: latest.attempts.last()?.wording_id,
+    is_rewritten: latest.attempts.last() is some(last)
+      and last.wording_id != section.tamil_id
+      and last.wording_id != section.sinhala_id,
   }
 }

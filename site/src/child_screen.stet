@@ -8,7 +8,7 @@ import ../../src/records { ChildForm, Entry }
 import ./controls { BackLink }
 import ./family_dialogs { CorrectionDialog }
 import ./layout { Shell }
-import ./stages { StageBadge }
+import ./stages { StageBadge, is_answered }
 import ./timeline { Timeline }
 import ./words { language_name, section_name }
 
@@ -16,6 +16,7 @@ view ChildScreen(id: Text) at "/children/{id}" in Shell {
   live child = await Server.records.of_child(id)
   live me = await Server.account.me()
   live parent = @child.family.parent
+  live unanswered = @child.entries.filter(it => not it.is_retired and not is_answered(it.stage))
 
   <title>{@child.family.child_name}</title>
   <header>
@@ -29,6 +30,11 @@ view ChildScreen(id: Text) at "/children/{id}" in Shell {
         <Icon name={icons.printer}/>{translate("Print")}
       </button>
       if @me.is_supervisor { <FamilyMenu id={id} child={@child}/> }
+      if not @child.has_left and @unanswered.first() is some(next) {
+        <a class="button primary" href="/children/{id}/{next.section_id}">
+          <Icon name={icons.speech}/>{translate("Read aloud")}
+        </a>
+      }
     </div>
   </header>
   if @child.has_left {
@@ -38,7 +44,7 @@ view ChildScreen(id: Text) at "/children/{id}" in Shell {
     <p class="empty">{translate("The form has no sections yet.")}</p>
   }
   <div class="stack">
-    for entry in @child.entries { <EntryCard entry={entry}/> }
+    for entry in @child.entries { <EntryCard child_id={id} entry={entry}/> }
   </div>
 }
 
@@ -59,12 +65,19 @@ view FamilyMenu(id: Str, child: ChildForm) {
   }
 }
 
-view EntryCard(entry: Entry) {
+view EntryCard(child_id: Str, entry: Entry) {
   <article class="card stack">
     <div class="row">
       <h2>{section_name(entry.heading)}</h2>
       <StageBadge stage={entry.stage}/>
       if entry.is_retired { <span class="badge">{translate("Retired")}</span> }
+      <a
+        class="button small end screen-only"
+        href="/children/{child_id}/{entry.section_id}"
+        aria-label="{translate("Open")}: {section_name(entry.heading)}"
+      >
+        {translate("Open")}
+      </a>
     </div>
     if entry.heard is some(heard) {
       <p class="heard" lang={heard.language.tag}>{heard.text}</p>

@@ -7,7 +7,7 @@ import ../../src/account
 import ../../src/register { ListedChild, Register }
 import ./family_dialogs { EnrolDialog }
 import ./layout { Shell }
-import ./stages { StageMark }
+import ./stages { StageMark, is_answered }
 import ./words { language_name, section_name }
 
 view ChildrenScreen() at "/" in Shell {
@@ -45,8 +45,7 @@ type FormStatus = to_read | to_witness | complete | left
 
 fn status_of(child: ListedChild) -> FormStatus {
   if child.has_left { return :left }
-  is_answered = child.stages.all(stage => stage is :waiting(_) | :witnessed(_))
-  if child.stages.is_empty() or not is_answered { return :to_read }
+  if child.stages.is_empty() or not child.stages.all(is_answered) { return :to_read }
   if child.stages.any(stage => stage is :waiting(_)) { :to_witness } else { :complete }
 }
 

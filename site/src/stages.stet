@@ -3,6 +3,8 @@ import icons { Icon }
 import messages { translate }
 import ../../src/reading { Stage }
 
+pub fn is_answered(stage: Stage) -> Bool { stage is :waiting(_) | :witnessed(_) }
+
 pub fn stage_name(stage: Stage) -> Text {
   match stage {
     :unread => translate("Not read yet")

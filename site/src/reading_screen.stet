@@ -1,0 +1,152 @@
+// Where a caregiver sits with a parent and goes through one section.
+import calls
+import icons { Icon }
+import messages { translate }
+import widgets/dialog
+import ../../src/consent
+import ../../src/prompts { Progress }
+import ../../src/reading { Stage }
+import ../../src/records { Entry }
+import ./controls { BackLink }
+import ./layout { Shell }
+import ./reading_steps { ReadingSteps }
+import ./stages { StageBadge, StageMark, is_answered }
+import ./words { section_name }
+
+table Say                               | text: Literal? {
+  reading_to(parent: Text, child: Text) | `Reading to {parent}, for {child}`
+}
+
+Say is translated
+
+view ReadingScreen(
+  child_id: Text,
+  section_id: Text,
+) at "/children/{child_id}/{section_id}" in Shell {
+  live child = await Server.records.of_child(child_id)
+  live sitting = await Server.prompts.sitting(child_id, section_id)
+  live in_use = @child.entries.filter(entry => not entry.is_retired)
+  live stage = @sitting.progress?.stage else Stage.unread
+  var is_reading_again = false
+
+  <title>{section_name(@sitting.heading)}</title>
+  <hgroup>
+    <BackLink href="/children/{child_id}" label={@child.family.child_name}/>
+    <h1>{section_name(@sitting.heading)}</h1>
+    <p>{say(:reading_to(@child.family.parent.name, @child.family.child_name))}</p>
+  </hgroup>
+  <div class="sitting">
+    <SectionLinks child_id={child_id} entries={@in_use} current={section_id}/>
+    <div class="stack" tabindex="-1">
+      has_yes = @stage is :waiting(:yes) | :witnessed(:yes)
+      has_no = @stage is :waiting(:no) | :witnessed(:no)
+      if has_yes or (has_no and not @is_reading_again) {
+        <Outcome stage={@stage}>
+          <NextLink child_id={child_id} entries={@in_use} current={section_id}/>
+          if has_yes {
+            <WithdrawButton child_id={child_id} section_id={section_id}/>
+          } else {
+            <button on.click={@is_reading_again = true}>{translate("Read it again")}</button>
+          }
+        </Outcome>
+      } else {
+        <ReadingSteps
+          child_id={child_id}
+          section_id={section_id}
+          sitting={@sitting}
+          usual={@child.family.parent.language}
+          on.answer={@is_reading_again = false}
+        />
+      }
+      if @sitting.progress is some(progress)
+          and progress.stage is :misunderstood | :understood | :waiting(:yes) {
+        <StartAgainButton progress={progress}/>
+      }
+    </div>
+  </div>
+}
+
+view SectionLinks(child_id: Str, entries: [Entry], current: Str) {
+  <nav aria-label={translate("Sections")}>
+    for entry in entries {
+      name = section_name(entry.heading)
+      <a
+        href="/children/{child_id}/{entry.section_id}"
+        aria-current={if entry.section_id == current { "page" }}
+      >
+        <StageMark stage={entry.stage} section={name}/>
+        <span class="wide-only" aria-hidden="true">{name}</span>
+      </a>
+    }
+  </nav>
+}
+
+view Outcome(stage: Stage, children: view()) {
+  <div class="card stack">
+    <div><StageBadge stage={stage}/></div>
+    <p class="outcome" role="status">
+      match stage {
+        :waiting(
+          :yes
+        ) => "{translate("The yes is recorded. It counts once another staff member has witnessed it.")}"
+        :witnessed(
+          :yes
+        ) => "{translate("The parent has agreed. They can change their mind at any time.")}"
+        else => "{translate("The no is recorded, and counts from now.")}"
+      }
+    </p>
+    <div class="row">children()</div>
+  </div>
+}
+
+// Leads to the next section that has no answer, or else to the child's form.
+view NextLink(child_id: Str, entries: [Entry], current: Str) {
+  at = entries.find_where(entry => entry.section_id == current) else 0
+
+  if entries[at..].first_where(entry => not is_answered(entry.stage)) is some(next) {
+    <a class="button primary" href="/children/{child_id}/{next.section_id}">
+      {translate("Next section")}<Icon name={icons.arrow_right}/>
+    </a>
+  } else {
+    <a class="button primary" href="/children/{child_id}">{translate("See the whole form")}</a>
+  }
+}
+
+view WithdrawButton(child_id: Str, section_id: Str) {
+  <button
+    on.click={
+      detail = translate("This takes back their yes at once.")
+      if await dialog.confirm(
+        translate("The parent now says no"),
+        detail,
+        translate("Record a no"),
+      ) {
+        await Server.consent.record_no(child_id, section_id)
+      }
+    }
+  >
+    {translate("The parent now says no")}
+  </button>
+}
+
+view StartAgainButton(progress: Progress) {
+  live decision = calls.deciding_on(progress.stage)
+
+  <div>
+    <button
+      class="ghost"
+      on.click={
+        detail = translate("This reading stays on record, but a yes will need a new correct reply.")
+        if await dialog.confirm(
+          translate("Start this section again"),
+          detail,
+          translate("Set it aside"),
+        ) {
+          await Server.consent.set_aside(progress.reading_id, @decision.seen)
+        }
+      }
+    >
+      <Icon name={icons.rotate_ccw}/>{translate("Start this section again")}
+    </button>
+  </div>
+}

@@ -1,0 +1,17 @@
+h2 { display: flex; align-items: center; gap: 0.6rem; font-size: 1rem; color: var(--primary-text) }
+
+.step {
+  display: grid;
+  flex: none;
+  place-items: center;
+  width: 1.75rem;
+  height: 1.75rem;
+  border-radius: 50%;
+  background: var(--primary);
+  color: var(--primary-foreground);
+}
+
+/* Yes and no look alike, so that neither seems to be the expected answer. */
+.answers { display: grid; grid-template-columns: 1fr 1fr; gap: 0.75rem }
+.answers button { height: auto; min-height: 3.5rem; font-size: 1.1rem; white-space: normal }
+.answers button:enabled { border: 2px solid var(--primary) }

@@ -1,0 +1,100 @@
+// The three steps of a reading: read it, ask the question, and take the answer.
+import icons { Icon }
+import messages { translate }
+import ../../share/language { Language }
+import ../../src/consent
+import ../../src/prompts { Sitting }
+import ./reply_form { ReplyForm }
+import ./spoken { Spoken, do_you_agree }
+import ./words { language_name }
+
+// `usual` is the parent's own language, which the caregiver may switch from.
+pub view ReadingSteps(
+  child_id: Str,
+  section_id: Str,
+  sitting: Sitting,
+  usual: Language,
+  on.answer,
+) {
+  var language = usual
+  live prompt = if @language is :tamil { sitting.tamil } else { sitting.sinhala }
+  live is_rewritten = sitting.progress?.is_rewritten == true
+  live is_understood = sitting.progress?.stage == :understood and not @is_rewritten
+
+  <div class="row"><LanguageSwitch language={edit @language}/></div>
+  <Step number={1} title={translate("Read this aloud")}>
+    <strong><Spoken text={@prompt.title} language={@language}/></strong>
+    <Spoken text={@prompt.text} language={@language}/>
+  </Step>
+  <Step number={2} title={translate("Ask the question")}>
+    if sitting.progress?.stage == :misunderstood {
+      <div class="alert warning" role="status">
+        <div class="stack" style.gap="0.5rem">
+          <strong>{translate("Not understood yet. Explain it this way, and ask again.")}</strong>
+          <Spoken text={@prompt.explanation} language={@language}/>
+        </div>
+      </div>
+    } else if sitting.progress?.stage == :understood and @is_rewritten {
+      <p class="alert warning" role="status">
+        {translate("This section has been rewritten. Read the new wording to the parent.")}
+      </p>
+    }
+    <Spoken text={@prompt.question} language={@language}/>
+    if @is_understood {
+      <p class="alert success" role="status">
+        <Icon name={icons.circle_check}/>{translate("That's right. The parent has understood.")}
+      </p>
+    } else {
+      <ReplyForm
+        child_id={child_id}
+        prompt={@prompt}
+        key="{@prompt.wording_id} {sitting.progress?.attempt_count else 0}"
+      />
+    }
+  </Step>
+  <Step number={3} title={translate("Ask for their answer")}>
+    <Spoken text={do_you_agree(@language)} language={@language}/>
+    <div class="answers">
+      <button
+        disabled={not @is_understood}
+        on.click={
+          await Server.consent.record_yes(sitting.progress?.reading_id else return)
+          await on.answer()
+        }
+      >
+        <Icon name={if @is_understood { icons.check } else { icons.lock }}/>
+        {translate("Record a yes")}
+      </button>
+      <button
+        on.click={
+          await Server.consent.record_no(child_id, section_id)
+          await on.answer()
+        }
+      >
+        <Icon name={icons.x}/>{translate("Record a no")}
+      </button>
+    </div>
+    if not @is_understood {
+      <p class="muted">
+        {translate("A yes needs a correct reply first. A no is always accepted.")}
+      </p>
+    }
+  </Step>
+}
+
+view LanguageSwitch(edit language: Language) {
+  <div class="segmented" role="group" aria-label={translate("Language")}>
+    for choice in Language.all {
+      <button aria-pressed={choice == @language} on.click={@language = choice}>
+        {language_name(choice)}
+      </button>
+    }
+  </div>
+}
+
+view Step(number: Int, title: Str, children: view()) {
+  <section class="card stack" tabindex="-1">
+    <h2><span class="step">"{number}"</span>{title}</h2>
+    children()
+  </section>
+}

@@ -1,0 +1,112 @@
+// These use the screen on which a section is read aloud.
+import test_tabs { BrowserTab, css }
+import server/scenarios { TestClient, becomes_true, wait }
+import ./creche { Creche, Item, open_creche, right }
+import ./families { new_child }
+import ./main { play }
+import ./sections { new_section, rewrite_tamil }
+
+with scenarios, test_tabs
+
+fn sit_down(staff: TestClient, item: Item) -> BrowserTab {
+  staff.open_tab("/children/{item.child_id}/{item.section_id}")
+}
+
+fn reply(tab: BrowserTab, label: Str) {
+  tab.click(css("label", text: label))
+  tab.click("Record the reply")
+}
+
+test "a caregiver reads, explains again, records a yes, and goes on to the next section" {
+  play(() => {
+    Creche { office, ann, photos, .. } = open_creche()
+    _ = new_section(office, "Walks")
+    tab = ann.open_tab("/")
+    tab.click("Kavin")
+    tab.click("Read aloud")
+    expect tab.is_visible("Reading to Selvi, for Kavin")
+      and tab.is_visible("This is about Tamil Photos.")
+    expect tab.texts(css(".choice [lang=ta]")) == ["The manager", "The parent", "The supervisor"]
+    expect tab.is_disabled("Record a yes") and not tab.is_visible("It's up to you.")
+
+    reply(tab, "The manager")
+    expect tab.is_disabled("Record a yes") and tab.is_visible("It's up to you.")
+    expect tab.is_disabled("Record the reply")
+    tab.click("Said something else")
+    tab.type("In their own words", "My husband")
+    tab.click("Record the reply")
+    reply(tab, "The parent")
+    tab.click("Record a yes")
+    tab.click("Next section")
+
+    expect tab.is_visible("This is about Tamil Walks.") and tab.is_disabled("Record a yes")
+    tab.click("Record a no")
+    tab.click("See the whole form")
+    expect tab.texts(css("article .badge")) == ["Yes, needs a witness", "No, needs a witness"]
+    expect tab.texts(css("q")) == ["The manager", "My husband", "The parent"]
+  })
+}
+
+test "a section opens in the parent's language, and a reply is saved in the one that was read" {
+  play(() => {
+    Creche { ann, photos, .. } = open_creche()
+    tab = sit_down(ann, Item { ..photos, child_id: new_child(ann, "Nimal", "Kumari", :sinhala) })
+    expect tab.is_visible("This is about Sinhala Photos.")
+    tab.click("Tamil")
+    reply(tab, "Doesn't know")
+    tab.click("Nimal")
+    expect tab.texts(css(".heard")) == ["This is about Tamil Photos."]
+  })
+}
+
+test "a parent takes back their yes, and later agrees again" {
+  play(() => {
+    Creche { ann, bo, photos, .. } = open_creche()
+    photos.agree(ann)
+    photos.witness(bo, :yes)
+    tab = sit_down(ann, photos)
+    tab.click("The parent now says no")
+    tab.click("Record a no")
+    expect tab.is_visible("The no is recorded, and counts from now.")
+    tab.click("Read it again")
+    expect tab.is_disabled("Record a yes")
+    reply(tab, "The parent")
+    tab.click("Record a yes")
+    expect tab.is_visible("Yes, needs a witness")
+  })
+}
+
+test "a yes that was tapped by mistake is set aside" {
+  play(() => {
+    Creche { ann, photos, .. } = open_creche()
+    photos.agree(ann)
+    tab = sit_down(ann, photos)
+    tab.click("Start this section again")
+    tab.click("Set it aside")
+    expect tab.is_disabled("Record a yes") and photos.progress(ann).stage == :unread
+  })
+}
+
+test "a rewrite during a reading brings the new wording, and locks the yes again" {
+  play(() => {
+    Creche { office, ann, photos, .. } = open_creche()
+    photos.reply(ann, right)
+    tab = sit_down(ann, photos)
+    rewrite_tamil(office, photos.section_id, "Photos")
+    expect becomes_true(15s, () => tab.is_visible("This is about Plainer Photos."))
+    expect tab.is_disabled("Record a yes") and tab.has_text(css("main"), "has been rewritten")
+    reply(tab, "The parent")
+    expect not tab.is_disabled("Record a yes")
+  })
+}
+
+test "a reply is recorded once, whatever the network does" {
+  play(() => {
+    Creche { ann, photos, .. } = open_creche()
+    tab = sit_down(ann, photos)
+    tab.set_network(each(:lost_request(1), :lost_reply(1), :repeat(5s)))
+    reply(tab, "The manager")
+    wait(45s)
+    expect photos.progress(ann).attempt_count == 1 and tab.is_visible("It's up to you.")
+  })
+}
