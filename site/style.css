@@ -16,6 +16,7 @@
 .sign-in-again[open] { display: grid; gap: 1rem }
 .sign-in-again::backdrop { background: var(--background) }
 
+.card > p { margin: 0 }
 .columns { align-items: start }
 .back { display: inline-flex; align-items: center; gap: 0.35rem; margin-bottom: 0.5rem; text-decoration: none }
 
@@ -26,6 +27,7 @@ body [lang] { line-height: 1.7 }
 /* The words that were read to a parent. */
 .heard {
   max-width: none;
+  margin: 0;
   padding: 0.75rem 1rem;
   border-radius: var(--radius);
   background: var(--muted);

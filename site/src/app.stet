@@ -1,7 +1,7 @@
 // The page. Each screen is a view with an address, in one of the files that's imported here.
 import calls { CallError }
 import messages { translate }
-import ./layout { Entrance }
+import ./layout { Entrance, Layout }
 import ./account_screen
 import ./child_screen
 import ./children_screen
@@ -13,12 +13,14 @@ import ./sign_in { SignInForm }
 
 // This takes a screen's place if there's no such address, or if a query that the screen awaits is
 // refused.
-view ErrorPage(error: CallError) at else in Entrance {
-  // If a session has just ended, the layout is already offering a sign-in.
-  if error.kind is :signed_out and not Server.session_ended {
-    <SignInForm/>
-  } else {
-    <h1>{error.message}</h1>
-    <a href="/">{translate("Go to the first screen")}</a>
-  }
+view ErrorPage(error: CallError) at else in Layout {
+  <Entrance>
+    // If a session has just ended, the layout is already offering a sign-in.
+    if error.kind is :signed_out and not Server.session_ended {
+      <SignInForm/>
+    } else {
+      <h1>{error.message}</h1>
+      <a href="/">{translate("Go to the first screen")}</a>
+    }
+  </Entrance>
 }

@@ -23,7 +23,7 @@ pub view Layout(children: view()) {
 }
 
 // Goes around the screens that need no account.
-pub view Entrance(children: view()) in Layout {
+pub view Entrance(children: view()) {
   <div class="entrance">
     <aside>
       <Icon name={icons.leaf}/>

@@ -1,3 +1,4 @@
+form { max-width: none }
 fieldset, .pair { display: grid; gap: 0.5rem }
 .pair { grid-template-columns: repeat(auto-fit, minmax(12rem, 1fr)) }
 legend { font-weight: 400; color: var(--muted-foreground) }

@@ -3,9 +3,11 @@ import messages { translate }
 import router
 import ../../src/reset
 import ./controls { Field }
-import ./layout { Entrance }
+import ./layout { Entrance, Layout }
 
-view ForgotPassword() at "/forgot-password" in Entrance {
+view ResetLayout(children: view()) in Layout { <Entrance>children()</Entrance> }
+
+view ForgotPassword() at "/forgot-password" in ResetLayout {
   var is_sent = false
 
   <title>{translate("Forgot your password?")}</title>
@@ -40,7 +42,7 @@ view ForgotPassword() at "/forgot-password" in Entrance {
 }
 
 // The mailed link is /reset#CODE. Opening a second one in the same tab changes only the code.
-view ChoosePassword() at "/reset" in Entrance {
+view ChoosePassword() at "/reset" in ResetLayout {
   var is_set = false
 
   <title>{translate("Choose a password")}</title>
