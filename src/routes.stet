@@ -13,6 +13,7 @@ import ./reset
 import ./sections
 import ./state { database }
 import ./understanding
+import ./witnessing
 
 pub fn config() -> http.Config {
   http.Config {
@@ -32,6 +33,7 @@ pub fn add(edit router: backend.Router) {
   reset.add_routes(edit router)
   sections.add_routes(edit router)
   understanding.add_routes(edit router)
+  witnessing.add_routes(edit router)
   backend.add_sign_out(edit router, database)
   router.background(() => account_mail.send_links(database))
 }

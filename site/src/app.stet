@@ -10,6 +10,7 @@ import ./reading_screen
 import ./reset_screens
 import ./sections_screen
 import ./sign_in { SignInForm }
+import ./witness_screen
 
 // This takes a screen's place if there's no such address, or if a query that the screen awaits is
 // refused.

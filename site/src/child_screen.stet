@@ -30,6 +30,11 @@ view ChildScreen(id: Text) at "/children/{id}" in Shell {
         <Icon name={icons.printer}/>{translate("Print")}
       </button>
       if @me.is_supervisor { <FamilyMenu id={id} child={@child}/> }
+      if @child.entries.any(entry => entry.stage is :waiting(_)) {
+        <a class="button" href="/witness">
+          <Icon name={icons.ear}/>{translate("Waiting for a witness")}
+        </a>
+      }
       if not @child.has_left and @unanswered.first() is some(next) {
         <a class="button primary" href="/children/{id}/{next.section_id}">
           <Icon name={icons.speech}/>{translate("Read aloud")}

@@ -8,6 +8,7 @@ import widgets/dialog
 import widgets/menus
 import widgets/toasts
 import ../../src/account
+import ../../src/witnessing
 import ./sign_in { SignInAgain }
 
 // Goes around every screen.
@@ -37,6 +38,7 @@ pub view Entrance(children: view()) {
 // Goes around the screens for staff who are signed in.
 pub view Shell(children: view()) in Layout {
   live me = await Server.account.me()
+  live to_witness = await Server.witnessing.count_for_me()
 
   // Shows what the other staff have done meanwhile.
   task live { await Server.follow_changes() }
@@ -45,6 +47,13 @@ pub view Shell(children: view()) in Layout {
     <header>
       <a class="brand" href="/"><Icon name={icons.leaf}/>{translate("Consent Read Aloud")}</a>
       <nav>
+        <a href="/" aria-current={current("children")}>
+          <Icon name={icons.baby}/>{translate("Children")}
+        </a>
+        <a href="/witness" aria-current={current("witness")}>
+          <Icon name={icons.ear}/>{translate("Witness")}
+          if @to_witness > 0 { <span class="badge warning">"{@to_witness}"</span> }
+        </a>
         if @me.is_supervisor {
           <a href="/sections" aria-current={current("sections")}>
             <Icon name={icons.file_pen_line}/>{translate("Form")}

@@ -1,0 +1,102 @@
+// Where a second staff member confirms the answers that they heard.
+import calls
+import icons { Icon }
+import messages { translate }
+import widgets/dialog
+import widgets/relative_time { RelativeTime }
+import widgets/toasts
+import ../../src/consent
+import ../../src/reading { Choice, Stage }
+import ../../src/witnessing { WaitingAnswer }
+import ./layout { Shell }
+import ./stages { StageBadge }
+import ./words { section_name }
+
+table Say                 | text: Literal? {
+  parent(name: Text)      | `Parent: {name}`
+  recorded_by(name: Text) | `Recorded by {name}`
+}
+
+Say is translated
+
+view WitnessScreen() at "/witness" in Shell {
+  live children = await Server.witnessing.waiting()
+
+  <title>{translate("Witness")}</title>
+  <header>
+    <hgroup>
+      <h1>{translate("Waiting for a witness")}</h1>
+      <p>{translate("Confirm only an answer that you heard from the parent yourself.")}</p>
+    </hgroup>
+    <button on.click={Server.sign_out("/witness")}>
+      <Icon name={icons.arrow_left_right}/>{translate("Let a witness sign in here")}
+    </button>
+  </header>
+  if @children.is_empty() {
+    <div class="empty">
+      <Icon name={icons.circle_check}/><p>{translate("No answers are waiting.")}</p>
+    </div>
+  }
+  <div class="stack" tabindex="-1">
+    for child in @children {
+      <section class="card stack" tabindex="-1">
+        <hgroup>
+          <h2><a href="/children/{child.id}">{child.name}</a></h2>
+          <p>{say(:parent(child.parent_name))}</p>
+        </hgroup>
+        for answer in child.answers { <AnswerRow answer={answer}/> }
+      </section>
+    }
+  </div>
+}
+
+view AnswerRow(answer: WaitingAnswer) {
+  <article>
+    <div class="stack" style.gap="0.5rem">
+      <div class="row">
+        <h3>{section_name(answer.heading)}</h3>
+        <StageBadge stage={:waiting(answer.choice)}/>
+      </div>
+      if answer.heard is some(heard) {
+        <div class="heard" lang={heard.language.tag}>{heard.text}</div>
+      }
+      <small class="muted">
+        <span>{say(:recorded_by(answer.recorded_by))}</span>
+        " · "
+        <RelativeTime at={answer.recorded_at} is_past={true}/>
+      </small>
+    </div>
+    <div class="buttons">
+      if not answer.may_witness {
+        <small class="muted">
+          {translate(
+            "You read this section or recorded its answer, so someone else has to witness it."
+          )}
+        </small>
+      } else if answer.choice is :yes {
+        <button class="primary" on.click={await witness(answer.reading_id, :yes)}>
+          {translate("I heard them say yes")}
+        </button>
+        <button class="ghost" on.click={await dispute(answer.reading_id)}>
+          {translate("They didn't say yes")}
+        </button>
+      } else {
+        <button on.click={await witness(answer.reading_id, :no)}>
+          {translate("I heard them say no")}
+        </button>
+      }
+    </div>
+  </article>
+}
+
+fn witness(reading_id: Text, heard: Choice) {
+  await Server.consent.witness(reading_id, heard)
+  toasts.show(translate("You're on record as the witness."), kind: :success)
+}
+
+fn dispute(reading_id: Text) {
+  detail = translate("This reading stays on record, but a yes will need a new correct reply.")
+  if await dialog.confirm(translate("They didn't say yes"), detail, translate("Set it aside")) {
+    await Server.consent.set_aside(reading_id, calls.Seen.of(Stage.waiting(:yes)))
+  }
+}

@@ -1,0 +1,78 @@
+import test_tabs { css }
+import server/scenarios { becomes_true }
+import ./account { sign_in_by_form }
+import ./creche { Creche, Item, open_creche, right, wrong }
+import ./main { play }
+import ./sections { new_section }
+
+with scenarios, test_tabs
+
+test "a witness is offered just the answers that they had no part in" {
+  play(() => {
+    Creche { office, ann, bo, photos } = open_creche()
+    [walks, meals, naps] = ["Walks", "Meals", "Naps"].map(name => Item {
+      ..photos,
+      section_id: new_section(office, name),
+    }) else never
+
+    photos.agree(ann)
+    walks.say_no(office)
+    meals.reply(bo, wrong)
+    meals.agree(ann)
+    naps.reply(ann, right)
+
+    tab = bo.open_tab("/witness")
+    expect tab.texts(css("nav .badge")) == ["2"] and tab.is_visible("Parent: Selvi")
+    expect tab.texts(css("h3")) == ["Photos", "Walks", "Meals"]
+    expect tab.texts(css("small span"))
+      == ["Recorded by Ann", "Recorded by Supervisor", "Recorded by Ann"]
+    tab.click("I heard them say yes")
+    tab.click("I heard them say no")
+    expect tab.texts(css("h3")) == ["Meals"] and tab.count(css("nav .badge")) == 0
+    expect photos.progress(bo).stage == :witnessed(:yes)
+      and walks.progress(bo).stage == :witnessed(:no)
+    expect meals.witness(bo, :yes) fails e and tab.is_visible(e.message)
+  })
+}
+
+test "a reader hands their device to the witness" {
+  play(() => {
+    Creche { ann, photos, .. } = open_creche()
+    photos.agree(ann)
+    tab = ann.open_tab("/children/{photos.child_id}")
+    tab.click("Waiting for a witness")
+    expect not tab.is_visible("I heard them say yes")
+    tab.click("Let a witness sign in here")
+    sign_in_by_form(tab, "bo", "a-password")
+    tab.click("I heard them say yes")
+    expect tab.is_visible("No answers are waiting.")
+  })
+}
+
+test "a witness who heard no yes sets it aside, and an earlier no stands again" {
+  play(() => {
+    Creche { ann, bo, photos, .. } = open_creche()
+    photos.say_no(ann)
+    photos.agree(ann)
+    tab = bo.open_tab("/witness")
+    tab.click("They didn't say yes")
+    tab.click("Set it aside")
+    expect tab.texts(css("article .badge")) == ["No, needs a witness"]
+  })
+}
+
+test "a witness is told if a no overtakes their confirmation of the yes" {
+  play(() => {
+    Creche { ann, bo, photos, .. } = open_creche()
+    photos.agree(ann)
+    tab = bo.open_tab("/witness")
+    tab.set_network(:late_request(2s))
+    tab.click("I heard them say yes")
+    photos.say_no(ann)
+    expect becomes_true(
+      10s,
+      () => tab.is_visible("The parent's answer has changed since you saw it."),
+    )
+    expect photos.progress(bo).stage == :waiting(:no)
+  })
+}
