@@ -82,3 +82,20 @@ test "a caregiver enrols a child, and then their sister" {
     expect tab.texts(css(".stats dd")) == ["2", "0", "0"]
   })
 }
+
+test "only a witnessed yes is listed as a permission, and a no needs no witness to count" {
+  play(() => {
+    Creche { office, ann, photos, .. } = busy_creche()
+    _ = new_section(office, "Walks")
+    tab = ann.open_tab("/permissions")
+    expect tab.texts(css(".allowed a")) == ["Kavin"] and tab.texts(css(".refused a")) == ["Dilan"]
+    expect tab.texts(css(".unsettled a")) == ["Abi", "Mala", "Nimal", "Ravi"]
+    expect tab.texts(css(".count")) == ["1", "1", "4"]
+    tab.click("Walks")
+    expect tab.texts(css(".count")) == ["0", "0", "6"]
+
+    tab.click("Photos")
+    photos.say_no(office)
+    expect scenarios.becomes_true(15s, () => tab.texts(css(".refused a")) == ["Dilan", "Kavin"])
+  })
+}

@@ -6,6 +6,7 @@ import ./account_screen
 import ./child_screen
 import ./children_screen
 import ./people_screen
+import ./permissions_screen
 import ./reading_screen
 import ./reset_screens
 import ./sections_screen

@@ -54,6 +54,9 @@ pub view Shell(children: view()) in Layout {
           <Icon name={icons.ear}/>{translate("Witness")}
           if @to_witness > 0 { <span class="badge warning">"{@to_witness}"</span> }
         </a>
+        <a href="/permissions" aria-current={current("permissions")}>
+          <Icon name={icons.shield_check}/>{translate("Permissions")}
+        </a>
         if @me.is_supervisor {
           <a href="/sections" aria-current={current("sections")}>
             <Icon name={icons.file_pen_line}/>{translate("Form")}

@@ -1,0 +1,9 @@
+.allowed { --tone: var(--primary-text) }
+.refused { --tone: var(--destructive) }
+.unsettled { --tone: var(--muted-foreground) }
+
+section { display: grid; gap: 0.75rem; border-top: 4px solid var(--tone) }
+h2 { margin: 0; color: var(--tone) }
+.count { font-size: 1.5rem }
+li a { color: inherit; font-weight: 600; text-decoration: none }
+li a:hover { text-decoration: underline }
