@@ -34,3 +34,4 @@ A *reading* is one go at one section for one child: the parent's replies, their 
 - If a section is rewritten between the correct reply and the yes, the new question has to be answered first.
 - A retired section, or a child who has left, takes no more replies and no new yes. A no is still taken.
 - Any of the staff can set a reading aside, unless it has a no or a witnessed yes. It stays on record, and its first attempt still counts.
+- A wording is marked "Worth rewriting" once it has five first attempts and at least a third were wrong.

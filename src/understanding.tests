@@ -1,9 +1,10 @@
 import calls { Edit }
+import test_tabs { css }
 import server/scenarios { TestClient }
 import ./creche { Creche, Item, open_creche, right, wrong }
-import ./families { new_sibling }
+import ./families { new_child, new_sibling }
 import ./main { play }
-import ./sections { rewrite_tamil, script }
+import ./sections { new_section, rewrite_tamil, script }
 
 with scenarios
 
@@ -51,5 +52,69 @@ test "saving a wording unchanged keeps its rate, and a retired section has none"
     expect all_rates(office) == ["1/1", "0/0"]
     office.send(Server.sections.set_retired(photos.section_id, true))
     expect all_rates(office).is_empty()
+  })
+}
+
+// ## Through the page
+
+// In Tamil, Photos is misunderstood by 4 of 6 parents, Walks by 1 of 1 and Naps by 0 of 1, and
+// nobody has heard Meals. In Sinhala, one parent has heard Photos and understood it.
+fn creche_with_replies() -> Creche {
+  opened = open_creche()
+  Creche { office, ann, photos, .. } = opened
+  [_, walks, naps] = ["Meals", "Walks", "Naps"].map(name => Item {
+    ..photos,
+    section_id: new_section(office, name),
+  }) else never
+
+  walks.reply(ann, wrong)
+  naps.reply(ann, right)
+  for i, first in [right, :unsure, wrong, right, wrong, :other("My husband")] {
+    item = Item { ..photos, child_id: new_child(ann, "Child {i}", "Parent {i}") }
+    item.reply(ann, first)
+    item.reply(ann, :listed("The supervisor"))
+  }
+
+  Item { ..photos, child_id: new_child(ann, "Nimal", "Kumari") }.reply(ann, right, :sinhala)
+  opened
+}
+
+test "each language lists its sections with the most often misunderstood first" with test_tabs {
+  play(() => {
+    Creche { office, ann, .. } = creche_with_replies()
+    tab = office.open_tab("/understanding")
+    expect tab.texts(css("#tamil h3")) == ["Walks", "Photos", "Naps", "Meals"]
+    expect tab.texts(css("#tamil .percent")) == ["100%", "67%", "0%"]
+    expect tab.texts(css("#tamil .share")) == [
+      "Misunderstood by 1 of 1 parent",
+      "Misunderstood by 4 of 6 parents",
+      "Misunderstood by 0 of 1 parent",
+      "No first attempts yet",
+    ]
+
+    expect tab.texts(css("#tamil .badge"))
+      == ["Too few to judge", "Worth rewriting", "Too few to judge"]
+    expect tab.attribute(css(".high .bar"), "style")?.contains("67%") == true
+    expect tab.texts(css("#sinhala .percent")) == ["0%"]
+    expect not ann.open_tab("/").is_visible("Understanding")
+    expect ann.send(Server.understanding.overview()) fails e and e.kind is :forbidden
+  })
+}
+
+test "a supervisor sees what parents said, rewrites the section, and keeps the old rate"
+    with test_tabs {
+  play(() => {
+    tab = creche_with_replies().office.open_tab("/understanding")
+    tab.click("Rewrite: Photos, Tamil")
+    expect tab.texts(css(".mistakes div"))
+      == ["The manager", "Doesn't know", "In their own words: My husband"]
+    expect tab.texts(css(".mistakes b")) == ["2", "1", "1"]
+
+    tab.type("Words to read aloud", "You choose.")
+    tab.click("Save as a new version")
+    expect tab.texts(css("article h2")) == ["Version 2", "Version 1"]
+    expect tab.texts(css(".share")) == ["No first attempts yet", "Misunderstood by 4 of 6 parents"]
+    tab.click("What has changed since")
+    expect tab.has_text(css("details"), "You choose")
   })
 }

@@ -9,8 +9,10 @@ import ./people_screen
 import ./permissions_screen
 import ./reading_screen
 import ./reset_screens
+import ./rewrite_screen
 import ./sections_screen
 import ./sign_in { SignInForm }
+import ./understanding_screen
 import ./witness_screen
 
 // This takes a screen's place if there's no such address, or if a query that the screen awaits is

@@ -58,6 +58,9 @@ pub view Shell(children: view()) in Layout {
           <Icon name={icons.shield_check}/>{translate("Permissions")}
         </a>
         if @me.is_supervisor {
+          <a href="/understanding" aria-current={current("understanding")}>
+            <Icon name={icons.chart_bar}/>{translate("Understanding")}
+          </a>
           <a href="/sections" aria-current={current("sections")}>
             <Icon name={icons.file_pen_line}/>{translate("Form")}
           </a>

@@ -10,6 +10,7 @@ import ./controls { BackLink, Field, RowButton }
 import ./layout { Shell }
 import ./script_fields { ScriptFields }
 import ./words { language_name, section_name }
+import ../../share/language
 
 view SectionsScreen() at "/sections" in Shell {
   live listed = await Server.sections.list()
@@ -82,6 +83,15 @@ view SectionRow(section: ListedSection) {
       </span>
     </div>
     <div class="row">
+      for language in language.Language.all {
+        <a
+          class="button small"
+          href="/sections/{section.id}/{language.name}"
+          aria-label="{translate("Rewrite")}: {@name}, {language_name(language)}"
+        >
+          <Icon name={icons.pencil}/>{language_name(language)}
+        </a>
+      }
       <RowButton
         label={if section.is_retired { translate("Use again") } else { translate("Retire") }}
         row={@name}

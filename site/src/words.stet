@@ -18,3 +18,11 @@ pub fn section_name(heading: Heading) -> Text {
     else => heading.name
   }
 }
+
+table Say              | text: Literal? {
+  version(number: Int) | `Version {number}`
+}
+
+Say is translated
+
+pub fn version_name(number: Int) -> Text { say(:version(number)) }
