@@ -110,3 +110,15 @@ test "a reply is recorded once, whatever the network does" {
     expect photos.progress(ann).attempt_count == 1 and tab.is_visible("It's up to you.")
   })
 }
+
+test "a caregiver who can't read the script has it spelled out, from then on" {
+  play(() => {
+    Creche { ann, photos, .. } = open_creche()
+    tab = sit_down(ann, photos)
+    expect tab.count(css(".latin")) == 0
+    tab.click("Show the sounds in English letters")
+    tab.reload()
+    tab.click("Sinhala")
+    expect tab.is_visible("oba meekata ekangadha? naehae kiyannath puluvan.")
+  })
+}

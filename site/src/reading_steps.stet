@@ -5,7 +5,7 @@ import ../../share/language { Language }
 import ../../src/consent
 import ../../src/prompts { Sitting }
 import ./reply_form { ReplyForm }
-import ./spoken { Spoken, do_you_agree }
+import ./spoken { LatinSwitch, Spoken, do_you_agree }
 import ./words { language_name }
 
 // `usual` is the parent's own language, which the caregiver may switch from.
@@ -21,7 +21,7 @@ pub view ReadingSteps(
   live is_rewritten = sitting.progress?.is_rewritten == true
   live is_understood = sitting.progress?.stage == :understood and not @is_rewritten
 
-  <div class="row"><LanguageSwitch language={edit @language}/></div>
+  <div class="row"><LanguageSwitch language={edit @language}/><LatinSwitch/></div>
   <Step number={1} title={translate("Read this aloud")}>
     <strong><Spoken text={@prompt.title} language={@language}/></strong>
     <Spoken text={@prompt.text} language={@language}/>
