@@ -1,5 +1,6 @@
 // Spells Tamil and Sinhala in Latin letters, for a caregiver who speaks a language but doesn't read
 // its script. It's a rough guide to the sounds, and not a standard transliteration.
+import unicode
 
 // In both scripts, a consonant is followed by an "a" unless a mark after it changes or removes
 // that.
@@ -22,22 +23,11 @@ pub fn spell(text: Str) -> Text {
   spelled
 }
 
-// Some keyboards type a vowel's mark in two halves.
-const halves: [(Str, Str)] = [
-  ("\u{BC6}\u{BBE}", "\u{BCA}"),
-  ("\u{BC7}\u{BBE}", "\u{BCB}"),
-  ("\u{BC6}\u{BD7}", "\u{BCC}"),
-  ("\u{DD9}\u{DCA}", "\u{DDA}"),
-  ("\u{DD9}\u{DCF}", "\u{DDC}"),
-  ("\u{DDC}\u{DCA}", "\u{DDD}"),
-  ("\u{DD9}\u{DDF}", "\u{DDE}"),
-]
-
-// This leaves out the zero-width joiners, which only change how letters are drawn.
+// This joins a mark that was typed in two halves, and leaves out the zero-width joiners, which only
+// change how letters are drawn.
 fn joined_letters(text: Str) -> List<Char> {
-  var joined = Text(text), letters = List<Char>()
-  for (typed, whole) in halves { joined = joined.replace(typed, whole) }
-  for letter in joined.chars {
+  var letters = List<Char>()
+  for letter in unicode.nfc(text).chars {
     if letter is not '\u{200C}' | '\u{200D}' { letters.push(letter) }
   }
 
