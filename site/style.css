@@ -16,6 +16,8 @@
 .sign-in-again[open] { display: grid; gap: 1rem }
 .sign-in-again::backdrop { background: var(--background) }
 
+.stats { grid-template-columns: repeat(3, minmax(0, 1fr)); margin-bottom: 0.5rem }
+.stats > div { display: flex; flex-direction: column; justify-content: space-between }
 .card > p { margin: 0 }
 .columns { align-items: start }
 .back { display: inline-flex; align-items: center; gap: 0.35rem; margin-bottom: 0.5rem; text-decoration: none }

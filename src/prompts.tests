@@ -122,3 +122,14 @@ test "a caregiver who can't read the script has it spelled out, from then on" {
     expect tab.is_visible("oba meekata ekangadha? naehae kiyannath puluvan.")
   })
 }
+
+test "a retired section says so before it's read, and still takes a no" {
+  play(() => {
+    Creche { office, ann, photos, .. } = open_creche()
+    office.send(Server.sections.set_retired(photos.section_id, true))
+    tab = sit_down(ann, photos)
+    expect tab.is_visible("This section is no longer on the form.")
+    tab.click("Record a no")
+    expect tab.is_visible("The no is recorded, and counts from now.")
+  })
+}

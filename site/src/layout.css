@@ -22,3 +22,5 @@
   .entrance aside { padding-bottom: 5rem }
   .entrance main { align-self: start }
 }
+
+.brand { white-space: normal; line-height: 1.2 }

@@ -43,7 +43,7 @@ pub view Shell(children: view()) in Layout {
   // Shows what the other staff have done meanwhile.
   task live { await Server.follow_changes() }
 
-  <div class="shell">
+  <div class="shell side">
     <header>
       <a class="brand" href="/"><Icon name={icons.leaf}/>{translate("Consent Read Aloud")}</a>
       <nav>
@@ -52,7 +52,7 @@ pub view Shell(children: view()) in Layout {
         </a>
         <a href="/witness" aria-current={current("witness")}>
           <Icon name={icons.ear}/>{translate("Witness")}
-          if @to_witness > 0 { <span class="badge warning">"{@to_witness}"</span> }
+          if @to_witness > 0 { <span class="badge">"{@to_witness}"</span> }
         </a>
         <a href="/permissions" aria-current={current("permissions")}>
           <Icon name={icons.shield_check}/>{translate("Permissions")}

@@ -2,7 +2,13 @@
 .refused { --tone: var(--destructive) }
 .unsettled { --tone: var(--muted-foreground) }
 
-section { display: grid; gap: 0.75rem; border-top: 4px solid var(--tone) }
+section {
+  display: grid;
+  gap: 0.75rem;
+  padding: 1.25rem;
+  border: 1px solid var(--border);
+  border-top: 4px solid var(--tone);
+}
 h2 { margin: 0; color: var(--tone) }
 .count { font-size: 1.5rem }
 li a { color: inherit; font-weight: 600; text-decoration: none }

@@ -2,5 +2,5 @@
 .row { grid-column: 1 / -1 }
 .percent { font-size: 1.15rem; font-variant-numeric: tabular-nums; text-align: end }
 .track { height: 0.75rem; overflow: hidden; border-radius: 1rem; background: var(--muted) }
-.bar { height: 100%; background: var(--primary); print-color-adjust: exact }
+.bar { height: 100%; background: var(--muted-foreground); print-color-adjust: exact }
 .high .bar { background: #d9822b }

@@ -35,6 +35,11 @@ view ReadingScreen(
     <h1>{section_name(@sitting.heading)}</h1>
     <p>{say(:reading_to(@child.family.parent.name, @child.family.child_name))}</p>
   </hgroup>
+  if @child.has_left {
+    <p class="alert warning">{translate("This child has left the crèche.")}</p>
+  } else if not @in_use.any(entry => entry.section_id == section_id) {
+    <p class="alert warning">{translate("This section is no longer on the form.")}</p>
+  }
   <div class="sitting">
     <SectionLinks child_id={child_id} entries={@in_use} current={section_id}/>
     <div class="stack" tabindex="-1">

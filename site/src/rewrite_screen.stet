@@ -26,8 +26,8 @@ view RewriteScreen(id: Text, language: Language) at "/sections/{id}/{language}" 
     <BackLink href="/sections" label={translate("The consent form")}/>
     <h1>{@name}</h1>
   </hgroup>
-  <div class="columns">
-    <div class="wide">
+  <div class="columns" style.--column-width="22rem">
+    <div>
       <RewriteForm id={id} language={language} script={@versions.current.script}/>
     </div>
     <div class="stack">
@@ -88,7 +88,6 @@ view VersionCard(version: Version, language: Language, replaced_by: Script? = no
         <diff_view.Prose
           before={paragraphs(version.script)}
           after={paragraphs(latest)}
-          whole_text={true}
           lang={language.tag}
         />
       </details>
@@ -100,5 +99,5 @@ fn paragraphs(script: Script) -> List<Paragraph> {
   Script { title, text, question, right_reply, wrong_reply, other_wrong_reply, explanation } =
     script
   parts = [title, text, question, right_reply, wrong_reply, other_wrong_reply else "", explanation]
-  prose_diff.from_text(parts.join("\n\n"))
+  prose_diff.from_text(parts.join("\n"))
 }

@@ -3,6 +3,7 @@ article {
   grid-template-columns: minmax(0, 1fr) 16rem;
   align-items: center;
   gap: 0.75rem 2rem;
+  margin: 0;
   padding-top: 1rem;
   border-top: 1px solid var(--border);
 }
