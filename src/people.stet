@@ -3,7 +3,9 @@
 //
 // Nothing here sets a password or an address, since whoever can do that can sign in as anyone, and
 // witness their own reading. People choose their own passwords, by a link that's mailed to them.
+import settings
 import server/backend { After, Tx }
+import server/config
 import server/members
 import server/password_reset
 import ./account
@@ -15,12 +17,15 @@ import ./state { database, State }
 // If the role went to whoever joined first, a stranger could take over a new server. If no
 // supervisor can sign in, a new ADMIN_EMAIL adds another, who can then disable the old ones.
 pub fn add_first_supervisor() {
+  name = Name.of("{settings.text("ADMIN_NAME") else "Supervisor"}")
+    else fail config.invalid("ADMIN_NAME", "set it to a name of up to 100 letters")
+
   members.add_admin_from_env_with(
     "ADMIN_EMAIL",
     "ADMIN_PASSWORD",
     database,
     Role.supervisor.rank(),
-    (draft, admin) => { draft.state.names.insert(admin.id, "Supervisor") },
+    (draft, admin) => { draft.state.names.insert(admin.id, name) },
   )
 }
 

@@ -25,7 +25,7 @@ test "a witness is offered just the answers that they had no part in" {
     expect tab.texts(css("nav .badge")) == ["2"] and tab.is_visible("Parent: Selvi")
     expect tab.texts(css("h3")) == ["Photos", "Walks", "Meals"]
     expect tab.texts(css("small span"))
-      == ["Recorded by Ann", "Recorded by Supervisor", "Recorded by Ann"]
+      == ["Recorded by Ann", "Recorded by Devi", "Recorded by Ann"]
     tab.click("I heard them say yes")
     tab.click("I heard them say no")
     expect tab.texts(css("h3")) == ["Meals"] and tab.count(css("nav .badge")) == 0
