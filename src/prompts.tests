@@ -133,3 +133,20 @@ test "a retired section says so before it's read, and still takes a no" {
     expect tab.is_visible("The no is recorded, and counts from now.")
   })
 }
+
+test "a caregiver works in Sinhala, and still reads Tamil to a Tamil parent" {
+  play(() => {
+    Creche { ann, photos, .. } = open_creche()
+    tab = sit_down(ann, photos)
+    tab.click("Account menu")
+    tab.click("සිංහල")
+    expect tab.texts(css("h1")) == ["Sinhala Photos"] and tab.is_visible("ප්‍රශ්නය අසන්න")
+    expect tab.is_visible("This is about Tamil Photos.")
+
+    tab.click("ගිණුම් මෙනුව")
+    tab.click("தமிழ்")
+    expect tab.texts(css("h1")) == ["Tamil Photos"] and tab.is_disabled("“ஆம்” எனப் பதிக")
+    tab.click("“இல்லை” எனப் பதிக")
+    expect photos.progress(ann).stage == :waiting(:no)
+  })
+}

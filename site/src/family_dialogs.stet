@@ -51,6 +51,7 @@ view SiblingForm(on.close) {
     label: "{it.details.name} ({it.details.home})",
   }))
 
+  // allow(unchecked-edit): This adds a child, and the saved parents are only its options.
   <form
     on.submit={
       id = await Server.families.enrol_sibling(form)

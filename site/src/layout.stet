@@ -11,6 +11,13 @@ import ../../src/account
 import ../../src/witnessing
 import ./sign_in { SignInAgain }
 
+// The languages of the page's own words, whose translations are in site/catalogs.
+table PageLanguage | own_name: Str {
+  ta               | "தமிழ்"
+  si               | "සිංහල"
+  en               | "English"
+}
+
 // Goes around every screen.
 pub view Layout(children: view()) {
   <title>{translate("Consent Read Aloud")}</title>
@@ -31,7 +38,16 @@ pub view Entrance(children: view()) {
       <strong>{translate("Consent Read Aloud")}</strong>
       <p>{translate("Read it aloud. Check that it was understood. Have the answer witnessed.")}</p>
     </aside>
-    <main class="stack">children()</main>
+    <main class="stack">
+      children()
+      <nav class="row" aria-label={translate("Language")}>
+        for language in PageLanguage.all {
+          <a class="button small" href="?lang={language.name}" lang={language.name}>
+            {language.own_name}
+          </a>
+        }
+      </nav>
+    </main>
   </div>
 }
 
@@ -92,6 +108,13 @@ view AccountMenu(me: account.Me) {
     if me.is_supervisor {
       <menus.MenuLink href="/people">{translate("Staff")}</menus.MenuLink>
     }
+    <hr/>
+    for language in PageLanguage.all {
+      <menus.MenuLink href="?lang={language.name}" lang={language.name}>
+        {language.own_name}
+      </menus.MenuLink>
+    }
+    <hr/>
     <menus.MenuItem on.click={Server.sign_out("/")}>{translate("Sign out")}</menus.MenuItem>
   </menus.Menu>
 }

@@ -97,6 +97,7 @@ fn witness(reading_id: Text, heard: Choice) {
 fn dispute(reading_id: Text) {
   detail = translate("This reading stays on record, but a yes will need a new correct reply.")
   if await dialog.confirm(translate("They didn't say yes"), detail, translate("Set it aside")) {
+    // allow(unchecked-edit): This is a constant, since only a waiting yes can be disputed.
     await Server.consent.set_aside(reading_id, calls.Seen.of(Stage.waiting(:yes)))
   }
 }
