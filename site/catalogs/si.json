@@ -253,5 +253,6 @@
   "text: This parent already has a child with that name.": "මෙම මවට හෝ පියාට එම නමින් දරුවෙක් දැනටමත් සිටී.",
   "text: This reading was set aside. Read the section again.": "මෙම කියවීම පසෙකට දමා ඇත. කොටස නැවත කියවන්න.",
   "text: This site can't send email yet.": "මෙම අඩවියට තවම ඊමේල් යැවිය නොහැක.",
-  "text: Those details don't match an account.": "මෙම විස්තර කිසිදු ගිණුමකට ගැළපෙන්නේ නැහැ."
+  "text: Those details don't match an account.": "මෙම විස්තර කිසිදු ගිණුමකට ගැළපෙන්නේ නැහැ.",
+  "text: You don't have permission to do that.": "එය කිරීමට ඔබට අවසර නැහැ."
 }

@@ -253,5 +253,6 @@
   "text: This parent already has a child with that name.": "இந்தப் பெற்றோருக்கு அதே பெயரில் ஏற்கெனவே ஒரு பிள்ளை உள்ளார்.",
   "text: This reading was set aside. Read the section again.": "இந்த வாசிப்பு ஒதுக்கி வைக்கப்பட்டது. பகுதியை மீண்டும் வாசியுங்கள்.",
   "text: This site can't send email yet.": "இந்தத் தளத்தால் இன்னும் மின்னஞ்சல் அனுப்ப முடியாது.",
-  "text: Those details don't match an account.": "இந்த விவரங்கள் எந்தக் கணக்குடனும் பொருந்தவில்லை."
+  "text: Those details don't match an account.": "இந்த விவரங்கள் எந்தக் கணக்குடனும் பொருந்தவில்லை.",
+  "text: You don't have permission to do that.": "அதைச் செய்ய உங்களுக்கு அனுமதி இல்லை."
 }

@@ -18,13 +18,13 @@ import ./witness_screen
 // This takes a screen's place if there's no such address, or if a query that the screen awaits is
 // refused.
 view ErrorPage(error: CallError) at else in Layout {
-  <Entrance>
-    // If a session has just ended, the layout is already offering a sign-in.
-    if error.kind is :signed_out and not Server.session_ended {
-      <SignInForm/>
-    } else {
+  // If a session has just ended, the layout is already offering a sign-in.
+  if error.kind is :signed_out and not Server.session_ended {
+    <Entrance><SignInForm/></Entrance>
+  } else {
+    <div class="empty">
       <h1>{error.message}</h1>
       <a href="/">{translate("Go to the first screen")}</a>
-    }
-  </Entrance>
+    </div>
+  }
 }

@@ -23,4 +23,4 @@
   .entrance main { align-self: start }
 }
 
-.brand { white-space: normal; line-height: 1.2 }
+.brand { font-size: 1rem; white-space: normal; line-height: 1.2 }

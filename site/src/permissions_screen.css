@@ -13,3 +13,4 @@ h2 { margin: 0; color: var(--tone) }
 .count { font-size: 1.5rem }
 li a { color: inherit; font-weight: 600; text-decoration: none }
 li a:hover { text-decoration: underline }
+li .badge { width: fit-content; margin-top: 0.25rem }

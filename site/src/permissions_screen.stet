@@ -75,11 +75,12 @@ view Group(permission: Permission, members: [ListedChild], position: Int) {
       for child in members {
         <li>
           <div>
-            <a href="/children/{child.id}">{child.name}</a><small>{child.parent.name}</small>
+            <a href="/children/{child.id}">{child.name}</a>
+            <small>{child.parent.name}</small>
+            if permission is :unsettled {
+              <span class="badge">{stage_name(child.stages[position])}</span>
+            }
           </div>
-          if permission is :unsettled {
-            <span class="badge">{stage_name(child.stages[position])}</span>
-          }
         </li>
       }
     </ul>
