@@ -111,6 +111,11 @@ pub fn Reading.say_no(edit self, recorded: Stamp) fails nothing {
 }
 
 pub fn Reading.may_witness(self, staff_id: Str) -> Bool {
+  // `witness` and its claim both call this, so only this claim would notice a mistake in it.
+  spec has_read = any attempt in @attempts { attempt.asked.staff_id == staff_id }
+  spec has_recorded = @answer() is some(answer) and answer.recorded.staff_id == staff_id
+  claim result != (has_read or has_recorded)
+
   @answer()?.recorded.staff_id != staff_id
     and not @attempts.any(attempt => attempt.asked.staff_id == staff_id)
 }
