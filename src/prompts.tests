@@ -40,6 +40,8 @@ test "a caregiver reads, explains again, records a yes, and goes on to the next 
     tab.click("Next section")
 
     expect tab.is_visible("This is about Tamil Walks.") and tab.is_disabled("Record a yes")
+    expect tab.attribute(css("[aria-current] .mark"), "aria-label") == "Walks: Not read yet"
+    expect tab.attribute(css(".mark.warning"), "aria-label") == "Photos: Yes, needs a witness"
     tab.click("Record a no")
     tab.click("See the whole form")
     expect tab.texts(css("article .badge")) == ["Yes, needs a witness", "No, needs a witness"]

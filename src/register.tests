@@ -58,6 +58,19 @@ test "the first screen shows where each form stands, and doesn't count a child w
   })
 }
 
+test "each section has its own mark, and a new one reopens a form that was complete" {
+  play(() => {
+    Creche { office, ann, bo, photos } = open_creche()
+    photos.agree(ann)
+    photos.witness(bo, :yes)
+    _ = new_section(office, "Walks")
+    tab = ann.open_tab("/")
+    expect tab.attribute(css(".mark.success"), "aria-label") == "Photos: Yes, witnessed"
+    expect tab.attribute(css(".mark.undecided"), "aria-label") == "Walks: Not read yet"
+    expect tab.texts(css(".stats dd")) == ["1", "0", "0"]
+  })
+}
+
 test "a caregiver enrols a child, and then their sister" {
   play(() => {
     tab = account.joined("Ann").open_tab("/")

@@ -116,5 +116,9 @@ test "a supervisor sees what parents said, rewrites the section, and keeps the o
     expect tab.texts(css(".share")) == ["No first attempts yet", "Misunderstood by 4 of 6 parents"]
     tab.click("What has changed since")
     expect tab.has_text(css("details"), "You choose")
+
+    tab.click("Understanding")
+    expect tab.texts(css("#tamil h3 + span")) == ["Version 2"]
+    expect tab.texts(css("#tamil .percent")) == ["100%", "0%"]
   })
 }
