@@ -18,15 +18,16 @@ A *reading* is one go at one section for one child: the parent's replies, their 
 5. Misunderstanding rates count only each parent's first attempt.
 6. Nothing that has been recorded is changed or erased: a reply, an answer, a witness, or the words that were read.
 7. Nobody records anything in someone else's name.
-8. Only a supervisor writes the form, sees the right replies and the rates, corrects a family's details, and manages the staff.
+8. Only a supervisor writes the form, sees the rates, corrects a family's details, and manages the staff.
 9. Caregivers and supervisors may enrol a child, read aloud, record an answer, witness, and see every child's form.
 10. Only staff who were invited, and are signed in, see anything about a family. Parents have no accounts.
 
 ## Other rules
 
-- The caregiver picks the reply that the parent gave, and the server marks it. Replies are listed in the order of their text, which gives no hint.
+- The caregiver picks the reply that the parent gave, and the server marks it. Replies are listed in the order of their text, which gives no hint, though a child's form shows how earlier replies were marked.
 - Not knowing, or saying something that isn't listed, counts as a misunderstanding.
 - A no takes effect at once, and then waits for its witness. A yes takes effect once it's witnessed.
+- A no that takes back a yes belongs to the same reading, so whoever read it then can't witness the no.
 - After a no, a yes takes a new reading with a new correct reply. The no stands meanwhile.
 - Each child has their own form, so a parent of two answers twice.
 - A section is added in both languages at once. After that, each language is rewritten by itself.
