@@ -7,6 +7,7 @@ import router
 import widgets/dialog
 import widgets/menus
 import widgets/toasts
+import widgets/tooltips
 import ../../src/account
 import ../../src/witnessing
 import ./sign_in { SignInAgain }
@@ -91,6 +92,7 @@ pub view Shell(children: view()) in Layout {
   </div>
   <dialog.ConfirmDialog/>
   <toasts.ToastList/>
+  <tooltips.Tooltips/>
 }
 
 // Gives a link's `aria-current`, from the first part of the address.

@@ -44,7 +44,7 @@ pub view StageBadge(stage: Stage) {
 pub view StageMark(stage: Stage, section: Str) {
   live label = "{section}: {stage_name(stage)}"
 
-  <span class="badge mark {tone(stage)}" role="img" aria-label={@label} title={@label}>
+  <span class="badge mark {tone(stage)}" role="img" aria-label={@label} data-tip={@label}>
     <StageIcon stage={stage}/>
   </span>
 }
