@@ -119,27 +119,29 @@ test "a screen that's behind can't set aside a yes that it hasn't shown" {
 
 test "when a yes, its witness and a no all come at once, the no stands" {
   play(() => {
+    Creche { office, ann, bo, photos } = open_creche()
+    photos.reply(ann, right)
+    id = photos.progress(ann).reading_id
     simulate(only: [], () => {
-      Creche { office, ann, bo, photos } = open_creche()
-      photos.reply(ann, right)
-      id = photos.progress(ann).reading_id
       replies = tasks.map_index(3, i => match i {
         0 => ann.post_call(Server.consent.record_yes(id))
         1 => bo.post_call(Server.consent.witness(id, :yes))
         else => office.post_call(Server.consent.record_no(photos.child_id, photos.section_id))
       })
 
-      expect replies[2].status() == 200 and photos.progress(ann).stage == :waiting(:no)
+      expect replies[2].status() == 200
     })
+
+    expect photos.progress(ann).stage == :waiting(:no)
   })
 }
 
 test "of two who witness at once, just one is the witness" {
   play(() => {
+    Creche { office, ann, bo, photos } = open_creche()
+    photos.agree(ann)
+    (staff, id) = ([office, bo], photos.progress(ann).reading_id)
     simulate(only: [], () => {
-      Creche { office, ann, bo, photos } = open_creche()
-      photos.agree(ann)
-      (staff, id) = ([office, bo], photos.progress(ann).reading_id)
       replies = tasks.map_index(2, i => staff[i].post_call(Server.consent.witness(id, :yes)))
       expect replies.count(reply => reply.status() == 200) == 1
       expect replies.count(reply => reply.contains("already been witnessed")) == 1
