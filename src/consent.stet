@@ -62,6 +62,7 @@ export mutation record_no(
   if history.last() is some((latest_id, latest)) { (id, reading) = (latest_id, copy latest) }
 
   reading.say_no(stamp(tx))
+  prove reading.child_id == child_id  // so `save` will find the child
   save(edit db, edit tx, user, id, reading)
 }
 
