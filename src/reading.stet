@@ -45,17 +45,21 @@ fn has_fair_witness(answer: Answer?, attempts: [Attempt]) -> Bool {
 // A child has permission only at `:witnessed(:yes)`.
 pub type Stage = unread | misunderstood | understood | waiting(Choice) | witnessed(Choice)
 
+// What a permission means: the parent understood and said yes, in front of someone who neither read
+// to them nor recorded it, and they haven't said no at this reading.
+pub spec fn Reading.grants(self) -> Bool {
+  @no is none
+    and @set_aside is none
+    and @attempts.size > 0
+    and @attempts[@attempts.size - 1].is_correct
+    and @yes is some(yes)
+    and yes.witnessed is some(witness)
+    and witness.staff_id != yes.recorded.staff_id
+    and every attempt in @attempts { attempt.asked.staff_id != witness.staff_id }
+}
+
 pub fn Reading.stage(self) -> Stage {
-  // A child is never treated as having permission unless their parent understood, said yes in
-  // front of someone who hadn't read to them, and hasn't said no.
-  claim if result == :witnessed(:yes) {
-    @no is none
-      and (any attempt in @attempts { attempt.is_correct })
-      and @yes is some(yes)
-      and yes.witnessed is some(witness)
-      and witness.staff_id != yes.recorded.staff_id
-      and every attempt in @attempts { attempt.asked.staff_id != witness.staff_id }
-  }
+  claim (result == :witnessed(:yes)) == @grants()
 
   if @no is some(no) { return no.stage(:no) }
   if @set_aside is not none or @attempts.is_empty() { return :unread }
@@ -176,6 +180,23 @@ pub fn stage_of(history: History) -> Stage {
   // Whatever came before it, a no at the latest reading is what everyone sees.
   claim if history.last() is some((_, latest)) and latest.no is not none {
     result is :waiting(:no) | :witnessed(:no)
+  }
+
+  // A permission comes from a reading that grants it, and there's no no at any later one.
+  claim if result == :witnessed(:yes) {
+    any i in 0..history.size {
+      history[i].1.grants() and every j in i..history.size { history[j].1.no is none }
+    }
+  }
+
+  claim if history.last() is some((_, latest)) and latest.grants() { result == :witnessed(:yes) }
+
+  // A no stands while the section is read again, however often, until there's a new yes that hasn't
+  // been set aside. Nothing else is shown as a no.
+  claim (result is :waiting(:no) | :witnessed(:no)) == any i in 0..history.size {
+    history[i].1.no is not none and every j in i + 1..history.size {
+      history[j].1.yes is none or history[j].1.set_aside is not none
+    }
   }
 
   standing(history)?.1.stage() else :unread
