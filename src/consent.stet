@@ -56,6 +56,15 @@ export mutation record_no(
 ) {
   claim succeeds == ((old db).children.has(child_id) and (old db).sections.has(section_id))
 
+  // The no is saved, on the child's latest reading of this section, and no other reading changes.
+  claim if succeeds {
+    any saved_id: Text {
+      db.is_latest(saved_id, child_id, section_id)
+        and db.saved(saved_id)?.no is not none
+        and db.readings.differs_only_at((old db).readings, saved_id)
+    }
+  }
+
   _ = (access.child(db, user, child_id), access.section(db, section_id))
   history = access.readings(db, user, child_id, section_id)
   var id: Text? = none, reading = Reading { child_id, section_id }

@@ -1,4 +1,6 @@
 // What the server saves, and the rules that every change to it has to follow.
+part on_record
+
 import server/members
 import server/private_rows { Private }
 import server/saved_state

@@ -1,0 +1,19 @@
+// What the saved readings say, in the words of the rules. Only claims use these. They look at every
+// row, and share no index or search with the code that they judge.
+part of state
+
+pub spec fn State.saved(self, id: Text) -> Reading? {
+  stored = try @readings.row(id)
+  stored.read(private_rows.read_as(stored.owner))
+}
+
+// This is none if the reading is for another child or another section.
+pub spec fn State.saved_for(self, id: Text, child_id: Str, section_id: Str) -> Reading? {
+  found = try @saved(id)
+  if found.child_id == child_id and found.section_id == section_id { found } else { none }
+}
+
+pub spec fn State.is_latest(self, id: Text, child_id: Str, section_id: Str) -> Bool {
+  @saved_for(id, child_id, section_id) is not none
+    and every other: Text { other <= id or @saved_for(other, child_id, section_id) is none }
+}
