@@ -1,6 +1,6 @@
 // A small crèche for the scenes, and the calls that its staff make.
 import calls { Seen }
-import server/scenarios { TestClient }
+import server/scenarios { TestClient, kill, move_clock, power_loss, send_sigterm, start }
 import ../share/language { Language }
 import ./account { joined, supervisor }
 import ./consent
@@ -26,6 +26,19 @@ pub fn open_creche() -> Creche {
   }
 
   Creche { office, ann, bo, photos }
+}
+
+pub type Stop = shut_down | crash | power_cut
+
+pub fn restart_with_clock_set_back(stop: Stop) {
+  match stop {
+    :shut_down => send_sigterm()
+    :crash => kill()
+    :power_cut => power_loss()
+  }
+
+  move_clock(-48h)
+  start([])
 }
 
 pub fn Item.sitting(self, staff: TestClient) -> Sitting {

@@ -14,6 +14,7 @@ pub spec fn State.saved_for(self, id: Text, child_id: Str, section_id: Str) -> R
 }
 
 pub spec fn State.is_latest(self, id: Text, child_id: Str, section_id: Str) -> Bool {
-  @saved_for(id, child_id, section_id) is not none
-    and every other: Text { other <= id or @saved_for(other, child_id, section_id) is none }
+  @saved_for(id, child_id, section_id) is not none and every other: Text {
+    other <= id or @saved_for(other, child_id, section_id) is none
+  }
 }

@@ -64,7 +64,7 @@ pub State is saved_state.Stored {
 
   // This runs after every change. If a rule is broken, nothing is saved.
   fn rules(before: State, after: State, edit tx: saved_state.Tx) {
-    State { names, sections, wordings, parents, children, readings: _ } = after
+    State { names, sections, wordings, parents, children, readings } = after
     is_supervisor = tx.role >= Role.supervisor.rank()
 
     same_names = names.all_changes(before.names, (id, _, _) => id == tx.user_id)
@@ -98,6 +98,14 @@ pub State is saved_state.Stored {
 
     kept_marks = tx.keeps_rule("only the section's right reply is marked correct", marked_truly)
     proved require kept_marks
+
+    // "Latest" and "first" go by id. `new_id` promises this order even if the clock is set back,
+    // but has no claim that a proof could use.
+    in_order = readings.all_changes(before.readings, (id, old_row, _) => {
+      old_row is not none or before.readings.all().after(id).keys().is_empty()
+    })
+
+    tx.guard_rule("a new reading's id sorts after every saved one", in_order)
   }
 }
 

@@ -92,3 +92,14 @@ test "only the section's right reply is marked correct" {
     put_reading(edit db, second_try(Attempt { ..right, wording_id: "other" }))
   })
 }
+
+test "a new reading's id sorts after every saved one" {
+  refused = Reading {
+    child_id: "kavin",
+    section_id: "walks",
+    no: Answer { recorded: stamp("ann") },
+  }
+
+  expect is_allowed("ann", :caregiver, db => db.readings.put("2", Private("selvi", refused)))
+  expect not is_allowed("ann", :caregiver, db => db.readings.put("0", Private("selvi", refused)))
+}

@@ -1,10 +1,11 @@
 import calls { Edit }
 import test_tabs { css }
 import server/scenarios { TestClient }
-import ./creche { Creche, Item, open_creche, right, wrong }
+import ./creche { Creche, Item, Stop, open_creche, restart_with_clock_set_back, right, wrong }
 import ./families { new_child, new_sibling }
 import ./main { play }
 import ./sections { new_section, rewrite_tamil, script }
+import ./records
 
 with scenarios
 
@@ -31,6 +32,22 @@ test "a parent counts once, whatever they go on to reply, in any language and fo
     photos.reply(ann, wrong)
     expect all_rates(office) == ["0/0", "0/0"]
   })
+}
+
+test "a first attempt stays the first after a restart with the clock set back" {
+  play(() => {
+    Creche { office, ann, photos, .. } = open_creche()
+    sister = Item { ..photos, child_id: new_sibling(ann, "Nila", "Selvi") }
+    photos.reply(ann, wrong)
+    restart_with_clock_set_back(each(Stop.all))
+    sister.reply(ann, right)
+    expect asked_at(sister, ann) < asked_at(photos, ann)
+    expect all_rates(office) == ["1/1", "0/0"]
+  })
+}
+
+fn asked_at(item: Item, staff: TestClient) -> Moment {
+  staff.send(Server.records.of_child(item.child_id)).entries[0].events[0].at
 }
 
 test "a no isn't an attempt, and a reply that comes after one may be the first" {
