@@ -43,10 +43,14 @@ pub fn readings(db: State, user: User, child_id: Str, section_id: Str) -> Histor
   // These are all of this child's saved readings of this section, and no others, in order of id.
   claim every (id, found) in result { db.saved_for(id, child_id, section_id) == found }
   claim every id: Text {
-    if db.saved_for(id, child_id, section_id) is not none { any (listed, _) in result { listed == id } }
+    if db.saved_for(id, child_id, section_id) is not none {
+      any (listed, _) in result { listed == id }
+    }
   }
-  claim every i in 0..result.size { every j in i + 1..result.size { result[i].0 < result[j].0 } }
 
-  rows = db.readings.all_with_key(it => it.child_and_section, (child_id, section_id)).to_list()
-  rows.map(((id, stored)) => (id, open(user, stored)))
+  claim every i in 0..result.size {
+    every j in i + 1..result.size { result[i].0 < result[j].0 }
+  }
+
+  db.readings_for(child_id, section_id).map(((id, stored)) => (id, open(user, stored)))
 }

@@ -4,7 +4,8 @@ import server/backend { Tx, User }
 import server/private_rows { Private }
 import ./access
 import ./consent_form { Wording }
-import ./reading { Attempt, Choice, Reading, Reply, Stage, Stamp, answer_changed, standing }
+import ./reading { Answer, Attempt, Choice, Reading, Reply, Stage, Stamp, answer_changed, standing }
+import ./record_rules
 import ./state { State }
 
 export mutation record_reply(
@@ -33,17 +34,22 @@ export mutation record_reply(
 
   is_correct = reply == :listed(wording.script.right_reply)
   reading.add_attempt(Attempt { asked: stamp(tx), wording_id, reply, is_correct })
-  save(edit db, edit tx, user, id, reading)
+  _ = save(edit db, edit tx, user, id, reading)
 }
 
 export mutation record_yes(user: User, edit db: State, edit tx: Tx, id: Text) {
+  // Whichever id is sent, a yes goes only on a child's latest reading of a section.
+  claim if succeeds and (old db).only_latest_is_live() {
+    db.saved(id) is some(agreed) and db.is_latest(id, agreed.child_id, agreed.section_id)
+  }
+
   var reading = access.reading(db, user, id)
   reading.say_yes(stamp(tx))
 
   // The question that they got right has to be the one that the section still asks.
   correct = reading.attempts[reading.attempts.size - 1]
   _ = wording_to_read(db, user, reading.child_id, correct.wording_id)
-  save(edit db, edit tx, user, id, reading)
+  _ = save(edit db, edit tx, user, id, reading)
 }
 
 // This takes no reading's id and no `Seen`, so a screen that's out of date can't get a no refused.
@@ -56,11 +62,14 @@ export mutation record_no(
 ) {
   claim succeeds == ((old db).children.has(child_id) and (old db).sections.has(section_id))
 
-  // The no is saved, on the child's latest reading of this section, and no other reading changes.
+  // The no is saved on the child's latest reading of this section, which keeps any no that it had.
+  // Nothing else in any reading changes.
   claim if succeeds {
     any saved_id: Text {
+      earlier = (old db).saved(saved_id) else Reading { child_id, section_id }
+      no = earlier.no else Answer { recorded: stamp(old tx) }
       db.is_latest(saved_id, child_id, section_id)
-        and db.saved(saved_id)?.no is not none
+        and db.saved(saved_id) == Reading { ..earlier, no }
         and db.readings.differs_only_at((old db).readings, saved_id)
     }
   }
@@ -72,7 +81,8 @@ export mutation record_no(
 
   reading.say_no(stamp(tx))
   prove reading.child_id == child_id  // so `save` will find the child
-  save(edit db, edit tx, user, id, reading)
+  refused_id = save(edit db, edit tx, user, id, reading)
+  prove db.is_latest(refused_id, child_id, section_id)
 }
 
 export mutation witness(user: User, edit db: State, edit tx: Tx, id: Text, heard: Choice) {
@@ -80,15 +90,17 @@ export mutation witness(user: User, edit db: State, edit tx: Tx, id: Text, heard
   history = access.readings(db, user, reading.child_id, reading.section_id)
   if standing(history)?.0 != id { fail answer_changed() }
 
+  spec unwitnessed = reading
   reading.witness(heard, stamp(tx))
-  save(edit db, edit tx, user, id, reading)
+  prove record_rules.only_adds(unwitnessed, reading, tx.user_id)  // This steadies the rules' proof.
+  _ = save(edit db, edit tx, user, id, reading)
 }
 
 export mutation set_aside(user: User, edit db: State, edit tx: Tx, id: Text, seen: Seen<Stage>) {
   var reading = access.reading(db, user, id)
   seen.check_unchanged(reading.stage())
   reading.put_aside(stamp(tx))
-  save(edit db, edit tx, user, id, reading)
+  _ = save(edit db, edit tx, user, id, reading)
 }
 
 // Returns the wording, if it's one that may be read to this child's parent now.
@@ -109,11 +121,39 @@ fn wording_to_read(db: State, user: User, child_id: Str, wording_id: Str) -> Wor
 
 fn stamp(tx: Tx) -> Stamp { Stamp { staff_id: tx.user_id, at: tx.now } }
 
-// A reading that has no id yet is added.
-fn save(edit db: State, edit tx: Tx, user: User, id: Text?, reading: Reading) {
+// A reading that has no id yet is added. Returns its id.
+fn save(edit db: State, edit tx: Tx, user: User, id: Text?, reading: Reading) -> Text {
+  proved require if db.only_latest_is_live() { revives_nothing(db, id, reading) }
+  claim if (old db).only_latest_is_live() { db.only_latest_is_live() }
+
   row = Private(access.child(db, user, reading.child_id).parent_id, reading)
-  match id {
-    some(saved_id) => db.readings.put(saved_id, row)
-    none => db.readings.insert(tx.new_id(), row)
+  saved_id = id else new_reading_id(db, edit tx)
+  db.readings.put(saved_id, row)
+  prove db.saved(saved_id) == reading
+  prove every other: Text {
+    other == saved_id or db.saved(other) == (old db).saved(other)
   }
+
+  saved_id
+}
+
+// A reading that's over stays so, and a new one begins only when all the others are over.
+spec fn revives_nothing(db: State, id: Text?, reading: Reading) -> Bool {
+  if id is some(saved_id) {
+    db.saved_for(saved_id, reading.child_id, reading.section_id) is some(earlier)
+      and (reading.is_over() or not earlier.is_over())
+  } else {
+    every other: Text {
+      if db.saved_for(other, reading.child_id, reading.section_id) is some(earlier) {
+        earlier.is_over()
+      }
+    }
+  }
+}
+
+fn new_reading_id(db: State, edit tx: Tx) -> Text {
+  // `new_id` promises this order, even if the clock is set back, but has no claim that says so.
+  id = tx.new_id()
+  if db.last_reading_id() is some(last) and id <= last { panic("a new id sorts last") }
+  id
 }

@@ -18,3 +18,18 @@ pub spec fn State.is_latest(self, id: Text, child_id: Str, section_id: Str) -> B
     other <= id or @saved_for(other, child_id, section_id) is none
   }
 }
+
+// Of a child's readings of a section, only the latest can be open, or hold a yes that counts.
+pub spec fn State.only_latest_is_live(self) -> Bool {
+  every id: Text {
+    every later_id: Text {
+      if id < later_id
+          and @saved(id) is some(earlier)
+          and @saved_for(later_id, earlier.child_id, earlier.section_id) is not none {
+        earlier.no is not none or earlier.set_aside is not none
+      }
+    }
+  }
+}
+
+pub proof fn new_state_is_valid() { claim State {}.only_latest_is_live() }

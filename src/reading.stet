@@ -79,6 +79,9 @@ pub fn Reading.answer(self) -> Answer? {
 // Whether the question can still be asked at this reading.
 pub fn Reading.is_open(self) -> Bool { @yes is none and @no is none and @set_aside is none }
 
+// A reading that's over isn't open, and any yes that it has no longer counts.
+pub fn Reading.is_over(self) -> Bool { @no is not none or @set_aside is not none }
+
 pub fn Reading.add_attempt(edit self, take attempt: Attempt) {
   require @is_open()
 
@@ -128,7 +131,9 @@ pub fn Reading.may_witness(self, staff_id: Str) -> Bool {
 pub fn Reading.witness(edit self, heard: Choice, witnessed: Stamp) {
   claim succeeds
     == ((old self).stage() == :waiting(heard) and (old self).may_witness(witnessed.staff_id))
-  claim if succeeds { @stage() == :witnessed(heard) }
+  claim if succeeds {
+    @stage() == :witnessed(heard) and @answer()?.witnessed == witnessed
+  }
 
   if @stage() == :witnessed(heard) {
     fail calls.invalid("This answer has already been witnessed.")

@@ -46,6 +46,34 @@ pub fn State.sections_in_order(self) -> List<(Text, Section)> {
   @sections.all().to_list().sorted_by(((_, section)) => section.position)
 }
 
+pub fn State.readings_for(self, child_id: Str, section_id: Str) -> List<(Text, Private<Reading>)> {
+  // The index gives all of this child's readings of this section, and no others, in order of id.
+  claim every (id, stored) in result {
+    identical(@readings.row(id), some(stored)) and @saved_for(id, child_id, section_id) is not none
+  }
+
+  claim every id: Text {
+    if @saved_for(id, child_id, section_id) is not none {
+      any (listed, _) in result { listed == id }
+    }
+  }
+
+  claim every i in 0..result.size {
+    every j in i + 1..result.size { result[i].0 < result[j].0 }
+  }
+
+  @readings.all_with_key(it => it.child_and_section, (child_id, section_id)).to_list()
+}
+
+pub fn State.last_reading_id(self) -> Text? {
+  claim if result is some(last) { @readings.row(last) is not none }
+  claim every id: Text {
+    @readings.row(id) is none or (result is some(last) and id <= last)
+  }
+
+  @readings.all().reversed().limit(1).keys().first()
+}
+
 pub const database = saved_state.Database<State>.new()
 
 // Staff sign in with an email address that they've shown is theirs. Their session is in a cookie.
@@ -99,13 +127,24 @@ pub State is saved_state.Stored {
     kept_marks = tx.keeps_rule("only the section's right reply is marked correct", marked_truly)
     proved require kept_marks
 
-    // "Latest" and "first" go by id. `new_id` promises this order even if the clock is set back,
-    // but has no claim that a proof could use.
+    // "Latest" and "first" go by id.
+    last_id = before.last_reading_id()
     in_order = readings.all_changes(before.readings, (id, old_row, _) => {
-      old_row is not none or before.readings.all().after(id).keys().is_empty()
+      old_row is not none or not (last_id is some(last) and id <= last)
     })
 
-    tx.guard_rule("a new reading's id sorts after every saved one", in_order)
+    kept_order = tx.keeps_rule("a new reading's id sorts after every saved one", in_order)
+    proved require kept_order
+  }
+
+  // This also runs after every change, and a new release runs it on the rows that it starts with.
+  fn invariants(before: State, after: State, edit checks: saved_state.Checks) {
+    // A start has an empty `before`, and tests every row. Each change is then proved to keep this.
+    one_is_live = before.readings.size() > 0 or earlier_readings_are_over(after)
+    checks.guard_rule("only a child's latest reading of a section is live", one_is_live)
+    proved require if before.only_latest_is_live() and one_is_live and checks.have_passed() {
+      after.only_latest_is_live()
+    }
   }
 }
 
@@ -120,4 +159,25 @@ fn all_readings(before: State, after: State, rule: fn(Reading, Reading) -> Bool)
       rule(Reading { child_id: later.child_id, section_id: later.section_id }, later)
     }
   })
+}
+
+fn inside<T: Copy + Owned>(stored: Private<T>) -> T {
+  stored.read(private_rows.read_as(stored.owner)) else panic("that's the row's own Reader")
+}
+
+fn earlier_readings_are_over(db: State) -> Bool {
+  claim result == db.only_latest_is_live()
+
+  db.readings.all().to_list().all(((id, stored)) => {
+    found = inside(stored)
+    found.is_over() or is_last(db, id, found.child_id, found.section_id)
+  })
+}
+
+fn is_last(db: State, id: Text, child_id: Str, section_id: Str) -> Bool {
+  claim result == every other: Text {
+    other <= id or db.saved_for(other, child_id, section_id) is none
+  }
+
+  db.readings_for(child_id, section_id).all(((other, _)) => other <= id)
 }

@@ -103,3 +103,28 @@ test "a new reading's id sorts after every saved one" {
   expect is_allowed("ann", :caregiver, db => db.readings.put("2", Private("selvi", refused)))
   expect not is_allowed("ann", :caregiver, db => db.readings.put("0", Private("selvi", refused)))
 }
+
+// Adds all the rows to an empty State, as a start does, and returns the name of any broken rule.
+fn broken_at_start(db: State) -> Text? {
+  var tx = saved_state.fake_tx("ann", Moment.epoch(), Role.supervisor.rank())
+  saved_state.run_rules(State {}, db, edit tx)
+  tx.broken_rule.map(rule => "{rule.text()}")
+}
+
+fn with_readings(readings: [Reading]) -> State {
+  var db = sample_state()
+  for i, saved in readings { db.readings.put("{i + 1}", Private("selvi", saved)) }
+  db
+}
+
+test "only a child's latest reading of a section is live" {
+  (open, answer) = (reading_with([attempt("ann", true)]), Answer { recorded: stamp("ann") })
+  live = each(copy open, Reading { ..open, yes: answer })
+  over = each(Reading { ..live, no: answer }, Reading { ..live, set_aside: stamp("ann") })
+  expect broken_at_start(with_readings([over, over, live])) is none
+  expect broken_at_start(with_readings([over, live, each(copy live, copy over)]))
+    == "only a child's latest reading of a section is live"
+
+  other_section = Reading { child_id: "kavin", section_id: "walks", no: answer }
+  expect broken_at_start(with_readings([live, other_section])) is none
+}
