@@ -32,4 +32,29 @@ pub spec fn State.only_latest_is_live(self) -> Bool {
   }
 }
 
-pub proof fn new_state_is_valid() { claim State {}.only_latest_is_live() }
+pub spec fn State.parent_of(self, child_id: Text) -> Text? {
+  stored = try @children.row(child_id)
+  stored.read(private_rows.read_as(stored.owner))?.parent_id
+}
+
+pub spec fn State.readings_are_under_parents(self) -> Bool {
+  every id: Text {
+    if @readings.row(id) is some(stored) and @saved(id) is some(found) {
+      @parent_of(found.child_id) == stored.owner
+    }
+  }
+}
+
+// A blank reading could get its first attempt after a later reading had one.
+pub spec fn State.no_reading_is_blank(self) -> Bool {
+  every id: Text {
+    if @saved(id) is some(found) { found.attempts.size > 0 or found.no is not none }
+  }
+}
+
+// `State.invariants` proves this of every State that the server can have.
+pub spec fn State.is_valid(self) -> Bool {
+  @only_latest_is_live() and @readings_are_under_parents() and @no_reading_is_blank()
+}
+
+pub proof fn new_state_is_valid() { claim State {}.is_valid() }

@@ -1,5 +1,6 @@
 // What the server saves, and the rules that every change to it has to follow.
 part on_record
+part start_checks
 
 import server/members
 import server/private_rows { Private }
@@ -113,6 +114,14 @@ pub State is saved_state.Stored {
       tx.keeps_rule("only a supervisor changes a family", is_supervisor or same_families)
     proved require kept_families
 
+    same_parents = children.all_changes(before.children, (_, old_row, new_row) => {
+      earlier = old_row else return true
+      new_row is some(later) and inside(later).parent_id == inside(earlier).parent_id
+    })
+
+    kept_parents = tx.keeps_rule("a child stays on record, with the same parent", same_parents)
+    proved require kept_parents
+
     only_added_to = all_readings(before, after, (earlier, later) => {
       record_rules.only_adds(earlier, later, tx.user_id)
     })
@@ -139,11 +148,19 @@ pub State is saved_state.Stored {
 
   // This also runs after every change, and a new release runs it on the rows that it starts with.
   fn invariants(before: State, after: State, edit checks: saved_state.Checks) {
-    // A start has an empty `before`, and tests every row. Each change is then proved to keep this.
-    one_is_live = before.readings.size() > 0 or earlier_readings_are_over(after)
+    // A start has an empty `before`, and tests every row. Each later change is proved instead.
+    is_proved = before.readings.size() > 0
+    one_is_live = is_proved or earlier_readings_are_over(after)
     checks.guard_rule("only a child's latest reading of a section is live", one_is_live)
-    proved require if before.only_latest_is_live() and one_is_live and checks.have_passed() {
-      after.only_latest_is_live()
+    under_parents = is_proved or owners_are_parents(after)
+    checks.guard_rule("a reading's owner is its child's parent", under_parents)
+    have_begun = is_proved or readings_have_begun(after)
+    checks.guard_rule("a reading begins with a reply or a no", have_begun)
+
+    if one_is_live and under_parents and have_begun and checks.have_passed() {
+      proved require if before.only_latest_is_live() { after.only_latest_is_live() }
+      proved require if before.readings_are_under_parents() { after.readings_are_under_parents() }
+      proved require if before.no_reading_is_blank() { after.no_reading_is_blank() }
     }
   }
 }
@@ -163,21 +180,4 @@ fn all_readings(before: State, after: State, rule: fn(Reading, Reading) -> Bool)
 
 fn inside<T: Copy + Owned>(stored: Private<T>) -> T {
   stored.read(private_rows.read_as(stored.owner)) else panic("that's the row's own Reader")
-}
-
-fn earlier_readings_are_over(db: State) -> Bool {
-  claim result == db.only_latest_is_live()
-
-  db.readings.all().to_list().all(((id, stored)) => {
-    found = inside(stored)
-    found.is_over() or is_last(db, id, found.child_id, found.section_id)
-  })
-}
-
-fn is_last(db: State, id: Text, child_id: Str, section_id: Str) -> Bool {
-  claim result == every other: Text {
-    other <= id or db.saved_for(other, child_id, section_id) is none
-  }
-
-  db.readings_for(child_id, section_id).all(((other, _)) => other <= id)
 }

@@ -128,3 +128,26 @@ test "only a child's latest reading of a section is live" {
   other_section = Reading { child_id: "kavin", section_id: "walks", no: answer }
   expect broken_at_start(with_readings([live, other_section])) is none
 }
+
+test "a child stays on record, with the same parent" {
+  moved = Private("selvi", Child { name: "Kavin", parent_id: "kumari" })
+  expect not is_allowed("ann", :supervisor, db => db.children.put("kavin", moved))
+  expect not is_allowed("ann", :supervisor, db => db.children.remove("kavin"))
+}
+
+test "a reading's owner is its child's parent" {
+  var db = sample_state()
+  expect broken_at_start(db) is none
+  (owner, child_id) = each(("kumari", "kavin"), ("kavin", "kavin"), ("selvi", "nobody"))
+  db.readings.put("1", Private(owner, Reading {
+    ..reading_with([attempt("ann", false)]),
+    child_id,
+  }))
+
+  expect broken_at_start(db) == "a reading's owner is its child's parent"
+}
+
+test "a reading begins with a reply or a no" {
+  expect broken_at_start(with_readings([reading_with([])]))
+    == "a reading begins with a reply or a no"
+}
