@@ -19,6 +19,57 @@ pub spec fn State.is_latest(self, id: Text, child_id: Str, section_id: Str) -> B
   }
 }
 
+// The parent and the section that this reading asked a question of, if it has asked one.
+pub spec fn State.asked_at(self, id: Text) -> (Text, Text)? {
+  found = try @saved(id)
+  if found.attempts.size == 0 { return none }
+  (try @parent_of(found.child_id), found.section_id)
+}
+
+// This reading's first attempt, unless the parent had been asked at an earlier reading of the
+// section, for any of their children.
+pub spec fn State.first_attempt(self, id: Text) -> Attempt? {
+  asked = try @asked_at(id)
+  if any earlier: Text { earlier < id and @asked_at(earlier) == asked } { return none }
+  (try @saved(id)).attempts.first()
+}
+
+pub spec fn State.first_attempts(self) -> [Attempt] {
+  @readings.entries().filter_map(((id, _)) => @first_attempt(id))
+}
+
+pub proof fn no_parent_counts_twice(db: State, id: Text, other_id: Text) {
+  claim if db.first_attempt(id) is not none and db.first_attempt(other_id) is not none {
+    id == other_id or db.asked_at(id) != db.asked_at(other_id)
+  }
+}
+
+pub proof fn every_parent_counts(db: State, id: Text) {
+  claim if db.asked_at(id) is some(asked) {
+    any first_id: Text {
+      db.asked_at(first_id) == asked and db.first_attempt(first_id) is not none
+    }
+  }
+
+  rows = db.readings.entries()
+  if rows.find_where(((other, _)) => db.asked_at(other) == db.asked_at(id)) is some(at) {
+    prove every earlier: Text {
+      if earlier < rows[at].0 and db.readings.row(earlier) is not none {
+        any i in 0..at { rows[i].0 == earlier }
+      }
+    }
+
+    prove db.asked_at(id) is none or db.first_attempt(rows[at].0) is not none
+  }
+}
+
+// An attempt that counts isn't displaced by any that's recorded later. So it's the first in time.
+pub spec fn State.keeps_first_attempts(self, before: State) -> Bool {
+  every id: Text {
+    before.first_attempt(id) is none or @first_attempt(id) == before.first_attempt(id)
+  }
+}
+
 // Of a child's readings of a section, only the latest can be open, or hold a yes that counts.
 pub spec fn State.only_latest_is_live(self) -> Bool {
   every id: Text {

@@ -1,25 +1,46 @@
 // Counting how often each wording is misunderstood.
+import server/backend { User }
+import ./access
 import ./reading { Attempt }
+import ./state { State }
 
-pub data ParentAttempt { parent_id: Text, section_id: Text, attempt: Attempt }
+// Returns each parent's first attempt at each section.
+pub fn first_attempts(db: State, user: User) -> List<Attempt> {
+  claim if db.readings_are_under_parents() { result == db.first_attempts() }
 
-// Takes every attempt, with each parent's first before their others, and returns each parent's
-// first at each section. The key is the parent's id and the section's.
-pub fn first_attempts(attempts: [ParentAttempt]) -> Map<(Text, Text), Attempt> {
-  // Every parent who was asked is counted, by an attempt that none of theirs came before.
-  claim every tried in attempts { result.has((tried.parent_id, tried.section_id)) }
-  claim every key, counted in result {
-    any i in 0..attempts.size {
-      (attempts[i].parent_id, attempts[i].section_id) == key
-        and attempts[i].attempt == counted
-        and every j in 0..i { (attempts[j].parent_id, attempts[j].section_id) != key }
+  rows = db.readings.all().to_list()
+  var firsts = List<Attempt>(), asked = Set<(Text, Text)>()
+  for at, (id, stored) in rows {
+    invariant if db.readings_are_under_parents() {
+      every key: (Text, Text) {
+        asked.has(key) == any i in 0..at { db.asked_at(rows[i].0) == key }
+      }
     }
-  }
 
-  var firsts = Map<(Text, Text), Attempt>()
-  for tried in attempts {
-    key = (tried.parent_id, tried.section_id)
-    if not firsts.has(key) { firsts[key] = tried.attempt }
+    invariant if db.readings_are_under_parents() {
+      firsts == rows[..at].filter_map(((done, _)) => db.first_attempt(done))
+    }
+
+    saved = access.open(user, stored)
+    prove db.saved(id) == saved
+    first = saved.attempts.first() else continue
+    key = (stored.owner, saved.section_id)
+    prove if db.readings_are_under_parents() { db.asked_at(id) == key }
+    prove every earlier: Text {
+      if earlier < id and db.readings.row(earlier) is not none {
+        any i in 0..at { rows[i].0 == earlier }
+      }
+    }
+
+    prove every i in 0..at { rows[i].0 < id }
+    prove if db.readings_are_under_parents() {
+      db.first_attempt(id) == if asked.has(key) { none } else { some(first) }
+    }
+
+    if not asked.has(key) {
+      asked.add(key)
+      firsts.push(first)
+    }
   }
 
   firsts

@@ -8,7 +8,7 @@ import server/saved_state
 import server/store
 import ../share/language { Language }
 import ./consent_form { Name, Section, Wording }
-import ./reading { Reading }
+import ./reading { Attempt, Reading }
 import ./record_rules
 import ./roles { Role }
 
@@ -144,6 +144,10 @@ pub State is saved_state.Stored {
 
     kept_order = tx.keeps_rule("a new reading's id sorts after every saved one", in_order)
     proved require kept_order
+
+    if not tx.skips_proof {
+      proved require if before.is_valid() { after.keeps_first_attempts(before) }
+    }
   }
 
   // This also runs after every change, and a new release runs it on the rows that it starts with.

@@ -3,7 +3,7 @@ import server/backend { User }
 import ../share/language { Language }
 import ./access
 import ./consent_form { Script }
-import ./rates { ParentAttempt, Rate }
+import ./rates { Rate }
 import ./reading { Attempt, Reply }
 import ./roles { Supervisor }
 import ./sections { Heading }
@@ -11,9 +11,22 @@ import ./state { State }
 
 pub data RatedSection { id: Text, heading: Heading, language: Language, version: Int, rate: Rate }
 
+// Whether `rate` counts just the first attempts that were at this section's current wording.
+spec fn is_rate_of(db: State, section_id: Text, language: Language, rate: Rate) -> Bool {
+  section = db.sections.row(section_id) else return false
+  wording_id = if language is :tamil { section.tamil_id } else { section.sinhala_id }
+  rate.parents == db.first_attempts().count(it => it.wording_id == wording_id)
+    and rate.misunderstood
+      == db.first_attempts().count(it => it.wording_id == wording_id and not it.is_correct)
+}
+
 // Gives the rate of each wording that's in use.
 export query overview(supervisor: Supervisor, db: State) -> List<RatedSection> {
-  firsts = first_attempts(db, User.of_staff(supervisor))
+  claim if succeeds and db.is_valid() {
+    every listed in result { is_rate_of(db, listed.id, listed.language, listed.rate) }
+  }
+
+  firsts = rates.first_attempts(db, User.of_staff(supervisor))
   var rated = List<RatedSection>()
   for (id, section) in db.sections_in_order() {
     if section.is_retired { continue }
@@ -42,8 +55,10 @@ pub data Version {
 pub data Versions { heading: Heading, current: Version, earlier: List<Version> }
 
 export query versions(supervisor: Supervisor, db: State, id: Text, language: Language) -> Versions {
+  claim if succeeds and db.is_valid() { is_rate_of(db, id, language, result.current.rate) }
+
   section = access.section(db, id)
-  firsts = first_attempts(db, User.of_staff(supervisor))
+  firsts = rates.first_attempts(db, User.of_staff(supervisor))
   current_id = section.wording_id(language)
   earlier = db.wordings.all().reversed().to_list().filter(((wording_id, wording)) => {
     wording.section_id == id and wording.language == language and wording_id != current_id
@@ -79,22 +94,4 @@ fn mistakes(firsts: [Attempt], wording_id: Str) -> List<Mistake> {
   }
 
   counted.sorted_by(mistake => -mistake.parents)
-}
-
-// A reading's id sorts after earlier ones, and one that has attempts begins with its first. So a
-// parent's first attempt comes before their others here, whichever child they were for.
-fn first_attempts(db: State, user: User) -> List<Attempt> {
-  var attempts = List<ParentAttempt>()
-  for stored in db.readings.all().values() {
-    saved = access.open(user, stored)
-    for attempt in saved.attempts {
-      attempts.push(ParentAttempt {
-        parent_id: stored.owner,
-        section_id: saved.section_id,
-        attempt,
-      })
-    }
-  }
-
-  rates.first_attempts(attempts).values()
 }
