@@ -32,7 +32,7 @@ pub fn child(db: State, user: User, id: Str) -> Child {
 }
 
 pub fn children(db: State, user: User) -> List<(Text, Child)> {
-  db.children.all().map(row => (row.key(), open(user, row.value())))
+  db.children.all().to_list().map(((id, stored)) => (id, open(user, stored)))
 }
 
 pub fn reading(db: State, user: User, id: Str) -> Reading {

@@ -74,6 +74,11 @@ export mutation record_no(
     }
   }
 
+  // Whatever was on record before, the child is left with no permission.
+  claim if succeeds {
+    db.has_refusal(child_id, section_id) and not db.has_permission(child_id, section_id)
+  }
+
   _ = (access.child(db, user, child_id), access.section(db, section_id))
   history = access.readings(db, user, child_id, section_id)
   var id: Text? = none, reading = Reading { child_id, section_id }

@@ -19,6 +19,33 @@ pub spec fn State.is_latest(self, id: Text, child_id: Str, section_id: Str) -> B
   }
 }
 
+// A reading grants it, and the parent hasn't said no since.
+pub spec fn State.has_permission(self, child_id: Str, section_id: Str) -> Bool {
+  any id: Text {
+    @saved_for(id, child_id, section_id) is some(agreed)
+      and agreed.grants()
+      and every later_id: Text {
+        later_id <= id or @saved_for(later_id, child_id, section_id)?.no is none
+      }
+  }
+}
+
+// The parent has said no, and any yes that was recorded since has been set aside.
+pub spec fn State.has_refusal(self, child_id: Str, section_id: Str) -> Bool {
+  any id: Text {
+    @saved_for(id, child_id, section_id)?.no is not none and every later_id: Text {
+      if later_id > id and @saved_for(later_id, child_id, section_id) is some(later) {
+        later.yes is none or later.set_aside is not none
+      }
+    }
+  }
+}
+
+pub spec fn State.bears_out(self, stage: Stage, child_id: Str, section_id: Str) -> Bool {
+  (stage == :witnessed(:yes)) == @has_permission(child_id, section_id)
+    and (stage is :waiting(:no) | :witnessed(:no)) == @has_refusal(child_id, section_id)
+}
+
 // The parent and the section that this reading asked a question of, if it has asked one.
 pub spec fn State.asked_at(self, id: Text) -> (Text, Text)? {
   found = try @saved(id)

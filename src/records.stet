@@ -4,7 +4,8 @@ import ../share/language { Language }
 import ./access
 import ./account
 import ./families { Family }
-import ./reading { Answer, Choice, Reading, Reply, Stage, Stamp, stage_of, standing }
+import ./reading { Answer, Choice, Reading, Reply, Stage, Stamp, standing }
+import ./register
 import ./sections { Heading }
 import ./state { State }
 
@@ -31,6 +32,10 @@ pub data Entry {
 pub data ChildForm { family: Family, has_left: Bool, entries: List<Entry> }
 
 export query of_child(user: User, db: State, id: Text) -> ChildForm {
+  claim if succeeds and db.is_valid() {
+    every entry in result.entries { db.bears_out(entry.stage, id, entry.section_id) }
+  }
+
   child = access.child(db, user, id)
   parent = families.details_of(access.parent(db, user, child.parent_id))
   var entries = List<Entry>()
@@ -41,7 +46,7 @@ export query of_child(user: User, db: State, id: Text) -> ChildForm {
       section_id,
       heading: sections.heading_of(db, section),
       is_retired: section.is_retired,
-      stage: stage_of(history),
+      stage: register.stage_for(db, user, id, section_id),
       heard: if standing(history) is some((_, current)) { heard_at(db, current) } else { none },
       events: history.flat_map(((_, saved)) => events(db, saved)),
     })

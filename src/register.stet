@@ -20,6 +20,28 @@ pub data ListedChild {
 pub data Register { sections: List<SectionInUse>, children: List<ListedChild> }
 
 export query everyone(user: User, db: State) -> Register {
+  // Each child is listed once, under their own name, and each section under its own.
+  claim if succeeds {
+    result.children.size == db.children.entries().size
+      and every i, (id, stored) in db.children.entries() {
+        (listed, child) = (result.children[i], access.open(user, stored))
+        listed.id == id and listed.name == child.name and listed.has_left == child.has_left
+      }
+  }
+
+  claim if succeeds {
+    every listed in result.sections {
+      db.sections.row(listed.id) is some(section)
+        and not section.is_retired
+        and listed.heading == sections.heading_of(db, section)
+    }
+  }
+
+  // A child's stage for a section is a permission, or a no, exactly when the saved readings say so.
+  claim if succeeds and db.is_valid() {
+    every child in result.children { are_borne_out(db, child.stages, child.id, result.sections) }
+  }
+
   in_use = db.sections_in_order()
     .filter(((_, section)) => not section.is_retired)
     .map(((id, section)) => SectionInUse { id, heading: sections.heading_of(db, section) })
@@ -29,8 +51,34 @@ export query everyone(user: User, db: State) -> Register {
     name: child.name,
     parent: families.details_of(access.parent(db, user, child.parent_id)),
     has_left: child.has_left,
-    stages: in_use.map(section => stage_of(access.readings(db, user, id, section.id))),
+    stages: stages_for(db, user, id, in_use),
   })
 
   Register { sections: in_use, children }
+}
+
+spec fn are_borne_out(db: State, stages: [Stage], child_id: Str, in_use: [SectionInUse]) -> Bool {
+  stages.size == in_use.size
+    and every i, section in in_use { db.bears_out(stages[i], child_id, section.id) }
+}
+
+fn stages_for(db: State, user: User, child_id: Str, in_use: [SectionInUse]) -> List<Stage> {
+  claim if db.is_valid() { are_borne_out(db, result, child_id, in_use) }
+
+  in_use.map(section => stage_for(db, user, child_id, section.id))
+}
+
+pub fn stage_for(db: State, user: User, child_id: Str, section_id: Str) -> Stage {
+  claim if db.is_valid() { db.bears_out(result, child_id, section_id) }
+
+  history = access.readings(db, user, child_id, section_id)
+  stage = stage_of(history)
+  prove if stage == :witnessed(:yes) { db.has_permission(child_id, section_id) }
+  prove if db.only_latest_is_live() and db.has_permission(child_id, section_id) {
+    stage == :witnessed(:yes)
+  }
+
+  prove if stage is :waiting(:no) | :witnessed(:no) { db.has_refusal(child_id, section_id) }
+  prove if db.has_refusal(child_id, section_id) { stage is :waiting(:no) | :witnessed(:no) }
+  stage
 }
