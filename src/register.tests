@@ -104,11 +104,33 @@ test "only a witnessed yes is listed as a permission, and a no needs no witness 
     expect tab.texts(css(".allowed a")) == ["Kavin"] and tab.texts(css(".refused a")) == ["Dilan"]
     expect tab.texts(css(".unsettled a")) == ["Abi", "Mala", "Nimal", "Ravi"]
     expect tab.texts(css(".count")) == ["1", "1", "4"]
+    expect tab.has_text(css(".allowed h2"), "Has permission")
+    expect tab.has_text(css(".refused h2"), "The parent said no")
+    expect tab.has_text(css(".unsettled h2"), "No permission yet")
+    expect tab.texts(css(".allowed small")) == ["Selvi"]
     tab.click("Walks")
     expect tab.texts(css(".count")) == ["0", "0", "6"]
 
     tab.click("Photos")
     photos.say_no(office)
     expect scenarios.becomes_true(15s, () => tab.texts(css(".refused a")) == ["Dilan", "Kavin"])
+  })
+}
+
+test "if the chosen section is retired, another's permissions don't take its place" {
+  play(() => {
+    Creche { office, ann, bo, photos } = open_creche()
+    photos.agree(ann)
+    photos.witness(bo, :yes)
+    medicine = new_section(office, "Medicine")
+    tab = ann.open_tab("/permissions")
+    tab.click("Medicine")
+    office.send(Server.sections.set_retired(medicine, true))
+    scenarios.wait(15s)
+    expect tab.texts(css(".allowed a")) == []
+    expect tab.is_visible("This section is no longer on the form.")
+
+    tab.click("Sections")
+    expect tab.texts(css(".allowed a")) == ["Kavin"]
   })
 }

@@ -1,66 +1,47 @@
 // Answers the everyday question of which children may be photographed, or given medicine.
-import locale
 import messages { translate }
 import widgets/tabs
-import ../../src/reading { Stage }
-import ../../src/register { ListedChild }
+import ../../src/register
 import ./layout { Shell }
+import ./permission_lists { Member, Permission, lists_for }
 import ./stages { stage_name }
 import ./words { section_name }
 
-type Permission = allowed | refused | unsettled
-
-table permission_at(stage: Stage) -> Permission {
-  :witnessed(:yes)                 => :allowed
-  :waiting(:no) or :witnessed(:no) => :refused
-  _                                => :unsettled
-}
-
 view PermissionsScreen(edit section: Text = "") at "/permissions" in Shell {
   live everyone = await Server.register.everyone()
-  live position = @everyone.sections.find_where(it => it.id == @section) else 0
+  live lists = lists_for(@everyone, @section)
 
   <title>{translate("Permissions")}</title>
   <hgroup>
     <h1>{translate("Permissions")}</h1>
     <p>{translate("Only a witnessed yes gives permission.")}</p>
   </hgroup>
-  if @everyone.sections.get(@position) is some(selected) {
+  if @lists is some(lists) {
     <tabs.Tabs
       id="sections"
       aria-label={translate("Sections")}
       items={@everyone.sections}
-      selected={selected}
+      selected={lists.section}
       on.select={@section = value.id}
     >
       view label(item) { {section_name(item.heading)} }
     </tabs.Tabs>
     <tabs.Panel id="sections" class="columns">
-      for permission in Permission.all {
-        <Group
-          permission={permission}
-          members={children_with(@everyone.children, @position, permission)}
-          position={@position}
-        />
-      }
+      <Group permission={:allowed} members={lists.allowed}/>
+      <Group permission={:refused} members={lists.refused}/>
+      <Group permission={:unsettled} members={lists.unsettled}/>
     </tabs.Panel>
-  } else {
+  } else if @everyone.sections.is_empty() {
     <p class="empty">{translate("The form has no sections yet.")}</p>
+  } else {
+    <div class="empty" role="status">
+      <p>{translate("This section is no longer on the form.")}</p>
+      <a href="/permissions">{translate("Sections")}</a>
+    </div>
   }
 }
 
-fn children_with(
-  children: [ListedChild],
-  position: Int,
-  permission: Permission,
-) -> List<ListedChild> {
-  var found =
-    children.filter(it => not it.has_left and permission_at(it.stages[position]) == permission)
-  locale.sort_by(edit found, child => child.name)
-  found
-}
-
-view Group(permission: Permission, members: [ListedChild], position: Int) {
+view Group(permission: Permission, members: [Member]) {
   <section class="card {permission.name}">
     <h2 class="row">
       match permission {
@@ -76,9 +57,9 @@ view Group(permission: Permission, members: [ListedChild], position: Int) {
         <li>
           <div>
             <a href="/children/{child.id}">{child.name}</a>
-            <small>{child.parent.name}</small>
+            <small>{child.parent_name}</small>
             if permission is :unsettled {
-              <span class="badge">{stage_name(child.stages[position])}</span>
+              <span class="badge">{stage_name(child.stage)}</span>
             }
           </div>
         </li>

@@ -1,0 +1,78 @@
+// Which list each child is in, for one section. Staff act on these lists.
+import locale
+import ../../src/reading { Stage }
+import ../../src/register { Register, SectionInUse }
+
+pub type Permission = allowed | refused | unsettled
+
+table permission_at(stage: Stage) -> Permission {
+  :witnessed(:yes)                 => :allowed
+  :waiting(:no) or :witnessed(:no) => :refused
+  _                                => :unsettled
+}
+
+pub data Member { key id: Text, name: Text, parent_name: Text, stage: Stage }
+
+pub data Lists {
+  section: SectionInUse,
+  allowed: List<Member>,
+  refused: List<Member>,
+  unsettled: List<Member>,
+}
+
+// An empty id stands for the first section. Returns none if the section isn't on the form.
+pub fn lists_for(everyone: Register, section_id: Str) -> Lists? {
+  claim (result is not none)
+    == any it in everyone.sections { section_id == "" or it.id == section_id }
+  claim if result is some(lists) { section_id == "" or lists.section.id == section_id }
+  claim if result is some(lists) {
+    any at, section in everyone.sections {
+      lists.section == section and divides(lists, attending(everyone, at))
+    }
+  }
+
+  position = try everyone.sections.find_where(it => section_id == "" or it.id == section_id)
+  members = attending(everyone, position)
+  Lists {
+    section: everyone.sections[position],
+    allowed: those_with(members, :allowed),
+    refused: those_with(members, :refused),
+    unsettled: those_with(members, :unsettled),
+  }
+}
+
+// Each child is in just one list, and only a witnessed yes puts them in `allowed`.
+spec fn divides(lists: Lists, members: [Member]) -> Bool {
+  is_permutation(lists.allowed, members.filter(it => it.stage is :witnessed(:yes)))
+    and is_permutation(
+      lists.refused,
+      members.filter(it => it.stage is :waiting(:no) | :witnessed(:no)),
+    )
+    and is_permutation(
+      lists.unsettled,
+      members.filter(it => it.stage is not :waiting(:no) | :witnessed(_)),
+    )
+}
+
+// Returns the children who haven't left, with their stages for the section at this position.
+fn attending(everyone: Register, position: Int) -> List<Member> {
+  spec present = everyone.children.filter(child => not child.has_left)
+  claim result.size == present.size and every i, child in present {
+    result[i].id == child.id
+      and result[i].name == child.name
+      and child.stages.get(position) == result[i].stage
+  }
+
+  everyone.children.filter(child => not child.has_left).map(child => Member {
+    id: child.id,
+    name: child.name,
+    parent_name: child.parent.name,
+    stage: child.stages[position],
+  })
+}
+
+fn those_with(members: [Member], permission: Permission) -> List<Member> {
+  var found = members.filter(it => permission_at(it.stage) == permission)
+  locale.sort_by(edit found, child => child.name)
+  found
+}
