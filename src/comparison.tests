@@ -1,0 +1,142 @@
+// Makes the same calls to the server and to the plain model, and compares them.
+import calls { Edit, Seen }
+import random
+import sim
+import server/scenarios { TestClient }
+import ./consent
+import ./creche { Creche, Item, Stop, open_creche, restart_with_clock_set_back, right, wrong }
+import ./families { new_sibling }
+import ./main { play }
+import ./plain_creche { Call, PlainCreche, View }
+import ./reading { Stage }
+import ./register
+import ./sections { script }
+import ./understanding
+import ./witnessing
+
+with scenarios
+
+// `items` and `reading_ids` are by child, and `wording_ids` is by version.
+pub type Comparison {
+  pub model: PlainCreche = PlainCreche {},
+  staff: List<TestClient>,
+  items: List<Item>,
+  reading_ids: List<List<Text>> = [[], []],
+  wording_ids: Map<Int, Text> = Map(),
+}
+
+pub fn Comparison.new() -> Comparison {
+  Creche { office, ann, bo, photos } = open_creche()
+  sister = Item { ..photos, child_id: new_sibling(ann, "Nila", "Selvi") }
+  var both = Comparison { staff: [ann, bo, office], items: [photos, sister] }
+  both.learn_ids(0)
+  both
+}
+
+pub fn Comparison.learn_ids(edit self, child: Int) {
+  sitting = @items[child].sitting(@staff[0])
+  @wording_ids[@model.version] = sitting.tamil.wording_id
+  if sitting.progress is some(latest) and not @reading_ids[child].has(latest.reading_id) {
+    @reading_ids[child].push(latest.reading_id)
+  }
+
+  expect @reading_ids[child].size == @model.children[child].readings.size
+}
+
+// Makes the call to the server alone, and returns whether it was accepted.
+pub fn Comparison.send(self, call: Call) -> Bool {
+  (staff, ids) = (@staff[Int(call.staff)], @reading_ids[call.child])
+  Item { child_id, section_id } = @items[call.child]
+  reply = match call.act {
+    :reply(version, is_right) => {
+      given = if is_right { right } else { wrong }
+      staff.post_call(Server.consent.record_reply(child_id, @wording_ids[version], given))
+    }
+    :yes(at) => staff.post_call(Server.consent.record_yes(ids[at]))
+    :no => staff.post_call(Server.consent.record_no(child_id, section_id))
+    :witness(at, heard) => staff.post_call(Server.consent.witness(ids[at], heard))
+    :set_aside(at, seen) => staff.post_call(Server.consent.set_aside(ids[at], Seen.of(seen)))
+    :rewrite(version) => {
+      change = Edit.of(script(title(version - 1)), script(title(version)))
+      staff.post_call(Server.sections.rewrite(section_id, :tamil, change))
+    }
+    :set_retired(is_retired) => staff.post_call(Server.sections.set_retired(section_id, is_retired))
+    :set_left(has_left) => staff.post_call(Server.families.set_left(child_id, has_left))
+  }
+
+  expect reply.status() is 200 | 400 | 403 | 409
+  reply.status() == 200
+}
+
+fn title(version: Int) -> Text {
+  if version == 1 { "Tamil Photos" } else { "Photos {version}" }
+}
+
+pub fn Comparison.server_view(self) -> View {
+  rated = @staff[2].send(Server.understanding.overview()).first_where(it => it.language is :tamil)
+  View {
+    stages: @staff[0].send(Server.register.everyone()).children.flat_map(child => child.stages),
+    to_witness: @staff.map(staff => staff.send(Server.witnessing.count_for_me())),
+    rate: rated.map(it => (Int(it.rate.misunderstood), Int(it.rate.parents))),
+  }
+}
+
+// Makes the call to both.
+pub fn Comparison.make(edit self, call: Call) {
+  is_accepted = @model.accept(call)
+  expect (call, @send(call)) == (call, is_accepted)
+  if is_accepted { @learn_ids(call.child) }
+}
+
+// Chooses a call that changes something. A no can always be made, so if all were as likely, few
+// readings would get as far as a witnessed yes.
+pub fn next_step(model: PlainCreche, child: Int, edit rng: random.Rng) -> Call {
+  steps = model.calls(child).filter(call => {
+    var changed = copy model
+    changed.accept(call) and changed != model
+  })
+
+  forward = steps.filter(call => match call.act {
+    :reply(_, is_right) => is_right and not steps.any(other => other.act is :yes(_))
+    :yes(_) | :witness(_, _) | :set_retired(false) | :set_left(false) => true
+    else => false
+  })
+
+  choices = if forward.is_empty() or rng.below(2) == 0 { steps } else { forward }
+  choices[rng.below(choices.size)]
+}
+
+test "the server takes and refuses what the model does, and shows the same" (seed: sim.Seed) {
+  set_time_limit(5m)
+  play(() => {
+    var both = Comparison(), rng = random.new(seed)
+    for step in 0..16 {
+      if step == 8 { restart_with_clock_set_back(Stop.all[seed % 3]) }
+      child = if rng.below(4) == 0 { 1 } else { 0 }
+      var refused = both.model.calls(child).filter(call => {
+        var tried = copy both.model
+        not tried.accept(call)
+      })
+
+      rng.shuffle(edit refused)
+      for call in refused[..min(4, refused.size)] { both.make(call) }
+      both.make(next_step(both.model, child, edit rng))
+      expect both.server_view() == both.model.view()
+    }
+  })
+}
+
+test "those steps reach every stage, also at a child's later readings" {
+  var reached = List<(Bool, Stage)>()
+  for seed in 0..32 {
+    var model = PlainCreche {}, rng = random.new(u8(seed))
+    for _ in 0..12 {
+      _ = model.accept(next_step(model, 0, edit rng))
+      for at, saved in model.children[0].readings {
+        if not reached.has((at > 0, saved.stage)) { reached.push((at > 0, saved.stage)) }
+      }
+    }
+  }
+
+  expect reached.size == 2 * 7
+}

@@ -1,0 +1,131 @@
+// A plain model of the rules in NOTES.md, for one section and two children of one parent. It calls
+// none of the server's code.
+import ./reading { Choice, Stage }
+
+pub type Staff = ann | bo | devi
+
+// A reading is named by its place among the child's, and a wording by its version.
+pub type Act =
+  | reply(version: Int, is_right: Bool)
+  | yes(reading: Int)
+  | no
+  | witness(reading: Int, heard: Choice)
+  | set_aside(reading: Int, seen: Stage)
+  | rewrite(version: Int)
+  | set_retired(Bool)
+  | set_left(Bool)
+
+pub data Call { staff: Staff, child: Int, act: Act }
+
+pub data PlainReading {
+  stage: Stage = :unread,
+  readers: List<Staff> = [],
+  recorder: Staff? = none,
+  version: Int = 0,
+}
+
+fn PlainReading.has_no(self) -> Bool { @stage is :waiting(:no) | :witnessed(:no) }
+
+fn PlainReading.waits_for(self, staff: Staff) -> Bool {
+  @stage is :waiting(_) and not @readers.has(staff) and @recorder != staff
+}
+
+pub data PlainChild { readings: List<PlainReading> = [], has_left: Bool = false }
+
+fn PlainChild.counted(self) -> Int? {
+  @readings.find_last_where(it => it.stage is :waiting(_) | :witnessed(_))
+}
+
+fn PlainChild.current(self) -> PlainReading {
+  @readings.get(@counted() else (@readings.size - 1)) else PlainReading {}
+}
+
+pub data PlainCreche {
+  children: List<PlainChild> = [PlainChild {}, PlainChild {}],
+  version: Int = 1,
+  is_retired: Bool = false,
+  first_reply: (Int, Bool)? = none,  // its version, and whether it was right
+}
+
+// What the staff are shown. `to_witness` has a count for each of them.
+pub data View { stages: List<Stage>, to_witness: List<Int>, rate: (Int, Int)? }
+
+pub fn PlainCreche.view(self) -> View {
+  rate: (Int, Int) = match @first_reply {
+    some((version, is_right)) if version == @version => (if is_right { 0 } else { 1 }, 1)
+    else => (0, 0)
+  }
+
+  View {
+    stages: if @is_retired { [] } else { @children.map(child => child.current().stage) },
+    to_witness: Staff.all.map(
+      staff => Int(@children.count(child => child.current().waits_for(staff)))
+    ),
+    rate: if @is_retired { none } else { rate },
+  }
+}
+
+// Returns false if the call is refused.
+pub fn PlainCreche.accept(edit self, call: Call) -> Bool {
+  edit child = @children[call.child]
+  may_read = not @is_retired and not child.has_left
+  match call.act {
+    :reply(version, is_right) => {
+      latest = child.readings.last()?.stage else Stage.unread
+      if not may_read or version != @version or latest is :waiting(:yes) | :witnessed(:yes) {
+        return false
+      }
+
+      if latest is not :misunderstood | :understood { child.readings.push(PlainReading {}) }
+      edit asked = child.readings[child.readings.size - 1]
+      asked.stage = if is_right { :understood } else { :misunderstood }
+      asked.version = version
+      asked.readers.push(call.staff)
+      if @first_reply is none { @first_reply = (version, is_right) }
+    }
+    :yes(at) => {
+      edit asked = child.readings[at]
+      if not may_read or asked.stage != :understood or asked.version != @version { return false }
+      (asked.stage, asked.recorder) = (:waiting(:yes), call.staff)
+    }
+    :no => {
+      if child.readings.is_empty() { child.readings.push(PlainReading {}) }
+      edit asked = child.readings[child.readings.size - 1]
+      if not asked.has_no() { (asked.stage, asked.recorder) = (:waiting(:no), call.staff) }
+    }
+    :witness(at, heard) => {
+      if child.counted() != at { return false }
+      edit asked = child.readings[at]
+      if asked.stage != :waiting(heard) or not asked.waits_for(call.staff) { return false }
+      asked.stage = :witnessed(heard)
+    }
+    :set_aside(at, seen) => {
+      edit asked = child.readings[at]
+      if asked.stage != seen or asked.has_no() or asked.stage == :witnessed(:yes) { return false }
+      asked.stage = :unread
+    }
+    :rewrite(version) => @version = version
+    :set_retired(is_retired) => @is_retired = is_retired
+    :set_left(has_left) => child.has_left = has_left
+  }
+
+  true
+}
+
+// Lists the calls that could be made about this child, even from a screen that's out of date.
+pub fn PlainCreche.calls(self, child: Int) -> List<Call> {
+  var acts: List<Act> = [:no, :reply(@version, true), :reply(@version, false), :reply(1, true)]
+  for at, saved in @children[child].readings {
+    acts += [:yes(at), :witness(at, :yes), :witness(at, :no)]
+    acts += [:set_aside(at, saved.stage), :set_aside(at, :misunderstood)]
+  }
+
+  office_acts: List<Act> = [
+    :rewrite(@version + 1),
+    :set_retired(not @is_retired),
+    :set_left(not @children[child].has_left),
+  ]
+
+  Staff.all.flat_map(staff => acts.map(act => Call { staff, child, act }))
+    + office_acts.map(act => Call { staff: :devi, child, act })
+}
