@@ -1,4 +1,5 @@
 // These call the server directly, as anyone with an account could.
+import sim
 import tasks
 import server/scenarios { anonymous, kill, start, wait }
 import ./account { signed_in }
@@ -117,7 +118,8 @@ test "a screen that's behind can't set aside a yes that it hasn't shown" {
   })
 }
 
-test "when a yes, its witness and a no all come at once, the no stands" {
+// A scene is long, so `simulate` tries few orders of it. Each seed gets orders of its own.
+test "when a yes, its witness and a no all come at once, the no stands" (_seed: sim.Seed) {
   play(() => {
     Creche { office, ann, bo, photos } = open_creche()
     photos.reply(ann, right)
@@ -136,7 +138,7 @@ test "when a yes, its witness and a no all come at once, the no stands" {
   })
 }
 
-test "of two who witness at once, just one is the witness" {
+test "of two who witness at once, just one is the witness" (_seed: sim.Seed) {
   play(() => {
     Creche { office, ann, bo, photos } = open_creche()
     photos.agree(ann)

@@ -104,7 +104,10 @@ pub fn PlainCreche.accept(edit self, call: Call) -> Bool {
       if asked.stage != seen or asked.has_no() or asked.stage == :witnessed(:yes) { return false }
       asked.stage = :unread
     }
-    :rewrite(version) => @version = version
+    :rewrite(version) => {
+      if version != @version + 1 { return false }
+      @version = version
+    }
     :set_retired(is_retired) => @is_retired = is_retired
     :set_left(has_left) => child.has_left = has_left
   }
