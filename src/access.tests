@@ -1,14 +1,16 @@
 import calls { Edit }
 import server/access_test { Customer }
-import server/scenarios { anonymous }
+import server/scenarios { TestClient, anonymous }
 import server/two_worlds
 import ./account { joined, supervisor }
 import ./consent_form { Script }
-import ./creche { Item, right }
+import ./creche { Item, right, wrong }
 import ./families { new_child }
 import ./main { play }
 import ./people { invited }
+import ./reading { Reply }
 import ./sections { new_section, script }
+import ./consent
 
 // This finds each export by itself. All of the staff work on the same families, so what it tests is
 // that visitors, caregivers and those who have left are kept out of what isn't for them.
@@ -29,6 +31,18 @@ test "only a supervisor can tell what a caregiver's email address is" with scena
       () => office.post_call(Server.people.invite("Ann", "ann@example.com", :caregiver)),
       () => office.post_call(Server.people.invite("Ann", "amy@example.com", :caregiver)),
     )
+
+    try_adding_suggested([bo, anonymous()])
+    photos = Item {
+      child_id: new_child(bo, "Kavin", "Selvi"),
+      section_id: new_section(office, "Photos"),
+    }
+
+    for reply in [wrong, right] {
+      expect try_replying(photos, office, [bo, anonymous()], reply) == [200, 401]
+    }
+
+    expect try_replying(photos, office, [bo, anonymous()], unlisted) == [400, 401]
   })
 }
 
@@ -38,7 +52,7 @@ test "neither a visitor nor someone who has left can tell that a child is enroll
     (office, (leaver, leaver_id)) = (supervisor(), invited("bo"))
     office.send(Server.people.set_disabled(leaver_id, true))
     selvi = families.ParentDetails { name: "Selvi", home: "Line 4", language: :tamil }
-    _ = worlds.secretly(
+    enrolled = worlds.secretly(
       owner: office,
       outsiders: [leaver, anonymous()],
       () => office.post_call(Server.families.enrol(families.Family {
@@ -46,6 +60,10 @@ test "neither a visitor nor someone who has left can tell that a child is enroll
         parent: selvi,
       })),
     )
+
+    try_adding_suggested([leaver, anonymous()])
+    photos = Item { child_id: enrolled.text_at(""), section_id: new_section(office, "Photos") }
+    expect try_replying(photos, office, [leaver, anonymous()], right) == [401, 401]
   })
 }
 
@@ -55,7 +73,7 @@ test "a caregiver can't tell which reply is right before recording one" with sce
     play,
     worlds => {
       (office, bo, saved) = (supervisor(), joined("bo"), script("Tamil Photos"))
-      (id, _) = (new_section(office, "Photos"), new_child(bo, "Kavin", "Selvi"))
+      (id, child_id) = (new_section(office, "Photos"), new_child(bo, "Kavin", "Selvi"))
       yes_is_right = Edit.of(saved, Script { ..saved, right_reply: "Yes", wrong_reply: "No" })
       no_is_right = Edit.of(saved, Script { ..saved, right_reply: "No", wrong_reply: "Yes" })
       _ = worlds.secretly_either(
@@ -64,9 +82,38 @@ test "a caregiver can't tell which reply is right before recording one" with sce
         () => office.post_call(Server.sections.rewrite(id, :tamil, yes_is_right)),
         () => office.post_call(Server.sections.rewrite(id, :tamil, no_is_right)),
       )
+
+      // A reply that's listed is meant to tell, since it goes on record. No other may.
+      photos = Item { child_id, section_id: id }
+      expect try_replying(photos, office, [bo], unlisted) == [400]
+      expect try_replying(photos, office, [bo], :unsure) == [200]
+      expect try_replying(photos, office, [bo], :other("Yes")) == [200]
+      try_adding_suggested([bo])
     },
     except: ["POST /_calls/consent/record_reply"],
   )
+}
+
+const unlisted: Reply = :listed("The child")
+
+// two_worlds can't make up these two calls, so the scenes have their outsiders make them. This one
+// returns the status that each was sent.
+fn try_replying(
+  item: Item,
+  office: TestClient,
+  outsiders: [TestClient],
+  reply: Reply,
+) -> List<Int> {
+  replying =
+    Server.consent.record_reply(item.child_id, item.sitting(office).tamil.wording_id, reply)
+  outsiders.map(outsider => outsider.post_call(replying).status())
+}
+
+fn try_adding_suggested(outsiders: [TestClient]) {
+  for outsider in outsiders {
+    expect outsider.send(Server.sections.add_suggested()) fails e
+      and e.kind is :forbidden | :signed_out
+  }
 }
 
 fn set_up_staff(name: Str) -> Customer {
