@@ -16,6 +16,18 @@ export mutation record_reply(
   wording_id: Text,
   reply: Reply,
 ) {
+  // The reply is saved, whether it's right or wrong, on the child's latest reading of the section.
+  claim if succeeds {
+    may_be_read(old db, child_id, wording_id) and any saved_id: Text {
+      db.saved(saved_id) is some(asked)
+        and db.is_latest(saved_id, child_id, asked.section_id)
+        and asked.attempts.size == ((old db).saved(saved_id)?.attempts.size else 0) + 1
+        and asked.attempts.last() is some(added)
+        and added.wording_id == wording_id
+        and added.reply == reply
+    }
+  }
+
   wording = wording_to_read(db, user, child_id, wording_id)
   if reply is :listed(text) and not wording.script.replies().has(text) {
     fail calls.invalid("That isn't one of this question's replies.")
@@ -42,6 +54,16 @@ export mutation record_yes(user: User, edit db: State, edit tx: Tx, id: Text) {
   claim if succeeds and (old db).only_latest_is_live() {
     db.saved(id) is some(agreed) and db.is_latest(id, agreed.child_id, agreed.section_id)
   }
+
+  // It's taken exactly when the reading is open, and its last reply was a correct one to a wording
+  // that's still in use.
+  spec is_ready = (old db).saved(id) is some(asked)
+    and asked.is_open()
+    and asked.attempts.last() is some(last)
+    and last.is_correct
+    and may_be_read(old db, asked.child_id, last.wording_id)
+  claim succeeds == is_ready
+  claim if succeeds { db.saved(id)?.stage() == :waiting(:yes) }
 
   var reading = access.reading(db, user, id)
   reading.say_yes(stamp(tx))
@@ -106,6 +128,15 @@ export mutation set_aside(user: User, edit db: State, edit tx: Tx, id: Text, see
   seen.check_unchanged(reading.stage())
   reading.put_aside(stamp(tx))
   _ = save(edit db, edit tx, user, id, reading)
+}
+
+// The child hasn't left, and this is the current wording of a section that's on the form.
+spec fn may_be_read(db: State, child_id: Text, wording_id: Text) -> Bool {
+  db.saved_child(child_id)?.has_left == false
+    and db.wordings.row(wording_id) is some(wording)
+    and db.sections.row(wording.section_id) is some(section)
+    and not section.is_retired
+    and wording_id == if wording.language is :tamil { section.tamil_id } else { section.sinhala_id }
 }
 
 // Returns the wording, if it's one that may be read to this child's parent now.

@@ -7,6 +7,11 @@ pub spec fn State.saved(self, id: Text) -> Reading? {
   stored.read(private_rows.read_as(stored.owner))
 }
 
+pub spec fn State.saved_child(self, id: Text) -> Child? {
+  stored = try @children.row(id)
+  stored.read(private_rows.read_as(stored.owner))
+}
+
 // This is none if the reading is for another child or another section.
 pub spec fn State.saved_for(self, id: Text, child_id: Str, section_id: Str) -> Reading? {
   found = try @saved(id)
@@ -50,7 +55,7 @@ pub spec fn State.bears_out(self, stage: Stage, child_id: Str, section_id: Str) 
 pub spec fn State.asked_at(self, id: Text) -> (Text, Text)? {
   found = try @saved(id)
   if found.attempts.size == 0 { return none }
-  (try @parent_of(found.child_id), found.section_id)
+  (try @saved_child(found.child_id)?.parent_id, found.section_id)
 }
 
 // This reading's first attempt, unless the parent had been asked at an earlier reading of the
@@ -110,15 +115,10 @@ pub spec fn State.only_latest_is_live(self) -> Bool {
   }
 }
 
-pub spec fn State.parent_of(self, child_id: Text) -> Text? {
-  stored = try @children.row(child_id)
-  stored.read(private_rows.read_as(stored.owner))?.parent_id
-}
-
 pub spec fn State.readings_are_under_parents(self) -> Bool {
   every id: Text {
     if @readings.row(id) is some(stored) and @saved(id) is some(found) {
-      @parent_of(found.child_id) == stored.owner
+      @saved_child(found.child_id)?.parent_id == stored.owner
     }
   }
 }
