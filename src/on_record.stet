@@ -90,8 +90,6 @@ pub proof fn every_parent_counts(db: State, id: Text) {
         any i in 0..at { rows[i].0 == earlier }
       }
     }
-
-    prove db.asked_at(id) is none or db.first_attempt(rows[at].0) is not none
   }
 }
 

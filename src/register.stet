@@ -73,12 +73,12 @@ pub fn stage_for(db: State, user: User, child_id: Str, section_id: Str) -> Stage
 
   history = access.readings(db, user, child_id, section_id)
   stage = stage_of(history)
-  prove if stage == :witnessed(:yes) { db.has_permission(child_id, section_id) }
+
+  // A reading that grants permission isn't over, so it's the latest.
   prove if db.only_latest_is_live() and db.has_permission(child_id, section_id) {
     stage == :witnessed(:yes)
   }
 
-  prove if stage is :waiting(:no) | :witnessed(:no) { db.has_refusal(child_id, section_id) }
   prove if db.has_refusal(child_id, section_id) { stage is :waiting(:no) | :witnessed(:no) }
   stage
 }

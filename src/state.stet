@@ -145,6 +145,7 @@ pub State is saved_state.Stored {
     kept_order = tx.keeps_rule("a new reading's id sorts after every saved one", in_order)
     proved require kept_order
 
+    // This reads every row, so it's proved and has no guard.
     if not tx.skips_proof {
       proved require if before.is_valid() { after.keeps_first_attempts(before) }
     }
@@ -161,6 +162,7 @@ pub State is saved_state.Stored {
     have_begun = is_proved or readings_have_begun(after)
     checks.guard_rule("a reading begins with a reply or a no", have_begun)
 
+    // The proof of a start doesn't get the first three from `have_passed`.
     if one_is_live and under_parents and have_begun and checks.have_passed() {
       proved require if before.only_latest_is_live() { after.only_latest_is_live() }
       proved require if before.readings_are_under_parents() { after.readings_are_under_parents() }
