@@ -164,9 +164,7 @@ pub State is saved_state.Stored {
 
     // The proof of a start doesn't get the first three from `have_passed`.
     if one_is_live and under_parents and have_begun and checks.have_passed() {
-      proved require if before.only_latest_is_live() { after.only_latest_is_live() }
-      proved require if before.readings_are_under_parents() { after.readings_are_under_parents() }
-      proved require if before.no_reading_is_blank() { after.no_reading_is_blank() }
+      proved require if before.is_valid() { after.is_valid() }
     }
   }
 }
