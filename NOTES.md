@@ -6,6 +6,7 @@
 - **Does a yes still hold after its section is rewritten?** We say yes, since a rewrite is meant to say the same thing more clearly. To ask for something different, the supervisor retires the section and adds another.
 - **May someone witness an answer if they read that section at an earlier reading, and someone else has since read it afresh?** We say yes. Otherwise a crèche with three staff would soon have no witness left.
 - **Must the witness sign on the spot?** The app can't tell who is in the room. The witness signs in as themselves and confirms that they heard the parent, with no time limit. Both times are on record.
+- **Does a no still stand while a later yes waits for its witness?** We say no. The child has no permission then, but is listed under "No permission yet", and the no can't be witnessed unless the yes is set aside.
 
 ## Rules that must always hold
 
@@ -21,6 +22,9 @@ A *reading* is one go at one section for one child: the parent's replies, their 
 8. Only a supervisor writes the form, sees the rates, corrects a family's details, and manages the staff.
 9. Caregivers and supervisors may enrol a child, read aloud, record an answer, witness, and see every child's form.
 10. Only staff who were invited, and are signed in, see anything about a family. Parents have no accounts.
+11. Of a child's readings of a section, only the latest can be open, or hold a yes that counts.
+12. A child stays on record with the same parent, and each of their readings is saved under that parent.
+13. A reading begins with a reply or a no. Readings keep the order that they began in, even if the clock is set back.
 
 ## Other rules
 
@@ -28,7 +32,7 @@ A *reading* is one go at one section for one child: the parent's replies, their 
 - Not knowing, or saying something that isn't listed, counts as a misunderstanding.
 - A no takes effect at once, and then waits for its witness. A yes takes effect once it's witnessed.
 - A no that takes back a yes belongs to the same reading, so whoever read it then can't witness the no.
-- After a no, a yes takes a new reading with a new correct reply. The no stands meanwhile.
+- After a no, a yes takes a new reading with a new correct reply. The no stands until that yes is recorded, and again if it's set aside.
 - Each child has their own form, so a parent of two answers twice.
 - A section is added in both languages at once. After that, each language is rewritten by itself.
 - A child has one answering parent. Two parents can't share both a name and a home, nor two of a parent's children a name.
