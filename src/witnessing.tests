@@ -76,3 +76,26 @@ test "a witness is told if a no overtakes their confirmation of the yes" {
     expect photos.progress(bo).stage == :waiting(:no)
   })
 }
+
+test "a no that follows another is on record too, and its recorder can't witness it" {
+  play(() => {
+    Creche { office, ann, bo, photos } = open_creche()
+    photos.say_no(ann)
+    tab = bo.open_tab("/children/{photos.child_id}/{photos.section_id}")
+    tab.click("Read it again")
+    tab.click("Record a no")
+    expect tab.is_visible("The no is recorded, and counts from now.")
+
+    tab.visit("/witness")
+    expect not tab.is_visible("I heard them say no")
+    photos.witness(office, :no)
+    photos.say_no(office)
+    tab.visit("/children/{photos.child_id}")
+    expect tab.texts(css(".what")) == [
+      "Ann recorded a no.",
+      "Bo recorded a no.",
+      "Devi witnessed the no.",
+      "Devi recorded a no.",
+    ]
+  })
+}
