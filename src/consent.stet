@@ -96,6 +96,15 @@ export mutation record_no(
     }
   }
 
+  // Every no leaves a trace, and whoever records one can't go on to witness it.
+  claim if succeeds {
+    any saved_id: Text {
+      db.is_latest(saved_id, child_id, section_id)
+        and db.saved(saved_id) != (old db).saved(saved_id)
+        and db.saved(saved_id)?.may_witness((old tx).user_id) == false
+    }
+  }
+
   // Whatever was on record before, the child is left with no permission.
   claim if succeeds {
     db.has_refusal(child_id, section_id) and not db.has_permission(child_id, section_id)

@@ -20,14 +20,14 @@ pub data Call { staff: Staff, child: Int, act: Act }
 pub data PlainReading {
   stage: Stage = :unread,
   readers: List<Staff> = [],
-  recorder: Staff? = none,
+  recorders: List<Staff> = [],
   version: Int = 0,
 }
 
 fn PlainReading.has_no(self) -> Bool { @stage is :waiting(:no) | :witnessed(:no) }
 
 fn PlainReading.waits_for(self, staff: Staff) -> Bool {
-  @stage is :waiting(_) and not @readers.has(staff) and @recorder != staff
+  @stage is :waiting(_) and not @readers.has(staff) and not @recorders.has(staff)
 }
 
 pub data PlainChild { readings: List<PlainReading> = [], has_left: Bool = false }
@@ -86,12 +86,13 @@ pub fn PlainCreche.accept(edit self, call: Call) -> Bool {
     :yes(at) => {
       edit asked = child.readings[at]
       if not may_read or asked.stage != :understood or asked.version != @version { return false }
-      (asked.stage, asked.recorder) = (:waiting(:yes), call.staff)
+      (asked.stage, asked.recorders) = (:waiting(:yes), [call.staff])
     }
     :no => {
       if child.readings.is_empty() { child.readings.push(PlainReading {}) }
       edit asked = child.readings[child.readings.size - 1]
-      if not asked.has_no() { (asked.stage, asked.recorder) = (:waiting(:no), call.staff) }
+      if not asked.has_no() { (asked.stage, asked.recorders) = (:waiting(:no), []) }
+      if not asked.recorders.has(call.staff) { asked.recorders.push(call.staff) }
     }
     :witness(at, heard) => {
       if child.counted() != at { return false }
