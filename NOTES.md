@@ -13,7 +13,7 @@
 A *reading* is one go at one section for one child: the parent's replies, their answer, and its witness.
 
 1. A yes is recorded only after the parent has answered that section's question correctly, at that reading.
-2. A no is always accepted: before the question, after a wrong reply, and after a yes.
+2. A no is always accepted: before the question, after a wrong reply, after a yes, and after another no.
 3. Nobody witnesses an answer if they read the section aloud at that reading, or recorded the answer.
 4. A child has permission only while there's a witnessed yes that the parent hasn't taken back.
 5. Misunderstanding rates count only each parent's first attempt.
@@ -32,6 +32,7 @@ A *reading* is one go at one section for one child: the parent's replies, their 
 - Not knowing, or saying something that isn't listed, counts as a misunderstanding.
 - A no takes effect at once, and then waits for its witness. A yes takes effect once it's witnessed.
 - A no that takes back a yes belongs to the same reading, so whoever read it then can't witness the no.
+- A no that follows a no, with no reply between them, goes on the same reading. It needs no witness of its own, and whoever recorded it can't witness the first.
 - After a no, a yes takes a new reading with a new correct reply. The no stands until that yes is recorded, and again if it's set aside.
 - Each child has their own form, so a parent of two answers twice.
 - A section is added in both languages at once. After that, each language is rewritten by itself.

@@ -84,14 +84,14 @@ export mutation record_no(
 ) {
   claim succeeds == ((old db).children.has(child_id) and (old db).sections.has(section_id))
 
-  // The no is saved on the child's latest reading of this section, which keeps any no that it had.
+  // The no is saved on the child's latest reading of this section, after any that it had.
   // Nothing else in any reading changes.
   claim if succeeds {
     any saved_id: Text {
       earlier = (old db).saved(saved_id) else Reading { child_id, section_id }
-      no = earlier.no else Answer { recorded: stamp(old tx) }
       db.is_latest(saved_id, child_id, section_id)
-        and db.saved(saved_id) == Reading { ..earlier, no }
+        and db.saved(saved_id) is some(refused)
+        and adds_no(earlier, refused, stamp(old tx))
         and db.readings.differs_only_at((old db).readings, saved_id)
     }
   }
@@ -137,6 +137,15 @@ export mutation set_aside(user: User, edit db: State, edit tx: Tx, id: Text, see
   seen.check_unchanged(reading.stage())
   reading.put_aside(stamp(tx))
   _ = save(edit db, edit tx, user, id, reading)
+}
+
+spec fn adds_no(earlier: Reading, later: Reading, recorded: Stamp) -> Bool {
+  if earlier.no is none {
+    return later == Reading { ..earlier, no: Answer { recorded } }
+  }
+
+  later.repeated_nos == earlier.repeated_nos + [recorded]
+    and later == Reading { ..earlier, repeated_nos: later.repeated_nos }
 }
 
 // The child hasn't left, and this is the current wording of a section that's on the form.

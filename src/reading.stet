@@ -24,10 +24,12 @@ pub data Reading {
   yes: Answer? = none,
   no: Answer? = none,
   set_aside: Stamp? = none,
+  repeated_nos: List<Stamp> = [],  // each no after the first, which needs no witness of its own
 }
   where (yes is none or ends_correctly(attempts))
     and has_fair_witness(yes, attempts)
     and has_fair_witness(no, attempts)
+    and (no is not none or repeated_nos.is_empty())
 
 fn ends_correctly(attempts: [Attempt]) -> Bool {
   claim result == (attempts.size > 0 and attempts[attempts.size - 1].is_correct)
@@ -113,17 +115,20 @@ pub fn Reading.say_yes(edit self, recorded: Stamp) {
 
 pub fn Reading.say_no(edit self, recorded: Stamp) fails nothing {
   claim @stage() is :waiting(:no) | :witnessed(:no)
+  claim not @may_witness(recorded.staff_id)
 
-  if @no is none { @no = Answer { recorded } }
+  if @no is none { @no = Answer { recorded } } else { @repeated_nos.push(recorded) }
 }
 
 pub fn Reading.may_witness(self, staff_id: Str) -> Bool {
   // `witness` and its claim both call this, so only this claim would notice a mistake in it.
   spec has_read = any attempt in @attempts { attempt.asked.staff_id == staff_id }
   spec has_recorded = @answer() is some(answer) and answer.recorded.staff_id == staff_id
-  claim result != (has_read or has_recorded)
+  spec has_repeated = any repeated in @repeated_nos { repeated.staff_id == staff_id }
+  claim result != (has_read or has_recorded or has_repeated)
 
   @answer()?.recorded.staff_id != staff_id
+    and not @repeated_nos.any(repeated => repeated.staff_id == staff_id)
     and not @attempts.any(attempt => attempt.asked.staff_id == staff_id)
 }
 

@@ -4,7 +4,7 @@ import ./consent_form { Wording }
 import ./reading { Reading, Stamp }
 
 // Whether `later` keeps all of `earlier`, and adds only what's in this staff member's name. It may
-// add one attempt, and only until there's an answer.
+// add one attempt, and only until there's an answer, or repeat a no that it had.
 pub fn only_adds(earlier: Reading, later: Reading, staff_id: Str) -> Bool {
   later.child_id == earlier.child_id
     and later.section_id == earlier.section_id
@@ -14,6 +14,7 @@ pub fn only_adds(earlier: Reading, later: Reading, staff_id: Str) -> Bool {
     and keeps_or_signs(earlier.no?.recorded, later.no?.recorded, staff_id)
     and keeps_or_signs(earlier.no?.witnessed, later.no?.witnessed, staff_id)
     and keeps_or_signs(earlier.set_aside, later.set_aside, staff_id)
+    and (later.repeated_nos == earlier.repeated_nos or repeats_no(earlier, later, staff_id))
 }
 
 fn adds_attempt(earlier: Reading, later: Reading, staff_id: Str) -> Bool {
@@ -22,6 +23,14 @@ fn adds_attempt(earlier: Reading, later: Reading, staff_id: Str) -> Bool {
     and later.attempts.size == count + 1
     and later.attempts[..count] == earlier.attempts
     and later.attempts[count].asked.staff_id == staff_id
+}
+
+fn repeats_no(earlier: Reading, later: Reading, staff_id: Str) -> Bool {
+  count = earlier.repeated_nos.size
+  earlier.no is not none
+    and later.repeated_nos.size == count + 1
+    and later.repeated_nos[..count] == earlier.repeated_nos
+    and later.repeated_nos[count].staff_id == staff_id
 }
 
 fn keeps_or_signs(earlier: Stamp?, later: Stamp?, staff_id: Str) -> Bool {

@@ -60,22 +60,28 @@ pub fn heard_at(db: State, saved: Reading) -> Heard? {
   Heard { language: wording.language, text: wording.script.text }
 }
 
-// A reading's parts can only be added in this order.
+// A reading's parts can only be added in this order, but a no may be repeated before its witness
+// or after.
 pub fn events(db: State, saved: Reading) -> List<Event> {
   var found = saved.attempts.map(attempt => {
     spoken = db.wording(attempt.wording_id).language
     event(db, attempt.asked, :asked(spoken, attempt.reply, attempt.is_correct))
   })
 
-  if saved.yes is some(yes) { found += answer_events(db, yes, :yes) }
+  if saved.yes is some(yes) { found += answer_events(db, yes, :yes, []) }
   if saved.set_aside is some(stamp) { found.push(event(db, stamp, :set_aside)) }
-  if saved.no is some(no) { found += answer_events(db, no, :no) }
+  if saved.no is some(no) { found += answer_events(db, no, :no, saved.repeated_nos) }
   found
 }
 
-fn answer_events(db: State, answer: Answer, choice: Choice) -> List<Event> {
+fn answer_events(db: State, answer: Answer, choice: Choice, repeats: [Stamp]) -> List<Event> {
   var found: List<Event> = [event(db, answer.recorded, :recorded(choice))]
-  if answer.witnessed is some(stamp) { found.push(event(db, stamp, :witnessed(choice))) }
+  found += repeats.map(stamp => event(db, stamp, :recorded(choice)))
+  if answer.witnessed is some(stamp) {
+    earlier_repeats = repeats.count(repeat => repeat.at < stamp.at)
+    found.insert(1 + earlier_repeats, event(db, stamp, :witnessed(choice)))
+  }
+
   found
 }
 

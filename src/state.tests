@@ -83,6 +83,16 @@ test "the record is only added to, in one's own name" {
   expect not may_save(each("ann", "bo"), Reading { ..asked, no: forged })
 }
 
+test "a no is repeated only in one's own name, and none is lost" {
+  first = Reading { ..reading_with([]), no: Answer { recorded: stamp("ann") } }
+  second = Reading { ..first, repeated_nos: [stamp("bo")] }
+  expect record_rules.only_adds(first, second, "bo")
+  expect not record_rules.only_adds(first, second, "ann")
+  expect not record_rules.only_adds(second, first, "bo")
+  replaced = Reading { ..first, repeated_nos: [stamp("cy"), stamp("cy")] }
+  expect not record_rules.only_adds(second, replaced, "cy")
+}
+
 test "only the section's right reply is marked correct" {
   right = attempt("ann", true)
   expect not may_save("ann", second_try(Attempt { ..right, reply: :listed("The manager") }))
