@@ -134,3 +134,24 @@ test "if the chosen section is retired, another's permissions don't take its pla
     expect tab.texts(css(".allowed a")) == ["Kavin"]
   })
 }
+
+// Kavin's mother said no to Photos, which is the first section, and yes to Walks.
+fn creche_with_mixed_answers() -> Creche {
+  opened = open_creche()
+  Creche { office, ann, bo, photos } = opened
+  walks = Item { ..photos, section_id: new_section(office, "Walks") }
+  photos.say_no(ann)
+  walks.agree(ann)
+  walks.witness(bo, :yes)
+  opened
+}
+
+test "the lists stay with the section that they opened at, when another is put first" {
+  play(() => {
+    Creche { office, ann, photos, .. } = creche_with_mixed_answers()
+    tab = ann.open_tab("/permissions")
+    office.send(Server.sections.move(photos.section_id, none))
+    scenarios.wait(15s)
+    expect tab.texts(css(".allowed a")) == [] and tab.texts(css(".refused a")) == ["Kavin"]
+  })
+}
