@@ -155,3 +155,34 @@ test "the lists stay with the section that they opened at, when another is put f
     expect tab.texts(css(".allowed a")) == [] and tab.texts(css(".refused a")) == ["Kavin"]
   })
 }
+
+type Upset = moved_first | moved_last | retired | reloaded | put_into_tamil
+
+test "only choosing a section changes which one the lists are for" {
+  play(() => {
+    Creche { office, ann, photos, .. } = creche_with_mixed_answers()
+    meals = new_section(office, "Meals")
+    tab = ann.open_tab("/permissions")
+    is_clicked = each(false, true)
+    if is_clicked { tab.click("Walks") }
+    shown = office.send(Server.sections.list())[if is_clicked { 1 } else { 0 }].id
+    listed = (tab.texts(css(".allowed a")), tab.texts(css(".refused a")))
+    expect listed == if is_clicked { (["Kavin"], []) } else { ([], ["Kavin"]) }
+
+    upset = each(Upset.all)
+    match upset {
+      :moved_first | :reloaded => office.send(Server.sections.move(meals, photos.section_id))
+      :moved_last => office.send(Server.sections.move(shown, none))
+      :retired => office.send(Server.sections.set_retired(shown, true))
+      :put_into_tamil => {
+        tab.click("Account menu")
+        tab.click("தமிழ்")
+      }
+    }
+
+    if upset is :reloaded { tab.reload() }
+    scenarios.wait(15s)
+    expect (tab.texts(css(".allowed a")), tab.texts(css(".refused a")))
+      == if upset is :retired { ([], []) } else { listed }
+  })
+}

@@ -22,9 +22,8 @@ pub data Lists {
 
 // An empty id stands for the first section. Returns none if the section isn't on the form.
 pub fn lists_for(everyone: Register, section_id: Str) -> Lists? {
-  claim (result is not none)
-    == any it in everyone.sections { section_id == "" or it.id == section_id }
-  claim if result is some(lists) { section_id == "" or lists.section.id == section_id }
+  claim (result is not none) == any it in everyone.sections { it.id == section_id }
+  claim if result is some(lists) { lists.section.id == section_id }
   claim if result is some(lists) {
     any at, section in everyone.sections {
       lists.section == section and divides(lists, attending(everyone, at))
