@@ -41,4 +41,4 @@ A *reading* is one go at one section for one child: the parent's replies, their 
 - A retired section, or a child who has left, takes no more replies and no new yes. A no is still taken.
 - Any of the staff can set a reading aside, unless it has a no or a witnessed yes. It stays on record, and its first attempt still counts.
 - A wording is marked "Worth rewriting" once it has five first attempts and at least a third were wrong.
-- The permission lists open at the form's first section. If a section that was chosen is retired, they say so, and show no other section's children in its place.
+- The permission lists open at the form's first section. They stay with their section until someone chooses another. If it's retired, they say so, and show no other section's children in its place.

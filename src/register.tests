@@ -156,6 +156,18 @@ test "the lists stay with the section that they opened at, when another is put f
   })
 }
 
+test "Back leaves the lists, though opening them put their section in the address" {
+  play(() => {
+    Creche { ann, photos, .. } = open_creche()
+    tab = ann.open_tab("/witness")
+    tab.click("Permissions")
+    scenarios.wait(1s)
+    expect tab.address() == "/permissions?section={photos.section_id}"
+    tab.back()
+    expect tab.address() == "/witness"
+  })
+}
+
 type Upset = moved_first | moved_last | retired | reloaded | put_into_tamil
 
 test "only choosing a section changes which one the lists are for" {

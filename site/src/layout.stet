@@ -112,7 +112,7 @@ view AccountMenu(me: account.Me) {
     }
     <hr/>
     for language in PageLanguage.all {
-      <menus.MenuLink href="?lang={language.name}" lang={language.name}>
+      <menus.MenuLink href={router.with_current_query("?lang={language.name}")} lang={language.name}>
         {language.own_name}
       </menus.MenuLink>
     }

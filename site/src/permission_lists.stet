@@ -20,7 +20,7 @@ pub data Lists {
   unsettled: List<Member>,
 }
 
-// An empty id stands for the first section. Returns none if the section isn't on the form.
+// Returns none if the section isn't on the form.
 pub fn lists_for(everyone: Register, section_id: Str) -> Lists? {
   claim (result is not none) == any it in everyone.sections { it.id == section_id }
   claim if result is some(lists) { lists.section.id == section_id }
@@ -30,7 +30,7 @@ pub fn lists_for(everyone: Register, section_id: Str) -> Lists? {
     }
   }
 
-  position = try everyone.sections.find_where(it => section_id == "" or it.id == section_id)
+  position = try everyone.sections.find_where(it => it.id == section_id)
   members = attending(everyone, position)
   Lists {
     section: everyone.sections[position],

@@ -9,7 +9,15 @@ import ./words { section_name }
 
 view PermissionsScreen(edit section: Text = "") at "/permissions" in Shell {
   live everyone = await Server.register.everyone()
-  live lists = lists_for(@everyone, @section)
+  live shown_id = if @section.is_empty() { @everyone.sections.first()?.id else "" } else { @section }
+  live lists = lists_for(@everyone, @shown_id)
+
+  // The first section counts as chosen, so that the lists stay with it when the form changes.
+  task choose_first {
+    run while @section != @shown_id
+
+    @section = @shown_id
+  }
 
   <title>{translate("Permissions")}</title>
   <hgroup>
