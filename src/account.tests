@@ -51,3 +51,19 @@ test "nobody signs in before they've used the link in their invitation" with sce
     expect anonymous().send(Server.account.sign_in("ann@example.com", "a-password")) fails _
   })
 }
+
+test "choosing a language keeps the rest of the address" with scenarios, test_tabs {
+  play(() => {
+    (path, is_signed_in) =
+      each(("/", false), ("/reset", false), ("/forgot-password", false), ("/witness", true))
+    (query, fragment) = each(("", ""), ("", "#a-code"), ("section=1", "#a-code"))
+    address: Text = if query.is_empty() { "{path}{fragment}" } else { "{path}?{query}{fragment}" }
+    tab = if is_signed_in { supervisor().open_tab(address) } else { open_tab(address) }
+    if is_signed_in { tab.click("Account menu") }
+    tab.click("සිංහල")
+
+    (before, after) = tab.address().cut('#')
+    expect before.starts_with("{path}?") and before.contains("lang=si") and before.contains(query)
+    expect after == fragment.strip_prefix("#")
+  })
+}
