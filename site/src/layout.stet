@@ -19,6 +19,13 @@ table PageLanguage | own_name: Str {
   en               | "English"
 }
 
+// This keeps the rest of the address, which may have a chosen section or an invitation's code.
+fn address_in(language: PageLanguage) -> Href {
+  (tag, fragment) = (language.name, router.fragment())
+  link: Href = if fragment.is_empty() { "?lang={tag}" } else { "?lang={tag}#{fragment}" }
+  router.with_current_query(link)
+}
+
 // Goes around every screen.
 pub view Layout(children: view()) {
   <title>{translate("Consent Read Aloud")}</title>
@@ -43,7 +50,7 @@ pub view Entrance(children: view()) {
       children()
       <nav class="row" aria-label={translate("Language")}>
         for language in PageLanguage.all {
-          <a class="button small" href="?lang={language.name}" lang={language.name}>
+          <a class="button small" href={address_in(language)} lang={language.name}>
             {language.own_name}
           </a>
         }
@@ -112,7 +119,7 @@ view AccountMenu(me: account.Me) {
     }
     <hr/>
     for language in PageLanguage.all {
-      <menus.MenuLink href={router.with_current_query("?lang={language.name}")} lang={language.name}>
+      <menus.MenuLink href={address_in(language)} lang={language.name}>
         {language.own_name}
       </menus.MenuLink>
     }
