@@ -102,6 +102,18 @@ test "a rewrite during a reading brings the new wording, and locks the yes again
   })
 }
 
+const read_it_afresh = "This section has been rewritten. Read the new wording to the parent."
+
+test "a caregiver is told if the words change between reading them and recording the reply" {
+  play(() => {
+    Creche { office, ann, photos, .. } = open_creche()
+    tab = sit_down(ann, photos)
+    rewrite_tamil(office, photos.section_id, "Photos")
+    expect becomes_true(15s, () => tab.is_visible("This is about Plainer Photos."))
+    expect tab.is_visible(read_it_afresh)
+  })
+}
+
 test "a reply is recorded once, whatever the network does" {
   play(() => {
     Creche { ann, photos, .. } = open_creche()
