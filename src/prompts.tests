@@ -1,7 +1,7 @@
 // These use the screen on which a section is read aloud.
 import test_tabs { BrowserTab, css }
 import server/scenarios { TestClient, becomes_true, wait }
-import ./creche { Creche, Item, open_creche, right }
+import ./creche { Creche, Item, open_creche, right, wrong }
 import ./families { new_child }
 import ./main { play }
 import ./sections { new_section, rewrite_tamil }
@@ -111,6 +111,49 @@ test "a caregiver is told if the words change between reading them and recording
     rewrite_tamil(office, photos.section_id, "Photos")
     expect becomes_true(15s, () => tab.is_visible("This is about Plainer Photos."))
     expect tab.is_visible(read_it_afresh)
+  })
+}
+
+// How far a section has got when the caregiver sits down.
+type Start = unread | misunderstood | understood | set_aside | refused
+
+fn sit_down_at(start: Start, staff: TestClient, item: Item) -> BrowserTab {
+  if start != :unread {
+    item.reply(staff, if start is :understood { right } else { wrong })
+  }
+
+  if start is :set_aside { item.set_aside(staff) }
+  if start is :refused { item.say_no(staff) }
+  tab = sit_down(staff, item)
+  if start is :refused { tab.click("Read it again") }
+  tab
+}
+
+test "at every stage, a rewrite is announced until the parent has replied to the new words" {
+  play(() => {
+    Creche { office, ann, photos, .. } = open_creche()
+    start = each(Start.all)
+    tab = sit_down_at(start, ann, photos)
+    expect not tab.is_visible(read_it_afresh)
+    rewrite_tamil(office, photos.section_id, "Photos")
+    expect becomes_true(15s, () => tab.is_visible("This is about Plainer Photos."))
+    expect tab.is_visible(read_it_afresh)
+
+    // A reading that's under way says so on any screen, and one that isn't begins afresh anyway.
+    expect sit_down(ann, photos).is_visible(read_it_afresh)
+      == (start is :misunderstood | :understood)
+    reply(tab, each("The parent", "The manager"))
+    expect not tab.is_visible(read_it_afresh)
+  })
+}
+
+test "a rewrite in the other language doesn't interrupt a reading" {
+  play(() => {
+    Creche { office, ann, photos, .. } = open_creche()
+    tab = sit_down(ann, Item { ..photos, child_id: new_child(ann, "Nimal", "Kumari", :sinhala) })
+    rewrite_tamil(office, photos.section_id, "Photos")
+    wait(15s)
+    expect not tab.is_visible(read_it_afresh)
   })
 }
 
