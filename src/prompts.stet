@@ -17,8 +17,14 @@ pub data Prompt {
   explanation: Text,
 }
 
-// How far the latest reading has got. `is_rewritten` is about the wording that was last replied to.
-pub data Progress { reading_id: Text, stage: Stage, attempt_count: Int, is_rewritten: Bool }
+// How far the latest reading has got.
+pub data Progress {
+  reading_id: Text,
+  stage: Stage,
+  attempt_count: Int,
+  wording_id: Text?,   // the one that was last replied to
+  is_rewritten: Bool,  // whether that one has been replaced
+}
 
 pub data Sitting { heading: Heading, tamil: Prompt, sinhala: Prompt, progress: Progress? }
 
@@ -52,6 +58,7 @@ fn progress(section: Section, reading_id: Str, latest: Reading) -> Progress {
     reading_id,
     stage: latest.stage(),
     attempt_count: latest.attempts.size,
+    wording_id: latest.attempts.last()?.wording_id,
     is_rewritten: latest.attempts.last() is some(last)
       and last.wording_id != section.tamil_id
       and last.wording_id != section.sinhala_id,

@@ -9,7 +9,12 @@ import ./words { section_name }
 
 view PermissionsScreen(edit section: Text = "") at "/permissions" in Shell {
   live everyone = await Server.register.everyone()
-  live shown_id = if @section.is_empty() { @everyone.sections.first()?.id else "" } else { @section }
+  live shown_id = if @section.is_empty() {
+    @everyone.sections.first()?.id else ""
+  } else {
+    @section
+  }
+
   live lists = lists_for(@everyone, @shown_id)
 
   // The first section counts as chosen, so that the lists stay with it when the form changes.

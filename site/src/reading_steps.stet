@@ -21,12 +21,24 @@ pub view ReadingSteps(
   live is_rewritten = sitting.progress?.is_rewritten == true
   live is_understood = sitting.progress?.stage == :understood and not @is_rewritten
 
+  // The words on the screen follow a rewrite, but the parent may have heard the earlier ones.
+  var began_with: List<Text> = [sitting.tamil.wording_id, sitting.sinhala.wording_id]
+  live is_swapped =
+    not @began_with.has(@prompt.wording_id) and sitting.progress?.wording_id != @prompt.wording_id
+  live is_under_way = sitting.progress?.stage is some(:misunderstood | :understood)
+  live needs_reading = not @is_understood and (@is_swapped or (@is_under_way and @is_rewritten))
+
   <div class="row"><LanguageSwitch language={edit @language}/><LatinSwitch/></div>
   <Step number={1} title={translate("Read this aloud")}>
     <strong><Spoken text={@prompt.title} language={@language}/></strong>
     <Spoken text={@prompt.text} language={@language}/>
   </Step>
   <Step number={2} title={translate("Ask the question")}>
+    if @needs_reading {
+      <p class="alert warning" role="status">
+        {translate("This section has been rewritten. Read the new wording to the parent.")}
+      </p>
+    }
     if sitting.progress?.stage == :misunderstood {
       <div class="alert warning" role="status">
         <div class="stack" style.gap="0.5rem">
@@ -34,10 +46,6 @@ pub view ReadingSteps(
           <Spoken text={@prompt.explanation} language={@language}/>
         </div>
       </div>
-    } else if sitting.progress?.stage == :understood and @is_rewritten {
-      <p class="alert warning" role="status">
-        {translate("This section has been rewritten. Read the new wording to the parent.")}
-      </p>
     }
     <Spoken text={@prompt.question} language={@language}/>
     if @is_understood {
