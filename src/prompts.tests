@@ -157,6 +157,15 @@ test "a rewrite in the other language doesn't interrupt a reading" {
   })
 }
 
+test "after starting again, a reply that's been recorded isn't left ready to send twice" {
+  play(() => {
+    Creche { ann, photos, .. } = open_creche()
+    tab = sit_down_at(:set_aside, ann, photos)
+    reply(tab, "The manager")
+    expect tab.is_disabled("Record the reply")
+  })
+}
+
 test "a reply is recorded once, whatever the network does" {
   play(() => {
     Creche { ann, photos, .. } = open_creche()
