@@ -166,6 +166,17 @@ test "after starting again, a reply that's been recorded isn't left ready to sen
   })
 }
 
+test "at every stage, each reply has to be chosen afresh" {
+  play(() => {
+    Creche { ann, photos, .. } = open_creche()
+    tab = sit_down_at(each(Start.all.filter(start => start != :understood)), ann, photos)
+    for label in ["The manager", "Doesn't know"] {
+      reply(tab, label)
+      expect tab.is_disabled("Record the reply")
+    }
+  })
+}
+
 test "a reply is recorded once, whatever the network does" {
   play(() => {
     Creche { ann, photos, .. } = open_creche()
