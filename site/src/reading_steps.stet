@@ -53,11 +53,8 @@ pub view ReadingSteps(
         <Icon name={icons.circle_check}/>{translate("That's right. The parent has understood.")}
       </p>
     } else {
-      <ReplyForm
-        child_id={child_id}
-        prompt={@prompt}
-        key="{@prompt.wording_id} {sitting.progress?.attempt_count else 0}"
-      />
+      last_reply = sitting.progress.map(it => "{it.reading_id} {it.attempt_count}") else ""
+      <ReplyForm child_id={child_id} prompt={@prompt} key="{@prompt.wording_id} {last_reply}"/>
     }
   </Step>
   <Step number={3} title={translate("Ask for their answer")}>
