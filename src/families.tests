@@ -36,6 +36,16 @@ test "a parent is listed once, and so is each of their children" {
   })
 }
 
+test "a second space or a Sinhala joiner doesn't make someone new" {
+  play(() => {
+    ann = joined("ann")
+    _ = new_child(ann, "ප්\u{200D}රියා", "Selvi Raman")
+    expect new_child(ann, "Abi", "Selvi  Raman") fails e and e.message.contains("already listed")
+    expect new_sibling(ann, "ප්රියා", "Selvi Raman") fails e
+      and e.message.contains("already has a child")
+  })
+}
+
 test "a child is enrolled once, even if that's sent again after a restart" {
   play(() => {
     ann = joined("ann")
