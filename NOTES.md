@@ -37,6 +37,7 @@ A *reading* is one go at one section for one child: the parent's replies, their 
 - Each child has their own form, so a parent of two answers twice.
 - A section is added in both languages at once. After that, each language is rewritten by itself.
 - A child has one answering parent. Two parents can't share both a name and a home, nor two of a parent's children a name.
+- A question's replies have to differ. For those, names and homes, a difference in case, extra spaces or invisible characters doesn't count.
 - If a section is rewritten while it's being read, the caregiver is told to read the new wording. If that's between the correct reply and the yes, the new question has to be answered first.
 - A retired section, or a child who has left, takes no more replies and no new yes. A no is still taken.
 - Any of the staff can set a reading aside, unless it has a no or a witnessed yes. It stays on record, and its first attempt still counts.

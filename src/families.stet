@@ -1,12 +1,12 @@
 // The parents and children at the crèche.
 import calls { Edit }
-import unicode
 import server/backend { Tx, User }
 import server/private_rows { Private }
 import ../share/language { Language }
 import ./access
 import ./consent_form { Name }
 import ./roles { Supervisor }
+import ./same_words
 import ./state { Child, Parent, State }
 
 pub data ParentDetails { name: Name, home: Name, language: Language }
@@ -94,4 +94,4 @@ fn child_row(db: State, user: User, id: Str, child: Child) -> Private<Child> {
   Private(child.parent_id, child)
 }
 
-fn is_same(a: Str, b: Str) -> Bool { unicode.name_key(a) == unicode.name_key(b) }
+fn is_same(a: Str, b: Str) -> Bool { same_words.key(a) == same_words.key(b) }

@@ -2,7 +2,6 @@
 import calls { Edit }
 import random
 import sim
-import unicode
 import server/scenarios
 import ./account { supervisor }
 import ./consent_form { Script }

@@ -1,11 +1,11 @@
 // How a supervisor writes the consent form.
 import calls { Edit }
-import unicode
 import server/backend { Tx }
 import ../share/language { Language }
 import ./access
 import ./consent_form { Name, Script, Section, Wording }
 import ./roles { Supervisor }
+import ./same_words
 import ./state { State }
 import ./suggested
 
@@ -68,7 +68,7 @@ fn add_wording(
 
 // If a wrong reply read the same as the right one, a caregiver couldn't tell which to pick.
 fn check_replies_differ(script: Script) {
-  replies = script.replies().map(reply => unicode.name_key(reply))
+  replies = script.replies().map(reply => same_words.key(reply))
   if Set.of(replies).size < replies.size {
     fail calls.invalid("Each of a question's replies has to be different.")
   }
