@@ -1,7 +1,7 @@
 import test_tabs { css }
 import server/scenarios
 import ./creche { Creche, Item, open_creche, wrong }
-import ./families { new_child }
+import ./families { Family, ParentDetails, new_child }
 import ./main { play }
 import ./sections { new_section }
 import ./account
@@ -196,5 +196,22 @@ test "only choosing a section changes which one the lists are for" {
     scenarios.wait(15s)
     expect (tab.texts(css(".allowed a")), tab.texts(css(".refused a")))
       == if upset is :retired { ([], []) } else { listed }
+  })
+}
+
+// Kavin of Line 4 has a namesake, whose mother is also called Selvi.
+fn new_namesake(staff: scenarios.TestClient) -> Text {
+  parent = ParentDetails { name: "Selvi", home: "Line 9", language: :tamil }
+  staff.send(Server.families.enrol(Family { child_name: "Kavin", parent }))
+}
+
+test "the lists say which of two namesakes has permission" {
+  play(() => {
+    Creche { ann, bo, photos, .. } = open_creche()
+    photos.agree(ann)
+    photos.witness(bo, :yes)
+    Item { ..photos, child_id: new_namesake(ann) }.say_no(ann)
+    tab = ann.open_tab("/permissions")
+    expect tab.has_text(css(".allowed"), "Line 4") and tab.has_text(css(".refused"), "Line 9")
   })
 }
