@@ -215,3 +215,21 @@ test "the lists say which of two namesakes has permission" {
     expect tab.has_text(css(".allowed"), "Line 4") and tab.has_text(css(".refused"), "Line 9")
   })
 }
+
+test "each screen that names a family says where they live" {
+  play(() => {
+    Creche { ann, bo, photos, .. } = open_creche()
+    id = new_namesake(ann)
+    Item { ..photos, child_id: id }.agree(ann)
+    paths: List<Text> = [
+      "/",
+      "/witness",
+      "/permissions",
+      "/children/{id}",
+      "/children/{id}/{photos.section_id}",
+    ]
+    shown = bo.open_tab(each(paths)).texts(css("main"))[0]
+    expect shown.contains("Line 9")
+    expect shown.split_text("Selvi").list().size == shown.split_text("Line ").list().size
+  })
+}
