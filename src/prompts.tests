@@ -24,7 +24,7 @@ test "a caregiver reads, explains again, records a yes, and goes on to the next 
     tab = ann.open_tab("/")
     tab.click("Kavin")
     tab.click("Read aloud")
-    expect tab.is_visible("Reading to Selvi, for Kavin")
+    expect tab.is_visible("Reading to Selvi (Line 4), for Kavin")
       and tab.is_visible("This is about Tamil Photos.")
     expect tab.texts(css(".choice [lang=ta]")) == ["The manager", "The parent", "The supervisor"]
     expect tab.is_disabled("Record a yes") and not tab.is_visible("It's up to you.")

@@ -107,7 +107,7 @@ test "only a witnessed yes is listed as a permission, and a no needs no witness 
     expect tab.has_text(css(".allowed h2"), "Has permission")
     expect tab.has_text(css(".refused h2"), "The parent said no")
     expect tab.has_text(css(".unsettled h2"), "No permission yet")
-    expect tab.texts(css(".allowed small")) == ["Selvi"]
+    expect tab.texts(css(".allowed small")) == ["Selvi (Line 4)"]
     tab.click("Walks")
     expect tab.texts(css(".count")) == ["0", "0", "6"]
 

@@ -2,6 +2,7 @@
 import server/backend { User }
 import ./access
 import ./account
+import ./families { ParentDetails }
 import ./reading { Choice, standing }
 import ./records { Heard }
 import ./sections { Heading }
@@ -17,15 +18,20 @@ pub data WaitingAnswer {
   may_witness: Bool,
 }
 
-pub data WaitingChild { key id: Text, name: Text, parent_name: Text, answers: List<WaitingAnswer> }
+pub data WaitingChild {
+  key id: Text,
+  name: Text,
+  parent: ParentDetails,
+  answers: List<WaitingAnswer>,
+}
 
 export query waiting(user: User, db: State) -> List<WaitingChild> {
   var found = List<WaitingChild>()
   for (id, child) in access.children(db, user) {
     answers = waiting_answers(db, user, id)
     if answers.is_empty() { continue }
-    parent = access.parent(db, user, child.parent_id)
-    found.push(WaitingChild { id, name: child.name, parent_name: parent.name, answers })
+    parent = families.details_of(access.parent(db, user, child.parent_id))
+    found.push(WaitingChild { id, name: child.name, parent, answers })
   }
 
   found

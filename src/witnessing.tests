@@ -22,7 +22,7 @@ test "a witness is offered just the answers that they had no part in" {
     naps.reply(ann, right)
 
     tab = bo.open_tab("/witness")
-    expect tab.texts(css("nav .badge")) == ["2"] and tab.is_visible("Parent: Selvi")
+    expect tab.texts(css("nav .badge")) == ["2"] and tab.is_visible("Parent: Selvi (Line 4)")
     expect tab.texts(css("h3")) == ["Photos", "Walks", "Meals"]
     expect tab.texts(css("small span"))
       == ["Recorded by Ann", "Recorded by Devi", "Recorded by Ann"]

@@ -7,7 +7,7 @@ import widgets/dialog
 import ../../share/language { Language }
 import ../../src/families { Family }
 import ./controls { Field }
-import ./words { language_name }
+import ./words { language_name, parent_label }
 
 pub view EnrolDialog(on.close) {
   var is_sibling = false
@@ -48,7 +48,7 @@ view SiblingForm(on.close) {
   live parents = Server.families.parents()
   live options = @parents.map(all => all.map(it => combobox.Option {
     value: it.id,
-    label: "{it.details.name} ({it.details.home})",
+    label: parent_label(it.details),
   }))
 
   // allow(unchecked-edit): This adds a child, and the saved parents are only its options.

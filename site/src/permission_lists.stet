@@ -1,5 +1,6 @@
 // Which list each child is in, for one section. Staff act on these lists.
 import locale
+import ../../src/families { ParentDetails }
 import ../../src/reading { Stage }
 import ../../src/register { Register, SectionInUse }
 
@@ -11,7 +12,7 @@ table permission_at(stage: Stage) -> Permission {
   _                                => :unsettled
 }
 
-pub data Member { key id: Text, name: Text, parent_name: Text, stage: Stage }
+pub data Member { key id: Text, name: Text, parent: ParentDetails, stage: Stage }
 
 pub data Lists {
   section: SectionInUse,
@@ -59,13 +60,14 @@ fn attending(everyone: Register, position: Int) -> List<Member> {
   claim result.size == present.size and every i, child in present {
     result[i].id == child.id
       and result[i].name == child.name
+      and result[i].parent == child.parent
       and child.stages.get(position) == result[i].stage
   }
 
   everyone.children.filter(child => not child.has_left).map(child => Member {
     id: child.id,
     name: child.name,
-    parent_name: child.parent.name,
+    parent: child.parent,
     stage: child.stages[position],
   })
 }

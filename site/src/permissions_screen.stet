@@ -5,7 +5,7 @@ import ../../src/register
 import ./layout { Shell }
 import ./permission_lists { Member, Permission, lists_for }
 import ./stages { stage_name }
-import ./words { section_name }
+import ./words { parent_label, section_name }
 
 view PermissionsScreen(edit section: Text = "") at "/permissions" in Shell {
   live everyone = await Server.register.everyone()
@@ -70,7 +70,7 @@ view Group(permission: Permission, members: [Member]) {
         <li>
           <div>
             <a href="/children/{child.id}">{child.name}</a>
-            <small>{child.parent_name}</small>
+            <small>{parent_label(child.parent)}</small>
             if permission is :unsettled {
               <span class="badge">{stage_name(child.stage)}</span>
             }

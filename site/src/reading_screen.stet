@@ -11,7 +11,7 @@ import ./controls { BackLink }
 import ./layout { Shell }
 import ./reading_steps { ReadingSteps }
 import ./stages { StageBadge, StageMark, is_answered }
-import ./words { section_name }
+import ./words { parent_label, section_name }
 
 table Say                               | text: Literal? {
   reading_to(parent: Text, child: Text) | `Reading to {parent}, for {child}`
@@ -33,7 +33,7 @@ view ReadingScreen(
   <hgroup>
     <BackLink href="/children/{child_id}" label={@child.family.child_name}/>
     <h1>{section_name(@sitting.heading)}</h1>
-    <p>{say(:reading_to(@child.family.parent.name, @child.family.child_name))}</p>
+    <p>{say(:reading_to(parent_label(@child.family.parent), @child.family.child_name))}</p>
   </hgroup>
   if @child.has_left {
     <p class="alert warning">{translate("This child has left the crèche.")}</p>

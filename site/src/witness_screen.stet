@@ -10,7 +10,7 @@ import ../../src/reading { Choice, Stage }
 import ../../src/witnessing { WaitingAnswer }
 import ./layout { Shell }
 import ./stages { StageBadge }
-import ./words { section_name }
+import ./words { parent_label, section_name }
 
 table Say                 | text: Literal? {
   parent(name: Text)      | `Parent: {name}`
@@ -42,7 +42,7 @@ view WitnessScreen() at "/witness" in Shell {
       <section class="card stack" tabindex="-1">
         <hgroup>
           <h2><a href="/children/{child.id}">{child.name}</a></h2>
-          <p>{say(:parent(child.parent_name))}</p>
+          <p>{say(:parent(parent_label(child.parent)))}</p>
         </hgroup>
         for answer in child.answers { <AnswerRow answer={answer}/> }
       </section>

@@ -2,6 +2,7 @@
 import locale
 import messages { translate }
 import ../../share/language { Language }
+import ../../src/families { ParentDetails }
 import ../../src/sections { Heading }
 
 pub fn language_name(language: Language) -> Text {
@@ -10,6 +11,9 @@ pub fn language_name(language: Language) -> Text {
     :sinhala => translate("Sinhala")
   }
 }
+
+// Two families can have the same names, so a parent is never shown without their home.
+pub fn parent_label(parent: ParentDetails) -> Text { "{parent.name} ({parent.home})" }
 
 pub fn section_name(heading: Heading) -> Text {
   match locale.language() {
