@@ -110,6 +110,7 @@ export mutation record_no(
     db.has_refusal(child_id, section_id) and not db.has_permission(child_id, section_id)
   }
 
+  tx.allow_when_full()
   _ = (access.child(db, user, child_id), access.section(db, section_id))
   history = access.readings(db, user, child_id, section_id)
   var id: Text? = none, reading = Reading { child_id, section_id }

@@ -10,7 +10,7 @@ const password = "a-long-password-1";
 const server = spawn(process.env.PROGRAM, {
   env: {
     ...process.env,
-    STET_MEMORY: "48M",
+    STET_MEMORY: "32M",
     SMTP: "log",
     ADMIN_EMAIL: "devi@example.com",
     ADMIN_PASSWORD: password,
