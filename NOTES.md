@@ -6,7 +6,12 @@
 - **Does a yes still hold after its section is rewritten?** We say yes, since a rewrite is meant to say the same thing more clearly. To ask for something different, the supervisor retires the section and adds another.
 - **May someone witness an answer if they read that section at an earlier reading, and someone else has since read it afresh?** We say yes. Otherwise a crèche with three staff would soon have no witness left.
 - **Must the witness sign on the spot?** The app can't tell who is in the room. The witness signs in as themselves and confirms that they heard the parent, with no time limit. Both times are on record.
-- **Does a no still stand while a later yes waits for its witness?** We say no. The child has no permission then, but is listed under "No permission yet", and the no can't be witnessed unless the yes is set aside.
+- **Does a no still stand while a later yes waits for its witness?** We say no. The child has no permission then, but is listed under "No permission yet", and the no can't be witnessed unless the yes is set aside. So one caregiver alone can take a child off "The parent said no".
+- **Should a correction be able to change who the parent is?** We allow any change of name, and keep no trace of the old one. It shows on all of that parent's children's forms, and on answers that are already witnessed. A child who was put under the wrong parent has to be marked as having left, and enrolled again.
+- **Who witnesses a no if all of the staff read the section or recorded it?** We say nobody. The no counts, but stays in the witness's queue until the section is read again, with a new reply and a new answer.
+- **Does a yes ever lapse?** We say no. It counts again when a child who left comes back, or a retired section is used again. A correct reply doesn't lapse either, so its yes can come weeks later.
+- **Should a witness who signs in on the reader's device be signed out afterwards?** We leave them signed in. If the reader carries on, the next reading is in the witness's name, and the reader could then witness it.
+- **May two of the staff have the same name?** We say yes, though a child's form shows only names, and so can't tell them apart.
 
 ## Rules that must always hold
 
@@ -32,14 +37,15 @@ A *reading* is one go at one section for one child: the parent's replies, their 
 - Not knowing, or saying something that isn't listed, counts as a misunderstanding.
 - A no takes effect at once, and then waits for its witness. A yes takes effect once it's witnessed.
 - A no that takes back a yes belongs to the same reading, so whoever read it then can't witness the no.
-- A no that follows a no, with no reply between them, goes on the same reading. It needs no witness of its own, and whoever recorded it can't witness the first.
+- A no that follows a no, with no reply between them, goes on the same reading. It needs no witness of its own, and whoever recorded it can't witness the first. A child's form lists it before or after the witness by the clock.
 - After a no, a yes takes a new reading with a new correct reply. The no stands until that yes is recorded, and again if it's set aside.
 - Each child has their own form, so a parent of two answers twice.
 - A section is added in both languages at once. After that, each language is rewritten by itself.
+- A parent is always shown with their home, since two families can have the same names.
 - A child has one answering parent. Two parents can't share both a name and a home, nor two of a parent's children a name.
 - A question's replies have to differ. For those, names and homes, a difference in case, extra spaces or invisible characters doesn't count.
 - If a section is rewritten while it's being read, the caregiver is told to read the new wording. If that's between the correct reply and the yes, the new question has to be answered first.
-- A retired section, or a child who has left, takes no more replies and no new yes. A no is still taken.
+- A retired section, or a child who has left, takes no more replies and no new yes. A no is still taken, and an answer that was waiting can still be witnessed.
 - Any of the staff can set a reading aside, unless it has a no or a witnessed yes. It stays on record, and its first attempt still counts.
 - A wording is marked "Worth rewriting" once it has five first attempts and at least a third were wrong.
 - The permission lists open at the form's first section. They stay with their section until someone chooses another. If it's retired, they say so, and show no other section's children in its place.
