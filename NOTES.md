@@ -2,14 +2,8 @@
 
 ## Open questions
 
-- **Does a parent get a new first attempt when a section is rewritten, or read in the other language?** We say no. They have had it explained by then, so they count once for each section, under the wording that they heard first, however many children they have.
-- **Does a yes still hold after its section is rewritten?** We say yes, since a rewrite is meant to say the same thing more clearly. To ask for something different, the supervisor retires the section and adds another.
-- **May someone witness an answer if they read that section at an earlier reading, and someone else has since read it afresh?** We say yes. Otherwise a crèche with three staff would soon have no witness left.
-- **Must the witness sign on the spot?** The app can't tell who is in the room. The witness signs in as themselves and confirms that they heard the parent, with no time limit. Both times are on record.
 - **Does a no still stand while a later yes waits for its witness?** We say no. The child has no permission then, but is listed under "No permission yet", and the no can't be witnessed unless the yes is set aside. So one caregiver alone can take a child off "The parent said no".
 - **Should a correction be able to change who the parent is?** We allow any change of name, and keep no trace of the old one. It shows on all of that parent's children's forms, and on answers that are already witnessed. A child who was put under the wrong parent has to be marked as having left, and enrolled again.
-- **Who witnesses a no if all of the staff read the section or recorded it?** We say nobody. The no counts, but stays in the witness's queue until the section is read again, with a new reply and a new answer.
-- **Does a yes ever lapse?** We say no. It counts again when a child who left comes back, or a retired section is used again. A correct reply doesn't lapse either, so its yes can come weeks later.
 - **Should a witness who signs in on the reader's device be signed out afterwards?** We leave them signed in. If the reader carries on, the next reading is in the witness's name, and the reader could then witness it.
 - **May two of the staff have the same name?** We say yes, though a child's form shows only names, and so can't tell them apart.
 
@@ -30,6 +24,10 @@ A *reading* is one go at one section for one child: the parent's replies, their 
 11. Of a child's readings of a section, only the latest can be open, or hold a yes that counts.
 12. A child stays on record with the same parent, and each of their readings is saved under that parent.
 13. A reading begins with a reply or a no. Readings keep the order that they began in, even if the clock is set back.
+14. A parent gets no new first attempt after a rewrite, or in the other language. They count once for each section, under the wording that they heard first, however many children they have.
+15. A yes holds after a rewrite, and neither it nor a correct reply lapses with time. It counts again when a child who left comes back, or a retired section is used again.
+16. Rule 3 is for each reading, so someone who read an earlier one may witness a later one. Witnessing has no time limit, and both times are on record.
+17. A no counts even if nobody can witness it. It then stays in the witness's queue until there's a new answer.
 
 ## Other rules
 
@@ -44,6 +42,8 @@ A *reading* is one go at one section for one child: the parent's replies, their 
 - A parent is always shown with their home, since two families can have the same names.
 - A child has one answering parent. Two parents can't share both a name and a home, nor two of a parent's children a name.
 - A question's replies have to differ. For those, names and homes, a difference in case, extra spaces or invisible characters doesn't count.
+- A rewrite is meant to say the same thing more clearly. To ask for something different, the supervisor retires the section and adds another.
+- A child who was put under the wrong parent has to be marked as having left, and enrolled again.
 - If a section is rewritten while it's being read, the caregiver is told to read the new wording. If that's between the correct reply and the yes, the new question has to be answered first.
 - A retired section, or a child who has left, takes no more replies and no new yes. A no is still taken, and an answer that was waiting can still be witnessed.
 - Any of the staff can set a reading aside, unless it has a no or a witnessed yes. It stays on record, and its first attempt still counts.

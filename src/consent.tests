@@ -2,10 +2,11 @@
 import sim
 import tasks
 import server/scenarios { anonymous, kill, start, wait }
-import ./account { signed_in }
+import ./account { signed_in, supervisor }
 import ./creche { Creche, Item, open_creche, right, wrong }
 import ./families { new_sibling }
 import ./main { play }
+import ./register
 import ./sections { new_section, rewrite_tamil }
 
 with scenarios
@@ -106,6 +107,44 @@ test "a yes after a no takes a new reading, and the no then needs no witness" {
     expect photos.say_yes(ann) fails e and e.message.contains("answered correctly")
     photos.agree(ann)
     expect bo.send(Server.consent.witness(first, :no)) fails e and e.message.contains("has changed")
+  })
+}
+
+fn first_stage(staff: scenarios.TestClient) -> Stage {
+  staff.send(Server.register.everyone()).children[0].stages[0]
+}
+
+test "a yes can be witnessed a year later, and outlasts a rewrite, an absence and another year" {
+  play(() => {
+    Creche { ann, photos, .. } = open_creche()
+    photos.agree(ann)
+    wait(9000h)
+    photos.witness(signed_in("Bo"), :yes)
+    office = supervisor()
+    rewrite_tamil(office, photos.section_id, "Photos")
+    for is_away in [true, false] {
+      office.send(Server.families.set_left(photos.child_id, is_away))
+      office.send(Server.sections.set_retired(photos.section_id, is_away))
+    }
+
+    wait(9000h)
+    expect first_stage(signed_in("Ann")) == :witnessed(:yes)
+  })
+}
+
+test "a no counts though nobody can witness it, and its readers may witness a later reading" {
+  play(() => {
+    Creche { office, ann, bo, photos } = open_creche()
+    for reader in [office, ann, bo] { photos.reply(reader, wrong) }
+    photos.say_no(ann)
+    for reader in [office, ann, bo] {
+      expect photos.witness(reader, :no) fails e and e.kind is :forbidden
+    }
+
+    expect first_stage(ann) == :waiting(:no)
+    photos.agree(ann)
+    photos.witness(bo, :yes)
+    expect first_stage(ann) == :witnessed(:yes)
   })
 }
 
