@@ -1,7 +1,7 @@
 import test_tabs { css }
 import server/scenarios
 import ./creche { Creche, Item, open_creche, wrong }
-import ./families { Family, ParentDetails, new_child }
+import ./families { Family, ParentDetails, new_child, new_sibling }
 import ./main { play }
 import ./sections { new_section }
 import ./account
@@ -114,6 +114,55 @@ test "only a witnessed yes is listed as a permission, and a no needs no witness 
     tab.click("Photos")
     photos.say_no(office)
     expect scenarios.becomes_true(15s, () => tab.texts(css(".refused a")) == ["Dilan", "Kavin"])
+  })
+}
+
+const yes_is_waiting = "A yes is waiting for a witness"
+
+test "a witnessed no stands on every screen until a later yes is witnessed" {
+  play(() => {
+    Creche { ann, bo, photos, .. } = open_creche()
+    mala = Item { ..photos, child_id: new_sibling(ann, "Mala", "Selvi") }
+    photos.say_no(ann)
+    photos.witness(bo, :no)
+    photos.agree(ann)
+    if each(false, true) {
+      scenarios.kill()
+      scenarios.start([])
+    }
+
+    tab = ann.open_tab("/permissions")
+    expect tab.texts(css(".refused a")) == ["Kavin"] and tab.texts(css(".unsettled a")) == ["Mala"]
+    expect tab.texts(css(".refused .badge")) == [yes_is_waiting]
+    tab.visit("/")
+    expect tab.attribute(css(".mark.danger"), "aria-label") == "Photos: No, witnessed"
+    expect tab.texts(css(".stats dd")) == ["1", "1", "0"]
+    tab.visit("/children/{photos.child_id}")
+    expect tab.texts(css("article .badge")) == ["No, witnessed", yes_is_waiting]
+    expect tab.is_visible("Waiting for a witness")
+
+    photos.witness(bo, :yes)
+    mala.agree(ann)
+    tab.visit("/permissions")
+    expect tab.texts(css(".allowed a")) == ["Kavin"] and tab.texts(css(".unsettled a")) == ["Mala"]
+    expect tab.texts(css("section .badge")) == ["Yes, needs a witness"]
+  })
+}
+
+test "an unwitnessed no stands too, and is offered again only once the yes is set aside" {
+  play(() => {
+    Creche { ann, bo, photos, .. } = open_creche()
+    photos.say_no(ann)
+    photos.agree(ann)
+    (lists, queue) = (ann.open_tab("/permissions"), bo.open_tab("/witness"))
+    expect lists.texts(css(".refused a")) == ["Kavin"] and lists.is_visible(yes_is_waiting)
+    expect queue.texts(css("article .badge")) == ["Yes, needs a witness"]
+
+    queue.click("They didn't say yes")
+    queue.click("Set it aside")
+    lists.reload()
+    expect lists.texts(css(".refused a")) == ["Kavin"] and not lists.is_visible(yes_is_waiting)
+    expect queue.texts(css("article button")) == ["I heard them say no"]
   })
 }
 
