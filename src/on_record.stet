@@ -35,14 +35,22 @@ pub spec fn State.has_permission(self, child_id: Str, section_id: Str) -> Bool {
   }
 }
 
-// The parent has said no, and any yes that was recorded since has been set aside.
+// The parent has said no, and no later reading has a witnessed yes that counts.
 pub spec fn State.has_refusal(self, child_id: Str, section_id: Str) -> Bool {
   any id: Text {
     @saved_for(id, child_id, section_id)?.no is not none and every later_id: Text {
       if later_id > id and @saved_for(later_id, child_id, section_id) is some(later) {
-        later.yes is none or later.set_aside is not none
+        not later.grants()
       }
     }
+  }
+}
+
+// A saved no is never erased, so from then on the child has a no or a permission, and nothing else.
+pub proof fn only_a_permission_ends_a_no(db: State, id: Text) {
+  claim if db.is_valid() and db.saved(id) is some(refused) and refused.no is not none {
+    db.has_refusal(refused.child_id, refused.section_id)
+      or db.has_permission(refused.child_id, refused.section_id)
   }
 }
 

@@ -40,6 +40,17 @@ fn PlainChild.current(self) -> PlainReading {
   @readings.get(@counted() else (@readings.size - 1)) else PlainReading {}
 }
 
+// A no stands until a later yes is witnessed.
+fn PlainChild.shown(self) -> Stage {
+  var no: Stage? = none
+  for saved in @readings {
+    if saved.has_no() { no = saved.stage }
+    if saved.stage == :witnessed(:yes) { no = none }
+  }
+
+  no else @current().stage
+}
+
 pub data PlainCreche {
   children: List<PlainChild> = [PlainChild {}, PlainChild {}],
   version: Int = 1,
@@ -57,7 +68,7 @@ pub fn PlainCreche.view(self) -> View {
   }
 
   View {
-    stages: if @is_retired { [] } else { @children.map(child => child.current().stage) },
+    stages: if @is_retired { [] } else { @children.map(child => child.shown()) },
     to_witness: Staff.all.map(
       staff => Int(@children.count(child => child.current().waits_for(staff)))
     ),

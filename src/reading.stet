@@ -201,12 +201,15 @@ pub fn stage_of(history: History) -> Stage {
 
   claim if history.last() is some((_, latest)) and latest.grants() { result == :witnessed(:yes) }
 
-  // A no stands while the section is read again, however often, until there's a new yes that hasn't
-  // been set aside. Nothing else is shown as a no.
+  // A no stands while the section is read again, however often, until a later yes is witnessed.
+  // Nothing else is shown as a no.
   claim (result is :waiting(:no) | :witnessed(:no)) == any i in 0..history.size {
-    history[i].1.no is not none and every j in i + 1..history.size {
-      history[j].1.yes is none or history[j].1.set_aside is not none
-    }
+    history[i].1.no is not none and every j in i + 1..history.size { not history[j].1.grants() }
+  }
+
+  // A parent who has ever said no isn't shown as undecided.
+  claim if any (_, saved) in history { saved.no is not none } {
+    result is :waiting(:no) | :witnessed(_)
   }
 
   standing(history)?.1.stage() else :unread
