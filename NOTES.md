@@ -2,7 +2,6 @@
 
 ## Open questions
 
-- **Does a no still stand while a later yes waits for its witness?** We say no. The child has no permission then, but is listed under "No permission yet", and the no can't be witnessed unless the yes is set aside. So one caregiver alone can take a child off "The parent said no".
 - **Should a correction be able to change who the parent is?** We allow any change of name, and keep no trace of the old one. It shows on all of that parent's children's forms, and on answers that are already witnessed. A child who was put under the wrong parent has to be marked as having left, and enrolled again.
 - **Should a witness who signs in on the reader's device be signed out afterwards?** We leave them signed in. If the reader carries on, the next reading is in the witness's name, and the reader could then witness it.
 - **May two of the staff have the same name?** We say yes, though a child's form shows only names, and so can't tell them apart.
@@ -28,6 +27,7 @@ A *reading* is one go at one section for one child: the parent's replies, their 
 15. A yes holds after a rewrite, and neither it nor a correct reply lapses with time. It counts again when a child who left comes back, or a retired section is used again.
 16. Rule 3 is for each reading, so someone who read an earlier one may witness a later one. Witnessing has no time limit, and both times are on record.
 17. A no counts even if nobody can witness it. It then stays in the witness's queue until there's a new answer.
+18. A no, witnessed or not, stands until a later yes is witnessed. A child leaves "The parent said no" for a section only by that, or by leaving the crèche.
 
 ## Other rules
 
@@ -36,7 +36,9 @@ A *reading* is one go at one section for one child: the parent's replies, their 
 - A no takes effect at once, and then waits for its witness. A yes takes effect once it's witnessed.
 - A no that takes back a yes belongs to the same reading, so whoever read it then can't witness the no.
 - A no that follows a no, with no reply between them, goes on the same reading. It needs no witness of its own, and whoever recorded it can't witness the first. A child's form lists it before or after the witness by the clock.
-- After a no, a yes takes a new reading with a new correct reply. The no stands until that yes is recorded, and again if it's set aside.
+- After a no, a yes takes a new reading with a new correct reply.
+- While that yes waits, Children and the child's form show the no, with the words that were read for it. Permissions and the form also say that a yes is waiting, and Children counts the form as needing a witness.
+- The Witness screen offers only the latest answer. So an unwitnessed no that's followed by a yes is offered again only if the yes is set aside.
 - Each child has their own form, so a parent of two answers twice.
 - A section is added in both languages at once. After that, each language is rewritten by itself.
 - A parent is always shown with their home, since two families can have the same names.

@@ -75,7 +75,7 @@ fn title(version: Int) -> Text {
 pub fn Comparison.server_view(self) -> View {
   rated = @staff[2].send(Server.understanding.overview()).first_where(it => it.language is :tamil)
   View {
-    stages: @staff[0].send(Server.register.everyone()).children.flat_map(child => child.stages),
+    standings: @staff[0].send(Server.register.everyone()).children.flat_map(it => it.standings),
     to_witness: @staff.map(staff => staff.send(Server.witnessing.count_for_me())),
     rate: rated.map(it => (Int(it.rate.misunderstood), Int(it.rate.parents))),
   }

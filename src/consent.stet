@@ -4,7 +4,9 @@ import server/backend { Tx, User }
 import server/private_rows { Private }
 import ./access
 import ./consent_form { Wording }
-import ./reading { Answer, Attempt, Choice, Reading, Reply, Stage, Stamp, answer_changed, standing }
+import ./reading {
+  Answer, Attempt, Choice, Reading, Reply, Stage, Stamp, answer_changed, last_answered,
+}
 import ./record_rules
 import ./state { State }
 
@@ -125,7 +127,7 @@ export mutation record_no(
 export mutation witness(user: User, edit db: State, edit tx: Tx, id: Text, heard: Choice) {
   var reading = access.reading(db, user, id)
   history = access.readings(db, user, reading.child_id, reading.section_id)
-  if standing(history)?.0 != id { fail answer_changed() }
+  if last_answered(history)?.0 != id { fail answer_changed() }
 
   spec unwitnessed = reading
   reading.witness(heard, stamp(tx))

@@ -111,7 +111,7 @@ test "a yes after a no takes a new reading, and the no then needs no witness" {
 }
 
 fn first_stage(staff: scenarios.TestClient) -> Stage {
-  staff.send(Server.register.everyone()).children[0].stages[0]
+  staff.send(Server.register.everyone()).children[0].standings[0].stage
 }
 
 test "a yes can be witnessed a year later, and outlasts a rewrite, an absence and another year" {

@@ -54,9 +54,15 @@ pub proof fn only_a_permission_ends_a_no(db: State, id: Text) {
   }
 }
 
-pub spec fn State.bears_out(self, stage: Stage, child_id: Str, section_id: Str) -> Bool {
-  (stage == :witnessed(:yes)) == @has_permission(child_id, section_id)
-    and (stage is :waiting(:no) | :witnessed(:no)) == @has_refusal(child_id, section_id)
+pub spec fn State.has_waiting_yes(self, child_id: Str, section_id: Str) -> Bool {
+  any id: Text { @saved_for(id, child_id, section_id)?.stage() == :waiting(:yes) }
+}
+
+pub spec fn State.bears_out(self, shown: Standing, child_id: Str, section_id: Str) -> Bool {
+  is_refused = @has_refusal(child_id, section_id)
+  (shown.stage == :witnessed(:yes)) == @has_permission(child_id, section_id)
+    and (shown.stage is :waiting(:no) | :witnessed(:no)) == is_refused
+    and shown.is_yes_waiting == (is_refused and @has_waiting_yes(child_id, section_id))
 }
 
 // The parent and the section that this reading asked a question of, if it has asked one.

@@ -1,6 +1,6 @@
 // A plain model of the rules in NOTES.md, for one section and two children of one parent. It calls
 // none of the server's code.
-import ./reading { Choice, Stage }
+import ./reading { Choice, Stage, Standing }
 
 pub type Staff = ann | bo | devi
 
@@ -41,14 +41,15 @@ fn PlainChild.current(self) -> PlainReading {
 }
 
 // A no stands until a later yes is witnessed.
-fn PlainChild.shown(self) -> Stage {
+fn PlainChild.shown(self) -> Standing {
   var no: Stage? = none
   for saved in @readings {
     if saved.has_no() { no = saved.stage }
     if saved.stage == :witnessed(:yes) { no = none }
   }
 
-  no else @current().stage
+  latest = @current().stage
+  Standing { stage: no else latest, is_yes_waiting: no is not none and latest == :waiting(:yes) }
 }
 
 pub data PlainCreche {
@@ -59,7 +60,7 @@ pub data PlainCreche {
 }
 
 // What the staff are shown. `to_witness` has a count for each of them.
-pub data View { stages: List<Stage>, to_witness: List<Int>, rate: (Int, Int)? }
+pub data View { standings: List<Standing>, to_witness: List<Int>, rate: (Int, Int)? }
 
 pub fn PlainCreche.view(self) -> View {
   rate: (Int, Int) = match @first_reply {
@@ -68,7 +69,7 @@ pub fn PlainCreche.view(self) -> View {
   }
 
   View {
-    stages: if @is_retired { [] } else { @children.map(child => child.shown()) },
+    standings: if @is_retired { [] } else { @children.map(child => child.shown()) },
     to_witness: Staff.all.map(
       staff => Int(@children.count(child => child.current().waits_for(staff)))
     ),

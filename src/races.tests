@@ -34,7 +34,7 @@ test "a no stands whichever order it comes in with a yes and its witness" {
 
     order = each(orders_of_three)
     for i in order { both.make(racing[i]) }
-    expect both.server_view().stages[0] == :waiting(:no)
+    expect both.server_view().standings[0].stage == :waiting(:no)
   })
 }
 

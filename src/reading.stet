@@ -177,16 +177,29 @@ pub fn Reading.put_aside(edit self, stamp: Stamp) {
 // A child's readings of one section, with their ids, in the order that they began.
 pub type History = List<(Text, Reading)>
 
-// Returns the reading that says where things stand. An answer stands until a later one replaces it.
-pub fn standing(history: History) -> (Text, Reading)? {
-  if history.last_where(((_, reading)) => reading.answer() is not none) is some(answered) {
-    return answered
-  }
-
-  history.last()
+// Only the latest answer can be witnessed, even while an earlier no still stands.
+pub fn last_answered(history: History) -> (Text, Reading)? {
+  history.last_where(((_, reading)) => reading.answer() is not none)
 }
 
-pub fn stage_of(history: History) -> Stage {
+// Returns the reading that says where things stand. A no stands until a later yes is witnessed.
+pub fn deciding(history: History) -> Reading? {
+  settled = history.last_where(((_, reading)) => reading.stage() is :waiting(:no) | :witnessed(_))
+  if settled is some((_, reading)) { return reading }
+  history.last()?.1
+}
+
+// Where one section of a child's form stands. `is_yes_waiting` is for a yes that follows a no,
+// since `stage` goes on showing the no.
+pub data Standing { stage: Stage, is_yes_waiting: Bool }
+
+pub fn standing_of(history: History) -> Standing {
+  stage = stage_of(history)
+  is_yes_waiting = history.last()?.1.stage() == :waiting(:yes) and stage != :waiting(:yes)
+  Standing { stage, is_yes_waiting }
+}
+
+fn stage_of(history: History) -> Stage {
   // Whatever came before it, a no at the latest reading is what everyone sees.
   claim if history.last() is some((_, latest)) and latest.no is not none {
     result is :waiting(:no) | :witnessed(:no)
@@ -212,5 +225,5 @@ pub fn stage_of(history: History) -> Stage {
     result is :waiting(:no) | :witnessed(_)
   }
 
-  standing(history)?.1.stage() else :unread
+  deciding(history)?.stage() else :unread
 }

@@ -52,11 +52,12 @@ test "a yes that's been set aside can't be witnessed, but the parent can still s
   expect reading.stage() == :waiting(:no)
 }
 
-test "a no stands while the section is read again" {
+test "a no stands while the section is read again, and while a yes is offered to the witness" {
   var refused = reading_with([])
   refused.say_no(stamp("ann"))
-  expect standing([]) is none
-  expect standing([("first", refused), ("second", reading_with([attempt("ann", true)]))])?.0
-    == "first"
-  expect standing([("first", refused), ("second", waiting_yes())])?.0 == "second"
+  understood: History = [("first", refused), ("second", reading_with([attempt("ann", true)]))]
+  agreed: History = [("first", refused), ("second", waiting_yes())]
+  expect deciding([]) is none and last_answered([]) is none
+  expect deciding(understood) == refused and last_answered(understood)?.0 == "first"
+  expect deciding(agreed) == refused and last_answered(agreed)?.0 == "second"
 }

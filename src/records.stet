@@ -4,7 +4,7 @@ import ../share/language { Language }
 import ./access
 import ./account
 import ./families { Family }
-import ./reading { Answer, Choice, Reading, Reply, Stage, Stamp, standing }
+import ./reading { Answer, Choice, Reading, Reply, Stamp, Standing, deciding }
 import ./register
 import ./sections { Heading }
 import ./state { State }
@@ -24,7 +24,7 @@ pub data Entry {
   key section_id: Text,
   heading: Heading,
   is_retired: Bool,
-  stage: Stage,
+  standing: Standing,
   heard: Heard?,
   events: List<Event>,
 }
@@ -33,7 +33,7 @@ pub data ChildForm { family: Family, has_left: Bool, entries: List<Entry> }
 
 export query of_child(user: User, db: State, id: Text) -> ChildForm {
   claim if succeeds and db.is_valid() {
-    every entry in result.entries { db.bears_out(entry.stage, id, entry.section_id) }
+    every entry in result.entries { db.bears_out(entry.standing, id, entry.section_id) }
   }
 
   child = access.child(db, user, id)
@@ -46,8 +46,8 @@ export query of_child(user: User, db: State, id: Text) -> ChildForm {
       section_id,
       heading: sections.heading_of(db, section),
       is_retired: section.is_retired,
-      stage: register.stage_for(db, user, id, section_id),
-      heard: if standing(history) is some((_, current)) { heard_at(db, current) } else { none },
+      standing: register.standing_for(db, user, id, section_id),
+      heard: if deciding(history) is some(current) { heard_at(db, current) } else { none },
       events: history.flat_map(((_, saved)) => events(db, saved)),
     })
   }

@@ -46,6 +46,10 @@ test "a no replaces a yes, and stands while the section is read again" {
     expect tab.texts(css("article .badge")) == ["No, witnessed"]
     expect tab.texts(css(".heard")) == ["This is about Tamil Photos."]
     expect tab.texts(css(".what"))[3..5] == ["Ann recorded a no.", "Bo witnessed the no."]
+
+    photos.say_yes(ann)
+    tab.reload()
+    expect tab.texts(css(".heard")) == ["This is about Tamil Photos."]
   })
 }
 

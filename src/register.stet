@@ -2,19 +2,19 @@
 import server/backend { User }
 import ./access
 import ./families { ParentDetails }
-import ./reading { Stage, stage_of }
+import ./reading { Standing, standing_of }
 import ./sections { Heading }
 import ./state { State }
 
 pub data SectionInUse { key id: Text, heading: Heading }
 
-// `stages` is in the order of the register's sections.
+// `standings` is in the order of the register's sections.
 pub data ListedChild {
   key id: Text,
   name: Text,
   parent: ParentDetails,
   has_left: Bool,
-  stages: List<Stage>,
+  standings: List<Standing>,
 }
 
 pub data Register { sections: List<SectionInUse>, children: List<ListedChild> }
@@ -39,7 +39,9 @@ export query everyone(user: User, db: State) -> Register {
 
   // A child's stage for a section is a permission, or a no, exactly when the saved readings say so.
   claim if succeeds and db.is_valid() {
-    every child in result.children { are_borne_out(db, child.stages, child.id, result.sections) }
+    every child in result.children {
+      are_borne_out(db, child.standings, child.id, result.sections)
+    }
   }
 
   in_use = db.sections_in_order()
@@ -51,34 +53,42 @@ export query everyone(user: User, db: State) -> Register {
     name: child.name,
     parent: families.details_of(access.parent(db, user, child.parent_id)),
     has_left: child.has_left,
-    stages: stages_for(db, user, id, in_use),
+    standings: standings_for(db, user, id, in_use),
   })
 
   Register { sections: in_use, children }
 }
 
-spec fn are_borne_out(db: State, stages: [Stage], child_id: Str, in_use: [SectionInUse]) -> Bool {
-  stages.size == in_use.size
-    and every i, section in in_use { db.bears_out(stages[i], child_id, section.id) }
+spec fn are_borne_out(
+  db: State,
+  standings: [Standing],
+  child_id: Str,
+  in_use: [SectionInUse],
+) -> Bool {
+  standings.size == in_use.size
+    and every i, section in in_use { db.bears_out(standings[i], child_id, section.id) }
 }
 
-fn stages_for(db: State, user: User, child_id: Str, in_use: [SectionInUse]) -> List<Stage> {
+fn standings_for(db: State, user: User, child_id: Str, in_use: [SectionInUse]) -> List<Standing> {
   claim if db.is_valid() { are_borne_out(db, result, child_id, in_use) }
 
-  in_use.map(section => stage_for(db, user, child_id, section.id))
+  in_use.map(section => standing_for(db, user, child_id, section.id))
 }
 
-pub fn stage_for(db: State, user: User, child_id: Str, section_id: Str) -> Stage {
+pub fn standing_for(db: State, user: User, child_id: Str, section_id: Str) -> Standing {
   claim if db.is_valid() { db.bears_out(result, child_id, section_id) }
 
   history = access.readings(db, user, child_id, section_id)
-  stage = stage_of(history)
+  standing = standing_of(history)
 
   // A reading that grants permission isn't over, so it's the latest.
   prove if db.only_latest_is_live() and db.has_permission(child_id, section_id) {
-    stage == :witnessed(:yes)
+    standing.stage == :witnessed(:yes)
   }
 
-  prove if db.has_refusal(child_id, section_id) { stage is :waiting(:no) | :witnessed(:no) }
-  stage
+  prove if db.has_refusal(child_id, section_id) {
+    standing.stage is :waiting(:no) | :witnessed(:no)
+  }
+
+  standing
 }

@@ -8,7 +8,7 @@ import server/saved_state
 import server/store
 import ../share/language { Language }
 import ./consent_form { Name, Section, Wording }
-import ./reading { Attempt, Reading, Stage }
+import ./reading { Attempt, Reading, Standing }
 import ./record_rules
 import ./roles { Role }
 

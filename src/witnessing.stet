@@ -3,7 +3,7 @@ import server/backend { User }
 import ./access
 import ./account
 import ./families { ParentDetails }
-import ./reading { Choice, standing }
+import ./reading { Choice, last_answered }
 import ./records { Heard }
 import ./sections { Heading }
 import ./state { State }
@@ -45,7 +45,8 @@ export query count_for_me(user: User, db: State) -> Int {
 fn waiting_answers(db: State, user: User, child_id: Str) -> List<WaitingAnswer> {
   var found = List<WaitingAnswer>()
   for (section_id, section) in db.sections_in_order() {
-    (reading_id, current) = standing(access.readings(db, user, child_id, section_id)) else continue
+    history = access.readings(db, user, child_id, section_id)
+    (reading_id, current) = last_answered(history) else continue
     :waiting(choice) = current.stage() else continue
     answer = current.answer() else continue
     found.push(WaitingAnswer {

@@ -49,7 +49,7 @@ test "a reader hands their device to the witness" {
   })
 }
 
-test "a witness who heard no yes sets it aside, and an earlier no stands again" {
+test "a witness who heard no yes sets it aside, and is offered the earlier no again" {
   play(() => {
     Creche { ann, bo, photos, .. } = open_creche()
     photos.say_no(ann)

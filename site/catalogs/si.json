@@ -254,5 +254,6 @@
   "text: This reading was set aside. Read the section again.": "මෙම කියවීම පසෙකට දමා ඇත. කොටස නැවත කියවන්න.",
   "text: This site can't send email yet.": "මෙම අඩවියට තවම ඊමේල් යැවිය නොහැක.",
   "text: Those details don't match an account.": "මෙම විස්තර කිසිදු ගිණුමකට ගැළපෙන්නේ නැහැ.",
-  "text: You don't have permission to do that.": "එය කිරීමට ඔබට අවසර නැහැ."
+  "text: You don't have permission to do that.": "එය කිරීමට ඔබට අවසර නැහැ.",
+  "text: A yes is waiting for a witness": "“ඔව්” පිළිතුරකට සාක්ෂියක් අවශ්‍යයි"
 }

@@ -254,5 +254,6 @@
   "text: This reading was set aside. Read the section again.": "இந்த வாசிப்பு ஒதுக்கி வைக்கப்பட்டது. பகுதியை மீண்டும் வாசியுங்கள்.",
   "text: This site can't send email yet.": "இந்தத் தளத்தால் இன்னும் மின்னஞ்சல் அனுப்ப முடியாது.",
   "text: Those details don't match an account.": "இந்த விவரங்கள் எந்தக் கணக்குடனும் பொருந்தவில்லை.",
-  "text: You don't have permission to do that.": "அதைச் செய்ய உங்களுக்கு அனுமதி இல்லை."
+  "text: You don't have permission to do that.": "அதைச் செய்ய உங்களுக்கு அனுமதி இல்லை.",
+  "text: A yes is waiting for a witness": "ஒரு “ஆம்” சாட்சிக்காகக் காத்திருக்கிறது"
 }

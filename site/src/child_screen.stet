@@ -8,7 +8,7 @@ import ../../src/records { ChildForm, Entry }
 import ./controls { BackLink }
 import ./family_dialogs { CorrectionDialog }
 import ./layout { Shell }
-import ./stages { StageBadge, is_answered }
+import ./stages { StageBadge, WaitingYesBadge, is_answered, needs_witness }
 import ./timeline { Timeline }
 import ./words { language_name, section_name }
 
@@ -16,7 +16,7 @@ view ChildScreen(id: Text) at "/children/{id}" in Shell {
   live child = await Server.records.of_child(id)
   live me = await Server.account.me()
   live parent = @child.family.parent
-  live unanswered = @child.entries.filter(it => not it.is_retired and not is_answered(it.stage))
+  live unanswered = @child.entries.filter(it => not it.is_retired and not is_answered(it.standing.stage))
 
   <title>{@child.family.child_name}</title>
   <header>
@@ -30,7 +30,7 @@ view ChildScreen(id: Text) at "/children/{id}" in Shell {
         <Icon name={icons.printer}/>{translate("Print")}
       </button>
       if @me.is_supervisor { <FamilyMenu id={id} child={@child}/> }
-      if @child.entries.any(entry => entry.stage is :waiting(_)) {
+      if @child.entries.any(entry => needs_witness(entry.standing)) {
         <a class="button" href="/witness">
           <Icon name={icons.ear}/>{translate("Waiting for a witness")}
         </a>
@@ -74,7 +74,8 @@ view EntryCard(child_id: Str, entry: Entry) {
   <article class="card stack">
     <div class="row">
       <h2>{section_name(entry.heading)}</h2>
-      <StageBadge stage={entry.stage}/>
+      <StageBadge stage={entry.standing.stage}/>
+      if entry.standing.is_yes_waiting { <WaitingYesBadge/> }
       if entry.is_retired { <span class="badge">{translate("Retired")}</span> }
       <a
         class="button small end screen-only"

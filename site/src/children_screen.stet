@@ -7,7 +7,7 @@ import ../../src/account
 import ../../src/register { ListedChild, Register }
 import ./family_dialogs { EnrolDialog }
 import ./layout { Shell }
-import ./stages { StageMark, is_answered }
+import ./stages { StageMark, is_answered, needs_witness }
 import ./words { language_name, section_name }
 
 view ChildrenScreen() at "/" in Shell {
@@ -45,8 +45,8 @@ type FormStatus = to_read | to_witness | complete | left
 
 fn status_of(child: ListedChild) -> FormStatus {
   if child.has_left { return :left }
-  if child.stages.is_empty() or not child.stages.all(is_answered) { return :to_read }
-  if child.stages.any(stage => stage is :waiting(_)) { :to_witness } else { :complete }
+  if child.standings.is_empty() or not child.standings.all(it => is_answered(it.stage)) { return :to_read }
+  if child.standings.any(needs_witness) { :to_witness } else { :complete }
 }
 
 fn status_name(status: FormStatus) -> Text {
@@ -99,7 +99,7 @@ view Marks(everyone: Register, child_id: Str) {
   <span class="row" style.gap="0.25rem">
     if everyone.children.first_where(it => it.id == child_id) is some(child) {
       for i, section in everyone.sections {
-        <StageMark stage={child.stages[i]} section={section_name(section.heading)}/>
+        <StageMark stage={child.standings[i].stage} section={section_name(section.heading)}/>
       }
     }
   </span>

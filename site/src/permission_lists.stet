@@ -1,7 +1,7 @@
 // Which list each child is in, for one section. Staff act on these lists.
 import locale
 import ../../src/families { ParentDetails }
-import ../../src/reading { Stage }
+import ../../src/reading { Stage, Standing }
 import ../../src/register { Register, SectionInUse }
 
 pub type Permission = allowed | refused | unsettled
@@ -12,7 +12,7 @@ table permission_at(stage: Stage) -> Permission {
   _                                => :unsettled
 }
 
-pub data Member { key id: Text, name: Text, parent: ParentDetails, stage: Stage }
+pub data Member { key id: Text, name: Text, parent: ParentDetails, standing: Standing }
 
 pub data Lists {
   section: SectionInUse,
@@ -43,37 +43,37 @@ pub fn lists_for(everyone: Register, section_id: Str) -> Lists? {
 
 // Each child is in just one list, and only a witnessed yes puts them in `allowed`.
 spec fn divides(lists: Lists, members: [Member]) -> Bool {
-  is_permutation(lists.allowed, members.filter(it => it.stage is :witnessed(:yes)))
+  is_permutation(lists.allowed, members.filter(it => it.standing.stage is :witnessed(:yes)))
     and is_permutation(
       lists.refused,
-      members.filter(it => it.stage is :waiting(:no) | :witnessed(:no)),
+      members.filter(it => it.standing.stage is :waiting(:no) | :witnessed(:no)),
     )
     and is_permutation(
       lists.unsettled,
-      members.filter(it => it.stage is not :waiting(:no) | :witnessed(_)),
+      members.filter(it => it.standing.stage is not :waiting(:no) | :witnessed(_)),
     )
 }
 
-// Returns the children who haven't left, with their stages for the section at this position.
+// Returns the children who haven't left, with where each stands on the section at this position.
 fn attending(everyone: Register, position: Int) -> List<Member> {
   spec present = everyone.children.filter(child => not child.has_left)
   claim result.size == present.size and every i, child in present {
     result[i].id == child.id
       and result[i].name == child.name
       and result[i].parent == child.parent
-      and child.stages.get(position) == result[i].stage
+      and child.standings.get(position) == result[i].standing
   }
 
   everyone.children.filter(child => not child.has_left).map(child => Member {
     id: child.id,
     name: child.name,
     parent: child.parent,
-    stage: child.stages[position],
+    standing: child.standings[position],
   })
 }
 
 fn those_with(members: [Member], permission: Permission) -> List<Member> {
-  var found = members.filter(it => permission_at(it.stage) == permission)
+  var found = members.filter(it => permission_at(it.standing.stage) == permission)
   locale.sort_by(edit found, child => child.name)
   found
 }

@@ -4,7 +4,7 @@ import widgets/tabs
 import ../../src/register
 import ./layout { Shell }
 import ./permission_lists { Member, Permission, lists_for }
-import ./stages { stage_name }
+import ./stages { WaitingYesBadge, stage_name }
 import ./words { parent_label, section_name }
 
 view PermissionsScreen(edit section: Text = "") at "/permissions" in Shell {
@@ -72,8 +72,9 @@ view Group(permission: Permission, members: [Member]) {
             <a href="/children/{child.id}">{child.name}</a>
             <small>{parent_label(child.parent)}</small>
             if permission is :unsettled {
-              <span class="badge">{stage_name(child.stage)}</span>
+              <span class="badge">{stage_name(child.standing.stage)}</span>
             }
+            if child.standing.is_yes_waiting { <WaitingYesBadge/> }
           </div>
         </li>
       }

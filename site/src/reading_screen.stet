@@ -79,7 +79,7 @@ view SectionLinks(child_id: Str, entries: [Entry], current: Str) {
         href="/children/{child_id}/{entry.section_id}"
         aria-current={if entry.section_id == current { "page" }}
       >
-        <StageMark stage={entry.stage} section={name}/>
+        <StageMark stage={entry.standing.stage} section={name}/>
         <span class="wide-only" aria-hidden="true">{name}</span>
       </a>
     }
@@ -108,7 +108,7 @@ view Outcome(stage: Stage, children: view()) {
 view NextLink(child_id: Str, entries: [Entry], current: Str) {
   at = entries.find_where(entry => entry.section_id == current) else 0
 
-  if entries[at..].first_where(entry => not is_answered(entry.stage)) is some(next) {
+  if entries[at..].first_where(entry => not is_answered(entry.standing.stage)) is some(next) {
     <a class="button primary" href="/children/{child_id}/{next.section_id}">
       {translate("Next section")}<Icon name={icons.arrow_right}/>
     </a>

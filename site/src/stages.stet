@@ -1,9 +1,13 @@
 // How a section's stage is shown. Each has an icon and words as well as a color.
 import icons { Icon }
 import messages { translate }
-import ../../src/reading { Stage }
+import ../../src/reading { Stage, Standing }
 
 pub fn is_answered(stage: Stage) -> Bool { stage is :waiting(_) | :witnessed(_) }
+
+pub fn needs_witness(standing: Standing) -> Bool {
+  standing.stage is :waiting(_) or standing.is_yes_waiting
+}
 
 pub fn stage_name(stage: Stage) -> Text {
   match stage {
@@ -39,6 +43,13 @@ view StageIcon(stage: Stage) {
 
 pub view StageBadge(stage: Stage) {
   <span class="badge {tone(stage)}"><StageIcon stage={stage}/>{stage_name(stage)}</span>
+}
+
+// Goes beside a no, which stands until that yes is witnessed.
+pub view WaitingYesBadge() {
+  <span class="badge warning">
+    <StageIcon stage={:waiting(:yes)}/>{translate("A yes is waiting for a witness")}
+  </span>
 }
 
 pub view StageMark(stage: Stage, section: Str) {
