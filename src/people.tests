@@ -1,4 +1,4 @@
-import test_tabs { open_tab }
+import test_tabs { css, open_tab }
 import server/scenarios { TestClient, anonymous, checkpoint }
 import ./account { mailed_code, signed_in, supervisor }
 import ./main { play }
@@ -36,6 +36,34 @@ test "a supervisor invites another, demotes them, and disables them" with scenar
     expect ann.send(Server.people.list()) fails e and e.kind is :forbidden
     office.click("Disable: ann")
     expect ann.send(Server.people.list()) fails e and e.kind is :signed_out
+  })
+}
+
+fn invite_by_form(tab: test_tabs.BrowserTab, name: Str, email: Str) {
+  tab.type("Their name", name)
+  tab.type("Their email", email)
+  tab.click("Invite")
+}
+
+const name_is_taken = "Another staff member has that name. Add an initial to tell them apart."
+
+test "an invitation is refused if another of the staff has its name" with scenarios, test_tabs {
+  play(() => {
+    (_, tab) = (invited("Ann"), supervisor().open_tab("/people"))
+    if each(false, true) { tab.click("Disable: Ann") }
+    invite_by_form(tab, " ann ", "second@example.com")
+    expect tab.is_visible(name_is_taken) and tab.count(css(".list li")) == 2
+
+    for _ in 0..2 {
+      invite_by_form(tab, "Ann P", "second@example.com")
+      expect tab.value("Their name") == "" and tab.count(css(".list li")) == 3
+    }
+
+    invite_by_form(tab, "Ann P", "third@example.com")
+    expect tab.is_visible(name_is_taken)
+    tab.click("Delete: Ann P")
+    invite_by_form(tab, "Ann P", "third@example.com")
+    expect tab.texts(css(".list small"))[2..] == ["Caregiver · third@example.com"]
   })
 }
 
