@@ -55,7 +55,9 @@ pub proof fn only_a_permission_ends_a_no(db: State, id: Text) {
 }
 
 pub spec fn State.has_waiting_yes(self, child_id: Str, section_id: Str) -> Bool {
-  any id: Text { @saved_for(id, child_id, section_id)?.stage() == :waiting(:yes) }
+  any id: Text {
+    @saved_for(id, child_id, section_id)?.stage() == :waiting(:yes)
+  }
 }
 
 pub spec fn State.bears_out(self, shown: Standing, child_id: Str, section_id: Str) -> Bool {

@@ -7,6 +7,7 @@ import ./account { supervisor }
 import ./consent_form { Script }
 import ./families { Family, ParentDetails }
 import ./main { play }
+import ./people
 import ./sections { NewSection, new_section, script }
 
 with scenarios
@@ -62,5 +63,28 @@ test "however they're typed, the same words are one parent, child or reply" (see
     ]
 
     expect statuses == [400, 400, 400, 400, 400, 400]
+  })
+}
+
+test "however it's typed, a name is one staff member's, whatever became of them" (seed: sim.Seed) {
+  play(() => {
+    var rng = random.new(seed)
+    (office, words) = (supervisor(), samples[seed % 3])
+    office.send(Server.people.invite(words, "ann@example.com", :caregiver))
+    if rng.below(2) == 0 {
+      office.send(Server.people.set_disabled(office.send(Server.people.list())[1].id, true))
+    }
+
+    statuses = [
+      (retyped(words, edit rng), "bo@example.com"),
+      (retyped("Devi", edit rng), "bo@example.com"),
+      ("{words} P", "bo@example.com"),
+      (retyped(words, edit rng), "bo@example.com"),
+      (retyped("{words} P", edit rng), "BO@example.com"),
+    ].map(
+      ((name, email)) => office.post_call(Server.people.invite(name, email, :caregiver)).status()
+    )
+
+    expect statuses == [400, 400, 200, 400, 200]
   })
 }

@@ -11,6 +11,7 @@ import ./consent_form { Name, Section, Wording }
 import ./reading { Attempt, Reading, Standing }
 import ./record_rules
 import ./roles { Role }
+import ./same_words
 
 // `home` is their division and line room, which tells apart two parents with the same name.
 pub data Parent { name: Name, home: Name, language: Language }
@@ -98,6 +99,16 @@ pub State is saved_state.Stored {
 
     same_names = names.all_changes(before.names, (id, _, _) => id == tx.user_id)
     tx.guard_rule("only a supervisor names other staff", is_supervisor or same_names)
+
+    // This isn't an invariant, since saved namesakes stay. A supervisor who's added at start-up
+    // names themselves, and is never refused.
+    no_new_namesake = names.all_changes(before.names, (id, old_name, new_name) => {
+      key = same_words.key(new_name else return true)
+      is_kept = if old_name is some(name) { same_words.key(name) == key } else { id == tx.user_id }
+      is_kept or names.all().values().count(name => same_words.key(name) == key) == 1
+    })
+
+    tx.guard_rule("nobody is given another staff member's name", no_new_namesake)
 
     same_form = sections.all_changes(before.sections, (_, _, _) => false)
       and wordings.all_changes(before.wordings, (_, _, _) => false)

@@ -21,6 +21,8 @@ fn wording(section_id: Str) -> Wording {
 // Ann has read the section to Kavin's mother, who didn't know the answer.
 fn sample_state() -> State {
   var db = State {}
+  db.names.insert("devi", "Devi")
+  db.names.insert("bo", "Bo")
   db.sections.insert("photos", photos())
   db.wordings.insert("ta", wording("photos"))
   db.children.insert("kavin", Private("selvi", Child { name: "Kavin", parent_id: "selvi" }))
@@ -48,6 +50,13 @@ test "only a supervisor names other staff" {
   expect is_allowed("ann", :caregiver, db => db.names.put("ann", "Ann"))
   expect not is_allowed("bo", :caregiver, db => db.names.put("ann", "Ann"))
   expect is_allowed("bo", :supervisor, db => db.names.put("ann", "Ann"))
+}
+
+test "nobody is given another staff member's name" {
+  expect not is_allowed("devi", :supervisor, db => db.names.put("new", " DEVI"))
+  expect not is_allowed(each("devi", "bo"), :supervisor, db => db.names.put("bo", "Devi"))
+  expect is_allowed("devi", :supervisor, db => db.names.put("bo", each("BO", "Bo P")))
+  expect is_allowed("new", :supervisor, db => db.names.put("new", "Devi"))
 }
 
 test "only a supervisor writes the form" {
