@@ -4,7 +4,6 @@
 
 - **Should a correction be able to change who the parent is?** We allow any change of name, and keep no trace of the old one. It shows on all of that parent's children's forms, and on answers that are already witnessed. A child who was put under the wrong parent has to be marked as having left, and enrolled again.
 - **Should a witness who signs in on the reader's device be signed out afterwards?** We leave them signed in. If the reader carries on, the next reading is in the witness's name, and the reader could then witness it.
-- **May two of the staff have the same name?** We say yes, though a child's form shows only names, and so can't tell them apart.
 
 ## Rules that must always hold
 
@@ -28,6 +27,7 @@ A *reading* is one go at one section for one child: the parent's replies, their 
 16. Rule 3 is for each reading, so someone who read an earlier one may witness a later one. Witnessing has no time limit, and both times are on record.
 17. A no counts even if nobody can witness it. It then stays in the witness's queue until there's a new answer.
 18. A no, witnessed or not, stands until a later yes is witnessed. A child leaves "The parent said no" for a section only by that, or by leaving the crèche.
+19. Nobody is invited under another staff member's name, even one who is disabled or only invited. Namesakes who are already saved stay, and a supervisor who's added at start-up is never refused.
 
 ## Other rules
 
@@ -43,7 +43,8 @@ A *reading* is one go at one section for one child: the parent's replies, their 
 - A section is added in both languages at once. After that, each language is rewritten by itself.
 - A parent is always shown with their home, since two families can have the same names.
 - A child has one answering parent. Two parents can't share both a name and a home, nor two of a parent's children a name.
-- A question's replies have to differ. For those, names and homes, a difference in case, extra spaces or invisible characters doesn't count.
+- A refused invitation suggests adding an initial. The same address can be invited again under its own name or a free one, and withdrawing an invitation frees its name.
+- A question's replies have to differ. For those, homes, and the names of families and staff, a difference in case, extra spaces or invisible characters doesn't count.
 - A rewrite is meant to say the same thing more clearly. To ask for something different, the supervisor retires the section and adds another.
 - A child who was put under the wrong parent has to be marked as having left, and enrolled again.
 - If a section is rewritten while it's being read, the caregiver is told to read the new wording. If that's between the correct reply and the yes, the new question has to be answered first.

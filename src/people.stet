@@ -3,6 +3,7 @@
 //
 // Nothing here sets a password or an address, since whoever can do that can sign in as anyone, and
 // witness their own reading. People choose their own passwords, by a link that's mailed to them.
+import calls
 import settings
 import server/backend { After, Tx }
 import server/config
@@ -12,6 +13,7 @@ import ./account
 import ./account_mail
 import ./consent_form { Name }
 import ./roles { Role, Supervisor }
+import ./same_words
 import ./state { database, State }
 
 // If the role went to whoever joined first, a stranger could take over a new server. If no
@@ -70,7 +72,20 @@ Invitation is backend.Change {
   fn save(self, supervisor: Supervisor, edit db: State, edit tx: Tx) {
     member = password_reset.invite(edit tx, @email, members.as_staff(supervisor), database)
     members.set_role(edit tx, member.id, @role.rank(), members.as_staff(supervisor), database)
+    check_name_is_free(db, member.id, @name)
     db.names.put(member.id, @name)
+  }
+}
+
+// A child's form shows only names. Someone who already has a namesake can still be invited again.
+fn check_name_is_free(db: State, id: Str, name: Str) {
+  key = same_words.key(name)
+  if db.names.get(id) is some(own) and same_words.key(own) == key { return }
+  if db.names.all().values().any(other => same_words.key(other) == key) {
+    fail calls.invalid(
+      "Another staff member has that name. Add an initial to tell them apart.",
+      field: "name",
+    )
   }
 }
 

@@ -1,5 +1,7 @@
-import test_tabs { css, open_tab }
-import server/scenarios { TestClient, anonymous, checkpoint }
+import sim
+import tasks
+import test_tabs { BrowserTab, css, open_tab }
+import server/scenarios { TestClient, anonymous, checkpoint, start }
 import ./account { mailed_code, signed_in, supervisor }
 import ./main { play }
 import ./people
@@ -39,7 +41,7 @@ test "a supervisor invites another, demotes them, and disables them" with scenar
   })
 }
 
-fn invite_by_form(tab: test_tabs.BrowserTab, name: Str, email: Str) {
+fn invite_by_form(tab: BrowserTab, name: Str, email: Str) {
   tab.type("Their name", name)
   tab.type("Their email", email)
   tab.click("Invite")
@@ -64,6 +66,28 @@ test "an invitation is refused if another of the staff has its name" with scenar
     tab.click("Delete: Ann P")
     invite_by_form(tab, "Ann P", "third@example.com")
     expect tab.texts(css(".list small"))[2..] == ["Caregiver · third@example.com"]
+  })
+}
+
+test "a supervisor who's added at start-up may be a namesake, and both stay" with scenarios {
+  play(() => {
+    inviting = Server.people.invite("Ann", "ann@example.com", :caregiver)
+    supervisor().send(inviting)
+    start(["ADMIN_NAME=Ann", "ADMIN_EMAIL=new@example.com"])
+    office = signed_in("new")
+    office.send(inviting)
+    expect office.send(Server.people.list()).map(it => it.name) == ["Devi", "Ann", "Ann"]
+  })
+}
+
+test "of two invitations at once with one name, just one is made" (_seed: sim.Seed) with scenarios {
+  play(() => {
+    staff = [supervisor(), invited("Bo", :supervisor).0]
+    replies = simulate(only: [], () => tasks.map_index(2, i => {
+      staff[i].post_call(Server.people.invite("Ann", "ann{i}@example.com", :caregiver))
+    }))
+
+    expect replies.map(reply => reply.status()).sorted() == [200, 400]
   })
 }
 

@@ -255,5 +255,6 @@
   "text: This site can't send email yet.": "මෙම අඩවියට තවම ඊමේල් යැවිය නොහැක.",
   "text: Those details don't match an account.": "මෙම විස්තර කිසිදු ගිණුමකට ගැළපෙන්නේ නැහැ.",
   "text: You don't have permission to do that.": "එය කිරීමට ඔබට අවසර නැහැ.",
-  "text: A yes is waiting for a witness": "“ඔව්” පිළිතුරකට සාක්ෂියක් අවශ්‍යයි"
+  "text: A yes is waiting for a witness": "“ඔව්” පිළිතුරකට සාක්ෂියක් අවශ්‍යයි",
+  "text: Another staff member has that name. Add an initial to tell them apart.": "එම නම ඇති තවත් සේවකයෙක් සිටී. වෙන් කර හඳුනා ගැනීමට මුලකුරක් එක් කරන්න."
 }

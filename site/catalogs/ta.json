@@ -255,5 +255,6 @@
   "text: This site can't send email yet.": "இந்தத் தளத்தால் இன்னும் மின்னஞ்சல் அனுப்ப முடியாது.",
   "text: Those details don't match an account.": "இந்த விவரங்கள் எந்தக் கணக்குடனும் பொருந்தவில்லை.",
   "text: You don't have permission to do that.": "அதைச் செய்ய உங்களுக்கு அனுமதி இல்லை.",
-  "text: A yes is waiting for a witness": "ஒரு “ஆம்” சாட்சிக்காகக் காத்திருக்கிறது"
+  "text: A yes is waiting for a witness": "ஒரு “ஆம்” சாட்சிக்காகக் காத்திருக்கிறது",
+  "text: Another staff member has that name. Add an initial to tell them apart.": "இதே பெயரில் இன்னொரு பணியாளர் உள்ளார். வேறுபடுத்த ஒரு முதலெழுத்தைச் சேருங்கள்."
 }
