@@ -118,6 +118,16 @@ test "each language lists its sections with the most often misunderstood first" 
   })
 }
 
+test "a rate of 100% is on one line, like any other" with test_tabs {
+  play(() => {
+    tab = creche_with_replies().office.open_tab("/understanding")
+    tab.resize(each(1280, 390), 800)
+    height = tab.bounding_box(css(".percent", text: "67%")).height
+    expect tab.bounding_box(css(".percent", text: "100%")).height == height
+    expect not tab.overflows_horizontally(css(".percent"))
+  })
+}
+
 test "a supervisor sees what parents said, rewrites the section, and keeps the old rate"
     with test_tabs {
   play(() => {
