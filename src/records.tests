@@ -1,8 +1,10 @@
-import test_tabs { css }
+import test_tabs { BrowserTab, css }
 import server/scenarios { wait }
 import ./creche { Creche, open_creche, right, wrong }
+import ./families { new_child, new_sibling }
 import ./main { play }
 import ./sections { new_section, rewrite_tamil }
+import ./understanding
 
 with scenarios, test_tabs
 
@@ -80,5 +82,68 @@ test "a supervisor corrects a family's details, and says that the child has left
     tab.click("Change")
     tab.click("Has left")
     expect tab.is_visible("This child has left the crèche.")
+  })
+}
+
+fn correct_by_form(tab: BrowserTab, field: Str, typed: Str) {
+  tab.click("Change")
+  tab.click("Correct the details")
+  tab.type(field, typed)
+  tab.click("Save")
+}
+
+fn changes_on(tab: BrowserTab) -> List<Text> { tab.texts(css(".corrections .what")) }
+
+test "a form lists each change of name, and a sister's lists just the parent's" {
+  play(() => {
+    Creche { office, ann, bo, photos } = open_creche()
+    mala = new_sibling(ann, "Mala", "Selvi")
+    photos.agree(ann)
+    photos.witness(bo, :yes)
+    rates = office.send(Server.understanding.overview())
+    tab = office.open_tab("/children/{photos.child_id}")
+    expect not tab.is_visible("Corrections")
+    correct_by_form(tab, "Parent's name", "Kumari")
+    wait(2h)
+    correct_by_form(tab, "Child's name", "Kevin")
+
+    changes: List<Text> = [
+      "Devi changed the parent's name from “Selvi” to “Kumari”.",
+      "Devi changed the child's name from “Kavin” to “Kevin”.",
+    ]
+
+    anns = ann.open_tab("/children/{photos.child_id}")
+    expect changes_on(tab) == changes and changes_on(anns) == changes
+    times = anns.texts(css(".corrections time"))
+    expect times[0].contains("9:00") and times[1].contains("11:00")
+    expect anns.texts(css("article .badge")) == ["Yes, witnessed"]
+    expect changes_on(ann.open_tab("/children/{mala}")) == changes[..1]
+    expect office.send(Server.understanding.overview()) == rates
+
+    anns.set_printing(true)
+    expect changes_on(anns) == changes
+  })
+}
+
+test "a change that's undone is listed twice, and a new language or a refusal isn't listed" {
+  play(() => {
+    Creche { office, ann, photos, .. } = open_creche()
+    (mala, neighbour) = (new_sibling(ann, "Mala", "Selvi"), new_child(ann, "Nimal", "Kumari"))
+    tab = office.open_tab("/children/{photos.child_id}")
+    correct_by_form(tab, "Home", "Line 5")
+    correct_by_form(tab, "Home", "Line 4")
+    correct_by_form(tab, "Home", "Line 4")
+    correct_by_form(tab, "Parent's language", "Sinhala")
+    correct_by_form(tab, "Parent's name", "Kumari")
+    expect tab.is_visible("A parent with that name and home is already listed.")
+
+    for id in [photos.child_id, mala] {
+      expect changes_on(ann.open_tab("/children/{id}")) == [
+        "Devi changed the home from “Line 4” to “Line 5”.",
+        "Devi changed the home from “Line 5” to “Line 4”.",
+      ]
+    }
+
+    expect changes_on(ann.open_tab("/children/{neighbour}")) == []
   })
 }
