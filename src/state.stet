@@ -8,7 +8,7 @@ import server/saved_state
 import server/store
 import ../share/language { Language }
 import ./consent_form { Name, Section, Wording }
-import ./reading { Attempt, Reading, Standing }
+import ./reading { Attempt, Reading, Stamp, Standing }
 import ./record_rules
 import ./roles { Role }
 import ./same_words
@@ -17,6 +17,12 @@ import ./same_words
 pub data Parent { name: Name, home: Name, language: Language }
 
 pub data Child { name: Name, parent_id: Text, has_left: Bool = false }
+
+// The words that say whose form it is.
+pub data Names { child: Name, parent: Name, home: Name }
+
+// One save that changed any of those, on this child's form.
+pub data Correction { child_id: Text, was: Names, became: Names, made: Stamp }
 
 pub data ReadingIndexes { child_and_section: store.Index<(Text, Text)> }
 
@@ -36,6 +42,9 @@ pub type State {
   pub parents: store.Table<Text, Private<Parent>> = store.Table(),
   pub children: store.Table<Text, Private<Child>> = store.Table(),
   pub readings: store.Table<Text, Private<Reading>, store.InMemory, ReadingIndexes> = store.Table(),
+
+  // A family's are numbered from 0, under the parent's id, so their order doesn't go by the clock.
+  pub corrections: store.Table<(Text, Int), Private<Correction>> = store.Table(),
 }
 
 pub State is store.Tables
@@ -76,6 +85,10 @@ pub fn State.last_reading_id(self) -> Text? {
   @readings.all().reversed().limit(1).keys().first()
 }
 
+pub fn State.next_correction_key(self, parent_id: Text) -> (Text, Int) {
+  (parent_id, @corrections.count_under(parent_id))
+}
+
 pub const database = saved_state.Database<State>.new()
 
 // Staff sign in with an email address that they've shown is theirs. Their session is in a cookie.
@@ -94,7 +107,7 @@ pub State is saved_state.Stored {
 
   // This runs after every change. If a rule is broken, nothing is saved.
   fn rules(before: State, after: State, edit tx: saved_state.Tx) {
-    State { names, sections, wordings, parents, children, readings } = after
+    State { names, sections, wordings, parents, children, readings, corrections } = after
     is_supervisor = tx.role >= Role.supervisor.rank()
 
     same_names = names.all_changes(before.names, (id, _, _) => id == tx.user_id)
@@ -121,6 +134,7 @@ pub State is saved_state.Stored {
 
     same_families = parents.all_old_rows(before.parents, _ => false)
       and children.all_old_rows(before.children, _ => false)
+      and corrections.all_changes(before.corrections, (_, _, _) => false)
     kept_families =
       tx.keeps_rule("only a supervisor changes a family", is_supervisor or same_families)
     proved require kept_families
@@ -132,6 +146,18 @@ pub State is saved_state.Stored {
 
     kept_parents = tx.keeps_rule("a child stays on record, with the same parent", same_parents)
     proved require kept_parents
+
+    made = Stamp { staff_id: tx.user_id, at: tx.now }
+    only_signed = corrections.all_changes(before.corrections, (_, old_row, new_row) => {
+      old_row is none and new_row is some(added) and inside(added).made == made
+    })
+
+    kept_corrections = tx.keeps_rule("a correction is signed, and kept for good", only_signed)
+    proved require kept_corrections
+
+    old_names_stay = parents_are_traced(before, after) and children_are_traced(before, after)
+    kept_names = tx.keeps_rule("a name or a home changes only with a correction", old_names_stay)
+    proved require kept_names
 
     only_added_to = all_readings(before, after, (earlier, later) => {
       record_rules.only_adds(earlier, later, tx.user_id)
@@ -191,6 +217,34 @@ fn all_readings(before: State, after: State, rule: fn(Reading, Reading) -> Bool)
       rule(Reading { child_id: later.child_id, section_id: later.section_id }, later)
     }
   })
+}
+
+fn parents_are_traced(before: State, after: State) -> Bool {
+  after.parents.all_changes(before.parents, (id, old_row, new_row) => {
+    earlier = inside(old_row else return true)
+    later = inside(new_row else return false)
+    if later.name == earlier.name and later.home == earlier.home { return true }
+    added_correction(before, after, id) is some(added)
+      and (added.was.parent, added.was.home) == (earlier.name, earlier.home)
+      and (added.became.parent, added.became.home) == (later.name, later.home)
+  })
+}
+
+fn children_are_traced(before: State, after: State) -> Bool {
+  after.children.all_changes(before.children, (id, old_row, new_row) => {
+    earlier = inside(old_row else return true)
+    later = inside(new_row else return false)
+    if later.name == earlier.name { return true }
+    added_correction(before, after, earlier.parent_id) is some(added)
+      and added.child_id == id
+      and (added.was.child, added.became.child) == (earlier.name, later.name)
+  })
+}
+
+fn added_correction(before: State, after: State, parent_id: Text) -> Correction? {
+  key = before.next_correction_key(parent_id)
+  if before.corrections.has(key) { return none }
+  inside(try after.corrections.get(key))
 }
 
 fn inside<T: Copy + Owned>(stored: Private<T>) -> T {

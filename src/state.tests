@@ -25,9 +25,17 @@ fn sample_state() -> State {
   db.names.insert("bo", "Bo")
   db.sections.insert("photos", photos())
   db.wordings.insert("ta", wording("photos"))
-  db.children.insert("kavin", Private("selvi", Child { name: "Kavin", parent_id: "selvi" }))
+  put_names(edit db, enrolled)
   put_reading(edit db, reading_with([attempt("ann", false)]))
   db
+}
+
+const enrolled = Names { child: "Kavin", parent: "Selvi", home: "Line 4" }
+
+fn put_names(edit db: State, names: Names) {
+  parent = Parent { name: names.parent, home: names.home, language: :tamil }
+  db.parents.put("selvi", Private("selvi", parent))
+  db.children.put("kavin", Private("selvi", Child { name: names.child, parent_id: "selvi" }))
 }
 
 fn put_reading(edit db: State, changed: Reading) { db.readings.put("1", Private("selvi", changed)) }
@@ -39,7 +47,10 @@ fn may_save(user_id: Str, changed: Reading) -> Bool {
 fn second_try(added: Attempt) -> Reading { reading_with([attempt("ann", false), added]) }
 
 fn is_allowed(user_id: Str, role: Role, make_edit: fn(edit State)) -> Bool {
-  before = sample_state()
+  is_allowed_from(sample_state(), user_id, role, make_edit)
+}
+
+fn is_allowed_from(before: State, user_id: Str, role: Role, make_edit: fn(edit State)) -> Bool {
   var after = copy before, tx = saved_state.fake_tx(user_id, Moment.epoch(), role.rank())
   make_edit(edit after)
   saved_state.run_rules(before, after, edit tx)
@@ -75,8 +86,50 @@ test "the words that were read are never changed" {
 test "only a supervisor changes a family" {
   nila = Private("selvi", Child { name: "Nila", parent_id: "selvi" })
   expect is_allowed("ann", :caregiver, db => db.children.put("nila", nila))
-  expect not is_allowed("ann", :caregiver, db => db.children.put("kavin", nila))
-  expect is_allowed("ann", :supervisor, db => db.children.put("kavin", nila))
+  left = Private("selvi", Child { name: "Kavin", parent_id: "selvi", has_left: true })
+  expect not is_allowed("ann", :caregiver, db => db.children.put("kavin", left))
+  expect is_allowed("ann", :supervisor, db => db.children.put("kavin", left))
+}
+
+fn correction_to(became: Names) -> Correction {
+  Correction { child_id: "kavin", was: enrolled, became, made: stamp("devi") }
+}
+
+fn may_rename(names: Names, trace: Correction?, role: Role = :supervisor) -> Bool {
+  is_allowed("devi", role, db => {
+    put_names(edit db, names)
+    if trace is some(added) { db.corrections.put(("selvi", 0), Private("selvi", added)) }
+  })
+}
+
+test "a name or a home changes only with a correction" {
+  names = each(
+    Names { ..enrolled, child: "Kevin" },
+    Names { ..enrolled, parent: "SELVI" },
+    Names { ..enrolled, home: "Line 5" },
+  )
+
+  expect may_rename(names, correction_to(names))
+  expect not may_rename(each(copy names, copy enrolled), correction_to(names), role: :caregiver)
+  expect not may_rename(names, none)
+  expect not may_rename(names, correction_to(enrolled))
+  expect not may_rename(names, Correction { ..correction_to(names), was: names })
+  expect may_rename(names, Correction { ..correction_to(names), child_id: "nila" })
+    == (names.child == "Kavin")
+  expect not is_allowed("devi", :supervisor, db => db.parents.remove("selvi"))
+}
+
+test "a correction is signed, and kept for good" {
+  names = Names { ..enrolled, parent: "Kumari" }
+  made = each(stamp("bo"), Stamp { staff_id: "devi", at: Moment.epoch() + 1h })
+  expect not may_rename(names, Correction { ..correction_to(names), made })
+
+  var before = sample_state()
+  before.corrections.put(("selvi", 0), Private("selvi", correction_to(names)))
+  expect not is_allowed_from(before, "devi", :supervisor, db => db.corrections.remove(("selvi", 0)))
+  expect not is_allowed_from(before, "devi", :supervisor, db => {
+    db.corrections.put(("selvi", 0), Private("selvi", correction_to(enrolled)))
+  })
 }
 
 test "the record is only added to, in one's own name" {
