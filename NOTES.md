@@ -2,7 +2,6 @@
 
 ## Open questions
 
-- **Should a correction be able to change who the parent is?** We allow any change of name, and keep no trace of the old one. It shows on all of that parent's children's forms, and on answers that are already witnessed. A child who was put under the wrong parent has to be marked as having left, and enrolled again.
 - **Should a witness who signs in on the reader's device be signed out afterwards?** We leave them signed in. If the reader carries on, the next reading is in the witness's name, and the reader could then witness it.
 
 ## Rules that must always hold
@@ -28,6 +27,7 @@ A *reading* is one go at one section for one child: the parent's replies, their 
 17. A no counts even if nobody can witness it. It then stays in the witness's queue until there's a new answer.
 18. A no, witnessed or not, stands until a later yes is witnessed. A child leaves "The parent said no" for a section only by that, or by leaving the crèche.
 19. Nobody is invited under another staff member's name, even one who is disabled or only invited. Namesakes who are already saved stay, and a supervisor who's added at start-up is never refused.
+20. No name or home is replaced without the old one staying on the form. Each change to a child's name, or to a parent's name or home, is kept for good, with the old and new words, who made it, and when.
 
 ## Other rules
 
@@ -43,6 +43,8 @@ A *reading* is one go at one section for one child: the parent's replies, their 
 - A section is added in both languages at once. After that, each language is rewritten by itself.
 - A parent is always shown with their home, since two families can have the same names.
 - A child has one answering parent. Two parents can't share both a name and a home, nor two of a parent's children a name.
+- A child's form lists those changes above its sections, oldest first, on screen and in print. A parent's show on all of their children's forms, even one that was begun later.
+- A change of case or spacing is listed too. A change of language alone, a save that changes nothing, and one that's refused add no entry. Corrections from before they were kept can't be shown.
 - A refused invitation suggests adding an initial. The same address can be invited again under its own name or a free one, and withdrawing an invitation frees its name.
 - A question's replies have to differ. For those, homes, and the names of families and staff, a difference in case, extra spaces or invisible characters doesn't count.
 - A rewrite is meant to say the same thing more clearly. To ask for something different, the supervisor retires the section and adds another.

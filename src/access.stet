@@ -5,7 +5,7 @@ import server/private_rows { Private }
 import ./consent_form { Section }
 import ./reading { History, Reading }
 import ./roles
-import ./state { Child, Parent, State }
+import ./state { Child, Correction, Parent, State }
 
 pub fn is_supervisor(user: User) -> Bool { roles.with_rank(user.role) is :supervisor }
 
@@ -33,6 +33,17 @@ pub fn child(db: State, user: User, id: Str) -> Child {
 
 pub fn children(db: State, user: User) -> List<(Text, Child)> {
   db.children.all().to_list().map(((id, stored)) => (id, open(user, stored)))
+}
+
+// Returns those that were made on any of this parent's children's forms, oldest first.
+pub fn corrections(db: State, user: User, parent_id: Text) -> List<Correction> {
+  claim every number: Int {
+    if db.saved_correction(parent_id, number) is some(saved) {
+      any listed in result { listed == saved }
+    }
+  }
+
+  db.corrections.all().under(parent_id).to_list().map(((_, stored)) => open(user, stored))
 }
 
 pub fn reading(db: State, user: User, id: Str) -> Reading {

@@ -5,9 +5,10 @@ import server/private_rows { Private }
 import ../share/language { Language }
 import ./access
 import ./consent_form { Name }
+import ./reading { Stamp }
 import ./roles { Supervisor }
 import ./same_words
-import ./state { Child, Parent, State }
+import ./state { Child, Correction, Names, Parent, State }
 
 pub data ParentDetails { name: Name, home: Name, language: Language }
 
@@ -50,6 +51,7 @@ fn add_child(edit db: State, edit tx: Tx, user: User, child: Child) -> Text {
 export mutation correct(
   supervisor: Supervisor,
   edit db: State,
+  edit tx: Tx,
   id: Text,
   change: Edit<Family>,
 ) -> Family {
@@ -59,6 +61,15 @@ export mutation correct(
   family = change.over(Family { child_name: child.name, parent })
   db.parents.put(child.parent_id, parent_row(db, user, child.parent_id, family.parent))
   db.children.put(id, child_row(db, user, id, Child { ..child, name: family.child_name }))
+
+  was = Names { child: child.name, parent: parent.name, home: parent.home }
+  became = Names { child: family.child_name, parent: family.parent.name, home: family.parent.home }
+  if became != was {
+    made = Stamp { staff_id: tx.user_id, at: tx.now }
+    row = Private(child.parent_id, Correction { child_id: id, was, became, made })
+    db.corrections.insert(db.next_correction_key(child.parent_id), row)
+  }
+
   family
 }
 

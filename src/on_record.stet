@@ -12,6 +12,11 @@ pub spec fn State.saved_child(self, id: Text) -> Child? {
   stored.read(private_rows.read_as(stored.owner))
 }
 
+pub spec fn State.saved_correction(self, parent_id: Text, number: Int) -> Correction? {
+  stored = try @corrections.row((parent_id, number))
+  stored.read(private_rows.read_as(stored.owner))
+}
+
 // This is none if the reading is for another child or another section.
 pub spec fn State.saved_for(self, id: Text, child_id: Str, section_id: Str) -> Reading? {
   found = try @saved(id)

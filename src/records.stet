@@ -7,7 +7,7 @@ import ./families { Family }
 import ./reading { Answer, Choice, Reading, Reply, Stamp, Standing, deciding }
 import ./register
 import ./sections { Heading }
-import ./state { State }
+import ./state { Correction, State }
 
 pub type Action =
   | asked(language: Language, reply: Reply, is_correct: Bool)
@@ -29,11 +29,20 @@ pub data Entry {
   events: List<Event>,
 }
 
-pub data ChildForm { family: Family, has_left: Bool, entries: List<Entry> }
+pub type Detail = child_name | parent_name | home
+
+pub data Change { detail: Detail, was: Text, became: Text, staff_name: Text, at: Moment }
+
+pub data ChildForm { family: Family, has_left: Bool, changes: List<Change>, entries: List<Entry> }
 
 export query of_child(user: User, db: State, id: Text) -> ChildForm {
   claim if succeeds and db.is_valid() {
     every entry in result.entries { db.bears_out(entry.standing, id, entry.section_id) }
+  }
+
+  // Every name or home that this child or their parent had before a correction is on the form.
+  claim if succeeds and db.saved_child(id) is some(enrolled) {
+    lists_corrections(result.changes, db, id, enrolled.parent_id)
   }
 
   child = access.child(db, user, id)
@@ -52,7 +61,61 @@ export query of_child(user: User, db: State, id: Text) -> ChildForm {
     })
   }
 
-  ChildForm { family: Family { child_name: child.name, parent }, has_left: child.has_left, entries }
+  ChildForm {
+    family: Family { child_name: child.name, parent },
+    has_left: child.has_left,
+    changes: changes_for(db, user, id, child.parent_id),
+    entries,
+  }
+}
+
+fn changes_for(db: State, user: User, child_id: Text, parent_id: Text) -> List<Change> {
+  claim lists_corrections(result, db, child_id, parent_id)
+
+  access.corrections(db, user, parent_id).flat_map(saved => changes_in(db, saved, child_id))
+}
+
+// A sibling's name isn't on this child's form, so a change to it is left out.
+fn changes_in(db: State, saved: Correction, child_id: Text) -> List<Change> {
+  claim lists_correction(result, saved, child_id)
+
+  Correction { was, became, made, .. } = saved
+  var found = List<Change>()
+  if saved.child_id == child_id and was.child != became.child {
+    found.push(change(db, made, :child_name, was.child, became.child))
+  }
+
+  if was.parent != became.parent {
+    found.push(change(db, made, :parent_name, was.parent, became.parent))
+  }
+
+  if was.home != became.home { found.push(change(db, made, :home, was.home, became.home)) }
+  found
+}
+
+fn change(db: State, stamp: Stamp, detail: Detail, was: Text, became: Text) -> Change {
+  Change { detail, was, became, staff_name: account.name_of(db, stamp.staff_id), at: stamp.at }
+}
+
+spec fn lists_corrections(listed: [Change], db: State, child_id: Text, parent_id: Text) -> Bool {
+  every number: Int {
+    if db.saved_correction(parent_id, number) is some(saved) {
+      lists_correction(listed, saved, child_id)
+    }
+  }
+}
+
+spec fn lists_correction(listed: [Change], saved: Correction, child_id: Text) -> Bool {
+  lists(listed, :parent_name, saved.was.parent, saved.became.parent)
+    and lists(listed, :home, saved.was.home, saved.became.home)
+    and (saved.child_id != child_id
+      or lists(listed, :child_name, saved.was.child, saved.became.child))
+}
+
+spec fn lists(listed: [Change], detail: Detail, was: Text, became: Text) -> Bool {
+  was == became or any it in listed {
+    it.detail == detail and it.was == was and it.became == became
+  }
 }
 
 pub fn heard_at(db: State, saved: Reading) -> Heard? {

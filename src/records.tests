@@ -1,7 +1,10 @@
+import calls { Edit }
+import sim
+import tasks
 import test_tabs { BrowserTab, css }
 import server/scenarios { wait }
-import ./creche { Creche, open_creche, right, wrong }
-import ./families { new_child, new_sibling }
+import ./creche { Creche, Stop, open_creche, restart_with_clock_set_back, right, wrong }
+import ./families { ParentDetails, new_child, new_sibling }
 import ./main { play }
 import ./sections { new_section, rewrite_tamil }
 import ./understanding
@@ -119,9 +122,17 @@ test "a form lists each change of name, and a sister's lists just the parent's" 
     expect anns.texts(css("article .badge")) == ["Yes, witnessed"]
     expect changes_on(ann.open_tab("/children/{mala}")) == changes[..1]
     expect office.send(Server.understanding.overview()) == rates
+  })
+}
 
-    anns.set_printing(true)
-    expect changes_on(anns) == changes
+test "a printed form lists its corrections" {
+  play(() => {
+    Creche { office, photos, .. } = open_creche()
+    tab = office.open_tab("/children/{photos.child_id}")
+    correct_by_form(tab, "Home", "Line 5")
+    tab.set_printing(true)
+    expect changes_on(tab) == ["Devi changed the home from “Line 4” to “Line 5”."]
+    expect tab.is_visible(css(".corrections time")) and not tab.is_visible("Print")
   })
 }
 
@@ -145,5 +156,48 @@ test "a change that's undone is listed twice, and a new language or a refusal is
     }
 
     expect changes_on(ann.open_tab("/children/{neighbour}")) == []
+  })
+}
+
+fn correction(was: Family, child_name: Str, name: Str, home: Str) -> Edit<Family> {
+  Edit.of(was, Family { child_name, parent: ParentDetails { ..was.parent, name, home } })
+}
+
+test "each detail of one save is listed, and saves keep their order if the clock is set back" {
+  play(() => {
+    Creche { office, ann, photos, .. } = open_creche()
+    (kavin, mala) = (photos.child_id, new_sibling(ann, "Mala", "Selvi"))
+    enrolled = ann.send(Server.records.of_child(kavin)).family
+    _ = office.send(
+      Server.families.correct(kavin, correction(enrolled, "Kevin", "selvi", "Line 5"))
+    )
+    restart_with_clock_set_back(each(Stop.all))
+    sister = ann.send(Server.records.of_child(mala)).family
+    _ = office.send(Server.families.correct(mala, correction(sister, "Nila", "Kumari", "Line 5")))
+
+    listed = [kavin, mala].map(id => {
+      ann.send(Server.records.of_child(id)).changes.map(it => "{it.was} > {it.became}")
+    })
+
+    expect listed[0] == ["Kavin > Kevin", "Selvi > selvi", "Line 4 > Line 5", "selvi > Kumari"]
+    expect listed[1] == ["Selvi > selvi", "Line 4 > Line 5", "Mala > Nila", "selvi > Kumari"]
+  })
+}
+
+test "of two corrections of a parent at once, just the one that's saved is listed" (
+  _seed: sim.Seed,
+) {
+  play(() => {
+    Creche { office, ann, photos, .. } = open_creche()
+    ids = [photos.child_id, new_sibling(ann, "Mala", "Selvi")]
+    shown = ids.map(id => ann.send(Server.records.of_child(id)).family)
+    replies = simulate(only: [], () => tasks.map_index(2, i => {
+      change = correction(shown[i], shown[i].child_name, "Kumari {i}", "Line 4")
+      office.post_call(Server.families.correct(ids[i], change))
+    }))
+
+    expect replies.count(reply => reply.status() == 200) == 1
+    form = ann.send(Server.records.of_child(photos.child_id))
+    expect form.changes.map(it => "{it.was} > {it.became}") == ["Selvi > {form.family.parent.name}"]
   })
 }

@@ -256,5 +256,9 @@
   "text: Those details don't match an account.": "මෙම විස්තර කිසිදු ගිණුමකට ගැළපෙන්නේ නැහැ.",
   "text: You don't have permission to do that.": "එය කිරීමට ඔබට අවසර නැහැ.",
   "text: A yes is waiting for a witness": "“ඔව්” පිළිතුරකට සාක්ෂියක් අවශ්‍යයි",
-  "text: Another staff member has that name. Add an initial to tell them apart.": "එම නම ඇති තවත් සේවකයෙක් සිටී. වෙන් කර හඳුනා ගැනීමට මුලකුරක් එක් කරන්න."
+  "text: Another staff member has that name. Add an initial to tell them apart.": "එම නම ඇති තවත් සේවකයෙක් සිටී. වෙන් කර හඳුනා ගැනීමට මුලකුරක් එක් කරන්න.",
+  "text: Corrections": "නිවැරදි කිරීම්",
+  "site/src/timeline.Say.renamed_child: {name} changed the child's name from “{was}” to “{became}”.": "{name} දරුවාගේ නම “{was}” වෙනුවට “{became}” ලෙස වෙනස් කළා.",
+  "site/src/timeline.Say.renamed_parent: {name} changed the parent's name from “{was}” to “{became}”.": "{name} මවගේ හෝ පියාගේ නම “{was}” වෙනුවට “{became}” ලෙස වෙනස් කළා.",
+  "site/src/timeline.Say.changed_home: {name} changed the home from “{was}” to “{became}”.": "{name} නිවස “{was}” වෙනුවට “{became}” ලෙස වෙනස් කළා."
 }

@@ -256,5 +256,9 @@
   "text: Those details don't match an account.": "இந்த விவரங்கள் எந்தக் கணக்குடனும் பொருந்தவில்லை.",
   "text: You don't have permission to do that.": "அதைச் செய்ய உங்களுக்கு அனுமதி இல்லை.",
   "text: A yes is waiting for a witness": "ஒரு “ஆம்” சாட்சிக்காகக் காத்திருக்கிறது",
-  "text: Another staff member has that name. Add an initial to tell them apart.": "இதே பெயரில் இன்னொரு பணியாளர் உள்ளார். வேறுபடுத்த ஒரு முதலெழுத்தைச் சேருங்கள்."
+  "text: Another staff member has that name. Add an initial to tell them apart.": "இதே பெயரில் இன்னொரு பணியாளர் உள்ளார். வேறுபடுத்த ஒரு முதலெழுத்தைச் சேருங்கள்.",
+  "text: Corrections": "திருத்தங்கள்",
+  "site/src/timeline.Say.renamed_child: {name} changed the child's name from “{was}” to “{became}”.": "{name} பிள்ளையின் பெயரை “{was}” என்பதிலிருந்து “{became}” என மாற்றினார்.",
+  "site/src/timeline.Say.renamed_parent: {name} changed the parent's name from “{was}” to “{became}”.": "{name} பெற்றோரின் பெயரை “{was}” என்பதிலிருந்து “{became}” என மாற்றினார்.",
+  "site/src/timeline.Say.changed_home: {name} changed the home from “{was}” to “{became}”.": "{name} வீட்டை “{was}” என்பதிலிருந்து “{became}” என மாற்றினார்."
 }

@@ -9,14 +9,15 @@ import ./controls { BackLink }
 import ./family_dialogs { CorrectionDialog }
 import ./layout { Shell }
 import ./stages { StageBadge, WaitingYesBadge, is_answered, needs_witness }
-import ./timeline { Timeline }
+import ./timeline { ChangeTimeline, Timeline }
 import ./words { language_name, section_name }
 
 view ChildScreen(id: Text) at "/children/{id}" in Shell {
   live child = await Server.records.of_child(id)
   live me = await Server.account.me()
   live parent = @child.family.parent
-  live unanswered = @child.entries.filter(it => not it.is_retired and not is_answered(it.standing.stage))
+  live unanswered =
+    @child.entries.filter(it => not it.is_retired and not is_answered(it.standing.stage))
 
   <title>{@child.family.child_name}</title>
   <header>
@@ -49,6 +50,13 @@ view ChildScreen(id: Text) at "/children/{id}" in Shell {
     <p class="empty">{translate("The form has no sections yet.")}</p>
   }
   <div class="stack">
+    // These come first, since they bear on whose answers follow.
+    if not @child.changes.is_empty() {
+      <section class="card stack corrections">
+        <h2>{translate("Corrections")}</h2>
+        <ChangeTimeline changes={@child.changes}/>
+      </section>
+    }
     for entry in @child.entries { <EntryCard child_id={id} entry={entry}/> }
   </div>
 }

@@ -45,7 +45,10 @@ type FormStatus = to_read | to_witness | complete | left
 
 fn status_of(child: ListedChild) -> FormStatus {
   if child.has_left { return :left }
-  if child.standings.is_empty() or not child.standings.all(it => is_answered(it.stage)) { return :to_read }
+  if child.standings.is_empty() or not child.standings.all(it => is_answered(it.stage)) {
+    return :to_read
+  }
+
   if child.standings.any(needs_witness) { :to_witness } else { :complete }
 }
 

@@ -1,9 +1,9 @@
-// What happened at a section's readings, in order.
+// What happened at a section's readings, and how a family's details were corrected, in order.
 import locale
 import messages { translate }
 import ../../share/language { Language }
 import ../../src/reading { Reply }
-import ../../src/records { Event }
+import ../../src/records { Change, Event }
 
 table Say                   | text: Literal? {
   understood(name: Text)    | `{name} read it aloud. The reply was correct.`
@@ -13,6 +13,9 @@ table Say                   | text: Literal? {
   witnessed_yes(name: Text) | `{name} witnessed the yes.`
   witnessed_no(name: Text)  | `{name} witnessed the no.`
   set_aside(name: Text)     | `{name} set this reading aside.`
+  renamed_child(name: Text, was: Text, became: Text) | `{name} changed the child's name from “{was}” to “{became}”.`
+  renamed_parent(name: Text, was: Text, became: Text) | `{name} changed the parent's name from “{was}” to “{became}”.`
+  changed_home(name: Text, was: Text, became: Text) | `{name} changed the home from “{was}” to “{became}”.`
 }
 
 Say is translated
@@ -43,6 +46,26 @@ fn sentence(happened: Event) -> Say {
     :witnessed(:yes) => :witnessed_yes(name)
     :witnessed(:no) => :witnessed_no(name)
     :set_aside => :set_aside(name)
+  }
+}
+
+pub view ChangeTimeline(changes: [Change]) {
+  <ol class="timeline">
+    for i, change in changes key i {
+      <li>
+        <div class="what">{say(change_sentence(change))}</div>
+        <time class="muted">{locale.date_time(change.at)}</time>
+      </li>
+    }
+  </ol>
+}
+
+fn change_sentence(change: Change) -> Say {
+  Change { staff_name, was, became, .. } = change
+  match change.detail {
+    :child_name => :renamed_child(staff_name, was, became)
+    :parent_name => :renamed_parent(staff_name, was, became)
+    :home => :changed_home(staff_name, was, became)
   }
 }
 
