@@ -2,6 +2,7 @@ import test_tabs { css }
 import server/scenarios { becomes_true }
 import ./account { sign_in_by_form }
 import ./creche { Creche, Item, open_creche, right, wrong }
+import ./families { new_sibling }
 import ./main { play }
 import ./sections { new_section }
 
@@ -46,6 +47,27 @@ test "a reader hands their device to the witness" {
     sign_in_by_form(tab, "bo", "a-password")
     tab.click("I heard them say yes")
     expect tab.is_visible("No answers are waiting.")
+  })
+}
+
+test "a witness who doesn't finish is asked to sign in before anything is read in their name" {
+  play(() => {
+    Creche { ann, photos, .. } = open_creche()
+    mala = Item { ..photos, child_id: new_sibling(ann, "Mala", "Selvi") }
+    photos.agree(ann)
+    first = ann.open_tab("/witness")
+    first.click("Let a witness sign in here")
+    sign_in_by_form(first, "bo", "a-password")
+    first.click("I heard them say yes")
+
+    address: Text = "/children/{mala.child_id}/{mala.section_id}"
+    tab = if each(false, true) { test_tabs.open_tab("/witness", browser: "Ann") } else { first }
+    tab.visit(address)
+    expect not tab.is_visible("Record a no") and not tab.is_visible("The parent")
+    sign_in_by_form(tab, "bo", "a-password")
+    tab.click("Record a no")
+    tab.visit("/children/{mala.child_id}")
+    expect tab.texts(css(".what")) == ["Bo recorded a no."]
   })
 }
 
