@@ -1,6 +1,7 @@
 // Who may see and do what. An export that's only for supervisors says so by taking a `Supervisor`.
 import calls
-import server/backend { User }
+import server/backend { Request, User }
+import server/http
 import server/private_rows { Private }
 import ./consent_form { Section }
 import ./reading { History, Reading }
@@ -8,6 +9,23 @@ import ./roles
 import ./state { Child, Correction, Parent, State }
 
 pub fn is_supervisor(user: User) -> Bool { roles.with_rank(user.role) is :supervisor }
+
+// A sign-in for witnessing alone sets this beside the session's cookie, which it has to outlast.
+// Only an ordinary sign-in removes it.
+pub const witness_cookie = http.Cookie("witness-only", max_age: 9_600h)
+
+pub fn is_witness_only(request: Request) -> Bool { request.cookie(witness_cookie) == "true" }
+
+// Such a sign-in can load the page, and make these calls. So a new export is closed to it.
+pub fn is_open_to_witness(path: Str) -> Bool {
+  call = path.strip_prefix("/_calls/") else return true
+  witness_calls.has(call)
+}
+
+const witness_calls: List<Text> = [
+  "witnessing/waiting", "witnessing/count_for_me", "consent/witness", "consent/dispute",
+  "account/me", "session", "live", "sign_out",
+]
 
 pub fn section(db: State, id: Str) -> Section {
   db.sections.get(id) else fail calls.not_found("There's no such section.")

@@ -2,7 +2,7 @@ import calls { Edit }
 import server/access_test { Customer }
 import server/scenarios { TestClient, anonymous }
 import server/two_worlds
-import ./account { joined, supervisor }
+import ./account { joined, signed_in_as_witness, supervisor }
 import ./consent_form { Script }
 import ./creche { Item, right, wrong }
 import ./families { new_child }
@@ -142,9 +142,15 @@ fn set_up_staff(name: Str) -> Customer {
       "/_calls/understanding/*", "/_calls/families/correct",
       "/_calls/families/set_left",
     ],
-    refused: [(signed_out, needs_an_account), (leaver, needs_an_account)],
+    refused: [
+      (signed_out, needs_an_account),
+      (leaver, needs_an_account),
+      (signed_in_as_witness("admin"), "{needs_an_account} {witnessing_calls}"),
+    ],
   }
 }
 
-const needs_an_account =
-  "/_calls/* except /_calls/account/sign_in /_calls/reset/* /_calls/session /_calls/sign_out"
+const needs_an_account = "/_calls/* except /_calls/account/sign_in /_calls/account/sign_in_as_witness /_calls/reset/* /_calls/session /_calls/sign_out"
+
+const witnessing_calls =
+  "/_calls/witnessing/* /_calls/consent/witness /_calls/consent/dispute /_calls/account/me"

@@ -25,6 +25,11 @@ pub fn signed_in(name: Str) -> TestClient {
   as_user(name).with_login(anonymous().post_call(signing_in))
 }
 
+pub fn signed_in_as_witness(name: Str) -> TestClient {
+  signing_in = Server.account.sign_in_as_witness("{name}@example.com", "a-password")
+  as_user("{name} as a witness").with_login(anonymous().post_call(signing_in))
+}
+
 pub fn sign_in_by_form(tab: BrowserTab, name: Str, password: Str) {
   tab.type("Email", "{name}@example.com")
   tab.type("Password", password)

@@ -142,6 +142,11 @@ export mutation set_aside(user: User, edit db: State, edit tx: Tx, id: Text, see
   _ = save(edit db, edit tx, user, id, reading)
 }
 
+// For a witness who didn't hear the yes. It sets aside no reading that's at any other stage.
+export mutation dispute(user: User, edit db: State, edit tx: Tx, id: Text) {
+  set_aside(user, edit db, edit tx, id, Seen.of(Stage.waiting(:yes)))
+}
+
 spec fn adds_no(earlier: Reading, later: Reading, recorded: Stamp) -> Bool {
   if earlier.no is none {
     return later == Reading { ..earlier, no: Answer { recorded } }

@@ -2,7 +2,7 @@
 import sim
 import tasks
 import server/scenarios { anonymous, kill, start, wait }
-import ./account { signed_in, supervisor }
+import ./account { signed_in, signed_in_as_witness, supervisor }
 import ./creche { Creche, Item, open_creche, right, wrong }
 import ./families { new_sibling }
 import ./main { play }
@@ -82,6 +82,33 @@ test "a supervisor can't witness their own reading either, and nor can a visitor
     expect anonymous().send(witnessing) fails e and e.kind is :signed_out
     ann.send(witnessing)
     expect photos.set_aside(ann) fails e and e.message.contains("answer stands")
+  })
+}
+
+test "a sign-in for witnessing confirms and disputes, and records no reply or answer" {
+  play(() => {
+    Creche { office, ann, bo, photos } = open_creche()
+    walks = Item { ..photos, section_id: new_section(office, "Walks") }
+    photos.reply(ann, right)
+    walks.agree(ann)
+    witness = signed_in_as_witness("Bo")
+    if each(false, true) {
+      kill()
+      start([])
+    }
+
+    (id, wording_id) = (photos.progress(ann).reading_id, photos.sitting(ann).tamil.wording_id)
+    expect witness.send(Server.consent.record_reply(photos.child_id, wording_id, right)) fails e
+      and e.kind is :forbidden
+    expect witness.send(Server.consent.record_yes(id)) fails e and e.kind is :forbidden
+    expect photos.say_no(witness) fails e and e.kind is :forbidden
+    expect witness.send(Server.consent.dispute(id)) fails e and e.code == "changed_elsewhere"
+
+    photos.say_yes(ann)
+    witness.send(Server.consent.witness(id, :yes))
+    witness.send(Server.consent.dispute(walks.progress(ann).reading_id))
+    expect photos.progress(ann).stage == :witnessed(:yes) and walks.progress(ann).stage == :unread
+    walks.say_no(bo)  // on his own device
   })
 }
 

@@ -1,6 +1,9 @@
 // The server's routes.
+import error
+import server/auth
 import server/backend
 import server/http
+import ./access
 import ./account
 import ./account_mail
 import ./consent
@@ -40,5 +43,18 @@ pub fn add(edit router: backend.Router) {
 
 // Says who sent each request.
 pub fn identify(request: backend.Credentials) -> backend.Identity {
-  backend.identify(request, database.members())
+  identity = backend.identify(request, database.members())
+  sent = request.without_body()
+  is_witness_only = access.is_witness_only(sent) catch e { return :failed(e) }
+  if not is_witness_only or access.is_open_to_witness(sent.path) { return identity }
+
+  // No route takes this kind of caller.
+  auth.restrict_to_routes_of_kind("witness", identity)
+}
+
+// A caller of the wrong kind would get 401, which tells the page that their session has ended.
+pub fn error_response(request: backend.Request, failure: error.Error) -> http.Response {
+  if failure.cause != :sign_in_refused("kind") { return backend.error_response(request, failure) }
+  refusal = error.forbidden("Sign in again to use this screen.", code: "witness_only")
+  backend.error_response(request, refusal)
 }

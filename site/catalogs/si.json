@@ -260,5 +260,6 @@
   "text: Corrections": "නිවැරදි කිරීම්",
   "site/src/timeline.Say.renamed_child: {name} changed the child's name from “{was}” to “{became}”.": "{name} දරුවාගේ නම “{was}” වෙනුවට “{became}” ලෙස වෙනස් කළා.",
   "site/src/timeline.Say.renamed_parent: {name} changed the parent's name from “{was}” to “{became}”.": "{name} මවගේ හෝ පියාගේ නම “{was}” වෙනුවට “{became}” ලෙස වෙනස් කළා.",
-  "site/src/timeline.Say.changed_home: {name} changed the home from “{was}” to “{became}”.": "{name} නිවස “{was}” වෙනුවට “{became}” ලෙස වෙනස් කළා."
+  "site/src/timeline.Say.changed_home: {name} changed the home from “{was}” to “{became}”.": "{name} නිවස “{was}” වෙනුවට “{became}” ලෙස වෙනස් කළා.",
+  "text: Sign in again to use this screen.": "මෙම තිරය භාවිත කිරීමට නැවත පිවිසෙන්න."
 }

@@ -260,5 +260,6 @@
   "text: Corrections": "திருத்தங்கள்",
   "site/src/timeline.Say.renamed_child: {name} changed the child's name from “{was}” to “{became}”.": "{name} பிள்ளையின் பெயரை “{was}” என்பதிலிருந்து “{became}” என மாற்றினார்.",
   "site/src/timeline.Say.renamed_parent: {name} changed the parent's name from “{was}” to “{became}”.": "{name} பெற்றோரின் பெயரை “{was}” என்பதிலிருந்து “{became}” என மாற்றினார்.",
-  "site/src/timeline.Say.changed_home: {name} changed the home from “{was}” to “{became}”.": "{name} வீட்டை “{was}” என்பதிலிருந்து “{became}” என மாற்றினார்."
+  "site/src/timeline.Say.changed_home: {name} changed the home from “{was}” to “{became}”.": "{name} வீட்டை “{was}” என்பதிலிருந்து “{became}” என மாற்றினார்.",
+  "text: Sign in again to use this screen.": "இந்தத் திரையைப் பயன்படுத்த மீண்டும் உள்நுழையுங்கள்."
 }

@@ -1,12 +1,11 @@
 // Where a second staff member confirms the answers that they heard.
-import calls
 import icons { Icon }
 import messages { translate }
 import widgets/dialog
 import widgets/relative_time { RelativeTime }
 import widgets/toasts
 import ../../src/consent
-import ../../src/reading { Choice, Stage }
+import ../../src/reading { Choice }
 import ../../src/witnessing { WaitingAnswer }
 import ./layout { Shell }
 import ./stages { StageBadge }
@@ -97,7 +96,6 @@ fn witness(reading_id: Text, heard: Choice) {
 fn dispute(reading_id: Text) {
   detail = translate("This reading stays on record, but a yes will need a new correct reply.")
   if await dialog.confirm(translate("They didn't say yes"), detail, translate("Set it aside")) {
-    // allow(unchecked-edit): This is a constant, since only a waiting yes can be disputed.
-    await Server.consent.set_aside(reading_id, calls.Seen.of(Stage.waiting(:yes)))
+    await Server.consent.dispute(reading_id)
   }
 }
