@@ -2,7 +2,6 @@
 
 ## Open questions
 
-- **Should a witness who signs in on the reader's device be signed out afterwards?** We leave them signed in. If the reader carries on, the next reading is in the witness's name, and the reader could then witness it.
 
 ## Rules that must always hold
 
@@ -16,7 +15,7 @@ A *reading* is one go at one section for one child: the parent's replies, their 
 6. Nothing that has been recorded is changed or erased: a reply, an answer, a witness, or the words that were read.
 7. Nobody records anything in someone else's name.
 8. Only a supervisor writes the form, sees the rates, corrects a family's details, and manages the staff.
-9. Caregivers and supervisors may enrol a child, read aloud, record an answer, witness, and see every child's form.
+9. Caregivers and supervisors may enrol a child, read aloud, record an answer, witness, and see every child's form. A sign-in for witnessing alone may only see the waiting answers, and confirm or dispute them.
 10. Only staff who were invited, and are signed in, see anything about a family. Parents have no accounts.
 11. Of a child's readings of a section, only the latest can be open, or hold a yes that counts.
 12. A child stays on record with the same parent, and each of their readings is saved under that parent.
@@ -28,12 +27,16 @@ A *reading* is one go at one section for one child: the parent's replies, their 
 18. A no, witnessed or not, stands until a later yes is witnessed. A child leaves "The parent said no" for a section only by that, or by leaving the crèche.
 19. Nobody is invited under another staff member's name, even one who is disabled or only invited. Namesakes who are already saved stay, and a supervisor who's added at start-up is never refused.
 20. No name or home is replaced without the old one staying on the form. Each change to a child's name, or to a parent's name or home, is kept for good, with the old and new words, who made it, and when.
+21. Signing in as a witness on someone else's device never puts a reply or an answer in the witness's name.
 
 ## Other rules
 
 - The caregiver picks the reply that the parent gave, and the server marks it. Replies are listed in the order of their text, which gives no hint, though a child's form shows how earlier replies were marked.
 - Not knowing, or saying something that isn't listed, counts as a misunderstanding.
 - A no takes effect at once, and then waits for its witness. A yes takes effect once it's witnessed.
+- After "Let a witness sign in here", a sign-in on that device is for witnessing alone, whichever tab or address it's at, and opens the Witness screen. "I'm not the witness" gives the ordinary form back.
+- The Witness screen then says whose sign-in it is, and has a button that finishes and signs them out. A reload or a change of language keeps them as a witness, and so does signing in again there if their session ends.
+- Any other screen asks for a fresh sign-in, which is an ordinary one. The witness's other devices aren't affected.
 - A no that takes back a yes belongs to the same reading, so whoever read it then can't witness the no.
 - A no that follows a no, with no reply between them, goes on the same reading. It needs no witness of its own, and whoever recorded it can't witness the first. A child's form lists it before or after the witness by the clock.
 - After a no, a yes takes a new reading with a new correct reply.

@@ -261,5 +261,12 @@
   "site/src/timeline.Say.renamed_child: {name} changed the child's name from “{was}” to “{became}”.": "{name} දරුවාගේ නම “{was}” වෙනුවට “{became}” ලෙස වෙනස් කළා.",
   "site/src/timeline.Say.renamed_parent: {name} changed the parent's name from “{was}” to “{became}”.": "{name} මවගේ හෝ පියාගේ නම “{was}” වෙනුවට “{became}” ලෙස වෙනස් කළා.",
   "site/src/timeline.Say.changed_home: {name} changed the home from “{was}” to “{became}”.": "{name} නිවස “{was}” වෙනුවට “{became}” ලෙස වෙනස් කළා.",
-  "text: Sign in again to use this screen.": "මෙම තිරය භාවිත කිරීමට නැවත පිවිසෙන්න."
+  "text: Sign in again to use this screen.": "මෙම තිරය භාවිත කිරීමට නැවත පිවිසෙන්න.",
+  "text: Sign in as a witness": "සාක්ෂිකරු ලෙස පිවිසෙන්න",
+  "text: This sign-in is for witnessing alone.": "මෙම පිවිසුම සාක්ෂි දැරීමට පමණි.",
+  "text: I'm not the witness": "මම සාක්ෂිකරු නොවෙමි",
+  "text: A witness is signed in here, for witnessing alone.": "මෙතැන සාක්ෂිකරුවෙක් පිවිසී සිටින්නේ සාක්ෂි දැරීමට පමණි.",
+  "text: Back to witnessing": "සාක්ෂි තිරයට ආපසු",
+  "text: Finish and sign out": "අවසන් කර පිටවන්න",
+  "site/src/witness_screen.Say.witness_only: {name} is signed in here, for witnessing alone.": "{name} මෙතැන පිවිසී සිටින්නේ සාක්ෂි දැරීමට පමණි."
 }

@@ -261,5 +261,12 @@
   "site/src/timeline.Say.renamed_child: {name} changed the child's name from “{was}” to “{became}”.": "{name} பிள்ளையின் பெயரை “{was}” என்பதிலிருந்து “{became}” என மாற்றினார்.",
   "site/src/timeline.Say.renamed_parent: {name} changed the parent's name from “{was}” to “{became}”.": "{name} பெற்றோரின் பெயரை “{was}” என்பதிலிருந்து “{became}” என மாற்றினார்.",
   "site/src/timeline.Say.changed_home: {name} changed the home from “{was}” to “{became}”.": "{name} வீட்டை “{was}” என்பதிலிருந்து “{became}” என மாற்றினார்.",
-  "text: Sign in again to use this screen.": "இந்தத் திரையைப் பயன்படுத்த மீண்டும் உள்நுழையுங்கள்."
+  "text: Sign in again to use this screen.": "இந்தத் திரையைப் பயன்படுத்த மீண்டும் உள்நுழையுங்கள்.",
+  "text: Sign in as a witness": "சாட்சியாக உள்நுழைக",
+  "text: This sign-in is for witnessing alone.": "இந்த உள்நுழைவு சாட்சியாக இருப்பதற்கு மட்டுமே.",
+  "text: I'm not the witness": "நான் சாட்சி அல்ல",
+  "text: A witness is signed in here, for witnessing alone.": "இங்கே ஒருவர் சாட்சியாக மட்டும் உள்நுழைந்துள்ளார்.",
+  "text: Back to witnessing": "சாட்சித் திரைக்குத் திரும்புக",
+  "text: Finish and sign out": "முடித்து வெளியேறுக",
+  "site/src/witness_screen.Say.witness_only: {name} is signed in here, for witnessing alone.": "{name} இங்கே சாட்சியாக மட்டும் உள்நுழைந்துள்ளார்."
 }

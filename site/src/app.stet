@@ -11,7 +11,7 @@ import ./reading_screen
 import ./reset_screens
 import ./rewrite_screen
 import ./sections_screen
-import ./sign_in { SignInForm }
+import ./sign_in { FreshSignInForm, SignInForm }
 import ./understanding_screen
 import ./witness_screen
 
@@ -21,6 +21,8 @@ view ErrorPage(error: CallError) at else in Layout {
   // If a session has just ended, the layout is already offering a sign-in.
   if error.kind is :signed_out and not Server.session_ended {
     <Entrance><SignInForm/></Entrance>
+  } else if error.code == "witness_only" {
+    <Entrance><FreshSignInForm/></Entrance>
   } else {
     <div class="empty">
       <h1>{error.message}</h1>

@@ -10,7 +10,7 @@ import widgets/toasts
 import widgets/tooltips
 import ../../src/account
 import ../../src/witnessing
-import ./sign_in { SignInAgain }
+import ./sign_in { FreshSignInForm, SignInAgain, sign_out }
 
 // The languages of the page's own words, whose translations are in site/catalogs.
 table PageLanguage | own_name: Str {
@@ -67,6 +67,11 @@ pub view Shell(children: view()) in Layout {
   // Shows what the other staff have done meanwhile.
   task live { await Server.follow_changes() }
 
+  // A screen that has a query is refused by the server too.
+  if @me.is_witness_only and current("witness") is none {
+    <Entrance><FreshSignInForm/></Entrance>
+    return
+  }
   <div class="shell side">
     <header>
       <a class="brand" href="/"><Icon name={icons.leaf}/>{translate("Consent Read Aloud")}</a>
@@ -124,6 +129,6 @@ view AccountMenu(me: account.Me) {
       </menus.MenuLink>
     }
     <hr/>
-    <menus.MenuItem on.click={Server.sign_out("/")}>{translate("Sign out")}</menus.MenuItem>
+    <menus.MenuItem on.click={sign_out()}>{translate("Sign out")}</menus.MenuItem>
   </menus.Menu>
 }

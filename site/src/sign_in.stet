@@ -1,11 +1,63 @@
 // Signing in, which loads the page afresh at the same address.
 import messages { translate }
+import router
+import storage
 import ../../src/account
 import ./controls { Field }
 
+// From "Let a witness sign in here" until that's finished, whichever tab or address they sign in at.
+live is_handed_over = storage.slot("handed-over", false, area: :device)
+
+pub fn hand_over() {
+  @is_handed_over.set(true)
+  if not @is_handed_over.has_failed { Server.sign_out("/witness") }
+}
+
+pub fn sign_out() {
+  @is_handed_over.set(false)
+  Server.sign_out("/")
+}
+
+fn sign_in(email: Text, password: Text) {
+  await Server.account.sign_in(email, password)
+  @is_handed_over.set(false)
+}
+
+fn sign_in_as_witness(email: Text, password: Text) {
+  await Server.account.sign_in_as_witness(email, password)
+  router.replace("/witness")
+}
+
 pub view SignInForm() {
-  <form on.submit={await Server.account.sign_in(form)}>
-    <h1>{translate("Welcome")}</h1>
+  if @is_handed_over.value {
+    <form on.submit={await sign_in_as_witness(form)}>
+      <h1>{translate("Sign in as a witness")}</h1>
+      <p>{translate("This sign-in is for witnessing alone.")}</p>
+      <SignInFields/>
+      <button type="button" on.click={@is_handed_over.set(false)}>
+        {translate("I'm not the witness")}
+      </button>
+    </form>
+  } else {
+    <form on.submit={await sign_in(form)}>
+      <h1>{translate("Welcome")}</h1>
+      <SignInFields/>
+      <p class="muted">{translate("New here? Ask your supervisor to invite you.")}</p>
+    </form>
+  }
+}
+
+// Takes the place of any screen but Witness, while the sign-in is for witnessing alone.
+pub view FreshSignInForm() {
+  <form on.submit={await sign_in(form)}>
+    <h1>{translate("Sign in again")}</h1>
+    <p>{translate("A witness is signed in here, for witnessing alone.")}</p>
+    <SignInFields/>
+    <a href="/witness">{translate("Back to witnessing")}</a>
+  </form>
+}
+
+view SignInFields() {
     <Field label={translate("Email")} name="email" type="email" required autocomplete="username"/>
     <Field
       label={translate("Password")}
@@ -17,8 +69,6 @@ pub view SignInForm() {
     <button class="primary">{translate("Sign in")}</button>
     // This loads a new page, so that SignInAgain doesn't stay over it.
     <a href="/forgot-password" rel="external">{translate("Forgot your password?")}</a>
-    <p class="muted">{translate("New here? Ask your supervisor to invite you.")}</p>
-  </form>
 }
 
 // For a session that ends while a screen is open. The same person signs in with no reload.

@@ -4,22 +4,26 @@ import messages { translate }
 import widgets/dialog
 import widgets/relative_time { RelativeTime }
 import widgets/toasts
+import ../../src/account
 import ../../src/consent
 import ../../src/reading { Choice }
 import ../../src/witnessing { WaitingAnswer }
 import ./layout { Shell }
+import ./sign_in { hand_over, sign_out }
 import ./stages { StageBadge }
 import ./words { parent_label, section_name }
 
 table Say                 | text: Literal? {
   parent(name: Text)      | `Parent: {name}`
   recorded_by(name: Text) | `Recorded by {name}`
+  witness_only(name: Text) | `{name} is signed in here, for witnessing alone.`
 }
 
 Say is translated
 
 view WitnessScreen() at "/witness" in Shell {
   live children = await Server.witnessing.waiting()
+  live me = await Server.account.me()
 
   <title>{translate("Witness")}</title>
   <header>
@@ -27,10 +31,17 @@ view WitnessScreen() at "/witness" in Shell {
       <h1>{translate("Waiting for a witness")}</h1>
       <p>{translate("Confirm only an answer that you heard from the parent yourself.")}</p>
     </hgroup>
-    <button on.click={Server.sign_out("/witness")}>
-      <Icon name={icons.arrow_left_right}/>{translate("Let a witness sign in here")}
-    </button>
+    if @me.is_witness_only {
+      <button on.click={sign_out()}>
+        <Icon name={icons.log_out}/>{translate("Finish and sign out")}
+      </button>
+    } else {
+      <button on.click={hand_over()}>
+        <Icon name={icons.arrow_left_right}/>{translate("Let a witness sign in here")}
+      </button>
+    }
   </header>
+  if @me.is_witness_only { <p class="alert">{say(:witness_only(@me.name))}</p> }
   if @children.is_empty() {
     <div class="empty">
       <Icon name={icons.circle_check}/><p>{translate("No answers are waiting.")}</p>
