@@ -41,7 +41,7 @@ pub fn add(edit router: backend.Router) {
   router.background(() => account_mail.send_links(database))
 }
 
-// Says who sent each request.
+// Says who sent each request, and keeps a witness's sign-in to the calls that it's for.
 pub fn identify(request: backend.Credentials) -> backend.Identity {
   identity = backend.identify(request, database.members())
   sent = request.without_body()

@@ -1,11 +1,12 @@
-// Signing in, which loads the page afresh at the same address.
+// Signing in, which loads the page afresh, and handing the device to a witness.
 import messages { translate }
 import router
 import storage
 import ../../src/account
 import ./controls { Field }
 
-// From "Let a witness sign in here" until that's finished, whichever tab or address they sign in at.
+// This is set from "Let a witness sign in here" until they finish or someone signs in as usual. It
+// only chooses the form, in every tab. The server decides what a witness may do.
 live is_handed_over = storage.slot("handed-over", false, area: :device)
 
 pub fn hand_over() {
@@ -58,17 +59,18 @@ pub view FreshSignInForm() {
 }
 
 view SignInFields() {
-    <Field label={translate("Email")} name="email" type="email" required autocomplete="username"/>
-    <Field
-      label={translate("Password")}
-      name="password"
-      type="password"
-      required
-      autocomplete="current-password"
-    />
-    <button class="primary">{translate("Sign in")}</button>
-    // This loads a new page, so that SignInAgain doesn't stay over it.
-    <a href="/forgot-password" rel="external">{translate("Forgot your password?")}</a>
+  <Field label={translate("Email")} name="email" type="email" required autocomplete="username"/>
+  <Field
+    label={translate("Password")}
+    name="password"
+    type="password"
+    required
+    autocomplete="current-password"
+  />
+  <button class="primary">{translate("Sign in")}</button>
+
+  // This loads a new page, so that SignInAgain doesn't stay over it.
+  <a href="/forgot-password" rel="external">{translate("Forgot your password?")}</a>
 }
 
 // For a session that ends while a screen is open. The same person signs in with no reload.

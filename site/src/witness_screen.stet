@@ -13,9 +13,9 @@ import ./sign_in { hand_over, sign_out }
 import ./stages { StageBadge }
 import ./words { parent_label, section_name }
 
-table Say                 | text: Literal? {
-  parent(name: Text)      | `Parent: {name}`
-  recorded_by(name: Text) | `Recorded by {name}`
+table Say                  | text: Literal? {
+  parent(name: Text)       | `Parent: {name}`
+  recorded_by(name: Text)  | `Recorded by {name}`
   witness_only(name: Text) | `{name} is signed in here, for witnessing alone.`
 }
 
