@@ -166,6 +166,17 @@ test "an unwitnessed no stands too, and is offered again only once the yes is se
   })
 }
 
+test "word of a waiting yes fits its list in every language" {
+  play(() => {
+    Creche { ann, photos, .. } = open_creche()
+    photos.say_no(ann)
+    photos.agree(ann)
+    tab = ann.open_tab("/permissions?lang={each("ta", "si", "en")}")
+    expect tab.count(css(".refused .badge")) == 1
+      and not tab.overflows_horizontally(css(".refused"))
+  })
+}
+
 test "if the chosen section is retired, another's permissions don't take its place" {
   play(() => {
     Creche { office, ann, bo, photos } = open_creche()

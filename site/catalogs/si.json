@@ -268,5 +268,6 @@
   "text: A witness is signed in here, for witnessing alone.": "මෙතැන සාක්ෂිකරුවෙක් පිවිසී සිටින්නේ සාක්ෂි දැරීමට පමණි.",
   "text: Back to witnessing": "සාක්ෂි තිරයට ආපසු",
   "text: Finish and sign out": "අවසන් කර පිටවන්න",
-  "site/src/witness_screen.Say.witness_only: {name} is signed in here, for witnessing alone.": "{name} මෙතැන පිවිසී සිටින්නේ සාක්ෂි දැරීමට පමණි."
+  "site/src/witness_screen.Say.witness_only: {name} is signed in here, for witnessing alone.": "{name} මෙතැන පිවිසී සිටින්නේ සාක්ෂි දැරීමට පමණි.",
+  "text: Your changes couldn't be saved on this device.": "ඔබේ වෙනස්කම් මෙම උපාංගයේ සුරැකීමට නොහැකි විය."
 }

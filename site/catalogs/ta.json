@@ -268,5 +268,6 @@
   "text: A witness is signed in here, for witnessing alone.": "இங்கே ஒருவர் சாட்சியாக மட்டும் உள்நுழைந்துள்ளார்.",
   "text: Back to witnessing": "சாட்சித் திரைக்குத் திரும்புக",
   "text: Finish and sign out": "முடித்து வெளியேறுக",
-  "site/src/witness_screen.Say.witness_only: {name} is signed in here, for witnessing alone.": "{name} இங்கே சாட்சியாக மட்டும் உள்நுழைந்துள்ளார்."
+  "site/src/witness_screen.Say.witness_only: {name} is signed in here, for witnessing alone.": "{name} இங்கே சாட்சியாக மட்டும் உள்நுழைந்துள்ளார்.",
+  "text: Your changes couldn't be saved on this device.": "உங்கள் மாற்றங்களை இந்தச் சாதனத்தில் சேமிக்க முடியவில்லை."
 }

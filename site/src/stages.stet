@@ -47,7 +47,7 @@ pub view StageBadge(stage: Stage) {
 
 // Goes beside a no, which stands until that yes is witnessed.
 pub view WaitingYesBadge() {
-  <span class="badge warning">
+  <span class="badge warning long">
     <StageIcon stage={:waiting(:yes)}/>{translate("A yes is waiting for a witness")}
   </span>
 }
