@@ -2,6 +2,7 @@
 
 ## Open questions
 
+- **Should a witness who doesn't finish be signed out after a while?** We say no, since they may take any number of answers and no limit is given. Until they finish or someone else signs in, whoever holds the device can confirm or dispute waiting answers in their name.
 
 ## Rules that must always hold
 
