@@ -47,7 +47,7 @@ A *reading* is one go at one section for one child: the parent's replies, their 
 - A section is added in both languages at once. After that, each language is rewritten by itself.
 - A parent is always shown with their home, since two families can have the same names.
 - A child has one answering parent. Two parents can't share both a name and a home, nor two of a parent's children a name.
-- A child's form lists those changes above its sections, oldest first, on screen and in print. A parent's show on all of their children's forms, even one that was begun later.
+- A child's form lists changes of name and home above its sections, oldest first, on screen and in print. A parent's show on all of their children's forms, even one that was begun later.
 - A change of case or spacing is listed too. A change of language alone, a save that changes nothing, and one that's refused add no entry. Corrections from before they were kept can't be shown.
 - A refused invitation suggests adding an initial. The same address can be invited again under its own name or a free one, and withdrawing an invitation frees its name.
 - A question's replies have to differ. For those, homes, and the names of families and staff, a difference in case, extra spaces or invisible characters doesn't count.
