@@ -96,25 +96,41 @@ fn creche_with_replies() -> Creche {
   opened
 }
 
-test "each language lists its sections with the most often misunderstood first" with test_tabs {
+test "each language lists the most often misunderstood first, and those with too few last"
+    with test_tabs {
   play(() => {
     Creche { office, ann, .. } = creche_with_replies()
     tab = office.open_tab("/understanding")
-    expect tab.texts(css("#tamil h3")) == ["Walks", "Photos", "Naps", "Meals"]
-    expect tab.texts(css("#tamil .percent")) == ["100%", "67%", "0%"]
+    expect tab.texts(css("#tamil h3")) == ["Photos", "Walks", "Naps", "Meals"]
+    expect tab.texts(css("#tamil .percent")) == ["67%", "100%", "0%"]
     expect tab.texts(css("#tamil .share")) == [
-      "Misunderstood by 1 of 1 parent",
       "Misunderstood by 4 of 6 parents",
+      "Misunderstood by 1 of 1 parent",
       "Misunderstood by 0 of 1 parent",
       "No first attempts yet",
     ]
 
     expect tab.texts(css("#tamil .badge"))
-      == ["Too few to judge", "Worth rewriting", "Too few to judge"]
+      == ["Worth rewriting", "Too few to judge", "Too few to judge"]
     expect tab.attribute(css(".high .bar"), "style")?.contains("67%") == true
     expect tab.texts(css("#sinhala .percent")) == ["0%"]
     expect not ann.open_tab("/").is_visible("Understanding")
     expect ann.send(Server.understanding.overview()) fails e and e.kind is :forbidden
+  })
+}
+
+test "a wording moves up with its fifth first attempt, even if nobody misunderstood it"
+    with test_tabs {
+  play(() => {
+    Creche { office, ann, photos, .. } = open_creche()
+    walks = new_section(office, "Walks")
+    photos.reply(ann, wrong)
+    (parents, expected) = each((4, ["Photos", "Walks"]), (5, ["Walks", "Photos"]))
+    for i in 0..parents {
+      Item { child_id: new_child(ann, "Abi", "Parent {i}"), section_id: walks }.reply(ann, right)
+    }
+
+    expect office.open_tab("/understanding").texts(css("#tamil h3")).join(" ") == expected.join(" ")
   })
 }
 

@@ -17,8 +17,10 @@ pub fn percent(rate: Rate) -> Int? {
 // Below this many parents, one reply moves a rate too far to judge a wording by it.
 const enough_parents = 5
 
+pub fn has_too_few(rate: Rate) -> Bool { rate.parents < enough_parents }
+
 fn needs_rewriting(rate: Rate) -> Bool {
-  rate.parents >= enough_parents and rate.misunderstood * 3 >= rate.parents
+  not has_too_few(rate) and rate.misunderstood * 3 >= rate.parents
 }
 
 expect needs_rewriting(Rate { parents: 6, misunderstood: 2 })
@@ -35,7 +37,7 @@ pub view RateBar(rate: Rate) {
         <small class="muted share">{say(:misunderstood(rate.misunderstood, rate.parents))}</small>
         if needs_rewriting(rate) {
           <span class="badge warning">{translate("Worth rewriting")}</span>
-        } else if rate.parents < enough_parents {
+        } else if has_too_few(rate) {
           <span class="badge">{translate("Too few to judge")}</span>
         }
       </div>

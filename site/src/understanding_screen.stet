@@ -3,7 +3,7 @@ import messages { translate }
 import ../../share/language { Language }
 import ../../src/understanding { RatedSection }
 import ./layout { Shell }
-import ./rate_bar { RateBar, percent }
+import ./rate_bar { RateBar, has_too_few, percent }
 import ./words { language_name, section_name, version_name }
 
 view UnderstandingScreen() at "/understanding" in Shell {
@@ -35,7 +35,7 @@ view UnderstandingScreen() at "/understanding" in Shell {
 fn worst_first(rated: [RatedSection], language: Language) -> List<RatedSection> {
   rated
     .filter(it => it.language == language)
-    .sorted_by(it => (-(percent(it.rate) else 0), -it.rate.parents))
+    .sorted_by(it => (has_too_few(it.rate), -(percent(it.rate) else 0), -it.rate.parents))
 }
 
 view RatedRow(section: RatedSection) {
