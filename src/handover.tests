@@ -52,6 +52,21 @@ test "a witness confirms two answers and finishes, and the next reading is the r
   })
 }
 
+test "a witness who doesn't finish is still signed in the next day" {
+  play(() => {
+    Creche { ann, photos, .. } = open_creche()
+    photos.agree(ann)
+    tab = ann.open_tab("/")
+    hand_over(tab)
+    sign_in_by_form(tab, "bo", "a-password")
+    tab.close()
+    scenarios.wait(24h)
+    later = open_tab("/witness", browser: "Ann")
+    later.click("I heard them say yes")
+    expect later.is_visible(bo_is_witnessing) and later.is_visible("No answers are waiting.")
+  })
+}
+
 test "a witness disputes a yes, and is still only a witness in another language" {
   play(() => {
     Creche { ann, photos, .. } = open_creche()
