@@ -40,22 +40,29 @@ pub spec fn State.has_permission(self, child_id: Str, section_id: Str) -> Bool {
   }
 }
 
-// The parent has said no, and no later reading has a witnessed yes that counts.
+// The parent has said no, and no later reading has had a witnessed yes, even one that has ended.
 pub spec fn State.has_refusal(self, child_id: Str, section_id: Str) -> Bool {
   any id: Text {
     @saved_for(id, child_id, section_id)?.no is not none and every later_id: Text {
       if later_id > id and @saved_for(later_id, child_id, section_id) is some(later) {
-        not later.grants()
+        not later.once_granted()
       }
     }
   }
 }
 
-// A saved no is never erased, so from then on the child has a no or a permission, and nothing else.
+// A saved no is never erased. So from then on the child has a no or a permission, unless a later
+// permission has been ended.
 pub proof fn only_a_permission_ends_a_no(db: State, id: Text) {
   claim if db.is_valid() and db.saved(id) is some(refused) and refused.no is not none {
     db.has_refusal(refused.child_id, refused.section_id)
       or db.has_permission(refused.child_id, refused.section_id)
+      or any later_id: Text {
+        later_id > id
+          and db.saved_for(later_id, refused.child_id, refused.section_id) is some(later)
+          and later.once_granted()
+          and later.ended is not none
+      }
   }
 }
 
@@ -128,7 +135,7 @@ pub spec fn State.only_latest_is_live(self) -> Bool {
       if id < later_id
           and @saved(id) is some(earlier)
           and @saved_for(later_id, earlier.child_id, earlier.section_id) is not none {
-        earlier.no is not none or earlier.set_aside is not none
+        earlier.no is not none or earlier.set_aside is not none or earlier.ended is not none
       }
     }
   }

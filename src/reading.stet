@@ -1,4 +1,4 @@
-// One go at one section for one child: the parent's replies, their answer, and its witness. These
+// One go at one section for one child: one parent's replies, their answer, and its witness. These
 // are the rules of consent, on plain values.
 import calls
 import ./consent_form { Sentence }
@@ -15,8 +15,13 @@ pub type Choice = yes | no
 
 pub data Answer { recorded: Stamp, witnessed: Stamp? = none }
 
+// What ends a reading from outside it, along with any yes that it has.
+pub type Cause = change_of_parent | other_parents_no
+
+pub data Ending { cause: Cause, made: Stamp }
+
 // Things are only ever added to a reading. So a parent who takes back their yes has both answers,
-// and the no counts. A reading that's set aside can't lead to a yes, but still takes a no.
+// and the no counts. A reading that's set aside or ended can't lead to a yes, but still takes a no.
 pub data Reading {
   child_id: Text,
   section_id: Text,
@@ -25,6 +30,7 @@ pub data Reading {
   no: Answer? = none,
   set_aside: Stamp? = none,
   repeated_nos: List<Stamp> = [],  // each no after the first, which needs no witness of its own
+  ended: Ending? = none,
 }
   where (yes is none or ends_correctly(attempts))
     and has_fair_witness(yes, attempts)
@@ -47,11 +53,12 @@ fn has_fair_witness(answer: Answer?, attempts: [Attempt]) -> Bool {
 // A child has permission only at `:witnessed(:yes)`.
 pub type Stage = unread | misunderstood | understood | waiting(Choice) | witnessed(Choice)
 
-// What a permission means: the parent understood and said yes, in front of someone who neither read
-// to them nor recorded it, and they haven't said no at this reading.
-pub spec fn Reading.grants(self) -> Bool {
-  @no is none
-    and @set_aside is none
+// What a permission means: the parent agreed, and nothing has ended that since.
+pub spec fn Reading.grants(self) -> Bool { @once_granted() and @no is none and @ended is none }
+
+// The parent understood and said yes, in front of someone who neither read to them nor recorded it.
+pub spec fn Reading.once_granted(self) -> Bool {
+  @set_aside is none
     and @attempts.size > 0
     and @attempts[@attempts.size - 1].is_correct
     and @yes is some(yes)
@@ -64,7 +71,7 @@ pub fn Reading.stage(self) -> Stage {
   claim (result == :witnessed(:yes)) == @grants()
 
   if @no is some(no) { return no.stage(:no) }
-  if @set_aside is not none or @attempts.is_empty() { return :unread }
+  if @is_over() or @attempts.is_empty() { return :unread }
   if @yes is some(yes) { return yes.stage(:yes) }
   if ends_correctly(@attempts) { :understood } else { :misunderstood }
 }
@@ -75,14 +82,23 @@ fn Answer.stage(self, choice: Choice) -> Stage {
 
 // The answer that counts.
 pub fn Reading.answer(self) -> Answer? {
-  if @no is not none or @set_aside is not none { @no } else { @yes }
+  if @is_over() { @no } else { @yes }
+}
+
+// Such a yes ends every earlier no for good, even once it has stopped counting itself.
+fn Reading.has_witnessed_yes(self) -> Bool {
+  claim result == @once_granted()
+
+  @set_aside is none and @yes?.witnessed is not none
 }
 
 // Whether the question can still be asked at this reading.
-pub fn Reading.is_open(self) -> Bool { @yes is none and @no is none and @set_aside is none }
+pub fn Reading.is_open(self) -> Bool { @yes is none and not @is_over() }
 
 // A reading that's over isn't open, and any yes that it has no longer counts.
-pub fn Reading.is_over(self) -> Bool { @no is not none or @set_aside is not none }
+pub fn Reading.is_over(self) -> Bool {
+  @no is not none or @set_aside is not none or @ended is not none
+}
 
 pub fn Reading.add_attempt(edit self, take attempt: Attempt) {
   require @is_open()
@@ -100,6 +116,10 @@ pub fn Reading.say_yes(edit self, recorded: Stamp) {
 
   if @set_aside is not none {
     fail calls.invalid("This reading was set aside. Read the section again.")
+  }
+
+  if @ended is not none {
+    fail calls.invalid("This reading has ended. Read the section again.")
   }
 
   if @yes is not none {
@@ -167,25 +187,34 @@ pub fn Reading.put_aside(edit self, stamp: Stamp) {
   // It can't be used to be rid of a no, or of an answer that's been witnessed.
   claim if (old self).stage() is :waiting(:no) | :witnessed(_) { fails }
 
+  // Nor can it bring back a no that a witnessed yes has ended.
+  claim @once_granted() == (old self).once_granted()
+
   if @stage() is :waiting(:no) | :witnessed(_) {
     fail calls.invalid("The parent's answer stands, so this reading can't be set aside.")
   }
 
-  if @set_aside is none { @set_aside = stamp }
+  if not @is_over() { @set_aside = stamp }
 }
 
 // A child's readings of one section, with their ids, in the order that they began.
 pub type History = List<(Text, Reading)>
 
-// Only the latest answer can be witnessed, even while an earlier no still stands.
+// Only the latest answer can be witnessed, even while an earlier no still stands. A waiting yes
+// that has stopped counting is passed over, but a witnessed one isn't.
 pub fn last_answered(history: History) -> (Text, Reading)? {
-  history.last_where(((_, reading)) => reading.answer() is not none)
+  history.last_where(((_, reading)) => reading.answer() is not none or reading.has_witnessed_yes())
 }
 
-// Returns the reading that says where things stand. A no stands until a later yes is witnessed.
+// Returns the latest no, unless a later yes has been witnessed.
+pub fn standing_no(history: History) -> (Text, Reading)? {
+  settled = try history.last_where(((_, it)) => it.no is not none or it.has_witnessed_yes())
+  if settled.1.no is none { none } else { settled }
+}
+
+// Returns the reading that says where things stand.
 pub fn deciding(history: History) -> Reading? {
-  settled = history.last_where(((_, reading)) => reading.stage() is :waiting(:no) | :witnessed(_))
-  if settled is some((_, reading)) { return reading }
+  if standing_no(history) is some((_, refused)) { return refused }
   history.last()?.1
 }
 
@@ -217,12 +246,16 @@ fn stage_of(history: History) -> Stage {
   // A no stands while the section is read again, however often, until a later yes is witnessed.
   // Nothing else is shown as a no.
   claim (result is :waiting(:no) | :witnessed(:no)) == any i in 0..history.size {
-    history[i].1.no is not none and every j in i + 1..history.size { not history[j].1.grants() }
+    history[i].1.no is not none
+      and every j in i + 1..history.size { not history[j].1.once_granted() }
   }
 
-  // A parent who has ever said no isn't shown as undecided.
-  claim if any (_, saved) in history { saved.no is not none } {
-    result is :waiting(:no) | :witnessed(_)
+  // Once a parent has said no, the child isn't shown as undecided until a permission has ended.
+  claim if (any (_, saved) in history { saved.no is not none })
+      and result is not :waiting(:no) | :witnessed(_) {
+    any i in 0..history.size {
+      history[i].1.once_granted() and (history[i].1.ended is not none or i < history.size - 1)
+    }
   }
 
   deciding(history)?.stage() else :unread

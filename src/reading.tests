@@ -61,3 +61,30 @@ test "a no stands while the section is read again, and while a yes is offered to
   expect deciding(understood) == refused and last_answered(understood)?.0 == "first"
   expect deciding(agreed) == refused and last_answered(agreed)?.0 == "second"
 }
+
+pub fn ended_by(staff_id: Str, reading: Reading) -> Reading {
+  Reading { ..reading, ended: Ending { cause: :change_of_parent, made: stamp(staff_id) } }
+}
+
+test "a reading that has ended takes no yes and no witness, but still takes a no" {
+  var reading = ended_by("di", each(reading_with([attempt("ann", true)]), waiting_yes()))
+  expect reading.stage() == :unread and not reading.is_open()
+  expect reading.say_yes(stamp("ann")) fails _
+  expect reading.witness(:yes, stamp("ed")) fails _
+  reading.say_no(stamp("ann"))
+  expect reading.stage() == :waiting(:no)
+}
+
+test "a no outlasts a waiting yes that has ended, but doesn't come back after a witnessed one" {
+  var refused = reading_with([]), agreed = waiting_yes()
+  refused.say_no(stamp("ann"))
+  waited: History = [("first", refused), ("second", ended_by("di", agreed))]
+  expect standing_of(waited) == Standing { stage: :waiting(:no), is_yes_waiting: false }
+  expect last_answered(waited)?.0 == "first"
+
+  agreed.witness(:yes, stamp("di"))
+  var ended = ended_by("di", agreed)
+  if each(false, true) { ended.put_aside(stamp("ann")) }
+  witnessed: History = [("first", refused), ("second", ended)]
+  expect standing_of(witnessed).stage == :unread and last_answered(witnessed)?.0 == "second"
+}

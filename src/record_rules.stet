@@ -4,7 +4,8 @@ import ./consent_form { Wording }
 import ./reading { Reading, Stamp }
 
 // Whether `later` keeps all of `earlier`, and adds only what's in this staff member's name. It may
-// add one attempt, and only until there's an answer, or repeat a no that it had.
+// add one attempt, and only until there's an answer, or repeat a no that it had. Once a reading has
+// ended, nothing changes whether it had a witnessed yes.
 pub fn only_adds(earlier: Reading, later: Reading, staff_id: Str) -> Bool {
   later.child_id == earlier.child_id
     and later.section_id == earlier.section_id
@@ -15,6 +16,12 @@ pub fn only_adds(earlier: Reading, later: Reading, staff_id: Str) -> Bool {
     and keeps_or_signs(earlier.no?.witnessed, later.no?.witnessed, staff_id)
     and keeps_or_signs(earlier.set_aside, later.set_aside, staff_id)
     and (later.repeated_nos == earlier.repeated_nos or repeats_no(earlier, later, staff_id))
+    and (later.ended == earlier.ended or ends(earlier, later, staff_id))
+    and (later.ended is none or (later.yes == earlier.yes and later.set_aside == earlier.set_aside))
+}
+
+fn ends(earlier: Reading, later: Reading, staff_id: Str) -> Bool {
+  not earlier.is_over() and later.ended?.made.staff_id == staff_id
 }
 
 fn adds_attempt(earlier: Reading, later: Reading, staff_id: Str) -> Bool {

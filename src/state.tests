@@ -1,7 +1,7 @@
 // These tests break each rule on purpose. The mutations never do, so nothing else would notice if
 // a rule were weakened or removed.
 
-import ./reading { Answer, Attempt, attempt, reading_with, stamp }
+import ./reading { Answer, Attempt, attempt, ended_by, reading_with, stamp }
 import ./sections { script }
 
 fn photos() -> Section {
@@ -153,6 +153,23 @@ test "a no is repeated only in one's own name, and none is lost" {
   expect not record_rules.only_adds(second, first, "bo")
   replaced = Reading { ..first, repeated_nos: [stamp("cy"), stamp("cy")] }
   expect not record_rules.only_adds(second, replaced, "cy")
+}
+
+test "a reading is ended in one's own name, and its yes then stays as it was" {
+  yes = Answer { recorded: stamp("ann") }
+  waiting = Reading { ..reading_with([attempt("ann", true)]), yes }
+  ended = ended_by("devi", waiting)
+  expect record_rules.only_adds(waiting, ended, "devi")
+  expect not record_rules.only_adds(waiting, ended, "bo")
+  expect record_rules.only_adds(ended, Reading { ..ended, no: yes }, "ann")
+  changed = each(
+    copy waiting,
+    ended_by("bo", waiting),
+    Reading { ..ended, yes: Answer { ..yes, witnessed: stamp("bo") } },
+    Reading { ..ended, set_aside: stamp("bo") },
+  )
+
+  expect not record_rules.only_adds(ended, changed, "bo")
 }
 
 test "only the section's right reply is marked correct" {
