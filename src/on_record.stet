@@ -7,6 +7,9 @@ pub spec fn State.saved(self, id: Text) -> Reading? {
   stored.read(private_rows.read_as(stored.owner))
 }
 
+// The id of the parent whose reading it is.
+pub spec fn State.giver(self, id: Text) -> Text? { @readings.row(id)?.owner }
+
 pub spec fn State.saved_child(self, id: Text) -> Child? {
   stored = try @children.row(id)
   stored.read(private_rows.read_as(stored.owner))
@@ -83,7 +86,7 @@ pub spec fn State.bears_out(self, shown: Standing, child_id: Str, section_id: St
 pub spec fn State.asked_at(self, id: Text) -> (Text, Text)? {
   found = try @saved(id)
   if found.attempts.size == 0 { return none }
-  (try @saved_child(found.child_id)?.parent_id, found.section_id)
+  (try @giver(id), found.section_id)
 }
 
 // This reading's first attempt, unless the parent had been asked at an earlier reading of the
@@ -141,10 +144,25 @@ pub spec fn State.only_latest_is_live(self) -> Bool {
   }
 }
 
+// Only the present parent's reading can be open, or hold a yes that counts. Any other was given by
+// someone who once answered for the child.
 pub spec fn State.readings_are_under_parents(self) -> Bool {
   every id: Text {
     if @readings.row(id) is some(stored) and @saved(id) is some(found) {
-      @saved_child(found.child_id)?.parent_id == stored.owner
+      @saved_child(found.child_id) is some(child)
+        and child.has_had(stored.owner)
+        and (found.is_over() or child.parent_id == stored.owner)
+    }
+  }
+}
+
+// A change of parent leaves none of the child's readings live, and none that's over comes back to
+// life. So a yes that counts was given since the present parent last took over.
+pub spec fn State.moves_end_every_yes(self, before: State) -> Bool {
+  every id: Text {
+    if @saved(id) is some(found) and not found.is_over() {
+      before.saved(id)?.is_over() != true
+        and @saved_child(found.child_id)?.takeovers == before.saved_child(found.child_id)?.takeovers
     }
   }
 }

@@ -6,20 +6,16 @@ import ./state { State }
 
 // Returns each parent's first attempt at each section.
 pub fn first_attempts(db: State, user: User) -> List<Attempt> {
-  claim if db.readings_are_under_parents() { result == db.first_attempts() }
+  claim result == db.first_attempts()
 
   rows = db.readings.all().to_list()
   var firsts = List<Attempt>(), asked = Set<(Text, Text)>()
   for at, (id, stored) in rows {
-    invariant if db.readings_are_under_parents() {
-      every key: (Text, Text) {
-        asked.has(key) == any i in 0..at { db.asked_at(rows[i].0) == key }
-      }
+    invariant every key: (Text, Text) {
+      asked.has(key) == any i in 0..at { db.asked_at(rows[i].0) == key }
     }
 
-    invariant if db.readings_are_under_parents() {
-      firsts == rows[..at].filter_map(((done, _)) => db.first_attempt(done))
-    }
+    invariant firsts == rows[..at].filter_map(((done, _)) => db.first_attempt(done))
 
     saved = access.open(user, stored)
     first = saved.attempts.first() else continue

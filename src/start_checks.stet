@@ -22,8 +22,9 @@ fn owners_are_parents(db: State) -> Bool {
   claim if result { db.readings_are_under_parents() }
 
   db.readings.all().to_list().all(((_, stored)) => {
-    db.children.get(inside(stored).child_id) is some(child)
-      and inside(child).parent_id == stored.owner
+    found = inside(stored)
+    child = inside(db.children.get(found.child_id) else return false)
+    if found.is_over() { child.has_had(stored.owner) } else { child.parent_id == stored.owner }
   })
 }
 

@@ -16,7 +16,26 @@ import ./same_words
 // `home` is their division and line room, which tells apart two parents with the same name.
 pub data Parent { name: Name, home: Name, language: Language }
 
-pub data Child { name: Name, parent_id: Text, has_left: Bool = false }
+// A parent, by the name and home that they had at the time.
+pub data Adult { id: Text, name: Name, home: Name }
+
+// One change of who answers for a child. `order` is an id, so it sorts after earlier changes and
+// corrections, whatever the clock says.
+pub data Takeover { was: Adult, became: Adult, made: Stamp, order: Text }
+
+// `parent_id` is who answers for them now.
+pub data Child {
+  name: Name,
+  parent_id: Text,
+  has_left: Bool = false,
+  takeovers: List<Takeover> = [],
+}
+
+pub fn Child.has_had(self, parent_id: Str) -> Bool {
+  claim result == (parent_id == @parent_id or any it in @takeovers { it.was.id == parent_id })
+
+  parent_id == @parent_id or @takeovers.any(it => it.was.id == parent_id)
+}
 
 // The words that say whose form it is.
 pub data Names { child: Name, parent: Name, home: Name }
@@ -38,7 +57,8 @@ pub type State {
   pub sections: store.Table<Text, Section> = store.Table(),
   pub wordings: store.Table<Text, Wording> = store.Table(),
 
-  // The owner of each of these rows is the parent's id. Exports read them through access.stet.
+  // The owner of each of these rows is a parent's id, which for a reading is whoever gave it.
+  // Exports read them through access.stet.
   pub parents: store.Table<Text, Private<Parent>> = store.Table(),
   pub children: store.Table<Text, Private<Child>> = store.Table(),
   pub readings: store.Table<Text, Private<Reading>, store.InMemory, ReadingIndexes> = store.Table(),
@@ -139,15 +159,25 @@ pub State is saved_state.Stored {
       tx.keeps_rule("only a supervisor changes a family", is_supervisor or same_families)
     proved require kept_families
 
-    same_parents = children.all_changes(before.children, (_, old_row, new_row) => {
-      earlier = old_row else return true
-      new_row is some(later) and inside(later).parent_id == inside(earlier).parent_id
+    made = Stamp { staff_id: tx.user_id, at: tx.now }
+    moves_are_traced = children.all_changes(before.children, (_, old_row, new_row) => {
+      later = inside(new_row else return false)
+      earlier = inside(old_row else return later.takeovers.is_empty())
+      (later.parent_id == earlier.parent_id and later.takeovers == earlier.takeovers)
+        or adds_takeover(after, earlier, later, made)
     })
 
-    kept_parents = tx.keeps_rule("a child stays on record, with the same parent", same_parents)
+    kept_parents =
+      tx.keeps_rule("a child and each change of parent stay on record", moves_are_traced)
     proved require kept_parents
 
-    made = Stamp { staff_id: tx.user_id, at: tx.now }
+    same_givers = readings.all_changes(before.readings, (_, old_row, new_row) => {
+      old_row is none or new_row?.owner == old_row?.owner
+    })
+
+    kept_givers = tx.keeps_rule("a reading stays under the parent who gave it", same_givers)
+    proved require kept_givers
+
     only_signed = corrections.all_changes(before.corrections, (_, old_row, new_row) => {
       old_row is none and new_row is some(added) and inside(added).made == made
     })
@@ -182,9 +212,10 @@ pub State is saved_state.Stored {
     kept_order = tx.keeps_rule("a new reading's id sorts after every saved one", in_order)
     proved require kept_order
 
-    // This reads every row, so it's proved and has no guard.
+    // These read every row, so they're proved and have no guard.
     if not tx.skips_proof {
       proved require if before.is_valid() { after.keeps_first_attempts(before) }
+      proved require if before.is_valid() { after.moves_end_every_yes(before) }
     }
   }
 
@@ -195,7 +226,10 @@ pub State is saved_state.Stored {
     one_is_live = is_proved or earlier_readings_are_over(after)
     checks.guard_rule("only a child's latest reading of a section is live", one_is_live)
     under_parents = is_proved or owners_are_parents(after)
-    checks.guard_rule("a reading's owner is its child's parent", under_parents)
+    checks.guard_rule(
+      "a live reading is the present parent's, and any other is a parent's",
+      under_parents,
+    )
     have_begun = is_proved or readings_have_begun(after)
     checks.guard_rule("a reading begins with a reply or a no", have_begun)
 
@@ -217,6 +251,20 @@ fn all_readings(before: State, after: State, rule: fn(Reading, Reading) -> Bool)
       rule(Reading { child_id: later.child_id, section_id: later.section_id }, later)
     }
   })
+}
+
+fn adds_takeover(after: State, earlier: Child, later: Child, made: Stamp) -> Bool {
+  count = earlier.takeovers.size
+  later.takeovers.size == count + 1
+    and later.takeovers[..count] == earlier.takeovers
+    and later.takeovers[count].made == made
+    and adult(after, earlier.parent_id) == later.takeovers[count].was
+    and adult(after, later.parent_id) == later.takeovers[count].became
+}
+
+fn adult(db: State, id: Text) -> Adult? {
+  parent = inside(try db.parents.get(id))
+  Adult { id, name: parent.name, home: parent.home }
 }
 
 fn parents_are_traced(before: State, after: State) -> Bool {

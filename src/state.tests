@@ -218,22 +218,65 @@ test "only a child's latest reading of a section is live" {
   expect broken_at_start(with_readings([live, other_section])) is none
 }
 
-test "a child stays on record, with the same parent" {
-  moved = Private("selvi", Child { name: "Kavin", parent_id: "kumari" })
-  expect not is_allowed("ann", :supervisor, db => db.children.put("kavin", moved))
-  expect not is_allowed("ann", :supervisor, db => db.children.remove("kavin"))
+const takeover = Takeover {
+  was: Adult { id: "selvi", name: "Selvi", home: "Line 4" },
+  became: Adult { id: "rani", name: "Rani", home: "Line 7" },
+  made: stamp("devi"),
+  order: "1",
 }
 
-test "a reading's owner is its child's parent" {
+fn give_to_rani(edit db: State, takeovers: [Takeover]) {
+  db.parents.put("rani", Private("rani", Parent {
+    name: "Rani",
+    home: "Line 7",
+    language: :sinhala,
+  }))
+
+  db.children.put("kavin", Private("rani", Child { name: "Kavin", parent_id: "rani", takeovers }))
+  put_reading(edit db, ended_by("devi", reading_with([attempt("ann", false)])))
+}
+
+test "a child and each change of parent stay on record" {
+  expect is_allowed("devi", :supervisor, db => give_to_rani(edit db, [takeover]))
+  expect not is_allowed("devi", :caregiver, db => give_to_rani(edit db, [takeover]))
+  expect not is_allowed("devi", :supervisor, db => give_to_rani(edit db, []))
+  expect not is_allowed("devi", :supervisor, db => db.children.remove("kavin"))
+  untrue = each(
+    Takeover { ..takeover, made: stamp("bo") },
+    Takeover { ..takeover, was: Adult { ..takeover.was, home: "Line 5" } },
+    Takeover { ..takeover, became: takeover.was },
+  )
+
+  expect not is_allowed("devi", :supervisor, db => give_to_rani(edit db, [untrue]))
+  var moved = sample_state()
+  give_to_rani(edit moved, [takeover])
+  expect not is_allowed_from(moved, "devi", :supervisor, db => give_to_rani(edit db, [untrue]))
+}
+
+test "a reading stays under the parent who gave it" {
+  expect not is_allowed("devi", :supervisor, db => {
+    give_to_rani(edit db, [takeover])
+    db.readings.put("1", Private("rani", reading_with([attempt("ann", false)])))
+  })
+}
+
+const under_parents = "a live reading is the present parent's, and any other is a parent's"
+
+test "a reading's owner is a parent that its child has had" {
   var db = sample_state()
   expect broken_at_start(db) is none
   (owner, child_id) = each(("kumari", "kavin"), ("kavin", "kavin"), ("selvi", "nobody"))
-  db.readings.put("1", Private(owner, Reading {
-    ..reading_with([attempt("ann", false)]),
-    child_id,
-  }))
+  asked = Reading { ..reading_with([attempt("ann", false)]), child_id }
+  db.readings.put("1", Private(owner, each(copy asked, ended_by("ann", asked))))
+  expect broken_at_start(db) == under_parents
+}
 
-  expect broken_at_start(db) == "a reading's owner is its child's parent"
+test "only the present parent's reading is live" {
+  var db = sample_state()
+  give_to_rani(edit db, [takeover])
+  expect owners_are_parents(db)
+  put_reading(edit db, reading_with([attempt("ann", false)]))
+  expect not owners_are_parents(db)
 }
 
 test "a reading begins with a reply or a no" {
