@@ -5,11 +5,13 @@ import server/private_rows { Private }
 import ./access
 import ./consent_form { Wording }
 import ./reading {
-  Answer, Attempt, Choice, Reading, Reply, Stage, Stamp, answer_changed, last_answered,
+  Answer, Attempt, Choice, Ending, Reading, Reply, Stage, Stamp, answer_changed, last_answered,
 }
 import ./record_rules
 import ./state { State }
 
+// Here and in `record_no`, `parent_id` is the parent that the screen showed. A page that was opened
+// before parents could change sends none, and only ever shows a child's first parent.
 export mutation record_reply(
   user: User,
   edit db: State,
@@ -17,7 +19,14 @@ export mutation record_reply(
   child_id: Text,
   wording_id: Text,
   reply: Reply,
+  parent_id: Text? = none,
 ) {
+  // A reply is taken only from the present parent.
+  claim if succeeds {
+    (old db).saved_child(child_id) is some(enrolled)
+      and enrolled.parent_id == (parent_id else enrolled.first_parent_id())
+  }
+
   // The reply is saved, whether it's right or wrong, on the child's latest reading of the section.
   claim if succeeds {
     may_be_read(old db, child_id, wording_id) and any saved_id: Text {
@@ -30,6 +39,11 @@ export mutation record_reply(
     }
   }
 
+  child = access.child(db, user, child_id)
+  if (parent_id else child.first_parent_id()) != child.parent_id {
+    fail calls.invalid("Someone else now answers for this child.")
+  }
+
   wording = wording_to_read(db, user, child_id, wording_id)
   if reply is :listed(text) and not wording.script.replies().has(text) {
     fail calls.invalid("That isn't one of this question's replies.")
@@ -37,18 +51,18 @@ export mutation record_reply(
 
   section_id = wording.section_id
   history = access.readings(db, user, child_id, section_id)
-  var id: Text? = none, reading = Reading { child_id, section_id }
+  var place = Place.begun_by(child.parent_id), reading = Reading { child_id, section_id }
   if history.last() is some((latest_id, latest)) {
     if latest.stage() is :waiting(:yes) | :witnessed(:yes) {
       fail calls.invalid("The parent's yes has already been recorded.")
     }
 
-    if latest.is_open() { (id, reading) = (latest_id, copy latest) }
+    if latest.is_open() { (place, reading) = (:saved(latest_id), copy latest) }
   }
 
   is_correct = reply == :listed(wording.script.right_reply)
   reading.add_attempt(Attempt { asked: stamp(tx), wording_id, reply, is_correct })
-  _ = save(edit db, edit tx, user, id, reading)
+  _ = save(edit db, edit tx, place, reading)
 }
 
 export mutation record_yes(user: User, edit db: State, edit tx: Tx, id: Text) {
@@ -73,7 +87,7 @@ export mutation record_yes(user: User, edit db: State, edit tx: Tx, id: Text) {
   // The question that they got right has to be the one that the section still asks.
   correct = reading.attempts[reading.attempts.size - 1]
   _ = wording_to_read(db, user, reading.child_id, correct.wording_id)
-  _ = save(edit db, edit tx, user, id, reading)
+  _ = save(edit db, edit tx, :saved(id), reading)
 }
 
 // This takes no reading's id and no `Seen`, so a screen that's out of date can't get a no refused.
@@ -83,18 +97,32 @@ export mutation record_no(
   edit tx: Tx,
   child_id: Text,
   section_id: Text,
+  parent_id: Text? = none,
 ) {
-  claim succeeds == ((old db).children.has(child_id) and (old db).sections.has(section_id))
+  spec said_by = parent_id else ((old db).saved_child(child_id)?.first_parent_id() else "")
+  claim succeeds
+    == ((old db).saved_child(child_id)?.has_had(said_by) == true
+      and (old db).sections.has(section_id))
 
-  // The no is saved on the child's latest reading of this section, after any that it had.
-  // Nothing else in any reading changes.
+  // The no is saved as that parent's, on the child's latest reading of this section, after any that
+  // it had. Nothing else in any reading changes, except that another parent's is ended.
   claim if succeeds {
     any saved_id: Text {
       earlier = (old db).saved(saved_id) else Reading { child_id, section_id }
       db.is_latest(saved_id, child_id, section_id)
+        and db.giver(saved_id) == said_by
         and db.saved(saved_id) is some(refused)
         and adds_no(earlier, refused, stamp(old tx))
-        and db.readings.differs_only_at((old db).readings, saved_id)
+        and every other: Text {
+          other == saved_id
+            or db.saved(other) == (old db).saved(other)
+            or ((old db).saved_for(other, child_id, section_id) is some(overtaken)
+              and (old db).giver(other) != said_by
+              and db.saved(other) == Reading {
+                ..overtaken,
+                ended: Ending { cause: :other_parents_no, made: stamp(old tx) },
+              })
+        }
     }
   }
 
@@ -113,14 +141,23 @@ export mutation record_no(
   }
 
   tx.allow_when_full()
-  _ = (access.child(db, user, child_id), access.section(db, section_id))
+  (child, _) = (access.child(db, user, child_id), access.section(db, section_id))
+  giver_id = parent_id else child.first_parent_id()
+  if not child.has_had(giver_id) { fail calls.not_found("There's no such parent.") }
+
   history = access.readings(db, user, child_id, section_id)
-  var id: Text? = none, reading = Reading { child_id, section_id }
-  if history.last() is some((latest_id, latest)) { (id, reading) = (latest_id, copy latest) }
+  var place = Place.begun_by(giver_id), reading = Reading { child_id, section_id }
+  if history.last() is some((latest_id, latest)) {
+    if db.giver_of(latest_id) == giver_id {
+      (place, reading) = (:saved(latest_id), copy latest)
+    } else if not latest.is_over() {
+      ended = Ending { cause: :other_parents_no, made: stamp(tx) }
+      _ = save(edit db, edit tx, :saved(latest_id), Reading { ..latest, ended })
+    }
+  }
 
   reading.say_no(stamp(tx))
-  prove reading.child_id == child_id  // so `save` will find the child
-  refused_id = save(edit db, edit tx, user, id, reading)
+  refused_id = save(edit db, edit tx, place, reading)
   prove db.is_latest(refused_id, child_id, section_id)
 }
 
@@ -132,14 +169,14 @@ export mutation witness(user: User, edit db: State, edit tx: Tx, id: Text, heard
   spec unwitnessed = reading
   reading.witness(heard, stamp(tx))
   prove record_rules.only_adds(unwitnessed, reading, tx.user_id)  // This steadies the rules' proof.
-  _ = save(edit db, edit tx, user, id, reading)
+  _ = save(edit db, edit tx, :saved(id), reading)
 }
 
 export mutation set_aside(user: User, edit db: State, edit tx: Tx, id: Text, seen: Seen<Stage>) {
   var reading = access.reading(db, user, id)
   seen.check_unchanged(reading.stage())
   reading.put_aside(stamp(tx))
-  _ = save(edit db, edit tx, user, id, reading)
+  _ = save(edit db, edit tx, :saved(id), reading)
 }
 
 // For a witness who didn't hear the yes. It sets aside no reading that's at any other stage.
@@ -183,14 +220,20 @@ fn wording_to_read(db: State, user: User, child_id: Str, wording_id: Str) -> Wor
 
 fn stamp(tx: Tx) -> Stamp { Stamp { staff_id: tx.user_id, at: tx.now } }
 
-// A reading that has no id yet is added. Returns its id.
-fn save(edit db: State, edit tx: Tx, user: User, id: Text?, reading: Reading) -> Text {
-  proved require if db.only_latest_is_live() { revives_nothing(db, id, reading) }
+// A reading to save over, or the parent who is beginning one.
+type Place = saved(id: Text) | begun_by(parent_id: Text)
+
+// Returns the reading's id.
+fn save(edit db: State, edit tx: Tx, place: Place, reading: Reading) -> Text {
+  proved require if db.only_latest_is_live() { revives_nothing(db, place, reading) }
   claim if (old db).only_latest_is_live() { db.only_latest_is_live() }
 
-  row = Private(access.child(db, user, reading.child_id).parent_id, reading)
-  saved_id = id else new_reading_id(db, edit tx)
-  db.readings.put(saved_id, row)
+  (saved_id, giver_id) = match place {
+    :saved(id) => (copy id, db.giver_of(id))
+    :begun_by(parent_id) => (new_reading_id(db, edit tx), copy parent_id)
+  }
+
+  db.readings.put(saved_id, Private(giver_id, reading))
   prove db.saved(saved_id) == reading
   prove every other: Text {
     other == saved_id or db.saved(other) == (old db).saved(other)
@@ -200,8 +243,8 @@ fn save(edit db: State, edit tx: Tx, user: User, id: Text?, reading: Reading) ->
 }
 
 // A reading that's over stays so, and a new one begins only when all the others are over.
-spec fn revives_nothing(db: State, id: Text?, reading: Reading) -> Bool {
-  if id is some(saved_id) {
+spec fn revives_nothing(db: State, place: Place, reading: Reading) -> Bool {
+  if place is :saved(saved_id) {
     db.saved_for(saved_id, reading.child_id, reading.section_id) is some(earlier)
       and (reading.is_over() or not earlier.is_over())
   } else {

@@ -4,7 +4,7 @@ import tasks
 import server/scenarios { anonymous, kill, start, wait }
 import ./account { signed_in, signed_in_as_witness, supervisor }
 import ./creche { Creche, Item, open_creche, right, wrong }
-import ./families { new_sibling }
+import ./families { new_child, new_sibling }
 import ./main { play }
 import ./register
 import ./sections { new_section, rewrite_tamil }
@@ -57,6 +57,18 @@ test "a no is accepted at every stage" {
   })
 }
 
+test "nothing is taken from someone who has never answered for the child" {
+  play(() => {
+    Creche { ann, photos, .. } = open_creche()
+    neighbour = Item { ..photos, child_id: new_child(ann, "Nimal", "Kumari") }.parent_id(ann)
+    wording_id = photos.sitting(ann).tamil.wording_id
+    replying = Server.consent.record_reply(photos.child_id, wording_id, right, neighbour)
+    expect ann.send(replying) fails e and e.message.contains("Someone else now answers")
+    expect photos.say_no_as(ann, neighbour) fails e and e.kind is :not_found
+    expect photos.sitting(ann).progress is none
+  })
+}
+
 test "once a section is retired or a child has left, only a no is taken" {
   play(() => {
     Creche { office, ann, photos, .. } = open_creche()
@@ -101,7 +113,7 @@ test "a sign-in for witnessing confirms and disputes, and records no reply or an
     expect witness.send(Server.consent.record_reply(photos.child_id, wording_id, right)) fails e
       and e.kind is :forbidden
     expect witness.send(Server.consent.record_yes(id)) fails e and e.kind is :forbidden
-    expect photos.say_no(witness) fails e and e.kind is :forbidden
+    expect photos.say_no_as(witness, photos.parent_id(ann)) fails e and e.kind is :forbidden
     expect witness.send(Server.consent.dispute(id)) fails e and e.code == "changed_elsewhere"
 
     photos.say_yes(ann)

@@ -7,6 +7,7 @@ import ./consent
 import ./families { new_child }
 import ./prompts { Progress, Sitting }
 import ./reading { Choice, Reply }
+import ./records
 import ./sections { new_section }
 
 pub const right: Reply = :listed("The parent")
@@ -45,6 +46,10 @@ pub fn Item.sitting(self, staff: TestClient) -> Sitting {
   staff.send(Server.prompts.sitting(@child_id, @section_id))
 }
 
+pub fn Item.parent_id(self, staff: TestClient) -> Text {
+  staff.send(Server.records.of_child(@child_id)).parent_id
+}
+
 pub fn Item.progress(self, staff: TestClient) -> Progress {
   @sitting(staff).progress else panic("it hasn't been read")
 }
@@ -52,15 +57,17 @@ pub fn Item.progress(self, staff: TestClient) -> Progress {
 pub fn Item.reply(self, staff: TestClient, reply: Reply, spoken: Language = :tamil) {
   Sitting { tamil, sinhala, .. } = @sitting(staff)
   wording_id = if spoken is :tamil { tamil.wording_id } else { sinhala.wording_id }
-  staff.send(Server.consent.record_reply(@child_id, wording_id, reply))
+  staff.send(Server.consent.record_reply(@child_id, wording_id, reply, @parent_id(staff)))
 }
 
 pub fn Item.say_yes(self, staff: TestClient) {
   staff.send(Server.consent.record_yes(@progress(staff).reading_id))
 }
 
-pub fn Item.say_no(self, staff: TestClient) {
-  staff.send(Server.consent.record_no(@child_id, @section_id))
+pub fn Item.say_no(self, staff: TestClient) { @say_no_as(staff, @parent_id(staff)) }
+
+pub fn Item.say_no_as(self, staff: TestClient, parent_id: Text) {
+  staff.send(Server.consent.record_no(@child_id, @section_id, parent_id))
 }
 
 pub fn Item.witness(self, staff: TestClient, heard: Choice) {

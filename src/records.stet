@@ -33,7 +33,7 @@ pub type Detail = child_name | parent_name | home
 
 pub data Change { detail: Detail, was: Text, became: Text, staff_name: Text, at: Moment }
 
-pub data ChildForm { family: Family, has_left: Bool, changes: List<Change>, entries: List<Entry> }
+pub data ChildForm { family: Family, parent_id: Text, has_left: Bool, changes: List<Change>, entries: List<Entry> }
 
 export query of_child(user: User, db: State, id: Text) -> ChildForm {
   claim if succeeds and db.is_valid() {
@@ -63,6 +63,7 @@ export query of_child(user: User, db: State, id: Text) -> ChildForm {
 
   ChildForm {
     family: Family { child_name: child.name, parent },
+    parent_id: child.parent_id,
     has_left: child.has_left,
     changes: changes_for(db, user, id, child.parent_id),
     entries,

@@ -37,6 +37,8 @@ pub fn Child.has_had(self, parent_id: Str) -> Bool {
   parent_id == @parent_id or @takeovers.any(it => it.was.id == parent_id)
 }
 
+pub fn Child.first_parent_id(self) -> Text { @takeovers.first()?.was.id else @parent_id }
+
 // The words that say whose form it is.
 pub data Names { child: Name, parent: Name, home: Name }
 
@@ -71,6 +73,11 @@ pub State is store.Tables
 
 pub fn State.wording(self, id: Str) -> Wording {
   @wordings.get(id) else panic("a wording is never removed")
+}
+
+// The id of the parent whose reading it is.
+pub fn State.giver_of(self, reading_id: Str) -> Text {
+  @readings.get(reading_id)?.owner else panic("a reading is never removed")
 }
 
 pub fn State.sections_in_order(self) -> List<(Text, Section)> {

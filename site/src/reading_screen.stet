@@ -49,7 +49,7 @@ view ReadingScreen(
         <Outcome stage={@stage}>
           <NextLink child_id={child_id} entries={@in_use} current={section_id}/>
           if has_yes {
-            <WithdrawButton child_id={child_id} section_id={section_id}/>
+            <WithdrawButton child_id={child_id} parent_id={@child.parent_id} section_id={section_id}/>
           } else {
             <button on.click={@is_reading_again = true}>{translate("Read it again")}</button>
           }
@@ -57,6 +57,7 @@ view ReadingScreen(
       } else {
         <ReadingSteps
           child_id={child_id}
+          parent_id={@child.parent_id}
           section_id={section_id}
           sitting={@sitting}
           usual={@child.family.parent.language}
@@ -117,7 +118,7 @@ view NextLink(child_id: Str, entries: [Entry], current: Str) {
   }
 }
 
-view WithdrawButton(child_id: Str, section_id: Str) {
+view WithdrawButton(child_id: Str, parent_id: Str, section_id: Str) {
   <button
     on.click={
       detail = translate("This takes back their yes at once.")
@@ -126,7 +127,7 @@ view WithdrawButton(child_id: Str, section_id: Str) {
         detail,
         translate("Record a no"),
       ) {
-        await Server.consent.record_no(child_id, section_id)
+        await Server.consent.record_no(child_id, section_id, parent_id)
       }
     }
   >

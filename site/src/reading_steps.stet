@@ -11,6 +11,7 @@ import ./words { language_name }
 // `usual` is the parent's own language, which the caregiver may switch from.
 pub view ReadingSteps(
   child_id: Str,
+  parent_id: Str,
   section_id: Str,
   sitting: Sitting,
   usual: Language,
@@ -54,7 +55,7 @@ pub view ReadingSteps(
       </p>
     } else {
       last_reply = sitting.progress.map(it => "{it.reading_id} {it.attempt_count}") else ""
-      <ReplyForm child_id={child_id} prompt={@prompt} key="{@prompt.wording_id} {last_reply}"/>
+      <ReplyForm child_id={child_id} parent_id={parent_id} prompt={@prompt} key="{@prompt.wording_id} {last_reply}"/>
     }
   </Step>
   <Step number={3} title={translate("Ask for their answer")}>
@@ -72,7 +73,7 @@ pub view ReadingSteps(
       </button>
       <button
         on.click={
-          await Server.consent.record_no(child_id, section_id)
+          await Server.consent.record_no(child_id, section_id, parent_id)
           await on.answer()
         }
       >
