@@ -140,7 +140,7 @@ fn set_up_staff(name: Str) -> Customer {
     staff_only: [
       "/_calls/people/*", "/_calls/sections/*",
       "/_calls/understanding/*", "/_calls/families/correct",
-      "/_calls/families/set_left",
+      "/_calls/families/set_left", "/_calls/takeovers/*",
     ],
     refused: [
       (signed_out, needs_an_account),

@@ -26,8 +26,7 @@ pub data Family { child_name: Name, parent: ParentDetails }
 
 // Adds a child whose parent is new to the crèche, and returns the child's id.
 export mutation enrol(user: User, edit db: State, edit tx: Tx, family: Family) -> Text {
-  parent_id = tx.new_id()
-  db.parents.insert(parent_id, parent_row(db, user, parent_id, family.parent))
+  parent_id = add_parent(edit db, edit tx, user, family.parent)
   add_child(edit db, edit tx, user, Child { name: family.child_name, parent_id })
 }
 
@@ -40,6 +39,12 @@ export mutation enrol_sibling(
 ) -> Text {
   _ = access.parent(db, user, parent_id)
   add_child(edit db, edit tx, user, Child { name: child_name, parent_id })
+}
+
+pub fn add_parent(edit db: State, edit tx: Tx, user: User, details: ParentDetails) -> Text {
+  id = tx.new_id()
+  db.parents.insert(id, parent_row(db, user, id, details))
+  id
 }
 
 fn add_child(edit db: State, edit tx: Tx, user: User, child: Child) -> Text {
@@ -93,7 +98,7 @@ fn parent_row(db: State, user: User, id: Str, details: ParentDetails) -> Private
 }
 
 // A child who was listed twice could have a yes on one form and a no on the other.
-fn child_row(db: State, user: User, id: Str, child: Child) -> Private<Child> {
+pub fn child_row(db: State, user: User, id: Str, child: Child) -> Private<Child> {
   is_listed = access.children(db, user).any(((other_id, other)) => {
     other_id != id and other.parent_id == child.parent_id and is_same(other.name, child.name)
   })

@@ -15,6 +15,7 @@ import ./register
 import ./reset
 import ./sections
 import ./state { database }
+import ./takeovers
 import ./understanding
 import ./witnessing
 
@@ -35,6 +36,7 @@ pub fn add(edit router: backend.Router) {
   register.add_routes(edit router)
   reset.add_routes(edit router)
   sections.add_routes(edit router)
+  takeovers.add_routes(edit router)
   understanding.add_routes(edit router)
   witnessing.add_routes(edit router)
   backend.add_sign_out(edit router, database)

@@ -271,5 +271,6 @@
   "site/src/witness_screen.Say.witness_only: {name} is signed in here, for witnessing alone.": "{name} මෙතැන පිවිසී සිටින්නේ සාක්ෂි දැරීමට පමණි.",
   "text: Your changes couldn't be saved on this device.": "ඔබේ වෙනස්කම් මෙම උපාංගයේ සුරැකීමට නොහැකි විය.",
   "text: This reading has ended. Read the section again.": "මෙම කියවීම අවසන් වී ඇත. කොටස නැවත කියවන්න.",
-  "text: Someone else now answers for this child.": "දැන් මෙම දරුවා වෙනුවෙන් පිළිතුරු දෙන්නේ වෙනත් කෙනෙක්."
+  "text: Someone else now answers for this child.": "දැන් මෙම දරුවා වෙනුවෙන් පිළිතුරු දෙන්නේ වෙනත් කෙනෙක්.",
+  "text: That parent already answers for this child.": "ඔවුන් දැනටමත් මෙම දරුවා වෙනුවෙන් පිළිතුරු දෙනවා."
 }

@@ -271,5 +271,6 @@
   "site/src/witness_screen.Say.witness_only: {name} is signed in here, for witnessing alone.": "{name} இங்கே சாட்சியாக மட்டும் உள்நுழைந்துள்ளார்.",
   "text: Your changes couldn't be saved on this device.": "உங்கள் மாற்றங்களை இந்தச் சாதனத்தில் சேமிக்க முடியவில்லை.",
   "text: This reading has ended. Read the section again.": "இந்த வாசிப்பு முடிவடைந்துவிட்டது. பகுதியை மீண்டும் வாசியுங்கள்.",
-  "text: Someone else now answers for this child.": "இப்போது இந்தப் பிள்ளைக்காக வேறொருவர் பதிலளிக்கிறார்."
+  "text: Someone else now answers for this child.": "இப்போது இந்தப் பிள்ளைக்காக வேறொருவர் பதிலளிக்கிறார்.",
+  "text: That parent already answers for this child.": "அவர் ஏற்கெனவே இந்தப் பிள்ளைக்காகப் பதிலளிக்கிறார்."
 }

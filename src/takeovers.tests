@@ -1,0 +1,192 @@
+import sim
+import tasks
+import server/scenarios { TestClient }
+import ./consent
+import ./creche { Creche, Item, open_creche, right }
+import ./families { Family, new_sibling }
+import ./main { play }
+import ./reading { Stage }
+import ./records
+import ./sections { new_section }
+import ./witnessing
+
+with scenarios
+
+pub const rani = ParentDetails { name: "Rani", home: "Line 7", language: :sinhala }
+
+// Selvi answers for Kavin, whose sections are `photos` and `walks`, and for Mala.
+pub data Estate {
+  office: TestClient,
+  ann: TestClient,
+  bo: TestClient,
+  selvi: Text,
+  photos: Item,
+  walks: Item,
+  malas_photos: Item,
+}
+
+pub fn open_estate() -> Estate {
+  Creche { office, ann, bo, photos } = open_creche()
+  walks = Item { ..photos, section_id: new_section(office, "Walks") }
+  malas_photos = Item { ..photos, child_id: new_sibling(ann, "Mala", "Selvi") }
+  Estate { office, ann, bo, selvi: photos.parent_id(ann), photos, walks, malas_photos }
+}
+
+fn seen_by(office: TestClient, items: [Item]) -> Seen<Household> {
+  var shown = office.send(Server.takeovers.household(items[0].child_id))
+  shown.children.retain(child => items.any(it => it.child_id == child.id))
+  Seen.of(shown)
+}
+
+// Moves the children whose sections these are.
+pub fn move(office: TestClient, items: [Item], successor: Successor) {
+  office.send(Server.takeovers.change_parent(seen_by(office, items), successor))
+}
+
+// Ann records a correct reply and a yes, and Bo witnesses it.
+pub fn Estate.agree(self, item: Item) {
+  item.agree(@ann)
+  item.witness(@bo, :yes)
+}
+
+fn stages(staff: TestClient, item: Item) -> List<Stage> {
+  staff.send(Server.records.of_child(item.child_id)).entries.map(it => it.standing.stage)
+}
+
+test "a move ends a child's yeses for good, keeps their nos, and leaves their sister alone" {
+  play(() => {
+    estate = open_estate()
+    Estate { office, ann, bo, selvi, photos, walks, malas_photos } = copy estate
+    for item in [copy photos, copy malas_photos] { estate.agree(item) }
+    walks.say_no(ann)
+    sisters_form = ann.send(Server.records.of_child(malas_photos.child_id))
+    move(office, [copy photos], :unlisted(rani))
+    if each(false, true) { move(office, [copy photos], :listed(selvi)) }
+    expect stages(ann, photos) == [:unread, :waiting(:no)]
+    expect ann.send(Server.records.of_child(malas_photos.child_id)) == sisters_form
+
+    walks.witness(bo, :no)
+    estate.agree(photos)
+    expect stages(ann, photos) == [:witnessed(:yes), :witnessed(:no)]
+  })
+}
+
+test "a no that a yes had ended doesn't come back, and one that stood is offered again" {
+  play(() => {
+    estate = open_estate()
+    Estate { office, ann, bo, selvi, photos, walks, .. } = copy estate
+    photos.say_no(ann)
+    estate.agree(photos)
+    walks.say_no(ann)
+    walks.agree(ann)
+    move(office, [copy photos], :unlisted(rani))
+    move(office, [copy photos], :listed(selvi))
+    if each(false, true) { photos.set_aside(ann) }
+
+    form = ann.send(Server.records.of_child(photos.child_id))
+    expect form.entries.map(it => (it.standing.stage, it.standing.is_yes_waiting))
+      == [(:unread, false), (:waiting(:no), false)]
+    offered = bo.send(Server.witnessing.waiting()).flat_map(it => it.answers)
+    expect offered.map(it => (it.heading.name, it.choice)) == [("Walks", :no)]
+  })
+}
+
+test "a move that's refused changes nothing" {
+  play(() => {
+    estate = open_estate()
+    Estate { office, ann, selvi, photos, malas_photos, .. } = copy estate
+    namesake = ann.send(Server.families.enrol(Family { child_name: "Mala", parent: rani }))
+    listed: Successor = :listed(Item { ..photos, child_id: namesake }.parent_id(ann))
+    (kavin, both) = ([copy photos], [copy photos, malas_photos])
+    for item in both { estate.agree(item) }
+    forms = both.map(it => ann.send(Server.records.of_child(it.child_id)))
+
+    expect move(office, both, listed) fails e and e.message.contains("already has a child")
+    expect move(office, kavin, :listed(selvi)) fails e and e.message.contains("already answers")
+    again = ParentDetails { ..rani, name: " rani ", home: "line 7" }
+    expect move(office, kavin, :unlisted(again)) fails e and e.message.contains("already listed")
+    expect move(office, kavin, :listed("nobody")) fails e and e.kind is :not_found
+    expect ann.send(Server.takeovers.change_parent(seen_by(office, kavin), listed)) fails e
+      and e.kind is :forbidden
+    expect both.map(it => ann.send(Server.records.of_child(it.child_id))) == forms
+
+    move(office, kavin, listed)
+    expect ann.send(Server.register.everyone()).children.map(it => it.parent.name)
+      == ["Rani", "Selvi", "Rani"]
+  })
+}
+
+type Mismatch = new_permission | moved_already | listed_twice | nobody
+
+test "a move is refused unless it's of children as the supervisor saw them" {
+  play(() => {
+    estate = open_estate()
+    Estate { office, ann, photos, malas_photos, .. } = copy estate
+    var shown = seen_by(office, [copy photos, copy malas_photos]).value
+    match each(Mismatch.all) {
+      :new_permission => estate.agree(malas_photos)
+      :moved_already =>
+        move(office, [malas_photos], :unlisted(ParentDetails { ..rani, name: "Raju" }))
+      :listed_twice => shown.children.push(copy shown.children[0])
+      :nobody => shown.children.clear()
+    }
+
+    expect office.send(Server.takeovers.change_parent(Seen.of(shown), :unlisted(rani))) fails e
+      and e.code == if shown.children.is_empty() { none } else { "changed_elsewhere" }
+    expect photos.parent_id(ann) == estate.selvi
+    expect not ann.send(Server.families.parents()).any(it => it.details == rani)
+  })
+}
+
+test "a screen that shows the earlier parent records only a no, even if it names nobody" {
+  play(() => {
+    Estate { office, ann, selvi, photos, .. } = open_estate()
+    photos.reply(ann, right)
+    (wording_id, id) = (photos.sitting(ann).tamil.wording_id, photos.progress(ann).reading_id)
+    move(office, [copy photos], :unlisted(rani))
+    form = ann.send(Server.records.of_child(photos.child_id))
+
+    shown: Text? = each(some(copy selvi), none)
+    expect ann.send(Server.consent.record_yes(id)) fails e and e.message.contains("has ended")
+    expect ann.send(Server.consent.record_reply(photos.child_id, wording_id, right, shown)) fails e
+      and e.message.contains("Someone else now answers")
+    expect ann.send(Server.records.of_child(photos.child_id)) == form
+
+    // Selvi's no joins her own reading, and Rani's begins another.
+    ann.send(Server.consent.record_no(photos.child_id, photos.section_id, shown))
+    expect photos.progress(ann).reading_id == id and photos.progress(ann).stage == :waiting(:no)
+    photos.say_no(ann)
+    expect photos.progress(ann).reading_id != id
+  })
+}
+
+test "both children move once, through crashes and lost replies" {
+  play(() => {
+    estate = open_estate()
+    Estate { office, ann, photos, malas_photos, .. } = copy estate
+    both = [photos, malas_photos]
+    for item in both { estate.agree(item) }
+    moving = Server.takeovers.change_parent(seen_by(office, both), :unlisted(rani))
+    same_call = office.with_header("idempotency-key", "move")
+    _ = simulate(() => same_call.post_call(moving))
+    [kavin, mala] = ann.send(Server.register.everyone()).children else never
+    expect kavin.parent == mala.parent and kavin.standings == mala.standings
+    expect (kavin.parent == rani) == (kavin.standings[0].stage == :unread)
+
+    same_call.send(moving)
+    expect ann.send(Server.register.everyone()).children.all(it => it.parent == rani)
+  })
+}
+
+test "of two moves of a child at once, just one is made" (_seed: sim.Seed) {
+  play(() => {
+    Estate { office, ann, photos, .. } = open_estate()
+    (seen, adults) = (seen_by(office, [photos]), [rani, ParentDetails { ..rani, name: "Raju" }])
+    replies = simulate(only: [], () => tasks.map_index(2, i => {
+      office.post_call(Server.takeovers.change_parent(seen, :unlisted(adults[i])))
+    }))
+
+    expect replies.count(reply => reply.status() == 200) == 1
+    expect ann.send(Server.families.parents()).size == 2
+  })
+}
