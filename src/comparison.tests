@@ -5,12 +5,13 @@ import sim
 import server/scenarios { TestClient }
 import ./consent
 import ./creche { Creche, Item, Stop, open_creche, restart_with_clock_set_back, right, wrong }
-import ./families { new_sibling }
+import ./families { ListedParent, new_child, new_sibling }
 import ./main { play }
-import ./plain_creche { Call, PlainCreche, View }
+import ./plain_creche { Call, PlainCreche, Preview, View }
 import ./reading { Stage }
 import ./register
-import ./sections { script }
+import ./sections { Heading, script }
+import ./takeovers { Household, Permission, Sibling }
 import ./understanding
 import ./witnessing
 
@@ -21,6 +22,7 @@ pub type Comparison {
   pub model: PlainCreche = PlainCreche {},
   staff: List<TestClient>,
   items: List<Item>,
+  parents: List<ListedParent>,
   reading_ids: List<List<Text>> = [[], []],
   wording_ids: Map<Int, Text> = Map(),
 }
@@ -28,7 +30,9 @@ pub type Comparison {
 pub fn Comparison.new() -> Comparison {
   Creche { office, ann, bo, photos } = open_creche()
   sister = Item { ..photos, child_id: new_sibling(ann, "Nila", "Selvi") }
-  var both = Comparison { staff: [ann, bo, office], items: [photos, sister] }
+  _ = new_child(ann, "Nimal", "Rani")  // so that she's listed
+  parents = ann.send(Server.families.parents())
+  var both = Comparison { staff: [ann, bo, office], items: [photos, sister], parents }
   both.learn_ids(0)
   both
 }
@@ -47,13 +51,16 @@ pub fn Comparison.learn_ids(edit self, child: Int) {
 pub fn Comparison.send(self, call: Call) -> Bool {
   (staff, ids) = (@staff[Int(call.staff)], @reading_ids[call.child])
   Item { child_id, section_id } = @items[call.child]
+  parent_id = @parents[call.parent].id
   reply = match call.act {
     :reply(version, is_right) => {
       given = if is_right { right } else { wrong }
-      staff.post_call(Server.consent.record_reply(child_id, @wording_ids[version], given))
+      staff.post_call(
+        Server.consent.record_reply(child_id, @wording_ids[version], given, parent_id)
+      )
     }
     :yes(at) => staff.post_call(Server.consent.record_yes(ids[at]))
-    :no => staff.post_call(Server.consent.record_no(child_id, section_id))
+    :no => staff.post_call(Server.consent.record_no(child_id, section_id, parent_id))
     :witness(at, heard) => staff.post_call(Server.consent.witness(ids[at], heard))
     :set_aside(at, seen) => staff.post_call(Server.consent.set_aside(ids[at], Seen.of(seen)))
     :rewrite(version) => {
@@ -62,10 +69,35 @@ pub fn Comparison.send(self, call: Call) -> Bool {
     }
     :set_retired(is_retired) => staff.post_call(Server.sections.set_retired(section_id, is_retired))
     :set_left(has_left) => staff.post_call(Server.families.set_left(child_id, has_left))
+    :move(moving) => {
+      seen = Seen.of(@household(call.parent, moving))
+      staff.post_call(Server.takeovers.change_parent(seen, :listed(@parents[1 - call.parent].id)))
+    }
   }
 
-  expect reply.status() is 200 | 400 | 403 | 409
+  is_strangers_no = call.act is :no and not @model.children[call.child].parents.has(call.parent)
+  expect if is_strangers_no {
+    reply.status() == 404
+  } else {
+    reply.status() is 200 | 400 | 403 | 409
+  }
+
   reply.status() == 200
+}
+
+fn Comparison.household(self, parent: Int, moving: [Preview]) -> Household {
+  children = moving.map(seen => Sibling {
+    id: @items[seen.child].child_id,
+    name: ["Kavin", "Nila"][seen.child],
+    has_left: seen.has_left,
+    permissions: [seen.permission].filter_map(it => it).map(((version, is_retired)) => Permission {
+      section_id: @items[0].section_id,
+      heading: Heading { name: "Photos", tamil: title(version), sinhala: "Sinhala Photos" },
+      is_retired,
+    }),
+  })
+
+  Household { parent: @parents[parent], children }
 }
 
 fn title(version: Int) -> Text {
@@ -75,7 +107,8 @@ fn title(version: Int) -> Text {
 pub fn Comparison.server_view(self) -> View {
   rated = @staff[2].send(Server.understanding.overview()).first_where(it => it.language is :tamil)
   View {
-    standings: @staff[0].send(Server.register.everyone()).children.flat_map(it => it.standings),
+    standings: @staff[0].send(Server.register.everyone()).children[..2]
+      .flat_map(it => it.standings),
     to_witness: @staff.map(staff => staff.send(Server.witnessing.count_for_me())),
     rate: rated.map(it => (Int(it.rate.misunderstood), Int(it.rate.parents))),
   }
@@ -106,6 +139,19 @@ pub fn next_step(model: PlainCreche, child: Int, edit rng: random.Rng) -> Call {
   choices[rng.below(choices.size)]
 }
 
+// Tries some calls that should be refused, and then makes this one.
+fn Comparison.take_step(edit self, step: Call, edit rng: random.Rng) {
+  var refused = @model.calls(step.child).filter(call => {
+    var tried = copy @model
+    not tried.accept(call)
+  })
+
+  rng.shuffle(edit refused)
+  for call in refused[..min(4, refused.size)] { @make(call) }
+  @make(step)
+  expect @server_view() == @model.view()
+}
+
 test "the server takes and refuses what the model does, and shows the same" (seed: sim.Seed) {
   set_time_limit(5m)
   play(() => {
@@ -113,17 +159,50 @@ test "the server takes and refuses what the model does, and shows the same" (see
     for step in 0..16 {
       if step == 8 { restart_with_clock_set_back(Stop.all[seed % 3]) }
       child = if rng.below(4) == 0 { 1 } else { 0 }
-      var refused = both.model.calls(child).filter(call => {
-        var tried = copy both.model
-        not tried.accept(call)
-      })
-
-      rng.shuffle(edit refused)
-      for call in refused[..min(4, refused.size)] { both.make(call) }
-      both.make(next_step(both.model, child, edit rng))
-      expect both.server_view() == both.model.view()
+      both.take_step(next_step(both.model, child, edit rng), edit rng)
     }
   })
+}
+
+// A move is only one call among many, so these runs put one at every sixth step, and then have the
+// earlier parent say no more often.
+fn step_with_moves(model: PlainCreche, step: Int, edit rng: random.Rng) -> Call {
+  possible = model.calls(0)
+  if step % 6 == 4 {
+    return possible.first_where(call => call.act is :move(_)) else never
+  }
+
+  if step < 7 or rng.below(4) > 0 { return next_step(model, 0, edit rng) }
+  possible.last_where(call => call.act is :no) else never
+}
+
+test "it does so too when a child's parent keeps changing" (seed: sim.Seed) {
+  set_time_limit(5m)
+  play(() => {
+    var both = Comparison(), rng = random.new(seed)
+    for step in 0..13 {
+      both.take_step(step_with_moves(both.model, step, edit rng), edit rng)
+    }
+  })
+}
+
+test "those runs have a move, and the other parent's no, come at every stage" {
+  var reached = List<(Bool, Stage)>()
+  for seed in 0..128 {
+    var model = PlainCreche {}, rng = random.new(u8(seed))
+    for step in 0..13 {
+      call = step_with_moves(model, step, edit rng)
+      if model.children[0].readings.last() is some(latest) {
+        met = (call.act is :move(_), latest.stage)
+        is_ending = met.0 or (call.act is :no and call.parent != latest.parent)
+        if is_ending and not reached.has(met) { reached.push(met) }
+      }
+
+      _ = model.accept(call)
+    }
+  }
+
+  expect reached.size == 2 * 7
 }
 
 test "those steps reach every stage, also at a child's later readings" {

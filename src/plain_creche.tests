@@ -1,4 +1,4 @@
-// A plain model of the rules in NOTES.md, for one section and two children of one parent. It calls
+// A plain model of the rules in NOTES.md, for one section, two children and two parents. It calls
 // none of the server's code.
 import ./reading { Choice, Stage, Standing }
 
@@ -14,14 +14,26 @@ pub type Act =
   | rewrite(version: Int)
   | set_retired(Bool)
   | set_left(Bool)
+  | move(List<Preview>)  // to the other parent
 
-pub data Call { staff: Staff, child: Int, act: Act }
+// What a supervisor is shown of a child who is to move. `permission` has the section's version,
+// and whether it's retired.
+pub data Preview { child: Int, has_left: Bool, permission: (Int, Bool)? }
+
+// `parent` is the one that the caller's screen shows.
+pub data Call { staff: Staff, child: Int, act: Act, parent: Int = 0 }
 
 pub data PlainReading {
   stage: Stage = :unread,
   readers: List<Staff> = [],
   recorders: List<Staff> = [],
   version: Int = 0,
+  parent: Int,
+  had_permission: Bool = false,
+}
+
+fn PlainReading.end(edit self) {
+  if not @has_no() { @stage = :unread }
 }
 
 fn PlainReading.has_no(self) -> Bool { @stage is :waiting(:no) | :witnessed(:no) }
@@ -30,25 +42,33 @@ fn PlainReading.waits_for(self, staff: Staff) -> Bool {
   @stage is :waiting(_) and not @readers.has(staff) and not @recorders.has(staff)
 }
 
-pub data PlainChild { readings: List<PlainReading> = [], has_left: Bool = false }
+pub data PlainChild {
+  readings: List<PlainReading> = [],
+  has_left: Bool = false,
+  parents: List<Int> = [0],  // in the order that they took over
+}
+
+fn PlainChild.parent(self) -> Int { @parents[@parents.size - 1] }
+
+
 
 fn PlainChild.counted(self) -> Int? {
-  @readings.find_last_where(it => it.stage is :waiting(_) | :witnessed(_))
+  @readings.find_last_where(it => it.stage is :waiting(_) | :witnessed(_) or it.had_permission)
 }
 
 fn PlainChild.current(self) -> PlainReading {
-  @readings.get(@counted() else (@readings.size - 1)) else PlainReading {}
+  @readings.get(@counted() else (@readings.size - 1)) else PlainReading { parent: 0 }
 }
 
 // A no stands until a later yes is witnessed.
 fn PlainChild.shown(self) -> Standing {
   var no: Stage? = none
   for saved in @readings {
+    if saved.had_permission { no = none }
     if saved.has_no() { no = saved.stage }
-    if saved.stage == :witnessed(:yes) { no = none }
   }
 
-  latest = @current().stage
+  latest = @readings.last()?.stage else Stage.unread
   Standing { stage: no else latest, is_yes_waiting: no is not none and latest == :waiting(:yes) }
 }
 
@@ -56,18 +76,15 @@ pub data PlainCreche {
   children: List<PlainChild> = [PlainChild {}, PlainChild {}],
   version: Int = 1,
   is_retired: Bool = false,
-  first_reply: (Int, Bool)? = none,  // its version, and whether it was right
+  first_replies: List<(Int, Bool)?> = [none, none],  // by parent: its version, and if it was right
 }
 
 // What the staff are shown. `to_witness` has a count for each of them.
 pub data View { standings: List<Standing>, to_witness: List<Int>, rate: (Int, Int)? }
 
 pub fn PlainCreche.view(self) -> View {
-  rate: (Int, Int) = match @first_reply {
-    some((version, is_right)) if version == @version => (if is_right { 0 } else { 1 }, 1)
-    else => (0, 0)
-  }
-
+  firsts = @first_replies.filter_map(it => it).filter(((version, _)) => version == @version)
+  rate = (Int(firsts.count(((_, is_right)) => not is_right)), Int(firsts.size))
   View {
     standings: if @is_retired { [] } else { @children.map(child => child.shown()) },
     to_witness: Staff.all.map(
@@ -79,6 +96,7 @@ pub fn PlainCreche.view(self) -> View {
 
 // Returns false if the call is refused.
 pub fn PlainCreche.accept(edit self, call: Call) -> Bool {
+  if call.act is :move(moving) { return @move(call, moving) }
   edit child = @children[call.child]
   may_read = not @is_retired and not child.has_left
   match call.act {
@@ -88,12 +106,14 @@ pub fn PlainCreche.accept(edit self, call: Call) -> Bool {
         return false
       }
 
-      if latest is not :misunderstood | :understood { child.readings.push(PlainReading {}) }
+      if call.parent != child.parent() { return false }
+      if latest is not :misunderstood | :understood { child.readings.push(PlainReading { parent: call.parent }) }
+
       edit asked = child.readings[child.readings.size - 1]
       asked.stage = if is_right { :understood } else { :misunderstood }
       asked.version = version
       asked.readers.push(call.staff)
-      if @first_reply is none { @first_reply = (version, is_right) }
+      if @first_replies[call.parent] is none { @first_replies[call.parent] = (version, is_right) }
     }
     :yes(at) => {
       edit asked = child.readings[at]
@@ -101,7 +121,12 @@ pub fn PlainCreche.accept(edit self, call: Call) -> Bool {
       (asked.stage, asked.recorders) = (:waiting(:yes), [call.staff])
     }
     :no => {
-      if child.readings.is_empty() { child.readings.push(PlainReading {}) }
+      if not child.parents.has(call.parent) { return false }
+      if child.readings.last()?.parent != call.parent {
+        for edit earlier in child.readings { earlier.end() }
+        child.readings.push(PlainReading { parent: call.parent })
+      }
+
       edit asked = child.readings[child.readings.size - 1]
       if not asked.has_no() { (asked.stage, asked.recorders) = (:waiting(:no), []) }
       if not asked.recorders.has(call.staff) { asked.recorders.push(call.staff) }
@@ -111,6 +136,7 @@ pub fn PlainCreche.accept(edit self, call: Call) -> Bool {
       edit asked = child.readings[at]
       if asked.stage != :waiting(heard) or not asked.waits_for(call.staff) { return false }
       asked.stage = :witnessed(heard)
+      if heard is :yes { asked.had_permission = true }
     }
     :set_aside(at, seen) => {
       edit asked = child.readings[at]
@@ -123,6 +149,24 @@ pub fn PlainCreche.accept(edit self, call: Call) -> Bool {
     }
     :set_retired(is_retired) => @is_retired = is_retired
     :set_left(has_left) => child.has_left = has_left
+    :move(_) => never
+  }
+
+  true
+}
+
+fn PlainCreche.preview(self, child: Int) -> Preview {
+  is_allowed = @children[child].shown().stage == :witnessed(:yes)
+  permission = if is_allowed { some((@version, @is_retired)) } else { none }
+  Preview { child, has_left: @children[child].has_left, permission }
+}
+
+fn PlainCreche.move(edit self, call: Call, moving: [Preview]) -> Bool {
+  is_as_seen = moving.all(it => @children[it.child].parent() == call.parent and it == @preview(it.child))
+  if call.staff != :devi or not is_as_seen { return false }
+  for seen in moving {
+    @children[seen.child].parents.push(1 - call.parent)
+    for edit saved in @children[seen.child].readings { saved.end() }
   }
 
   true
@@ -140,8 +184,13 @@ pub fn PlainCreche.calls(self, child: Int) -> List<Call> {
     :rewrite(@version + 1),
     :set_retired(not @is_retired),
     :set_left(not @children[child].has_left),
+    :move([@preview(child)]),
+    :move([@preview(0), @preview(1)]),
   ]
 
-  Staff.all.flat_map(staff => acts.map(act => Call { staff, child, act }))
-    + office_acts.map(act => Call { staff: :devi, child, act })
+  parent = @children[child].parent()
+  other_parents_acts: List<Act> = [:no, :reply(@version, true)]
+  Staff.all.flat_map(staff => acts.map(act => Call { staff, child, act, parent }))
+    + Staff.all.flat_map(staff => other_parents_acts.map(act => Call { staff, child, act, parent: 1 - parent }))
+    + office_acts.map(act => Call { staff: :devi, child, act, parent })
 }

@@ -7,7 +7,7 @@ import ./comparison { Comparison, next_step }
 import ./creche { Creche, open_creche }
 import ./families { Family, ParentDetails }
 import ./main { play }
-import ./plain_creche { Call }
+import ./plain_creche { Call, Preview }
 import ./register
 
 with scenarios
@@ -35,6 +35,28 @@ test "a no stands whichever order it comes in with a yes and its witness" {
     order = each(orders_of_three)
     for i in order { both.make(racing[i]) }
     expect both.server_view().standings[0].stage == :waiting(:no)
+  })
+}
+
+test "no order of a yes, its witness and a move leaves the new parent with a permission" {
+  play(() => {
+    var both = Comparison()
+    both.make(Call { staff: :ann, child: 0, act: :reply(1, true) })
+    racing = [
+      Call { staff: :ann, child: 0, act: :yes(0) },
+      Call { staff: :bo, child: 0, act: :witness(0, :yes) },
+      Call {
+        staff: :devi,
+        child: 0,
+        act: :move([Preview { child: 0, has_left: false, permission: none }]),
+      },
+    ]
+
+    // If the permission comes first, Devi hasn't been told of it, and the move is refused.
+    order = each(orders_of_three)
+    for i in order { both.make(racing[i]) }
+    expect both.server_view().standings[0].stage
+      == if order == [0, 1, 2] { :witnessed(:yes) } else { :unread }
   })
 }
 
