@@ -1,13 +1,14 @@
 // One child's form, with everything that's been recorded on it.
 import server/backend { User }
 import ../share/language { Language }
+import ../share/parent_label { with_home }
 import ./access
 import ./account
-import ./families { Family }
+import ./families { Family, ParentDetails }
 import ./reading { Answer, Choice, Reading, Reply, Stamp, Standing, deciding }
 import ./register
 import ./sections { Heading }
-import ./state { Correction, State }
+import ./state { Child, Correction, State, Takeover }
 
 pub type Action =
   | asked(language: Language, reply: Reply, is_correct: Bool)
@@ -29,20 +30,35 @@ pub data Entry {
   events: List<Event>,
 }
 
-pub type Detail = child_name | parent_name | home
+pub type Detail = child_name | parent_name | home | parent
 
-pub data Change { detail: Detail, was: Text, became: Text, staff_name: Text, at: Moment }
+// `whose` is given for a parent's name or home, once the child has had two parents.
+pub data Change {
+  detail: Detail,
+  was: Text,
+  became: Text,
+  staff_name: Text,
+  at: Moment,
+  whose: ParentDetails? = none,
+}
 
-pub data ChildForm { family: Family, parent_id: Text, has_left: Bool, changes: List<Change>, entries: List<Entry> }
+pub data ChildForm {
+  family: Family,
+  parent_id: Text,
+  has_left: Bool,
+  changes: List<Change>,
+  entries: List<Entry>,
+}
 
 export query of_child(user: User, db: State, id: Text) -> ChildForm {
   claim if succeeds and db.is_valid() {
     every entry in result.entries { db.bears_out(entry.standing, id, entry.section_id) }
   }
 
-  // Every name or home that this child or their parent had before a correction is on the form.
+  // Every change of parent is on the form. So is every name or home that this child, or any of
+  // their parents, had before a correction.
   claim if succeeds and db.saved_child(id) is some(enrolled) {
-    lists_corrections(result.changes, db, id, enrolled.parent_id)
+    lists_changes(result.changes, db, id, enrolled)
   }
 
   child = access.child(db, user, id)
@@ -65,19 +81,63 @@ export query of_child(user: User, db: State, id: Text) -> ChildForm {
     family: Family { child_name: child.name, parent },
     parent_id: child.parent_id,
     has_left: child.has_left,
-    changes: changes_for(db, user, id, child.parent_id),
+    changes: changes_for(db, user, id, child),
     entries,
   }
 }
 
-fn changes_for(db: State, user: User, child_id: Text, parent_id: Text) -> List<Change> {
-  claim lists_corrections(result, db, child_id, parent_id)
+// One save's changes. Those that have no `order` go by `since`, which follows the clock but never
+// goes back among one parent's.
+data Save { order: Text, since: Moment, changes: List<Change> }
 
-  access.corrections(db, user, parent_id).flat_map(saved => changes_in(db, saved, child_id))
+fn changes_for(db: State, user: User, child_id: Text, child: Child) -> List<Change> {
+  claim if succeeds { lists_changes(result, db, child_id, child) }
+
+  var saves = child.takeovers.map(it => Save {
+    order: it.order,
+    since: it.made.at,
+    changes: [change_of_parent(db, it)],
+  })
+
+  for id in child.earlier_parent_ids() + [child.parent_id] {
+    saves += saves_of(db, access.corrections(db, user, id), child_id, whose(db, user, child, id))
+  }
+
+  oldest_first(saves)
+}
+
+fn oldest_first(saves: [Save]) -> List<Change> {
+  saves.sorted_by(it => (it.order[..], it.since)).flat_map(it => copy it.changes)
+}
+
+fn saves_of(
+  db: State,
+  corrections: [Correction],
+  child_id: Text,
+  owner: ParentDetails?,
+) -> List<Save> {
+  var saves = List<Save>()
+  for saved in corrections {
+    since = max(saved.made.at, saves.last()?.since else saved.made.at)
+    saves.push(Save { order: saved.order, since, changes: changes_in(db, saved, child_id, owner) })
+  }
+
+  saves
+}
+
+// A form has no need to say which parent it means until the child has had two.
+pub fn whose(db: State, user: User, child: Child, parent_id: Str) -> ParentDetails? {
+  if child.takeovers.is_empty() { return none }
+  families.details_of(access.parent(db, user, parent_id))
+}
+
+fn change_of_parent(db: State, takeover: Takeover) -> Change {
+  Takeover { was, became, made, .. } = takeover
+  change(db, made, :parent, with_home(was.name, was.home), with_home(became.name, became.home))
 }
 
 // A sibling's name isn't on this child's form, so a change to it is left out.
-fn changes_in(db: State, saved: Correction, child_id: Text) -> List<Change> {
+fn changes_in(db: State, saved: Correction, child_id: Text, owner: ParentDetails?) -> List<Change> {
   claim lists_correction(result, saved, child_id)
 
   Correction { was, became, made, .. } = saved
@@ -87,15 +147,46 @@ fn changes_in(db: State, saved: Correction, child_id: Text) -> List<Change> {
   }
 
   if was.parent != became.parent {
-    found.push(change(db, made, :parent_name, was.parent, became.parent))
+    found.push(change(db, made, :parent_name, was.parent, became.parent, owner))
   }
 
-  if was.home != became.home { found.push(change(db, made, :home, was.home, became.home)) }
+  if was.home != became.home {
+    found.push(change(db, made, :home, was.home, became.home, owner))
+  }
+
   found
 }
 
-fn change(db: State, stamp: Stamp, detail: Detail, was: Text, became: Text) -> Change {
-  Change { detail, was, became, staff_name: account.name_of(db, stamp.staff_id), at: stamp.at }
+fn change(
+  db: State,
+  stamp: Stamp,
+  detail: Detail,
+  was: Text,
+  became: Text,
+  owner: ParentDetails? = none,
+) -> Change {
+  Change {
+    detail,
+    was,
+    became,
+    staff_name: account.name_of(db, stamp.staff_id),
+    at: stamp.at,
+    whose: owner,
+  }
+}
+
+spec fn lists_changes(listed: [Change], db: State, child_id: Text, child: Child) -> Bool {
+  (every parent_id: Text {
+    if child.has_had(parent_id) { lists_corrections(listed, db, child_id, parent_id) }
+  })
+    and every it in child.takeovers {
+      lists(
+        listed,
+        :parent,
+        with_home(it.was.name, it.was.home),
+        with_home(it.became.name, it.became.home),
+      )
+    }
 }
 
 spec fn lists_corrections(listed: [Change], db: State, child_id: Text, parent_id: Text) -> Bool {

@@ -3,10 +3,13 @@ import sim
 import tasks
 import test_tabs { BrowserTab, css }
 import server/scenarios { wait }
+import ./consent_form { Name }
 import ./creche { Creche, Stop, open_creche, restart_with_clock_set_back, right, wrong }
 import ./families { ParentDetails, new_child, new_sibling }
 import ./main { play }
 import ./sections { new_section, rewrite_tamil }
+import ./state { Names }
+import ./takeovers { Estate, move, open_estate, rani }
 import ./understanding
 
 with scenarios, test_tabs
@@ -200,4 +203,71 @@ test "of two corrections of a parent at once, just the one that's saved is liste
     form = ann.send(Server.records.of_child(photos.child_id))
     expect form.changes.map(it => "{it.was} > {it.became}") == ["Selvi > {form.family.parent.name}"]
   })
+}
+
+test "a form lists a change of parent as it was, among both parents' corrections" {
+  play(() => {
+    Estate { office, photos, malas_photos, .. } = open_estate()
+    [kavins, malas] =
+      [copy photos, malas_photos].map(it => office.open_tab("/children/{it.child_id}")) else never
+    correct_by_form(kavins, "Child's name", "Kevin")
+    move(office, [photos], :unlisted(rani))
+    correct_by_form(malas, "Parent's name", "Selvy")
+    kavins.reload()
+    correct_by_form(kavins, "Home", "Line 8")
+    expect changes_on(kavins) == [
+      "Devi changed the child's name from “Kavin” to “Kevin”.",
+      "Devi changed who answers from Selvi (Line 4) to Rani (Line 7).",
+      "Devi changed the name of Selvy (Line 4) from “Selvi” to “Selvy”.",
+      "Devi changed the home of Rani (Line 8) from “Line 7” to “Line 8”.",
+    ]
+
+    malas.reload()
+    expect changes_on(malas) == ["Devi changed the parent's name from “Selvi” to “Selvy”."]
+    expect malas.is_visible("Selvy · Line 4 · Tamil")
+  })
+}
+
+fn correct_home(office: scenarios.TestClient, id: Text, child_name: Str, home: Str) {
+  shown = office.send(Server.records.of_child(id)).family
+  _ = office.send(
+    Server.families.correct(id, correction(shown, child_name, shown.parent.name, home))
+  )
+}
+
+test "two parents' changes are listed once each, in order even if the clock is set back" {
+  play(() => {
+    Estate { office, ann, selvi, photos, malas_photos, .. } = open_estate()
+    nimal = ann.send(Server.families.enrol(Family { child_name: "Nimal", parent: rani }))
+    ranis_id = ann.send(Server.records.of_child(nimal)).parent_id
+    correct_home(office, nimal, "Namal", "Line 8")
+    correct_home(office, malas_photos.child_id, "Mala", "Line 5")
+    restart_with_clock_set_back(each(Stop.all))
+    for id in [copy ranis_id, selvi, ranis_id] { move(office, [copy photos], :listed(id)) }
+    correct_home(office, photos.child_id, "Kevin", "Line 9")
+
+    changes = ann.send(Server.records.of_child(photos.child_id)).changes
+    expect changes.map(it => "{it.was} > {it.became}") == [
+      "Line 7 > Line 8",
+      "Line 4 > Line 5",
+      "Selvi (Line 5) > Rani (Line 8)",
+      "Rani (Line 8) > Selvi (Line 5)",
+      "Selvi (Line 5) > Rani (Line 8)",
+      "Kavin > Kevin",
+      "Line 8 > Line 9",
+    ]
+  })
+}
+
+fn new_home(home: Name, at: Duration, order: Str = "") -> Correction {
+  was = Names { child: "Kavin", parent: "Selvi", home: "Line 4" }
+  made = Stamp { staff_id: "devi", at: Moment.epoch() + at }
+  Correction { child_id: "kavin", was, became: Names { ..was, home }, made, order }
+}
+
+test "corrections from before parents could change come first, and keep each parent's order" {
+  selvis = [new_home("b", 5h), new_home("c", 1h), new_home("e", 2h, order: "1")]
+  ranis = [new_home("a", 3h), new_home("d", 6h), new_home("f", 0h, order: "2")]
+  saves = saves_of(State {}, selvis, "kavin", none) + saves_of(State {}, ranis, "kavin", none)
+  expect oldest_first(saves).map(it => it.became) == ["a", "b", "c", "d", "e", "f"]
 }

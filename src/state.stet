@@ -37,13 +37,26 @@ pub fn Child.has_had(self, parent_id: Str) -> Bool {
   parent_id == @parent_id or @takeovers.any(it => it.was.id == parent_id)
 }
 
+// Everyone else who has answered for them, once each.
+pub fn Child.earlier_parent_ids(self) -> List<Text> {
+  claim every id: Text { result.has(id) == (@has_had(id) and id != @parent_id) }
+
+  var ids = List<Text>()
+  for takeover in @takeovers {
+    if takeover.was.id != @parent_id and not ids.has(takeover.was.id) { ids.push(takeover.was.id) }
+  }
+
+  ids
+}
+
 pub fn Child.first_parent_id(self) -> Text { @takeovers.first()?.was.id else @parent_id }
 
 // The words that say whose form it is.
 pub data Names { child: Name, parent: Name, home: Name }
 
-// One save that changed any of those, on this child's form.
-pub data Correction { child_id: Text, was: Names, became: Names, made: Stamp }
+// One save that changed any of those, on this child's form. `order` is as for a Takeover, but is
+// empty if this was saved before parents could change.
+pub data Correction { child_id: Text, was: Names, became: Names, made: Stamp, order: Text = "" }
 
 pub data ReadingIndexes { child_and_section: store.Index<(Text, Text)> }
 

@@ -272,5 +272,8 @@
   "text: Your changes couldn't be saved on this device.": "ඔබේ වෙනස්කම් මෙම උපාංගයේ සුරැකීමට නොහැකි විය.",
   "text: This reading has ended. Read the section again.": "මෙම කියවීම අවසන් වී ඇත. කොටස නැවත කියවන්න.",
   "text: Someone else now answers for this child.": "දැන් මෙම දරුවා වෙනුවෙන් පිළිතුරු දෙන්නේ වෙනත් කෙනෙක්.",
-  "text: That parent already answers for this child.": "ඔවුන් දැනටමත් මෙම දරුවා වෙනුවෙන් පිළිතුරු දෙනවා."
+  "text: That parent already answers for this child.": "ඔවුන් දැනටමත් මෙම දරුවා වෙනුවෙන් පිළිතුරු දෙනවා.",
+  "site/src/timeline.Say.renamed_one: {name} changed the name of {parent} from “{was}” to “{became}”.": "{name}, {parent} ගේ නම “{was}” වෙනුවට “{became}” ලෙස වෙනස් කළා.",
+  "site/src/timeline.Say.changed_ones_home: {name} changed the home of {parent} from “{was}” to “{became}”.": "{name}, {parent} ගේ නිවස “{was}” වෙනුවට “{became}” ලෙස වෙනස් කළා.",
+  "site/src/timeline.Say.changed_parent: {name} changed who answers from {was} to {became}.": "{name}, පිළිතුරු දෙන අය {was} වෙනුවට {became} ලෙස වෙනස් කළා."
 }

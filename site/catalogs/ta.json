@@ -272,5 +272,8 @@
   "text: Your changes couldn't be saved on this device.": "உங்கள் மாற்றங்களை இந்தச் சாதனத்தில் சேமிக்க முடியவில்லை.",
   "text: This reading has ended. Read the section again.": "இந்த வாசிப்பு முடிவடைந்துவிட்டது. பகுதியை மீண்டும் வாசியுங்கள்.",
   "text: Someone else now answers for this child.": "இப்போது இந்தப் பிள்ளைக்காக வேறொருவர் பதிலளிக்கிறார்.",
-  "text: That parent already answers for this child.": "அவர் ஏற்கெனவே இந்தப் பிள்ளைக்காகப் பதிலளிக்கிறார்."
+  "text: That parent already answers for this child.": "அவர் ஏற்கெனவே இந்தப் பிள்ளைக்காகப் பதிலளிக்கிறார்.",
+  "site/src/timeline.Say.renamed_one: {name} changed the name of {parent} from “{was}” to “{became}”.": "{name}, {parent} என்பவரின் பெயரை “{was}” என்பதிலிருந்து “{became}” என மாற்றினார்.",
+  "site/src/timeline.Say.changed_ones_home: {name} changed the home of {parent} from “{was}” to “{became}”.": "{name}, {parent} என்பவரின் வீட்டை “{was}” என்பதிலிருந்து “{became}” என மாற்றினார்.",
+  "site/src/timeline.Say.changed_parent: {name} changed who answers from {was} to {became}.": "{name}, பதிலளிப்பவரை {was} என்பவரிலிருந்து {became} என மாற்றினார்."
 }

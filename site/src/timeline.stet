@@ -4,6 +4,7 @@ import messages { translate }
 import ../../share/language { Language }
 import ../../src/reading { Reply }
 import ../../src/records { Change, Event }
+import ./words { parent_label }
 
 table Say                   | text: Literal? {
   understood(name: Text)    | `{name} read it aloud. The reply was correct.`
@@ -16,6 +17,9 @@ table Say                   | text: Literal? {
   renamed_child(name: Text, was: Text, became: Text) | `{name} changed the child's name from “{was}” to “{became}”.`
   renamed_parent(name: Text, was: Text, became: Text) | `{name} changed the parent's name from “{was}” to “{became}”.`
   changed_home(name: Text, was: Text, became: Text) | `{name} changed the home from “{was}” to “{became}”.`
+  renamed_one(name: Text, parent: Text, was: Text, became: Text) | `{name} changed the name of {parent} from “{was}” to “{became}”.`
+  changed_ones_home(name: Text, parent: Text, was: Text, became: Text) | `{name} changed the home of {parent} from “{was}” to “{became}”.`
+  changed_parent(name: Text, was: Text, became: Text) | `{name} changed who answers from {was} to {became}.`
 }
 
 Say is translated
@@ -62,10 +66,13 @@ pub view ChangeTimeline(changes: [Change]) {
 
 fn change_sentence(change: Change) -> Say {
   Change { staff_name, was, became, .. } = change
-  match change.detail {
-    :child_name => :renamed_child(staff_name, was, became)
-    :parent_name => :renamed_parent(staff_name, was, became)
-    :home => :changed_home(staff_name, was, became)
+  match (change.detail, change.whose) {
+    (:child_name, _) => :renamed_child(staff_name, was, became)
+    (:parent_name, none) => :renamed_parent(staff_name, was, became)
+    (:parent_name, some(parent)) => :renamed_one(staff_name, parent_label(parent), was, became)
+    (:home, none) => :changed_home(staff_name, was, became)
+    (:home, some(parent)) => :changed_ones_home(staff_name, parent_label(parent), was, became)
+    (:parent, _) => :changed_parent(staff_name, was, became)
   }
 }
 

@@ -2,6 +2,7 @@
 import locale
 import messages { translate }
 import ../../share/language { Language }
+import ../../share/parent_label { with_home }
 import ../../src/families { ParentDetails }
 import ../../src/sections { Heading }
 
@@ -12,8 +13,7 @@ pub fn language_name(language: Language) -> Text {
   }
 }
 
-// Two families can have the same names, so a parent is never shown without their home.
-pub fn parent_label(parent: ParentDetails) -> Text { "{parent.name} ({parent.home})" }
+pub fn parent_label(parent: ParentDetails) -> Text { with_home(parent.name, parent.home) }
 
 pub fn section_name(heading: Heading) -> Text {
   match locale.language() {
