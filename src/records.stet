@@ -15,11 +15,15 @@ pub type Action =
   | recorded(Choice)
   | witnessed(Choice)
   | set_aside
+  | ended_by_change(had_yes: Bool)
 
 pub data Event { staff_name: Text, at: Moment, what: Action }
 
 // The words that a parent was last read, which may have been rewritten since.
 pub data Heard { language: Language, text: Text }
+
+// `whose` is given once the child has had two parents.
+pub data ListedReading { whose: ParentDetails?, events: List<Event> }
 
 pub data Entry {
   key section_id: Text,
@@ -27,7 +31,7 @@ pub data Entry {
   is_retired: Bool,
   standing: Standing,
   heard: Heard?,
-  events: List<Event>,
+  readings: List<ListedReading>,
 }
 
 pub type Detail = child_name | parent_name | home | parent
@@ -73,7 +77,10 @@ export query of_child(user: User, db: State, id: Text) -> ChildForm {
       is_retired: section.is_retired,
       standing: register.standing_for(db, user, id, section_id),
       heard: if deciding(history) is some(current) { heard_at(db, current) } else { none },
-      events: history.flat_map(((_, saved)) => events(db, saved)),
+      readings: history.map(((reading_id, saved)) => ListedReading {
+        whose: whose(db, user, child, db.giver_of(reading_id)),
+        events: events(db, saved),
+      }),
     })
   }
 
@@ -225,6 +232,10 @@ pub fn events(db: State, saved: Reading) -> List<Event> {
 
   if saved.yes is some(yes) { found += answer_events(db, yes, :yes, []) }
   if saved.set_aside is some(stamp) { found.push(event(db, stamp, :set_aside)) }
+  if saved.ended is some(ending) and ending.cause is :change_of_parent {
+    found.push(event(db, ending.made, :ended_by_change(saved.yes is not none)))
+  }
+
   if saved.no is some(no) { found += answer_events(db, no, :no, saved.repeated_nos) }
   found
 }

@@ -228,6 +228,49 @@ test "a form lists a change of parent as it was, among both parents' corrections
   })
 }
 
+test "after a change, a form says whose each reading was and which yes it ended, in print too" {
+  play(() => {
+    estate = open_estate()
+    Estate { office, ann, bo, selvi, photos, walks, malas_photos } = copy estate
+    for item in [copy photos, copy malas_photos] { estate.agree(item) }
+    walks.agree(ann)
+    walks.say_no(ann)
+    move(office, [copy photos], :unlisted(rani))
+    walks.agree(ann)
+    walks.say_no_as(bo, selvi)
+    photos.reply(ann, wrong)
+    move(office, [copy photos], :listed(selvi))
+
+    tab = ann.open_tab("/children/{photos.child_id}")
+    if each(false, true) { tab.set_printing(true) }
+    (selvis, ranis) = ("Parent: Selvi (Line 4)", "Parent: Rani (Line 7)")
+    expect tab.texts(css("article h3, article .what")) == [
+      selvis,
+      "Ann read it aloud. The reply was correct.",
+      "Ann recorded a yes.",
+      "Bo witnessed the yes.",
+      "Devi changed who answers, which ended this yes.",
+      ranis,
+      "Ann read it aloud. It wasn't understood.",
+      "Devi changed who answers, which ended this reading.",
+
+      // It was a no that ended each yes to Walks, so neither is put down to a change.
+      selvis,
+      "Ann read it aloud. The reply was correct.",
+      "Ann recorded a yes.",
+      "Ann recorded a no.",
+      ranis,
+      "Ann read it aloud. The reply was correct.",
+      "Ann recorded a yes.",
+      selvis,
+      "Bo recorded a no.",
+    ]
+
+    expect tab.count(css(".corrections .what")) == 2
+    expect ann.open_tab("/children/{malas_photos.child_id}").count(css("article h3")) == 0
+  })
+}
+
 fn correct_home(office: scenarios.TestClient, id: Text, child_name: Str, home: Str) {
   shown = office.send(Server.records.of_child(id)).family
   _ = office.send(

@@ -47,7 +47,7 @@ test "a first attempt stays the first after a restart with the clock set back" {
 }
 
 fn asked_at(item: Item, staff: TestClient) -> Moment {
-  staff.send(Server.records.of_child(item.child_id)).entries[0].events[0].at
+  staff.send(Server.records.of_child(item.child_id)).entries[0].readings[0].events[0].at
 }
 
 test "a no isn't an attempt, and a reply that comes after one may be the first" {

@@ -33,7 +33,7 @@
   "site/src/timeline.Say.witnessed_yes: {name} witnessed the yes.": "“ඔව්” යන්නට {name} සාක්ෂි දැරුවා.",
   "site/src/timeline.Say.witnessed_no: {name} witnessed the no.": "“නැහැ” යන්නට {name} සාක්ෂි දැරුවා.",
   "site/src/timeline.Say.set_aside: {name} set this reading aside.": "{name} මෙම කියවීම පසෙකට දැමුවා.",
-  "site/src/witness_screen.Say.parent: Parent: {name}": "මව හෝ පියා: {name}",
+  "site/src/words.Say.parent: Parent: {name}": "මව හෝ පියා: {name}",
   "site/src/witness_screen.Say.recorded_by: Recorded by {name}": "සටහන් කළේ: {name}",
   "site/src/words.Say.version: Version {number}": "අනුවාදය {number}",
   "document: Consent Read Aloud": "කියවා කැමැත්ත ගැනීම",
@@ -275,5 +275,7 @@
   "text: That parent already answers for this child.": "ඔවුන් දැනටමත් මෙම දරුවා වෙනුවෙන් පිළිතුරු දෙනවා.",
   "site/src/timeline.Say.renamed_one: {name} changed the name of {parent} from “{was}” to “{became}”.": "{name}, {parent} ගේ නම “{was}” වෙනුවට “{became}” ලෙස වෙනස් කළා.",
   "site/src/timeline.Say.changed_ones_home: {name} changed the home of {parent} from “{was}” to “{became}”.": "{name}, {parent} ගේ නිවස “{was}” වෙනුවට “{became}” ලෙස වෙනස් කළා.",
-  "site/src/timeline.Say.changed_parent: {name} changed who answers from {was} to {became}.": "{name}, පිළිතුරු දෙන අය {was} වෙනුවට {became} ලෙස වෙනස් කළා."
+  "site/src/timeline.Say.changed_parent: {name} changed who answers from {was} to {became}.": "{name}, පිළිතුරු දෙන අය {was} වෙනුවට {became} ලෙස වෙනස් කළා.",
+  "site/src/timeline.Say.ended_yes: {name} changed who answers, which ended this yes.": "{name} පිළිතුරු දෙන අය වෙනස් කළ නිසා, මෙම “ඔව්” අවසන් වුණා.",
+  "site/src/timeline.Say.ended_reading: {name} changed who answers, which ended this reading.": "{name} පිළිතුරු දෙන අය වෙනස් කළ නිසා, මෙම කියවීම අවසන් වුණා."
 }

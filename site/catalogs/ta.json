@@ -33,7 +33,7 @@
   "site/src/timeline.Say.witnessed_yes: {name} witnessed the yes.": "“ஆம்” என்பதற்கு {name} சாட்சியானார்.",
   "site/src/timeline.Say.witnessed_no: {name} witnessed the no.": "“இல்லை” என்பதற்கு {name} சாட்சியானார்.",
   "site/src/timeline.Say.set_aside: {name} set this reading aside.": "{name} இந்த வாசிப்பை ஒதுக்கி வைத்தார்.",
-  "site/src/witness_screen.Say.parent: Parent: {name}": "பெற்றோர்: {name}",
+  "site/src/words.Say.parent: Parent: {name}": "பெற்றோர்: {name}",
   "site/src/witness_screen.Say.recorded_by: Recorded by {name}": "பதிவு செய்தவர்: {name}",
   "site/src/words.Say.version: Version {number}": "பதிப்பு {number}",
   "document: Consent Read Aloud": "சம்மத வாசிப்பு",
@@ -275,5 +275,7 @@
   "text: That parent already answers for this child.": "அவர் ஏற்கெனவே இந்தப் பிள்ளைக்காகப் பதிலளிக்கிறார்.",
   "site/src/timeline.Say.renamed_one: {name} changed the name of {parent} from “{was}” to “{became}”.": "{name}, {parent} என்பவரின் பெயரை “{was}” என்பதிலிருந்து “{became}” என மாற்றினார்.",
   "site/src/timeline.Say.changed_ones_home: {name} changed the home of {parent} from “{was}” to “{became}”.": "{name}, {parent} என்பவரின் வீட்டை “{was}” என்பதிலிருந்து “{became}” என மாற்றினார்.",
-  "site/src/timeline.Say.changed_parent: {name} changed who answers from {was} to {became}.": "{name}, பதிலளிப்பவரை {was} என்பவரிலிருந்து {became} என மாற்றினார்."
+  "site/src/timeline.Say.changed_parent: {name} changed who answers from {was} to {became}.": "{name}, பதிலளிப்பவரை {was} என்பவரிலிருந்து {became} என மாற்றினார்.",
+  "site/src/timeline.Say.ended_yes: {name} changed who answers, which ended this yes.": "{name} பதிலளிப்பவரை மாற்றியதால், இந்த “ஆம்” முடிவுக்கு வந்தது.",
+  "site/src/timeline.Say.ended_reading: {name} changed who answers, which ended this reading.": "{name} பதிலளிப்பவரை மாற்றியதால், இந்த வாசிப்பு முடிவுக்கு வந்தது."
 }

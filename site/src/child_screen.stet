@@ -9,7 +9,7 @@ import ./controls { BackLink }
 import ./family_dialogs { CorrectionDialog }
 import ./layout { Shell }
 import ./stages { StageBadge, WaitingYesBadge, is_answered, needs_witness }
-import ./timeline { ChangeTimeline, Timeline }
+import ./timeline { ChangeTimeline, Readings }
 import ./words { language_name, section_name }
 
 view ChildScreen(id: Text) at "/children/{id}" in Shell {
@@ -96,6 +96,6 @@ view EntryCard(child_id: Str, entry: Entry) {
     if entry.heard is some(heard) {
       <p class="heard" lang={heard.language.tag}>{heard.text}</p>
     }
-    if not entry.events.is_empty() { <Timeline events={entry.events}/> }
+    if not entry.readings.is_empty() { <Readings readings={entry.readings}/> }
   </article>
 }

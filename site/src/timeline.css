@@ -1,4 +1,6 @@
 .timeline { margin: 0; padding: 0; list-style: none; font-size: 0.9rem; overflow-wrap: anywhere }
+.reading h3 { margin: 0 0 0.35rem; font-size: 0.9rem; overflow-wrap: anywhere }
+.ended { font-weight: 600 }
 
 li {
   position: relative;

@@ -3,8 +3,8 @@ import locale
 import messages { translate }
 import ../../share/language { Language }
 import ../../src/reading { Reply }
-import ../../src/records { Change, Event }
-import ./words { parent_label }
+import ../../src/records { Change, Event, ListedReading }
+import ./words { parent_caption, parent_label }
 
 table Say                   | text: Literal? {
   understood(name: Text)    | `{name} read it aloud. The reply was correct.`
@@ -14,6 +14,8 @@ table Say                   | text: Literal? {
   witnessed_yes(name: Text) | `{name} witnessed the yes.`
   witnessed_no(name: Text)  | `{name} witnessed the no.`
   set_aside(name: Text)     | `{name} set this reading aside.`
+  ended_yes(name: Text) | `{name} changed who answers, which ended this yes.`
+  ended_reading(name: Text) | `{name} changed who answers, which ended this reading.`
   renamed_child(name: Text, was: Text, became: Text) | `{name} changed the child's name from “{was}” to “{became}”.`
   renamed_parent(name: Text, was: Text, became: Text) | `{name} changed the parent's name from “{was}” to “{became}”.`
   changed_home(name: Text, was: Text, became: Text) | `{name} changed the home from “{was}” to “{became}”.`
@@ -24,12 +26,25 @@ table Say                   | text: Literal? {
 
 Say is translated
 
-pub view Timeline(events: [Event]) {
+pub view Readings(readings: [ListedReading]) {
+  if readings.all(it => it.whose is none) {
+    <Timeline events={readings.flat_map(it => copy it.events)}/>
+    return
+  }
+  for i, reading in readings key i {
+    <section class="reading">
+      if reading.whose is some(parent) { <h3>{parent_caption(parent)}</h3> }
+      <Timeline events={reading.events}/>
+    </section>
+  }
+}
+
+view Timeline(events: [Event]) {
   <ol class="timeline">
     for i, happened in events key i {
       <li>
         <div>
-          <span class="what">{say(sentence(happened))}</span>
+          <span class="what" class.ended={happened.what == :ended_by_change(true)}>{say(sentence(happened))}</span>
           if happened.what is :asked(language, reply, _) {
             <div class="muted"><ReplyText reply={reply} language={language}/></div>
           }
@@ -50,6 +65,8 @@ fn sentence(happened: Event) -> Say {
     :witnessed(:yes) => :witnessed_yes(name)
     :witnessed(:no) => :witnessed_no(name)
     :set_aside => :set_aside(name)
+    :ended_by_change(true) => :ended_yes(name)
+    :ended_by_change(false) => :ended_reading(name)
   }
 }
 

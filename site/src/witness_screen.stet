@@ -11,10 +11,9 @@ import ../../src/witnessing { WaitingAnswer }
 import ./layout { Shell }
 import ./sign_in { hand_over, sign_out }
 import ./stages { StageBadge }
-import ./words { parent_label, section_name }
+import ./words { parent_caption, section_name }
 
 table Say                  | text: Literal? {
-  parent(name: Text)       | `Parent: {name}`
   recorded_by(name: Text)  | `Recorded by {name}`
   witness_only(name: Text) | `{name} is signed in here, for witnessing alone.`
 }
@@ -52,7 +51,7 @@ view WitnessScreen() at "/witness" in Shell {
       <section class="card stack" tabindex="-1">
         <hgroup>
           <h2><a href="/children/{child.id}">{child.name}</a></h2>
-          <p>{say(:parent(parent_label(child.parent)))}</p>
+          <p>{parent_caption(child.parent)}</p>
         </hgroup>
         for answer in child.answers { <AnswerRow answer={answer}/> }
       </section>

@@ -25,8 +25,11 @@ pub fn section_name(heading: Heading) -> Text {
 
 table Say              | text: Literal? {
   version(number: Int) | `Version {number}`
+  parent(name: Text) | `Parent: {name}`
 }
 
 Say is translated
 
 pub fn version_name(number: Int) -> Text { say(:version(number)) }
+
+pub fn parent_caption(parent: ParentDetails) -> Text { say(:parent(parent_label(parent))) }
