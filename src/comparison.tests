@@ -5,7 +5,7 @@ import sim
 import server/scenarios { TestClient }
 import ./consent
 import ./creche { Creche, Item, Stop, open_creche, restart_with_clock_set_back, right, wrong }
-import ./families { ListedParent, new_child, new_sibling }
+import ./families { ListedParent, ParentDetails, new_child, new_sibling }
 import ./main { play }
 import ./plain_creche { Call, PlainCreche, Preview, View }
 import ./reading { Stage }
@@ -104,11 +104,18 @@ fn title(version: Int) -> Text {
   if version == 1 { "Tamil Photos" } else { "Photos {version}" }
 }
 
+fn Comparison.number_of(self, parent: ParentDetails) -> Int {
+  @parents.find_where(it => it.details == parent) else panic("there are just two parents")
+}
+
 pub fn Comparison.server_view(self) -> View {
   rated = @staff[2].send(Server.understanding.overview()).first_where(it => it.language is :tamil)
+  children = @staff[0].send(Server.register.everyone()).children
+  waiting = @staff[0].send(Server.witnessing.waiting()).flat_map(it => it.answers)
   View {
-    standings: @staff[0].send(Server.register.everyone()).children[..2]
-      .flat_map(it => it.standings),
+    standings: children[..2].flat_map(it => it.standings),
+    named: children[..2].map(it => @number_of(it.earlier_nos.first()?.parent else it.parent)),
+    waiting_from: waiting.map(it => @number_of(it.given_by)),
     to_witness: @staff.map(staff => staff.send(Server.witnessing.count_for_me())),
     rate: rated.map(it => (Int(it.rate.misunderstood), Int(it.rate.parents))),
   }

@@ -71,7 +71,14 @@ export mutation correct(
   became = Names { child: family.child_name, parent: family.parent.name, home: family.parent.home }
   if became != was {
     made = Stamp { staff_id: tx.user_id, at: tx.now }
-    row = Private(child.parent_id, Correction { child_id: id, was, became, made, order: tx.new_id() })
+    row = Private(child.parent_id, Correction {
+      child_id: id,
+      was,
+      became,
+      made,
+      order: tx.new_id(),
+    })
+
     db.corrections.insert(db.next_correction_key(child.parent_id), row)
   }
 

@@ -50,8 +50,6 @@ pub data PlainChild {
 
 fn PlainChild.parent(self) -> Int { @parents[@parents.size - 1] }
 
-
-
 fn PlainChild.counted(self) -> Int? {
   @readings.find_last_where(it => it.stage is :waiting(_) | :witnessed(_) or it.had_permission)
 }
@@ -61,13 +59,18 @@ fn PlainChild.current(self) -> PlainReading {
 }
 
 // A no stands until a later yes is witnessed.
-fn PlainChild.shown(self) -> Standing {
-  var no: Stage? = none
+fn PlainChild.refusal(self) -> PlainReading? {
+  var found: PlainReading? = none
   for saved in @readings {
-    if saved.had_permission { no = none }
-    if saved.has_no() { no = saved.stage }
+    if saved.had_permission { found = none }
+    if saved.has_no() { found = saved }
   }
 
+  found
+}
+
+fn PlainChild.shown(self) -> Standing {
+  no = @refusal()?.stage
   latest = @readings.last()?.stage else Stage.unread
   Standing { stage: no else latest, is_yes_waiting: no is not none and latest == :waiting(:yes) }
 }
@@ -79,14 +82,28 @@ pub data PlainCreche {
   first_replies: List<(Int, Bool)?> = [none, none],  // by parent: its version, and if it was right
 }
 
-// What the staff are shown. `to_witness` has a count for each of them.
-pub data View { standings: List<Standing>, to_witness: List<Int>, rate: (Int, Int)? }
+// What the staff are shown. `to_witness` has a count for each of them. `named` has the parent that
+// Permissions gives for each child, and `waiting_from` the one who gave each waiting answer.
+pub data View {
+  standings: List<Standing>,
+  named: List<Int>,
+  waiting_from: List<Int>,
+  to_witness: List<Int>,
+  rate: (Int, Int)?,
+}
 
 pub fn PlainCreche.view(self) -> View {
   firsts = @first_replies.filter_map(it => it).filter(((version, _)) => version == @version)
   rate = (Int(firsts.count(((_, is_right)) => not is_right)), Int(firsts.size))
   View {
     standings: if @is_retired { [] } else { @children.map(child => child.shown()) },
+    named: @children.map(
+      it => (if @is_retired { none } else { it.refusal()?.parent }) else it.parent()
+    ),
+    waiting_from: @children
+      .map(it => it.current())
+      .filter(it => it.stage is :waiting(_))
+      .map(it => it.parent),
     to_witness: Staff.all.map(
       staff => Int(@children.count(child => child.current().waits_for(staff)))
     ),
@@ -107,7 +124,9 @@ pub fn PlainCreche.accept(edit self, call: Call) -> Bool {
       }
 
       if call.parent != child.parent() { return false }
-      if latest is not :misunderstood | :understood { child.readings.push(PlainReading { parent: call.parent }) }
+      if latest is not :misunderstood | :understood {
+        child.readings.push(PlainReading { parent: call.parent })
+      }
 
       edit asked = child.readings[child.readings.size - 1]
       asked.stage = if is_right { :understood } else { :misunderstood }
@@ -162,7 +181,8 @@ fn PlainCreche.preview(self, child: Int) -> Preview {
 }
 
 fn PlainCreche.move(edit self, call: Call, moving: [Preview]) -> Bool {
-  is_as_seen = moving.all(it => @children[it.child].parent() == call.parent and it == @preview(it.child))
+  is_as_seen =
+    moving.all(it => @children[it.child].parent() == call.parent and it == @preview(it.child))
   if call.staff != :devi or not is_as_seen { return false }
   for seen in moving {
     @children[seen.child].parents.push(1 - call.parent)
@@ -191,6 +211,11 @@ pub fn PlainCreche.calls(self, child: Int) -> List<Call> {
   parent = @children[child].parent()
   other_parents_acts: List<Act> = [:no, :reply(@version, true)]
   Staff.all.flat_map(staff => acts.map(act => Call { staff, child, act, parent }))
-    + Staff.all.flat_map(staff => other_parents_acts.map(act => Call { staff, child, act, parent: 1 - parent }))
+    + Staff.all.flat_map(staff => other_parents_acts.map(act => Call {
+      staff,
+      child,
+      act,
+      parent: 1 - parent,
+    }))
     + office_acts.map(act => Call { staff: :devi, child, act, parent })
 }

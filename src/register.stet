@@ -2,11 +2,14 @@
 import server/backend { User }
 import ./access
 import ./families { ParentDetails }
-import ./reading { Standing, standing_of }
+import ./reading { Standing, standing_no, standing_of }
 import ./sections { Heading }
-import ./state { State }
+import ./state { Child, State }
 
 pub data SectionInUse { key id: Text, heading: Heading }
+
+// The latest no that stands for a section, if it isn't the present parent's.
+pub data EarlierNo { section_id: Text, parent: ParentDetails }
 
 // `standings` is in the order of the register's sections.
 pub data ListedChild {
@@ -15,6 +18,7 @@ pub data ListedChild {
   parent: ParentDetails,
   has_left: Bool,
   standings: List<Standing>,
+  earlier_nos: List<EarlierNo>,
 }
 
 pub data Register { sections: List<SectionInUse>, children: List<ListedChild> }
@@ -54,9 +58,29 @@ export query everyone(user: User, db: State) -> Register {
     parent: families.details_of(access.parent(db, user, child.parent_id)),
     has_left: child.has_left,
     standings: standings_for(db, user, id, in_use),
+    earlier_nos: earlier_nos(db, user, id, child, in_use),
   })
 
   Register { sections: in_use, children }
+}
+
+fn earlier_nos(
+  db: State,
+  user: User,
+  child_id: Str,
+  child: Child,
+  in_use: [SectionInUse],
+) -> List<EarlierNo> {
+  if child.takeovers.is_empty() { return [] }
+  in_use.filter_map(section => {
+    (reading_id, _) = try standing_no(access.readings(db, user, child_id, section.id))
+    giver_id = db.giver_of(reading_id)
+    if giver_id == child.parent_id { return none }
+    EarlierNo {
+      section_id: section.id,
+      parent: families.details_of(access.parent(db, user, giver_id)),
+    }
+  })
 }
 
 spec fn are_borne_out(

@@ -4,6 +4,7 @@ import ./creche { Creche, Item, open_creche, wrong }
 import ./families { Family, ParentDetails, new_child, new_sibling }
 import ./main { play }
 import ./sections { new_section }
+import ./takeovers { Estate, move, open_estate, rani }
 import ./account
 
 with scenarios, test_tabs
@@ -291,5 +292,33 @@ test "each screen that names a family says where they live" {
     shown = bo.open_tab(each(paths)).texts(css("main"))[0]
     expect shown.contains("Line 9")
     expect shown.split_text("Selvi").list().size == shown.split_text("Line ").list().size
+  })
+}
+
+test "an earlier parent's no ends a permission at once, and the lists say whose it is" {
+  play(() => {
+    estate = open_estate()
+    Estate { office, ann, bo, selvi, photos, walks, .. } = copy estate
+    move(office, [copy photos], :unlisted(rani))
+    estate.agree(photos)
+    photos.say_no_as(bo, selvi)
+    walks.say_no_as(bo, selvi)
+    walks.say_no(bo)
+
+    tab = ann.open_tab("/permissions")
+    expect tab.texts(css(".allowed a")) == [] and tab.texts(css(".refused a")) == ["Kavin"]
+    expect tab.texts(css(".refused small"))
+      == ["Selvi (Line 4) said no.", "Rani (Line 7) now answers for this child."]
+    tab.click("Walks")
+    expect tab.texts(css(".refused small")) == ["Rani (Line 7)"]
+
+    // Ann read to Rani, but this no is on a reading of its own.
+    expect photos.witness(bo, :no) fails e and e.kind is :forbidden
+    photos.witness(ann, :no)
+    expect photos.say_yes(ann) fails e and e.message.contains("read the section again")
+    estate.agree(photos)
+    tab.visit("/permissions")
+    expect tab.texts(css(".allowed a")) == ["Kavin"]
+    expect tab.texts(css(".allowed small")) == ["Rani (Line 7)"]
   })
 }

@@ -12,6 +12,7 @@ pub data WaitingAnswer {
   key reading_id: Text,
   heading: Heading,
   choice: Choice,
+  given_by: ParentDetails,
   heard: Heard?,
   recorded_by: Text,
   recorded_at: Moment,
@@ -53,6 +54,7 @@ fn waiting_answers(db: State, user: User, child_id: Str) -> List<WaitingAnswer> 
       reading_id,
       heading: sections.heading_of(db, section),
       choice,
+      given_by: families.details_of(access.parent(db, user, db.giver_of(reading_id))),
       heard: records.heard_at(db, current),
       recorded_by: account.name_of(db, answer.recorded.staff_id),
       recorded_at: answer.recorded.at,

@@ -5,6 +5,7 @@ import ./creche { Creche, Item, open_creche, right, wrong }
 import ./families { new_sibling }
 import ./main { play }
 import ./sections { new_section }
+import ./takeovers { Estate, move, open_estate, rani }
 
 with scenarios, test_tabs
 
@@ -119,5 +120,20 @@ test "a no that follows another is on record too, and its recorder can't witness
       "Devi witnessed the no.",
       "Devi recorded a no.",
     ]
+  })
+}
+
+test "the witness is told which parent gave each answer" {
+  play(() => {
+    Estate { office, ann, bo, photos, walks, .. } = open_estate()
+    walks.say_no(ann)
+    move(office, [copy photos], :unlisted(rani))
+    photos.agree(ann)
+    tab = bo.open_tab("/witness")
+    expect tab.texts(css("section hgroup p, article h3, article strong"))
+      == ["Photos", "Parent: Rani (Line 7)", "Walks", "Parent: Selvi (Line 4)"]
+    tab.click("I heard them say no")
+    expect tab.texts(css("section hgroup p, article h3, article strong"))
+      == ["Parent: Rani (Line 7)", "Photos"]
   })
 }

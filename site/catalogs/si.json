@@ -277,5 +277,7 @@
   "site/src/timeline.Say.changed_ones_home: {name} changed the home of {parent} from “{was}” to “{became}”.": "{name}, {parent} ගේ නිවස “{was}” වෙනුවට “{became}” ලෙස වෙනස් කළා.",
   "site/src/timeline.Say.changed_parent: {name} changed who answers from {was} to {became}.": "{name}, පිළිතුරු දෙන අය {was} වෙනුවට {became} ලෙස වෙනස් කළා.",
   "site/src/timeline.Say.ended_yes: {name} changed who answers, which ended this yes.": "{name} පිළිතුරු දෙන අය වෙනස් කළ නිසා, මෙම “ඔව්” අවසන් වුණා.",
-  "site/src/timeline.Say.ended_reading: {name} changed who answers, which ended this reading.": "{name} පිළිතුරු දෙන අය වෙනස් කළ නිසා, මෙම කියවීම අවසන් වුණා."
+  "site/src/timeline.Say.ended_reading: {name} changed who answers, which ended this reading.": "{name} පිළිතුරු දෙන අය වෙනස් කළ නිසා, මෙම කියවීම අවසන් වුණා.",
+  "site/src/permissions_screen.Say.said_no: {parent} said no.": "{parent} “නැහැ” කිව්වා.",
+  "site/src/words.Say.now_answers: {name} now answers for this child.": "දැන් මෙම දරුවා වෙනුවෙන් පිළිතුරු දෙන්නේ {name}."
 }

@@ -277,5 +277,7 @@
   "site/src/timeline.Say.changed_ones_home: {name} changed the home of {parent} from “{was}” to “{became}”.": "{name}, {parent} என்பவரின் வீட்டை “{was}” என்பதிலிருந்து “{became}” என மாற்றினார்.",
   "site/src/timeline.Say.changed_parent: {name} changed who answers from {was} to {became}.": "{name}, பதிலளிப்பவரை {was} என்பவரிலிருந்து {became} என மாற்றினார்.",
   "site/src/timeline.Say.ended_yes: {name} changed who answers, which ended this yes.": "{name} பதிலளிப்பவரை மாற்றியதால், இந்த “ஆம்” முடிவுக்கு வந்தது.",
-  "site/src/timeline.Say.ended_reading: {name} changed who answers, which ended this reading.": "{name} பதிலளிப்பவரை மாற்றியதால், இந்த வாசிப்பு முடிவுக்கு வந்தது."
+  "site/src/timeline.Say.ended_reading: {name} changed who answers, which ended this reading.": "{name} பதிலளிப்பவரை மாற்றியதால், இந்த வாசிப்பு முடிவுக்கு வந்தது.",
+  "site/src/permissions_screen.Say.said_no: {parent} said no.": "{parent} மறுத்துள்ளார்.",
+  "site/src/words.Say.now_answers: {name} now answers for this child.": "இப்போது இந்தப் பிள்ளைக்காக {name} பதிலளிக்கிறார்."
 }

@@ -12,7 +12,14 @@ table permission_at(stage: Stage) -> Permission {
   _                                => :unsettled
 }
 
-pub data Member { key id: Text, name: Text, parent: ParentDetails, standing: Standing }
+// `refused_by` is an earlier parent, if theirs is the latest no that stands.
+pub data Member {
+  key id: Text,
+  name: Text,
+  parent: ParentDetails,
+  standing: Standing,
+  refused_by: ParentDetails?,
+}
 
 pub data Lists {
   section: SectionInUse,
@@ -64,11 +71,13 @@ fn attending(everyone: Register, position: Int) -> List<Member> {
       and child.standings.get(position) == result[i].standing
   }
 
+  section_id = everyone.sections[position].id
   everyone.children.filter(child => not child.has_left).map(child => Member {
     id: child.id,
     name: child.name,
     parent: child.parent,
     standing: child.standings[position],
+    refused_by: child.earlier_nos.first_where(it => it.section_id == section_id)?.parent,
   })
 }
 

@@ -5,7 +5,13 @@ import ../../src/register
 import ./layout { Shell }
 import ./permission_lists { Member, Permission, lists_for }
 import ./stages { WaitingYesBadge, stage_name }
-import ./words { parent_label, section_name }
+import ./words { now_answers, parent_label, section_name }
+
+table Say               | text: Literal? {
+  said_no(parent: Text) | `{parent} said no.`
+}
+
+Say is translated
 
 view PermissionsScreen(edit section: Text = "") at "/permissions" in Shell {
   live everyone = await Server.register.everyone()
@@ -70,7 +76,12 @@ view Group(permission: Permission, members: [Member]) {
         <li>
           <div>
             <a href="/children/{child.id}">{child.name}</a>
-            <small>{parent_label(child.parent)}</small>
+            if child.refused_by is some(earlier) {
+              <small>{say(:said_no(parent_label(earlier)))}</small>
+              <small>{now_answers(child.parent)}</small>
+            } else {
+              <small>{parent_label(child.parent)}</small>
+            }
             if permission is :unsettled {
               <span class="badge">{stage_name(child.standing.stage)}</span>
             }

@@ -49,7 +49,11 @@ view ReadingScreen(
         <Outcome stage={@stage}>
           <NextLink child_id={child_id} entries={@in_use} current={section_id}/>
           if has_yes {
-            <WithdrawButton child_id={child_id} parent_id={@child.parent_id} section_id={section_id}/>
+            <WithdrawButton
+              child_id={child_id}
+              parent_id={@child.parent_id}
+              section_id={section_id}
+            />
           } else {
             <button on.click={@is_reading_again = true}>{translate("Read it again")}</button>
           }

@@ -55,7 +55,12 @@ pub view ReadingSteps(
       </p>
     } else {
       last_reply = sitting.progress.map(it => "{it.reading_id} {it.attempt_count}") else ""
-      <ReplyForm child_id={child_id} parent_id={parent_id} prompt={@prompt} key="{@prompt.wording_id} {last_reply}"/>
+      <ReplyForm
+        child_id={child_id}
+        parent_id={parent_id}
+        prompt={@prompt}
+        key="{@prompt.wording_id} {last_reply}"
+      />
     }
   </Step>
   <Step number={3} title={translate("Ask for their answer")}>

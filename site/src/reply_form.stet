@@ -22,7 +22,9 @@ pub view ReplyForm(child_id: Str, parent_id: Str, prompt: Prompt) {
 
   <form
     data-never-store=""
-    on.submit={await Server.consent.record_reply(child_id, prompt.wording_id, @reply else return, parent_id)}
+    on.submit={
+      await Server.consent.record_reply(child_id, prompt.wording_id, @reply else return, parent_id)
+    }
   >
     <fieldset>
       <legend>

@@ -14,7 +14,7 @@ table Say                   | text: Literal? {
   witnessed_yes(name: Text) | `{name} witnessed the yes.`
   witnessed_no(name: Text)  | `{name} witnessed the no.`
   set_aside(name: Text)     | `{name} set this reading aside.`
-  ended_yes(name: Text) | `{name} changed who answers, which ended this yes.`
+  ended_yes(name: Text)     | `{name} changed who answers, which ended this yes.`
   ended_reading(name: Text) | `{name} changed who answers, which ended this reading.`
   renamed_child(name: Text, was: Text, became: Text) | `{name} changed the child's name from “{was}” to “{became}”.`
   renamed_parent(name: Text, was: Text, became: Text) | `{name} changed the parent's name from “{was}” to “{became}”.`
@@ -44,7 +44,9 @@ view Timeline(events: [Event]) {
     for i, happened in events key i {
       <li>
         <div>
-          <span class="what" class.ended={happened.what == :ended_by_change(true)}>{say(sentence(happened))}</span>
+          <span class="what" class.ended={happened.what == :ended_by_change(true)}>
+            {say(sentence(happened))}
+          </span>
           if happened.what is :asked(language, reply, _) {
             <div class="muted"><ReplyText reply={reply} language={language}/></div>
           }

@@ -23,9 +23,10 @@ pub fn section_name(heading: Heading) -> Text {
   }
 }
 
-table Say              | text: Literal? {
-  version(number: Int) | `Version {number}`
-  parent(name: Text) | `Parent: {name}`
+table Say                 | text: Literal? {
+  version(number: Int)    | `Version {number}`
+  parent(name: Text)      | `Parent: {name}`
+  now_answers(name: Text) | `{name} now answers for this child.`
 }
 
 Say is translated
@@ -33,3 +34,5 @@ Say is translated
 pub fn version_name(number: Int) -> Text { say(:version(number)) }
 
 pub fn parent_caption(parent: ParentDetails) -> Text { say(:parent(parent_label(parent))) }
+
+pub fn now_answers(parent: ParentDetails) -> Text { say(:now_answers(parent_label(parent))) }
