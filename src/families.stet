@@ -18,6 +18,10 @@ pub fn details_of(parent: Parent) -> ParentDetails {
 
 pub data ListedParent { key id: Text, details: ParentDetails }
 
+pub fn listed(db: State, user: User, id: Str) -> ListedParent {
+  ListedParent { id, details: details_of(access.parent(db, user, id)) }
+}
+
 export query parents(user: User, db: State) -> List<ListedParent> {
   access.parents(db, user).map(((id, parent)) => ListedParent { id, details: details_of(parent) })
 }

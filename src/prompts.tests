@@ -5,6 +5,9 @@ import ./creche { Creche, Item, open_creche, right, wrong }
 import ./families { new_child }
 import ./main { play }
 import ./sections { new_section, rewrite_tamil }
+import ./takeovers { Estate, move, open_estate, rani }
+import ./records
+import ./understanding
 
 with scenarios, test_tabs
 
@@ -225,5 +228,87 @@ test "a caregiver works in Sinhala, and still reads Tamil to a Tamil parent" {
     expect tab.texts(css("h1")) == ["Tamil Photos"] and tab.is_disabled("“ஆம்” எனப் பதிக")
     tab.click("“இல்லை” எனப் பதிக")
     expect photos.progress(ann).stage == :waiting(:no)
+  })
+}
+
+// Gives the name of the parent at each of the first section's readings.
+fn readers_of(item: Item, staff: TestClient) -> List<Text> {
+  form = staff.send(Server.records.of_child(item.child_id))
+  form.entries[0].readings.map(it => it.whose?.name else "")
+}
+
+test "a caregiver chooses whose no it is, at any stage" {
+  play(() => {
+    Estate { office, ann, photos, .. } = open_estate()
+    move(office, [copy photos], :unlisted(rani))
+    if each(false, true) { photos.agree(ann) } else { photos.reply(ann, right) }
+    tab = sit_down(ann, photos)
+    tab.click("Record a no from Selvi (Line 4)")
+    tab.click(css("dialog button", text: "Record a no"))
+    expect tab.is_visible("No, needs a witness") and tab.is_visible("Parent: Selvi (Line 4)")
+    tab.click("Read it again")
+    expect tab.is_disabled("Record a yes")
+    tab.click("Record a no")
+    expect tab.is_visible("Parent: Rani (Line 7)")
+    expect readers_of(photos, ann) == ["Rani", "Selvi", "Rani"]
+  })
+}
+
+test "an open screen stops at a change of parent, and then starts afresh in the new language" {
+  play(() => {
+    Estate { office, ann, photos, .. } = open_estate()
+    tab = sit_down(ann, photos)
+    tab.click(css("label", text: "The parent"))
+    move(office, [photos], :unlisted(rani))
+    expect becomes_true(15s, () => tab.is_visible("Rani (Line 7) now answers for this child."))
+    expect tab.texts(css("main button"))
+      == ["Read to Rani (Line 7)", "Record a no from Selvi (Line 4)"]
+    wait(1s)
+    tab.click("Read to Rani (Line 7)")
+    expect tab.is_visible("This is about Sinhala Photos.") and tab.is_disabled("Record the reply")
+  })
+}
+
+type Press = reply | yes | no
+
+test "a screen that still shows the earlier parent has a reply or a yes refused, and a no taken" {
+  play(() => {
+    Estate { office, ann, bo, photos, .. } = open_estate()
+    press = each(Press.all)
+    photos.reply(ann, if press is :reply { wrong } else { right })
+    rates = office.send(Server.understanding.overview())
+    tab = sit_down(ann, photos)
+    tab.set_network(:late_request(5s))
+    match press {
+      :reply => reply(tab, "The parent")
+      :yes => tab.click("Record a yes")
+      :no => tab.click("Record a no")
+    }
+
+    move(office, [copy photos], :unlisted(rani))
+    wait(15s)
+    expect tab.screen().contains("Someone else now answers for this child.") == (press is :reply)
+    expect tab.screen().contains("This reading has ended.") == (press is :yes)
+    expect tab.is_visible("The no is recorded, and counts from now.") == (press is :no)
+    expect readers_of(photos, ann) == ["Selvi"] and photos.progress(ann).attempt_count == 1
+    expect photos.progress(ann).stage == if press is :no { :waiting(:no) } else { :unread }
+    expect bo.open_tab("/witness").is_visible("Parent: Selvi (Line 4)") == (press is :no)
+    expect office.send(Server.understanding.overview()) == rates
+  })
+}
+
+test "if the parent changes while a no is being confirmed, the caregiver is told, and can say whose" {
+  play(() => {
+    Estate { office, ann, photos, .. } = open_estate()
+    photos.agree(ann)
+    tab = sit_down(ann, photos)
+    tab.click("The parent now says no")
+    move(office, [copy photos], :unlisted(rani))
+    wait(15s)
+    expect tab.screen().contains("This page changed before you could answer")
+    tab.click("Record a no from Selvi (Line 4)")
+    tab.click(css("dialog button", text: "Record a no"))
+    expect tab.is_visible("The no is recorded, and counts from now.")
+    expect readers_of(photos, ann) == ["Selvi"] and photos.progress(ann).stage == :waiting(:no)
   })
 }

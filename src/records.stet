@@ -4,7 +4,7 @@ import ../share/language { Language }
 import ../share/parent_label { with_home }
 import ./access
 import ./account
-import ./families { Family, ParentDetails }
+import ./families { Family, ListedParent, ParentDetails }
 import ./reading { Answer, Choice, Reading, Reply, Stamp, Standing, deciding }
 import ./register
 import ./sections { Heading }
@@ -49,6 +49,7 @@ pub data Change {
 pub data ChildForm {
   family: Family,
   parent_id: Text,
+  earlier_parents: List<ListedParent>,
   has_left: Bool,
   changes: List<Change>,
   entries: List<Entry>,
@@ -87,6 +88,7 @@ export query of_child(user: User, db: State, id: Text) -> ChildForm {
   ChildForm {
     family: Family { child_name: child.name, parent },
     parent_id: child.parent_id,
+    earlier_parents: child.earlier_parent_ids().map(it => families.listed(db, user, it)),
     has_left: child.has_left,
     changes: changes_for(db, user, id, child),
     entries,
@@ -135,7 +137,7 @@ fn saves_of(
 // A form has no need to say which parent it means until the child has had two.
 pub fn whose(db: State, user: User, child: Child, parent_id: Str) -> ParentDetails? {
   if child.takeovers.is_empty() { return none }
-  families.details_of(access.parent(db, user, parent_id))
+  families.listed(db, user, parent_id).details
 }
 
 fn change_of_parent(db: State, takeover: Takeover) -> Change {

@@ -24,7 +24,6 @@ export query household(supervisor: Supervisor, db: State, child_id: Text) -> Hou
 }
 
 fn household_of(db: State, user: User, parent_id: Text) -> Household {
-  details = families.details_of(access.parent(db, user, parent_id))
   children = access.children(db, user)
     .filter(((_, child)) => child.parent_id == parent_id)
     .map(((id, child)) => Sibling {
@@ -34,7 +33,7 @@ fn household_of(db: State, user: User, parent_id: Text) -> Household {
       permissions: permissions_of(db, user, id),
     })
 
-  Household { parent: ListedParent { id: parent_id, details }, children }
+  Household { parent: families.listed(db, user, parent_id), children }
 }
 
 fn permissions_of(db: State, user: User, child_id: Text) -> List<Permission> {

@@ -279,5 +279,9 @@
   "site/src/timeline.Say.ended_yes: {name} changed who answers, which ended this yes.": "{name} පිළිතුරු දෙන අය වෙනස් කළ නිසා, මෙම “ඔව්” අවසන් වුණා.",
   "site/src/timeline.Say.ended_reading: {name} changed who answers, which ended this reading.": "{name} පිළිතුරු දෙන අය වෙනස් කළ නිසා, මෙම කියවීම අවසන් වුණා.",
   "site/src/permissions_screen.Say.said_no: {parent} said no.": "{parent} “නැහැ” කිව්වා.",
-  "site/src/words.Say.now_answers: {name} now answers for this child.": "දැන් මෙම දරුවා වෙනුවෙන් පිළිතුරු දෙන්නේ {name}."
+  "site/src/words.Say.now_answers: {name} now answers for this child.": "දැන් මෙම දරුවා වෙනුවෙන් පිළිතුරු දෙන්නේ {name}.",
+  "site/src/reading_screen.Say.read_to: Read to {parent}": "{parent} ට කියවන්න",
+  "site/src/reading_screen.Say.no_from: Record a no from {parent}": "{parent} ගේ “නැහැ” සටහන් කරන්න",
+  "text: Anyone who once answered for this child can still say no.": "මෙම දරුවා වෙනුවෙන් කලින් පිළිතුරු දුන් ඕනෑම කෙනෙකුට තවමත් “නැහැ” කියන්න පුළුවන්.",
+  "text: This ends any yes or unfinished reading for this section at once.": "මෙයින් මෙම කොටසට ඇති ඕනෑම “ඔව්” එකක් හෝ අවසන් නොකළ කියවීමක් වහාම අවසන් වෙනවා."
 }

@@ -279,5 +279,9 @@
   "site/src/timeline.Say.ended_yes: {name} changed who answers, which ended this yes.": "{name} பதிலளிப்பவரை மாற்றியதால், இந்த “ஆம்” முடிவுக்கு வந்தது.",
   "site/src/timeline.Say.ended_reading: {name} changed who answers, which ended this reading.": "{name} பதிலளிப்பவரை மாற்றியதால், இந்த வாசிப்பு முடிவுக்கு வந்தது.",
   "site/src/permissions_screen.Say.said_no: {parent} said no.": "{parent} மறுத்துள்ளார்.",
-  "site/src/words.Say.now_answers: {name} now answers for this child.": "இப்போது இந்தப் பிள்ளைக்காக {name} பதிலளிக்கிறார்."
+  "site/src/words.Say.now_answers: {name} now answers for this child.": "இப்போது இந்தப் பிள்ளைக்காக {name} பதிலளிக்கிறார்.",
+  "site/src/reading_screen.Say.read_to: Read to {parent}": "{parent} என்பவருக்கு வாசித்துக் காட்டுக",
+  "site/src/reading_screen.Say.no_from: Record a no from {parent}": "{parent} சொன்ன “இல்லை” என்பதைப் பதிக",
+  "text: Anyone who once answered for this child can still say no.": "இந்தப் பிள்ளைக்காக முன்பு பதிலளித்த எவரும் இப்போதும் “இல்லை” என்று சொல்லலாம்.",
+  "text: This ends any yes or unfinished reading for this section at once.": "இந்தப் பகுதிக்கான எந்த “ஆம்” அல்லது முடிக்காத வாசிப்பும் உடனே முடிவுக்கு வரும்."
 }

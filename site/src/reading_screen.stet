@@ -4,6 +4,7 @@ import icons { Icon }
 import messages { translate }
 import widgets/dialog
 import ../../src/consent
+import ../../src/families { ListedParent, ParentDetails }
 import ../../src/prompts { Progress }
 import ../../src/reading { Stage }
 import ../../src/records { Entry }
@@ -11,10 +12,12 @@ import ./controls { BackLink }
 import ./layout { Shell }
 import ./reading_steps { ReadingSteps }
 import ./stages { StageBadge, StageMark, is_answered }
-import ./words { parent_label, section_name }
+import ./words { now_answers, parent_caption, parent_label, section_name }
 
 table Say                               | text: Literal? {
   reading_to(parent: Text, child: Text) | `Reading to {parent}, for {child}`
+  read_to(parent: Text)                 | `Read to {parent}`
+  no_from(parent: Text)                 | `Record a no from {parent}`
 }
 
 Say is translated
@@ -25,9 +28,13 @@ view ReadingScreen(
 ) at "/children/{child_id}/{section_id}" in Shell {
   live child = await Server.records.of_child(child_id)
   live sitting = await Server.prompts.sitting(child_id, section_id)
-  live in_use = @child.entries.filter(entry => not entry.is_retired)
+  live in_use = @child.entries.filter(it => not it.is_retired)
   live stage = @sitting.progress?.stage else Stage.unread
+  live entry = @child.entries.first_where(it => it.section_id == section_id)
   var is_reading_again = false
+
+  // The screen follows a change of parent, but the earlier one may still be in the room.
+  var sitting_with = @child.parent_id
 
   <title>{section_name(@sitting.heading)}</title>
   <hgroup>
@@ -37,7 +44,7 @@ view ReadingScreen(
   </hgroup>
   if @child.has_left {
     <p class="alert warning">{translate("This child has left the crèche.")}</p>
-  } else if not @in_use.any(entry => entry.section_id == section_id) {
+  } else if not @in_use.any(it => it.section_id == section_id) {
     <p class="alert warning">{translate("This section is no longer on the form.")}</p>
   }
   <div class="sitting">
@@ -45,8 +52,12 @@ view ReadingScreen(
     <div class="stack" tabindex="-1">
       has_yes = @stage is :waiting(:yes) | :witnessed(:yes)
       has_no = @stage is :waiting(:no) | :witnessed(:no)
-      if has_yes or (has_no and not @is_reading_again) {
-        <Outcome stage={@stage}>
+      whose = @entry?.readings.last()?.whose
+      if @sitting_with != @child.parent_id {
+        <ParentChanged parent={@child.family.parent} on.proceed={@sitting_with = @child.parent_id}/>
+        if has_no { <Outcome stage={@stage} whose={whose}></Outcome> }
+      } else if has_yes or (has_no and not @is_reading_again) {
+        <Outcome stage={@stage} whose={whose}>
           <NextLink child_id={child_id} entries={@in_use} current={section_id}/>
           if has_yes {
             <WithdrawButton
@@ -72,6 +83,14 @@ view ReadingScreen(
           and progress.stage is :misunderstood | :understood | :waiting(:yes) {
         <StartAgainButton progress={progress}/>
       }
+      if not @child.earlier_parents.is_empty() {
+        <EarlierParents
+          child_id={child_id}
+          section_id={section_id}
+          parents={@child.earlier_parents}
+          on.answer={@is_reading_again = false}
+        />
+      }
     </div>
   </div>
 }
@@ -91,9 +110,23 @@ view SectionLinks(child_id: Str, entries: [Entry], current: Str) {
   </nav>
 }
 
-view Outcome(stage: Stage, children: view()) {
+view ParentChanged(parent: ParentDetails, on.proceed) {
   <div class="card stack">
-    <div><StageBadge stage={stage}/></div>
+    <p class="alert warning" role="status">{now_answers(parent)}</p>
+    <div>
+      <button class="primary wraps" on.click={on.proceed()}>
+        {say(:read_to(parent_label(parent)))}
+      </button>
+    </div>
+  </div>
+}
+
+view Outcome(stage: Stage, whose: ParentDetails?, children: view()) {
+  <div class="card stack">
+    <div class="row">
+      <StageBadge stage={stage}/>
+      if whose is some(parent) { <strong>{parent_caption(parent)}</strong> }
+    </div>
     <p class="outcome" role="status">
       match stage {
         :waiting(
@@ -137,6 +170,29 @@ view WithdrawButton(child_id: Str, parent_id: Str, section_id: Str) {
   >
     {translate("The parent now says no")}
   </button>
+}
+
+view EarlierParents(child_id: Str, section_id: Str, parents: [ListedParent], on.answer) {
+  <section class="card stack">
+    <p>{translate("Anyone who once answered for this child can still say no.")}</p>
+    <div class="row">
+      for parent in parents {
+        label = say(:no_from(parent_label(parent.details)))
+        <button
+          class="wraps"
+          on.click={
+            detail = translate("This ends any yes or unfinished reading for this section at once.")
+            if await dialog.confirm(label, detail, translate("Record a no")) {
+              await Server.consent.record_no(child_id, section_id, parent.id)
+              await on.answer()
+            }
+          }
+        >
+          {label}
+        </button>
+      }
+    </div>
+  </section>
 }
 
 view StartAgainButton(progress: Progress) {
