@@ -283,5 +283,11 @@
   "site/src/reading_screen.Say.read_to: Read to {parent}": "{parent} ට කියවන්න",
   "site/src/reading_screen.Say.no_from: Record a no from {parent}": "{parent} ගේ “නැහැ” සටහන් කරන්න",
   "text: Anyone who once answered for this child can still say no.": "මෙම දරුවා වෙනුවෙන් කලින් පිළිතුරු දුන් ඕනෑම කෙනෙකුට තවමත් “නැහැ” කියන්න පුළුවන්.",
-  "text: This ends any yes or unfinished reading for this section at once.": "මෙයින් මෙම කොටසට ඇති ඕනෑම “ඔව්” එකක් හෝ අවසන් නොකළ කියවීමක් වහාම අවසන් වෙනවා."
+  "text: This ends any yes or unfinished reading for this section at once.": "මෙයින් මෙම කොටසට ඇති ඕනෑම “ඔව්” එකක් හෝ අවසන් නොකළ කියවීමක් වහාම අවසන් වෙනවා.",
+  "text: Change who answers": "පිළිතුරු දෙන අය වෙනස් කරන්න",
+  "text: The new parent is already listed": "අලුතින් පිළිතුරු දෙන අය දැනටමත් ලැයිස්තුවේ සිටී",
+  "text: Every earlier yes stops counting for good, even one that's waiting for a witness. A no still stands.": "සාක්ෂියක් බලාපොරොත්තුවෙන් ඇති ඒවා ද ඇතුළුව, කලින් කී සෑම “ඔව්” එකක්ම සදහටම අවලංගු වෙනවා. “නැහැ” දිගටම වලංගුයි.",
+  "site/src/takeover_dialog.Say.move_too: Move {child} too": "{child} ද මාරු කරන්න",
+  "site/src/takeover_dialog.Say.will_lose: {child} will lose permission for:": "{child} ට මේවා සඳහා අවසරය නැති වෙනවා:",
+  "site/src/takeover_dialog.Say.loses_nothing: {child} has no permission to lose.": "{child} ට නැති වීමට අවසරයක් නැහැ."
 }

@@ -283,5 +283,11 @@
   "site/src/reading_screen.Say.read_to: Read to {parent}": "{parent} என்பவருக்கு வாசித்துக் காட்டுக",
   "site/src/reading_screen.Say.no_from: Record a no from {parent}": "{parent} சொன்ன “இல்லை” என்பதைப் பதிக",
   "text: Anyone who once answered for this child can still say no.": "இந்தப் பிள்ளைக்காக முன்பு பதிலளித்த எவரும் இப்போதும் “இல்லை” என்று சொல்லலாம்.",
-  "text: This ends any yes or unfinished reading for this section at once.": "இந்தப் பகுதிக்கான எந்த “ஆம்” அல்லது முடிக்காத வாசிப்பும் உடனே முடிவுக்கு வரும்."
+  "text: This ends any yes or unfinished reading for this section at once.": "இந்தப் பகுதிக்கான எந்த “ஆம்” அல்லது முடிக்காத வாசிப்பும் உடனே முடிவுக்கு வரும்.",
+  "text: Change who answers": "பதிலளிப்பவரை மாற்றுக",
+  "text: The new parent is already listed": "புதிய பெற்றோர் ஏற்கெனவே பட்டியலில் உள்ளார்",
+  "text: Every earlier yes stops counting for good, even one that's waiting for a witness. A no still stands.": "முன்பு சொன்ன ஒவ்வொரு “ஆம்” என்பதும், சாட்சிக்காகக் காத்திருப்பது உட்பட, இனி ஒருபோதும் செல்லாது. “இல்லை” தொடர்ந்து செல்லும்.",
+  "site/src/takeover_dialog.Say.move_too: Move {child} too": "{child} என்ற பிள்ளையையும் மாற்றுக",
+  "site/src/takeover_dialog.Say.will_lose: {child} will lose permission for:": "{child} இவற்றுக்கான அனுமதியை இழப்பார்:",
+  "site/src/takeover_dialog.Say.loses_nothing: {child} has no permission to lose.": "{child} இழப்பதற்கு அனுமதி எதுவும் இல்லை."
 }

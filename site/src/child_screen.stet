@@ -9,6 +9,7 @@ import ./controls { BackLink }
 import ./family_dialogs { CorrectionDialog }
 import ./layout { Shell }
 import ./stages { StageBadge, WaitingYesBadge, is_answered, needs_witness }
+import ./takeover_dialog { TakeoverDialog }
 import ./timeline { ChangeTimeline, Readings }
 import ./words { language_name, section_name }
 
@@ -63,18 +64,31 @@ view ChildScreen(id: Text) at "/children/{id}" in Shell {
 
 view FamilyMenu(id: Str, child: ChildForm) {
   var is_correcting = false
+  var is_changing_parent = false
 
   <menus.Menu class="ghost">
     view label() { <Icon name={icons.pencil}/>{translate("Change")} }
     <menus.MenuItem on.click={@is_correcting = true}>
       {translate("Correct the details")}
     </menus.MenuItem>
+    <menus.MenuItem on.click={@is_changing_parent = true}>
+      {translate("Change who answers")}
+    </menus.MenuItem>
     <menus.MenuItem on.click={await Server.families.set_left(id, not child.has_left)}>
       if child.has_left { {translate("Has come back")} } else { {translate("Has left")} }
     </menus.MenuItem>
   </menus.Menu>
   if @is_correcting {
-    <CorrectionDialog id={id} family={child.family} on.close={@is_correcting = false}/>
+    // The key drops what was typed about a parent who has since been replaced.
+    <CorrectionDialog
+      id={id}
+      family={child.family}
+      key={child.parent_id}
+      on.close={@is_correcting = false}
+    />
+  }
+  if @is_changing_parent {
+    <TakeoverDialog child_id={id} on.close={@is_changing_parent = false}/>
   }
 }
 

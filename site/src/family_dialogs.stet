@@ -112,16 +112,18 @@ view FamilyFields(edit family: Draft<Family>) {
   />
   <label>
     {translate("Parent's language")}
-    <select value={edit @family.parent.language} required>
-      <option value="">{translate("Choose a language")}</option>
-      for language in Language.all {
-        <option value={language}>{language_name(language)}</option>
-      }
-    </select>
+    <select value={edit @family.parent.language} required><LanguageOptions/></select>
   </label>
 }
 
-view Buttons(label: Str, on.close) {
+pub view LanguageOptions() {
+  <option value="">{translate("Choose a language")}</option>
+  for language in Language.all {
+    <option value={language}>{language_name(language)}</option>
+  }
+}
+
+pub view Buttons(label: Str, on.close) {
   <footer>
     <button type="button" on.click={on.close()}>{translate("Cancel")}</button>
     <button class="primary">{label}</button>
