@@ -5,6 +5,7 @@ import ./creche { Creche, Item, Stop, open_creche, restart_with_clock_set_back, 
 import ./families { new_child, new_sibling }
 import ./main { play }
 import ./sections { new_section, rewrite_tamil, script }
+import ./takeovers { Estate, move, open_estate, rani }
 import ./records
 
 with scenarios
@@ -131,6 +132,27 @@ test "a wording moves up with its fifth first attempt, even if nobody misunderst
     }
 
     expect office.open_tab("/understanding").texts(css("#tamil h3")).join(" ") == expected.join(" ")
+  })
+}
+
+test "a change of parent alters no rate, and each parent still counts once" with test_tabs {
+  play(() => {
+    Estate { office, ann, selvi, photos, walks, malas_photos, .. } = open_estate()
+    photos.reply(ann, wrong)
+    move(office, [copy photos], :unlisted(rani))
+    expect all_rates(office) == ["1/1", "0/0", "0/0", "0/0"]
+    photos.reply(ann, right, :sinhala)
+    expect all_rates(office) == ["1/1", "0/1", "0/0", "0/0"]
+    move(office, [copy malas_photos], :listed(photos.parent_id(ann)))
+    malas_photos.reply(ann, wrong, :sinhala)
+    move(office, [copy photos], :listed(selvi))
+    photos.reply(ann, right)
+    for i, first in [wrong, right, wrong, right, right] {
+      Item { ..walks, child_id: new_child(ann, "Abi", "Parent {i}") }.reply(ann, first)
+    }
+
+    expect all_rates(office) == ["1/1", "0/1", "2/5", "0/0"]
+    expect office.open_tab("/understanding").texts(css("#tamil h3")) == ["Walks", "Photos"]
   })
 }
 

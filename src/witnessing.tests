@@ -137,3 +137,21 @@ test "the witness is told which parent gave each answer" {
       == ["Parent: Rani (Line 7)", "Photos"]
   })
 }
+
+test "a yes that waited at a change isn't offered, and can't be confirmed from an old screen" {
+  play(() => {
+    Estate { office, ann, bo, photos, walks, .. } = open_estate()
+    photos.agree(ann)
+    walks.reply(ann, right)
+    tab = bo.open_tab("/witness")
+    tab.set_network(:late_request(2s))
+    tab.click("I heard them say yes")
+    move(office, [copy photos], :unlisted(rani))
+    expect becomes_true(
+      10s,
+      () => tab.is_visible("The parent's answer has changed since you saw it."),
+    )
+    expect bo.open_tab("/witness").is_visible("No answers are waiting.")
+    expect photos.progress(bo).stage == :unread and walks.progress(bo).stage == :unread
+  })
+}
