@@ -322,3 +322,13 @@ test "an earlier parent's no ends a permission at once, and the lists say whose 
     expect tab.texts(css(".allowed small")) == ["Rani (Line 7)"]
   })
 }
+
+test "word of an earlier parent's no fits its list in every language" {
+  play(() => {
+    Estate { office, ann, photos, .. } = open_estate()
+    photos.say_no(ann)
+    move(office, [photos], :unlisted(rani))
+    tab = ann.open_tab("/permissions?lang={each("ta", "si", "en")}")
+    expect tab.count(css(".refused small")) == 2 and not tab.overflows_horizontally(css(".refused"))
+  })
+}

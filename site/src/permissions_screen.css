@@ -14,3 +14,4 @@ h2 { margin: 0; color: var(--tone) }
 li a { color: inherit; font-weight: 600; text-decoration: none }
 li a:hover { text-decoration: underline }
 li .badge { width: fit-content; margin-top: 0.25rem }
+li small { white-space: normal; overflow-wrap: anywhere }

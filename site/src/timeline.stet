@@ -32,10 +32,10 @@ pub view Readings(readings: [ListedReading]) {
     return
   }
   for i, reading in readings key i {
-    <section class="reading">
+    <div class="reading">
       if reading.whose is some(parent) { <h3>{parent_caption(parent)}</h3> }
       <Timeline events={reading.events}/>
-    </section>
+    </div>
   }
 }
 
