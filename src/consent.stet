@@ -27,7 +27,7 @@ export mutation record_reply(
       and enrolled.parent_id == (parent_id else enrolled.first_parent_id())
   }
 
-  // The reply is saved, whether it's right or wrong, on the child's latest reading of the section.
+  // It's saved as theirs, right or wrong, on the child's latest reading of the section.
   claim if succeeds {
     may_be_read(old db, child_id, wording_id) and any saved_id: Text {
       db.saved(saved_id) is some(asked)
@@ -36,6 +36,7 @@ export mutation record_reply(
         and asked.attempts.last() is some(added)
         and added.wording_id == wording_id
         and added.reply == reply
+        and if (old db).is_valid() { db.giver(saved_id) == db.saved_child(child_id)?.parent_id }
     }
   }
 

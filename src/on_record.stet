@@ -32,7 +32,7 @@ pub spec fn State.is_latest(self, id: Text, child_id: Str, section_id: Str) -> B
   }
 }
 
-// A reading grants it, and the parent hasn't said no since.
+// A reading grants it, and no parent has said no since.
 pub spec fn State.has_permission(self, child_id: Str, section_id: Str) -> Bool {
   any id: Text {
     @saved_for(id, child_id, section_id) is some(agreed)
@@ -43,7 +43,13 @@ pub spec fn State.has_permission(self, child_id: Str, section_id: Str) -> Bool {
   }
 }
 
-// The parent has said no, and no later reading has had a witnessed yes, even one that has ended.
+pub proof fn a_permission_is_the_present_parents(db: State, id: Text) {
+  claim if db.is_valid() and db.saved(id) is some(agreed) and agreed.grants() {
+    db.saved_child(agreed.child_id) is some(child) and db.giver(id) == child.parent_id
+  }
+}
+
+// A parent has said no, and no later reading has had a witnessed yes, even one that has ended.
 pub spec fn State.has_refusal(self, child_id: Str, section_id: Str) -> Bool {
   any id: Text {
     @saved_for(id, child_id, section_id)?.no is not none and every later_id: Text {
@@ -66,6 +72,20 @@ pub proof fn only_a_permission_ends_a_no(db: State, id: Text) {
           and later.once_granted()
           and later.ended is not none
       }
+  }
+
+  // Start from the last no, or the last yes that was ever witnessed.
+  refused = db.saved(id) else return
+  rows = db.readings.entries()
+  if rows.find_last_where(
+    ((other, _)) => db.saved_for(other, refused.child_id, refused.section_id) is some(it)
+      and (it.no is not none or it.once_granted())
+  ) is some(at) {
+    prove every later: Text {
+      if later > rows[at].0 and db.readings.row(later) is not none {
+        any i in at + 1..rows.size { rows[i].0 == later }
+      }
+    }
   }
 }
 

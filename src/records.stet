@@ -108,7 +108,20 @@ fn changes_for(db: State, user: User, child_id: Text, child: Child) -> List<Chan
     changes: [change_of_parent(db, it)],
   })
 
-  for id in child.earlier_parent_ids() + [child.parent_id] {
+  parent_ids = child.earlier_parent_ids() + [child.parent_id]
+  for at, id in parent_ids {
+    invariant every it in child.takeovers {
+      any save in saves { lists_takeover(save.changes, it) }
+    }
+
+    invariant every i in 0..at {
+      every number: Int {
+        if db.saved_correction(parent_ids[i], number) is some(saved) {
+          any save in saves { lists_correction(save.changes, saved, child_id) }
+        }
+      }
+    }
+
     saves += saves_of(db, access.corrections(db, user, id), child_id, whose(db, user, child, id))
   }
 
@@ -116,6 +129,12 @@ fn changes_for(db: State, user: User, child_id: Text, child: Child) -> List<Chan
 }
 
 fn oldest_first(saves: [Save]) -> List<Change> {
+  claim every save in saves {
+    every it in save.changes {
+      any listed in result { listed == it }
+    }
+  }
+
   saves.sorted_by(it => (it.order[..], it.since)).flat_map(it => copy it.changes)
 }
 
@@ -125,6 +144,10 @@ fn saves_of(
   child_id: Text,
   owner: ParentDetails?,
 ) -> List<Save> {
+  claim every saved in corrections {
+    any save in result { lists_correction(save.changes, saved, child_id) }
+  }
+
   var saves = List<Save>()
   for saved in corrections {
     since = max(saved.made.at, saves.last()?.since else saved.made.at)
@@ -185,17 +208,14 @@ fn change(
 }
 
 spec fn lists_changes(listed: [Change], db: State, child_id: Text, child: Child) -> Bool {
-  (every parent_id: Text {
+  (every it in child.takeovers { lists_takeover(listed, it) }) and every parent_id: Text {
     if child.has_had(parent_id) { lists_corrections(listed, db, child_id, parent_id) }
-  })
-    and every it in child.takeovers {
-      lists(
-        listed,
-        :parent,
-        with_home(it.was.name, it.was.home),
-        with_home(it.became.name, it.became.home),
-      )
-    }
+  }
+}
+
+spec fn lists_takeover(listed: [Change], takeover: Takeover) -> Bool {
+  Takeover { was, became, .. } = takeover
+  lists(listed, :parent, with_home(was.name, was.home), with_home(became.name, became.home))
 }
 
 spec fn lists_corrections(listed: [Change], db: State, child_id: Text, parent_id: Text) -> Bool {

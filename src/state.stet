@@ -94,6 +94,10 @@ pub fn State.giver_of(self, reading_id: Str) -> Text {
 }
 
 pub fn State.sections_in_order(self) -> List<(Text, Section)> {
+  claim every id: Text {
+    @sections.row(id) is none or any (listed, _) in result { listed == id }
+  }
+
   @sections.all().to_list().sorted_by(((_, section)) => section.position)
 }
 

@@ -24,6 +24,13 @@ export query household(supervisor: Supervisor, db: State, child_id: Text) -> Hou
 }
 
 fn household_of(db: State, user: User, parent_id: Text) -> Household {
+  claim if succeeds {
+    result.parent.id == parent_id and every it in result.children {
+      db.saved_child(it.id)?.parent_id == parent_id
+        and if db.is_valid() { lists_permissions(it.permissions, db, it.id) }
+    }
+  }
+
   children = access.children(db, user)
     .filter(((_, child)) => child.parent_id == parent_id)
     .map(((id, child)) => Sibling {
@@ -37,13 +44,24 @@ fn household_of(db: State, user: User, parent_id: Text) -> Household {
 }
 
 fn permissions_of(db: State, user: User, child_id: Text) -> List<Permission> {
-  db.sections_in_order()
-    .filter(((id, _)) => register.standing_for(db, user, child_id, id).stage == :witnessed(:yes))
-    .map(((section_id, section)) => Permission {
-      section_id,
-      heading: sections.heading_of(db, section),
-      is_retired: section.is_retired,
-    })
+  claim if db.is_valid() { lists_permissions(result, db, child_id) }
+
+  var found = List<Permission>()
+  for (section_id, section) in db.sections_in_order() {
+    if register.standing_for(db, user, child_id, section_id).stage != :witnessed(:yes) { continue }
+    heading = sections.heading_of(db, section)
+    found.push(Permission { section_id, heading, is_retired: section.is_retired })
+  }
+
+  found
+}
+
+spec fn lists_permissions(listed: [Permission], db: State, child_id: Text) -> Bool {
+  (every it in listed { db.has_permission(child_id, it.section_id) }) and every section_id: Text {
+    if db.sections.row(section_id) is not none and db.has_permission(child_id, section_id) {
+      any it in listed { it.section_id == section_id }
+    }
+  }
 }
 
 pub type Successor = listed(Text) | unlisted(ParentDetails)
@@ -56,6 +74,42 @@ export mutation change_parent(
   moving: Seen<Household>,
   successor: Successor,
 ) {
+  // Just the children who were chosen get another parent, and it's the one that was chosen.
+  claim if succeeds {
+    every id: Text {
+      if is_chosen(moving.value, id) {
+        db.saved_child(id) is some(moved)
+          and moved.parent_id != moving.value.parent.id
+          and if successor is :listed(chosen_id) { moved.parent_id == chosen_id }
+      } else {
+        db.saved_child(id) == (old db).saved_child(id)
+      }
+    }
+  }
+
+  // Those children lose every permission. Nobody gains one, and no no ends or comes back.
+  claim if succeeds {
+    every id: Text {
+      every section_id: Text {
+        db.has_refusal(id, section_id) == (old db).has_refusal(id, section_id)
+          and db.has_permission(id, section_id)
+            == ((old db).has_permission(id, section_id) and not is_chosen(moving.value, id))
+      }
+    }
+  }
+
+  claim if succeeds and (old db).is_valid() { db.is_valid() }
+
+  // The supervisor was shown each permission that's lost.
+  claim if succeeds and (old db).is_valid() {
+    every child in moving.value.children { lists_permissions(child.permissions, old db, child.id) }
+  }
+
+  // The attempts that the rates count stay just as they were.
+  claim if succeeds {
+    every id: Text { db.first_attempt(id) == (old db).first_attempt(id) }
+  }
+
   user = User.of_staff(supervisor)
   child_ids = moving.value.children.map(it => it.id)
   if child_ids.is_empty() { fail calls.not_found("There's no such child.") }
@@ -80,14 +134,20 @@ export mutation change_parent(
     order: tx.new_id(),
   }
 
-  // If one of them is refused, the store saves none of this.
-  for id in child_ids {
-    var child = access.child(db, user, id)
-    child.parent_id = parent_id
-    child.takeovers.push(takeover)
-    db.children.put(id, families.child_row(db, user, id, child))
-    end_readings(edit db, user, id, Ending { cause: :change_of_parent, made: takeover.made })
+  move_children(edit db, user, child_ids, takeover)
+  prove every id: Text {
+    if (old db).saved_child(id) is some(earlier) {
+      db.saved_child(id) is some(later)
+        and (child_ids.has(id) or later == earlier)
+        and every it: Text { not earlier.has_had(it) or later.has_had(it) }
+    }
   }
+
+  end_readings(edit db, user, child_ids, Ending { cause: :change_of_parent, made: takeover.made })
+}
+
+spec fn is_chosen(moving: Household, child_id: Text) -> Bool {
+  any child in moving.children { child.id == child_id }
 }
 
 fn adult(db: State, user: User, id: Text) -> Adult {
@@ -95,11 +155,85 @@ fn adult(db: State, user: User, id: Text) -> Adult {
   Adult { id, name: parent.name, home: parent.home }
 }
 
-fn end_readings(edit db: State, user: User, child_id: Text, ended: Ending) {
-  for (id, stored) in db.readings.all_by(it => it.child_and_section).under(child_id).to_list() {
-    found = access.open(user, stored)
-    if not found.is_over() {
-      db.readings.put(id, Private(stored.owner, Reading { ..found, ended }))
+// If one of them is refused, the store saves none of the change.
+fn move_children(edit db: State, user: User, child_ids: [Text], takeover: Takeover) {
+  claim identical(db, State { ..old db, children: db.children })
+  claim if succeeds {
+    every id: Text { has_moved_if(child_ids.has(id), old db, db, id, takeover) }
+  }
+
+  children = access.children(db, user)
+  for at, (id, child) in children {
+    invariant identical(db, State { ..old db, children: db.children })
+    invariant every other: Text {
+      is_done = any i in 0..at { children[i].0 == other }
+      has_moved_if(is_done and child_ids.has(other), old db, db, other, takeover)
     }
+
+    if not child_ids.has(id) { continue }
+    moved = Child {
+      ..child,
+      parent_id: takeover.became.id,
+      takeovers: child.takeovers + [takeover],
+    }
+
+    db.children.put(id, families.child_row(db, user, id, moved))
+  }
+}
+
+spec fn has_moved_if(
+  is_moved: Bool,
+  before: State,
+  after: State,
+  id: Text,
+  takeover: Takeover,
+) -> Bool {
+  if is_moved and before.saved_child(id) is some(earlier) {
+    after.saved_child(id) is some(later)
+      and later.takeovers == earlier.takeovers + [takeover]
+      and later == Child { ..earlier, parent_id: takeover.became.id, takeovers: later.takeovers }
+  } else {
+    identical(after.children.row(id), before.children.row(id))
+  }
+}
+
+fn end_readings(edit db: State, user: User, child_ids: [Text], ended: Ending) {
+  claim identical(db, State { ..old db, readings: db.readings })
+  claim every id: Text {
+    has_ended_if(
+      (old db).saved(id) is some(found) and child_ids.has(found.child_id),
+      old db,
+      db,
+      id,
+      ended,
+    )
+  }
+
+  rows = db.readings.all().to_list()
+  for at, (id, stored) in rows {
+    invariant identical(db, State { ..old db, readings: db.readings })
+    invariant every other: Text {
+      is_done = any i in 0..at { rows[i].0 == other }
+      has_ended_if(
+        is_done and (old db).saved(other) is some(found) and child_ids.has(found.child_id),
+        old db,
+        db,
+        other,
+        ended,
+      )
+    }
+
+    reading = access.open(user, stored)
+    if child_ids.has(reading.child_id) and not reading.is_over() {
+      db.readings.put(id, Private(stored.owner, Reading { ..reading, ended }))
+    }
+  }
+}
+
+spec fn has_ended_if(is_moved: Bool, before: State, after: State, id: Text, ended: Ending) -> Bool {
+  if is_moved and before.saved(id) is some(earlier) and not earlier.is_over() {
+    after.saved(id) == Reading { ..earlier, ended } and after.giver(id) == before.giver(id)
+  } else {
+    identical(after.readings.row(id), before.readings.row(id))
   }
 }
