@@ -111,11 +111,13 @@ fn Comparison.number_of(self, parent: ParentDetails) -> Int {
 pub fn Comparison.server_view(self) -> View {
   rated = @staff[2].send(Server.understanding.overview()).first_where(it => it.language is :tamil)
   children = @staff[0].send(Server.register.everyone()).children
-  waiting = @staff[0].send(Server.witnessing.waiting()).flat_map(it => it.answers)
+  waiting = @staff[0].send(Server.witnessing.waiting())
   View {
     standings: children[..2].flat_map(it => it.standings),
     named: children[..2].map(it => @number_of(it.earlier_nos.first()?.parent else it.parent)),
-    waiting_from: waiting.map(it => @number_of(it.given_by)),
+    waiting_from: waiting.flat_map(
+      child => child.answers.map(it => @number_of(it.whose else child.parent))
+    ),
     to_witness: @staff.map(staff => staff.send(Server.witnessing.count_for_me())),
     rate: rated.map(it => (Int(it.rate.misunderstood), Int(it.rate.parents))),
   }

@@ -79,7 +79,7 @@ export query of_child(user: User, db: State, id: Text) -> ChildForm {
       standing: register.standing_for(db, user, id, section_id),
       heard: if deciding(history) is some(current) { heard_at(db, current) } else { none },
       readings: history.map(((reading_id, saved)) => ListedReading {
-        whose: whose(db, user, child, db.giver_of(reading_id)),
+        whose: whose_reading(db, user, child, reading_id),
         events: events(db, saved),
       }),
     })
@@ -158,9 +158,13 @@ fn saves_of(
 }
 
 // A form has no need to say which parent it means until the child has had two.
-pub fn whose(db: State, user: User, child: Child, parent_id: Str) -> ParentDetails? {
+fn whose(db: State, user: User, child: Child, parent_id: Str) -> ParentDetails? {
   if child.takeovers.is_empty() { return none }
   families.listed(db, user, parent_id).details
+}
+
+pub fn whose_reading(db: State, user: User, child: Child, reading_id: Str) -> ParentDetails? {
+  if child.takeovers.is_empty() { none } else { whose(db, user, child, db.giver_of(reading_id)) }
 }
 
 fn change_of_parent(db: State, takeover: Takeover) -> Change {

@@ -6,13 +6,13 @@ import ./families { ParentDetails }
 import ./reading { Choice, last_answered }
 import ./records { Heard }
 import ./sections { Heading }
-import ./state { State }
+import ./state { Child, State }
 
 pub data WaitingAnswer {
   key reading_id: Text,
   heading: Heading,
   choice: Choice,
-  given_by: ParentDetails,
+  whose: ParentDetails?,  // once the child has had two parents
   heard: Heard?,
   recorded_by: Text,
   recorded_at: Moment,
@@ -29,7 +29,7 @@ pub data WaitingChild {
 export query waiting(user: User, db: State) -> List<WaitingChild> {
   var found = List<WaitingChild>()
   for (id, child) in access.children(db, user) {
-    answers = waiting_answers(db, user, id)
+    answers = waiting_answers(db, user, id, child)
     if answers.is_empty() { continue }
     parent = families.details_of(access.parent(db, user, child.parent_id))
     found.push(WaitingChild { id, name: child.name, parent, answers })
@@ -43,7 +43,7 @@ export query count_for_me(user: User, db: State) -> Int {
   waiting(user, db).sum(child => child.answers.count(answer => answer.may_witness))
 }
 
-fn waiting_answers(db: State, user: User, child_id: Str) -> List<WaitingAnswer> {
+fn waiting_answers(db: State, user: User, child_id: Str, child: Child) -> List<WaitingAnswer> {
   var found = List<WaitingAnswer>()
   for (section_id, section) in db.sections_in_order() {
     history = access.readings(db, user, child_id, section_id)
@@ -54,7 +54,7 @@ fn waiting_answers(db: State, user: User, child_id: Str) -> List<WaitingAnswer> 
       reading_id,
       heading: sections.heading_of(db, section),
       choice,
-      given_by: families.details_of(access.parent(db, user, db.giver_of(reading_id))),
+      whose: records.whose_reading(db, user, child, reading_id),
       heard: records.heard_at(db, current),
       recorded_by: account.name_of(db, answer.recorded.staff_id),
       recorded_at: answer.recorded.at,

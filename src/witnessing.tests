@@ -134,7 +134,7 @@ test "the witness is told which parent gave each answer" {
       == ["Photos", "Parent: Rani (Line 7)", "Walks", "Parent: Selvi (Line 4)"]
     tab.click("I heard them say no")
     expect tab.texts(css("section hgroup p, article h3, article strong"))
-      == ["Parent: Rani (Line 7)", "Photos"]
+      == ["Photos", "Parent: Rani (Line 7)"]
   })
 }
 

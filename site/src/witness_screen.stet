@@ -48,28 +48,27 @@ view WitnessScreen() at "/witness" in Shell {
   }
   <div class="stack" tabindex="-1">
     for child in @children {
-      has_earlier_parent = child.answers.any(it => it.given_by != child.parent)
       <section class="card stack" tabindex="-1">
         <hgroup>
           <h2><a href="/children/{child.id}">{child.name}</a></h2>
-          if not has_earlier_parent { <p>{parent_caption(child.parent)}</p> }
+          if child.answers.all(it => it.whose is none) { <p>{parent_caption(child.parent)}</p> }
         </hgroup>
         for answer in child.answers {
-          <AnswerRow answer={answer} names_parent={has_earlier_parent}/>
+          <AnswerRow answer={answer}/>
         }
       </section>
     }
   </div>
 }
 
-view AnswerRow(answer: WaitingAnswer, names_parent: Bool) {
+view AnswerRow(answer: WaitingAnswer) {
   <article>
     <div class="stack" style.gap="0.5rem">
       <div class="row">
         <h3>{section_name(answer.heading)}</h3>
         <StageBadge stage={:waiting(answer.choice)}/>
       </div>
-      if names_parent { <strong>{parent_caption(answer.given_by)}</strong> }
+      if answer.whose is some(parent) { <strong>{parent_caption(parent)}</strong> }
       if answer.heard is some(heard) {
         <div class="heard" lang={heard.language.tag}>{heard.text}</div>
       }
