@@ -158,3 +158,19 @@ test "a correction that was begun for the earlier parent isn't made to the new o
     expect ann.send(Server.records.of_child(photos.child_id)).family.parent == grandmother
   })
 }
+
+test "a correction that arrives after a change of parent renames nobody" {
+  play(() => {
+    Estate { office, ann, photos, .. } = open_estate()
+    tab = office.open_tab("/children/{photos.child_id}")
+    tab.click("Change")
+    tab.click("Correct the details")
+    tab.type("Parent's name", "Selvy")
+    tab.set_network(:late_request(5s))
+    tab.click("Save")
+    move(office, [copy photos], :unlisted(rani))
+    wait(15s)
+    expect ann.send(Server.families.parents()).map(it => it.details.name) == ["Selvi", "Rani"]
+    expect tab.value("Parent's name") == "Rani"
+  })
+}
