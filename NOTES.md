@@ -52,10 +52,10 @@ A *parent* is whoever answers for a child. A *reading* is one go at one section 
 - "Change who answers" moves a child to a listed parent or a new one, with any of the present parent's other children who are ticked, even one who has left. All of them move, or none does. It's refused if the present parent is picked.
 - It first shows the permissions that each will lose, including those for retired sections. If that has changed by the time of saving, or one of them has been moved, nothing is saved and the supervisor is asked to look again.
 - After a change, a section shows as not read unless a no stands. A parent who has no children left stays listed.
-- A reply or a yes from a screen that still showed an earlier parent is refused, and a no from it is that parent's. An open reading screen that learns of the change stops, and says who answers now.
+- A reply or a yes from a screen that still showed an earlier parent is refused, and a no from it is that parent's. An open reading screen that learns of the change stops, and says who answers now. A correction that's being typed starts again.
 - The reading screen has a button for each earlier parent's no. The Witness screen names the parent who gave each answer, and Permissions names whoever gave the latest standing no.
 - A child's form lists changes of parent, name and home above its sections, oldest first, on screen and in print. A parent's show on the form of every child that they've ever answered for, whenever they were made. "Correct the details" changes only the child and the present parent.
-- Once a child has had two parents, the form says whose each correction and reading was, and marks each yes and unfinished reading that a change ended. A change of parent gives both names and homes as they were then, and everything else uses today's.
+- Once a child has had two parents, the form says whose each correction and reading was, and marks each yes and unfinished reading that a change ended. A change of parent gives both names and homes as they were then. Elsewhere a parent goes by today's.
 - A change of case or spacing is listed too. A change of language alone, a save that changes nothing, and one that's refused add no entry. Corrections from before they were kept can't be shown.
 - A refused invitation suggests adding an initial. The same address can be invited again under its own name or a free one, and withdrawing an invitation frees its name.
 - A question's replies have to differ. For those, homes, and the names of families and staff, a difference in case, extra spaces or invisible characters doesn't count.
