@@ -63,7 +63,9 @@ export mutation record_reply(
 
   is_correct = reply == :listed(wording.script.right_reply)
   reading.add_attempt(Attempt { asked: stamp(tx), wording_id, reply, is_correct })
-  _ = save(edit db, edit tx, place, reading)
+  asked_id = save(edit db, edit tx, place, reading)
+  prove db.is_latest(asked_id, child_id, section_id)
+  prove if (old db).is_valid() { db.giver(asked_id) == db.saved_child(child_id)?.parent_id }
 }
 
 export mutation record_yes(user: User, edit db: State, edit tx: Tx, id: Text) {
