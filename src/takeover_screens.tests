@@ -174,3 +174,20 @@ test "a correction that arrives after a change of parent renames nobody" {
     expect tab.value("Parent's name") == "Rani"
   })
 }
+
+test "the dialog, and an earlier parent's button, fit a phone in Tamil and Sinhala" {
+  play(() => {
+    estate = open_estate()
+    Estate { office, photos, .. } = copy estate
+    move(office, [copy photos], :unlisted(rani))
+    estate.agree(photos)
+    (language, label) = each(("ta", "பதிலளிப்பவரை மாற்றுக"), ("si", "පිළිතුරු දෙන අය වෙනස් කරන්න"))
+    tab = office.open_tab("/children/{photos.child_id}/{photos.section_id}?lang={language}")
+    tab.resize(390, 800)
+    expect tab.count(css(".wraps")) == 1 and not tab.overflows_horizontally(css("main"))
+    tab.visit("/children/{photos.child_id}?lang={language}")
+    tab.click(css("main header [aria-haspopup]"))
+    tab.click(label)
+    expect losses(tab).size == 2 and not tab.overflows_horizontally(css("dialog form"))
+  })
+}

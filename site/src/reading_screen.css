@@ -1,6 +1,6 @@
 .sitting { display: grid; grid-template-columns: 16rem minmax(0, 1fr); align-items: start; gap: 1rem 2rem }
 .outcome { font-size: 1.25rem }
-.wraps { height: auto; min-height: 2.75rem; white-space: normal; overflow-wrap: anywhere }
+.wraps { max-width: 100%; height: auto; min-height: 2.75rem; white-space: normal; overflow-wrap: anywhere }
 
 nav { position: sticky; top: 5rem; display: grid; gap: 0.25rem }
 nav a {
