@@ -2,7 +2,7 @@
 
 ## Open questions
 
-- **Should two parents' nos to one section both be offered to the witness?** We say only the later, since rule 17 keeps a no in the queue until there's a new answer. So if Selvi's no is unwitnessed when Rani answers, it leaves the queue. It still stands, and stays on the form.
+- **What should "I heard all of these" list for a witness who read or recorded some of the answers?** The ticket says to list them all, but rule 3 forbids confirming those. We leave them off that witness's list, and give the button if two or more are left. The others stay on the card for someone else.
 
 ## Rules that must always hold
 
@@ -31,6 +31,9 @@ A *parent* is whoever answers for a child. A *reading* is one go at one section 
 21. Signing in as a witness on someone else's device never puts a reply or an answer in the witness's name.
 22. A witness who doesn't finish stays signed in, as anyone does.
 23. Changing who answers never gives a permission or ends a no. It ends every yes and unfinished reading of the children who move, for good, even in a retired section. A no that a witnessed yes had ended doesn't come back.
+24. When two parents have answered one section, the Witness screen offers only the later answer. An earlier no that's unwitnessed still stands, and stays on the form.
+25. "I heard all of these" confirms only answers that its list showed, as it showed them.
+26. The answers on that list are all confirmed, or none is.
 
 ## Other rules
 
@@ -45,9 +48,13 @@ A *parent* is whoever answers for a child. A *reading* is one go at one section 
 - After a no, a yes takes a new reading with a new correct reply.
 - While that yes waits, Children and the child's form show the no, with the words that were read for it. Permissions and the form also say that a yes is waiting, and Children counts the form as needing a witness.
 - The Witness screen offers only the latest answer. So an unwitnessed no that's followed by a yes is offered again only if the yes is set aside, or a change of parent ends it while it waits.
+- A child's card on the Witness screen has "I heard all of these" when two or more of the present parent's answers are waiting, and this witness may confirm them. It lists those in the form's order, each with its section and its yes or no, under the parent's name and home. An earlier parent's no isn't listed. It also works in a sign-in for witnessing alone.
+- That list stays as it was opened, so an answer that arrives later goes on waiting. Cancelling records nothing.
+- If a listed answer has since been changed, set aside, ended or witnessed, none is confirmed. The same goes if someone else now answers for the child, or the family's details or a listed section's title have changed. The witness is asked to look again, at the list as it is now, even if only one answer is left.
 - Each child has their own form, so a parent of two answers twice.
 - A section is added in both languages at once. After that, each language is rewritten by itself.
 - A parent is always shown with their home, since two families can have the same names.
+- In "Enrol a child" and "Change who answers", typing narrows the listed parents to those whose name or home has that text.
 - A child has one parent at a time. Two parents can't share both a name and a home, nor two of a parent's children a name.
 - "Change who answers" moves a child to a listed parent or a new one, with any of the present parent's other children who are ticked, even one who has left. All of them move, or none does. It's refused if the present parent is picked.
 - It first shows the permissions that each will lose, including those for retired sections. If that has changed by the time of saving, or one of them has been moved, nothing is saved and the supervisor is asked to look again.
