@@ -97,6 +97,22 @@ test "a caregiver enrols a child, and then their sister" {
   })
 }
 
+test "typing narrows the listed parents, and the child is enrolled under the one that's picked" {
+  play(() => {
+    ann = open_creche().ann
+    for parent in ["Kumari", "Rani"] { _ = new_child(ann, "Nimal", parent) }
+    tab = ann.open_tab("/")
+    tab.click("Enrol a child")
+    tab.click("Their parent is already listed")
+    tab.type("Child's name", "Amaya")
+    tab.type(css("[role=combobox]"), "ran")
+    expect tab.texts(css("[role=option]")) == ["Rani (Line 4)"]
+    tab.click("Rani (Line 4)")
+    tab.click("Enrol")
+    expect tab.texts(css("h1")) == ["Amaya"] and tab.is_visible("Rani · Line 4 · Tamil")
+  })
+}
+
 test "only a witnessed yes is listed as a permission, and a no needs no witness to count" {
   play(() => {
     Creche { office, ann, photos, .. } = busy_creche()

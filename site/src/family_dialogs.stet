@@ -2,6 +2,7 @@
 import editing { Draft }
 import messages { translate }
 import router
+import text_search
 import widgets/combobox
 import widgets/dialog
 import ../../share/language { Language }
@@ -45,12 +46,6 @@ view NewFamilyForm(on.close) {
 }
 
 view SiblingForm(on.close) {
-  live parents = Server.families.parents()
-  live options = @parents.map(all => all.map(it => combobox.Option {
-    value: it.id,
-    label: parent_label(it.details),
-  }))
-
   // allow(unchecked-edit): This adds a child, and the saved parents are only its options.
   <form
     on.submit={
@@ -59,17 +54,30 @@ view SiblingForm(on.close) {
     }
   >
     <Field label={translate("Child's name")} name="child_name" required autocomplete="off"/>
-    <label>
-      {translate("Parent's name")}
-      <combobox.SearchableSelect
-        name="parent_id"
-        options={@options}
-        aria-label={translate("Parent's name")}
-        required
-      />
-    </label>
+    <ListedParentField/>
     <Buttons label={translate("Enrol")} on.close={on.close()}/>
   </form>
+}
+
+pub view ListedParentField() {
+  var search = ""
+  live parents = Server.families.parents()
+  live options = @parents.map(
+    all => all
+      .map(it => combobox.Option { value: it.id, label: parent_label(it.details) })
+      .filter(it => text_search.contains(it.label, @search))
+  )
+
+  <label>
+    {translate("Parent's name")}
+    <combobox.SearchableSelect
+      name="parent_id"
+      options={@options}
+      aria-label={translate("Parent's name")}
+      required
+      on.search={@search = value}
+    />
+  </label>
 }
 
 pub view CorrectionDialog(id: Str, family: Family, on.close) {

@@ -1,14 +1,12 @@
 // Where a supervisor lets another adult take over a child's form.
 import calls
 import messages { translate }
-import text_search
-import widgets/combobox
 import widgets/dialog
 import ../../src/families { ParentDetails }
 import ../../src/takeovers { Household, Sibling, Successor }
 import ./controls { Field }
-import ./family_dialogs { Buttons, LanguageOptions }
-import ./words { now_answers, parent_label, section_name }
+import ./family_dialogs { Buttons, LanguageOptions, ListedParentField }
+import ./words { now_answers, section_name }
 
 table Say                    | text: Literal? {
   move_too(child: Text)      | `Move {child} too`
@@ -85,27 +83,6 @@ view TakeoverForm(child_id: Str, household: Household, on.close) {
     </div>
     <Buttons label={translate("Save")} on.close={on.close()}/>
   </form>
-}
-
-view ListedParentField() {
-  var search = ""
-  live parents = Server.families.parents()
-  live options = @parents.map(
-    all => all
-      .map(it => combobox.Option { value: it.id, label: parent_label(it.details) })
-      .filter(it => text_search.contains(it.label, @search))
-  )
-
-  <label>
-    {translate("Parent's name")}
-    <combobox.SearchableSelect
-      name="parent_id"
-      options={@options}
-      aria-label={translate("Parent's name")}
-      required
-      on.search={@search = value}
-    />
-  </label>
 }
 
 view NewParentFields() {
