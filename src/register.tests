@@ -348,3 +348,18 @@ test "word of an earlier parent's no fits its list in every language" {
     expect tab.count(css(".refused small")) == 2 and not tab.overflows_horizontally(css(".refused"))
   })
 }
+
+test "each count stays beside its heading" {
+  play(() => {
+    tab = busy_creche().ann.open_tab("/permissions?lang={each("en", "ta", "si")}")
+    for width in [1100, 1280, 900, 390] {
+      tab.resize(width, 800)
+      for group in ["allowed", "refused", "unsettled"] {
+        words = tab.bounding_box(css(".{group} h2 span:first-child"))
+        count = tab.bounding_box(css(".{group} .count"))
+        expect count.x >= words.x + words.width and count.y < words.y + words.height
+        expect not tab.overflows_horizontally(css(".{group} h2"))
+      }
+    }
+  })
+}

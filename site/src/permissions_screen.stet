@@ -63,11 +63,13 @@ view PermissionsScreen(edit section: Text = "") at "/permissions" in Shell {
 view Group(permission: Permission, members: [Member]) {
   <section class="card {permission.name}">
     <h2 class="row">
-      match permission {
-        :allowed => "{translate("Has permission")}"
-        :refused => "{translate("The parent said no")}"
-        :unsettled => "{translate("No permission yet")}"
-      }
+      <span>
+        match permission {
+          :allowed => "{translate("Has permission")}"
+          :refused => "{translate("The parent said no")}"
+          :unsettled => "{translate("No permission yet")}"
+        }
+      </span>
       <span class="end count">"{members.size}"</span>
     </h2>
     if members.is_empty() { <p class="muted">{translate("No children to show.")}</p> }
