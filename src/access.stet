@@ -23,7 +23,8 @@ pub fn is_open_to_witness(path: Str) -> Bool {
 }
 
 const witness_calls: List<Text> = [
-  "witnessing/waiting", "witnessing/count_for_me", "consent/witness", "consent/dispute",
+  "witnessing/waiting", "witnessing/count_for_me", "witnessing/answer_list",
+  "witnessing/confirm_list", "consent/witness", "consent/dispute",
   "account/me", "session", "live", "sign_out",
 ]
 

@@ -1,0 +1,150 @@
+// A witness confirms several answers in one call.
+import calls { Edit, Seen }
+import server/scenarios { TestClient }
+import ./consent
+import ./creche { Item, right }
+import ./families { Family, ParentDetails }
+import ./main { play }
+import ./reading { Choice }
+import ./records
+import ./sections { new_section, rewrite_tamil }
+import ./takeovers { Estate, move, open_estate, rani }
+import ./witnessing { AnswerList }
+
+with scenarios
+
+// Kavin's form has Photos, Walks and then this.
+pub fn add_medicine(estate: Estate) -> Item {
+  Item { ..estate.photos, section_id: new_section(estate.office, "Medicine") }
+}
+
+// Lists each witness on the child's form, as in "Photos yes Bo".
+pub fn witnesses(staff: TestClient, item: Item) -> List<Text> {
+  var found = List<Text>()
+  for entry in staff.send(Server.records.of_child(item.child_id)).entries {
+    for event in entry.readings.flat_map(it => copy it.events) {
+      :witnessed(choice) = event.what else continue
+      found.push("{entry.heading.name} {choice.name} {event.staff_name}")
+    }
+  }
+
+  found
+}
+
+fn list_for(staff: TestClient, item: Item) -> AnswerList {
+  staff.send(Server.witnessing.answer_list(item.child_id))
+}
+
+fn lines(list: AnswerList) -> List<Text> {
+  list.answers.map(it => "{it.heading.name} {it.choice.name}")
+}
+
+fn confirm(staff: TestClient, list: AnswerList) {
+  staff.send(Server.witnessing.confirm_list(Seen.of(list)))
+}
+
+type Upset =
+  | taken_back
+  | set_aside
+  | answered_afresh
+  | witnessed
+  | moved
+  | moved_back
+  | retitled
+  | parent_renamed
+
+test "none is confirmed if any one has changed, wherever it is on the list" {
+  set_time_limit(5m)
+  play(() => {
+    estate = open_estate()
+    Estate { office, ann, bo, selvi, photos, walks, .. } = copy estate
+    items = [copy photos, walks, add_medicine(estate)]
+    for item in items { item.agree(ann) }
+    list = list_for(bo, photos)
+    at = each(0..3)
+    item = items[at]
+    upset = each(Upset.all)
+    match upset {
+      :taken_back => item.say_no(ann)
+      :set_aside | :answered_afresh => item.set_aside(ann)
+      :witnessed => item.witness(office, :yes)
+      :moved | :moved_back => move(office, [copy item], :unlisted(rani))
+      :retitled => rewrite_tamil(office, item.section_id, list.answers[at].heading.name)
+      :parent_renamed => {
+        was = Family { child_name: "Kavin", parent: list.parent.details }
+        became = Family { ..was, parent: ParentDetails { ..was.parent, name: "Rani" } }
+        _ = office.send(Server.families.correct(item.child_id, Edit.of(was, became)))
+      }
+    }
+
+    if upset is :answered_afresh { item.agree(ann) }
+    if upset is :moved_back { move(office, [copy item], :listed(selvi)) }
+    form = ann.send(Server.records.of_child(item.child_id))
+    expect confirm(bo, list) fails e and e.code == "changed_elsewhere"
+    expect ann.send(Server.records.of_child(item.child_id)) == form
+  })
+}
+
+test "a list of nos is refused once someone else answers, or a yes has followed one" {
+  play(() => {
+    Estate { office, ann, bo, photos, walks, .. } = open_estate()
+    for item in [copy photos, copy walks] { item.say_no(ann) }
+    list = list_for(bo, photos)
+    if each(false, true) { move(office, [copy photos], :unlisted(rani)) } else { walks.agree(ann) }
+    expect confirm(bo, list) fails e and e.code == "changed_elsewhere"
+    expect witnesses(ann, photos).is_empty()
+  })
+}
+
+test "a list is still taken after what leaves its answers as they were" {
+  play(() => {
+    Estate { office, ann, bo, photos, walks, malas_photos, .. } = open_estate()
+    photos.agree(ann)
+    walks.say_no(ann)
+    list = list_for(bo, photos)
+    walks.say_no(office)
+    walks.reply(ann, right)
+    malas_photos.agree(ann)
+    office.send(Server.sections.move(walks.section_id, photos.section_id))
+    office.send(Server.sections.set_retired(photos.section_id, true))
+    office.send(Server.families.set_left(photos.child_id, true))
+    expect lines(list_for(bo, photos)) == ["Walks no", "Photos yes"]
+    confirm(bo, list)
+    expect witnesses(ann, photos) == ["Walks no Bo", "Photos yes Bo"]
+    expect witnesses(ann, malas_photos).is_empty()
+  })
+}
+
+test "a witness's list leaves out what they read or recorded, and they can't use another's" {
+  play(() => {
+    estate = open_estate()
+    Estate { office, ann, bo, photos, walks, .. } = copy estate
+    photos.agree(ann)
+    if each(false, true) { walks.reply(bo, right) } else { walks.say_no(bo) }
+    walks.say_no(ann)
+    add_medicine(estate).agree(ann)
+    expect lines(list_for(office, photos)) == ["Photos yes", "Walks no", "Medicine yes"]
+    expect list_for(ann, photos).answers.is_empty()
+    for staff in [copy ann, copy bo] {
+      expect confirm(staff, list_for(office, photos)) fails e and e.code == "changed_elsewhere"
+    }
+
+    expect witnesses(ann, photos).is_empty()
+    confirm(bo, list_for(bo, photos))
+    expect witnesses(ann, photos) == ["Photos yes Bo", "Medicine yes Bo"]
+  })
+}
+
+test "a list that was made up confirms nothing" {
+  play(() => {
+    Estate { ann, bo, photos, walks, malas_photos, .. } = open_estate()
+    for item in [copy photos, walks, copy malas_photos] { item.agree(ann) }
+    list = list_for(bo, photos)
+    [first, second] = list.answers else never
+    sisters = list_for(bo, malas_photos).answers[0]
+    as_no = witnessing.ListedAnswer { ..second, choice: :no }
+    odd = each(sisters, as_no, first)
+    expect confirm(bo, AnswerList { ..list, answers: [first, odd] }) fails _
+    expect witnesses(ann, photos).is_empty() and witnesses(ann, malas_photos).is_empty()
+  })
+}
