@@ -1,11 +1,9 @@
 // A witness confirms several answers in one call.
 import calls { Edit, Seen }
 import server/scenarios { TestClient }
-import ./consent
 import ./creche { Item, right }
 import ./families { Family, ParentDetails }
 import ./main { play }
-import ./reading { Choice }
 import ./records
 import ./sections { new_section, rewrite_tamil }
 import ./takeovers { Estate, move, open_estate, rani }

@@ -70,7 +70,10 @@ export mutation confirm_list(user: User, edit db: State, edit tx: Tx, shown: See
   // An answer that has arrived since makes no difference, and nor does a new order of sections.
   current = answer_list(user, db, shown.value.child_id)
   still_waiting = shown.value.answers.filter(it => current.answers.has(it))
-  shown.check_unchanged(AnswerList { ..current, answers: still_waiting })
+  shown.check_unchanged(
+    AnswerList { ..current, answers: still_waiting },
+    message: "Nothing was confirmed, because the list has changed. Please look at it again.",
+  )
 
   for answer in shown.value.answers {
     consent.witness(user, edit db, edit tx, answer.reading_id, answer.choice)

@@ -289,5 +289,11 @@
   "text: Every earlier yes stops counting for good, even one that's waiting for a witness. A no still stands.": "සාක්ෂියක් බලාපොරොත්තුවෙන් ඇති ඒවා ද ඇතුළුව, කලින් කී සෑම “ඔව්” එකක්ම සදහටම අවලංගු වෙනවා. “නැහැ” දිගටම වලංගුයි.",
   "site/src/takeover_dialog.Say.move_too: Move {child} too": "{child} ද මාරු කරන්න",
   "site/src/takeover_dialog.Say.will_lose: {child} will lose permission for:": "{child} ට මේවා සඳහා අවසරය නැති වෙනවා:",
-  "site/src/takeover_dialog.Say.loses_nothing: {child} has no permission to lose.": "{child} ට නැති වීමට අවසරයක් නැහැ."
+  "site/src/takeover_dialog.Say.loses_nothing: {child} has no permission to lose.": "{child} ට නැති වීමට අවසරයක් නැහැ.",
+  "text: I heard all of these": "මේ සියල්ල මට ඇසුණා",
+  "text: Confirm all": "සියල්ල තහවුරු කරන්න",
+  "text: Yes": "ඔව්",
+  "text: No": "නැහැ",
+  "text: None of this parent's answers is waiting for you.": "මෙම මවගේ හෝ පියාගේ කිසිදු තීරණයකට ඔබේ සාක්ෂිය අවශ්‍ය නැහැ.",
+  "text: Nothing was confirmed, because the list has changed. Please look at it again.": "ලැයිස්තුව වෙනස් වූ නිසා කිසිවක් තහවුරු වුණේ නැහැ. එය නැවත බලන්න."
 }

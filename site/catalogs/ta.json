@@ -289,5 +289,11 @@
   "text: Every earlier yes stops counting for good, even one that's waiting for a witness. A no still stands.": "முன்பு சொன்ன ஒவ்வொரு “ஆம்” என்பதும், சாட்சிக்காகக் காத்திருப்பது உட்பட, இனி ஒருபோதும் செல்லாது. “இல்லை” தொடர்ந்து செல்லும்.",
   "site/src/takeover_dialog.Say.move_too: Move {child} too": "{child} என்ற பிள்ளையையும் மாற்றுக",
   "site/src/takeover_dialog.Say.will_lose: {child} will lose permission for:": "{child} இவற்றுக்கான அனுமதியை இழப்பார்:",
-  "site/src/takeover_dialog.Say.loses_nothing: {child} has no permission to lose.": "{child} இழப்பதற்கு அனுமதி எதுவும் இல்லை."
+  "site/src/takeover_dialog.Say.loses_nothing: {child} has no permission to lose.": "{child} இழப்பதற்கு அனுமதி எதுவும் இல்லை.",
+  "text: I heard all of these": "இவை அனைத்தையும் கேட்டேன்",
+  "text: Confirm all": "அனைத்தையும் உறுதிப்படுத்துக",
+  "text: Yes": "ஆம்",
+  "text: No": "இல்லை",
+  "text: None of this parent's answers is waiting for you.": "இந்தப் பெற்றோரின் எந்த முடிவும் உங்களுக்காகக் காத்திருக்கவில்லை.",
+  "text: Nothing was confirmed, because the list has changed. Please look at it again.": "பட்டியல் மாறியதால் எதுவும் உறுதிப்படுத்தப்படவில்லை. அதை மீண்டும் பாருங்கள்."
 }

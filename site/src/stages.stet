@@ -1,7 +1,7 @@
 // How a section's stage is shown. Each has an icon and words as well as a color.
 import icons { Icon }
 import messages { translate }
-import ../../src/reading { Stage, Standing }
+import ../../src/reading { Choice, Stage, Standing }
 
 pub fn is_answered(stage: Stage) -> Bool { stage is :waiting(_) | :witnessed(_) }
 
@@ -43,6 +43,14 @@ view StageIcon(stage: Stage) {
 
 pub view StageBadge(stage: Stage) {
   <span class="badge {tone(stage)}"><StageIcon stage={stage}/>{stage_name(stage)}</span>
+}
+
+// For a list in which every answer is waiting for its witness.
+pub view ChoiceBadge(choice: Choice) {
+  <span class="badge {tone(:waiting(choice))}">
+    <StageIcon stage={:waiting(choice)}/>
+    if choice is :yes { {translate("Yes")} } else { {translate("No")} }
+  </span>
 }
 
 // Goes beside a no, which stands until that yes is witnessed.

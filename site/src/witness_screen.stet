@@ -7,7 +7,8 @@ import widgets/toasts
 import ../../src/account
 import ../../src/consent
 import ../../src/reading { Choice }
-import ../../src/witnessing { WaitingAnswer }
+import ../../src/witnessing { AnswerList, WaitingAnswer }
+import ./answer_list_dialog { AnswerListDialog }
 import ./layout { Shell }
 import ./sign_in { hand_over, sign_out }
 import ./stages { StageBadge }
@@ -23,6 +24,9 @@ Say is translated
 view WitnessScreen() at "/witness" in Shell {
   live children = await Server.witnessing.waiting()
   live me = await Server.account.me()
+
+  // The list isn't part of its card, which may go while the witness is reading it.
+  var opened: AnswerList? = none
 
   <title>{translate("Witness")}</title>
   <header>
@@ -53,12 +57,30 @@ view WitnessScreen() at "/witness" in Shell {
           <h2><a href="/children/{child.id}">{child.name}</a></h2>
           if child.answers.all(it => it.whose is none) { <p>{parent_caption(child.parent)}</p> }
         </hgroup>
+        if child.answers.count(it => it.is_listed) >= 2 {
+          <button
+            class="primary all"
+            on.click={@opened = await Server.witnessing.answer_list(child.id)}
+          >
+            <Icon name={icons.list_checks}/>{translate("I heard all of these")}
+          </button>
+        }
         for answer in child.answers {
           <AnswerRow answer={answer}/>
         }
       </section>
     }
   </div>
+  if @opened is some(list) {
+    <AnswerListDialog
+      opened={list}
+      on.confirm={
+        @opened = none
+        say_on_record()
+      }
+      on.close={@opened = none}
+    />
+  }
 }
 
 view AnswerRow(answer: WaitingAnswer) {
@@ -103,6 +125,10 @@ view AnswerRow(answer: WaitingAnswer) {
 
 fn witness(reading_id: Text, heard: Choice) {
   await Server.consent.witness(reading_id, heard)
+  say_on_record()
+}
+
+fn say_on_record() {
   toasts.show(translate("You're on record as the witness."), kind: :success)
 }
 

@@ -1,0 +1,52 @@
+// Where a witness confirms several of a parent's answers at once.
+import calls { Seen }
+import messages { translate }
+import widgets/dialog
+import ../../src/witnessing { AnswerList }
+import ./stages { ChoiceBadge }
+import ./words { parent_caption, section_name }
+
+pub view AnswerListDialog(opened: AnswerList, on.confirm, on.close) {
+  // This doesn't follow the server, so no answer can join it unnoticed.
+  var list = opened
+
+  fn confirm() {
+    await Server.witnessing.confirm_list(Seen.of(@list)) catch e {
+      if e.code == "changed_elsewhere" {
+        @list = await Server.witnessing.answer_list(@list.child_id)
+      }
+
+      fail e
+    }
+
+    await on.confirm()
+  }
+
+  <dialog.Dialog aria-label={translate("I heard all of these")} on.close={on.close()}>
+    <form on.submit={await confirm()}>
+      // With the focus on a button, a long list would open at its end.
+      <hgroup tabindex="-1" autofocus>
+        <h2>{@list.child_name}</h2>
+        <p>{parent_caption(@list.parent.details)}</p>
+      </hgroup>
+      if @list.answers.is_empty() {
+        <p class="muted">{translate("None of this parent's answers is waiting for you.")}</p>
+      } else {
+        <ul class="list">
+          for answer in @list.answers {
+            <li>
+              <span class="section">{section_name(answer.heading)}</span>
+              <ChoiceBadge choice={answer.choice}/>
+            </li>
+          }
+        </ul>
+      }
+      <footer>
+        <button type="button" on.click={on.close()}>{translate("Cancel")}</button>
+        if not @list.answers.is_empty() {
+          <button class="primary">{translate("Confirm all")}</button>
+        }
+      </footer>
+    </form>
+  </dialog.Dialog>
+}
