@@ -11,6 +11,7 @@ pub view AnswerListDialog(opened: AnswerList, on.confirm, on.close) {
   var list = opened
 
   fn confirm() {
+    // allow(unchecked-edit): No refresh changes the list, and the server compares all of it.
     await Server.witnessing.confirm_list(Seen.of(@list)) catch e {
       if e.code == "changed_elsewhere" {
         @list = await Server.witnessing.answer_list(@list.child_id)
