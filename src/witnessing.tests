@@ -1,9 +1,11 @@
 import test_tabs { css }
 import server/scenarios { becomes_true }
 import ./account { sign_in_by_form }
+import ./consent
 import ./creche { Creche, Item, open_creche, right, wrong }
 import ./families { new_sibling }
 import ./main { play }
+import ./records
 import ./sections { new_section }
 import ./takeovers { Estate, move, open_estate, rani }
 
@@ -135,6 +137,20 @@ test "the witness is told which parent gave each answer" {
     tab.click("I heard them say no")
     expect tab.texts(css("section hgroup p, article h3, article strong"))
       == ["Photos", "Parent: Rani (Line 7)"]
+  })
+}
+
+test "when two parents have answered a section, only the later answer is offered" {
+  play(() => {
+    Estate { office, ann, bo, photos, .. } = open_estate()
+    photos.say_no(ann)
+    selvis_no = photos.progress(ann).reading_id
+    move(office, [copy photos], :unlisted(rani))
+    if each(false, true) { photos.agree(ann) } else { photos.say_no(ann) }
+    expect bo.open_tab("/witness").texts(css("article strong")) == ["Parent: Rani (Line 7)"]
+    expect bo.send(Server.consent.witness(selvis_no, :no)) fails _
+    expect ann.send(Server.records.of_child(photos.child_id)).entries[0].standing.stage
+      == :waiting(:no)
   })
 }
 
