@@ -1,5 +1,7 @@
 // A witness confirms several answers in one call.
 import calls { Edit, Seen }
+import sim
+import tasks
 import server/scenarios { TestClient }
 import ./creche { Item, right }
 import ./families { Family, ParentDetails }
@@ -8,6 +10,7 @@ import ./records
 import ./sections { new_section, rewrite_tamil }
 import ./takeovers { Estate, move, open_estate, rani }
 import ./witnessing { AnswerList }
+import ./consent
 
 with scenarios
 
@@ -144,5 +147,26 @@ test "a list that was made up confirms nothing" {
     odd = each(sisters, as_no, first)
     expect confirm(bo, AnswerList { ..list, answers: [first, odd] }) fails _
     expect witnesses(ann, photos).is_empty() and witnesses(ann, malas_photos).is_empty()
+  })
+}
+
+test "when two witnesses and a no race, a list is confirmed whole or not at all" (_seed: sim.Seed) {
+  set_time_limit(5m)
+  play(() => {
+    Estate { office, ann, bo, selvi, photos, walks, .. } = open_estate()
+    for item in [copy photos, copy walks] { item.agree(ann) }
+    confirming = Server.witnessing.confirm_list(Seen.of(list_for(bo, photos)))
+    refusing = Server.consent.record_no(walks.child_id, walks.section_id, selvi)
+    statuses = simulate(only: [], () => tasks.map_index(3, i => match i {
+      0 => bo.post_call(confirming).status()
+      1 => office.post_call(confirming).status()
+      else => ann.post_call(refusing).status()
+    }))
+
+    outcome = (statuses, witnesses(ann, photos).join(", "))
+    expect outcome is ([200, 400, 200], "Photos yes Bo, Walks yes Bo")
+      | ([400, 200, 200], "Photos yes Devi, Walks yes Devi")
+      | ([400, 400, 200], "")
+    expect walks.progress(ann).stage == :waiting(:no)
   })
 }

@@ -13,7 +13,7 @@ import ./register
 import ./sections { Heading, script }
 import ./takeovers { Household, Permission, Sibling }
 import ./understanding
-import ./witnessing
+import ./witnessing { AnswerList, ListedAnswer }
 
 with scenarios
 
@@ -62,6 +62,12 @@ pub fn Comparison.send(self, call: Call) -> Bool {
     :yes(at) => staff.post_call(Server.consent.record_yes(ids[at]))
     :no => staff.post_call(Server.consent.record_no(child_id, section_id, parent_id))
     :witness(at, heard) => staff.post_call(Server.consent.witness(ids[at], heard))
+    :confirm_list(at, choice, version) => {
+      answer = ListedAnswer { reading_id: ids[at], heading: heading(version), choice }
+      (child_name, parent) = (child_names[call.child], @parents[call.parent])
+      shown = AnswerList { child_id, child_name, parent, answers: [answer] }
+      staff.post_call(Server.witnessing.confirm_list(Seen.of(shown)))
+    }
     :set_aside(at, seen) => staff.post_call(Server.consent.set_aside(ids[at], Seen.of(seen)))
     :rewrite(version) => {
       change = Edit.of(script(title(version - 1)), script(title(version)))
@@ -88,16 +94,22 @@ pub fn Comparison.send(self, call: Call) -> Bool {
 fn Comparison.household(self, parent: Int, moving: [Preview]) -> Household {
   children = moving.map(seen => Sibling {
     id: @items[seen.child].child_id,
-    name: ["Kavin", "Nila"][seen.child],
+    name: child_names[seen.child],
     has_left: seen.has_left,
     permissions: [seen.permission].filter_map(it => it).map(((version, is_retired)) => Permission {
       section_id: @items[0].section_id,
-      heading: Heading { name: "Photos", tamil: title(version), sinhala: "Sinhala Photos" },
+      heading: heading(version),
       is_retired,
     }),
   })
 
   Household { parent: @parents[parent], children }
+}
+
+const child_names: List<Text> = ["Kavin", "Nila"]
+
+fn heading(version: Int) -> Heading {
+  Heading { name: "Photos", tamil: title(version), sinhala: "Sinhala Photos" }
 }
 
 fn title(version: Int) -> Text {
@@ -119,6 +131,11 @@ pub fn Comparison.server_view(self) -> View {
       child => child.answers.map(it => @number_of(it.whose else child.parent))
     ),
     to_witness: @staff.map(staff => staff.send(Server.witnessing.count_for_me())),
+    listed: @staff.map(
+      staff => @items.sum(
+        it => Int(staff.send(Server.witnessing.answer_list(it.child_id)).answers.size)
+      )
+    ),
     rate: rated.map(it => (Int(it.rate.misunderstood), Int(it.rate.parents))),
   }
 }
@@ -140,7 +157,8 @@ pub fn next_step(model: PlainCreche, child: Int, edit rng: random.Rng) -> Call {
 
   forward = steps.filter(call => match call.act {
     :reply(_, is_right) => is_right and not steps.any(other => other.act is :yes(_))
-    :yes(_) | :witness(_, _) | :set_retired(false) | :set_left(false) => true
+    :yes(_) | :witness(_, _) | :confirm_list(_, _, _) => true
+    :set_retired(false) | :set_left(false) => true
     else => false
   })
 

@@ -10,6 +10,7 @@ pub type Act =
   | yes(reading: Int)
   | no
   | witness(reading: Int, heard: Choice)
+  | confirm_list(reading: Int, heard: Choice, version: Int)  // which has just that answer
   | set_aside(reading: Int, seen: Stage)
   | rewrite(version: Int)
   | set_retired(Bool)
@@ -54,6 +55,11 @@ fn PlainChild.counted(self) -> Int? {
   @readings.find_last_where(it => it.stage is :waiting(_) | :witnessed(_) or it.had_permission)
 }
 
+// Only the present parent's answers are listed, and under their name.
+fn PlainChild.lists(self, reading: Int, shown_parent: Int) -> Bool {
+  shown_parent == @parent() and @readings[reading].parent == @parent()
+}
+
 fn PlainChild.current(self) -> PlainReading {
   @readings.get(@counted() else (@readings.size - 1)) else PlainReading { parent: 0 }
 }
@@ -82,13 +88,15 @@ pub data PlainCreche {
   first_replies: List<(Int, Bool)?> = [none, none],  // by parent: its version, and if it was right
 }
 
-// What the staff are shown. `to_witness` has a count for each of them. `named` has the parent that
-// Permissions gives for each child, and `waiting_from` the one who gave each waiting answer.
+// What the staff are shown. `to_witness` has a count for each of them, and `listed` counts those
+// from a present parent. `named` has the parent that Permissions gives for each child, and
+// `waiting_from` the one who gave each waiting answer.
 pub data View {
   standings: List<Standing>,
   named: List<Int>,
   waiting_from: List<Int>,
   to_witness: List<Int>,
+  listed: List<Int>,
   rate: (Int, Int)?,
 }
 
@@ -107,6 +115,9 @@ pub fn PlainCreche.view(self) -> View {
     to_witness: Staff.all.map(
       staff => Int(@children.count(child => child.current().waits_for(staff)))
     ),
+    listed: Staff.all.map(staff => Int(@children.count(
+      child => child.current().waits_for(staff) and child.current().parent == child.parent()
+    ))),
     rate: if @is_retired { none } else { rate },
   }
 }
@@ -114,6 +125,12 @@ pub fn PlainCreche.view(self) -> View {
 // Returns false if the call is refused.
 pub fn PlainCreche.accept(edit self, call: Call) -> Bool {
   if call.act is :move(moving) { return @move(call, moving) }
+  if call.act is :confirm_list(at, heard, version) {
+    return version == @version
+      and @children[call.child].lists(at, call.parent)
+      and @accept(Call { ..call, act: :witness(at, heard) })
+  }
+
   edit child = @children[call.child]
   may_read = not @is_retired and not child.has_left
   match call.act {
@@ -168,7 +185,7 @@ pub fn PlainCreche.accept(edit self, call: Call) -> Bool {
     }
     :set_retired(is_retired) => @is_retired = is_retired
     :set_left(has_left) => child.has_left = has_left
-    :move(_) => never
+    :move(_) | :confirm_list(_, _, _) => never
   }
 
   true
@@ -195,8 +212,11 @@ fn PlainCreche.move(edit self, call: Call, moving: [Preview]) -> Bool {
 // Lists the calls that could be made about this child, even from a screen that's out of date.
 pub fn PlainCreche.calls(self, child: Int) -> List<Call> {
   var acts: List<Act> = [:no, :reply(@version, true), :reply(@version, false), :reply(1, true)]
+  var other_parents_acts: List<Act> = [:no, :reply(@version, true)]
   for at, saved in @children[child].readings {
     acts += [:yes(at), :witness(at, :yes), :witness(at, :no)]
+    acts += [:confirm_list(at, :yes, @version), :confirm_list(at, :no, @version)]
+    other_parents_acts.push(:confirm_list(at, :no, @version))
     acts += [:set_aside(at, saved.stage), :set_aside(at, :misunderstood)]
   }
 
@@ -209,7 +229,6 @@ pub fn PlainCreche.calls(self, child: Int) -> List<Call> {
   ]
 
   parent = @children[child].parent()
-  other_parents_acts: List<Act> = [:no, :reply(@version, true)]
   Staff.all.flat_map(staff => acts.map(act => Call { staff, child, act, parent }))
     + Staff.all.flat_map(staff => other_parents_acts.map(act => Call {
       staff,
