@@ -165,6 +165,13 @@ export mutation record_no(
 }
 
 export mutation witness(user: User, edit db: State, edit tx: Tx, id: Text, heard: Choice) {
+  claim identical(db, State { ..old db, readings: db.readings })
+  claim if succeeds {
+    gains_witness(old db, db, id, heard, stamp(old tx)) and every other: Text {
+      other == id or identical(db.readings.row(other), (old db).readings.row(other))
+    }
+  }
+
   var reading = access.reading(db, user, id)
   history = access.readings(db, user, reading.child_id, reading.section_id)
   if last_answered(history)?.0 != id { fail answer_changed() }
@@ -185,6 +192,26 @@ export mutation set_aside(user: User, edit db: State, edit tx: Tx, id: Text, see
 // For a witness who didn't hear the yes. It sets aside no reading that's at any other stage.
 export mutation dispute(user: User, edit db: State, edit tx: Tx, id: Text) {
   set_aside(user, edit db, edit tx, id, Seen.of(Stage.waiting(:yes)))
+}
+
+// That answer was waiting, and now has this witness, who had no part in it. Nothing else is new.
+pub spec fn gains_witness(
+  before: State,
+  after: State,
+  id: Text,
+  heard: Choice,
+  witnessed: Stamp,
+) -> Bool {
+  earlier = before.saved(id) else return false
+  given = earlier.answer() else return false
+  signed = Answer { ..given, witnessed }
+  earlier.stage() == :waiting(heard)
+    and earlier.may_witness(witnessed.staff_id)
+    and after.giver(id) == before.giver(id)
+    and after.saved(id) == match heard {
+      :yes => Reading { ..earlier, yes: signed }
+      :no => Reading { ..earlier, no: signed }
+    }
 }
 
 spec fn adds_no(earlier: Reading, later: Reading, recorded: Stamp) -> Bool {

@@ -115,9 +115,13 @@ pub fn PlainCreche.view(self) -> View {
     to_witness: Staff.all.map(
       staff => Int(@children.count(child => child.current().waits_for(staff)))
     ),
-    listed: Staff.all.map(staff => Int(@children.count(
-      child => child.current().waits_for(staff) and child.current().parent == child.parent()
-    ))),
+    listed: Staff.all.map(
+      staff => Int(
+        @children.count(
+          child => child.current().waits_for(staff) and child.current().parent == child.parent()
+        )
+      )
+    ),
     rate: if @is_retired { none } else { rate },
   }
 }

@@ -3,9 +3,9 @@ import calls { Seen }
 import server/backend { Tx, User }
 import ./access
 import ./account
-import ./consent
+import ./consent { gains_witness }
 import ./families { ListedParent, ParentDetails }
-import ./reading { Choice, last_answered }
+import ./reading { Choice, Stamp, last_answered }
 import ./records { Heard }
 import ./sections { Heading }
 import ./state { Child, State }
@@ -57,6 +57,12 @@ pub data AnswerList {
 }
 
 export query answer_list(user: User, db: State, child_id: Text) -> AnswerList {
+  claim if succeeds and db.is_valid() {
+    every it in result.answers {
+      is_present_parents_answer(db, it.reading_id, child_id, it.heading)
+    }
+  }
+
   child = access.child(db, user, child_id)
   answers = waiting_answers(db, user, child_id, child)
     .filter(it => it.is_listed)
@@ -67,6 +73,35 @@ export query answer_list(user: User, db: State, child_id: Text) -> AnswerList {
 
 // This is one change to the store, so if it fails, no answer is witnessed.
 export mutation confirm_list(user: User, edit db: State, edit tx: Tx, shown: Seen<AnswerList>) {
+  spec witnessed = Stamp { staff_id: (old tx).user_id, at: (old tx).now }
+
+  // Every answer on the list is witnessed, as the yes or no that it showed, and no other changes.
+  claim if succeeds { witnesses_just(shown.value.answers, old db, db, witnessed) }
+
+  // They're all this child's, from the present parent, and for the sections that were shown.
+  claim if succeeds {
+    (old db).saved_child(shown.value.child_id)?.parent_id == shown.value.parent.id
+      and if (old db).is_valid() {
+        every it in shown.value.answers {
+          is_present_parents_answer(old db, it.reading_id, shown.value.child_id, it.heading)
+        }
+      }
+  }
+
+  // No child gets a permission unless the witness was shown a yes for it.
+  claim if succeeds {
+    every child_id: Text {
+      every section_id: Text {
+        if db.has_permission(child_id, section_id)
+            and not (old db).has_permission(child_id, section_id) {
+          any it in shown.value.answers {
+            it.choice == :yes and db.saved_for(it.reading_id, child_id, section_id) is not none
+          }
+        }
+      }
+    }
+  }
+
   // An answer that has arrived since makes no difference, and nor does a new order of sections.
   current = answer_list(user, db, shown.value.child_id)
   still_waiting = shown.value.answers.filter(it => current.answers.has(it))
@@ -75,12 +110,55 @@ export mutation confirm_list(user: User, edit db: State, edit tx: Tx, shown: See
     message: "Nothing was confirmed, because the list has changed. Please look at it again.",
   )
 
-  for answer in shown.value.answers {
+  witness_each(user, edit db, edit tx, shown.value.answers)
+}
+
+fn witness_each(user: User, edit db: State, edit tx: Tx, answers: [ListedAnswer]) {
+  spec witnessed = Stamp { staff_id: (old tx).user_id, at: (old tx).now }
+  claim identical(db, State { ..old db, readings: db.readings })
+  claim identical(tx, old tx)
+  claim if succeeds { witnesses_just(answers, old db, db, witnessed) }
+
+  for at, answer in answers {
+    invariant identical(db, State { ..old db, readings: db.readings }) and identical(tx, old tx)
+    invariant witnesses_just(answers[..at], old db, db, witnessed)
+
     consent.witness(user, edit db, edit tx, answer.reading_id, answer.choice)
   }
 }
 
+spec fn witnesses_just(
+  listed: [ListedAnswer],
+  before: State,
+  after: State,
+  witnessed: Stamp,
+) -> Bool {
+  (every it in listed {
+    gains_witness(before, after, it.reading_id, it.choice, witnessed)
+  })
+    and every id: Text {
+      (any it in listed { it.reading_id == id })
+        or identical(after.readings.row(id), before.readings.row(id))
+    }
+}
+
+spec fn is_present_parents_answer(db: State, id: Text, child_id: Str, heading: Heading) -> Bool {
+  db.saved(id) is some(given)
+    and given.child_id == child_id
+    and db.giver(id) == db.saved_child(child_id)?.parent_id
+    and db.sections.row(given.section_id) is some(section)
+    and heading == sections.heading_of(db, section)
+}
+
 fn waiting_answers(db: State, user: User, child_id: Str, child: Child) -> List<WaitingAnswer> {
+  claim if succeeds and db.is_valid() and db.saved_child(child_id) == child {
+    every it in result {
+      if it.is_listed {
+        is_present_parents_answer(db, it.reading_id, child_id, it.heading)
+      }
+    }
+  }
+
   var found = List<WaitingAnswer>()
   for (section_id, section) in db.sections_in_order() {
     history = access.readings(db, user, child_id, section_id)
