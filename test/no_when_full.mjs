@@ -10,7 +10,7 @@ const password = "a-long-password-1";
 const server = spawn(process.env.PROGRAM, {
   env: {
     ...process.env,
-    STET_MEMORY: "32M",
+    STET_MEMORY: "40M", // With less, an unoptimized build may have no room to hash a password.
     SMTP: "log",
     ADMIN_EMAIL: "devi@example.com",
     ADMIN_PASSWORD: password,
