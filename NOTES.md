@@ -2,7 +2,7 @@
 
 ## Open questions
 
-- **What should "I heard all of these" list for a witness who read or recorded some of the answers?** The ticket says to list them all, but rule 3 forbids confirming those. We leave them off that witness's list, and give the button if two or more are left. The others stay on the card for someone else.
+None.
 
 ## Rules that must always hold
 
@@ -48,7 +48,7 @@ A *parent* is whoever answers for a child. A *reading* is one go at one section 
 - After a no, a yes takes a new reading with a new correct reply.
 - While that yes waits, Children and the child's form show the no, with the words that were read for it. Permissions and the form also say that a yes is waiting, and Children counts the form as needing a witness.
 - The Witness screen offers only the latest answer. So an unwitnessed no that's followed by a yes is offered again only if the yes is set aside, or a change of parent ends it while it waits.
-- A child's card on the Witness screen has "I heard all of these" when two or more of the present parent's answers are waiting, and this witness may confirm them. It lists those in the form's order, each with its section and its yes or no, under the parent's name and home. An earlier parent's no isn't listed. It also works in a sign-in for witnessing alone.
+- A child's card on the Witness screen has "I heard all of these" when two or more of the present parent's answers are waiting, and this witness may confirm them. It lists those in the form's order, each with its section and its yes or no, under the parent's name and home. An earlier parent's no isn't listed, and nor is an answer that this witness read or recorded, which stays on the card for someone else. It also works in a sign-in for witnessing alone.
 - That list stays as it was opened, so an answer that arrives later goes on waiting. Cancelling records nothing.
 - If a listed answer has since been changed, set aside, ended or witnessed, none is confirmed. The same goes if someone else now answers for the child, or the family's details or a listed section's title have changed. The witness is asked to look again, at the list as it is now, even if only one answer is left.
 - Each child has their own form, so a parent of two answers twice.
