@@ -2,11 +2,11 @@
 import test_tabs { BrowserTab, css }
 import server/scenarios
 import ./account { joined, supervisor }
-import ./creche { Item }
+import ./creche { Creche, Item, open_creche }
 import ./families { new_child }
 import ./in_view { Device, phone }
 import ./main { play }
-import ./sections
+import ./sections { new_section }
 import ./suggested
 
 with scenarios, test_tabs
@@ -42,5 +42,75 @@ test "on a phone, Photographs heads its lists after a reload, and after Back" {
     tab.back()
     expect_named(tab, phone, "Photographs")
     expect tab.texts(css(".allowed a")) == ["Kavin"]
+  })
+}
+
+// Adds seven sections after Photos, and returns the last one's id.
+fn add_sections(office: scenarios.TestClient, last_name: Str) -> Text {
+  for i in 2..8 { _ = new_section(office, "Consent number {i}") }
+  new_section(office, last_name)
+}
+
+table title_in(language: Str, name: Str) -> Text {
+  "ta" | _ => "Tamil {name}"
+  "si" | _ => "Sinhala {name}"
+  _    | _ => name
+}
+
+test "the last of eight sections is named at its address, however long its name is" {
+  set_time_limit(3m)
+  play(() => {
+    Creche { office, ann, .. } = open_creche()
+    name = each("Outings", "Outings {"far away ".repeat(5)}{"W".repeat(38)}")
+    id = add_sections(office, name)
+    tab = ann.open_tab("/")
+    for device in [Device { width: 320, height: 640 }, Device { width: 1100, height: 800 }] {
+      device.hold(tab)
+      for language in ["en", "ta", "si"] {
+        tab.visit("/permissions?section={id}&lang={language}")
+        expect_named(tab, device, title_in(language, name))
+        expect not tab.overflows_horizontally(css("html"))
+      }
+    }
+  })
+}
+
+type Upset = scrolled | back_to_scrolled | reloaded | turned | put_into_tamil | moved | keyed
+
+test "whatever happens on a long list, its section's name and tab stay in view" {
+  set_time_limit(3m)
+  play(() => {
+    Creche { office, ann, photos, .. } = open_creche()
+    id = add_sections(office, "Outings")
+    for i in 10..30 { _ = new_child(ann, "Child {i}", "Parent {i}") }
+    tab = ann.open_tab("/permissions?section={id}")
+    for upset in Upset.all {
+      Device { width: if upset is :turned { 1280 } else { 390 }, height: 800 }.hold(tab)
+      tab.visit("/permissions?section={id}&lang=en")
+      tab.scroll_by(css(".allowed"), 0.0, 2000.0)
+      match upset {
+        :scrolled => {}
+        :back_to_scrolled => {
+          tab.click("Child 29")
+          tab.back()
+          expect phone.shows_all_of(tab, "Child 29")
+        }
+        :reloaded => tab.reload()
+        :turned => phone.hold(tab)
+        :put_into_tamil => {
+          tab.click("Account menu")
+          tab.click("தமிழ்")
+        }
+        :moved => office.send(Server.sections.move(id, photos.section_id))
+        :keyed => tab.press_in(css(chosen_tab), "end")
+      }
+
+      scenarios.wait(2s)
+      expect_named(tab, phone, match upset {
+        :put_into_tamil => "Tamil Outings"
+        :keyed => "Consent number 7"
+        else => "Outings"
+      })
+    }
   })
 }
