@@ -34,6 +34,7 @@ A *parent* is whoever answers for a child. A *reading* is one go at one section 
 24. When two parents have answered one section, the Witness screen offers only the later answer. An earlier no that's unwitnessed still stands, and stays on the form.
 25. "I heard all of these" confirms only answers that its list showed, as it showed them.
 26. The answers on that list are all confirmed, or none is.
+27. Permissions never shows lists without their section's name above them.
 
 ## Other rules
 
@@ -72,3 +73,4 @@ A *parent* is whoever answers for a child. A *reading* is one go at one section 
 - Any of the staff can set a reading aside, unless it has a no or a witnessed yes. It stays on record, and its first attempt still counts.
 - A wording is marked "Worth rewriting" once it has five first attempts and at least a third were wrong. Those with fewer than five are listed below the others, and each group has the most often misunderstood first.
 - The permission lists open at the form's first section. They stay with their section until someone chooses another. If it's retired, they say so, and show no other section's children in its place.
+- That section's whole name and its marked tab stay in view as the lists scroll. A long name is cut short only on its tab.

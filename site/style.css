@@ -11,6 +11,10 @@
     "Sinhala Sangam MN", sans-serif;
 }
 
+/* How far down something that sticks has to stay, so that a phone's top bar doesn't hide it. */
+:root { --covered-top: 0px }
+@media (max-width: 48rem) { :root { --covered-top: 3.25rem } }
+
 .signed-out { visibility: hidden }
 .sign-in-again { width: 26rem }
 .sign-in-again[open] { display: grid; gap: 1rem }

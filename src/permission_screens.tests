@@ -114,3 +114,18 @@ test "whatever happens on a long list, its section's name and tab stay in view" 
     }
   })
 }
+
+// A phone's window changes height as it's scrolled, when the address bar slides away.
+test "keeping the tab in view doesn't lose someone's place in the lists" {
+  play(() => {
+    ann = open_creche().ann
+    for i in 10..30 { _ = new_child(ann, "Child {i}", "Parent {i}") }
+    tab = ann.open_tab("/permissions")
+    width = each(390, 1280)
+    tab.resize(width, 800)
+    tab.scroll_by(css(".allowed"), 0.0, 700.0)
+    place = tab.bounding_box("Child 15")
+    tab.resize(width, 850)
+    expect tab.bounding_box("Child 15") == place
+  })
+}

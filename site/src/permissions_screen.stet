@@ -1,7 +1,7 @@
 // Answers the everyday question of which children may be photographed, or given medicine.
 import messages { translate }
 import widgets/tabs
-import ../../src/register
+import ../../src/register { SectionInUse }
 import ./layout { Shell }
 import ./permission_lists { Member, Permission, lists_for }
 import ./stages { WaitingYesBadge, stage_name }
@@ -36,15 +36,7 @@ view PermissionsScreen(edit section: Text = "") at "/permissions" in Shell {
     <p>{translate("Only a witnessed yes gives permission.")}</p>
   </hgroup>
   if @lists is some(lists) {
-    <tabs.Tabs
-      id="sections"
-      aria-label={translate("Sections")}
-      items={@everyone.sections}
-      selected={lists.section}
-      on.select={@section = value.id}
-    >
-      view label(item) { {section_name(item.heading)} }
-    </tabs.Tabs>
+    <SectionBar sections={@everyone.sections} chosen={lists.section} on.select={@section = value.id}/>
     <tabs.Panel id="sections" class="columns">
       <Group permission={:allowed} members={lists.allowed}/>
       <Group permission={:refused} members={lists.refused}/>
@@ -58,6 +50,35 @@ view PermissionsScreen(edit section: Text = "") at "/permissions" in Shell {
       <a href="/permissions">{translate("Sections")}</a>
     </div>
   }
+}
+
+// Staff act on the lists, so this stays in view above them and says which section they're for.
+view SectionBar(sections: [SectionInUse], chosen: SectionInUse, on.select: SectionInUse) {
+  live names = sections.map(it => section_name(it.heading))
+
+  // The tabs scroll sideways, and any of these changes can push the chosen one off the screen.
+  task show_chosen_tab {
+    restart on chosen, @names
+
+    loop {
+      await next_draw()
+      Window.scroll_into_view("tab-{chosen.id}")
+      await Window.wait_for(["resize"])
+    }
+  }
+
+  <div class="section-bar">
+    <tabs.Tabs
+      id="sections"
+      aria-label={translate("Sections")}
+      items={sections}
+      selected={chosen}
+      on.select={on.select(value)}
+    >
+      view label(item) { <span id="tab-{item.id}">{section_name(item.heading)}</span> }
+    </tabs.Tabs>
+    <h2>{section_name(chosen.heading)}</h2>
+  </div>
 }
 
 view Group(permission: Permission, members: [Member]) {
