@@ -35,12 +35,17 @@ A *parent* is whoever answers for a child. A *reading* is one go at one section 
 25. "I heard all of these" confirms only answers that its list showed, as it showed them.
 26. The answers on that list are all confirmed, or none is.
 27. Permissions never shows lists without their section's name above them.
+28. While its tab stays open and signed in, a no that was pressed is saved, is being sent, or is named on the screen, until someone discards it. It's only ever sent under the sign-in of whoever recorded it.
 
 ## Other rules
 
 - The caregiver picks the reply that the parent gave, and the server marks it. Replies are listed in the order of their text, which gives no hint, though a child's form shows how earlier replies were marked.
 - Not knowing, or saying something that isn't listed, counts as a misunderstanding.
 - A no takes effect at once, and then waits for its witness. A yes takes effect once it's witnessed.
+- A no that fails, or has had no answer for 30 seconds, gets a notice at the top of every screen in that tab. It names the parent, child and section as they were when it was pressed, and has "Send it again" and "Discard". Discard asks first, and is off while a try is going on.
+- Such a no is never sent again unasked. It counts from when it's saved, so it also ends a yes that was given meanwhile. If it had been saved without the page hearing, the form may then list it twice.
+- Pressing the same parent's no again, for the same child and section, is another try at it and shares its notice.
+- While a no is named or being sent, signing out, letting a witness sign in, reloading and closing the tab all ask first. If the session ends, the notice is hidden until the same person signs in again.
 - After "Let a witness sign in here", a sign-in on that device is for witnessing alone, whichever tab or address it's at, and opens the Witness screen. "I'm not the witness" gives the ordinary form back.
 - The Witness screen then says whose sign-in it is, and has a button that finishes and signs them out. A reload or a change of language keeps them as a witness, and so does signing in again there if their session ends.
 - Any other screen asks for a fresh sign-in, which is an ordinary one. The witness's other devices aren't affected.

@@ -11,9 +11,10 @@
     "Sinhala Sangam MN", sans-serif;
 }
 
-/* How far down something that sticks has to stay, so that a phone's top bar doesn't hide it. */
-:root { --covered-top: 0px }
-@media (max-width: 48rem) { :root { --covered-top: 3.25rem } }
+/* How far down something that sticks has to stay, so that neither the notices of unsaved nos nor
+   a phone's top bar hides it. */
+:root { --notices-height: 0px; --covered-top: var(--notices-height); scroll-padding-top: var(--covered-top) }
+@media (max-width: 48rem) { :root { --covered-top: calc(var(--notices-height) + 3.25rem) } }
 
 .signed-out { visibility: hidden }
 .sign-in-again { width: 26rem }

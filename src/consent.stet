@@ -94,6 +94,7 @@ export mutation record_yes(user: User, edit db: State, edit tx: Tx, id: Text) {
 }
 
 // This takes no reading's id and no `Seen`, so a screen that's out of date can't get a no refused.
+// `_press_id` stops the page from taking a new no for another try at one whose reply was lost.
 export mutation record_no(
   user: User,
   edit db: State,
@@ -101,6 +102,7 @@ export mutation record_no(
   child_id: Text,
   section_id: Text,
   parent_id: Text? = none,
+  _press_id: Text = "",
 ) {
   spec said_by = parent_id else ((old db).saved_child(child_id)?.first_parent_id() else "")
   claim succeeds

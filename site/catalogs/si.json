@@ -295,5 +295,12 @@
   "text: Yes": "ඔව්",
   "text: No": "නැහැ",
   "text: None of this parent's answers is waiting for you.": "මෙම මවගේ හෝ පියාගේ කිසිදු තීරණයකට ඔබේ සාක්ෂිය අවශ්‍ය නැහැ.",
-  "text: Nothing was confirmed, because the list has changed. Please look at it again.": "ලැයිස්තුව වෙනස් වූ නිසා කිසිවක් තහවුරු වුණේ නැහැ. එය නැවත බලන්න."
+  "text: Nothing was confirmed, because the list has changed. Please look at it again.": "ලැයිස්තුව වෙනස් වූ නිසා කිසිවක් තහවුරු වුණේ නැහැ. එය නැවත බලන්න.",
+  "site/src/unsaved_nos.Say.whose: {parent} said no to “{section}” for {child}.": "{child} වෙනුවෙන් “{section}” සඳහා {parent} “නැහැ” කිව්වා.",
+  "text: This no may not be saved.": "මේ “නැහැ” පිළිතුර සුරැකී නැති විය හැක.",
+  "text: Send it again": "නැවත යවන්න",
+  "text: Discard this no?": "මේ “නැහැ” පිළිතුර ඉවත දමන්නද?",
+  "text: A no may not be saved": "“නැහැ” පිළිතුරක් සුරැකී නැති විය හැක",
+  "text: Signing out discards every no that hasn't been saved.": "පිටවුණොත්, සුරැකී නැති සෑම “නැහැ” පිළිතුරක්ම ඉවත දැමෙනවා.",
+  "text: Discard and sign out": "ඉවත දමා පිටවන්න"
 }

@@ -295,5 +295,12 @@
   "text: Yes": "ஆம்",
   "text: No": "இல்லை",
   "text: None of this parent's answers is waiting for you.": "இந்தப் பெற்றோரின் எந்த முடிவும் உங்களுக்காகக் காத்திருக்கவில்லை.",
-  "text: Nothing was confirmed, because the list has changed. Please look at it again.": "பட்டியல் மாறியதால் எதுவும் உறுதிப்படுத்தப்படவில்லை. அதை மீண்டும் பாருங்கள்."
+  "text: Nothing was confirmed, because the list has changed. Please look at it again.": "பட்டியல் மாறியதால் எதுவும் உறுதிப்படுத்தப்படவில்லை. அதை மீண்டும் பாருங்கள்.",
+  "site/src/unsaved_nos.Say.whose: {parent} said no to “{section}” for {child}.": "{child} சார்பாக “{section}” என்பதற்கு {parent} “இல்லை” என்றார்.",
+  "text: This no may not be saved.": "இந்த “இல்லை” சேமிக்கப்படாமல் இருக்கலாம்.",
+  "text: Send it again": "மீண்டும் அனுப்புக",
+  "text: Discard this no?": "இந்த “இல்லை” என்பதைக் கைவிடவா?",
+  "text: A no may not be saved": "ஒரு “இல்லை” சேமிக்கப்படாமல் இருக்கலாம்",
+  "text: Signing out discards every no that hasn't been saved.": "வெளியேறினால், சேமிக்கப்படாத ஒவ்வொரு “இல்லை” என்பதும் கைவிடப்படும்.",
+  "text: Discard and sign out": "கைவிட்டு வெளியேறுக"
 }

@@ -1,6 +1,8 @@
 // The page. Each screen is a view with an address, in one of the files that's imported here.
 import calls { CallError }
 import messages { translate }
+import widgets/dialog
+import ../../src/consent
 import ./layout { Entrance, Layout }
 import ./account_screen
 import ./child_screen
@@ -13,7 +15,24 @@ import ./rewrite_screen
 import ./sections_screen
 import ./sign_in { FreshSignInForm, SignInForm }
 import ./understanding_screen
+import ./unsaved_nos
 import ./witness_screen
+
+// Whichever screen sends a no, the page is holding it first.
+claim before Server.consent.record_no(child_id, section_id, parent_id, _) {
+  any unsaved_nos.hold(no, _) returned _ {
+    no.child_id == child_id and no.section_id == section_id and parent_id == no.parent_id
+  }
+}
+
+// It lets go only of one that the server has saved, or after asking.
+claim before unsaved_nos.forget(no) {
+  Server.consent.record_no(no.child_id, no.section_id, some(no.parent_id), _) returned _
+    or dialog.confirm returned true
+}
+
+claim before unsaved_nos.discard_all() { sign_in.may_leave returned true }
+claim before Server.sign_out(_) { sign_in.may_leave returned true }
 
 // This takes a screen's place if there's no such address, or if a query that the screen awaits is
 // refused.

@@ -24,3 +24,5 @@
 }
 
 .brand { font-size: 1rem; white-space: normal; line-height: 1.2 }
+
+.shell > header { top: var(--notices-height); max-height: calc(100dvh - var(--notices-height)) }

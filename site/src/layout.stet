@@ -11,6 +11,7 @@ import widgets/tooltips
 import ../../src/account
 import ../../src/witnessing
 import ./sign_in { FreshSignInForm, SignInAgain, sign_out }
+import ./unsaved_nos { UnsavedNos }
 
 // The languages of the page's own words, whose translations are in site/catalogs.
 table PageLanguage | own_name: Str {
@@ -32,7 +33,11 @@ pub view Layout(children: view()) {
   if Server.session_ended { <SignInAgain/> }
 
   // An invisible screen keeps its typing and its scroll position.
-  <div class.signed-out={Server.session_ended}>children()</div>
+  <div class.signed-out={Server.session_ended}>
+    <UnsavedNos/>
+    children()
+    <dialog.ConfirmDialog/>
+  </div>
 
   // The last title wins, and the screen's may be private.
   if Server.session_ended { <title>{translate("Sign in again")}</title> }
@@ -102,7 +107,6 @@ pub view Shell(children: view()) in Layout {
       <drafts.UnsavedDrafts/>
     </main>
   </div>
-  <dialog.ConfirmDialog/>
   <toasts.ToastList/>
   <tooltips.Tooltips/>
 }
@@ -129,6 +133,6 @@ view AccountMenu(me: account.Me) {
       </menus.MenuLink>
     }
     <hr/>
-    <menus.MenuItem on.click={sign_out()}>{translate("Sign out")}</menus.MenuItem>
+    <menus.MenuItem on.click={await sign_out()}>{translate("Sign out")}</menus.MenuItem>
   </menus.Menu>
 }

@@ -36,7 +36,11 @@ view PermissionsScreen(edit section: Text = "") at "/permissions" in Shell {
     <p>{translate("Only a witnessed yes gives permission.")}</p>
   </hgroup>
   if @lists is some(lists) {
-    <SectionBar sections={@everyone.sections} chosen={lists.section} on.select={@section = value.id}/>
+    <SectionBar
+      sections={@everyone.sections}
+      chosen={lists.section}
+      on.select={@section = value.id}
+    />
     <tabs.Panel id="sections" class="columns">
       <Group permission={:allowed} members={lists.allowed}/>
       <Group permission={:refused} members={lists.refused}/>
@@ -75,7 +79,9 @@ view SectionBar(sections: [SectionInUse], chosen: SectionInUse, on.select: Secti
       selected={chosen}
       on.select={on.select(value)}
     >
-      view label(item) { <span id="tab-{item.id}">{section_name(item.heading)}</span> }
+      view label(item) {
+        <span id="tab-{item.id}">{section_name(item.heading)}</span>
+      }
     </tabs.Tabs>
     <h2>{section_name(chosen.heading)}</h2>
   </div>

@@ -2,7 +2,7 @@
 .outcome { font-size: 1.25rem }
 .wraps { max-width: 100%; height: auto; min-height: 2.75rem; white-space: normal; overflow-wrap: anywhere }
 
-nav { position: sticky; top: 5rem; display: grid; gap: 0.25rem }
+nav { position: sticky; top: calc(var(--covered-top) + 5rem); display: grid; gap: 0.25rem }
 nav a {
   display: flex;
   align-items: center;

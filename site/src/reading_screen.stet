@@ -12,6 +12,7 @@ import ./controls { BackLink }
 import ./layout { Shell }
 import ./reading_steps { ReadingSteps }
 import ./stages { StageBadge, StageMark, is_answered }
+import ./unsaved_nos { No }
 import ./words { now_answers, parent_caption, parent_label, section_name }
 
 table Say                               | text: Literal? {
@@ -31,6 +32,15 @@ view ReadingScreen(
   live in_use = @child.entries.filter(it => not it.is_retired)
   live stage = @sitting.progress?.stage else Stage.unread
   live entry = @child.entries.first_where(it => it.section_id == section_id)
+  live no = No {
+    parent_id: @child.parent_id,
+    child_id,
+    section_id,
+    parent: parent_label(@child.family.parent),
+    child: @child.family.child_name,
+    section: @sitting.heading,
+  }
+
   var is_reading_again = false
 
   // The screen follows a change of parent, but the earlier one may still be in the room.
@@ -60,20 +70,14 @@ view ReadingScreen(
         <Outcome stage={@stage} whose={whose}>
           <NextLink child_id={child_id} entries={@in_use} current={section_id}/>
           if has_yes {
-            <WithdrawButton
-              child_id={child_id}
-              parent_id={@child.parent_id}
-              section_id={section_id}
-            />
+            <WithdrawButton no={@no}/>
           } else {
             <button on.click={@is_reading_again = true}>{translate("Read it again")}</button>
           }
         </Outcome>
       } else {
         <ReadingSteps
-          child_id={child_id}
-          parent_id={@child.parent_id}
-          section_id={section_id}
+          no={@no}
           sitting={@sitting}
           usual={@child.family.parent.language}
           on.answer={@is_reading_again = false}
@@ -85,8 +89,7 @@ view ReadingScreen(
       }
       if not @child.earlier_parents.is_empty() {
         <EarlierParents
-          child_id={child_id}
-          section_id={section_id}
+          no={@no}
           parents={@child.earlier_parents}
           on.answer={@is_reading_again = false}
         />
@@ -155,7 +158,7 @@ view NextLink(child_id: Str, entries: [Entry], current: Str) {
   }
 }
 
-view WithdrawButton(child_id: Str, parent_id: Str, section_id: Str) {
+view WithdrawButton(no: No) {
   <button
     on.click={
       detail = translate("This takes back their yes at once.")
@@ -164,7 +167,7 @@ view WithdrawButton(child_id: Str, parent_id: Str, section_id: Str) {
         detail,
         translate("Record a no"),
       ) {
-        await Server.consent.record_no(child_id, section_id, parent_id)
+        await unsaved_nos.record(no)
       }
     }
   >
@@ -172,18 +175,19 @@ view WithdrawButton(child_id: Str, parent_id: Str, section_id: Str) {
   </button>
 }
 
-view EarlierParents(child_id: Str, section_id: Str, parents: [ListedParent], on.answer) {
+view EarlierParents(no: No, parents: [ListedParent], on.answer) {
   <section class="card stack">
     <p>{translate("Anyone who once answered for this child can still say no.")}</p>
     <div class="row">
       for parent in parents {
-        label = say(:no_from(parent_label(parent.details)))
+        theirs = No { ..no, parent_id: parent.id, parent: parent_label(parent.details) }
+        label = say(:no_from(theirs.parent))
         <button
           class="wraps"
           on.click={
             detail = translate("This ends any yes or unfinished reading for this section at once.")
             if await dialog.confirm(label, detail, translate("Record a no")) {
-              await Server.consent.record_no(child_id, section_id, parent.id)
+              await unsaved_nos.record(theirs)
               await on.answer()
             }
           }

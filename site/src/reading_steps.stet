@@ -6,17 +6,11 @@ import ../../src/consent
 import ../../src/prompts { Sitting }
 import ./reply_form { ReplyForm }
 import ./spoken { LatinSwitch, Spoken, do_you_agree }
+import ./unsaved_nos { No }
 import ./words { language_name }
 
 // `usual` is the parent's own language, which the caregiver may switch from.
-pub view ReadingSteps(
-  child_id: Str,
-  parent_id: Str,
-  section_id: Str,
-  sitting: Sitting,
-  usual: Language,
-  on.answer,
-) {
+pub view ReadingSteps(no: No, sitting: Sitting, usual: Language, on.answer) {
   var language = usual
   live prompt = if @language is :tamil { sitting.tamil } else { sitting.sinhala }
   live is_rewritten = sitting.progress?.is_rewritten == true
@@ -56,8 +50,8 @@ pub view ReadingSteps(
     } else {
       last_reply = sitting.progress.map(it => "{it.reading_id} {it.attempt_count}") else ""
       <ReplyForm
-        child_id={child_id}
-        parent_id={parent_id}
+        child_id={no.child_id}
+        parent_id={no.parent_id}
         prompt={@prompt}
         key="{@prompt.wording_id} {last_reply}"
       />
@@ -78,7 +72,7 @@ pub view ReadingSteps(
       </button>
       <button
         on.click={
-          await Server.consent.record_no(child_id, section_id, parent_id)
+          await unsaved_nos.record(no)
           await on.answer()
         }
       >

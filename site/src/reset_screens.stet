@@ -4,6 +4,7 @@ import router
 import ../../src/reset
 import ./controls { Field }
 import ./layout { Entrance, Layout }
+import ./sign_in { go_to_sign_in }
 
 view ResetLayout(children: view()) in Layout { <Entrance>children()</Entrance> }
 
@@ -50,7 +51,7 @@ view ChoosePassword() at "/reset" in ResetLayout {
   if @is_set and router.fragment().is_empty() {
     <p role="status">{translate("Your password has been set.")}</p>
     // Someone else may be signed in on this browser.
-    <button class="primary" autofocus on.click={Server.sign_out("/")}>
+    <button class="primary" autofocus on.click={await go_to_sign_in()}>
       {translate("Sign in with it")}
     </button>
   } else {

@@ -2,21 +2,45 @@
 import messages { translate }
 import router
 import storage
+import widgets/dialog
 import ../../src/account
 import ./controls { Field }
+import ./unsaved_nos
 
 // This is set from "Let a witness sign in here" until they finish or someone signs in as usual. It
 // only chooses the form, in every tab. The server decides what a witness may do.
 live is_handed_over = storage.slot("handed-over", false, area: :device)
 
 pub fn hand_over() {
+  if not await may_leave() { return }
   @is_handed_over.set(true)
-  if not @is_handed_over.has_failed { Server.sign_out("/witness") }
+  if not @is_handed_over.has_failed { leave("/witness") }
 }
 
 pub fn sign_out() {
+  if not await may_leave() { return }
   @is_handed_over.set(false)
-  Server.sign_out("/")
+  leave("/")
+}
+
+// A device that has been handed to a witness stays so.
+pub fn go_to_sign_in() {
+  if await may_leave() { leave("/") }
+}
+
+fn may_leave() -> Bool {
+  if not unsaved_nos.has_any { return true }
+  await dialog.confirm(
+    translate("A no may not be saved"),
+    translate("Signing out discards every no that hasn't been saved."),
+    translate("Discard and sign out"),
+    is_destructive: true,
+  )
+}
+
+fn leave(address: Href) {
+  unsaved_nos.discard_all()  // so that the browser doesn't ask again
+  Server.sign_out(address)
 }
 
 fn sign_in(email: Text, password: Text) {

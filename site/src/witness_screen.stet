@@ -35,11 +35,11 @@ view WitnessScreen() at "/witness" in Shell {
       <p>{translate("Confirm only an answer that you heard from the parent yourself.")}</p>
     </hgroup>
     if @me.is_witness_only {
-      <button on.click={sign_out()}>
+      <button on.click={await sign_out()}>
         <Icon name={icons.log_out}/>{translate("Finish and sign out")}
       </button>
     } else {
-      <button on.click={hand_over()}>
+      <button on.click={await hand_over()}>
         <Icon name={icons.arrow_left_right}/>{translate("Let a witness sign in here")}
       </button>
     }
