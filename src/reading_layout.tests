@@ -2,11 +2,12 @@
 import test_tabs { BrowserTab, css }
 import server/scenarios { TestClient }
 import ./account { joined, supervisor }
-import ./creche { Item }
-import ./families { new_child }
+import ./creche { Item, right, wrong }
+import ./families { ParentDetails, new_child }
 import ./in_view { Device }
 import ./main { play }
-import ./sections
+import ./sections { new_section }
+import ./takeovers { move }
 
 with scenarios, test_tabs
 
@@ -43,5 +44,76 @@ test "on a phone, a tablet or a laptop, the words have room and both answers are
       expect_fit(tab, width)
       expect tab.count(css(".answers button")) == 2 and tab.texts(css("main nav a")).size == 4
     }
+  })
+}
+
+// Both sides of each width at which the layout changes, and some between.
+const widths = [320, 360, 390, 480, 600, 768, 769, 844, 960, 1000, 1023, 1024, 1100, 1280, 1920]
+
+test "at every stage and width, the reading screen fits, even with the longest names" {
+  set_time_limit(5m)
+  play(() => {
+    (office, ann, bo) = (supervisor(), joined("Ann"), joined("Bo"))
+    long = "W".repeat(90)
+    item = Item { child_id: new_child(ann, long, long), section_id: new_section(office, long) }
+    _ = new_section(office, "Walks")
+    tab = office.open_tab(address_of(item))
+    tab.click("Show the sounds in English letters")
+    tab.visit("{address_of(item)}?lang={each("en", "ta", "si")}")
+    for stage in 0..7 {
+      match stage {
+        0 => tab.click(css(".pair label:last-child"))
+        1 => item.reply(ann, wrong)
+        2 => item.reply(ann, right)
+        3 => item.say_yes(ann)
+        4 => item.witness(bo, :yes)
+        5 => move(office, [copy item], :unlisted(ParentDetails {
+          name: long,
+          home: long,
+          language: :sinhala,
+        }))
+        else => {
+          item.say_no(ann)
+          tab.reload()
+        }
+      }
+
+      scenarios.wait(2s)
+      for width in widths { expect_fit(tab, width) }
+    }
+  })
+}
+
+test "no other screen runs off the side, beside the menu or on the smallest phone" {
+  set_time_limit(5m)
+  play(() => {
+    (office, ann) = (supervisor(), joined("Ann"))
+    (item, _) = open_first_suggested(office, ann)
+    item.reply(ann, :unsure)
+    item.say_no(ann)
+    tab = office.open_tab("/")
+    language = each("en", "ta", "si")
+    paths: List<Text> = [
+      "/",
+      "/witness",
+      "/permissions",
+      "/understanding",
+      "/sections",
+      "/sections/new",
+      "/people",
+      "/account",
+      "/sections/{item.section_id}/tamil",
+      "/children/{item.child_id}",
+    ]
+    var spilled = List<Text>()
+    for path in paths {
+      tab.visit("{path}?lang={language}")
+      for width in [320, 390, 769, 800] {
+        tab.resize(width, 800)
+        if tab.overflows_horizontally(css("html")) { spilled.push("{path} at {width}") }
+      }
+    }
+
+    expect spilled == []
   })
 }
