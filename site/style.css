@@ -25,6 +25,7 @@
 .stats > div { display: flex; flex-direction: column; justify-content: space-between }
 .card > p { margin: 0 }
 .columns { align-items: start }
+main > header :is(button, .button) { max-width: 100%; height: auto; white-space: normal }
 .back { display: inline-flex; align-items: center; gap: 0.35rem; margin-bottom: 0.5rem; text-decoration: none }
 
 /* Both scripts have marks above and below the line. */

@@ -4,7 +4,6 @@ import server/scenarios { TestClient }
 import ./account { joined, supervisor }
 import ./creche { Item, right, wrong }
 import ./families { ParentDetails, new_child }
-import ./in_view { Device }
 import ./main { play }
 import ./sections { new_section }
 import ./takeovers { move }
@@ -48,7 +47,7 @@ test "on a phone, a tablet or a laptop, the words have room and both answers are
 }
 
 // Both sides of each width at which the layout changes, and some between.
-const widths = [320, 360, 390, 480, 600, 768, 769, 844, 960, 1000, 1023, 1024, 1100, 1280, 1920]
+const widths = [320, 360, 390, 480, 600, 768, 769, 844, 960, 1024, 1047, 1048, 1100, 1280, 1920]
 
 test "at every stage and width, the reading screen fits, even with the longest names" {
   set_time_limit(5m)

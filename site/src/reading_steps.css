@@ -12,6 +12,13 @@ h2 { display: flex; align-items: center; gap: 0.6rem; font-size: 1rem; color: va
 }
 
 /* Yes and no look alike, so that neither seems to be the expected answer. */
-.answers { display: grid; grid-template-columns: 1fr 1fr; gap: 0.75rem }
-.answers button { height: auto; min-height: 3.5rem; font-size: 1.1rem; white-space: normal }
+.answers { display: grid; grid-template-columns: repeat(2, minmax(0, 1fr)); gap: 0.75rem }
+.answers button {
+  height: auto;
+  min-height: 3.5rem;
+  padding-inline: 0.5rem;
+  font-size: 1.1rem;
+  white-space: normal;
+  overflow-wrap: anywhere;
+}
 .answers button:enabled { border: 2px solid var(--primary) }
