@@ -4,8 +4,11 @@ import server/scenarios { TestClient }
 import ./account { joined, supervisor }
 import ./creche { Item, right, wrong }
 import ./families { ParentDetails, new_child }
+import ./in_view { Device, phone }
 import ./main { play }
+import ./records
 import ./sections { new_section }
+import ./suggested
 import ./takeovers { move }
 
 with scenarios, test_tabs
@@ -114,5 +117,56 @@ test "no other screen runs off the side, beside the menu or on the smallest phon
     }
 
     expect spilled == []
+  })
+}
+
+const laptop = Device { width: 1280, height: 720 }
+
+type Place = top | middle | foot
+
+// Scrolls "Record the reply" as near to that place as it will go, and leaves the pointer on it.
+fn aim_at_reply_button(tab: BrowserTab, device: Device, place: Place) {
+  (top, foot) = device.clear_part(tab)
+  button = tab.bounding_box("Record the reply")
+  wanted = match place {
+    :top => top
+    :middle => (top + foot - button.height) / 2.0
+    :foot => foot - button.height
+  }
+
+  tab.hover("Record the reply")
+  tab.scroll_by("Record the reply", 0.0, tab.bounding_box("Record the reply").y - wanted)
+  tab.hover("Record the reply")
+}
+
+fn tap_same_spot(tab: BrowserTab) {
+  tab.pointer_down()
+  tab.pointer_up()
+}
+
+fn events_of(item: Item, staff: TestClient) -> List<records.Action> {
+  readings = staff.send(Server.records.of_child(item.child_id)).entries[0].readings
+  readings.flat_map(it => it.events).map(it => it.what)
+}
+
+test "a slow second tap on the reply's button records nothing, and a yes then takes one tap" {
+  set_time_limit(3m)
+  play(() => {
+    ann = joined("Ann")
+    (item, tab) = open_first_suggested(supervisor(), ann)
+    if each(true, false) { tab.click("Show the sounds in English letters") }
+    device = each(phone, laptop)
+    device.hold(tab)
+    correct = suggested.all()[0].tamil.right_reply
+    tab.click(css("label", showing: correct))
+    aim_at_reply_button(tab, device, each(Place.all))
+    for pause in [700ms, 5s, 1s] {
+      tap_same_spot(tab)
+      scenarios.wait(pause)
+    }
+
+    expect events_of(item, ann) == [:asked(:tamil, :listed(correct), true)]
+    tab.click("Record a yes")
+    expect item.progress(ann).stage == :waiting(:yes)
   })
 }
