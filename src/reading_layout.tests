@@ -2,12 +2,12 @@
 import test_tabs { BrowserTab, css }
 import server/scenarios { TestClient }
 import ./account { joined, supervisor }
-import ./creche { Item, right, wrong }
+import ./creche { Creche, Item, open_creche, right, wrong }
 import ./families { ParentDetails, new_child }
 import ./in_view { Device, phone }
 import ./main { play }
 import ./records
-import ./sections { new_section }
+import ./sections { new_section, rewrite_tamil }
 import ./suggested
 import ./takeovers { move }
 
@@ -168,5 +168,44 @@ test "a slow second tap on the reply's button records nothing, and a yes then ta
     expect events_of(item, ann) == [:asked(:tamil, :listed(correct), true)]
     tab.click("Record a yes")
     expect item.progress(ann).stage == :waiting(:yes)
+  })
+}
+
+// Each of these puts something in the question's step that a reply then takes away.
+type Before = unread | misunderstood | rewritten | rewritten_after_slip
+
+test "whatever a reply changes on the screen, no button comes to where its button was" {
+  set_time_limit(5m)
+  play(() => {
+    Creche { office, ann, photos, .. } = open_creche()
+    (before, choice) = (each(Before.all), each("The parent", "The manager", "Said something else"))
+    tab = ann.open_tab("/")
+    for i, device in [phone, laptop, Device { width: 320, height: 560 }] {
+      for place in Place.all {
+        name = "Walk {i} {place.name}"
+        item = Item { ..photos, section_id: new_section(office, name) }
+        if before is :misunderstood | :rewritten_after_slip { item.reply(ann, wrong) }
+        device.hold(tab)
+        tab.visit(address_of(item))
+        if before is :rewritten | :rewritten_after_slip {
+          rewrite_tamil(office, item.section_id, name)
+          scenarios.wait(2s)
+        }
+
+        tab.click(css("label", text: choice))
+        if choice == "Said something else" { tab.type("In their own words", "My husband") }
+        aim_at_reply_button(tab, device, place)
+        spot = tab.bounding_box("Record the reply")
+        tap_same_spot(tab)
+        scenarios.wait(5s)
+        expect item.progress(ann).stage
+          == if choice == "The parent" { :understood } else { :misunderstood }
+
+        // The answers stay below the spot, so a tap that's a little off can't reach them either.
+        expect tab.bounding_boxes(css(".answers button"))
+          .all(it => it.y > spot.y + 2.0 * spot.height)
+        expect not tab.bounding_boxes(css("main button:enabled")).any(it => it.overlaps(spot))
+      }
+    }
   })
 }
