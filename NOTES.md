@@ -41,6 +41,7 @@ A *parent* is whoever answers for a child. A *reading* is one go at one section 
 
 - The caregiver picks the reply that the parent gave, and the server marks it. Replies are listed in the order of their text, which gives no hint, though a child's form shows how earlier replies were marked.
 - The reading screen fits any width from 320 pixels, and from 390 gives the words at least 324. Its sections go above the words unless there's room beside them.
+- Recording a reply leaves the question's step at least as tall as it was, so a second tap on the same spot records nothing.
 - Not knowing, or saying something that isn't listed, counts as a misunderstanding.
 - A no takes effect at once, and then waits for its witness. A yes takes effect once it's witnessed.
 - A no that fails, or has had no answer for 30 seconds, gets a notice at the top of every screen in that tab. It names the parent, child and section as they were when it was pressed, and has "Send it again" and "Discard". Discard asks first, and is off while a try is going on.

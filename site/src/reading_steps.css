@@ -11,6 +11,9 @@ h2 { display: flex; align-items: center; gap: 0.6rem; font-size: 1rem; color: va
   color: var(--primary-foreground);
 }
 
+/* This fills the room that the replies had, with its words where their button was. */
+.success { flex: 1; flex-direction: column; align-items: center; justify-content: end; gap: 0.25rem; text-align: center }
+
 /* Yes and no look alike, so that neither seems to be the expected answer. */
 .answers { display: grid; grid-template-columns: repeat(2, minmax(0, 1fr)); gap: 0.75rem }
 .answers button {

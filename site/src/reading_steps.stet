@@ -1,6 +1,7 @@
 // The three steps of a reading: read it, ask the question, and take the answer.
 import icons { Icon }
 import messages { translate }
+import page
 import ../../share/language { Language }
 import ../../src/consent
 import ../../src/prompts { Sitting }
@@ -23,12 +24,21 @@ pub view ReadingSteps(no: No, sitting: Sitting, usual: Language, on.answer) {
   live is_under_way = sitting.progress?.stage is some(:misunderstood | :understood)
   live needs_reading = not @is_understood and (@is_swapped or (@is_under_way and @is_rewritten))
 
+  // A reply takes things out of the question's step. If the step then shrank, the answers would
+  // move up to where "Record the reply" was, and a second tap could record one.
+  var height_at_reply = 0.0
+
   <div class="row"><LanguageSwitch language={edit @language}/><LatinSwitch/></div>
   <Step number={1} title={translate("Read this aloud")}>
     <strong><Spoken text={@prompt.title} language={@language}/></strong>
     <Spoken text={@prompt.text} language={@language}/>
   </Step>
-  <Step number={2} title={translate("Ask the question")}>
+  <Step
+    number={2}
+    title={translate("Ask the question")}
+    id="question"
+    style.min-height="{@height_at_reply}px"
+  >
     if @needs_reading {
       <p class="alert warning" role="status">
         {translate("This section has been rewritten. Read the new wording to the parent.")}
@@ -54,6 +64,7 @@ pub view ReadingSteps(no: No, sitting: Sitting, usual: Language, on.answer) {
         parent_id={no.parent_id}
         prompt={@prompt}
         key="{@prompt.wording_id} {last_reply}"
+        on.send={@height_at_reply = page.rect("#question")?.height else panic("the form is in it")}
       />
     }
   </Step>
@@ -97,8 +108,8 @@ view LanguageSwitch(edit language: Language) {
   </div>
 }
 
-view Step(number: Int, title: Str, children: view()) {
-  <section class="card stack" tabindex="-1">
+view Step(number: Int, title: Str, children: view(), ...section) {
+  <section class="card stack" tabindex="-1" ...>
     <h2><span class="step">"{number}"</span>{title}</h2>
     children()
   </section>

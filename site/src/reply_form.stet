@@ -10,7 +10,7 @@ import ./spoken { Spoken }
 
 type Pick = listed(Text) | unsure | other
 
-pub view ReplyForm(child_id: Str, parent_id: Str, prompt: Prompt) {
+pub view ReplyForm(child_id: Str, parent_id: Str, prompt: Prompt, on.send) {
   var picked: Pick? = none
   var own_words = ""
   live reply: Reply? = match @picked {
@@ -23,6 +23,7 @@ pub view ReplyForm(child_id: Str, parent_id: Str, prompt: Prompt) {
   <form
     data-never-store=""
     on.submit={
+      on.send()
       await Server.consent.record_reply(child_id, prompt.wording_id, @reply else return, parent_id)
     }
   >
