@@ -1,0 +1,63 @@
+// A parent who would be refused as already listed is offered to whoever types their name or home.
+import test_tabs { BrowserTab, css }
+import server/scenarios { TestClient, wait }
+import ./creche { Creche, open_creche }
+import ./families { Family, ParentDetails }
+import ./main { play }
+
+with scenarios, test_tabs
+
+fn enrol(staff: TestClient, child_name: Str, name: Str, home: Str) -> Text {
+  parent = ParentDetails { name, home, language: :tamil }
+  staff.send(Server.families.enrol(Family { child_name, parent }))
+}
+
+type Search = enrolling | changing | children
+
+// Returns the field to type in.
+fn open(search: Search, tab: BrowserTab, child_id: Str) -> Text {
+  tab.visit(if search is :changing { "/children/{child_id}" } else { "/" })
+  steps: List<Text> = match search {
+    :enrolling => ["Enrol a child", "Their parent is already listed"]
+    :changing => ["Change", "Change who answers"]
+    :children => return css("[type=search]")
+  }
+
+  for label in steps { tab.click(label) }
+  css("[role=combobox]")
+}
+
+// Gives the parents that a dialog offers, or the children that are listed.
+fn found_by(typed: Str, tab: BrowserTab, field: Str) -> List<Text> {
+  tab.type(field, typed)
+  wait(1s)
+  expect tab.value(field) == typed
+  tab.texts(css(if tab.is_visible(css("dialog")) { "[role=option]" } else { ".row-link" }))
+}
+
+test "a space, a joiner or a vowel sign in two halves doesn't hide a listed parent" {
+  play(() => {
+    Creche { office, photos, .. } = open_creche()
+    (priya, gomathi) = ("ප්\u{200D}රියා", "க\u{BCB}மதி")
+    _ = enrol(office, "Abi", "Rani", "Line 7")
+    _ = enrol(office, "Nimal", "Kumari", "Line  2")
+    _ = enrol(office, "Dilan", priya, "Line 3")
+    _ = enrol(office, "Zara", gomathi, "Line 5")
+    _ = enrol(office, "Ravi", "ශ්රියා", "Line 6")
+    saved = office.send(Server.families.parents())
+
+    (search, tab) = (each(Search.all), office.open_tab("/"))
+    field = open(search, tab, photos.child_id)
+    for (typed, parent, child) in [
+      ("Line 7 ", Text("Rani (Line 7)"), "Abi"),
+      ("line 2", "Kumari (Line 2)", "Nimal"),
+      ("ප්රියා", "{priya} (Line 3)", "Dilan"),
+      ("க\u{BC7}\u{BBE}மதி", "{gomathi} (Line 5)", "Zara"),
+      ("ශ්\u{200D}රියා", "ශ්රියා (Line 6)", "Ravi"),
+    ] {
+      expect found_by(typed, tab, field) == [if search is :children { Text(child) } else { parent }]
+    }
+
+    expect found_by("Line 9", tab, field) == [] and office.send(Server.families.parents()) == saved
+  })
+}
