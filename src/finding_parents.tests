@@ -1,9 +1,12 @@
 // A parent who would be refused as already listed is offered to whoever types their name or home.
+import random
+import sim
 import test_tabs { BrowserTab, css }
 import server/scenarios { TestClient, wait }
 import ./creche { Creche, open_creche }
 import ./families { Family, ParentDetails }
 import ./main { play }
+import ./same_words { retyped, samples }
 
 with scenarios, test_tabs
 
@@ -59,5 +62,40 @@ test "a space, a joiner or a vowel sign in two halves doesn't hide a listed pare
     }
 
     expect found_by("Line 9", tab, field) == [] and office.send(Server.families.parents()) == saved
+  })
+}
+
+test "however they were saved and are typed, whoever would be refused is found" (seed: sim.Seed) {
+  play(() => {
+    var rng = random.new(seed)
+    Creche { office, photos, .. } = open_creche()
+    (name, home) = (samples[seed % 3], samples[(seed + 1) % 3])
+    _ = enrol(office, "Abi", retyped(name, edit rng), retyped(home, edit rng))
+    (typed_name, typed_home) = (retyped(name, edit rng), retyped(home, edit rng))
+    expect enrol(office, "Nila", typed_name, typed_home) fails e
+      and e.message.contains("already listed")
+
+    tab = office.open_tab("/")
+    for search in Search.all {
+      field = open(search, tab, photos.child_id)
+      for typed in [copy typed_name, copy typed_home] {
+        found = found_by(typed, tab, field)
+        expect found.size == 1 and not ["Kavin", "Selvi (Line 4)"].has(found[0])
+      }
+    }
+  })
+}
+
+test "the searches still ignore accents, and Children still takes words from several columns" {
+  play(() => {
+    Creche { office, photos, .. } = open_creche()
+    _ = enrol(office, "Abi", "Renée ප්\u{200D}රියා", "Line 7")
+    tab = office.open_tab("/")
+    expect found_by("renee", tab, open(:enrolling, tab, photos.child_id)).size == 1
+    field = open(:children, tab, photos.child_id)
+    for typed in ["renee", "7 abi", "tamil ප්රියා"] { expect found_by(typed, tab, field) == ["Abi"] }
+    expect found_by("kavin ප්රියා", tab, field) == []
+    tab.click("Clear filters")
+    expect tab.value(field) == "" and tab.texts(css(".row-link")) == ["Abi", "Kavin"]
   })
 }

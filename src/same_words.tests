@@ -12,12 +12,12 @@ import ./sections { NewSection, new_section, script }
 
 with scenarios
 
-const samples: List<Text> = ["Selvi Raman", "கொழுந்து லயம் 4", "ශ්\u{200D}රී කෝමලී"]
+pub const samples: List<Text> = ["Selvi Raman", "கொழுந்து லயம் 4", "ශ්\u{200D}රී කෝමලී"]
 const gaps: List<Text> = [" ", "  ", "\u{A0}", " \t"]
 const unseen: List<Text> = ["\u{200B}", "\u{200C}", "\u{200D}", "\u{200E}", "\u{AD}", "\u{FEFF}"]
 
 // Returns what another keyboard, or a slip of the thumb, might make of these words.
-fn retyped(words: Str, edit rng: random.Rng) -> Text {
+pub fn retyped(words: Str, edit rng: random.Rng) -> Text {
   var typed = if rng.below(2) == 0 { "" } else { " " }
   for letter in unicode.nfd(if rng.below(2) == 0 { unicode.upper(words) } else { words }).chars {
     if rng.below(6) == 0 { typed.add(unseen[rng.below(unseen.size)]) }
