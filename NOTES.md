@@ -36,6 +36,7 @@ A *parent* is whoever answers for a child. A *reading* is one go at one section 
 26. The answers on that list are all confirmed, or none is.
 27. Permissions never shows lists without their section's name above them.
 28. While its tab stays open and signed in, a no that was pressed is saved, is being sent, or is named on the screen, until someone discards it. It's only ever sent under the sign-in of whoever recorded it.
+29. A parent who'd be refused as already listed is offered on typing that name or home.
 
 ## Other rules
 
@@ -62,7 +63,7 @@ A *parent* is whoever answers for a child. A *reading* is one go at one section 
 - Each child has their own form, so a parent of two answers twice.
 - A section is added in both languages at once. After that, each language is rewritten by itself.
 - A parent is always shown with their home, since two families can have the same names.
-- In "Enrol a child" and "Change who answers", typing narrows the listed parents to those whose name or home has that text.
+- In "Enrol a child" and "Change who answers", typing narrows the listed parents to those whose name or home has that text. Those searches, and the one on Children, ignore accents and every difference that the refusal of a second listing ignores.
 - A child has one parent at a time. Two parents can't share both a name and a home, nor two of a parent's children a name.
 - "Change who answers" moves a child to a listed parent or a new one, with any of the present parent's other children who are ticked, even one who has left. All of them move, or none does. It's refused if the present parent is picked.
 - It first shows the permissions that each will lose, including those for retired sections. If that has changed by the time of saving, or one of them has been moved, nothing is saved and the supervisor is asked to look again.

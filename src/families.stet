@@ -7,7 +7,7 @@ import ./access
 import ./consent_form { Name }
 import ./reading { Stamp }
 import ./roles { Supervisor }
-import ./same_words
+import ../share/same_words
 import ./state { Child, Correction, Names, Parent, State }
 
 pub data ParentDetails { name: Name, home: Name, language: Language }

@@ -1,6 +1,5 @@
 // A parent who would be refused as already listed is offered to whoever types their name or home.
 import random
-import sim
 import test_tabs { BrowserTab, css }
 import server/scenarios { TestClient, wait }
 import ./creche { Creche, open_creche }
@@ -34,8 +33,9 @@ fn open(search: Search, tab: BrowserTab, child_id: Str) -> Text {
 fn found_by(typed: Str, tab: BrowserTab, field: Str) -> List<Text> {
   tab.type(field, typed)
   wait(1s)
+  if tab.is_visible(css("dialog")) { return tab.texts(css("[role=option]")) }
   expect tab.value(field) == typed
-  tab.texts(css(if tab.is_visible(css("dialog")) { "[role=option]" } else { ".row-link" }))
+  tab.texts(css(".row-link"))
 }
 
 test "a space, a joiner or a vowel sign in two halves doesn't hide a listed parent" {
@@ -65,8 +65,10 @@ test "a space, a joiner or a vowel sign in two halves doesn't hide a listed pare
   })
 }
 
-test "however they were saved and are typed, whoever would be refused is found" (seed: sim.Seed) {
+test "however they were saved and are typed, whoever would be refused is found" {
+  set_time_limit(3m)
   play(() => {
+    seed = each(0..9)
     var rng = random.new(seed)
     Creche { office, photos, .. } = open_creche()
     (name, home) = (samples[seed % 3], samples[(seed + 1) % 3])

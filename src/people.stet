@@ -13,7 +13,7 @@ import ./account
 import ./account_mail
 import ./consent_form { Name }
 import ./roles { Role, Supervisor }
-import ./same_words
+import ../share/same_words
 import ./state { database, State }
 
 // If the role went to whoever joined first, a stranger could take over a new server. If no

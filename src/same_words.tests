@@ -2,7 +2,10 @@
 import calls { Edit }
 import random
 import sim
+import unicode
 import server/scenarios
+import ../share/parent_label { with_home }
+import ../share/same_words { key, search_key }
 import ./account { supervisor }
 import ./consent_form { Script }
 import ./families { Family, ParentDetails }
@@ -87,4 +90,19 @@ test "however it's typed, a name is one staff member's, whatever became of them"
 
     expect statuses == [400, 400, 200, 400, 200]
   })
+}
+
+test "whatever a name or a home is, a search finds it by any spelling that counts as the same" (
+  name: Text,
+  home: Text,
+  seed: sim.Seed,
+) {
+  var rng = random.new(seed)
+  for (saved_name, saved_home) in [(name, home), (retyped(samples[seed % 3], edit rng), "ΟΔΟΣ 7")] {
+    label = search_key(with_home(saved_name, saved_home))
+    for saved in [saved_name, saved_home] {
+      typed = retyped(saved, edit rng)
+      if key(typed) == key(saved) { expect label.contains(search_key(typed)) }
+    }
+  }
 }

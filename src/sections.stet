@@ -5,7 +5,7 @@ import ../share/language { Language }
 import ./access
 import ./consent_form { Name, Script, Section, Wording }
 import ./roles { Supervisor }
-import ./same_words
+import ../share/same_words
 import ./state { State }
 import ./suggested
 

@@ -11,7 +11,7 @@ import ./consent_form { Name, Section, Wording }
 import ./reading { Attempt, Reading, Stamp, Standing }
 import ./record_rules
 import ./roles { Role }
-import ./same_words
+import ../share/same_words
 
 // `home` is their division and line room, which tells apart two parents with the same name.
 pub data Parent { name: Name, home: Name, language: Language }

@@ -2,7 +2,8 @@
 import fields
 import icons { Icon }
 import messages { translate }
-import extra/data_table { DataTable }
+import extra/data_table { DataTable, Query }
+import ../../share/same_words { search_key }
 import ../../src/account
 import ../../src/register { ListedChild, Register }
 import ./family_dialogs { EnrolDialog }
@@ -61,7 +62,16 @@ fn status_name(status: FormStatus) -> Text {
   }
 }
 
-data Row { id: Text, name: Text, parent: Text, home: Text, language: Text, status: Text }
+data Row {
+  id: Text,
+  name: Text,
+  parent: Text,
+  home: Text,
+  language: Text,
+  status: Text,
+  found_by: Text = "",
+}
+
 Row is fields.Fields
 
 fn row_of(child: ListedChild) -> Row {
@@ -75,16 +85,39 @@ fn row_of(child: ListedChild) -> Row {
   }
 }
 
+// The table's own search tells apart spellings that the server takes to be the same, and can't be
+// replaced. So a row that matches by the server's rule is given the very words that were typed.
+fn marked(keyed: [(Text, Row)], search: Str) -> List<Row> {
+  wanted = search_key(search).words().list()
+  keyed.map(((shown, row)) => Row {
+    ..row,
+    found_by: if wanted.all(word => shown.contains(word)) { search } else { "" },
+  })
+}
+
+fn with_search_key(row: Row) -> (Text, Row) {
+  (search_key("{row.name} {row.parent} {row.home} {row.language} {row.status}"), row)
+}
+
 view ChildrenTable(everyone: Register) {
+  var query = Query {}
+  live rows = everyone.children.map(row_of)
+  live keyed = @rows.map(with_search_key)
   live columns = [
-    data_table.column("name", translate("Child")),
+    data_table.column("name", translate("Child"), also_shows: ["found_by"]),
     data_table.column("parent", translate("Parent"), also_shows: ["home"]),
     data_table.column("language", translate("Language"), filter: true),
     data_table.column("marks", translate("Sections"), sortable: false, has_data: false),
     data_table.column("status", translate("Form"), filter: true),
   ]
-  live table =
-    data_table.table(everyone.children.map(row_of), row => row.id, @columns, default_sort: "name")
+  live table = data_table.table(
+    if @query.search.is_empty() { @rows } else { marked(@keyed, @query.search) },
+    row => row.id,
+    @columns,
+    @query,
+    default_sort: "name",
+    on.query: @query = value,
+  )
 
   <DataTable table={@table} label={translate("Children")} empty={translate("No children to show.")}>
     view cell(row, field) {

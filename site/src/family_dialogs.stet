@@ -2,11 +2,11 @@
 import editing { Draft }
 import messages { translate }
 import router
-import text_search
 import widgets/combobox
 import widgets/dialog
 import ../../share/language { Language }
-import ../../src/families { Family }
+import ../../share/same_words { search_key }
+import ../../src/families { Family, ListedParent }
 import ./controls { Field }
 import ./words { language_name, parent_label }
 
@@ -59,14 +59,17 @@ view SiblingForm(on.close) {
   </form>
 }
 
+fn keyed_option(parent: ListedParent) -> (Text, combobox.Option) {
+  label = parent_label(parent.details)
+  (search_key(label), combobox.Option { value: parent.id, label })
+}
+
 pub view ListedParentField() {
   var search = ""
   live parents = Server.families.parents()
-  live options = @parents.map(
-    all => all
-      .map(it => combobox.Option { value: it.id, label: parent_label(it.details) })
-      .filter(it => text_search.contains(it.label, @search))
-  )
+  live keyed = @parents.map(all => all.map(keyed_option))
+  live wanted = search_key(@search)
+  live options = @keyed.map(all => all.filter(it => it.0.contains(@wanted)).map(it => it.1))
 
   <label>
     {translate("Parent's name")}

@@ -1,4 +1,5 @@
 // Whether two people have typed the same name, or the same reply.
+import text_search
 import unicode
 
 // Texts have the same key if they differ only in case, in the size of their spaces, which a page
@@ -11,6 +12,9 @@ pub fn key(text: Str) -> Text {
 
   unicode.name_key(unicode.words(visible).join(" "))
 }
+
+// A search looks for one of these in another. So it ignores all that `key` does, and accents too.
+pub fn search_key(text: Str) -> Text { text_search.fold(key(text)) }
 
 expect key("Line 1 2") != key("Line 12")
 expect key("கலா") != key("காலா") and key("මල්") != key("මල")
