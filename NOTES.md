@@ -2,7 +2,7 @@
 
 ## Open questions
 
-None.
+- **Should a confirmed answer keep its place on the Witness screen?** It leaves at once, so the next answer's "I heard them say yes" can come under the finger, and a slow second tap then witnesses that one. The ticket named only the reading screen, so this is unchanged. Leaving the row in place, marked as confirmed, would stop it.
 
 ## Rules that must always hold
 
