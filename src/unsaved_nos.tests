@@ -74,6 +74,7 @@ test "two lost nos outlast a failed try and a canceled handover, and each goes b
   play(() => {
     Estate { ann, photos, walks, malas_photos, .. } = open_estate()
     tab = sit_down(ann, photos)
+    tab.set_storage_full(each(false, true))
     say_no_offline(tab)
     for link in ["Children", "Mala", "Read aloud", "Walks: Not read yet"] { tab.click(link) }
     say_no_offline(tab)
@@ -238,6 +239,7 @@ test "pressing the same no again is another try at it, even on a device with no 
     tab.click("Record a no")
     expect notices(tab) == [] and recorders(photos, ann) == ["Ann"]
     expect not tab.screen().contains("Please try again.")
+    expect not tab.screen().contains("couldn't be saved")
   })
 }
 
@@ -318,6 +320,10 @@ test "the notice stays in view, and hides neither the menus nor the name on Perm
         expect not box.overlaps(notice) and box.y + box.height <= F64(device.height)
       }
     }
+
+    tab.click("Send it again")
+    menu = tab.bounding_box(css(".shell > header"))
+    expect menu.y.round() == 0.0 and menu.height == 360.0
   })
 }
 

@@ -34,8 +34,9 @@ data Held { no: No, press_id: Text, is_sent_again: Bool }
 Held is Json
 
 // This area belongs to one account in one tab, so nobody else sees or sends these. A var wouldn't
-// do, since Stet may load the page afresh at a link, as it does after a deploy.
-live held = storage.slot("unsaved nos", List<Held>(), area: :session)
+// do, since Stet may load the page afresh at a link, as it does after a deploy. If the device
+// has no room the slot still has them, and saying so would sound as if a saved no were lost.
+live held = storage.slot("unsaved nos", List<Held>(), area: :session, shows_notice: false)
 
 pub live has_any = not @held.value.is_empty()
 
@@ -97,11 +98,12 @@ fn publish_height(notices: HTMLElement) {
   on_exit(() => style.set_property("--notices-height", none))
   ResizeObserver(_ => style.set_property("--notices-height", "{notices.offset_height}px"))
     .observe(notices)
+  await until false  // so that on_exit runs when the notices go
 }
 
 pub view UnsavedNos() {
   if not @named.is_empty() {
-    <div class="unsaved-nos" tabindex="-1" on.mount={publish_height(element)}>
+    <div class="unsaved-nos" tabindex="-1" on.mount={await publish_height(element)}>
       for it in @named key it.no.id() { <Notice no={it.no} press_id={it.press_id}/> }
     </div>
   }
