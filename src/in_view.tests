@@ -6,6 +6,7 @@ with test_tabs
 pub data Device { width: Int, height: Int }
 
 pub const phone = Device { width: 390, height: 800 }
+pub const laptop = Device { width: 1280, height: 720 }
 
 pub fn Device.hold(self, tab: BrowserTab) { tab.resize(@width, @height) }
 
@@ -26,4 +27,9 @@ pub fn Device.shows_all_of(self, tab: BrowserTab, target: Str) -> Bool {
       and it.y > top - 1.0
       and it.y + it.height < foot + 1.0
   })
+}
+
+pub fn tap_same_spot(tab: BrowserTab) {
+  tab.pointer_down()
+  tab.pointer_up()
 }

@@ -4,7 +4,7 @@ import server/scenarios { TestClient }
 import ./account { joined, supervisor }
 import ./creche { Creche, Item, open_creche, right, wrong }
 import ./families { ParentDetails, new_child }
-import ./in_view { Device, phone }
+import ./in_view { Device, laptop, phone, tap_same_spot }
 import ./main { play }
 import ./records
 import ./sections { new_section, rewrite_tamil }
@@ -120,8 +120,6 @@ test "no other screen runs off the side, beside the menu or on the smallest phon
   })
 }
 
-const laptop = Device { width: 1280, height: 720 }
-
 type Place = top | middle | foot
 
 // Scrolls "Record the reply" as near to that place as it will go, and leaves the pointer on it.
@@ -137,11 +135,6 @@ fn aim_at_reply_button(tab: BrowserTab, device: Device, place: Place) {
   tab.hover("Record the reply")
   tab.scroll_by("Record the reply", 0.0, tab.bounding_box("Record the reply").y - wanted)
   tab.hover("Record the reply")
-}
-
-fn tap_same_spot(tab: BrowserTab) {
-  tab.pointer_down()
-  tab.pointer_up()
 }
 
 fn events_of(item: Item, staff: TestClient) -> List<records.Action> {

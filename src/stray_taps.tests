@@ -1,0 +1,149 @@
+// A tap that was meant for something else witnesses nothing. Most of these tap a spot, and not a
+// label, as a finger does.
+import test_tabs { BrowserTab, css, in_row }
+import server/scenarios { TestClient, becomes_true, wait }
+import ./account { sign_in_by_form }
+import ./answer_lists { add_medicine, witnesses }
+import ./creche { Item }
+import ./families { new_child }
+import ./in_view { Device, laptop, phone, tap_same_spot }
+import ./main { play }
+import ./takeovers { Estate, open_estate }
+
+with scenarios, test_tabs
+
+const heard_yes = "I heard them say yes"
+
+// Kumari answers for Nila, whose card comes after Kavin's and Mala's.
+pub fn add_nila(estate: Estate) -> Item {
+  Item { ..estate.photos, child_id: new_child(estate.ann, "Nila", "Kumari") }
+}
+
+fn look_at_list(staff: TestClient, device: Device) -> BrowserTab {
+  tab = staff.open_tab("/witness")
+  device.hold(tab)
+  wait(3s)
+  tab
+}
+
+// The child's "I heard them say yes", if they have just one.
+fn yes_button(item: Item) -> Text {
+  css(".card:has(a[href$='{item.child_id}']) article .primary")
+}
+
+// Waits until the screen lists these children and sections.
+fn wait_for_list(tab: BrowserTab, names: [Str]) {
+  expect becomes_true(15s, () => tab.texts(css(".card h2, .card h3")).join(" ") == names.join(" "))
+}
+
+test "more taps on one spot don't witness a child's next answers" {
+  play(() => {
+    estate = open_estate()
+    Estate { ann, bo, photos, walks, .. } = copy estate
+    for item in [copy photos, walks, add_medicine(estate)] { item.agree(ann) }
+    tab = look_at_list(bo, each(phone, laptop))
+    tab.click(in_row("Photos", heard_yes))
+    wait_for_list(tab, ["Kavin", "Walks", "Medicine"])
+    for gap in [200ms, 500ms, 800ms] {
+      wait(gap)
+      tap_same_spot(tab)
+    }
+
+    wait(10s)
+    expect witnesses(ann, photos) == ["Photos yes Bo"]
+    tab.click(in_row("Walks", heard_yes))
+    expect witnesses(ann, photos) == ["Photos yes Bo", "Walks yes Bo"]
+  })
+}
+
+test "a second tap doesn't witness another family's yes, even on a slow signal" {
+  play(() => {
+    estate = open_estate()
+    Estate { ann, bo, photos, .. } = copy estate
+    nila = add_nila(estate)
+    for item in [copy photos, copy nila] { item.agree(ann) }
+    tab = look_at_list(bo, phone)
+    is_slow = each(false, true)
+    if is_slow { tab.set_network(:offline) }
+    tab.click(yes_button(photos))
+    if is_slow {
+      wait(4s)
+      expect tab.is_visible("Kavin")
+      tab.set_network(:ok)
+    }
+
+    wait_for_list(tab, ["Nila", "Photos"])
+    wait(700ms)
+    tap_same_spot(tab)
+    wait(10s)
+    expect ann.open_tab("/permissions").texts(css(".allowed a")) == ["Kavin"]
+    expect nila.progress(ann).stage == :waiting(:yes)
+  })
+}
+
+test "a tap just after someone else has witnessed the answer above witnesses nothing" {
+  play(() => {
+    estate = open_estate()
+    Estate { office, ann, bo, photos, .. } = copy estate
+    nila = add_nila(estate)
+    for item in [copy photos, copy nila] { item.agree(ann) }
+    tab = look_at_list(bo, phone)
+    tab.hover(yes_button(photos))
+    photos.witness(office, :yes)
+    wait_for_list(tab, ["Nila", "Photos"])
+    wait(1s)
+    tap_same_spot(tab)
+    wait(10s)
+    expect nila.progress(ann).stage == :waiting(:yes)
+  })
+}
+
+test "each answer that arrives starts the two seconds afresh" {
+  play(() => {
+    estate = open_estate()
+    Estate { ann, bo, photos, malas_photos, .. } = copy estate
+    nila = add_nila(estate)
+    nila.agree(ann)
+    tab = look_at_list(bo, laptop)
+    tab.hover(heard_yes)
+    photos.agree(ann)
+    wait_for_list(tab, ["Kavin", "Photos", "Nila", "Photos"])
+    wait(1s)
+    tap_same_spot(tab)
+    wait(500ms)
+    malas_photos.agree(ann)
+    wait_for_list(tab, ["Kavin", "Photos", "Mala", "Photos", "Nila", "Photos"])
+    wait(1s)
+    tap_same_spot(tab)
+    wait(2s)
+    tab.click(yes_button(nila))
+    wait(10s)
+    expect [photos, malas_photos, nila].map(it => it.progress(ann).stage)
+      == [:waiting(:yes), :waiting(:yes), :witnessed(:yes)]
+  })
+}
+
+test "a witness's sign-in waits two seconds, and not again as the time beside an answer moves on" {
+  play(() => {
+    Estate { ann, photos, .. } = open_estate()
+    photos.agree(ann)
+    tab = ann.open_tab("/witness")
+    tab.click("Let a witness sign in here")
+    sign_in_by_form(tab, "bo", "a-password")
+    for gap in [0s, 1800ms] {
+      wait(gap)
+      expect tab.is_disabled(heard_yes) and tab.is_disabled("They didn't say yes")
+      expect tab.is_enabled("Finish and sign out")
+    }
+
+    wait(300ms)
+    for _ in 0..600 {
+      expect tab.is_enabled(heard_yes) and tab.is_enabled("They didn't say yes")
+      wait(1s)
+    }
+
+    expect tab.texts(css("article time")) == ["10 minutes ago"]
+    tab.click(heard_yes)
+    expect witnesses(ann, photos) == ["Photos yes Bo"]
+  })
+}
