@@ -1,7 +1,7 @@
 // A tap that was meant for something else witnesses nothing. Most of these tap a spot, and not a
 // label, as a finger does.
 import test_tabs { BrowserTab, css, in_row }
-import server/scenarios { TestClient, becomes_true, wait }
+import server/scenarios { TestClient, wait }
 import ./account { sign_in_by_form }
 import ./answer_lists { add_medicine, witnesses }
 import ./creche { Item }
@@ -31,9 +31,19 @@ fn yes_button(item: Item) -> Text {
   css(".card:has(a[href$='{item.child_id}']) article .primary")
 }
 
+// This looks far more often than `becomes_true`, so that what follows is timed from the change.
+pub fn wait_until(is_so: fn() -> Bool) {
+  for _ in 0..500 {
+    if is_so() { return }
+    wait(20ms)
+  }
+
+  expect is_so()
+}
+
 // Waits until the screen lists these children and sections.
 fn wait_for_list(tab: BrowserTab, names: [Str]) {
-  expect becomes_true(15s, () => tab.texts(css(".card h2, .card h3")).join(" ") == names.join(" "))
+  wait_until(() => tab.texts(css(".card h2, .card h3")).join(" ") == names.join(" "))
 }
 
 test "more taps on one spot don't witness a child's next answers" {
@@ -44,8 +54,11 @@ test "more taps on one spot don't witness a child's next answers" {
     tab = look_at_list(bo, each(phone, laptop))
     tab.click(in_row("Photos", heard_yes))
     wait_for_list(tab, ["Kavin", "Walks", "Medicine"])
-    for gap in [200ms, 500ms, 800ms] {
-      wait(gap)
+
+    // A test's tap itself waits out the half second in which Stet drops a second one.
+    left_at = Clock.monotonic()
+    for after in [200ms, 700ms, 1500ms] {
+      wait(max(0s, left_at + after - Clock.monotonic()))
       tap_same_spot(tab)
     }
 
@@ -125,7 +138,7 @@ test "each answer that arrives starts the two seconds afresh" {
 
 test "a witness's sign-in waits two seconds, and not again as the time beside an answer moves on" {
   play(() => {
-    Estate { ann, photos, .. } = open_estate()
+    Estate { office, ann, photos, .. } = open_estate()
     photos.agree(ann)
     tab = ann.open_tab("/witness")
     tab.click("Let a witness sign in here")
@@ -144,6 +157,6 @@ test "a witness's sign-in waits two seconds, and not again as the time beside an
 
     expect tab.texts(css("article time")) == ["10 minutes ago"]
     tab.click(heard_yes)
-    expect witnesses(ann, photos) == ["Photos yes Bo"]
+    expect witnesses(office, photos) == ["Photos yes Bo"]
   })
 }

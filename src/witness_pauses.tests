@@ -1,0 +1,238 @@
+// Whatever could bring an answer's button under the finger, no press counts for two seconds.
+import test_tabs { BrowserTab, css }
+import server/scenarios { wait }
+import ./answer_lists { witnesses }
+import ./creche { Item, right }
+import ./in_view { laptop, phone }
+import ./main { play }
+import ./stray_taps { add_nila, wait_until }
+import ./takeovers { Estate, move, open_estate, rani }
+import ./witnessing
+
+with scenarios, test_tabs
+
+const witness_link = "Witness 3"
+
+// Kavin's card is the first. It has a yes and then a no, and so each kind of button.
+const heard_yes = ".card:first-child article .primary"
+const not_yes = ".card:first-child article .ghost"
+const heard_no = ".card:first-child article:last-child button"
+const kavins_buttons: List<Text> = [heard_yes, not_yes, heard_no]
+
+// Mala's yes is waiting too, and Bo has been looking at the screen for a while.
+fn open_screen() -> (Estate, BrowserTab) {
+  estate = open_estate()
+  estate.photos.agree(estate.ann)
+  estate.walks.say_no(estate.ann)
+  estate.malas_photos.agree(estate.ann)
+  tab = estate.bo.open_tab("/witness")
+  wait(3s)
+  (estate, tab)
+}
+
+fn are_all(tab: BrowserTab, is_off: Bool) -> Bool {
+  off = tab.count(css("article .buttons button:is(:disabled, [aria-disabled=true])"))
+  off == if is_off { tab.count(css("article .buttons button")) } else { 0 }
+}
+
+fn click_and_press(tab: BrowserTab, target: Str) {
+  tab.click(target)
+  for key in ["enter", "space"] { tab.press_in(target, key) }
+}
+
+// From now, the buttons are off for two seconds. No press meanwhile does anything, then or later.
+fn expect_pause(estate: Estate, tab: BrowserTab) {
+  began = Clock.monotonic()
+  before = estate.office.send(Server.witnessing.waiting())
+  for after in [0s, 900ms, 1800ms] {
+    wait(max(0s, began + after - Clock.monotonic()))
+    expect are_all(tab, true)
+    for button in kavins_buttons { click_and_press(tab, css(button)) }
+  }
+
+  wait(300ms)
+  expect are_all(tab, false)
+  wait(10s)
+  expect estate.office.send(Server.witnessing.waiting()) == before
+  expect tab.count(css("dialog[open]")) == 0
+
+  tab.click(css(heard_yes))
+  expect witnesses(estate.ann, estate.photos) == ["Photos yes Bo"]
+}
+
+type Opening = link | address | reload | back | new_language
+
+test "however the screen opens, its answers take no press for two seconds" {
+  set_time_limit(3m)
+  play(() => {
+    (estate, tab) = open_screen()
+    opening = each(Opening.all)
+    if opening is :link | :back { tab.click("Permissions") }
+    wait(3s)
+    match opening {
+      :link => tab.click(witness_link)
+      :address => tab.visit("/witness")
+      :reload => tab.reload()
+      :back => tab.back()
+      :new_language => {
+        tab.click("Account menu")
+        tab.click("தமிழ்")
+      }
+    }
+
+    expect_pause(estate, tab)
+  })
+}
+
+type Change =
+  | yes_arrives
+  | no_arrives
+  | witnessed_here
+  | witnessed_elsewhere
+  | set_aside
+  | taken_back
+  | parent_changes
+
+fn cards(tab: BrowserTab) -> List<Text> { tab.texts(css(".card h2, .card .badge")) }
+
+fn make(change: Change, estate: Estate, tab: BrowserTab, nila: Item) {
+  (shown, mala) = (cards(tab), estate.malas_photos)
+  match change {
+    :yes_arrives => nila.agree(estate.ann)
+    :no_arrives => nila.say_no(estate.ann)
+    :witnessed_here => tab.click(css(".card:nth-child(2) .primary"))
+    :witnessed_elsewhere => mala.witness(estate.office, :yes)
+    :set_aside => mala.set_aside(estate.ann)
+    :taken_back => mala.say_no(estate.ann)
+    :parent_changes => move(estate.office, [copy mala], :unlisted(rani))
+  }
+
+  wait_until(() => cards(tab) != shown)
+}
+
+test "however the list changes, the two seconds start afresh" {
+  set_time_limit(3m)
+  play(() => {
+    (estate, tab) = open_screen()
+    (nila, change) = (add_nila(estate), each(Change.all))
+    if change is not :witnessed_here and each(false, true) {
+      tab.reload()
+      wait(1s)
+    }
+
+    make(change, estate, tab, nila)
+    expect_pause(estate, tab)
+  })
+}
+
+// From the reading screen, this comes back to the Witness screen with a notice above it.
+fn lose_a_no(tab: BrowserTab) {
+  tab.set_network(:offline)
+  tab.click("Record a no")
+  wait(1m)
+  tab.set_network(:ok)
+  wait(10s)
+  tab.click(witness_link)
+}
+
+// A link waits for a no that's being sent, so no scene can have a notice come after this screen.
+test "the buttons wait when an unsaved no's notice goes, though the list is the same" {
+  set_time_limit(3m)
+  play(() => {
+    (estate, tab) = open_screen()
+    nila = add_nila(estate)
+    nila.say_no(estate.ann)
+    nila.witness(estate.office, :no)
+    tab.visit("/children/{nila.child_id}/{nila.section_id}")
+    tab.click("Read it again")
+    lose_a_no(tab)
+    wait(3s)
+    before = estate.bo.send(Server.witnessing.waiting())
+    tab.click("Send it again")
+    expect tab.count(css(".unsaved-no")) == 0
+    expect estate.bo.send(Server.witnessing.waiting()) == before
+    expect_pause(estate, tab)
+  })
+}
+
+test "a press that began in the two seconds doesn't count when it's let go" {
+  set_time_limit(3m)
+  play(() => {
+    (estate, tab) = open_screen()
+    tab.reload()
+    (way, button) = (each("mouse", "finger", "space", "enter"), css(heard_yes))
+    tab.tap(button)
+    tab.hover(button)
+    tab.focus(button)
+    wait(1800ms)
+    match way {
+      "mouse" => tab.pointer_down()
+      "finger" => tab.finger_down(button, 20.0, 20.0)
+      else => tab.key_down(way)
+    }
+
+    wait(400ms)
+    expect tab.is_enabled(button)
+    match way {
+      "mouse" => tab.pointer_up()
+      "finger" => tab.finger_up()
+      else => {
+        tab.key_repeat(way)
+        tab.key_up(way)
+      }
+    }
+
+    wait(10s)
+    expect witnesses(estate.ann, estate.photos) == []
+    tab.press_in(button, "enter")
+    expect witnesses(estate.ann, estate.photos) == ["Photos yes Bo"]
+  })
+}
+
+test "the buttons keep their places and the keyboard's focus while they're off" {
+  set_time_limit(3m)
+  play(() => {
+    (estate, tab) = open_screen()
+    each(phone, laptop).hold(tab)
+    tab.focus(css(heard_yes))
+    places = kavins_buttons.map(it => tab.bounding_box(css(it)))
+    expect places.all(it => it.height >= 44.0)
+    make(:yes_arrives, estate, tab, add_nila(estate))
+    for is_off in [true, false] {
+      expect are_all(tab, is_off) and kavins_buttons.map(it => tab.bounding_box(css(it))) == places
+      wait(3s)
+    }
+
+    tab.press("enter")
+    expect witnesses(estate.ann, estate.photos) == ["Photos yes Bo"]
+  })
+}
+
+test "a save or a refresh that leaves the list as it was starts no wait" {
+  play(() => {
+    (estate, tab) = open_screen()
+    add_nila(estate).reply(estate.ann, right)
+    tab.hide()
+    tab.show()
+    for _ in 0..50 {
+      expect are_all(tab, false)
+      wait(200ms)
+    }
+  })
+}
+
+test "nothing else on the screen waits, and least of all a no" {
+  set_time_limit(3m)
+  play(() => {
+    (estate, tab) = open_screen()
+    nila = add_nila(estate)
+    tab.visit("/children/{nila.child_id}/{nila.section_id}")
+    lose_a_no(tab)
+    expect are_all(tab, true)
+    expect tab.count(css(":is(:disabled, [aria-disabled=true]):not(.buttons button)")) == 0
+    tab.click("Send it again")
+    expect nila.progress(estate.ann).stage == :waiting(:no) and are_all(tab, true)
+    tab.click("I heard all of these")
+    expect tab.is_visible("Confirm all")
+  })
+}
