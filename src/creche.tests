@@ -42,6 +42,9 @@ pub fn restart_with_clock_set_back(stop: Stop) {
   start([])
 }
 
+// A witness reads the screen before pressing anything, by when its buttons are on.
+pub fn take_a_look() { scenarios.wait(3s) }
+
 pub fn Item.sitting(self, staff: TestClient) -> Sitting {
   staff.send(Server.prompts.sitting(@child_id, @section_id))
 }

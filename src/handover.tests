@@ -2,7 +2,7 @@
 import test_tabs { BrowserTab, css, in_row, open_tab }
 import server/scenarios { becomes_true }
 import ./account { sign_in_by_form }
-import ./creche { Creche, Item, open_creche }
+import ./creche { Creche, Item, open_creche, take_a_look }
 import ./families { new_sibling }
 import ./main { play }
 import ./people
@@ -30,9 +30,11 @@ test "a witness confirms two answers and finishes, and the next reading is the r
     tab = ann.open_tab("/")
     hand_over(tab)
     sign_in_by_form(tab, "bo", "a-password")
+    take_a_look()
     tab.click(in_row("Photos", "I heard them say yes"))
     tab.reload()
     expect tab.is_visible(bo_is_witnessing) and not tab.is_visible("Let a witness sign in here")
+    take_a_look()
     tab.click("I heard them say yes")
     tab.click("Finish and sign out")
     expect asks_for_sign_in(tab)
@@ -62,6 +64,7 @@ test "a witness who doesn't finish is still signed in the next day" {
     tab.close()
     scenarios.wait(24h)
     later = open_tab("/witness", browser: "Ann")
+    take_a_look()
     later.click("I heard them say yes")
     expect later.is_visible(bo_is_witnessing) and later.is_visible("No answers are waiting.")
   })
@@ -74,6 +77,7 @@ test "a witness disputes a yes, and is still only a witness in another language"
     tab = ann.open_tab("/")
     hand_over(tab)
     sign_in_by_form(tab, "bo", "a-password")
+    take_a_look()
     tab.click("They didn't say yes")
     tab.click("Set it aside")
     expect tab.is_visible("No answers are waiting.")

@@ -1,6 +1,6 @@
 import test_tabs { css }
 import server/scenarios
-import ./creche { Creche, Item, open_creche, wrong }
+import ./creche { Creche, Item, open_creche, take_a_look, wrong }
 import ./families { Family, ParentDetails, new_child, new_sibling }
 import ./main { play }
 import ./sections { new_section }
@@ -175,6 +175,7 @@ test "an unwitnessed no stands too, and is offered again only once the yes is se
     expect lists.texts(css(".refused a")) == ["Kavin"] and lists.is_visible(yes_is_waiting)
     expect queue.texts(css("article .badge")) == ["Yes, needs a witness"]
 
+    take_a_look()
     queue.click("They didn't say yes")
     queue.click("Set it aside")
     lists.reload()

@@ -2,7 +2,7 @@ import test_tabs { css }
 import server/scenarios { becomes_true }
 import ./account { sign_in_by_form }
 import ./consent
-import ./creche { Creche, Item, open_creche, right, wrong }
+import ./creche { Creche, Item, open_creche, right, take_a_look, wrong }
 import ./families { new_sibling }
 import ./main { play }
 import ./records
@@ -30,7 +30,9 @@ test "a witness is offered just the answers that they had no part in" {
     expect tab.texts(css("h3")) == ["Photos", "Walks", "Meals"]
     expect tab.texts(css("small span"))
       == ["Recorded by Ann", "Recorded by Devi", "Recorded by Ann"]
+    take_a_look()
     tab.click("I heard them say yes")
+    take_a_look()
     tab.click("I heard them say no")
     expect tab.texts(css("h3")) == ["Meals"] and tab.count(css("nav .badge")) == 0
     expect photos.progress(bo).stage == :witnessed(:yes)
@@ -48,6 +50,7 @@ test "a reader hands their device to the witness" {
     expect not tab.is_visible("I heard them say yes")
     tab.click("Let a witness sign in here")
     sign_in_by_form(tab, "bo", "a-password")
+    take_a_look()
     tab.click("I heard them say yes")
     expect tab.is_visible("No answers are waiting.")
   })
@@ -61,6 +64,7 @@ test "a witness who doesn't finish is asked to sign in before anything is read i
     first = ann.open_tab("/witness")
     first.click("Let a witness sign in here")
     sign_in_by_form(first, "bo", "a-password")
+    take_a_look()
     first.click("I heard them say yes")
 
     address: Text = "/children/{mala.child_id}/{mala.section_id}"
@@ -80,6 +84,7 @@ test "a witness who heard no yes sets it aside, and is offered the earlier no ag
     photos.say_no(ann)
     photos.agree(ann)
     tab = bo.open_tab("/witness")
+    take_a_look()
     tab.click("They didn't say yes")
     tab.click("Set it aside")
     expect tab.texts(css("article .badge")) == ["No, needs a witness"]
@@ -91,6 +96,7 @@ test "a witness is told if a no overtakes their confirmation of the yes" {
     Creche { ann, bo, photos, .. } = open_creche()
     photos.agree(ann)
     tab = bo.open_tab("/witness")
+    take_a_look()
     tab.set_network(:late_request(2s))
     tab.click("I heard them say yes")
     photos.say_no(ann)
@@ -134,6 +140,7 @@ test "the witness is told which parent gave each answer" {
     tab = bo.open_tab("/witness")
     expect tab.texts(css("section hgroup p, article h3, article strong"))
       == ["Photos", "Parent: Rani (Line 7)", "Walks", "Parent: Selvi (Line 4)"]
+    take_a_look()
     tab.click("I heard them say no")
     expect tab.texts(css("section hgroup p, article h3, article strong"))
       == ["Photos", "Parent: Rani (Line 7)"]
@@ -160,6 +167,7 @@ test "a yes that waited at a change isn't offered, and can't be confirmed from a
     photos.agree(ann)
     walks.reply(ann, right)
     tab = bo.open_tab("/witness")
+    take_a_look()
     tab.set_network(:late_request(2s))
     tab.click("I heard them say yes")
     move(office, [copy photos], :unlisted(rani))

@@ -7,6 +7,7 @@ import ./layout { Entrance, Layout }
 import ./account_screen
 import ./child_screen
 import ./children_screen
+import ./pauses
 import ./people_screen
 import ./permissions_screen
 import ./reading_screen
@@ -33,6 +34,9 @@ claim before unsaved_nos.forget(no) {
 
 claim before unsaved_nos.discard_all() { sign_in.may_leave returned true }
 claim before Server.sign_out(_) { sign_in.may_leave returned true }
+
+// Whichever screen witnesses an answer, it first asks whether the press came after the pause.
+claim before Server.consent.witness(_, _) { pauses.pause.takes_press returned true }
 
 // This takes a screen's place if there's no such address, or if a query that the screen awaits is
 // refused.

@@ -42,6 +42,7 @@ pub live has_any = not @held.value.is_empty()
 
 // A no is named unless its first try is still going on.
 live named = @held.value.filter(it => it.is_sent_again or not trying.running_for(it.no.id()))
+pub live named_ids = @named.map(it => it.no.id())
 
 // Stet stops trying after this long, though a call may not fail until the server is back.
 action trying(id: Text) {

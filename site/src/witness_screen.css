@@ -9,7 +9,7 @@ article {
 }
 
 .buttons { display: grid; gap: 0.25rem }
-.buttons button, .all { height: auto; min-height: 2.75rem; white-space: normal }
+.buttons :global(button), .all { height: auto; min-height: 2.75rem; white-space: normal }
 
 @media (max-width: 48rem) {
   article { grid-template-columns: minmax(0, 1fr) }

@@ -10,8 +10,10 @@ import ../../src/reading { Choice }
 import ../../src/witnessing { AnswerList, WaitingAnswer }
 import ./answer_list_dialog { AnswerListDialog }
 import ./layout { Shell }
+import ./pauses { PausedButton, pause }
 import ./sign_in { hand_over, sign_out }
 import ./stages { StageBadge }
+import ./unsaved_nos
 import ./words { parent_caption, section_name }
 
 table Say                  | text: Literal? {
@@ -27,6 +29,15 @@ view WitnessScreen() at "/witness" in Shell {
 
   // The list isn't part of its card, which may go while the witness is reading it.
   var opened: AnswerList? = none
+
+  live settling = pause()
+
+  // A notice pushes the whole screen down.
+  task watch_list {
+    restart on @children, unsaved_nos.named_ids
+
+    @settling.begin()
+  }
 
   <title>{translate("Witness")}</title>
   <header>
@@ -66,7 +77,7 @@ view WitnessScreen() at "/witness" in Shell {
           </button>
         }
         for answer in child.answers {
-          <AnswerRow answer={answer}/>
+          <AnswerRow answer={answer} settling={@settling}/>
         }
       </section>
     }
@@ -83,7 +94,7 @@ view WitnessScreen() at "/witness" in Shell {
   }
 }
 
-view AnswerRow(answer: WaitingAnswer) {
+view AnswerRow(answer: WaitingAnswer, settling: pause) {
   <article>
     <div class="stack" style.gap="0.5rem">
       <div class="row">
@@ -108,22 +119,34 @@ view AnswerRow(answer: WaitingAnswer) {
           )}
         </small>
       } else if answer.choice is :yes {
-        <button class="primary" on.click={await witness(answer.reading_id, :yes)}>
+        <PausedButton
+          class="primary"
+          settling={settling}
+          on.click={await witness(settling, answer.reading_id, :yes)}
+        >
           {translate("I heard them say yes")}
-        </button>
-        <button class="ghost" on.click={await dispute(answer.reading_id)}>
+        </PausedButton>
+        <PausedButton
+          class="ghost"
+          settling={settling}
+          on.click={await dispute(settling, answer.reading_id)}
+        >
           {translate("They didn't say yes")}
-        </button>
+        </PausedButton>
       } else {
-        <button on.click={await witness(answer.reading_id, :no)}>
+        <PausedButton
+          settling={settling}
+          on.click={await witness(settling, answer.reading_id, :no)}
+        >
           {translate("I heard them say no")}
-        </button>
+        </PausedButton>
       }
     </div>
   </article>
 }
 
-fn witness(reading_id: Text, heard: Choice) {
+fn witness(settling: pause, reading_id: Text, heard: Choice) {
+  if not settling.takes_press() { return }
   await Server.consent.witness(reading_id, heard)
   say_on_record()
 }
@@ -132,7 +155,8 @@ fn say_on_record() {
   toasts.show(translate("You're on record as the witness."), kind: :success)
 }
 
-fn dispute(reading_id: Text) {
+fn dispute(settling: pause, reading_id: Text) {
+  if not settling.takes_press() { return }
   detail = translate("This reading stays on record, but a yes will need a new correct reply.")
   if await dialog.confirm(translate("They didn't say yes"), detail, translate("Set it aside")) {
     await Server.consent.dispute(reading_id)
