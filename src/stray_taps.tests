@@ -160,3 +160,45 @@ test "a witness's sign-in waits two seconds, and not again as the time beside an
     expect witnesses(office, photos) == ["Photos yes Bo"]
   })
 }
+
+const tall_phone = Device { width: 412, height: 915 }
+
+fn tap_twice(tab: BrowserTab, target: Str) {
+  tab.click(target)
+  wait(700ms)
+  tap_same_spot(tab)
+}
+
+test "a second tap on a list's button doesn't reach an answer behind it" {
+  play(() => {
+    estate = open_estate()
+    Estate { ann, bo, photos, walks, malas_photos, .. } = copy estate
+    nila = add_nila(estate)
+    for item in [copy photos, walks, copy malas_photos, copy nila] { item.agree(ann) }
+    (device, button) = each((phone, "Confirm all"), (tall_phone, "Cancel"))
+    tab = look_at_list(bo, device)
+    tab.click("I heard all of these")
+    wait(3s)
+    tap_twice(tab, button)
+    wait(10s)
+    expect witnesses(ann, photos).join(", ")
+      == if button == "Cancel" { "" } else { "Photos yes Bo, Walks yes Bo" }
+    expect [malas_photos, nila].all(it => it.progress(ann).stage == :waiting(:yes))
+  })
+}
+
+test "a second tap on \"Set it aside\" doesn't reach an answer behind it, even on a slow signal" {
+  play(() => {
+    estate = open_estate()
+    Estate { ann, bo, photos, malas_photos, .. } = copy estate
+    items = [copy photos, malas_photos, add_nila(estate)]
+    for item in items { item.agree(ann) }
+    tab = look_at_list(bo, tall_phone)
+    tab.click(css(".card:first-child .ghost"))
+    wait(3s)
+    if each(false, true) { tab.set_network(:late_request(2s)) }
+    tap_twice(tab, "Set it aside")
+    wait(10s)
+    expect items.map(it => it.progress(ann).stage) == [:unread, :waiting(:yes), :waiting(:yes)]
+  })
+}
