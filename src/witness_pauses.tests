@@ -1,10 +1,12 @@
 // Whatever could bring an answer's button under the finger, no press counts for two seconds.
 import test_tabs { BrowserTab, css }
-import server/scenarios { wait }
+import server/scenarios { becomes_true, wait }
+import ./account { sign_in_by_form }
 import ./answer_lists { witnesses }
 import ./creche { Item, right }
 import ./in_view { laptop, phone }
 import ./main { play }
+import ./people
 import ./stray_taps { add_nila, wait_until }
 import ./takeovers { Estate, move, open_estate, rani }
 import ./witnessing
@@ -151,6 +153,70 @@ test "the buttons wait when an unsaved no's notice goes, though the list is the 
     tab.click("Send it again")
     expect tab.count(css(".unsaved-no")) == 0
     expect estate.bo.send(Server.witnessing.waiting()) == before
+    expect_pause(estate, tab)
+  })
+}
+
+test "whichever dialog closes over the list, and however, the buttons wait" {
+  set_time_limit(3m)
+  play(() => {
+    (estate, tab) = open_screen()
+    (opener, closer) = each(
+      ("I heard all of these", "Cancel"),
+      ("I heard all of these", "escape"),
+      (css(not_yes), "Cancel"),
+      (css(not_yes), "escape"),
+    )
+
+    tab.click(opener)
+    wait(each(600ms, 3s))
+    if closer == "escape" { tab.press(closer) } else { tab.click(closer) }
+    expect_pause(estate, tab)
+  })
+}
+
+test "the buttons wait after \"Set it aside\", before a slow signal has changed the list" {
+  play(() => {
+    (_, tab) = open_screen()
+    shown = cards(tab)
+    tab.click(css(not_yes))
+    wait(3s)
+    tab.set_network(:offline)
+    tab.click("Set it aside")
+    wait(1800ms)
+    expect cards(tab) == shown and are_all(tab, true)
+  })
+}
+
+test "the buttons wait after the dialogs that aren't the Witness screen's own" {
+  set_time_limit(5m)
+  play(() => {
+    (estate, tab) = open_screen()
+    nila = add_nila(estate)
+    tab.visit("/children/{nila.child_id}/{nila.section_id}")
+    lose_a_no(tab)
+    opener = each("Discard", "Let a witness sign in here", "Sign out", "print")
+    if opener == "Sign out" { tab.click("Account menu") }
+    if opener == "print" { tab.set_printing(true) } else { tab.click(opener) }
+    wait(3s)
+    if opener == "print" { tab.set_printing(false) } else { tab.click("Cancel") }
+    expect_pause(estate, tab)
+  })
+}
+
+// Bo's session ends under his screen, and he signs in again over it.
+fn sign_in_again(estate: Estate, tab: BrowserTab) {
+  id = estate.office.send(Server.people.list())[2].id
+  for is_off in [true, false] { estate.office.send(Server.people.set_disabled(id, is_off)) }
+  expect becomes_true(60s, () => tab.is_visible("Your session has ended."))
+  wait(3s)
+  sign_in_by_form(tab, "bo", "a-password")
+}
+
+test "the buttons wait after signing in again" {
+  play(() => {
+    (estate, tab) = open_screen()
+    sign_in_again(estate, tab)
     expect_pause(estate, tab)
   })
 }
