@@ -4,8 +4,8 @@ import locale
 
 const length = 2s
 
-// A pause begins when its view appears, and again when its words change language. The view begins
-// another whenever what it shows has changed.
+// A pause begins when its view appears, and again when its words change language or a dialog
+// closes. The view begins another whenever what it shows has changed.
 pub helper pause() {
   pub var is_over = false
   var was_pressed_early = false
@@ -36,7 +36,28 @@ pub helper pause() {
 
     begin()
   }
+
+  // This goes by the page itself, so that no dialog has to report that it has closed.
+  task watch_dialogs {
+    loop {
+      before = count_dialogs()
+      await Window.wait_for_match(open_dialog)
+      if count_dialogs() < before { begin() }
+    }
+  }
+
+  // There are no frames while the browser asks "Leave site?", so that pause counts from the answer.
+  task watch_browser_dialogs {
+    loop {
+      await Window.wait_for(["beforeunload", "afterprint"])
+      begin()
+    }
+  }
 }
+
+const open_dialog = "dialog[open]"
+
+fn count_dialogs() -> Int { Window.find(open_dialog, "open").size }
 
 // Its handler has to ask `takes_press`. It isn't `disabled`, which would drop the keyboard's focus.
 pub view PausedButton(settling: pause, children: view(), ...button) {
