@@ -202,3 +202,25 @@ test "a second tap on \"Set it aside\" doesn't reach an answer behind it, even o
     expect items.map(it => it.progress(ann).stage) == [:unread, :waiting(:yes), :waiting(:yes)]
   })
 }
+
+test "a second tap on \"Confirm all\" doesn't confirm the list that has replaced the first" {
+  play(() => {
+    estate = open_estate()
+    Estate { ann, bo, photos, walks, .. } = copy estate
+    medicine = add_medicine(estate)
+    for item in [copy photos, copy walks] { item.agree(ann) }
+    tab = look_at_list(bo, each(phone, laptop))
+    tab.click("I heard all of these")
+    wait(3s)
+    walks.set_aside(ann)
+    medicine.agree(ann)
+    tab.click("Confirm all")
+    wait(700ms)
+    tab.click("Confirm all")  // which the refusal has moved a little
+    expect witnesses(ann, photos) == []
+    expect tab.texts(css("dialog .section")) == ["Photos", "Medicine"]
+    wait(3s)
+    tab.click("Confirm all")
+    expect witnesses(ann, photos) == ["Photos yes Bo", "Medicine yes Bo"]
+  })
+}
