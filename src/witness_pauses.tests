@@ -2,7 +2,7 @@
 import test_tabs { BrowserTab, css }
 import server/scenarios { becomes_true, wait }
 import ./account { sign_in_by_form }
-import ./answer_lists { witnesses }
+import ./answer_lists { add_medicine, witnesses }
 import ./creche { Item, right }
 import ./in_view { laptop, phone }
 import ./main { play }
@@ -300,5 +300,66 @@ test "nothing else on the screen waits, and least of all a no" {
     expect nila.progress(estate.ann).stage == :waiting(:no) and are_all(tab, true)
     tab.click("I heard all of these")
     expect tab.is_visible("Confirm all")
+  })
+}
+
+// Each of these puts a list before the witness that they haven't had time to read.
+type Showing = opened | opened_again | replaced | replaced_twice | uncovered
+
+fn be_refused(tab: BrowserTab) {
+  wait(3s)
+  tab.click("Confirm all")
+  expect tab.has_text(css("dialog"), "Please look at it again.")
+}
+
+test "however its list comes to be shown, \"Confirm all\" takes no press for two seconds" {
+  set_time_limit(3m)
+  play(() => {
+    (estate, tab) = open_screen()
+    (showing, medicine) = (each(Showing.all), add_medicine(estate))
+    medicine.agree(estate.ann)
+    tab.click("I heard all of these")
+    if showing is :opened_again {
+      wait(3s)
+      for label in ["Cancel", "I heard all of these"] { tab.click(label) }
+    }
+
+    if showing is :replaced | :replaced_twice {
+      medicine.say_no(estate.ann)
+      be_refused(tab)
+    }
+
+    if showing is :replaced_twice {
+      medicine.agree(estate.ann)
+      be_refused(tab)
+    }
+
+    if showing is :uncovered { sign_in_again(estate, tab) }
+
+    // An ignored press doesn't even take away the request to look again.
+    (began, shown) = (Clock.monotonic(), tab.texts(css("dialog")))
+    for after in [0s, 900ms, 1800ms] {
+      wait(max(0s, began + after - Clock.monotonic()))
+      expect tab.is_disabled("Confirm all") and tab.is_enabled("Cancel")
+      click_and_press(tab, "Confirm all")
+    }
+
+    wait(300ms)
+    expect tab.is_enabled("Confirm all")
+    wait(10s)
+    expect tab.texts(css("dialog")) == shown and witnesses(estate.ann, estate.photos) == []
+    tab.click("Confirm all")
+    expect witnesses(estate.ann, estate.photos).size == 3
+  })
+}
+
+test "\"Confirm all\" doesn't wait for a change to the screen behind it" {
+  play(() => {
+    (estate, tab) = open_screen()
+    tab.click("I heard all of these")
+    wait(3s)
+    make(:yes_arrives, estate, tab, add_nila(estate))
+    tab.click("Confirm all")
+    expect witnesses(estate.ann, estate.photos) == ["Photos yes Bo", "Walks no Bo"]
   })
 }

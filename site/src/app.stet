@@ -3,6 +3,7 @@ import calls { CallError }
 import messages { translate }
 import widgets/dialog
 import ../../src/consent
+import ../../src/witnessing
 import ./layout { Entrance, Layout }
 import ./account_screen
 import ./child_screen
@@ -37,6 +38,7 @@ claim before Server.sign_out(_) { sign_in.may_leave returned true }
 
 // Whichever screen witnesses an answer, it first asks whether the press came after the pause.
 claim before Server.consent.witness(_, _) { pauses.pause.takes_press returned true }
+claim before Server.witnessing.confirm_list(_) { pauses.pause.takes_press returned true }
 
 // This takes a screen's place if there's no such address, or if a query that the screen awaits is
 // refused.
