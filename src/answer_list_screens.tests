@@ -3,7 +3,7 @@ import test_tabs { BrowserTab, css }
 import server/scenarios { TestClient, becomes_true, kill, start, wait }
 import ./account { sign_in_by_form }
 import ./answer_lists { add_medicine, witnesses }
-import ./creche { Item, right }
+import ./creche { Item, right, take_a_look }
 import ./main { play }
 import ./sections { new_section }
 import ./takeovers { Estate, move, open_estate, rani }
@@ -16,6 +16,7 @@ const look_again = "Nothing was confirmed, because the list has changed. Please 
 fn open_list(staff: TestClient) -> BrowserTab {
   tab = staff.open_tab("/witness")
   tab.click(heard_all)
+  take_a_look()
   tab
 }
 
@@ -50,6 +51,7 @@ test "Bo cancels Kavin's list, then confirms it, and it all stays so after a res
     expect witnesses(ann, photos).is_empty()
 
     tab.click(heard_all)
+    take_a_look()
     tab.click("Confirm all")
     expect listed(tab) == "" and tab.is_visible("You're on record as the witness.")
     if each(false, true) {
@@ -93,6 +95,7 @@ test "if a yes is taken back, Bo looks again, and even a double click doesn't co
     if each(false, true) { tab.double_click("Confirm all") } else { tab.click("Confirm all") }
     expect tab.is_visible(look_again) and witnesses(ann, photos).is_empty()
     expect listed(tab) == "Kavin, Parent: Selvi (Line 4), Photos, Yes, Walks, No"
+    take_a_look()
     tab.click("Confirm all")
     expect witnesses(ann, photos) == ["Photos yes Bo", "Walks no Bo"]
     expect tab.is_visible("No answers are waiting.") and not tab.is_visible(look_again)
@@ -145,6 +148,7 @@ test "an earlier parent's no isn't on the list, and doesn't count toward the but
     expect becomes_true(15s, () => tab.is_visible(heard_all))
     tab.click(heard_all)
     expect listed(tab) == "Kavin, Parent: Rani (Line 7), Photos, Yes, Medicine, Yes"
+    take_a_look()
     tab.click("Confirm all")
     expect cards(tab) == ["Kavin", "Walks"] and tab.is_visible("Parent: Selvi (Line 4)")
   })
@@ -169,6 +173,7 @@ test "a witness confirms the list on the reader's device, and is still only a wi
     tab.click("Let a witness sign in here")
     sign_in_by_form(tab, "bo", "a-password")
     tab.click(heard_all)
+    take_a_look()
     tab.click("Confirm all")
     expect witnesses(office, photos) == ["Photos yes Bo", "Walks yes Bo", "Medicine yes Bo"]
     expect tab.is_visible("Bo is signed in here, for witnessing alone.")
@@ -212,6 +217,7 @@ test "the button, the list and its refusal fit a phone, in each language" {
     expect tab.bounding_box(css("dialog hgroup")).y >= 0
     expect tab.texts(css("dialog .badge"))[1..3] == [yes, no]
     walks.say_no(ann)
+    take_a_look()
     tab.click(css("dialog .primary"))
     expect tab.screen().contains(refusal) and not tab.overflows_horizontally(css("dialog form"))
   })

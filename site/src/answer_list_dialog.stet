@@ -3,18 +3,23 @@ import calls { Seen }
 import messages { translate }
 import widgets/dialog
 import ../../src/witnessing { AnswerList }
+import ./pauses { PausedButton, pause }
 import ./stages { ChoiceBadge }
 import ./words { parent_caption, section_name }
 
 pub view AnswerListDialog(opened: AnswerList, on.confirm, on.close) {
   // This doesn't follow the server, so no answer can join it unnoticed.
   var list = opened
+  live settling = pause()
 
   fn confirm() {
+    if not @settling.takes_press() { return }
+
     // allow(unchecked-edit): No refresh changes the list, and the server compares all of it.
     await Server.witnessing.confirm_list(Seen.of(@list)) catch e {
       if e.code == "changed_elsewhere" {
         @list = await Server.witnessing.answer_list(@list.child_id)
+        @settling.begin()
       }
 
       fail e
@@ -45,7 +50,14 @@ pub view AnswerListDialog(opened: AnswerList, on.confirm, on.close) {
       <footer>
         <button type="button" on.click={on.close()}>{translate("Cancel")}</button>
         if not @list.answers.is_empty() {
-          <button class="primary">{translate("Confirm all")}</button>
+          // Sending the form would clear "Please look at it again", and so move the button.
+          <PausedButton
+            class="primary"
+            settling={@settling}
+            on.click={if not @settling.takes_press() { event.prevent_default() }}
+          >
+            {translate("Confirm all")}
+          </PausedButton>
         }
       </footer>
     </form>
