@@ -2,7 +2,7 @@
 
 ## Open questions
 
-- **Should a confirmed answer keep its place on the Witness screen?** It leaves at once, so the next answer's "I heard them say yes" can come under the finger, and a slow second tap then witnesses that one. The ticket named only the reading screen, so this is unchanged. Leaving the row in place, marked as confirmed, would stop it.
+None.
 
 ## Rules that must always hold
 
@@ -37,6 +37,8 @@ A *parent* is whoever answers for a child. A *reading* is one go at one section 
 27. Permissions never shows lists without their section's name above them.
 28. While its tab stays open and signed in, a no that was pressed is saved, is being sent, or is named on the screen, until someone discards it. It's only ever sent under the sign-in of whoever recorded it.
 29. A parent who'd be refused as already listed is offered on typing that name or home.
+30. No tap witnesses an answer within two seconds of its list opening, changing, or being uncovered by a dialog.
+31. Recording a no never waits.
 
 ## Other rules
 
@@ -60,6 +62,10 @@ A *parent* is whoever answers for a child. A *reading* is one go at one section 
 - A child's card on the Witness screen has "I heard all of these" when two or more of the present parent's answers are waiting, and this witness may confirm them. It lists those in the form's order, each with its section and its yes or no, under the parent's name and home. An earlier parent's no isn't listed, and nor is an answer that this witness read or recorded, which stays on the card for someone else. It also works in a sign-in for witnessing alone.
 - That list stays as it was opened, so an answer that arrives later goes on waiting. Cancelling records nothing.
 - If a listed answer has since been changed, set aside, ended or witnessed, none is confirmed. The same goes if someone else now answers for the child, or the family's details or a listed section's title have changed. The witness is asked to look again, at the list as it is now, even if only one answer is left.
+- An answer's buttons on the Witness screen, including "They didn't say yes" and "I heard them say no", take no press for two seconds after the screen opens, its list changes, a dialog over it closes, or an unsaved no's notice comes or goes. Each of those starts the two seconds afresh, from when it's drawn. A confirmed answer leaves the list at once.
+- A change of language counts as opening the screen, and the browser's own "Leave site?" and print dialogs count as dialogs. Any change to a listed answer, its section's titles or its family's details counts as a change to the list. A time such as "2 minutes ago" moving on doesn't.
+- "Confirm all" takes no press for two seconds after its list opens, is replaced, or is uncovered by another dialog. It doesn't wait for a change to the screen behind it. Nothing else waits, not even "I heard all of these".
+- Meanwhile those buttons keep their places and the keyboard's focus, and look switched off. A tap or a key that goes down in that time is dropped, even if it's let go later. It's the same in a sign-in for witnessing alone.
 - Each child has their own form, so a parent of two answers twice.
 - A section is added in both languages at once. After that, each language is rewritten by itself.
 - A parent is always shown with their home, since two families can have the same names.

@@ -32,7 +32,7 @@ view WitnessScreen() at "/witness" in Shell {
 
   live settling = pause()
 
-  // A notice pushes the whole screen down.
+  // The notice of an unsaved no moves the list too, since it's above it.
   task watch_list {
     restart on @children, unsaved_nos.named_ids
 
