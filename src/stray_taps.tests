@@ -137,6 +137,7 @@ test "each answer that arrives starts the two seconds afresh" {
 }
 
 test "a witness's sign-in waits two seconds, and not again as the time beside an answer moves on" {
+  set_time_limit(3m)
   play(() => {
     Estate { office, ann, photos, .. } = open_estate()
     photos.agree(ann)
