@@ -4,12 +4,12 @@ import server/scenarios { TestClient, anonymous }
 import server/two_worlds
 import ./account { joined, signed_in_as_witness, supervisor }
 import ./consent_form { Script }
-import ./creche { Item, right, wrong }
-import ./families { new_child }
+import ./creche { Item, new_child, new_section, right, script, wrong }
+import ./families
 import ./main { play }
 import ./people { invited }
 import ./reading { Reply }
-import ./sections { new_section, script }
+import ./sections
 import ./consent
 
 // This finds each export by itself. All of the staff work on the same families, so what it tests is

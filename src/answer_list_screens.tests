@@ -1,12 +1,12 @@
 // A witness presses "I heard all of these".
 import test_tabs { BrowserTab, css }
-import server/scenarios { TestClient, becomes_true, kill, start, wait }
+import server/scenarios { TestClient, becomes_true, wait }
 import ./account { sign_in_by_form }
-import ./answer_lists { add_medicine, witnesses }
-import ./creche { Item, right, take_a_look }
+import ./answer_lists { witnesses }
+import ./creche {
+  Estate, Item, add_medicine, move, new_section, open_estate, rani, restart, right, take_a_look,
+}
 import ./main { play }
-import ./sections { new_section }
-import ./takeovers { Estate, move, open_estate, rani }
 
 with scenarios, test_tabs
 
@@ -55,8 +55,7 @@ test "Bo cancels Kavin's list, then confirms it, and it all stays so after a res
     tab.click("Confirm all")
     expect listed(tab) == "" and tab.is_visible("You're on record as the witness.")
     if each(false, true) {
-      kill()
-      start([])
+      restart()
       tab.reload()
     }
 

@@ -3,21 +3,15 @@ import calls { Edit, Seen }
 import sim
 import tasks
 import server/scenarios { TestClient }
-import ./creche { Item, right }
+import ./creche { Estate, Item, add_medicine, move, open_estate, rani, rewrite_tamil, right }
 import ./families { Family, ParentDetails }
 import ./main { play }
 import ./records
-import ./sections { new_section, rewrite_tamil }
-import ./takeovers { Estate, move, open_estate, rani }
+import ./sections
 import ./witnessing { AnswerList }
 import ./consent
 
 with scenarios
-
-// Kavin's form has Photos, Walks and then this.
-pub fn add_medicine(estate: Estate) -> Item {
-  Item { ..estate.photos, section_id: new_section(estate.office, "Medicine") }
-}
 
 // Lists each witness on the child's form, as in "Photos yes Bo".
 pub fn witnesses(staff: TestClient, item: Item) -> List<Text> {

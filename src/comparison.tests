@@ -4,13 +4,16 @@ import random
 import sim
 import server/scenarios { TestClient }
 import ./consent
-import ./creche { Creche, Item, Stop, open_creche, restart_with_clock_set_back, right, wrong }
-import ./families { ListedParent, ParentDetails, new_child, new_sibling }
+import ./creche {
+  Creche, Item, Stop, new_child, new_sibling, open_creche, restart_with_clock_set_back, right,
+  script, wrong,
+}
+import ./families { ListedParent, ParentDetails }
 import ./main { play }
 import ./plain_creche { Call, PlainCreche, Preview, View }
 import ./reading { Stage }
 import ./register
-import ./sections { Heading, script }
+import ./sections { Heading }
 import ./takeovers { Household, Permission, Sibling }
 import ./understanding
 import ./witnessing { AnswerList, ListedAnswer }

@@ -3,11 +3,14 @@ import sim
 import tasks
 import server/scenarios { anonymous, kill, start, wait }
 import ./account { signed_in, signed_in_as_witness, supervisor }
-import ./creche { Creche, Item, open_creche, right, wrong }
-import ./families { new_child, new_sibling }
+import ./creche {
+  Creche, Item, new_child, new_section, new_sibling, open_creche, restart, rewrite_tamil, right,
+  wrong,
+}
+import ./families
 import ./main { play }
 import ./register
-import ./sections { new_section, rewrite_tamil }
+import ./sections
 
 with scenarios
 
@@ -104,10 +107,7 @@ test "a sign-in for witnessing confirms and disputes, and records no reply or an
     photos.reply(ann, right)
     walks.agree(ann)
     witness = signed_in_as_witness("Bo")
-    if each(false, true) {
-      kill()
-      start([])
-    }
+    if each(false, true) { restart() }
 
     (id, wording_id) = (photos.progress(ann).reading_id, photos.sitting(ann).tamil.wording_id)
     expect witness.send(Server.consent.record_reply(photos.child_id, wording_id, right)) fails e
@@ -181,8 +181,7 @@ test "a no counts though nobody can witness it, and its readers may witness a la
     }
 
     expect first_stage(ann) == :waiting(:no)
-    photos.agree(ann)
-    photos.witness(bo, :yes)
+    photos.give_permission(ann, bo)
     expect first_stage(ann) == :witnessed(:yes)
   })
 }

@@ -1,17 +1,18 @@
-// A small crèche for the scenes, and the calls that its staff make.
-import calls { Seen }
+// The crèches that scenes start from, and the calls that their staff make.
+import calls { Edit, Seen }
 import server/scenarios { TestClient, kill, move_clock, power_loss, send_sigterm, start }
 import ../share/language { Language }
 import ./account { joined, supervisor }
 import ./consent
-import ./families { new_child }
+import ./consent_form { Script }
+import ./families { Family, ParentDetails }
 import ./prompts { Progress, Sitting }
 import ./reading { Choice, Reply }
 import ./records
-import ./sections { new_section }
+import ./sections { NewSection }
+import ./takeovers { Household, Successor }
 
-pub const right: Reply = :listed("The parent")
-pub const wrong: Reply = :listed("The manager")
+// ## Where a scene starts
 
 // One section of one child's form.
 pub data Item { child_id: Text, section_id: Text }
@@ -29,21 +30,92 @@ pub fn open_creche() -> Creche {
   Creche { office, ann, bo, photos }
 }
 
-pub type Stop = shut_down | crash | power_cut
-
-pub fn restart_with_clock_set_back(stop: Stop) {
-  match stop {
-    :shut_down => send_sigterm()
-    :crash => kill()
-    :power_cut => power_loss()
-  }
-
-  move_clock(-48h)
-  start([])
+// A larger crèche. Selvi answers for Kavin, whose sections are `photos` and `walks`, and for Mala.
+pub data Estate {
+  office: TestClient,
+  ann: TestClient,
+  bo: TestClient,
+  selvi: Text,
+  photos: Item,
+  walks: Item,
+  malas_photos: Item,
 }
 
-// A witness reads the screen before pressing anything, by when its buttons are on.
-pub fn take_a_look() { scenarios.wait(3s) }
+pub fn open_estate() -> Estate {
+  Creche { office, ann, bo, photos } = open_creche()
+  walks = Item { ..photos, section_id: new_section(office, "Walks") }
+  malas_photos = Item { ..photos, child_id: new_sibling(ann, "Mala", "Selvi") }
+  Estate { office, ann, bo, selvi: photos.parent_id(ann), photos, walks, malas_photos }
+}
+
+// Kavin's form has Photos, Walks and then this.
+pub fn add_medicine(estate: Estate) -> Item {
+  Item { ..estate.photos, section_id: new_section(estate.office, "Medicine") }
+}
+
+// Kumari answers for Nila, who is listed after Kavin and Mala.
+pub fn add_nila(estate: Estate) -> Item {
+  Item { ..estate.photos, child_id: new_child(estate.ann, "Nila", "Kumari") }
+}
+
+// ## The form
+
+// Tests write the form in English, so that they're easy to follow.
+pub fn script(title: Str) -> Script {
+  Script {
+    title,
+    text: "This is about {title}.",
+    question: "Who decides?",
+    right_reply: "The parent",
+    wrong_reply: "The manager",
+    other_wrong_reply: "The supervisor",
+    explanation: "It's up to you.",
+  }
+}
+
+pub const right: Reply = :listed("The parent")
+pub const wrong: Reply = :listed("The manager")
+
+pub fn new_section(office: TestClient, name: Str) -> Text {
+  (tamil, sinhala) = (script("Tamil {name}"), script("Sinhala {name}"))
+  office.send(Server.sections.add(NewSection { name, tamil, sinhala }))
+}
+
+// Gives a section from `new_section` its second Tamil wording.
+pub fn rewrite_tamil(office: TestClient, id: Str, name: Str) {
+  change = Edit.of(script("Tamil {name}"), script("Plainer {name}"))
+  _ = office.send(Server.sections.rewrite(id, :tamil, change))
+}
+
+// ## Families
+
+// Enrols a child and their parent, who lives in Line 4, and returns the child's id.
+pub fn new_child(staff: TestClient, name: Str, parent: Str, language: Language = :tamil) -> Text {
+  details = ParentDetails { name: parent, home: "Line 4", language }
+  staff.send(Server.families.enrol(Family { child_name: name, parent: details }))
+}
+
+pub fn new_sibling(staff: TestClient, name: Str, parent: Str) -> Text {
+  listed = staff.send(Server.families.parents()).filter(it => it.details.name == parent)
+  staff.send(Server.families.enrol_sibling(name, listed[0].id))
+}
+
+// She isn't listed until a scene enrols her, or moves a child to her.
+pub const rani = ParentDetails { name: "Rani", home: "Line 7", language: :sinhala }
+
+// What the supervisor is shown before moving the children whose sections these are.
+pub fn seen_by(office: TestClient, items: [Item]) -> Seen<Household> {
+  var shown = office.send(Server.takeovers.household(items[0].child_id))
+  shown.children.retain(child => items.any(it => it.child_id == child.id))
+  Seen.of(shown)
+}
+
+// Moves the children whose sections these are.
+pub fn move(office: TestClient, items: [Item], successor: Successor) {
+  office.send(Server.takeovers.change_parent(seen_by(office, items), successor))
+}
+
+// ## Readings
 
 pub fn Item.sitting(self, staff: TestClient) -> Sitting {
   staff.send(Server.prompts.sitting(@child_id, @section_id))
@@ -86,4 +158,33 @@ pub fn Item.set_aside(self, staff: TestClient) {
 pub fn Item.agree(self, staff: TestClient) {
   @reply(staff, right)
   @say_yes(staff)
+}
+
+// The parent agrees, and their yes is witnessed.
+pub fn Item.give_permission(self, reader: TestClient, witness: TestClient) {
+  @agree(reader)
+  @witness(witness, :yes)
+}
+
+// A witness reads the screen before pressing anything, by when its buttons are on.
+pub fn take_a_look() { scenarios.wait(3s) }
+
+// ## Restarts
+
+pub fn restart() {
+  kill()
+  start([])
+}
+
+pub type Stop = shut_down | crash | power_cut
+
+pub fn restart_with_clock_set_back(stop: Stop) {
+  match stop {
+    :shut_down => send_sigterm()
+    :crash => kill()
+    :power_cut => power_loss()
+  }
+
+  move_clock(-48h)
+  start([])
 }

@@ -1,24 +1,12 @@
-import server/scenarios { TestClient, kill, start }
+import server/scenarios
 import ./account { joined, supervisor }
+import ./creche { new_child, new_sibling, restart }
 import ./main { play }
 
 with scenarios
 
 fn parent_named(name: Str, language: Language = :tamil) -> ParentDetails {
   ParentDetails { name, home: "Line 4", language }
-}
-
-// Enrols a child and their parent, and returns the child's id.
-pub fn new_child(staff: TestClient, name: Str, parent: Str, language: Language = :tamil) -> Text {
-  staff.send(Server.families.enrol(Family {
-    child_name: name,
-    parent: parent_named(parent, language),
-  }))
-}
-
-pub fn new_sibling(staff: TestClient, name: Str, parent: Str) -> Text {
-  listed = staff.send(Server.families.parents()).filter(it => it.details.name == parent)
-  staff.send(Server.families.enrol_sibling(name, listed[0].id))
 }
 
 test "a parent is listed once, and so is each of their children" {
@@ -51,8 +39,7 @@ test "a child is enrolled once, even if that's sent again after a restart" {
     ann = joined("ann")
     same_call = ann.with_header("idempotency-key", "k1")
     id = new_child(same_call, "Kavin", "Selvi")
-    kill()
-    start([])
+    restart()
     expect new_child(same_call, "Kavin", "Selvi") == id
     expect ann.send(Server.families.parents()).size == 1
   })

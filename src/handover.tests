@@ -2,11 +2,9 @@
 import test_tabs { BrowserTab, css, in_row, open_tab }
 import server/scenarios { becomes_true }
 import ./account { sign_in_by_form }
-import ./creche { Creche, Item, open_creche, take_a_look }
-import ./families { new_sibling }
+import ./creche { Creche, Item, new_section, new_sibling, open_creche, take_a_look }
 import ./main { play }
 import ./people
-import ./sections { new_section }
 
 with scenarios, test_tabs
 

@@ -2,11 +2,10 @@
 import test_tabs { BrowserTab, css }
 import server/scenarios
 import ./account { joined, supervisor }
-import ./creche { Creche, Item, open_creche }
-import ./families { new_child }
+import ./creche { Creche, Item, new_child, new_section, open_creche }
 import ./in_view { Device, phone }
 import ./main { play }
-import ./sections { new_section }
+import ./sections
 import ./suggested
 
 with scenarios, test_tabs

@@ -1,11 +1,12 @@
 // These use the screen on which a section is read aloud.
 import test_tabs { BrowserTab, css }
 import server/scenarios { TestClient, becomes_true, wait }
-import ./creche { Creche, Item, open_creche, right, wrong }
-import ./families { new_child }
+import ./creche {
+  Creche, Estate, Item, move, new_child, new_section, open_creche, open_estate, rani, rewrite_tamil,
+  right, wrong,
+}
 import ./main { play }
-import ./sections { new_section, rewrite_tamil }
-import ./takeovers { Estate, move, open_estate, rani }
+import ./sections
 import ./records
 import ./understanding
 
@@ -67,8 +68,7 @@ test "a section opens in the parent's language, and a reply is saved in the one 
 test "a parent takes back their yes, and later agrees again" {
   play(() => {
     Creche { ann, bo, photos, .. } = open_creche()
-    photos.agree(ann)
-    photos.witness(bo, :yes)
+    photos.give_permission(ann, bo)
     tab = sit_down(ann, photos)
     tab.click("The parent now says no")
     tab.click("Record a no")

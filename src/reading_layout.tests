@@ -2,14 +2,15 @@
 import test_tabs { BrowserTab, css }
 import server/scenarios { TestClient }
 import ./account { joined, supervisor }
-import ./creche { Creche, Item, open_creche, right, wrong }
-import ./families { ParentDetails, new_child }
+import ./creche {
+  Creche, Item, move, new_child, new_section, open_creche, rewrite_tamil, right, wrong,
+}
+import ./families { ParentDetails }
 import ./in_view { Device, laptop, phone, tap_same_spot }
 import ./main { play }
 import ./records
-import ./sections { new_section, rewrite_tamil }
+import ./sections
 import ./suggested
-import ./takeovers { move }
 
 with scenarios, test_tabs
 

@@ -4,12 +4,14 @@ import tasks
 import test_tabs { BrowserTab, css }
 import server/scenarios { wait }
 import ./consent_form { Name }
-import ./creche { Creche, Stop, open_creche, restart_with_clock_set_back, right, wrong }
-import ./families { ParentDetails, new_child, new_sibling }
+import ./creche {
+  Creche, Estate, Stop, move, new_child, new_section, new_sibling, open_creche, open_estate, rani,
+  restart_with_clock_set_back, rewrite_tamil, right, wrong,
+}
+import ./families { ParentDetails }
 import ./main { play }
-import ./sections { new_section, rewrite_tamil }
+import ./sections
 import ./state { Names }
-import ./takeovers { Estate, move, open_estate, rani }
 import ./understanding
 
 with scenarios, test_tabs
@@ -44,8 +46,7 @@ test "a child's form says who did what and when, and keeps the words that the pa
 test "a no replaces a yes, and stands while the section is read again" {
   play(() => {
     Creche { ann, bo, photos, .. } = open_creche()
-    photos.agree(ann)
-    photos.witness(bo, :yes)
+    photos.give_permission(ann, bo)
     photos.say_no(ann)
     photos.witness(bo, :no)
     photos.reply(ann, right, :sinhala)
@@ -104,8 +105,7 @@ test "a form lists each change of name, and a sister's lists just the parent's" 
   play(() => {
     Creche { office, ann, bo, photos } = open_creche()
     mala = new_sibling(ann, "Mala", "Selvi")
-    photos.agree(ann)
-    photos.witness(bo, :yes)
+    photos.give_permission(ann, bo)
     rates = office.send(Server.understanding.overview())
     tab = office.open_tab("/children/{photos.child_id}")
     expect not tab.is_visible("Corrections")
@@ -230,9 +230,8 @@ test "a form lists a change of parent as it was, among both parents' corrections
 
 test "after a change, a form says whose each reading was and which yes it ended, in print too" {
   play(() => {
-    estate = open_estate()
-    Estate { office, ann, bo, selvi, photos, walks, malas_photos } = copy estate
-    for item in [copy photos, copy malas_photos] { estate.agree(item) }
+    Estate { office, ann, bo, selvi, photos, walks, malas_photos } = open_estate()
+    for item in [copy photos, copy malas_photos] { item.give_permission(ann, bo) }
     walks.agree(ann)
     walks.say_no(ann)
     move(office, [copy photos], :unlisted(rani))

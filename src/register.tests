@@ -1,10 +1,12 @@
 import test_tabs { css }
 import server/scenarios
-import ./creche { Creche, Item, open_creche, take_a_look, wrong }
-import ./families { Family, ParentDetails, new_child, new_sibling }
+import ./creche {
+  Creche, Estate, Item, move, new_child, new_section, new_sibling, open_creche, open_estate, rani,
+  restart, take_a_look, wrong,
+}
+import ./families { Family, ParentDetails }
 import ./main { play }
-import ./sections { new_section }
-import ./takeovers { Estate, move, open_estate, rani }
+import ./sections
 import ./account
 
 with scenarios, test_tabs
@@ -25,10 +27,7 @@ fn busy_creche() -> Creche {
   }) else never
 
   _ = new_child(ann, "Nimal", "Kumari", :sinhala)
-  for agreed in [copy photos, copy zara] {
-    agreed.agree(ann)
-    agreed.witness(bo, :yes)
-  }
+  for agreed in [copy photos, copy zara] { agreed.give_permission(ann, bo) }
 
   office.send(Server.families.set_left(zara.child_id, true))
   abi.agree(ann)
@@ -62,8 +61,7 @@ test "the first screen shows where each form stands, and doesn't count a child w
 test "each section has its own mark, and a new one reopens a form that was complete" {
   play(() => {
     Creche { office, ann, bo, photos } = open_creche()
-    photos.agree(ann)
-    photos.witness(bo, :yes)
+    photos.give_permission(ann, bo)
     _ = new_section(office, "Walks")
     tab = ann.open_tab("/")
     expect tab.attribute(css(".mark.success"), "aria-label") == "Photos: Yes, witnessed"
@@ -143,10 +141,7 @@ test "a witnessed no stands on every screen until a later yes is witnessed" {
     photos.say_no(ann)
     photos.witness(bo, :no)
     photos.agree(ann)
-    if each(false, true) {
-      scenarios.kill()
-      scenarios.start([])
-    }
+    if each(false, true) { restart() }
 
     tab = ann.open_tab("/permissions")
     expect tab.texts(css(".refused a")) == ["Kavin"] and tab.texts(css(".unsettled a")) == ["Mala"]
@@ -198,8 +193,7 @@ test "word of a waiting yes fits its list in every language" {
 test "if the chosen section is retired, another's permissions don't take its place" {
   play(() => {
     Creche { office, ann, bo, photos } = open_creche()
-    photos.agree(ann)
-    photos.witness(bo, :yes)
+    photos.give_permission(ann, bo)
     medicine = new_section(office, "Medicine")
     tab = ann.open_tab("/permissions")
     tab.click("Medicine")
@@ -219,8 +213,7 @@ fn creche_with_mixed_answers() -> Creche {
   Creche { office, ann, bo, photos } = opened
   walks = Item { ..photos, section_id: new_section(office, "Walks") }
   photos.say_no(ann)
-  walks.agree(ann)
-  walks.witness(bo, :yes)
+  walks.give_permission(ann, bo)
   opened
 }
 
@@ -286,8 +279,7 @@ fn new_namesake(staff: scenarios.TestClient) -> Text {
 test "the lists say which of two namesakes has permission" {
   play(() => {
     Creche { ann, bo, photos, .. } = open_creche()
-    photos.agree(ann)
-    photos.witness(bo, :yes)
+    photos.give_permission(ann, bo)
     Item { ..photos, child_id: new_namesake(ann) }.say_no(ann)
     tab = ann.open_tab("/permissions")
     expect tab.has_text(css(".allowed"), "Line 4") and tab.has_text(css(".refused"), "Line 9")
@@ -314,10 +306,9 @@ test "each screen that names a family says where they live" {
 
 test "an earlier parent's no ends a permission at once, and the lists say whose it is" {
   play(() => {
-    estate = open_estate()
-    Estate { office, ann, bo, selvi, photos, walks, .. } = copy estate
+    Estate { office, ann, bo, selvi, photos, walks, .. } = open_estate()
     move(office, [copy photos], :unlisted(rani))
-    estate.agree(photos)
+    photos.give_permission(ann, bo)
     photos.say_no_as(bo, selvi)
     walks.say_no_as(bo, selvi)
     walks.say_no(bo)
@@ -333,7 +324,7 @@ test "an earlier parent's no ends a permission at once, and the lists say whose 
     expect photos.witness(bo, :no) fails e and e.kind is :forbidden
     photos.witness(ann, :no)
     expect photos.say_yes(ann) fails e and e.message.contains("read the section again")
-    estate.agree(photos)
+    photos.give_permission(ann, bo)
     tab.visit("/permissions")
     expect tab.texts(css(".allowed a")) == ["Kavin"]
     expect tab.texts(css(".allowed small")) == ["Rani (Line 7)"]

@@ -8,10 +8,11 @@ import ../share/parent_label { with_home }
 import ../share/same_words { key, search_key }
 import ./account { supervisor }
 import ./consent_form { Script }
+import ./creche { new_section, script }
 import ./families { Family, ParentDetails }
 import ./main { play }
 import ./people
-import ./sections { NewSection, new_section, script }
+import ./sections { NewSection }
 
 with scenarios
 

@@ -1,33 +1,10 @@
 import test_tabs { BrowserTab, css }
 import server/scenarios { TestClient }
 import ./account { joined, supervisor }
+import ./creche { new_section, rewrite_tamil, script }
 import ./main { play }
 
 with scenarios
-
-// Tests write the form in English, so that they're easy to follow.
-pub fn script(title: Str) -> Script {
-  Script {
-    title,
-    text: "This is about {title}.",
-    question: "Who decides?",
-    right_reply: "The parent",
-    wrong_reply: "The manager",
-    other_wrong_reply: "The supervisor",
-    explanation: "It's up to you.",
-  }
-}
-
-pub fn new_section(office: TestClient, name: Str) -> Text {
-  (tamil, sinhala) = (script("Tamil {name}"), script("Sinhala {name}"))
-  office.send(Server.sections.add(NewSection { name, tamil, sinhala }))
-}
-
-// Gives a section from `new_section` its second Tamil wording.
-pub fn rewrite_tamil(office: TestClient, id: Str, name: Str) {
-  change = Edit.of(script("Tamil {name}"), script("Plainer {name}"))
-  _ = office.send(Server.sections.rewrite(id, :tamil, change))
-}
 
 fn names(office: TestClient) -> List<Text> {
   office.send(Server.sections.list()).map(section => section.heading.name)

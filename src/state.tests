@@ -1,8 +1,8 @@
 // These tests break each rule on purpose. The mutations never do, so nothing else would notice if
 // a rule were weakened or removed.
 
+import ./creche { script }
 import ./reading { Answer, Attempt, attempt, ended_by, reading_with, stamp }
-import ./sections { script }
 
 fn photos() -> Section {
   Section { name: "Photos", position: 0, tamil_id: "ta", sinhala_id: "si" }

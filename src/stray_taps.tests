@@ -3,21 +3,14 @@
 import test_tabs { BrowserTab, css, in_row }
 import server/scenarios { TestClient, wait }
 import ./account { sign_in_by_form }
-import ./answer_lists { add_medicine, witnesses }
-import ./creche { Item }
-import ./families { new_child }
+import ./answer_lists { witnesses }
+import ./creche { Estate, Item, add_medicine, add_nila, open_estate }
 import ./in_view { Device, laptop, phone, tap_same_spot }
 import ./main { play }
-import ./takeovers { Estate, open_estate }
 
 with scenarios, test_tabs
 
 const heard_yes = "I heard them say yes"
-
-// Kumari answers for Nila, whose card comes after Kavin's and Mala's.
-pub fn add_nila(estate: Estate) -> Item {
-  Item { ..estate.photos, child_id: new_child(estate.ann, "Nila", "Kumari") }
-}
 
 fn look_at_list(staff: TestClient, device: Device) -> BrowserTab {
   tab = staff.open_tab("/witness")

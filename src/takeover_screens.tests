@@ -1,10 +1,9 @@
 // These change who answers through the page, as the supervisor would.
 import test_tabs { BrowserTab, css }
-import server/scenarios { TestClient, becomes_true, kill, start, wait }
-import ./creche { Item }
+import server/scenarios { TestClient, becomes_true, wait }
+import ./creche { Estate, Item, move, open_estate, rani, restart }
 import ./families { Family, ParentDetails }
 import ./main { play }
-import ./takeovers { Estate, move, open_estate, rani }
 import ./records
 import ./sections
 
@@ -38,9 +37,8 @@ fn lists(staff: TestClient, item: Item) -> List<Text> {
 
 test "Rani takes over Kavin's form, and it all stays so after a restart" {
   play(() => {
-    estate = open_estate()
-    Estate { office, ann, photos, walks, malas_photos, .. } = copy estate
-    for item in [copy photos, malas_photos] { estate.agree(item) }
+    Estate { office, ann, bo, photos, walks, malas_photos, .. } = open_estate()
+    for item in [copy photos, malas_photos] { item.give_permission(ann, bo) }
     walks.say_no(ann)
     tab = open_dialog(office, photos)
     enter_rani(tab)
@@ -56,7 +54,7 @@ test "Rani takes over Kavin's form, and it all stays so after a restart" {
     anns = ann.open_tab("/children/{photos.child_id}/{photos.section_id}")
     expect anns.is_visible("This is about Sinhala Photos.")
 
-    for item in [copy photos, copy walks] { estate.agree(item) }
+    for item in [copy photos, copy walks] { item.give_permission(ann, bo) }
     if is_restarted { restart() }
     for item in [copy photos, walks] {
       expect lists(ann, item)[0].starts_with("Kavin, Rani (Line 7)")
@@ -81,17 +79,11 @@ test "Rani takes over Kavin's form, and it all stays so after a restart" {
   })
 }
 
-fn restart() {
-  kill()
-  start([])
-}
-
 test "a sister who has left moves too, and loses her yes to a retired section" {
   play(() => {
-    estate = open_estate()
-    Estate { office, ann, photos, walks, malas_photos, .. } = copy estate
+    Estate { office, ann, bo, photos, walks, malas_photos, .. } = open_estate()
     malas_walks = Item { ..walks, child_id: malas_photos.child_id }
-    estate.agree(malas_walks)
+    malas_walks.give_permission(ann, bo)
     office.send(Server.sections.set_retired(walks.section_id, true))
     office.send(Server.families.set_left(malas_walks.child_id, true))
 
@@ -128,11 +120,10 @@ test "a listed parent is found by name, and a refusal leaves the dialog open" {
 
 test "a permission that's given while the dialog is open isn't lost unseen" {
   play(() => {
-    estate = open_estate()
-    Estate { office, ann, selvi, photos, .. } = copy estate
+    Estate { office, ann, bo, selvi, photos, .. } = open_estate()
     tab = open_dialog(office, photos)
     enter_rani(tab)
-    estate.agree(photos)
+    photos.give_permission(ann, bo)
     expect becomes_true(15s, () => losses(tab) == ["Kavin will lose permission for:", "Photos"])
     wait(1s)
     tab.click("Save")
@@ -177,10 +168,9 @@ test "a correction that arrives after a change of parent renames nobody" {
 
 test "the dialog, and an earlier parent's button, fit a phone in Tamil and Sinhala" {
   play(() => {
-    estate = open_estate()
-    Estate { office, photos, .. } = copy estate
+    Estate { office, ann, bo, photos, .. } = open_estate()
     move(office, [copy photos], :unlisted(rani))
-    estate.agree(photos)
+    photos.give_permission(ann, bo)
     (language, label) = each(("ta", "பதிலளிப்பவரை மாற்றுக"), ("si", "පිළිතුරු දෙන අය වෙනස් කරන්න"))
     tab = office.open_tab("/children/{photos.child_id}/{photos.section_id}?lang={language}")
     tab.resize(390, 800)

@@ -2,52 +2,14 @@ import sim
 import tasks
 import server/scenarios { TestClient }
 import ./consent
-import ./creche { Creche, Item, open_creche, right }
-import ./families { Family, new_sibling }
+import ./creche { Estate, Item, move, open_estate, rani, right, seen_by }
+import ./families { Family }
 import ./main { play }
 import ./reading { Stage }
 import ./records
-import ./sections { new_section }
 import ./witnessing
 
 with scenarios
-
-pub const rani = ParentDetails { name: "Rani", home: "Line 7", language: :sinhala }
-
-// Selvi answers for Kavin, whose sections are `photos` and `walks`, and for Mala.
-pub data Estate {
-  office: TestClient,
-  ann: TestClient,
-  bo: TestClient,
-  selvi: Text,
-  photos: Item,
-  walks: Item,
-  malas_photos: Item,
-}
-
-pub fn open_estate() -> Estate {
-  Creche { office, ann, bo, photos } = open_creche()
-  walks = Item { ..photos, section_id: new_section(office, "Walks") }
-  malas_photos = Item { ..photos, child_id: new_sibling(ann, "Mala", "Selvi") }
-  Estate { office, ann, bo, selvi: photos.parent_id(ann), photos, walks, malas_photos }
-}
-
-fn seen_by(office: TestClient, items: [Item]) -> Seen<Household> {
-  var shown = office.send(Server.takeovers.household(items[0].child_id))
-  shown.children.retain(child => items.any(it => it.child_id == child.id))
-  Seen.of(shown)
-}
-
-// Moves the children whose sections these are.
-pub fn move(office: TestClient, items: [Item], successor: Successor) {
-  office.send(Server.takeovers.change_parent(seen_by(office, items), successor))
-}
-
-// Ann records a correct reply and a yes, and Bo witnesses it.
-pub fn Estate.agree(self, item: Item) {
-  item.agree(@ann)
-  item.witness(@bo, :yes)
-}
 
 fn stages(staff: TestClient, item: Item) -> List<Stage> {
   staff.send(Server.records.of_child(item.child_id)).entries.map(it => it.standing.stage)
@@ -55,9 +17,8 @@ fn stages(staff: TestClient, item: Item) -> List<Stage> {
 
 test "a move ends a child's yeses for good, keeps their nos, and leaves their sister alone" {
   play(() => {
-    estate = open_estate()
-    Estate { office, ann, bo, selvi, photos, walks, malas_photos } = copy estate
-    for item in [copy photos, copy malas_photos] { estate.agree(item) }
+    Estate { office, ann, bo, selvi, photos, walks, malas_photos } = open_estate()
+    for item in [copy photos, copy malas_photos] { item.give_permission(ann, bo) }
     walks.say_no(ann)
     sisters_form = ann.send(Server.records.of_child(malas_photos.child_id))
     move(office, [copy photos], :unlisted(rani))
@@ -66,17 +27,16 @@ test "a move ends a child's yeses for good, keeps their nos, and leaves their si
     expect ann.send(Server.records.of_child(malas_photos.child_id)) == sisters_form
 
     walks.witness(bo, :no)
-    estate.agree(photos)
+    photos.give_permission(ann, bo)
     expect stages(ann, photos) == [:witnessed(:yes), :witnessed(:no)]
   })
 }
 
 test "a no that a yes had ended doesn't come back, and one that stood is offered again" {
   play(() => {
-    estate = open_estate()
-    Estate { office, ann, bo, selvi, photos, walks, .. } = copy estate
+    Estate { office, ann, bo, selvi, photos, walks, .. } = open_estate()
     photos.say_no(ann)
-    estate.agree(photos)
+    photos.give_permission(ann, bo)
     walks.say_no(ann)
     walks.agree(ann)
     move(office, [copy photos], :unlisted(rani))
@@ -93,12 +53,11 @@ test "a no that a yes had ended doesn't come back, and one that stood is offered
 
 test "a move that's refused changes nothing" {
   play(() => {
-    estate = open_estate()
-    Estate { office, ann, selvi, photos, malas_photos, .. } = copy estate
+    Estate { office, ann, bo, selvi, photos, malas_photos, .. } = open_estate()
     namesake = ann.send(Server.families.enrol(Family { child_name: "Mala", parent: rani }))
     listed: Successor = :listed(Item { ..photos, child_id: namesake }.parent_id(ann))
     (kavin, both) = ([copy photos], [copy photos, malas_photos])
-    for item in both { estate.agree(item) }
+    for item in both { item.give_permission(ann, bo) }
     forms = both.map(it => ann.send(Server.records.of_child(it.child_id)))
 
     expect move(office, both, listed) fails e and e.message.contains("already has a child")
@@ -120,11 +79,10 @@ type Mismatch = new_permission | moved_already | listed_twice | nobody
 
 test "a move is refused unless it's of children as the supervisor saw them" {
   play(() => {
-    estate = open_estate()
-    Estate { office, ann, photos, malas_photos, .. } = copy estate
+    Estate { office, ann, bo, selvi, photos, malas_photos, .. } = open_estate()
     var shown = seen_by(office, [copy photos, copy malas_photos]).value
     match each(Mismatch.all) {
-      :new_permission => estate.agree(malas_photos)
+      :new_permission => malas_photos.give_permission(ann, bo)
       :moved_already =>
         move(office, [malas_photos], :unlisted(ParentDetails { ..rani, name: "Raju" }))
       :listed_twice => shown.children.push(copy shown.children[0])
@@ -133,7 +91,7 @@ test "a move is refused unless it's of children as the supervisor saw them" {
 
     expect office.send(Server.takeovers.change_parent(Seen.of(shown), :unlisted(rani))) fails e
       and e.code == if shown.children.is_empty() { none } else { "changed_elsewhere" }
-    expect photos.parent_id(ann) == estate.selvi
+    expect photos.parent_id(ann) == selvi
     expect not ann.send(Server.families.parents()).any(it => it.details == rani)
   })
 }
@@ -162,10 +120,9 @@ test "a screen that shows the earlier parent records only a no, even if it names
 
 test "both children move once, through crashes and lost replies" {
   play(() => {
-    estate = open_estate()
-    Estate { office, ann, photos, malas_photos, .. } = copy estate
+    Estate { office, ann, bo, photos, malas_photos, .. } = open_estate()
     both = [photos, malas_photos]
-    for item in both { estate.agree(item) }
+    for item in both { item.give_permission(ann, bo) }
     moving = Server.takeovers.change_parent(seen_by(office, both), :unlisted(rani))
     same_call = office.with_header("idempotency-key", "move")
     _ = simulate(() => same_call.post_call(moving))

@@ -1,11 +1,12 @@
 import calls { Edit }
 import test_tabs { css }
 import server/scenarios { TestClient }
-import ./creche { Creche, Item, Stop, open_creche, restart_with_clock_set_back, right, wrong }
-import ./families { new_child, new_sibling }
+import ./creche {
+  Creche, Estate, Item, Stop, move, new_child, new_section, new_sibling, open_creche, open_estate,
+  rani, restart_with_clock_set_back, rewrite_tamil, right, script, wrong,
+}
 import ./main { play }
-import ./sections { new_section, rewrite_tamil, script }
-import ./takeovers { Estate, move, open_estate, rani }
+import ./sections
 import ./records
 
 with scenarios

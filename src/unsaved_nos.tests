@@ -3,12 +3,11 @@ import test_server { every_time }
 import test_tabs { BrowserTab, css, in_row, open_tab }
 import server/scenarios { TestClient, becomes_true, wait }
 import ./account { sign_in_by_form }
-import ./creche { Item }
+import ./creche { Estate, Item, move, open_estate, rani }
 import ./in_view { Device }
 import ./main { play }
 import ./people
 import ./records
-import ./takeovers { Estate, move, open_estate, rani }
 
 with scenarios, test_tabs
 
@@ -43,9 +42,8 @@ fn say_no_offline(tab: BrowserTab) {
 
 test "a no that's lost with the signal is named on each screen, and can be sent again" {
   play(() => {
-    estate = open_estate()
-    Estate { ann, photos, .. } = copy estate
-    estate.agree(photos)
+    Estate { ann, bo, photos, .. } = open_estate()
+    photos.give_permission(ann, bo)
     tab = sit_down(ann, photos)
     tab.set_network(:offline)
     tab.click("The parent now says no")
@@ -178,11 +176,10 @@ fn mend(trouble: Trouble, tab: BrowserTab) {
 test "whichever button was pressed and whatever went wrong, a no is named until it's saved" {
   set_time_limit(5m)
   play(() => {
-    estate = open_estate()
-    Estate { office, ann, photos, .. } = copy estate
+    Estate { office, ann, bo, photos, .. } = open_estate()
     (button, trouble) = (each(Button.all), each(Trouble.all))
     if button is :earlier_parents { move(office, [copy photos], :unlisted(rani)) }
-    if button is not :answer { estate.agree(photos) }
+    if button is not :answer { photos.give_permission(ann, bo) }
     tab = sit_down(ann, photos)
     match button {
       :answer => {}
@@ -251,8 +248,7 @@ test "a new no isn't taken for another try at an earlier one, whose reply was lo
     tab.click("Record a no")
     wait(90s)
     tab.set_network(:ok)
-    photos.agree(office)
-    photos.witness(bo, :yes)
+    photos.give_permission(office, bo)
     wait(30s)
     tab.click("The parent now says no")
     tab.click("Record a no")

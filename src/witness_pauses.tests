@@ -2,13 +2,12 @@
 import test_tabs { BrowserTab, css }
 import server/scenarios { becomes_true, wait }
 import ./account { sign_in_by_form }
-import ./answer_lists { add_medicine, witnesses }
-import ./creche { Item, right }
+import ./answer_lists { witnesses }
+import ./creche { Estate, Item, add_medicine, add_nila, move, open_estate, rani, right }
 import ./in_view { laptop, phone }
 import ./main { play }
 import ./people
-import ./stray_taps { add_nila, wait_until }
-import ./takeovers { Estate, move, open_estate, rani }
+import ./stray_taps { wait_until }
 import ./witnessing
 
 with scenarios, test_tabs

@@ -2,12 +2,12 @@ import test_tabs { css }
 import server/scenarios { becomes_true }
 import ./account { sign_in_by_form }
 import ./consent
-import ./creche { Creche, Item, open_creche, right, take_a_look, wrong }
-import ./families { new_sibling }
+import ./creche {
+  Creche, Estate, Item, move, new_section, new_sibling, open_creche, open_estate, rani, right,
+  take_a_look, wrong,
+}
 import ./main { play }
 import ./records
-import ./sections { new_section }
-import ./takeovers { Estate, move, open_estate, rani }
 
 with scenarios, test_tabs
 
