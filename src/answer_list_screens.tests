@@ -2,9 +2,9 @@
 import test_tabs { BrowserTab, css }
 import server/scenarios { TestClient, becomes_true, wait }
 import ./account { sign_in_by_form }
-import ./answer_lists { witnesses }
 import ./creche {
   Estate, Item, add_medicine, move, new_section, open_estate, rani, restart, right, take_a_look,
+  witnesses,
 }
 import ./main { play }
 
@@ -48,7 +48,7 @@ test "Bo cancels Kavin's list, then confirms it, and it all stays so after a res
     tab.click("Cancel")
     expect cards(tab) == ["Kavin", heard_all, "Photos", "Walks", "Medicine", "Mala", "Photos"]
     expect tab.count(css("article .primary")) == 3 and tab.is_visible("I heard them say no")
-    expect witnesses(ann, photos).is_empty()
+    expect witnesses(photos.form(ann)).is_empty()
 
     tab.click(heard_all)
     take_a_look()
@@ -92,11 +92,11 @@ test "if a yes is taken back, Bo looks again, and even a double click doesn't co
     walks.say_no(ann)
     wait(each(0s, 15s))
     if each(false, true) { tab.double_click("Confirm all") } else { tab.click("Confirm all") }
-    expect tab.is_visible(look_again) and witnesses(ann, photos).is_empty()
+    expect tab.is_visible(look_again) and witnesses(photos.form(ann)).is_empty()
     expect listed(tab) == "Kavin, Parent: Selvi (Line 4), Photos, Yes, Walks, No"
     take_a_look()
     tab.click("Confirm all")
-    expect witnesses(ann, photos) == ["Photos yes Bo", "Walks no Bo"]
+    expect witnesses(photos.form(ann)) == ["Photos yes Bo", "Walks no Bo"]
     expect tab.is_visible("No answers are waiting.") and not tab.is_visible(look_again)
   })
 }
@@ -128,7 +128,7 @@ test "nothing is witnessed after a new yes, another witness or a change of paren
     wait(each(0s, 15s))
     tab.click("Confirm all")
     expect tab.is_visible(look_again) and listed(tab) == now_listed
-    expect witnesses(ann, photos).join(", ")
+    expect witnesses(photos.form(ann)).join(", ")
       == if meanwhile is :witnessed { "Walks yes Devi" } else { "" }
     expect tab.is_visible("Confirm all") == (meanwhile != :moved)
   })
@@ -174,7 +174,7 @@ test "a witness confirms the list on the reader's device, and is still only a wi
     tab.click(heard_all)
     take_a_look()
     tab.click("Confirm all")
-    expect witnesses(office, photos) == ["Photos yes Bo", "Walks yes Bo", "Medicine yes Bo"]
+    expect witnesses(photos.form(office)) == ["Photos yes Bo", "Walks yes Bo", "Medicine yes Bo"]
     expect tab.is_visible("Bo is signed in here, for witnessing alone.")
     tab.click("Children")
     expect tab.is_visible("Sign in") and not tab.is_visible("Enrol a child")
@@ -189,7 +189,7 @@ test "a confirmation whose reply is lost is saved once, and isn't reported as re
     tab.set_network(:lost_reply(1))
     tab.click("Confirm all")
     expect becomes_true(30s, () => tab.is_visible("You're on record as the witness."))
-    expect witnesses(ann, photos) == ["Photos yes Bo", "Walks yes Bo"] and listed(tab) == ""
+    expect witnesses(photos.form(ann)) == ["Photos yes Bo", "Walks yes Bo"] and listed(tab) == ""
   })
 }
 

@@ -3,28 +3,16 @@ import calls { Edit, Seen }
 import sim
 import tasks
 import server/scenarios { TestClient }
-import ./creche { Estate, Item, add_medicine, move, open_estate, rani, rewrite_tamil, right }
+import ./creche {
+  Estate, Item, add_medicine, move, open_estate, rani, rewrite_tamil, right, witnesses,
+}
 import ./families { Family, ParentDetails }
 import ./main { play }
-import ./records
 import ./sections
 import ./witnessing { AnswerList }
 import ./consent
 
 with scenarios
-
-// Lists each witness on the child's form, as in "Photos yes Bo".
-pub fn witnesses(staff: TestClient, item: Item) -> List<Text> {
-  var found = List<Text>()
-  for entry in staff.send(Server.records.of_child(item.child_id)).entries {
-    for event in entry.readings.flat_map(it => copy it.events) {
-      :witnessed(choice) = event.what else continue
-      found.push("{entry.heading.name} {choice.name} {event.staff_name}")
-    }
-  }
-
-  found
-}
 
 fn list_for(staff: TestClient, item: Item) -> AnswerList {
   staff.send(Server.witnessing.answer_list(item.child_id))
@@ -74,9 +62,9 @@ test "none is confirmed if any one has changed, wherever it is on the list" {
 
     if upset is :answered_afresh { item.agree(ann) }
     if upset is :moved_back { move(office, [copy item], :listed(selvi)) }
-    form = ann.send(Server.records.of_child(item.child_id))
+    form = item.form(ann)
     expect confirm(bo, list) fails e and e.code == "changed_elsewhere"
-    expect ann.send(Server.records.of_child(item.child_id)) == form
+    expect item.form(ann) == form
   })
 }
 
@@ -87,7 +75,7 @@ test "a list of nos is refused once someone else answers, or a yes has followed 
     list = list_for(bo, photos)
     if each(false, true) { move(office, [copy photos], :unlisted(rani)) } else { walks.agree(ann) }
     expect confirm(bo, list) fails e and e.code == "changed_elsewhere"
-    expect witnesses(ann, photos).is_empty()
+    expect witnesses(photos.form(ann)).is_empty()
   })
 }
 
@@ -105,8 +93,8 @@ test "a list is still taken after what leaves its answers as they were" {
     office.send(Server.families.set_left(photos.child_id, true))
     expect lines(list_for(bo, photos)) == ["Walks no", "Photos yes"]
     confirm(bo, list)
-    expect witnesses(ann, photos) == ["Walks no Bo", "Photos yes Bo"]
-    expect witnesses(ann, malas_photos).is_empty()
+    expect witnesses(photos.form(ann)) == ["Walks no Bo", "Photos yes Bo"]
+    expect witnesses(malas_photos.form(ann)).is_empty()
   })
 }
 
@@ -124,9 +112,9 @@ test "a witness's list leaves out what they read or recorded, and they can't use
       expect confirm(staff, list_for(office, photos)) fails e and e.code == "changed_elsewhere"
     }
 
-    expect witnesses(ann, photos).is_empty()
+    expect witnesses(photos.form(ann)).is_empty()
     confirm(bo, list_for(bo, photos))
-    expect witnesses(ann, photos) == ["Photos yes Bo", "Medicine yes Bo"]
+    expect witnesses(photos.form(ann)) == ["Photos yes Bo", "Medicine yes Bo"]
   })
 }
 
@@ -140,7 +128,7 @@ test "a list that was made up confirms nothing" {
     as_no = witnessing.ListedAnswer { ..second, choice: :no }
     odd = each(sisters, as_no, first)
     expect confirm(bo, AnswerList { ..list, answers: [first, odd] }) fails _
-    expect witnesses(ann, photos).is_empty() and witnesses(ann, malas_photos).is_empty()
+    expect witnesses(photos.form(ann)).is_empty() and witnesses(malas_photos.form(ann)).is_empty()
   })
 }
 
@@ -157,7 +145,7 @@ test "when two witnesses and a no race, a list is confirmed whole or not at all"
       else => ann.post_call(refusing).status()
     }))
 
-    outcome = (statuses, witnesses(ann, photos).join(", "))
+    outcome = (statuses, witnesses(photos.form(ann)).join(", "))
     expect outcome is ([200, 400, 200], "Photos yes Bo, Walks yes Bo")
       | ([400, 200, 200], "Photos yes Devi, Walks yes Devi")
       | ([400, 400, 200], "")

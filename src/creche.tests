@@ -8,7 +8,7 @@ import ./consent_form { Script }
 import ./families { Family, ParentDetails }
 import ./prompts { Progress, Sitting }
 import ./reading { Choice, Reply }
-import ./records
+import ./records { ChildForm, Entry, Event }
 import ./sections { NewSection }
 import ./takeovers { Household, Successor }
 
@@ -121,10 +121,6 @@ pub fn Item.sitting(self, staff: TestClient) -> Sitting {
   staff.send(Server.prompts.sitting(@child_id, @section_id))
 }
 
-pub fn Item.parent_id(self, staff: TestClient) -> Text {
-  staff.send(Server.records.of_child(@child_id)).parent_id
-}
-
 pub fn Item.progress(self, staff: TestClient) -> Progress {
   @sitting(staff).progress else panic("it hasn't been read")
 }
@@ -168,6 +164,41 @@ pub fn Item.give_permission(self, reader: TestClient, witness: TestClient) {
 
 // A witness reads the screen before pressing anything, by when its buttons are on.
 pub fn take_a_look() { scenarios.wait(3s) }
+
+// ## What's on record
+
+// The child's whole form.
+pub fn Item.form(self, staff: TestClient) -> ChildForm {
+  staff.send(Server.records.of_child(@child_id))
+}
+
+pub fn Item.parent_id(self, staff: TestClient) -> Text { @form(staff).parent_id }
+
+fn Item.entry(self, staff: TestClient) -> Entry {
+  @form(staff).entries.first_where(it => it.section_id == @section_id) else panic("not on the form")
+}
+
+fn events_in(entry: Entry) -> List<Event> { entry.readings.flat_map(it => copy it.events) }
+
+pub fn Item.events(self, staff: TestClient) -> List<Event> { events_in(@entry(staff)) }
+
+// Gives the name of whoever recorded each no.
+pub fn Item.recorders_of_no(self, staff: TestClient) -> List<Text> {
+  @events(staff).filter(it => it.what is :recorded(:no)).map(it => it.staff_name)
+}
+
+// Gives the name of the parent at each reading, once the child has had two.
+pub fn Item.parents_at_readings(self, staff: TestClient) -> List<Text> {
+  @entry(staff).readings.map(it => it.whose?.name else "")
+}
+
+// Lists each witness on the form, as in "Photos yes Bo".
+pub fn witnesses(form: ChildForm) -> List<Text> {
+  form.entries.flat_map(entry => events_in(entry).filter_map(event => {
+    :witnessed(choice) = event.what else return none
+    "{entry.heading.name} {choice.name} {event.staff_name}"
+  }))
+}
 
 // ## Restarts
 

@@ -7,7 +7,6 @@ import ./creche {
 }
 import ./main { play }
 import ./sections
-import ./records
 import ./understanding
 
 with scenarios, test_tabs
@@ -231,12 +230,6 @@ test "a caregiver works in Sinhala, and still reads Tamil to a Tamil parent" {
   })
 }
 
-// Gives the name of the parent at each of the first section's readings.
-fn readers_of(item: Item, staff: TestClient) -> List<Text> {
-  form = staff.send(Server.records.of_child(item.child_id))
-  form.entries[0].readings.map(it => it.whose?.name else "")
-}
-
 test "a caregiver chooses whose no it is, at any stage" {
   play(() => {
     Estate { office, ann, photos, .. } = open_estate()
@@ -250,7 +243,7 @@ test "a caregiver chooses whose no it is, at any stage" {
     expect tab.is_disabled("Record a yes")
     tab.click("Record a no")
     expect tab.is_visible("Parent: Rani (Line 7)")
-    expect readers_of(photos, ann) == ["Rani", "Selvi", "Rani"]
+    expect photos.parents_at_readings(ann) == ["Rani", "Selvi", "Rani"]
   })
 }
 
@@ -290,7 +283,7 @@ test "a screen that still shows the earlier parent has a reply or a yes refused,
     expect tab.screen().contains("Someone else now answers for this child.") == (press is :reply)
     expect tab.screen().contains("This reading has ended.") == (press is :yes)
     expect tab.is_visible("The no is recorded, and counts from now.") == (press is :no)
-    expect readers_of(photos, ann) == ["Selvi"] and photos.progress(ann).attempt_count == 1
+    expect photos.parents_at_readings(ann) == ["Selvi"] and photos.progress(ann).attempt_count == 1
     expect photos.progress(ann).stage == if press is :no { :waiting(:no) } else { :unread }
     expect bo.open_tab("/witness").is_visible("Parent: Selvi (Line 4)") == (press is :no)
     expect office.send(Server.understanding.overview()) == rates
@@ -309,6 +302,7 @@ test "if the parent changes while a no is being confirmed, the caregiver is told
     tab.click("Record a no from Selvi (Line 4)")
     tab.click(css("dialog button", text: "Record a no"))
     expect tab.is_visible("The no is recorded, and counts from now.")
-    expect readers_of(photos, ann) == ["Selvi"] and photos.progress(ann).stage == :waiting(:no)
+    expect photos.parents_at_readings(ann) == ["Selvi"]
+      and photos.progress(ann).stage == :waiting(:no)
   })
 }

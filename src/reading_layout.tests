@@ -8,7 +8,6 @@ import ./creche {
 import ./families { ParentDetails }
 import ./in_view { Device, laptop, phone, tap_same_spot }
 import ./main { play }
-import ./records
 import ./sections
 import ./suggested
 
@@ -138,11 +137,6 @@ fn aim_at_reply_button(tab: BrowserTab, device: Device, place: Place) {
   tab.hover("Record the reply")
 }
 
-fn events_of(item: Item, staff: TestClient) -> List<records.Action> {
-  readings = staff.send(Server.records.of_child(item.child_id)).entries[0].readings
-  readings.flat_map(it => it.events).map(it => it.what)
-}
-
 test "a slow second tap on the reply's button records nothing, and a yes then takes one tap" {
   set_time_limit(3m)
   play(() => {
@@ -159,7 +153,7 @@ test "a slow second tap on the reply's button records nothing, and a yes then ta
       scenarios.wait(pause)
     }
 
-    expect events_of(item, ann) == [:asked(:tamil, :listed(correct), true)]
+    expect item.events(ann).map(it => it.what) == [:asked(:tamil, :listed(correct), true)]
     tab.click("Record a yes")
     expect item.progress(ann).stage == :waiting(:yes)
   })

@@ -200,7 +200,7 @@ test "of two corrections of a parent at once, just the one that's saved is liste
     }))
 
     expect replies.count(reply => reply.status() == 200) == 1
-    form = ann.send(Server.records.of_child(photos.child_id))
+    form = photos.form(ann)
     expect form.changes.map(it => "{it.was} > {it.became}") == ["Selvi > {form.family.parent.name}"]
   })
 }
@@ -288,7 +288,7 @@ test "two parents' changes are listed once each, in order even if the clock is s
     for id in [copy ranis_id, selvi, ranis_id] { move(office, [copy photos], :listed(id)) }
     correct_home(office, photos.child_id, "Kevin", "Line 9")
 
-    changes = ann.send(Server.records.of_child(photos.child_id)).changes
+    changes = photos.form(ann).changes
     expect changes.map(it => "{it.was} > {it.became}") == [
       "Line 7 > Line 8",
       "Line 4 > Line 5",

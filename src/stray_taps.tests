@@ -3,8 +3,7 @@
 import test_tabs { BrowserTab, css, in_row }
 import server/scenarios { TestClient, wait }
 import ./account { sign_in_by_form }
-import ./answer_lists { witnesses }
-import ./creche { Estate, Item, add_medicine, add_nila, open_estate }
+import ./creche { Estate, Item, add_medicine, add_nila, open_estate, witnesses }
 import ./in_view { Device, laptop, phone, tap_same_spot }
 import ./main { play }
 
@@ -56,9 +55,9 @@ test "more taps on one spot don't witness a child's next answers" {
     }
 
     wait(10s)
-    expect witnesses(ann, photos) == ["Photos yes Bo"]
+    expect witnesses(photos.form(ann)) == ["Photos yes Bo"]
     tab.click(in_row("Walks", heard_yes))
-    expect witnesses(ann, photos) == ["Photos yes Bo", "Walks yes Bo"]
+    expect witnesses(photos.form(ann)) == ["Photos yes Bo", "Walks yes Bo"]
   })
 }
 
@@ -151,7 +150,7 @@ test "a witness's sign-in waits two seconds, and not again as the time beside an
 
     expect tab.texts(css("article time")) == ["10 minutes ago"]
     tab.click(heard_yes)
-    expect witnesses(office, photos) == ["Photos yes Bo"]
+    expect witnesses(photos.form(office)) == ["Photos yes Bo"]
   })
 }
 
@@ -175,7 +174,7 @@ test "a second tap on a list's button doesn't reach an answer behind it" {
     wait(3s)
     tap_twice(tab, button)
     wait(10s)
-    expect witnesses(ann, photos).join(", ")
+    expect witnesses(photos.form(ann)).join(", ")
       == if button == "Cancel" { "" } else { "Photos yes Bo, Walks yes Bo" }
     expect [malas_photos, nila].all(it => it.progress(ann).stage == :waiting(:yes))
   })
@@ -211,10 +210,10 @@ test "a second tap on \"Confirm all\" doesn't confirm the list that has replaced
     tab.click("Confirm all")
     wait(700ms)
     tab.click("Confirm all")  // which the refusal has moved a little
-    expect witnesses(ann, photos) == []
+    expect witnesses(photos.form(ann)) == []
     expect tab.texts(css("dialog .section")) == ["Photos", "Medicine"]
     wait(3s)
     tab.click("Confirm all")
-    expect witnesses(ann, photos) == ["Photos yes Bo", "Medicine yes Bo"]
+    expect witnesses(photos.form(ann)) == ["Photos yes Bo", "Medicine yes Bo"]
   })
 }

@@ -4,7 +4,6 @@ import server/scenarios { TestClient, becomes_true, wait }
 import ./creche { Estate, Item, move, open_estate, rani, restart }
 import ./families { Family, ParentDetails }
 import ./main { play }
-import ./records
 import ./sections
 
 with scenarios, test_tabs
@@ -146,7 +145,7 @@ test "a correction that was begun for the earlier parent isn't made to the new o
     wait(15s)
     expect tab.value("Home") == "Line 4"
     tab.click("Save")
-    expect ann.send(Server.records.of_child(photos.child_id)).family.parent == grandmother
+    expect photos.form(ann).family.parent == grandmother
   })
 }
 

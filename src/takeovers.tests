@@ -6,13 +6,12 @@ import ./creche { Estate, Item, move, open_estate, rani, right, seen_by }
 import ./families { Family }
 import ./main { play }
 import ./reading { Stage }
-import ./records
 import ./witnessing
 
 with scenarios
 
 fn stages(staff: TestClient, item: Item) -> List<Stage> {
-  staff.send(Server.records.of_child(item.child_id)).entries.map(it => it.standing.stage)
+  item.form(staff).entries.map(it => it.standing.stage)
 }
 
 test "a move ends a child's yeses for good, keeps their nos, and leaves their sister alone" {
@@ -20,11 +19,11 @@ test "a move ends a child's yeses for good, keeps their nos, and leaves their si
     Estate { office, ann, bo, selvi, photos, walks, malas_photos } = open_estate()
     for item in [copy photos, copy malas_photos] { item.give_permission(ann, bo) }
     walks.say_no(ann)
-    sisters_form = ann.send(Server.records.of_child(malas_photos.child_id))
+    sisters_form = malas_photos.form(ann)
     move(office, [copy photos], :unlisted(rani))
     if each(false, true) { move(office, [copy photos], :listed(selvi)) }
     expect stages(ann, photos) == [:unread, :waiting(:no)]
-    expect ann.send(Server.records.of_child(malas_photos.child_id)) == sisters_form
+    expect malas_photos.form(ann) == sisters_form
 
     walks.witness(bo, :no)
     photos.give_permission(ann, bo)
@@ -43,7 +42,7 @@ test "a no that a yes had ended doesn't come back, and one that stood is offered
     move(office, [copy photos], :listed(selvi))
     if each(false, true) { photos.set_aside(ann) }
 
-    form = ann.send(Server.records.of_child(photos.child_id))
+    form = photos.form(ann)
     expect form.entries.map(it => (it.standing.stage, it.standing.is_yes_waiting))
       == [(:unread, false), (:waiting(:no), false)]
     offered = bo.send(Server.witnessing.waiting()).flat_map(it => it.answers)
@@ -58,7 +57,7 @@ test "a move that's refused changes nothing" {
     listed: Successor = :listed(Item { ..photos, child_id: namesake }.parent_id(ann))
     (kavin, both) = ([copy photos], [copy photos, malas_photos])
     for item in both { item.give_permission(ann, bo) }
-    forms = both.map(it => ann.send(Server.records.of_child(it.child_id)))
+    forms = both.map(it => it.form(ann))
 
     expect move(office, both, listed) fails e and e.message.contains("already has a child")
     expect move(office, kavin, :listed(selvi)) fails e and e.message.contains("already answers")
@@ -67,7 +66,7 @@ test "a move that's refused changes nothing" {
     expect move(office, kavin, :listed("nobody")) fails e and e.kind is :not_found
     expect ann.send(Server.takeovers.change_parent(seen_by(office, kavin), listed)) fails e
       and e.kind is :forbidden
-    expect both.map(it => ann.send(Server.records.of_child(it.child_id))) == forms
+    expect both.map(it => it.form(ann)) == forms
 
     move(office, kavin, listed)
     expect ann.send(Server.register.everyone()).children.map(it => it.parent.name)
@@ -102,13 +101,13 @@ test "a screen that shows the earlier parent records only a no, even if it names
     photos.reply(ann, right)
     (wording_id, id) = (photos.sitting(ann).tamil.wording_id, photos.progress(ann).reading_id)
     move(office, [copy photos], :unlisted(rani))
-    form = ann.send(Server.records.of_child(photos.child_id))
+    form = photos.form(ann)
 
     shown: Text? = each(some(copy selvi), none)
     expect ann.send(Server.consent.record_yes(id)) fails e and e.message.contains("has ended")
     expect ann.send(Server.consent.record_reply(photos.child_id, wording_id, right, shown)) fails e
       and e.message.contains("Someone else now answers")
-    expect ann.send(Server.records.of_child(photos.child_id)) == form
+    expect photos.form(ann) == form
 
     // Selvi's no joins her own reading, and Rani's begins another.
     ann.send(Server.consent.record_no(photos.child_id, photos.section_id, shown))

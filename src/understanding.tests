@@ -7,7 +7,6 @@ import ./creche {
 }
 import ./main { play }
 import ./sections
-import ./records
 
 with scenarios
 
@@ -43,13 +42,9 @@ test "a first attempt stays the first after a restart with the clock set back" {
     photos.reply(ann, wrong)
     restart_with_clock_set_back(each(Stop.all))
     sister.reply(ann, right)
-    expect asked_at(sister, ann) < asked_at(photos, ann)
+    expect sister.events(ann)[0].at < photos.events(ann)[0].at
     expect all_rates(office) == ["1/1", "0/0"]
   })
-}
-
-fn asked_at(item: Item, staff: TestClient) -> Moment {
-  staff.send(Server.records.of_child(item.child_id)).entries[0].readings[0].events[0].at
 }
 
 test "a no isn't an attempt, and a reply that comes after one may be the first" {

@@ -7,7 +7,6 @@ import ./creche { Estate, Item, move, open_estate, rani }
 import ./in_view { Device }
 import ./main { play }
 import ./people
-import ./records
 
 with scenarios, test_tabs
 
@@ -20,16 +19,6 @@ fn press_in_notice(tab: BrowserTab, notice: Str, label: Str) { tab.click(in_row(
 
 fn sit_down(staff: TestClient, item: Item) -> BrowserTab {
   staff.open_tab("/children/{item.child_id}/{item.section_id}")
-}
-
-// Gives the name of whoever recorded each no to that section.
-fn recorders(item: Item, staff: TestClient) -> List<Text> {
-  entries = staff.send(Server.records.of_child(item.child_id)).entries
-  readings = entries.filter(it => it.section_id == item.section_id).flat_map(it => it.readings)
-  readings
-    .flat_map(it => it.events)
-    .filter(it => it.what is :recorded(:no))
-    .map(it => it.staff_name)
 }
 
 fn say_no_offline(tab: BrowserTab) {
@@ -63,7 +52,7 @@ test "a no that's lost with the signal is named on each screen, and can be sent 
     expect tab.texts(css(".allowed a")) == ["Kavin"]
     tab.click("Send it again")
     expect notices(tab) == [] and tab.texts(css(".refused a")) == ["Kavin"]
-    expect recorders(photos, ann) == ["Ann"]
+    expect photos.recorders_of_no(ann) == ["Ann"]
   })
 }
 
@@ -90,7 +79,7 @@ test "two lost nos outlast a failed try and a canceled handover, and each goes b
     expect tab.is_visible("Account menu") and notices(tab) == [kavins_photos, malas_walks]
 
     press_in_notice(tab, kavins_photos, "Send it again")
-    expect notices(tab) == [malas_walks] and recorders(photos, ann) == ["Ann"]
+    expect notices(tab) == [malas_walks] and photos.recorders_of_no(ann) == ["Ann"]
     for answer in ["Cancel", "Discard"] {
       expect notices(tab) == [malas_walks]
       wait(1s)
@@ -113,9 +102,8 @@ test "a lost no is still the same parent's, when it's sent after another has tak
     wait(15s)
     expect notices(tab) == [kavins_photos]
     tab.click("Send it again")
-    form = ann.send(Server.records.of_child(photos.child_id))
-    expect form.entries[0].readings.map(it => it.whose?.name else "") == ["Selvi"]
-    expect notices(tab) == [] and recorders(photos, ann) == ["Ann"]
+    expect photos.parents_at_readings(ann) == ["Selvi"]
+    expect notices(tab) == [] and photos.recorders_of_no(ann) == ["Ann"]
   })
 }
 
@@ -135,7 +123,7 @@ test "signing out asks first, and whoever signs in next gets no notice" {
     wait(1m)
     expect tab.is_visible("Enrol a child")
       and notices(tab) == []
-      and recorders(photos, office) == []
+      and photos.recorders_of_no(office) == []
     expect tab.browser_messages() == []
   })
 }
@@ -196,13 +184,13 @@ test "whichever button was pressed and whatever went wrong, a no is named until 
 
     mend(trouble, tab)
     wait(30s)
-    if recorders(photos, ann) == [] { expect notices(tab) == [kavins_photos] }
+    if photos.recorders_of_no(ann) == [] { expect notices(tab) == [kavins_photos] }
     if notices(tab) != [] { tab.click("Send it again") }
 
     // Stet takes a press for another try at an unanswered one only if that one's button has gone.
     is_repeated = button is :earlier_parents and trouble is :lost_replies
     expect notices(tab) == []
-    expect recorders(photos, ann) == if is_repeated { ["Ann", "Ann"] } else { ["Ann"] }
+    expect photos.recorders_of_no(ann) == if is_repeated { ["Ann", "Ann"] } else { ["Ann"] }
   })
 }
 
@@ -216,7 +204,7 @@ test "a no that's saved within Stet's own tries gets no notice, and leaves nothi
     expect notices(tab) == []
     tab.set_network(:ok)
     wait(1m)
-    expect notices(tab) == [] and recorders(photos, ann) == ["Ann"]
+    expect notices(tab) == [] and photos.recorders_of_no(ann) == ["Ann"]
     tab.reload()
     expect tab.browser_messages() == []
   })
@@ -234,7 +222,7 @@ test "pressing the same no again is another try at it, even on a device with no 
     }
 
     tab.click("Record a no")
-    expect notices(tab) == [] and recorders(photos, ann) == ["Ann"]
+    expect notices(tab) == [] and photos.recorders_of_no(ann) == ["Ann"]
     expect not tab.screen().contains("Please try again.")
     expect not tab.screen().contains("couldn't be saved")
   })
@@ -368,7 +356,7 @@ test "if the session ends, a no waits for whoever recorded it, and is never sent
     wait(1m)
     expect notices(tab) == if name == "ann" { [kavins_photos] } else { [] }
     if name == "ann" { tab.click("Send it again") }
-    expect recorders(photos, office) == if name == "ann" { ["Ann"] } else { [] }
+    expect photos.recorders_of_no(office) == if name == "ann" { ["Ann"] } else { [] }
   })
 }
 
@@ -383,6 +371,6 @@ test "a sign-out in another tab leaves no notice for the next person" {
     sign_in_by_form(other, "bo", "a-password")
     expect notices(tab) == []
     tab.reload()
-    expect tab.is_visible("Bo") and notices(tab) == [] and recorders(photos, office) == []
+    expect tab.is_visible("Bo") and notices(tab) == [] and photos.recorders_of_no(office) == []
   })
 }

@@ -2,8 +2,7 @@
 import test_tabs { BrowserTab, css }
 import server/scenarios { becomes_true, wait }
 import ./account { sign_in_by_form }
-import ./answer_lists { witnesses }
-import ./creche { Estate, Item, add_medicine, add_nila, move, open_estate, rani, right }
+import ./creche { Estate, Item, add_medicine, add_nila, move, open_estate, rani, right, witnesses }
 import ./in_view { laptop, phone }
 import ./main { play }
 import ./people
@@ -58,7 +57,7 @@ fn expect_pause(estate: Estate, tab: BrowserTab) {
   expect tab.count(css("dialog[open]")) == 0
 
   tab.click(css(heard_yes))
-  expect witnesses(estate.ann, estate.photos) == ["Photos yes Bo"]
+  expect witnesses(estate.photos.form(estate.ann)) == ["Photos yes Bo"]
 }
 
 type Opening = link | address | reload | back | new_language
@@ -248,9 +247,9 @@ test "a press that began in the two seconds doesn't count when it's let go" {
     }
 
     wait(10s)
-    expect witnesses(estate.ann, estate.photos) == []
+    expect witnesses(estate.photos.form(estate.ann)) == []
     tab.press_in(button, "enter")
-    expect witnesses(estate.ann, estate.photos) == ["Photos yes Bo"]
+    expect witnesses(estate.photos.form(estate.ann)) == ["Photos yes Bo"]
   })
 }
 
@@ -269,7 +268,7 @@ test "the buttons keep their places and the keyboard's focus while they're off" 
     }
 
     tab.press("enter")
-    expect witnesses(estate.ann, estate.photos) == ["Photos yes Bo"]
+    expect witnesses(estate.photos.form(estate.ann)) == ["Photos yes Bo"]
   })
 }
 
@@ -346,9 +345,9 @@ test "however its list comes to be shown, \"Confirm all\" takes no press for two
     wait(300ms)
     expect tab.is_enabled("Confirm all")
     wait(10s)
-    expect tab.texts(css("dialog")) == shown and witnesses(estate.ann, estate.photos) == []
+    expect tab.texts(css("dialog")) == shown and witnesses(estate.photos.form(estate.ann)) == []
     tab.click("Confirm all")
-    expect witnesses(estate.ann, estate.photos).size == 3
+    expect witnesses(estate.photos.form(estate.ann)).size == 3
   })
 }
 
@@ -359,6 +358,6 @@ test "\"Confirm all\" doesn't wait for a change to the screen behind it" {
     wait(3s)
     make(:yes_arrives, estate, tab, add_nila(estate))
     tab.click("Confirm all")
-    expect witnesses(estate.ann, estate.photos) == ["Photos yes Bo", "Walks no Bo"]
+    expect witnesses(estate.photos.form(estate.ann)) == ["Photos yes Bo", "Walks no Bo"]
   })
 }

@@ -7,7 +7,6 @@ import ./creche {
   take_a_look, wrong,
 }
 import ./main { play }
-import ./records
 
 with scenarios, test_tabs
 
@@ -156,8 +155,7 @@ test "when two parents have answered a section, only the later answer is offered
     if each(false, true) { photos.agree(ann) } else { photos.say_no(ann) }
     expect bo.open_tab("/witness").texts(css("article strong")) == ["Parent: Rani (Line 7)"]
     expect bo.send(Server.consent.witness(selvis_no, :no)) fails _
-    expect ann.send(Server.records.of_child(photos.child_id)).entries[0].standing.stage
-      == :waiting(:no)
+    expect photos.form(ann).entries[0].standing.stage == :waiting(:no)
   })
 }
 
