@@ -1,8 +1,9 @@
 // Scenes get their staff from `supervisor` and `joined`, and from people.tests.
-import test_tabs { BrowserTab, open_tab }
+import test_tabs { open_tab }
 import server/scenarios { Checkpoint, TestClient, anonymous, as_user, becomes_true, last_as_reply }
 import ./main { play }
 import ./people { invited }
+import ./screens { sign_in_by_form }
 
 // Returns a caregiver who has accepted their invitation.
 pub fn joined(name: Str) -> TestClient { invited(name).0 }
@@ -26,12 +27,6 @@ pub fn signed_in(name: Str) -> TestClient {
 pub fn signed_in_as_witness(name: Str) -> TestClient {
   signing_in = Server.account.sign_in_as_witness("{name}@example.com", "a-password")
   as_user("{name} as a witness").with_login(anonymous().post_call(signing_in))
-}
-
-pub fn sign_in_by_form(tab: BrowserTab, name: Str, password: Str) {
-  tab.type("Email", "{name}@example.com")
-  tab.type("Password", password)
-  tab.click("Sign in")
 }
 
 test "signing in takes the right password, which its owner can change" with scenarios, test_tabs {

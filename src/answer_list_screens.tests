@@ -1,16 +1,17 @@
 // A witness presses "I heard all of these".
 import test_tabs { BrowserTab, css }
 import server/scenarios { TestClient, becomes_true, wait }
-import ./account { sign_in_by_form }
 import ./creche {
-  Estate, Item, add_medicine, move, new_section, open_estate, rani, restart, right, take_a_look,
-  witnesses,
+  Estate, Item, add_medicine, move, new_section, open_estate, rani, restart, right, witnesses,
 }
 import ./main { play }
+import ./screens { permission_lists, sign_in_by_form, take_a_look }
 
 with scenarios, test_tabs
 
 const heard_all = "I heard all of these"
+const kavin = "Kavin, Selvi (Line 4)"
+const mala = "Mala, Selvi (Line 4)"
 const look_again = "Nothing was confirmed, because the list has changed. Please look at it again."
 
 fn open_list(staff: TestClient) -> BrowserTab {
@@ -26,14 +27,6 @@ fn listed(tab: BrowserTab) -> Text {
 
 // Each card's child, its button if it has one, and its sections.
 fn cards(tab: BrowserTab) -> List<Text> { tab.texts(css(".card h2, .card .all, .card h3")) }
-
-// Gives the children who have permission, and then those whose parent said no.
-fn permissions(staff: TestClient, item: Item) -> List<Text> {
-  tab = staff.open_tab("/permissions?section={item.section_id}")
-  shown = ["allowed", "refused"].map(it => tab.texts(css(".{it} li a")).join(", "))
-  tab.close()
-  shown
-}
 
 test "Bo cancels Kavin's list, then confirms it, and it all stays so after a restart" {
   play(() => {
@@ -60,8 +53,11 @@ test "Bo cancels Kavin's list, then confirms it, and it all stays so after a res
     }
 
     expect cards(tab) == ["Mala", "Photos"]
-    expect permissions(ann, photos) == ["Kavin", ""] and permissions(ann, medicine) == ["Kavin", ""]
-    expect permissions(ann, walks) == ["", "Kavin"]
+    for agreed in [copy photos, medicine] {
+      expect permission_lists(ann, agreed) == [kavin, "", mala]
+    }
+
+    expect permission_lists(ann, walks) == ["", kavin, mala]
     tab.visit("/children/{photos.child_id}")
     expect tab.texts(css(".what")).filter(it => it.starts_with("Bo"))
       == ["Bo witnessed the yes.", "Bo witnessed the no.", "Bo witnessed the yes."]
@@ -80,7 +76,7 @@ test "an answer that arrives after the list was opened goes on waiting" {
     expect listed(tab) == "Kavin, Parent: Selvi (Line 4), Photos, Yes, Walks, Yes"
     tab.click("Confirm all")
     expect cards(tab) == ["Kavin", "Medicine"]
-    expect [photos, walks, medicine].map(it => permissions(ann, it)[0]) == ["Kavin", "Kavin", ""]
+    expect [photos, walks, medicine].map(it => permission_lists(ann, it)[0]) == [kavin, kavin, ""]
   })
 }
 

@@ -162,9 +162,6 @@ pub fn Item.give_permission(self, reader: TestClient, witness: TestClient) {
   @witness(witness, :yes)
 }
 
-// A witness reads the screen before pressing anything, by when its buttons are on.
-pub fn take_a_look() { scenarios.wait(3s) }
-
 // ## What's on record
 
 // The child's whole form.

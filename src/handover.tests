@@ -1,10 +1,9 @@
 // A witness signs in on the reader's device, which is then handed back.
 import test_tabs { BrowserTab, css, in_row, open_tab }
 import server/scenarios { becomes_true }
-import ./account { sign_in_by_form }
-import ./creche { Creche, Item, new_section, new_sibling, open_creche, take_a_look }
+import ./creche { Creche, Item, new_section, new_sibling, open_creche }
 import ./main { play }
-import ./people
+import ./screens { end_session, reading_address, sign_in_by_form, take_a_look }
 
 with scenarios, test_tabs
 
@@ -23,7 +22,7 @@ test "a witness confirms two answers and finishes, and the next reading is the r
   play(() => {
     Creche { office, ann, photos, .. } = open_creche()
     walks = Item { ..photos, section_id: new_section(office, "Walks") }
-    mala = new_sibling(ann, "Mala", "Selvi")
+    mala = Item { ..photos, child_id: new_sibling(ann, "Mala", "Selvi") }
     for item in [copy photos, walks] { item.agree(ann) }
     tab = ann.open_tab("/")
     hand_over(tab)
@@ -38,11 +37,11 @@ test "a witness confirms two answers and finishes, and the next reading is the r
     expect asks_for_sign_in(tab)
 
     sign_in_by_form(tab, "ann", "a-password")
-    tab.visit("/children/{mala}/{photos.section_id}")
+    tab.visit(reading_address(mala))
     tab.click("The parent")
     tab.click("Record the reply")
     tab.click("Record a yes")
-    tab.visit("/children/{mala}")
+    tab.visit("/children/{mala.child_id}")
     expect tab.texts(css(".what"))
       == ["Ann read it aloud. The reply was correct.", "Ann recorded a yes."]
     tab.visit("/children/{photos.child_id}")
@@ -109,9 +108,7 @@ test "if the witness's session ends under their screen, they sign in again only 
     tab = ann.open_tab("/")
     hand_over(tab)
     sign_in_by_form(tab, "bo", "a-password")
-    id = office.send(Server.people.list())[2].id
-    for is_disabled in [true, false] { office.send(Server.people.set_disabled(id, is_disabled)) }
-    expect becomes_true(60s, () => tab.is_visible("Your session has ended."))
+    end_session(office, "Bo", tab)
     sign_in_by_form(tab, "bo", "a-password")
     expect tab.is_visible(bo_is_witnessing)
     tab.visit("/")
@@ -197,7 +194,7 @@ test "wherever the witness signs in, no other screen can be used, however it's r
       "/sections/new",
       "/sections/{photos.section_id}/tamil",
       "/children/{photos.child_id}",
-      "/children/{photos.child_id}/{photos.section_id}",
+      reading_address(photos),
     ]
 
     for path in paths {

@@ -6,14 +6,11 @@ import ./creche {
   right, wrong,
 }
 import ./main { play }
+import ./screens { sit_down }
 import ./sections
 import ./understanding
 
 with scenarios, test_tabs
-
-fn sit_down(staff: TestClient, item: Item) -> BrowserTab {
-  staff.open_tab("/children/{item.child_id}/{item.section_id}")
-}
 
 fn reply(tab: BrowserTab, label: Str) {
   tab.click(css("label", text: label))

@@ -8,6 +8,7 @@ import ./creche {
 import ./families { ParentDetails }
 import ./in_view { Device, laptop, phone, tap_same_spot }
 import ./main { play }
+import ./screens { reading_address, sit_down }
 import ./sections
 import ./suggested
 
@@ -18,12 +19,10 @@ fn open_first_suggested(office: TestClient, ann: TestClient) -> (Item, BrowserTa
   office.send(Server.sections.add_suggested())
   section_id = office.send(Server.sections.list())[0].id
   item = Item { child_id: new_child(ann, "Kavin", "Selvi"), section_id }
-  tab = ann.open_tab(address_of(item))
+  tab = sit_down(ann, item)
   tab.click("Show the sounds in English letters")
   (item, tab)
 }
-
-fn address_of(item: Item) -> Text { "/children/{item.child_id}/{item.section_id}" }
 
 // Nothing runs off the side or out of its button, and the words have the room that a phone gives.
 fn expect_fit(tab: BrowserTab, width: Int) {
@@ -41,7 +40,7 @@ test "on a phone, a tablet or a laptop, the words have room and both answers are
   set_time_limit(3m)
   play(() => {
     (item, tab) = open_first_suggested(supervisor(), joined("Ann"))
-    tab.visit("{address_of(item)}?lang={each("en", "ta", "si")}")
+    tab.visit("{reading_address(item)}?lang={each("en", "ta", "si")}")
     for width in [800, 320, 390, 768, 769, 844, 1024, 1280] {
       expect_fit(tab, width)
       expect tab.count(css(".answers button")) == 2 and tab.texts(css("main nav a")).size == 4
@@ -59,9 +58,9 @@ test "at every stage and width, the reading screen fits, even with the longest n
     long = "W".repeat(90)
     item = Item { child_id: new_child(ann, long, long), section_id: new_section(office, long) }
     _ = new_section(office, "Walks")
-    tab = office.open_tab(address_of(item))
+    tab = sit_down(office, item)
     tab.click("Show the sounds in English letters")
-    tab.visit("{address_of(item)}?lang={each("en", "ta", "si")}")
+    tab.visit("{reading_address(item)}?lang={each("en", "ta", "si")}")
     for stage in 0..7 {
       match stage {
         0 => tab.click(css(".pair label:last-child"))
@@ -174,7 +173,7 @@ test "whatever a reply changes on the screen, no button comes to where its butto
         item = Item { ..photos, section_id: new_section(office, name) }
         if before is :misunderstood | :rewritten_after_slip { item.reply(ann, wrong) }
         device.hold(tab)
-        tab.visit(address_of(item))
+        tab.visit(reading_address(item))
         if before is :rewritten | :rewritten_after_slip {
           rewrite_tamil(office, item.section_id, name)
           scenarios.wait(2s)

@@ -2,10 +2,11 @@ import test_tabs { css }
 import server/scenarios
 import ./creche {
   Creche, Estate, Item, move, new_child, new_section, new_sibling, open_creche, open_estate, rani,
-  restart, take_a_look, wrong,
+  restart, wrong,
 }
 import ./families { Family, ParentDetails }
 import ./main { play }
+import ./screens { reading_address, take_a_look }
 import ./sections
 import ./account
 
@@ -289,14 +290,14 @@ test "the lists say which of two namesakes has permission" {
 test "each screen that names a family says where they live" {
   play(() => {
     Creche { ann, bo, photos, .. } = open_creche()
-    id = new_namesake(ann)
-    Item { ..photos, child_id: id }.agree(ann)
+    item = Item { ..photos, child_id: new_namesake(ann) }
+    item.agree(ann)
     paths: List<Text> = [
       "/",
       "/witness",
       "/permissions",
-      "/children/{id}",
-      "/children/{id}/{photos.section_id}",
+      "/children/{item.child_id}",
+      reading_address(item),
     ]
     shown = bo.open_tab(each(paths)).texts(css("main"))[0]
     expect shown.contains("Line 9")

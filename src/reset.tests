@@ -1,8 +1,9 @@
 import test_tabs { css, open_tab }
 import server/scenarios { anonymous, checkpoint }
-import ./account { joined, mailed_code, sign_in_by_form, signed_in, supervisor }
+import ./account { joined, mailed_code, signed_in, supervisor }
 import ./main { play }
 import ./people
+import ./screens { sign_in_by_form }
 
 test "a mailed link replaces a forgotten password, and works once" with scenarios, test_tabs {
   play(() => {

@@ -2,10 +2,10 @@
 // label, as a finger does.
 import test_tabs { BrowserTab, css, in_row }
 import server/scenarios { TestClient, wait }
-import ./account { sign_in_by_form }
 import ./creche { Estate, Item, add_medicine, add_nila, open_estate, witnesses }
 import ./in_view { Device, laptop, phone, tap_same_spot }
 import ./main { play }
+import ./screens { sign_in_by_form, take_a_look, wait_until }
 
 with scenarios, test_tabs
 
@@ -14,23 +14,13 @@ const heard_yes = "I heard them say yes"
 fn look_at_list(staff: TestClient, device: Device) -> BrowserTab {
   tab = staff.open_tab("/witness")
   device.hold(tab)
-  wait(3s)
+  take_a_look()
   tab
 }
 
 // The child's "I heard them say yes", if they have just one.
 fn yes_button(item: Item) -> Text {
   css(".card:has(a[href$='{item.child_id}']) article .primary")
-}
-
-// This looks far more often than `becomes_true`, so that what follows is timed from the change.
-pub fn wait_until(is_so: fn() -> Bool) {
-  for _ in 0..500 {
-    if is_so() { return }
-    wait(20ms)
-  }
-
-  expect is_so()
 }
 
 // Waits until the screen lists these children and sections.
@@ -171,7 +161,7 @@ test "a second tap on a list's button doesn't reach an answer behind it" {
     (device, button) = each((phone, "Confirm all"), (tall_phone, "Cancel"))
     tab = look_at_list(bo, device)
     tab.click("I heard all of these")
-    wait(3s)
+    take_a_look()
     tap_twice(tab, button)
     wait(10s)
     expect witnesses(photos.form(ann)).join(", ")
@@ -188,7 +178,7 @@ test "a second tap on \"Set it aside\" doesn't reach an answer behind it, even o
     for item in items { item.agree(ann) }
     tab = look_at_list(bo, tall_phone)
     tab.click(css(".card:first-child .ghost"))
-    wait(3s)
+    take_a_look()
     if each(false, true) { tab.set_network(:late_request(2s)) }
     tap_twice(tab, "Set it aside")
     wait(10s)
@@ -204,7 +194,7 @@ test "a second tap on \"Confirm all\" doesn't confirm the list that has replaced
     for item in [copy photos, copy walks] { item.agree(ann) }
     tab = look_at_list(bo, each(phone, laptop))
     tab.click("I heard all of these")
-    wait(3s)
+    take_a_look()
     walks.set_aside(ann)
     medicine.agree(ann)
     tab.click("Confirm all")
@@ -212,7 +202,7 @@ test "a second tap on \"Confirm all\" doesn't confirm the list that has replaced
     tab.click("Confirm all")  // which the refusal has moved a little
     expect witnesses(photos.form(ann)) == []
     expect tab.texts(css("dialog .section")) == ["Photos", "Medicine"]
-    wait(3s)
+    take_a_look()
     tab.click("Confirm all")
     expect witnesses(photos.form(ann)) == ["Photos yes Bo", "Medicine yes Bo"]
   })

@@ -4,6 +4,7 @@ import server/scenarios { TestClient, becomes_true, wait }
 import ./creche { Estate, Item, move, open_estate, rani, restart }
 import ./families { Family, ParentDetails }
 import ./main { play }
+import ./screens { permission_lists, reading_address, sit_down }
 import ./sections
 
 with scenarios, test_tabs
@@ -24,16 +25,6 @@ fn enter_rani(tab: BrowserTab) {
 
 fn losses(tab: BrowserTab) -> List<Text> { tab.texts(css(".losses strong, .losses li")) }
 
-// Gives the children, and then the parents who are named, in each of the three lists.
-fn lists(staff: TestClient, item: Item) -> List<Text> {
-  tab = staff.open_tab("/permissions?section={item.section_id}")
-  shown = ["allowed", "refused", "unsettled"].map(
-    it => tab.texts(css(".{it} li a, .{it} small")).join(", ")
-  )
-  tab.close()
-  shown
-}
-
 test "Rani takes over Kavin's form, and it all stays so after a restart" {
   play(() => {
     Estate { office, ann, bo, photos, walks, malas_photos, .. } = open_estate()
@@ -47,16 +38,16 @@ test "Rani takes over Kavin's form, and it all stays so after a restart" {
 
     is_restarted = each(false, true)
     if is_restarted { restart() }
-    expect lists(ann, photos) == ["Mala, Selvi (Line 4)", "", "Kavin, Rani (Line 7)"]
-    expect lists(ann, walks)[1]
+    expect permission_lists(ann, photos) == ["Mala, Selvi (Line 4)", "", "Kavin, Rani (Line 7)"]
+    expect permission_lists(ann, walks)[1]
       == "Kavin, Selvi (Line 4) said no., Rani (Line 7) now answers for this child."
-    anns = ann.open_tab("/children/{photos.child_id}/{photos.section_id}")
+    anns = sit_down(ann, photos)
     expect anns.is_visible("This is about Sinhala Photos.")
 
     for item in [copy photos, copy walks] { item.give_permission(ann, bo) }
     if is_restarted { restart() }
     for item in [copy photos, walks] {
-      expect lists(ann, item)[0].starts_with("Kavin, Rani (Line 7)")
+      expect permission_lists(ann, item)[0].starts_with("Kavin, Rani (Line 7)")
     }
 
     anns.visit("/children/{photos.child_id}")
@@ -95,7 +86,7 @@ test "a sister who has left moves too, and loses her yes to a retired section" {
 
     office.send(Server.families.set_left(malas_walks.child_id, false))
     office.send(Server.sections.set_retired(walks.section_id, false))
-    expect lists(ann, walks) == ["", "", "Kavin, Rani (Line 7), Mala, Rani (Line 7)"]
+    expect permission_lists(ann, walks) == ["", "", "Kavin, Rani (Line 7), Mala, Rani (Line 7)"]
   })
 }
 
@@ -112,7 +103,7 @@ test "a listed parent is found by name, and a refusal leaves the dialog open" {
     expect tab.is_visible("This parent already has a child with that name.")
     tab.click("Move Mala too")
     tab.click("Save")
-    expect lists(ann, photos)[2]
+    expect permission_lists(ann, photos)[2]
       == "Kavin, Rani (Line 7), Mala, Selvi (Line 4), Mala, Rani (Line 7)"
   })
 }
@@ -171,7 +162,7 @@ test "the dialog, and an earlier parent's button, fit a phone in Tamil and Sinha
     move(office, [copy photos], :unlisted(rani))
     photos.give_permission(ann, bo)
     (language, label) = each(("ta", "பதிலளிப்பவரை மாற்றுக"), ("si", "පිළිතුරු දෙන අය වෙනස් කරන්න"))
-    tab = office.open_tab("/children/{photos.child_id}/{photos.section_id}?lang={language}")
+    tab = office.open_tab("{reading_address(photos)}?lang={language}")
     tab.resize(390, 800)
     expect tab.count(css(".wraps")) == 1 and not tab.overflows_horizontally(css("main"))
     tab.visit("/children/{photos.child_id}?lang={language}")

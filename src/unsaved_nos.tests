@@ -1,12 +1,11 @@
 // A no that the page gives up on is named on every screen, until it's saved or discarded.
 import test_server { every_time }
 import test_tabs { BrowserTab, css, in_row, open_tab }
-import server/scenarios { TestClient, becomes_true, wait }
-import ./account { sign_in_by_form }
+import server/scenarios { wait }
 import ./creche { Estate, Item, move, open_estate, rani }
 import ./in_view { Device }
 import ./main { play }
-import ./people
+import ./screens { end_session, say_no_offline, sign_in_by_form, sit_down }
 
 with scenarios, test_tabs
 
@@ -16,18 +15,6 @@ const malas_walks = "Selvi (Line 4) said no to “Walks” for Mala."
 fn notices(tab: BrowserTab) -> List<Text> { tab.texts(css(".unsaved-no .whose")) }
 
 fn press_in_notice(tab: BrowserTab, notice: Str, label: Str) { tab.click(in_row(notice, label)) }
-
-fn sit_down(staff: TestClient, item: Item) -> BrowserTab {
-  staff.open_tab("/children/{item.child_id}/{item.section_id}")
-}
-
-fn say_no_offline(tab: BrowserTab) {
-  tab.set_network(:offline)
-  tab.click("Record a no")
-  wait(1m)
-  tab.set_network(:ok)
-  wait(10s)
-}
 
 test "a no that's lost with the signal is named on each screen, and can be sent again" {
   play(() => {
@@ -342,9 +329,7 @@ test "if the session ends, a no waits for whoever recorded it, and is never sent
     Estate { office, ann, photos, .. } = open_estate()
     tab = sit_down(ann, photos)
     say_no_offline(tab)
-    id = office.send(Server.people.list()).filter(it => it.name == "Ann")[0].id
-    for is_disabled in [true, false] { office.send(Server.people.set_disabled(id, is_disabled)) }
-    expect becomes_true(60s, () => tab.is_visible("Your session has ended."))
+    end_session(office, "Ann", tab)
     expect notices(tab) == []
 
     (name, is_in_same_tab) = (each("ann", "bo"), each(true, false))

@@ -1,12 +1,12 @@
 // Whatever could bring an answer's button under the finger, no press counts for two seconds.
 import test_tabs { BrowserTab, css }
-import server/scenarios { becomes_true, wait }
-import ./account { sign_in_by_form }
+import server/scenarios { wait }
 import ./creche { Estate, Item, add_medicine, add_nila, move, open_estate, rani, right, witnesses }
 import ./in_view { laptop, phone }
 import ./main { play }
-import ./people
-import ./stray_taps { wait_until }
+import ./screens {
+  end_session, reading_address, say_no_offline, sign_in_by_form, take_a_look, wait_until,
+}
 import ./witnessing
 
 with scenarios, test_tabs
@@ -14,10 +14,10 @@ with scenarios, test_tabs
 const witness_link = "Witness 3"
 
 // Kavin's card is the first. It has a yes and then a no, and so each kind of button.
-const heard_yes = ".card:first-child article .primary"
-const not_yes = ".card:first-child article .ghost"
-const heard_no = ".card:first-child article:last-child button"
-const kavins_buttons: List<Text> = [heard_yes, not_yes, heard_no]
+const kavins_yes = ".card:first-child article .primary"
+const kavins_dispute = ".card:first-child article .ghost"
+const kavins_no = ".card:first-child article:last-child button"
+const kavins_buttons: List<Text> = [kavins_yes, kavins_dispute, kavins_no]
 
 // Mala's yes is waiting too, and Bo has been looking at the screen for a while.
 fn open_screen() -> (Estate, BrowserTab) {
@@ -26,7 +26,7 @@ fn open_screen() -> (Estate, BrowserTab) {
   estate.walks.say_no(estate.ann)
   estate.malas_photos.agree(estate.ann)
   tab = estate.bo.open_tab("/witness")
-  wait(3s)
+  take_a_look()
   (estate, tab)
 }
 
@@ -56,7 +56,7 @@ fn expect_pause(estate: Estate, tab: BrowserTab) {
   expect estate.office.send(Server.witnessing.waiting()) == before
   expect tab.count(css("dialog[open]")) == 0
 
-  tab.click(css(heard_yes))
+  tab.click(css(kavins_yes))
   expect witnesses(estate.photos.form(estate.ann)) == ["Photos yes Bo"]
 }
 
@@ -68,7 +68,7 @@ test "however the screen opens, its answers take no press for two seconds" {
     (estate, tab) = open_screen()
     opening = each(Opening.all)
     if opening is :link | :back { tab.click("Permissions") }
-    wait(3s)
+    take_a_look()
     match opening {
       :link => tab.click(witness_link)
       :address => tab.visit("/witness")
@@ -127,11 +127,7 @@ test "however the list changes, the two seconds start afresh" {
 
 // From the reading screen, this comes back to the Witness screen with a notice above it.
 fn lose_a_no(tab: BrowserTab) {
-  tab.set_network(:offline)
-  tab.click("Record a no")
-  wait(1m)
-  tab.set_network(:ok)
-  wait(10s)
+  say_no_offline(tab)
   tab.click(witness_link)
 }
 
@@ -143,10 +139,10 @@ test "the buttons wait when an unsaved no's notice goes, though the list is the 
     nila = add_nila(estate)
     nila.say_no(estate.ann)
     nila.witness(estate.office, :no)
-    tab.visit("/children/{nila.child_id}/{nila.section_id}")
+    tab.visit(reading_address(nila))
     tab.click("Read it again")
     lose_a_no(tab)
-    wait(3s)
+    take_a_look()
     before = estate.bo.send(Server.witnessing.waiting())
     tab.click("Send it again")
     expect tab.count(css(".unsaved-no")) == 0
@@ -162,8 +158,8 @@ test "whichever dialog closes over the list, and however, the buttons wait" {
     (opener, closer) = each(
       ("I heard all of these", "Cancel"),
       ("I heard all of these", "escape"),
-      (css(not_yes), "Cancel"),
-      (css(not_yes), "escape"),
+      (css(kavins_dispute), "Cancel"),
+      (css(kavins_dispute), "escape"),
     )
 
     tab.click(opener)
@@ -177,8 +173,8 @@ test "the buttons wait after \"Set it aside\", before a slow signal has changed 
   play(() => {
     (_, tab) = open_screen()
     shown = cards(tab)
-    tab.click(css(not_yes))
-    wait(3s)
+    tab.click(css(kavins_dispute))
+    take_a_look()
     tab.set_network(:offline)
     tab.click("Set it aside")
     wait(1800ms)
@@ -191,12 +187,12 @@ test "the buttons wait after the dialogs that aren't the Witness screen's own" {
   play(() => {
     (estate, tab) = open_screen()
     nila = add_nila(estate)
-    tab.visit("/children/{nila.child_id}/{nila.section_id}")
+    tab.visit(reading_address(nila))
     lose_a_no(tab)
     opener = each("Discard", "Let a witness sign in here", "Sign out", "print")
     if opener == "Sign out" { tab.click("Account menu") }
     if opener == "print" { tab.set_printing(true) } else { tab.click(opener) }
-    wait(3s)
+    take_a_look()
     if opener == "print" { tab.set_printing(false) } else { tab.click("Cancel") }
     expect_pause(estate, tab)
   })
@@ -204,10 +200,8 @@ test "the buttons wait after the dialogs that aren't the Witness screen's own" {
 
 // Bo's session ends under his screen, and he signs in again over it.
 fn sign_in_again(estate: Estate, tab: BrowserTab) {
-  id = estate.office.send(Server.people.list())[2].id
-  for is_off in [true, false] { estate.office.send(Server.people.set_disabled(id, is_off)) }
-  expect becomes_true(60s, () => tab.is_visible("Your session has ended."))
-  wait(3s)
+  end_session(estate.office, "Bo", tab)
+  take_a_look()
   sign_in_by_form(tab, "bo", "a-password")
 }
 
@@ -224,7 +218,7 @@ test "a press that began in the two seconds doesn't count when it's let go" {
   play(() => {
     (estate, tab) = open_screen()
     tab.reload()
-    (way, button) = (each("mouse", "finger", "space", "enter"), css(heard_yes))
+    (way, button) = (each("mouse", "finger", "space", "enter"), css(kavins_yes))
     tab.tap(button)
     tab.hover(button)
     tab.focus(button)
@@ -258,13 +252,13 @@ test "the buttons keep their places and the keyboard's focus while they're off" 
   play(() => {
     (estate, tab) = open_screen()
     each(phone, laptop).hold(tab)
-    tab.focus(css(heard_yes))
+    tab.focus(css(kavins_yes))
     places = kavins_buttons.map(it => tab.bounding_box(css(it)))
     expect places.all(it => it.height >= 44.0)
     make(:yes_arrives, estate, tab, add_nila(estate))
     for is_off in [true, false] {
       expect are_all(tab, is_off) and kavins_buttons.map(it => tab.bounding_box(css(it))) == places
-      wait(3s)
+      take_a_look()
     }
 
     tab.press("enter")
@@ -290,7 +284,7 @@ test "nothing else on the screen waits, and least of all a no" {
   play(() => {
     (estate, tab) = open_screen()
     nila = add_nila(estate)
-    tab.visit("/children/{nila.child_id}/{nila.section_id}")
+    tab.visit(reading_address(nila))
     lose_a_no(tab)
     expect are_all(tab, true)
     expect tab.count(css(":is(:disabled, [aria-disabled=true]):not(.buttons button)")) == 0
@@ -305,7 +299,7 @@ test "nothing else on the screen waits, and least of all a no" {
 type Showing = opened | opened_again | replaced | replaced_twice | uncovered
 
 fn be_refused(tab: BrowserTab) {
-  wait(3s)
+  take_a_look()
   tab.click("Confirm all")
   expect tab.has_text(css("dialog"), "Please look at it again.")
 }
@@ -318,7 +312,7 @@ test "however its list comes to be shown, \"Confirm all\" takes no press for two
     medicine.agree(estate.ann)
     tab.click("I heard all of these")
     if showing is :opened_again {
-      wait(3s)
+      take_a_look()
       for label in ["Cancel", "I heard all of these"] { tab.click(label) }
     }
 
@@ -355,7 +349,7 @@ test "\"Confirm all\" doesn't wait for a change to the screen behind it" {
   play(() => {
     (estate, tab) = open_screen()
     tab.click("I heard all of these")
-    wait(3s)
+    take_a_look()
     make(:yes_arrives, estate, tab, add_nila(estate))
     tab.click("Confirm all")
     expect witnesses(estate.photos.form(estate.ann)) == ["Photos yes Bo", "Walks no Bo"]

@@ -1,12 +1,12 @@
 import test_tabs { css }
 import server/scenarios { becomes_true }
-import ./account { sign_in_by_form }
 import ./consent
 import ./creche {
   Creche, Estate, Item, move, new_section, new_sibling, open_creche, open_estate, rani, right,
-  take_a_look, wrong,
+  wrong,
 }
 import ./main { play }
+import ./screens { reading_address, sign_in_by_form, sit_down, take_a_look }
 
 with scenarios, test_tabs
 
@@ -66,9 +66,8 @@ test "a witness who doesn't finish is asked to sign in before anything is read i
     take_a_look()
     first.click("I heard them say yes")
 
-    address: Text = "/children/{mala.child_id}/{mala.section_id}"
     tab = if each(false, true) { test_tabs.open_tab("/witness", browser: "Ann") } else { first }
-    tab.visit(address)
+    tab.visit(reading_address(mala))
     expect not tab.is_visible("Record a no") and not tab.is_visible("The parent")
     sign_in_by_form(tab, "bo", "a-password")
     tab.click("Record a no")
@@ -111,7 +110,7 @@ test "a no that follows another is on record too, and its recorder can't witness
   play(() => {
     Creche { office, ann, bo, photos } = open_creche()
     photos.say_no(ann)
-    tab = bo.open_tab("/children/{photos.child_id}/{photos.section_id}")
+    tab = sit_down(bo, photos)
     tab.click("Read it again")
     tab.click("Record a no")
     expect tab.is_visible("The no is recorded, and counts from now.")
