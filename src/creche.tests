@@ -58,6 +58,31 @@ pub fn add_nila(estate: Estate) -> Item {
   Item { ..estate.photos, child_id: new_child(estate.ann, "Nila", "Kumari") }
 }
 
+// For Photos, Kavin and Zara have a witnessed yes, but Zara has left. Abi's yes and Dilan's no wait
+// for a witness, and three others have no answer. A retired section comes before it.
+pub fn busy_creche() -> Creche {
+  opened = open_creche()
+  Creche { office, ann, bo, photos } = opened
+  old_section = new_section(office, "Old")
+  office.send(Server.sections.move(old_section, photos.section_id))
+  office.send(Server.sections.set_retired(old_section, true))
+
+  names = ["Zara", "Abi", "Dilan", "Mala", "Ravi"]
+  [zara, abi, dilan, mala, _] = names.map(name => Item {
+    ..photos,
+    child_id: new_child(ann, name, "{name}'s mother"),
+  }) else never
+
+  _ = new_child(ann, "Nimal", "Kumari", :sinhala)
+  for agreed in [copy photos, copy zara] { agreed.give_permission(ann, bo) }
+
+  office.send(Server.families.set_left(zara.child_id, true))
+  abi.agree(ann)
+  dilan.say_no(ann)
+  mala.reply(ann, wrong)
+  opened
+}
+
 // ## The form
 
 // Tests write the form in English, so that they're easy to follow.
@@ -98,6 +123,12 @@ pub fn new_child(staff: TestClient, name: Str, parent: Str, language: Language =
 pub fn new_sibling(staff: TestClient, name: Str, parent: Str) -> Text {
   listed = staff.send(Server.families.parents()).filter(it => it.details.name == parent)
   staff.send(Server.families.enrol_sibling(name, listed[0].id))
+}
+
+// Kavin of Line 4 has a namesake, whose mother is also called Selvi.
+pub fn new_namesake(staff: TestClient) -> Text {
+  parent = ParentDetails { name: "Selvi", home: "Line 9", language: :tamil }
+  staff.send(Server.families.enrol(Family { child_name: "Kavin", parent }))
 }
 
 // She isn't listed until a scene enrols her, or moves a child to her.
