@@ -2,11 +2,12 @@
 import test_tabs { BrowserTab, css }
 import server/scenarios { TestClient, becomes_true, wait }
 import ./creche {
-  Creche, Estate, Item, move, new_child, new_section, open_creche, open_estate, rani, rewrite_tamil,
-  right, wrong,
+  Creche, Estate, Item, add_medicine, move, new_child, new_section, open_creche, open_estate, rani,
+  rewrite_tamil, right, wrong,
 }
+import ./families { ParentDetails }
 import ./main { play }
-import ./screens { sit_down }
+import ./screens { reading_address, sit_down }
 import ./sections
 import ./understanding
 
@@ -46,6 +47,31 @@ test "a caregiver reads, explains again, records a yes, and goes on to the next 
     tab.click("See the whole form")
     expect tab.texts(css("article .badge")) == ["Yes, needs a witness", "No, needs a witness"]
     expect tab.texts(css("q")) == ["The manager", "My husband", "The parent"]
+  })
+}
+
+test "the next section is the next one that has no answer" {
+  play(() => {
+    estate = open_estate()
+    Estate { ann, photos, walks, .. } = copy estate
+    medicine = add_medicine(estate)
+    walks.say_no(ann)
+    tab = sit_down(ann, photos)
+    tab.click("Record a no")
+    tab.click("Next section")
+    expect tab.address() == reading_address(medicine) and tab.texts(css("h1")) == ["Medicine"]
+  })
+}
+
+test "the last section leads to the form, which leads to the first that has no answer" {
+  play(() => {
+    estate = open_estate()
+    tab = sit_down(estate.ann, add_medicine(estate))
+    tab.click("Record a no")
+    expect not tab.is_visible("Next section")
+    tab.click("See the whole form")
+    tab.click("Read aloud")
+    expect tab.address() == reading_address(estate.photos) and tab.texts(css("h1")) == ["Photos"]
   })
 }
 
@@ -244,6 +270,26 @@ test "a caregiver chooses whose no it is, at any stage" {
   })
 }
 
+fn earlier_parents_buttons(tab: BrowserTab) -> List<Text> {
+  tab.texts(css("main button")).filter(it => it.starts_with("Record a no from"))
+}
+
+test "each earlier parent has one button, and the present parent has none" {
+  play(() => {
+    Estate { office, ann, selvi, photos, .. } = open_estate()
+    move(office, [copy photos], :unlisted(rani))
+    ranis_id = photos.parent_id(ann)
+    move(office, [copy photos], :listed(selvi))
+    expect earlier_parents_buttons(sit_down(ann, photos)) == ["Record a no from Rani (Line 7)"]
+
+    kumari = ParentDetails { name: "Kumari", home: "Line 9", language: :tamil }
+    move(office, [copy photos], :listed(ranis_id))
+    move(office, [copy photos], :unlisted(kumari))
+    expect earlier_parents_buttons(sit_down(ann, photos))
+      == ["Record a no from Selvi (Line 4)", "Record a no from Rani (Line 7)"]
+  })
+}
+
 test "an open screen stops at a change of parent, and then starts afresh in the new language" {
   play(() => {
     Estate { office, ann, photos, .. } = open_estate()
@@ -301,5 +347,18 @@ test "if the parent changes while a no is being confirmed, the caregiver is told
     expect tab.is_visible("The no is recorded, and counts from now.")
     expect photos.parents_at_readings(ann) == ["Selvi"]
       and photos.progress(ann).stage == :waiting(:no)
+  })
+}
+
+test "the caregiver is told too if an earlier parent comes back while their no is being confirmed" {
+  play(() => {
+    Estate { office, ann, selvi, photos, .. } = open_estate()
+    move(office, [copy photos], :unlisted(rani))
+    tab = sit_down(ann, photos)
+    tab.click("Record a no from Selvi (Line 4)")
+    move(office, [copy photos], :listed(selvi))
+    wait(15s)
+    expect tab.screen().contains("This page changed before you could answer")
+    expect photos.sitting(ann).progress is none
   })
 }

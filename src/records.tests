@@ -228,6 +228,27 @@ test "a form lists a change of parent as it was, among both parents' corrections
   })
 }
 
+test "a parent who has no children left is still listed, and her correction is on their forms" {
+  play(() => {
+    Estate { office, photos, malas_photos, .. } = open_estate()
+    move(office, [copy photos, malas_photos], :unlisted(rani))
+    tab = office.open_tab("/")
+    tab.click("Enrol a child")
+    tab.click("Their parent is already listed")
+    tab.type("Child's name", "Nila")
+    tab.type(css("[role=combobox]"), "Selvi")
+    tab.click("Selvi (Line 4)")
+    tab.click("Enrol")
+    correct_by_form(tab, "Home", "Line 5")
+    expect tab.texts(css("h1")) == ["Nila"]
+    expect changes_on(tab) == ["Devi changed the home from “Line 4” to “Line 5”."]
+    expect changes_on(office.open_tab("/children/{photos.child_id}")) == [
+      "Devi changed who answers from Selvi (Line 4) to Rani (Line 7).",
+      "Devi changed the home of Selvi (Line 5) from “Line 4” to “Line 5”.",
+    ]
+  })
+}
+
 test "after a change, a form says whose each reading was and which yes it ended, in print too" {
   play(() => {
     Estate { office, ann, bo, selvi, photos, walks, malas_photos } = open_estate()

@@ -2,8 +2,8 @@ import calls { Edit }
 import test_tabs { css }
 import server/scenarios { TestClient }
 import ./creche {
-  Creche, Estate, Item, Stop, move, new_child, new_section, new_sibling, open_creche, open_estate,
-  rani, restart_with_clock_set_back, rewrite_tamil, right, script, wrong,
+  Creche, Estate, Item, Stop, add_medicine, move, new_child, new_section, new_sibling, open_creche,
+  open_estate, rani, restart_with_clock_set_back, rewrite_tamil, right, script, wrong,
 }
 import ./main { play }
 import ./sections
@@ -128,6 +128,27 @@ test "a wording moves up with its fifth first attempt, even if nobody misunderst
     }
 
     expect office.open_tab("/understanding").texts(css("#tamil h3")).join(" ") == expected.join(" ")
+  })
+}
+
+test "of two wordings at the same percentage, the one that more parents heard is first"
+    with test_tabs {
+  play(() => {
+    estate = open_estate()
+    Estate { office, ann, photos, walks, .. } = copy estate
+    children = List.filled_by(12, i => new_child(ann, "Abi", "Parent {i}"))
+    for (item, misunderstood, parents) in [
+      (photos, 2, 6),
+      (walks, 4, 12),
+      (add_medicine(estate), 1, 8),
+    ] {
+      for i, child_id in children[..parents] {
+        Item { ..item, child_id }.reply(ann, if i < misunderstood { wrong } else { right })
+      }
+    }
+
+    expect office.open_tab("/understanding").texts(css("#tamil :is(h3, .percent, .badge)"))
+      == ["Walks", "33%", "Worth rewriting", "Photos", "33%", "Worth rewriting", "Medicine", "13%"]
   })
 }
 

@@ -1,11 +1,13 @@
 // A no that the page gives up on is named on every screen, until it's saved or discarded.
+import calls { Edit }
 import test_server { every_time }
 import test_tabs { BrowserTab, css, in_row, open_tab }
-import server/scenarios { wait }
+import server/scenarios { TestClient, becomes_true, wait }
 import ./creche { Estate, Item, move, open_estate, rani }
+import ./families { Family }
 import ./in_view { Device }
 import ./main { play }
-import ./screens { end_session, say_no_offline, sign_in_by_form, sit_down }
+import ./screens { end_session, permission_lists, say_no_offline, sign_in_by_form, sit_down }
 
 with scenarios, test_tabs
 
@@ -91,6 +93,46 @@ test "a lost no is still the same parent's, when it's sent after another has tak
     tab.click("Send it again")
     expect photos.parents_at_readings(ann) == ["Selvi"]
     expect notices(tab) == [] and photos.recorders_of_no(ann) == ["Ann"]
+  })
+}
+
+fn rename_to_kevin(office: TestClient, item: Item) {
+  was = item.form(office).family
+  change = Edit.of(was, Family { ..was, child_name: "Kevin" })
+  _ = office.send(Server.families.correct(item.child_id, change))
+}
+
+test "a notice keeps the name that the child had at the press, and its no is still theirs" {
+  play(() => {
+    Estate { office, ann, bo, photos, .. } = open_estate()
+    photos.give_permission(ann, bo)
+    tab = sit_down(ann, photos)
+    tab.set_network(:offline)
+    tab.click("The parent now says no")
+    tab.click("Record a no")
+    wait(1m)
+    rename_to_kevin(office, photos)
+    tab.set_network(:ok)
+    tab.reload()
+    expect tab.is_visible("Reading to Selvi (Line 4), for Kevin")
+      and notices(tab) == [kavins_photos]
+    tab.click("Send it again")
+    expect notices(tab) == [] and permission_lists(ann, photos)[1] == "Kevin, Selvi (Line 4)"
+  })
+}
+
+test "where a no asks first, its notice has the names from before the question" {
+  play(() => {
+    Estate { office, ann, bo, photos, .. } = open_estate()
+    is_earlier = each(false, true)
+    if is_earlier { move(office, [copy photos], :unlisted(rani)) }
+    photos.give_permission(ann, bo)
+    tab = sit_down(ann, photos)
+    tab.click(if is_earlier { "Record a no from Selvi (Line 4)" } else { "The parent now says no" })
+    rename_to_kevin(office, photos)
+    expect becomes_true(15s, () => tab.has_text(css("main hgroup"), "Kevin"))
+    say_no_offline(tab)
+    expect notices(tab) == [kavins_photos]
   })
 }
 

@@ -3,7 +3,7 @@ import server/scenarios { becomes_true }
 import ./consent
 import ./creche {
   Creche, Estate, Item, move, new_section, new_sibling, open_creche, open_estate, rani, right,
-  wrong,
+  witnesses, wrong,
 }
 import ./main { play }
 import ./screens { reading_address, sign_in_by_form, sit_down, take_a_look }
@@ -174,5 +174,23 @@ test "a yes that waited at a change isn't offered, and can't be confirmed from a
     )
     expect bo.open_tab("/witness").is_visible("No answers are waiting.")
     expect photos.progress(bo).stage == :unread and walks.progress(bo).stage == :unread
+  })
+}
+
+test "a yes is witnessed after the child has left, and counts once they're back" {
+  play(() => {
+    Estate { office, ann, bo, photos, .. } = open_estate()
+    photos.agree(ann)
+    form = office.open_tab("/children/{photos.child_id}")
+    for label in ["Change", "Has left"] { form.click(label) }
+    tab = bo.open_tab("/witness")
+    take_a_look()
+    tab.click("I heard them say yes")
+    expect witnesses(photos.form(ann)) == ["Photos yes Bo"]
+    tab.click("Permissions")
+    expect tab.texts(css("main li a")) == ["Mala"]
+
+    for label in ["Change", "Has come back"] { form.click(label) }
+    expect becomes_true(15s, () => tab.texts(css(".allowed a")) == ["Kavin"])
   })
 }
