@@ -23,6 +23,16 @@ table Say                               | text: Literal? {
 
 Say is translated
 
+// What the screen shows beside its sections.
+type Card = parent_changed | outcome | steps
+
+table card_for(is_same_parent: Bool, stage: Stage, is_reading_again: Bool) -> Card {
+  false | _                                  | _     => :parent_changed
+  true  | :waiting(:yes) or :witnessed(:yes) | _     => :outcome
+  true  | :waiting(:no) or :witnessed(:no)   | false => :outcome
+  true  | _                                  | _     => :steps
+}
+
 view ReadingScreen(
   child_id: Text,
   section_id: Text,
@@ -31,26 +41,39 @@ view ReadingScreen(
   live sitting = await Server.prompts.sitting(child_id, section_id)
   live in_use = @child.entries.filter(it => not it.is_retired)
   live stage = @sitting.progress?.stage else Stage.unread
-  live entry = @child.entries.first_where(it => it.section_id == section_id)
-  live no = No {
-    parent_id: @child.parent_id,
-    child_id,
-    section_id,
-    parent: parent_label(@child.family.parent),
-    child: @child.family.child_name,
-    section: @sitting.heading,
-  }
+  live has_no = @stage is :waiting(:no) | :witnessed(:no)
+  live whose = @child.entries.first_where(it => it.section_id == section_id)?.readings.last()?.whose
+  live parent = ListedParent { id: @child.parent_id, details: @child.family.parent }
 
   var is_reading_again = false
 
   // The screen follows a change of parent, but the earlier one may still be in the room.
-  var sitting_with = @child.parent_id
+  var sitting_with = @parent.id
+
+  live card = card_for(@sitting_with == @parent.id, @stage, @is_reading_again)
+
+  // A no is made when it's pressed, and keeps the names that the screen has then.
+  fn no_from(giver: ListedParent) -> No {
+    No {
+      parent_id: giver.id,
+      child_id,
+      section_id,
+      parent: parent_label(giver.details),
+      child: @child.family.child_name,
+      section: @sitting.heading,
+    }
+  }
+
+  fn record(no: No) {
+    await unsaved_nos.record(no)
+    @is_reading_again = false
+  }
 
   <title>{section_name(@sitting.heading)}</title>
   <hgroup>
     <BackLink href="/children/{child_id}" label={@child.family.child_name}/>
     <h1>{section_name(@sitting.heading)}</h1>
-    <p>{say(:reading_to(parent_label(@child.family.parent), @child.family.child_name))}</p>
+    <p>{say(:reading_to(parent_label(@parent.details), @child.family.child_name))}</p>
   </hgroup>
   if @child.has_left {
     <p class="alert warning">{translate("This child has left the crèche.")}</p>
@@ -60,27 +83,28 @@ view ReadingScreen(
   <div class="sitting">
     <SectionLinks child_id={child_id} entries={@in_use} current={section_id}/>
     <div class="stack" tabindex="-1">
-      has_yes = @stage is :waiting(:yes) | :witnessed(:yes)
-      has_no = @stage is :waiting(:no) | :witnessed(:no)
-      whose = @entry?.readings.last()?.whose
-      if @sitting_with != @child.parent_id {
-        <ParentChanged parent={@child.family.parent} on.proceed={@sitting_with = @child.parent_id}/>
-        if has_no { <Outcome stage={@stage} whose={whose}></Outcome> }
-      } else if has_yes or (has_no and not @is_reading_again) {
-        <Outcome stage={@stage} whose={whose}>
+      match @card {
+        :parent_changed => {
+          <ParentChanged parent={@parent.details} on.proceed={@sitting_with = @parent.id}/>
+          if @has_no { <Outcome stage={@stage} whose={@whose}></Outcome> }
+        }
+        :outcome => <Outcome stage={@stage} whose={@whose}>
           <NextLink child_id={child_id} entries={@in_use} current={section_id}/>
-          if has_yes {
-            <WithdrawButton no={@no}/>
-          } else {
+          if @has_no {
             <button on.click={@is_reading_again = true}>{translate("Read it again")}</button>
+          } else {
+            <button on.click={await take_back_yes(no_from(@parent))}>
+              {translate("The parent now says no")}
+            </button>
           }
         </Outcome>
-      } else {
-        <ReadingSteps
-          no={@no}
+        :steps => <ReadingSteps
+          child_id={child_id}
+          parent={@parent}
           sitting={@sitting}
-          usual={@child.family.parent.language}
-          on.answer={@is_reading_again = false}
+          key={@parent.id}
+          on.yes_saved={@is_reading_again = false}
+          on.no={await record(no_from(@parent))}
         />
       }
       if @sitting.progress is some(progress)
@@ -89,9 +113,11 @@ view ReadingScreen(
       }
       if not @child.earlier_parents.is_empty() {
         <EarlierParents
-          no={@no}
           parents={@child.earlier_parents}
-          on.answer={@is_reading_again = false}
+          on.no={
+            no = no_from(value)
+            if await confirm_earlier_parents(no) { await record(no) }
+          }
         />
       }
     </div>
@@ -158,45 +184,29 @@ view NextLink(child_id: Str, entries: [Entry], current: Str) {
   }
 }
 
-view WithdrawButton(no: No) {
-  <button
-    on.click={
-      detail = translate("This takes back their yes at once.")
-      if await dialog.confirm(
-        translate("The parent now says no"),
-        detail,
-        translate("Record a no"),
-      ) {
-        await unsaved_nos.record(no)
-      }
-    }
-  >
-    {translate("The parent now says no")}
-  </button>
+fn take_back_yes(no: No) {
+  detail = translate("This takes back their yes at once.")
+  if await dialog.confirm(translate("The parent now says no"), detail, translate("Record a no")) {
+    await unsaved_nos.record(no)
+  }
 }
 
-view EarlierParents(no: No, parents: [ListedParent], on.answer) {
+view EarlierParents(parents: [ListedParent], on.no: ListedParent) {
   <section class="card stack">
     <p>{translate("Anyone who once answered for this child can still say no.")}</p>
     <div class="row">
       for parent in parents {
-        theirs = No { ..no, parent_id: parent.id, parent: parent_label(parent.details) }
-        label = say(:no_from(theirs.parent))
-        <button
-          class="wraps"
-          on.click={
-            detail = translate("This ends any yes or unfinished reading for this section at once.")
-            if await dialog.confirm(label, detail, translate("Record a no")) {
-              await unsaved_nos.record(theirs)
-              await on.answer()
-            }
-          }
-        >
-          {label}
+        <button class="wraps" on.click={await on.no(parent)}>
+          {say(:no_from(parent_label(parent.details)))}
         </button>
       }
     </div>
   </section>
+}
+
+fn confirm_earlier_parents(no: No) -> Bool {
+  detail = translate("This ends any yes or unfinished reading for this section at once.")
+  await dialog.confirm(say(:no_from(no.parent)), detail, translate("Record a no"))
 }
 
 view StartAgainButton(progress: Progress) {

@@ -4,15 +4,15 @@ import messages { translate }
 import page
 import ../../share/language { Language }
 import ../../src/consent
+import ../../src/families { ListedParent }
 import ../../src/prompts { Sitting }
 import ./reply_form { ReplyForm }
 import ./spoken { LatinSwitch, Spoken, do_you_agree }
-import ./unsaved_nos { No }
 import ./words { language_name }
 
-// `usual` is the parent's own language, which the caregiver may switch from.
-pub view ReadingSteps(no: No, sitting: Sitting, usual: Language, on.answer) {
-  var language = usual
+// This records a reply or a yes itself, and leaves every no to the screen.
+pub view ReadingSteps(child_id: Str, parent: ListedParent, sitting: Sitting, on.yes_saved, on.no) {
+  var language = parent.details.language
   live prompt = if @language is :tamil { sitting.tamil } else { sitting.sinhala }
   live is_rewritten = sitting.progress?.is_rewritten == true
   live is_understood = sitting.progress?.stage == :understood and not @is_rewritten
@@ -60,8 +60,8 @@ pub view ReadingSteps(no: No, sitting: Sitting, usual: Language, on.answer) {
     } else {
       last_reply = sitting.progress.map(it => "{it.reading_id} {it.attempt_count}") else ""
       <ReplyForm
-        child_id={no.child_id}
-        parent_id={no.parent_id}
+        child_id={child_id}
+        parent_id={parent.id}
         prompt={@prompt}
         key="{@prompt.wording_id} {last_reply}"
         on.send={@height_at_reply = page.rect("#question")?.height else panic("the form is in it")}
@@ -75,18 +75,13 @@ pub view ReadingSteps(no: No, sitting: Sitting, usual: Language, on.answer) {
         disabled={not @is_understood}
         on.click={
           await Server.consent.record_yes(sitting.progress?.reading_id else return)
-          await on.answer()
+          await on.yes_saved()
         }
       >
         <Icon name={if @is_understood { icons.check } else { icons.lock }}/>
         {translate("Record a yes")}
       </button>
-      <button
-        on.click={
-          await unsaved_nos.record(no)
-          await on.answer()
-        }
-      >
+      <button on.click={await on.no()}>
         <Icon name={icons.x}/>{translate("Record a no")}
       </button>
     </div>
