@@ -14,7 +14,7 @@ import ./plain_creche { Call, PlainCreche, Preview, View }
 import ./reading { Stage }
 import ./register
 import ./sections { Heading }
-import ./takeovers { Household, Permission, Sibling }
+import ./takeovers { Household, PermittedSection, Sibling }
 import ./understanding
 import ./witnessing { AnswerList, ListedAnswer }
 
@@ -99,11 +99,13 @@ fn Comparison.household(self, parent: Int, moving: [Preview]) -> Household {
     id: @items[seen.child].child_id,
     name: child_names[seen.child],
     has_left: seen.has_left,
-    permissions: [seen.permission].filter_map(it => it).map(((version, is_retired)) => Permission {
-      section_id: @items[0].section_id,
-      heading: heading(version),
-      is_retired,
-    }),
+    permissions: [seen.permission]
+      .filter_map(it => it)
+      .map(((version, is_retired)) => PermittedSection {
+        section_id: @items[0].section_id,
+        heading: heading(version),
+        is_retired,
+      }),
   })
 
   Household { parent: @parents[parent], children }

@@ -10,16 +10,22 @@ import ./roles { Supervisor }
 import ../share/same_words
 import ./state { Child, Correction, Names, Parent, State }
 
+// This is what the page sees and sends. It's apart from the saved `Parent`, so that a field that's
+// added there isn't shown to every caller, or set by one.
 pub data ParentDetails { name: Name, home: Name, language: Language }
 
-pub fn details_of(parent: Parent) -> ParentDetails {
+fn details_of(parent: Parent) -> ParentDetails {
   ParentDetails { name: parent.name, home: parent.home, language: parent.language }
+}
+
+pub fn parent_details(db: State, user: User, id: Str) -> ParentDetails {
+  details_of(access.parent(db, user, id))
 }
 
 pub data ListedParent { key id: Text, details: ParentDetails }
 
 pub fn listed(db: State, user: User, id: Str) -> ListedParent {
-  ListedParent { id, details: details_of(access.parent(db, user, id)) }
+  ListedParent { id, details: parent_details(db, user, id) }
 }
 
 export query parents(user: User, db: State) -> List<ListedParent> {
@@ -66,7 +72,7 @@ export mutation correct(
 ) -> Family {
   user = User.of_staff(supervisor)
   child = access.child(db, user, id)
-  parent = details_of(access.parent(db, user, child.parent_id))
+  parent = parent_details(db, user, child.parent_id)
   family = change.over(Family { child_name: child.name, parent })
   db.parents.put(child.parent_id, parent_row(db, user, child.parent_id, family.parent))
   db.children.put(id, child_row(db, user, id, Child { ..child, name: family.child_name }))

@@ -67,7 +67,7 @@ export query of_child(user: User, db: State, id: Text) -> ChildForm {
   }
 
   child = access.child(db, user, id)
-  parent = families.details_of(access.parent(db, user, child.parent_id))
+  parent = families.parent_details(db, user, child.parent_id)
   var entries = List<Entry>()
   for (section_id, section) in db.sections_in_order() {
     history = access.readings(db, user, id, section_id)
@@ -159,12 +159,13 @@ fn saves_of(
 
 // A form has no need to say which parent it means until the child has had two.
 fn whose(db: State, user: User, child: Child, parent_id: Str) -> ParentDetails? {
-  if child.takeovers.is_empty() { return none }
-  families.listed(db, user, parent_id).details
+  if child.has_changed_parent() { families.parent_details(db, user, parent_id) } else { none }
 }
 
+// A reading needn't say whose it is until the child has had two parents, so it isn't looked up.
 pub fn whose_reading(db: State, user: User, child: Child, reading_id: Str) -> ParentDetails? {
-  if child.takeovers.is_empty() { none } else { whose(db, user, child, db.giver_of(reading_id)) }
+  if not child.has_changed_parent() { return none }
+  families.parent_details(db, user, db.giver_of(reading_id))
 }
 
 fn change_of_parent(db: State, takeover: Takeover) -> Change {

@@ -55,7 +55,7 @@ export query everyone(user: User, db: State) -> Register {
   children = access.children(db, user).map(((id, child)) => ListedChild {
     id,
     name: child.name,
-    parent: families.details_of(access.parent(db, user, child.parent_id)),
+    parent: families.parent_details(db, user, child.parent_id),
     has_left: child.has_left,
     standings: standings_for(db, user, id, in_use),
     earlier_nos: earlier_nos(db, user, id, child, in_use),
@@ -71,15 +71,13 @@ fn earlier_nos(
   child: Child,
   in_use: [SectionInUse],
 ) -> List<EarlierNo> {
-  if child.takeovers.is_empty() { return [] }
+  // With no earlier parent there's nothing to find, so this spares a second look at each section.
+  if not child.has_changed_parent() { return [] }
   in_use.filter_map(section => {
     (reading_id, _) = try standing_no(access.readings(db, user, child_id, section.id))
     giver_id = db.giver_of(reading_id)
     if giver_id == child.parent_id { return none }
-    EarlierNo {
-      section_id: section.id,
-      parent: families.details_of(access.parent(db, user, giver_id)),
-    }
+    EarlierNo { section_id: section.id, parent: families.parent_details(db, user, giver_id) }
   })
 }
 

@@ -37,6 +37,10 @@ pub fn Child.has_had(self, parent_id: Str) -> Bool {
   parent_id == @parent_id or @takeovers.any(it => it.was.id == parent_id)
 }
 
+// While this is false, as it is for most children, every reading of theirs is the present parent's
+// (`readings_are_under_parents`). So a query can skip finding out whose each is.
+pub fn Child.has_changed_parent(self) -> Bool { not @takeovers.is_empty() }
+
 // Everyone else who has answered for them, once each.
 pub fn Child.earlier_parent_ids(self) -> List<Text> {
   claim every id: Text { result.has(id) == (@has_had(id) and id != @parent_id) }

@@ -10,10 +10,10 @@ import ./roles { Supervisor }
 import ./sections { Heading }
 import ./state { Adult, Child, State, Takeover }
 
-pub data Permission { key section_id: Text, heading: Heading, is_retired: Bool }
+pub data PermittedSection { key section_id: Text, heading: Heading, is_retired: Bool }
 
 // `permissions` are those that the child would lose by moving.
-pub data Sibling { key id: Text, name: Text, has_left: Bool, permissions: List<Permission> }
+pub data Sibling { key id: Text, name: Text, has_left: Bool, permissions: List<PermittedSection> }
 
 pub data Household { parent: ListedParent, children: List<Sibling> }
 
@@ -43,20 +43,20 @@ fn household_of(db: State, user: User, parent_id: Text) -> Household {
   Household { parent: families.listed(db, user, parent_id), children }
 }
 
-fn permissions_of(db: State, user: User, child_id: Text) -> List<Permission> {
+fn permissions_of(db: State, user: User, child_id: Text) -> List<PermittedSection> {
   claim if db.is_valid() { lists_permissions(result, db, child_id) }
 
-  var found = List<Permission>()
+  var found = List<PermittedSection>()
   for (section_id, section) in db.sections_in_order() {
     if register.standing_for(db, user, child_id, section_id).stage != :witnessed(:yes) { continue }
     heading = sections.heading_of(db, section)
-    found.push(Permission { section_id, heading, is_retired: section.is_retired })
+    found.push(PermittedSection { section_id, heading, is_retired: section.is_retired })
   }
 
   found
 }
 
-spec fn lists_permissions(listed: [Permission], db: State, child_id: Text) -> Bool {
+spec fn lists_permissions(listed: [PermittedSection], db: State, child_id: Text) -> Bool {
   (every it in listed { db.has_permission(child_id, it.section_id) }) and every section_id: Text {
     if db.sections.row(section_id) is not none and db.has_permission(child_id, section_id) {
       any it in listed { it.section_id == section_id }

@@ -34,7 +34,7 @@ export query waiting(user: User, db: State) -> List<WaitingChild> {
   for (id, child) in access.children(db, user) {
     answers = waiting_answers(db, user, id, child)
     if answers.is_empty() { continue }
-    parent = families.details_of(access.parent(db, user, child.parent_id))
+    parent = families.parent_details(db, user, child.parent_id)
     found.push(WaitingChild { id, name: child.name, parent, answers })
   }
 
@@ -166,7 +166,10 @@ fn waiting_answers(db: State, user: User, child_id: Str, child: Child) -> List<W
     :waiting(choice) = current.stage() else continue
     answer = current.answer() else continue
     may_witness = current.may_witness(user.id)
-    is_present_parents = child.takeovers.is_empty() or db.giver_of(reading_id) == child.parent_id
+
+    // If the child has had just one parent, it's theirs, and its row needn't be read again.
+    is_present_parents =
+      not child.has_changed_parent() or db.giver_of(reading_id) == child.parent_id
     found.push(WaitingAnswer {
       reading_id,
       heading: sections.heading_of(db, section),

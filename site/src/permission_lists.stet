@@ -4,9 +4,9 @@ import ../../src/families { ParentDetails }
 import ../../src/reading { Stage, Standing }
 import ../../src/register { Register, SectionInUse }
 
-pub type Permission = allowed | refused | unsettled
+pub type ListKind = allowed | refused | unsettled
 
-table permission_at(stage: Stage) -> Permission {
+table kind_at(stage: Stage) -> ListKind {
   :witnessed(:yes)                 => :allowed
   :waiting(:no) or :witnessed(:no) => :refused
   _                                => :unsettled
@@ -42,9 +42,9 @@ pub fn lists_for(everyone: Register, section_id: Str) -> Lists? {
   members = attending(everyone, position)
   Lists {
     section: everyone.sections[position],
-    allowed: those_with(members, :allowed),
-    refused: those_with(members, :refused),
-    unsettled: those_with(members, :unsettled),
+    allowed: members_of(members, :allowed),
+    refused: members_of(members, :refused),
+    unsettled: members_of(members, :unsettled),
   }
 }
 
@@ -81,8 +81,8 @@ fn attending(everyone: Register, position: Int) -> List<Member> {
   })
 }
 
-fn those_with(members: [Member], permission: Permission) -> List<Member> {
-  var found = members.filter(it => permission_at(it.standing.stage) == permission)
+fn members_of(members: [Member], kind: ListKind) -> List<Member> {
+  var found = members.filter(it => kind_at(it.standing.stage) == kind)
   locale.sort_by(edit found, child => child.name)
   found
 }

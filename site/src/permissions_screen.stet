@@ -3,7 +3,7 @@ import messages { translate }
 import widgets/tabs
 import ../../src/register { SectionInUse }
 import ./layout { Shell }
-import ./permission_lists { Member, Permission, lists_for }
+import ./permission_lists { ListKind, Member, lists_for }
 import ./stages { WaitingYesBadge, stage_name }
 import ./words { now_answers, parent_label, section_name }
 
@@ -42,9 +42,9 @@ view PermissionsScreen(edit section: Text = "") at "/permissions" in Shell {
       on.select={@section = value.id}
     />
     <tabs.Panel id="sections" class="columns">
-      <Group permission={:allowed} members={lists.allowed}/>
-      <Group permission={:refused} members={lists.refused}/>
-      <Group permission={:unsettled} members={lists.unsettled}/>
+      <Group kind={:allowed} members={lists.allowed}/>
+      <Group kind={:refused} members={lists.refused}/>
+      <Group kind={:unsettled} members={lists.unsettled}/>
     </tabs.Panel>
   } else if @everyone.sections.is_empty() {
     <p class="empty">{translate("The form has no sections yet.")}</p>
@@ -87,11 +87,11 @@ view SectionBar(sections: [SectionInUse], chosen: SectionInUse, on.select: Secti
   </div>
 }
 
-view Group(permission: Permission, members: [Member]) {
-  <section class="card {permission.name}">
+view Group(kind: ListKind, members: [Member]) {
+  <section class="card {kind.name}">
     <h2 class="row">
       <span>
-        match permission {
+        match kind {
           :allowed => "{translate("Has permission")}"
           :refused => "{translate("The parent said no")}"
           :unsettled => "{translate("No permission yet")}"
@@ -111,7 +111,7 @@ view Group(permission: Permission, members: [Member]) {
             } else {
               <small>{parent_label(child.parent)}</small>
             }
-            if permission is :unsettled {
+            if kind is :unsettled {
               <span class="badge">{stage_name(child.standing.stage)}</span>
             }
             if child.standing.is_yes_waiting { <WaitingYesBadge/> }
