@@ -53,7 +53,7 @@ view SiblingForm(on.close) {
       router.push("/children/{id}")
     }
   >
-    <Field label={translate("Child's name")} name="child_name" required autocomplete="off"/>
+    <ChildNameField name="child_name"/>
     <ListedParentField/>
     <Buttons label={translate("Enrol")} on.close={on.close()}/>
   </form>
@@ -103,35 +103,35 @@ pub view CorrectionDialog(id: Str, family: Family, on.close) {
 }
 
 view FamilyFields(edit family: Draft<Family>) {
-  <Field
-    label={translate("Child's name")}
-    value={edit @family.child_name}
-    required
-    autocomplete="off"
-  />
-  <Field
-    label={translate("Parent's name")}
-    value={edit @family.parent.name}
-    required
-    autocomplete="off"
-  />
-  <Field
-    label={translate("Home")}
-    hint={translate("Their division and line.")}
-    value={edit @family.parent.home}
-    required
-  />
-  <label>
-    {translate("Parent's language")}
-    <select value={edit @family.parent.language} required><LanguageOptions/></select>
-  </label>
+  <ChildNameField value={edit @family.child_name}/>
+  <ParentNameField value={edit @family.parent.name}/>
+  <HomeField value={edit @family.parent.home}/>
+  <LanguageField value={edit @family.parent.language}/>
 }
 
-pub view LanguageOptions() {
-  <option value="">{translate("Choose a language")}</option>
-  for language in Language.all {
-    <option value={language}>{language_name(language)}</option>
-  }
+// Each of these takes a `value` in a form that edits a draft, or else a `name`.
+view ChildNameField(...input) {
+  <Field label={translate("Child's name")} required autocomplete="off" .../>
+}
+
+pub view ParentNameField(...input) {
+  <Field label={translate("Parent's name")} required autocomplete="off" .../>
+}
+
+pub view HomeField(...input) {
+  <Field label={translate("Home")} hint={translate("Their division and line.")} required .../>
+}
+
+pub view LanguageField(...select) {
+  <label>
+    {translate("Parent's language")}
+    <select required ...>
+      <option value="">{translate("Choose a language")}</option>
+      for language in Language.all {
+        <option value={language}>{language_name(language)}</option>
+      }
+    </select>
+  </label>
 }
 
 pub view Buttons(label: Str, on.close) {

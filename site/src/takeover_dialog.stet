@@ -4,8 +4,7 @@ import messages { translate }
 import widgets/dialog
 import ../../src/families { ParentDetails }
 import ../../src/takeovers { Household, Sibling, Successor }
-import ./controls { Field }
-import ./family_dialogs { Buttons, LanguageOptions, ListedParentField }
+import ./family_dialogs { Buttons, HomeField, LanguageField, ListedParentField, ParentNameField }
 import ./words { now_answers, section_name }
 
 table Say                    | text: Literal? {
@@ -57,7 +56,13 @@ view TakeoverForm(child_id: Str, household: Household, on.close) {
       <input type="checkbox" role="switch" checked={edit @is_listed}/>
       {translate("The new parent is already listed")}
     </label>
-    if @is_listed { <ListedParentField/> } else { <NewParentFields/> }
+    if @is_listed {
+      <ListedParentField/>
+    } else {
+      <ParentNameField name="name"/>
+      <HomeField name="home"/>
+      <LanguageField name="language"/>
+    }
     for child in household.children if child.id != child_id {
       <label>
         <input
@@ -83,20 +88,6 @@ view TakeoverForm(child_id: Str, household: Household, on.close) {
     </div>
     <Buttons label={translate("Save")} on.close={on.close()}/>
   </form>
-}
-
-view NewParentFields() {
-  <Field label={translate("Parent's name")} name="name" required autocomplete="off"/>
-  <Field
-    label={translate("Home")}
-    hint={translate("Their division and line.")}
-    name="home"
-    required
-  />
-  <label>
-    {translate("Parent's language")}
-    <select name="language" required><LanguageOptions/></select>
-  </label>
 }
 
 view Losses(child: Sibling) {
