@@ -1,14 +1,15 @@
-// One child's form, with everything that's been recorded on it.
+// One child's form, with all that was recorded at its readings. family_history.stet adds how its
+// names and parents have changed.
 import server/backend { User }
 import ../share/language { Language }
-import ../share/parent_label { with_home }
 import ./access
 import ./account
 import ./families { Family, ListedParent, ParentDetails }
+import ./family_history { Change, lists_changes }
 import ./reading { Answer, Choice, Reading, Reply, Stamp, Standing, deciding }
 import ./register
 import ./sections { Heading }
-import ./state { Child, Correction, State, Takeover }
+import ./state { Child, State }
 
 pub type Action =
   | asked(language: Language, reply: Reply, is_correct: Bool)
@@ -32,18 +33,6 @@ pub data Entry {
   standing: Standing,
   heard: Heard?,
   readings: List<ListedReading>,
-}
-
-pub type Detail = child_name | parent_name | home | parent
-
-// `whose` is given for a parent's name or home, once the child has had two parents.
-pub data Change {
-  detail: Detail,
-  was: Text,
-  became: Text,
-  staff_name: Text,
-  at: Moment,
-  whose: ParentDetails? = none,
 }
 
 pub data ChildForm {
@@ -90,158 +79,15 @@ export query of_child(user: User, db: State, id: Text) -> ChildForm {
     parent_id: child.parent_id,
     earlier_parents: child.earlier_parent_ids().map(it => families.listed(db, user, it)),
     has_left: child.has_left,
-    changes: changes_for(db, user, id, child),
+    changes: family_history.for_child(db, user, id, child),
     entries,
   }
-}
-
-// One save's changes. Those that have no `order` go by `since`, which follows the clock but never
-// goes back among one parent's.
-data Save { order: Text, since: Moment, changes: List<Change> }
-
-fn changes_for(db: State, user: User, child_id: Text, child: Child) -> List<Change> {
-  claim if succeeds { lists_changes(result, db, child_id, child) }
-
-  var saves = child.takeovers.map(it => Save {
-    order: it.order,
-    since: it.made.at,
-    changes: [change_of_parent(db, it)],
-  })
-
-  parent_ids = child.earlier_parent_ids() + [child.parent_id]
-  for at, id in parent_ids {
-    invariant every it in child.takeovers {
-      any save in saves { lists_takeover(save.changes, it) }
-    }
-
-    invariant every i in 0..at {
-      every number: Int {
-        if db.saved_correction(parent_ids[i], number) is some(saved) {
-          any save in saves { lists_correction(save.changes, saved, child_id) }
-        }
-      }
-    }
-
-    saves += saves_of(db, access.corrections(db, user, id), child_id, whose(db, user, child, id))
-  }
-
-  oldest_first(saves)
-}
-
-fn oldest_first(saves: [Save]) -> List<Change> {
-  claim every save in saves {
-    every it in save.changes {
-      any listed in result { listed == it }
-    }
-  }
-
-  saves.sorted_by(it => (it.order[..], it.since)).flat_map(it => copy it.changes)
-}
-
-fn saves_of(
-  db: State,
-  corrections: [Correction],
-  child_id: Text,
-  owner: ParentDetails?,
-) -> List<Save> {
-  claim every saved in corrections {
-    any save in result { lists_correction(save.changes, saved, child_id) }
-  }
-
-  var saves = List<Save>()
-  for saved in corrections {
-    since = max(saved.made.at, saves.last()?.since else saved.made.at)
-    saves.push(Save { order: saved.order, since, changes: changes_in(db, saved, child_id, owner) })
-  }
-
-  saves
-}
-
-// A form has no need to say which parent it means until the child has had two.
-fn whose(db: State, user: User, child: Child, parent_id: Str) -> ParentDetails? {
-  if child.has_changed_parent() { families.parent_details(db, user, parent_id) } else { none }
 }
 
 // A reading needn't say whose it is until the child has had two parents, so it isn't looked up.
 pub fn whose_reading(db: State, user: User, child: Child, reading_id: Str) -> ParentDetails? {
   if not child.has_changed_parent() { return none }
   families.parent_details(db, user, db.giver_of(reading_id))
-}
-
-fn change_of_parent(db: State, takeover: Takeover) -> Change {
-  Takeover { was, became, made, .. } = takeover
-  change(db, made, :parent, with_home(was.name, was.home), with_home(became.name, became.home))
-}
-
-// A sibling's name isn't on this child's form, so a change to it is left out.
-fn changes_in(db: State, saved: Correction, child_id: Text, owner: ParentDetails?) -> List<Change> {
-  claim lists_correction(result, saved, child_id)
-
-  Correction { was, became, made, .. } = saved
-  var found = List<Change>()
-  if saved.child_id == child_id and was.child != became.child {
-    found.push(change(db, made, :child_name, was.child, became.child))
-  }
-
-  if was.parent != became.parent {
-    found.push(change(db, made, :parent_name, was.parent, became.parent, owner))
-  }
-
-  if was.home != became.home {
-    found.push(change(db, made, :home, was.home, became.home, owner))
-  }
-
-  found
-}
-
-fn change(
-  db: State,
-  stamp: Stamp,
-  detail: Detail,
-  was: Text,
-  became: Text,
-  owner: ParentDetails? = none,
-) -> Change {
-  Change {
-    detail,
-    was,
-    became,
-    staff_name: account.name_of(db, stamp.staff_id),
-    at: stamp.at,
-    whose: owner,
-  }
-}
-
-spec fn lists_changes(listed: [Change], db: State, child_id: Text, child: Child) -> Bool {
-  (every it in child.takeovers { lists_takeover(listed, it) }) and every parent_id: Text {
-    if child.has_had(parent_id) { lists_corrections(listed, db, child_id, parent_id) }
-  }
-}
-
-spec fn lists_takeover(listed: [Change], takeover: Takeover) -> Bool {
-  Takeover { was, became, .. } = takeover
-  lists(listed, :parent, with_home(was.name, was.home), with_home(became.name, became.home))
-}
-
-spec fn lists_corrections(listed: [Change], db: State, child_id: Text, parent_id: Text) -> Bool {
-  every number: Int {
-    if db.saved_correction(parent_id, number) is some(saved) {
-      lists_correction(listed, saved, child_id)
-    }
-  }
-}
-
-spec fn lists_correction(listed: [Change], saved: Correction, child_id: Text) -> Bool {
-  lists(listed, :parent_name, saved.was.parent, saved.became.parent)
-    and lists(listed, :home, saved.was.home, saved.became.home)
-    and (saved.child_id != child_id
-      or lists(listed, :child_name, saved.was.child, saved.became.child))
-}
-
-spec fn lists(listed: [Change], detail: Detail, was: Text, became: Text) -> Bool {
-  was == became or any it in listed {
-    it.detail == detail and it.was == was and it.became == became
-  }
 }
 
 pub fn heard_at(db: State, saved: Reading) -> Heard? {

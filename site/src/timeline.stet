@@ -2,8 +2,9 @@
 import locale
 import messages { translate }
 import ../../share/language { Language }
+import ../../src/family_history { Change }
 import ../../src/reading { Reply }
-import ../../src/records { Change, Event, ListedReading }
+import ../../src/records { Event, ListedReading }
 import ./words { parent_caption, parent_label }
 
 table Say                   | text: Literal? {
