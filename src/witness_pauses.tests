@@ -247,6 +247,19 @@ test "a press that began in the two seconds doesn't count when it's let go" {
   })
 }
 
+test "a press that began on a yes doesn't witness the no that has replaced it" {
+  play(() => {
+    (estate, tab) = open_screen()
+    tab.focus(css(".card:nth-child(2) .primary"))
+    tab.key_down("space")
+    make(:taken_back, estate, tab, add_nila(estate))
+    take_a_look()
+    tab.key_up("space")
+    wait(10s)
+    expect estate.malas_photos.progress(estate.ann).stage == :waiting(:no)
+  })
+}
+
 test "the buttons keep their places and the keyboard's focus while they're off" {
   set_time_limit(3m)
   play(() => {

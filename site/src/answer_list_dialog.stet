@@ -3,23 +3,25 @@ import calls { Seen }
 import messages { translate }
 import widgets/dialog
 import ../../src/witnessing { AnswerList }
-import ./pauses { PausedButton, pause }
+import ./pauses { PausedButton }
 import ./stages { ChoiceBadge }
 import ./words { parent_caption, section_name }
 
 pub view AnswerListDialog(opened: AnswerList, on.confirm, on.close) {
   // This doesn't follow the server, so no answer can join it unnoticed.
   var list = opened
-  live settling = pause()
+  live pause = pauses.pause()
 
   fn confirm() {
-    if not @settling.takes_press() { return }
+    // The button has already decided on the press. This is for the proof, which can't follow a
+    // click to the form that it sends.
+    if not @pause.is_over() { return }
 
     // allow(unchecked-edit): No refresh changes the list, and the server compares all of it.
     await Server.witnessing.confirm_list(Seen.of(@list)) catch e {
       if e.code == "changed_elsewhere" {
         @list = await Server.witnessing.answer_list(@list.child_id)
-        @settling.begin()
+        @pause.begin()
       }
 
       fail e
@@ -53,8 +55,8 @@ pub view AnswerListDialog(opened: AnswerList, on.confirm, on.close) {
           // Sending the form would clear "Please look at it again", and so move the button.
           <PausedButton
             class="primary"
-            settling={@settling}
-            on.click={if not @settling.takes_press() { event.prevent_default() }}
+            pause={@pause}
+            on.click={if not @pause.finish_press() { event.prevent_default() }}
           >
             {translate("Confirm all")}
           </PausedButton>

@@ -36,9 +36,9 @@ claim before unsaved_nos.forget(no) {
 claim before unsaved_nos.discard_all() { sign_in.may_leave returned true }
 claim before Server.sign_out(_) { sign_in.may_leave returned true }
 
-// Whichever screen witnesses an answer, it first asks whether the press came after the pause.
-claim before Server.consent.witness(_, _) { pauses.pause.takes_press returned true }
-claim before Server.witnessing.confirm_list(_) { pauses.pause.takes_press returned true }
+// Whichever screen witnesses an answer, it's first told that the pause is over.
+claim before Server.consent.witness(_, _) { pauses.pause.finish_press returned true }
+claim before Server.witnessing.confirm_list(_) { pauses.pause.is_over returned true }
 
 // This takes a screen's place if there's no such address, or if a query that the screen awaits is
 // refused.

@@ -7,28 +7,35 @@ const length = 2s
 // A pause begins when its view appears, and again when its words change language or a dialog
 // closes. The view begins another whenever what it shows has changed.
 pub helper pause() {
-  pub var is_over = false
+  var has_run_out = false
   var was_pressed_early = false
 
   pub action begin() {
     restart if running
 
-    @is_over = false
+    @has_run_out = false
 
     // A long list is slow to draw, which mustn't count. The second frame comes after the drawing.
     for _ in 0..2 { _ = await Window.next_frame() }
     await sleep(length)
-    @is_over = true
+    @has_run_out = true
   }
 
-  pub fn note_press() { @was_pressed_early = not @is_over }
+  pub fn is_over() -> Bool {
+    claim result == @has_run_out
 
-  // A press that began during the pause doesn't count, however late it's let go.
-  pub fn takes_press() -> Bool {
-    claim if result { @is_over }
+    @has_run_out
+  }
+
+  pub fn begin_press() { @was_pressed_early = not @has_run_out }
+
+  // Returns whether the press counts. One that began during the pause doesn't, however late it's
+  // let go. That's then forgotten, since a screen reader's click has no beginning of its own.
+  pub fn finish_press() -> Bool {
+    claim if result { @has_run_out }
 
     was_early = replace(edit @was_pressed_early, false)
-    @is_over and not was_early
+    @has_run_out and not was_early
   }
 
   task watch_language {
@@ -59,12 +66,13 @@ const open_dialog = "dialog[open]"
 
 fn count_dialogs() -> Int { Window.find(open_dialog, "open").size }
 
-// Its handler has to ask `takes_press`. It isn't `disabled`, which would drop the keyboard's focus.
-pub view PausedButton(settling: pause, children: view(), ...button) {
+// Its `on.click` has to call `finish_press`. The button can't do that for it, since the proofs in
+// app.stet can't follow a handler that's passed in. It isn't `disabled`, which drops the focus.
+pub view PausedButton(pause: pause, children: view(), ...button) {
   <button
-    aria-disabled={not settling.is_over}
-    on.pointerdown={settling.note_press()}
-    on.keydown={if not event.repeat { settling.note_press() }}
+    aria-disabled={not pause.is_over()}
+    on.pointerdown={pause.begin_press()}
+    on.keydown={if not event.repeat { pause.begin_press() }}
     ...
   >
     children()

@@ -10,7 +10,7 @@ import ../../src/reading { Choice }
 import ../../src/witnessing { AnswerList, WaitingAnswer }
 import ./answer_list_dialog { AnswerListDialog }
 import ./layout { Shell }
-import ./pauses { PausedButton, pause }
+import ./pauses { PausedButton }
 import ./sign_in { hand_over, sign_out }
 import ./stages { StageBadge }
 import ./unsaved_nos
@@ -30,13 +30,13 @@ view WitnessScreen() at "/witness" in Shell {
   // The list isn't part of its card, which may go while the witness is reading it.
   var opened: AnswerList? = none
 
-  live settling = pause()
+  live pause = pauses.pause()
 
   // The notice of an unsaved no moves the list too, since it's above it.
   task watch_list {
     restart on @children, unsaved_nos.named_ids
 
-    @settling.begin()
+    @pause.begin()
   }
 
   <title>{translate("Witness")}</title>
@@ -77,7 +77,7 @@ view WitnessScreen() at "/witness" in Shell {
           </button>
         }
         for answer in child.answers {
-          <AnswerRow answer={answer} settling={@settling}/>
+          <AnswerRow answer={answer} pause={@pause}/>
         }
       </section>
     }
@@ -94,7 +94,7 @@ view WitnessScreen() at "/witness" in Shell {
   }
 }
 
-view AnswerRow(answer: WaitingAnswer, settling: pause) {
+view AnswerRow(answer: WaitingAnswer, pause: pauses.pause) {
   <article>
     <div class="stack" style.gap="0.5rem">
       <div class="row">
@@ -118,35 +118,40 @@ view AnswerRow(answer: WaitingAnswer, settling: pause) {
             "You read this section or recorded its answer, so someone else has to witness it."
           )}
         </small>
-      } else if answer.choice is :yes {
-        <PausedButton
-          class="primary"
-          settling={settling}
-          on.click={await witness(settling, answer.reading_id, :yes)}
-        >
-          {translate("I heard them say yes")}
-        </PausedButton>
-        <PausedButton
-          class="ghost"
-          settling={settling}
-          on.click={await dispute(settling, answer.reading_id)}
-        >
-          {translate("They didn't say yes")}
-        </PausedButton>
       } else {
+        is_yes = answer.choice is :yes
+
+        // With this key, a press that began on a yes can't end on the no that has replaced it.
         <PausedButton
-          settling={settling}
-          on.click={await witness(settling, answer.reading_id, :no)}
+          key={answer.choice}
+          class={if is_yes { "primary" }}
+          pause={pause}
+          on.click={if pause.finish_press() { await witness(answer.reading_id, answer.choice) }}
         >
-          {translate("I heard them say no")}
+          {heard_label(answer.choice)}
         </PausedButton>
+        if is_yes {
+          <PausedButton
+            class="ghost"
+            pause={pause}
+            on.click={if pause.finish_press() { await dispute(answer.reading_id) }}
+          >
+            {translate("They didn't say yes")}
+          </PausedButton>
+        }
       }
     </div>
   </article>
 }
 
-fn witness(settling: pause, reading_id: Text, heard: Choice) {
-  if not settling.takes_press() { return }
+fn heard_label(choice: Choice) -> Text {
+  match choice {
+    :yes => translate("I heard them say yes")
+    :no => translate("I heard them say no")
+  }
+}
+
+fn witness(reading_id: Text, heard: Choice) {
   await Server.consent.witness(reading_id, heard)
   say_on_record()
 }
@@ -155,8 +160,7 @@ fn say_on_record() {
   toasts.show(translate("You're on record as the witness."), kind: :success)
 }
 
-fn dispute(settling: pause, reading_id: Text) {
-  if not settling.takes_press() { return }
+fn dispute(reading_id: Text) {
   detail = translate("This reading stays on record, but a yes will need a new correct reply.")
   if await dialog.confirm(translate("They didn't say yes"), detail, translate("Set it aside")) {
     await Server.consent.dispute(reading_id)
