@@ -229,11 +229,6 @@ pub fn standing_of(history: History) -> Standing {
 }
 
 fn stage_of(history: History) -> Stage {
-  // Whatever came before it, a no at the latest reading is what everyone sees.
-  claim if history.last() is some((_, latest)) and latest.no is not none {
-    result is :waiting(:no) | :witnessed(:no)
-  }
-
   // A permission comes from a reading that grants it, and there's no no at any later one.
   claim if result == :witnessed(:yes) {
     any i in 0..history.size {
@@ -244,7 +239,7 @@ fn stage_of(history: History) -> Stage {
   claim if history.last() is some((_, latest)) and latest.grants() { result == :witnessed(:yes) }
 
   // A no stands while the section is read again, however often, until a later yes is witnessed.
-  // Nothing else is shown as a no.
+  // So a no at the latest reading is always shown, and nothing else is shown as a no.
   claim (result is :waiting(:no) | :witnessed(:no)) == any i in 0..history.size {
     history[i].1.no is not none
       and every j in i + 1..history.size { not history[j].1.once_granted() }

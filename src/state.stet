@@ -153,92 +153,25 @@ pub State is saved_state.Stored {
   keeps_jobs = true
   staff_role = Role.supervisor.rank()
 
-  // This runs after every change. If a rule is broken, nothing is saved.
+  // This runs after every change. If a rule is broken, nothing is saved. A `keeps_rule` is also
+  // proved of every route, by the `proved require` after it. The prover doesn't follow that pair
+  // into a helper, so it's written out each time.
   fn rules(before: State, after: State, edit tx: saved_state.Tx) {
-    State { names, sections, wordings, parents, children, readings, corrections } = after
-    is_supervisor = tx.role >= Role.supervisor.rank()
+    // A new table won't compile until it's listed here. Give it its rules too.
+    State {
+      names: _,
+      sections: _,
+      wordings: _,
+      parents: _,
+      children: _,
+      readings: _,
+      corrections: _,
+    } = after
 
-    same_names = names.all_changes(before.names, (id, _, _) => id == tx.user_id)
-    tx.guard_rule("only a supervisor names other staff", is_supervisor or same_names)
-
-    // This isn't an invariant, since saved namesakes stay. A supervisor who's added at start-up
-    // names themselves, and is never refused.
-    no_new_namesake = names.all_changes(before.names, (id, old_name, new_name) => {
-      key = same_words.key(new_name else return true)
-      is_kept = if old_name is some(name) { same_words.key(name) == key } else { id == tx.user_id }
-      is_kept or names.all().values().count(name => same_words.key(name) == key) == 1
-    })
-
-    tx.guard_rule("nobody is given another staff member's name", no_new_namesake)
-
-    same_form = sections.all_changes(before.sections, (_, _, _) => false)
-      and wordings.all_changes(before.wordings, (_, _, _) => false)
-    kept_form = tx.keeps_rule("only a supervisor writes the form", is_supervisor or same_form)
-    proved require kept_form
-
-    same_wordings = wordings.all_old_rows(before.wordings, _ => false)
-    kept_wordings = tx.keeps_rule("the words that were read are never changed", same_wordings)
-    proved require kept_wordings
-
-    same_families = parents.all_old_rows(before.parents, _ => false)
-      and children.all_old_rows(before.children, _ => false)
-      and corrections.all_changes(before.corrections, (_, _, _) => false)
-    kept_families =
-      tx.keeps_rule("only a supervisor changes a family", is_supervisor or same_families)
-    proved require kept_families
-
-    made = Stamp { staff_id: tx.user_id, at: tx.now }
-    moves_are_traced = children.all_changes(before.children, (_, old_row, new_row) => {
-      later = inside(new_row else return false)
-      earlier = inside(old_row else return later.takeovers.is_empty())
-      (later.parent_id == earlier.parent_id and later.takeovers == earlier.takeovers)
-        or adds_takeover(after, earlier, later, made)
-    })
-
-    kept_parents =
-      tx.keeps_rule("a child and each change of parent stay on record", moves_are_traced)
-    proved require kept_parents
-
-    same_givers = readings.all_changes(before.readings, (_, old_row, new_row) => {
-      old_row is none or new_row?.owner == old_row?.owner
-    })
-
-    kept_givers = tx.keeps_rule("a reading stays under the parent who gave it", same_givers)
-    proved require kept_givers
-
-    only_signed = corrections.all_changes(before.corrections, (_, old_row, new_row) => {
-      old_row is none and new_row is some(added) and inside(added).made == made
-    })
-
-    kept_corrections = tx.keeps_rule("a correction is signed, and kept for good", only_signed)
-    proved require kept_corrections
-
-    old_names_stay = parents_are_traced(before, after) and children_are_traced(before, after)
-    kept_names = tx.keeps_rule("a name or a home changes only with a correction", old_names_stay)
-    proved require kept_names
-
-    only_added_to = all_readings(before, after, (earlier, later) => {
-      record_rules.only_adds(earlier, later, tx.user_id)
-    })
-
-    kept_record = tx.keeps_rule("the record is only added to, in one's own name", only_added_to)
-    proved require kept_record
-
-    marked_truly = all_readings(before, after, (earlier, later) => {
-      record_rules.marks_truly(earlier, later, wordings)
-    })
-
-    kept_marks = tx.keeps_rule("only the section's right reply is marked correct", marked_truly)
-    proved require kept_marks
-
-    // "Latest" and "first" go by id.
-    last_id = before.last_reading_id()
-    in_order = readings.all_changes(before.readings, (id, old_row, _) => {
-      old_row is not none or not (last_id is some(last) and id <= last)
-    })
-
-    kept_order = tx.keeps_rule("a new reading's id sorts after every saved one", in_order)
-    proved require kept_order
+    staff_rules(before, after, edit tx)
+    form_rules(before, after, edit tx)
+    family_rules(before, after, edit tx)
+    reading_rules(before, after, edit tx)
 
     // These read every row, so they're proved and have no guard.
     if not tx.skips_proof {
@@ -261,24 +194,83 @@ pub State is saved_state.Stored {
     have_begun = is_proved or readings_have_begun(after)
     checks.guard_rule("a reading begins with a reply or a no", have_begun)
 
-    // The proof of a start doesn't get the first three from `have_passed`.
+    // `have_passed` implies the three results above, but the proof of a start needs them named.
     if one_is_live and under_parents and have_begun and checks.have_passed() {
       proved require if before.is_valid() { after.is_valid() }
     }
   }
 }
 
-// Tests each reading that has changed. A new one is compared with a blank, and a removed one fails.
-fn all_readings(before: State, after: State, rule: fn(Reading, Reading) -> Bool) -> Bool {
-  after.readings.all_changes(before.readings, (_, old_row, new_row) => {
-    stored = new_row else return false
-    later = stored.read(private_rows.read_as(stored.owner)) else return false
-    if old_row is some(previous) {
-      previous.read(private_rows.read_as(previous.owner)) is some(earlier) and rule(earlier, later)
-    } else {
-      rule(Reading { child_id: later.child_id, section_id: later.section_id }, later)
-    }
+fn is_by_supervisor(tx: saved_state.Tx) -> Bool { tx.role >= Role.supervisor.rank() }
+
+fn inside<T>(stored: Private<T>) -> read T {
+  stored.read(private_rows.read_as(stored.owner)) else panic("that's the row's own Reader")
+}
+
+// ## The staff
+
+fn staff_rules(before: State, after: State, edit tx: saved_state.Tx) {
+  only_own_name = after.names.all_changes(before.names, (id, _, _) => id == tx.user_id)
+  tx.guard_rule("only a supervisor names other staff", is_by_supervisor(tx) or only_own_name)
+
+  // This isn't an invariant, since saved namesakes stay. A supervisor who's added at start-up
+  // names themselves, and is never refused.
+  no_new_namesake = after.names.all_changes(before.names, (id, old_name, new_name) => {
+    key = same_words.key(new_name else return true)
+    is_kept = if old_name is some(name) { same_words.key(name) == key } else { id == tx.user_id }
+    is_kept or after.names.all().values().count(name => same_words.key(name) == key) == 1
   })
+
+  tx.guard_rule("nobody is given another staff member's name", no_new_namesake)
+}
+
+// ## The consent form
+
+fn form_rules(before: State, after: State, edit tx: saved_state.Tx) {
+  form_is_untouched = after.sections.all_changes(before.sections, (_, _, _) => false)
+    and after.wordings.all_changes(before.wordings, (_, _, _) => false)
+  may_write = is_by_supervisor(tx) or form_is_untouched
+  kept_may_write = tx.keeps_rule("only a supervisor writes the form", may_write)
+  proved require kept_may_write
+
+  wordings_stay = after.wordings.all_old_rows(before.wordings, _ => false)
+  kept_wordings_stay = tx.keeps_rule("the words that were read are never changed", wordings_stay)
+  proved require kept_wordings_stay
+}
+
+// ## Families
+
+fn family_rules(before: State, after: State, edit tx: saved_state.Tx) {
+  only_enrols = after.parents.all_old_rows(before.parents, _ => false)
+    and after.children.all_old_rows(before.children, _ => false)
+    and after.corrections.all_changes(before.corrections, (_, _, _) => false)
+  may_edit = is_by_supervisor(tx) or only_enrols
+  kept_may_edit = tx.keeps_rule("only a supervisor changes a family", may_edit)
+  proved require kept_may_edit
+
+  made = Stamp { staff_id: tx.user_id, at: tx.now }
+  moves_traced = after.children.all_changes(before.children, (_, old_row, new_row) => {
+    later = inside(new_row else return false)
+    earlier = inside(old_row else return later.takeovers.is_empty())
+    (later.parent_id == earlier.parent_id and later.takeovers == earlier.takeovers)
+      or adds_takeover(after, earlier, later, made)
+  })
+
+  kept_moves_traced =
+    tx.keeps_rule("a child and each change of parent stay on record", moves_traced)
+  proved require kept_moves_traced
+
+  all_signed = after.corrections.all_changes(before.corrections, (_, old_row, new_row) => {
+    old_row is none and new_row is some(added) and inside(added).made == made
+  })
+
+  kept_all_signed = tx.keeps_rule("a correction is signed, and kept for good", all_signed)
+  proved require kept_all_signed
+
+  renames_traced = parents_are_traced(before, after) and children_are_traced(before, after)
+  kept_renames_traced =
+    tx.keeps_rule("a name or a home changes only with a correction", renames_traced)
+  proved require kept_renames_traced
 }
 
 fn adds_takeover(after: State, earlier: Child, later: Child, made: Stamp) -> Bool {
@@ -323,6 +315,48 @@ fn added_correction(before: State, after: State, parent_id: Text) -> Correction?
   inside(try after.corrections.get(key))
 }
 
-fn inside<T: Copy + Owned>(stored: Private<T>) -> T {
-  stored.read(private_rows.read_as(stored.owner)) else panic("that's the row's own Reader")
+// ## Readings
+
+fn reading_rules(before: State, after: State, edit tx: saved_state.Tx) {
+  givers_stay = after.readings.all_changes(before.readings, (_, old_row, new_row) => {
+    old_row is none or new_row?.owner == old_row?.owner
+  })
+
+  kept_givers_stay = tx.keeps_rule("a reading stays under the parent who gave it", givers_stay)
+  proved require kept_givers_stay
+
+  only_adds = all_readings(before, after, (earlier, later) => {
+    record_rules.only_adds(earlier, later, tx.user_id)
+  })
+
+  kept_only_adds = tx.keeps_rule("the record is only added to, in one's own name", only_adds)
+  proved require kept_only_adds
+
+  marks_true = all_readings(before, after, (earlier, later) => {
+    record_rules.marks_truly(earlier, later, after.wordings)
+  })
+
+  kept_marks_true = tx.keeps_rule("only the section's right reply is marked correct", marks_true)
+  proved require kept_marks_true
+
+  // "Latest" and "first" go by id.
+  last_id = before.last_reading_id()
+  in_order = after.readings.all_changes(before.readings, (id, old_row, _) => {
+    old_row is not none or not (last_id is some(last) and id <= last)
+  })
+
+  kept_in_order = tx.keeps_rule("a new reading's id sorts after every saved one", in_order)
+  proved require kept_in_order
+}
+
+// Tests each reading that has changed. A new one is compared with a blank, and a removed one fails.
+fn all_readings(before: State, after: State, rule: fn(Reading, Reading) -> Bool) -> Bool {
+  after.readings.all_changes(before.readings, (_, old_row, new_row) => {
+    later = inside(new_row else return false)
+    if old_row is some(previous) {
+      rule(inside(previous), later)
+    } else {
+      rule(Reading { child_id: later.child_id, section_id: later.section_id }, later)
+    }
+  })
 }
